@@ -1,0 +1,54 @@
+// What is simulated: the sites, the traffic and how both change. Amounts of traffic are requests
+// per tick.
+
+pub type Tick = Size
+
+// A position in a scenario's list of sites.
+pub type SiteId = Size
+
+pub data Scenario {
+  ticks: Tick,
+  sites: List<SiteSetup>,
+  // In the order of the file's regions, and within a region, the most delay-sensitive class first.
+  demands: List<Demand>,
+}
+
+pub data SiteSetup { name: Text, capacity: Schedule }
+
+pub data Demand { flow: Frozen<Flow>, requests: Schedule }
+
+// One region's traffic of one class.
+pub data Flow {
+  region: Text,
+  class: Text,
+  limit_ms: Size,
+  home: SiteId,
+  // The travel delay to each site, or none if the region can't reach it.
+  delays_ms: List<Size?>,
+}
+
+pub fn Flow.may_use(self, site: SiteId) -> Bool {
+  site < @delays_ms.size and @delays_ms[site] is some(delay) and delay <= @limit_ms
+}
+
+// An amount that changes over time. It's 0 until the first change, and changes are in time order.
+pub data Schedule { changes: List<Change> }
+pub data Change { at: Tick, amount: Size }
+
+pub fn Schedule.at(self, now: Tick) -> Size {
+  begun = @changes.partition_point(change => change.at <= now)
+  if begun == 0 { 0 } else { @changes[begun - 1].amount }
+}
+
+pub fn Schedule.peak(self) -> Size { @changes.map(change => change.amount).max() else 0 }
+
+test "a change applies from its own tick until the next change" {
+  schedule = Schedule { changes: [Change { at: 2, amount: 7 }, Change { at: 4, amount: 3 }] }
+  expect [0, 1, 2, 3, 4, 99].map(now => schedule.at(now)) == [0, 0, 7, 7, 3, 3]
+  expect schedule.peak() == 7
+}
+
+test "a flow may use a site at its limit, but none beyond it or out of reach" {
+  flow = Flow { region: "r", class: "c", limit_ms: 30, home: 0, delays_ms: [5, 30, 31, none] }
+  expect [0, 1, 2, 3, 4].map(site => flow.may_use(site)) == [true, true, false, false, false]
+}

@@ -1,0 +1,119 @@
+// Reads a scenario from JSON, and checks that it makes sense. README.md describes the format.
+import json { Json }
+import ./scenario { Change, Demand, Flow, Scenario, Schedule, SiteId, SiteSetup, Tick }
+
+pub data BadScenario { message: Text }
+
+data ScenarioFile {
+  ticks: Tick,
+  classes: Map<Text, ClassEntry>,
+  sites: Map<Text, SiteEntry>,
+  regions: Map<Text, RegionEntry>,
+}
+
+ScenarioFile is Json
+
+data ClassEntry { limit_ms: Size }
+
+data SiteEntry { capacity: Size, changes: List<CapacityChange> = [] }
+data CapacityChange { at: Tick, capacity: Size }
+
+data RegionEntry {
+  home: Text,
+  delay_ms: Map<Text, Size>,
+  demand: Map<Text, Size>,
+  changes: List<DemandChange> = [],
+}
+
+data DemandChange { at: Tick, demand: Map<Text, Size> }
+
+pub fn parse(source: [u8]) -> Scenario {
+  file = json.decode_strict<ScenarioFile>(source) catch e { fail BadScenario { message: "{e}" } }
+
+  var sites = List<SiteSetup>(), demands = List<Demand>()
+  for name, site in file.sites { sites.push(read_site(name, site)) }
+  for name, region in file.regions { demands.append(read_region(file, name, region)) }
+  check_countable(file.ticks, demands)
+
+  Scenario { ticks: file.ticks, sites, demands }
+}
+
+fn read_site(name: Str, site: SiteEntry) -> SiteSetup {
+  changes = site.changes.map(change => Change { at: change.at, amount: change.capacity })
+  SiteSetup { name, capacity: read_schedule("the capacity of {name}", site.capacity, changes) }
+}
+
+// Returns a Demand for each class in which the region ever has traffic.
+fn read_region(file: ScenarioFile, name: Str, region: RegionEntry) -> List<Demand> {
+  site_names = file.sites.keys()
+  home = find_site(site_names, region.home, "region {name}")
+  var delays_ms = List<Size?>.filled(site_names.size, none)
+  for site, delay in region.delay_ms {
+    delays_ms[find_site(site_names, site, "region {name}")] = delay
+  }
+
+  home_delay = delays_ms[home]
+    else fail BadScenario { message: "region {name} has no delay to its home, {region.home}" }
+  check_classes(file, name, region.demand)
+  for change in region.changes { check_classes(file, name, change.demand) }
+
+  var demands = List<Demand>()
+  for class, entry in file.classes {
+    requests = read_requests(name, region, class)
+    if requests.peak() == 0 { continue }
+    if home_delay > entry.limit_ms {
+      fail BadScenario {
+        message: "region {name} is {home_delay} ms from its home, {region.home}, "
+          + "but {class} has a limit of {entry.limit_ms} ms",
+      }
+    }
+
+    flow = Flow { region: name, class, limit_ms: entry.limit_ms, home, delays_ms }
+    demands.push(Demand { flow: Frozen.of(flow), requests })
+  }
+
+  demands.sorted_by(demand => demand.flow.limit_ms)
+}
+
+fn read_requests(name: Str, region: RegionEntry, class: Str) -> Schedule {
+  changes = region.changes.filter_map(change => change.demand.get(class)
+    .map(amount => Change { at: change.at, amount }))
+  read_schedule("the demand for {class} in {name}", region.demand.get(class) else 0, changes)
+}
+
+fn read_schedule(subject: Str, initial: Size, changes: [Change]) -> Schedule {
+  in_order = changes.sorted_by(change => change.at)
+  for index in 1..in_order.size {
+    if in_order[index - 1].at == in_order[index].at {
+      fail BadScenario { message: "{subject} changes twice at tick {in_order[index].at}" }
+    }
+  }
+
+  Schedule { changes: [Change { at: 0, amount: initial }] + in_order }
+}
+
+fn find_site(site_names: [Text], name: Str, named_by: Str) -> SiteId {
+  site_names.find(name)
+    else fail BadScenario { message: "{named_by} names an unknown site: {name}" }
+}
+
+fn check_classes(file: ScenarioFile, region: Str, demand: Map<Text, Size>) {
+  for class, _ in demand {
+    if not file.classes.has(class) {
+      fail BadScenario { message: "region {region} names an unknown class: {class}" }
+    }
+  }
+}
+
+// Every total in a run is at most its peak demand times its length, so this keeps them all exact.
+fn check_countable(ticks: Tick, demands: [Demand]) {
+  var per_tick_left = Size.largest() / max(ticks, 1)
+  for demand in demands {
+    per_tick_left -= demand.requests.peak()
+    if per_tick_left < 0 {
+      fail BadScenario {
+        message: "too many requests to count: peak demand times ticks is over 2^56",
+      }
+    }
+  }
+}
