@@ -1,11 +1,13 @@
 // spill SCENARIO
 //
-// Reads a scenario, and says what's in it.
+// Simulates a scenario, and prints where each region was served.
 import cli
 import io
 import system
+import ./report
 import ./scenario { Scenario }
 import ./scenario_file
+import ./simulation { Simulation }
 
 // Simulates delivery sites that spill their excess traffic to each other.
 data Options {
@@ -34,7 +36,9 @@ fn load(file: cli.FileOrDash) -> Scenario {
 
 fn run(options: Options) {
   scenario = load(options.scenario)
-  output = "{scenario.sites.size} sites, {scenario.demands.size} flows, {scenario.ticks} ticks\n"
+  var simulation = Simulation.new(scenario)
+  while not simulation.is_over() { simulation.advance() }
+  output = report.served_table(scenario.sites, simulation.totals)
   io.with_stdout(add => add(output)) catch e {
     fail Failure { problem: :output_lost, message: "the output is incomplete: {e.text()}" }
   }

@@ -10,9 +10,34 @@ fn with_tool(scene: fn()) {
   })
 }
 
+test "the table shows what was served and refused" with scenarios {
+  input = """
+    \{
+      "ticks": 10,
+      "classes": \{"bulk": \{"limit_ms": 200}, "chat": \{"limit_ms": 30}},
+      "sites": \{"oslo": \{"capacity": 150}, "rome": \{"capacity": 80}},
+      "regions": \{
+        "north": \{"home": "oslo", "delay_ms": \{"oslo": 5}, "demand": \{"bulk": 70, "chat": 100}},
+        "south": \{"home": "rome", "delay_ms": \{"rome": 5}, "demand": \{"chat": 3}}
+      }
+    }
+    """
+  table_text = """
+    region  class  demand   oslo  rome  refused
+    north   chat    1,000  1,000     -        -
+    north   bulk      700    500     -      200
+    south   chat       30      -    30        -
+    total           1,730  1,500    30      200
+
+    """
+  with_tool(() => {
+    expect run_command("-", input: input) == CommandResult { stdout: table_text }
+  })
+}
+
 test "a scenario is read from a file or from standard input" with scenarios {
   with_tool(() => {
-    expect run_command("surge.json") == CommandResult { stdout: "3 sites, 9 flows, 100 ticks\n" }
+    expect run_command("surge.json").stdout.contains("england")
     expect run_command("-", input: surge.utf8_lossy()) == run_command("surge.json")
   })
 }

@@ -1,0 +1,6 @@
+import ./scenario { Flow, SiteId }
+
+// A flow of a made-up region. Its limit also serves as the name of its class.
+pub fn flow(home: SiteId, limit_ms: Size, delays_ms: List<Size?>) -> Frozen<Flow> {
+  Frozen.of(Flow { region: "region", class: "{limit_ms}", limit_ms, home, delays_ms })
+}

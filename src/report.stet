@@ -1,0 +1,35 @@
+// The tables that the command prints.
+import unicode { Align }
+import ./scenario { SiteSetup }
+import ./tally { Tally }
+
+// Shows where each region's requests were served, with a column for each site.
+pub fn served_table(sites: [SiteSetup], totals: [Tally]) -> Text {
+  var heading: List<Text> = ["region", "class", "demand"]
+  heading.append(sites.map(site => site.name))
+  heading.push("refused")
+
+  var rows: List<List<Text>> = [heading]
+  for tally in totals {
+    rows.push(
+      served_row(tally.flow.region, tally.flow.class, tally.demand, tally.served, tally.refused)
+    )
+  }
+
+  served = List<Size>.filled_by(sites.size, site => totals.sum(tally => tally.served[site]))
+  demand = totals.sum(tally => tally.demand)
+  rows.push(served_row("total", "", demand, served, totals.sum(tally => tally.refused)))
+
+  unicode.format_table(rows, [Align.left, Align.left] + List.filled(sites.size + 2, Align.right))
+}
+
+fn served_row(region: Str, class: Str, demand: Size, served: [Size], refused: Size) -> List<Text> {
+  var row: List<Text> = [region, class, cell(demand)]
+  row.append(served.map(cell))
+  row.push(cell(refused))
+  row
+}
+
+fn cell(amount: Size) -> Text {
+  if amount == 0 { "-" } else { amount.with_commas() }
+}
