@@ -1,0 +1,48 @@
+const lease = 3
+
+// Each guest asks for its amount at tick `now`. Returns what each is promised.
+fn Lender.round(edit self, now: Tick, spare: Size, wanted: [Size]) -> List<Size> {
+  for guest, amount in wanted { @hear(guest, Request { wanted: amount, until: now + lease }) }
+  @lend(spare, now, now + lease).map(offer => offer?.promise.amount else 0)
+}
+
+test "guests who ask at the same time share the room" {
+  var lender = Lender.new(3)
+  expect lender.round(0, 100, [100, 100, 10]) == [45, 45, 10]
+}
+
+test "a newcomer gets only what's free, and the rest once the old promises have run out" {
+  var lender = Lender.new(2)
+  expect lender.round(0, 100, [80, 0]) == [80, 0]
+  expect lender.round(1, 100, [80, 90]) == [80, 20]
+  expect lender.round(2, 100, [0, 90]) == [0, 20]
+  expect lender.round(3, 100, [0, 90]) == [0, 20]
+  expect lender.round(4, 100, [0, 90]) == [0, 90]
+}
+
+test "when spare room shrinks, guests are cut back evenly" {
+  var lender = Lender.new(2)
+  expect lender.round(0, 100, [50, 50]) == [50, 50]
+  for now in 1..9 { expect lender.round(now, 60, [50, 50]) == [30, 30] }
+}
+
+test "an offer says how much the guest could have" {
+  var lender = Lender.new(3)
+  _ = lender.round(0, 100, [30, 0])
+  expect lender.lend(100, 1, 4).map(offer => offer?.available) == [100, 70, none]
+  expect lender.lend(20, 2, 5).map(offer => offer?.available) == [20, 0, none]
+}
+
+test "a request that was overtaken is ignored" {
+  var lender = Lender.new(1)
+  lender.hear(0, Request { wanted: 5, until: 9 })
+  lender.hear(0, Request { wanted: 70, until: 8 })
+  expect lender.round(0, 100, []) == [5]
+}
+
+test "a guest that falls silent loses its room" {
+  var lender = Lender.new(1)
+  expect lender.round(0, 100, [40]) == [40]
+  expect [1, 2, 3].map(now => lender.round(now, 100, [])) == [[40], [40], [0]]
+  expect [4, 5].map(now => lender.committed(now)) == [40, 0]
+}

@@ -1,0 +1,12 @@
+// What sites tell each other. Each message states the sender's whole position, and is sent afresh
+// every tick, so a lost one needs no retry and only the newest one matters.
+import ./promises { Promise }
+import ./scenario { Tick }
+
+// From a guest to a host: all the room that it wants there, including what it already has. The host
+// forgets the request at `until`.
+pub data Request { wanted: Size, until: Tick }
+
+// From a host to a guest. `available` is how much the guest could have in all, if it asked. That's
+// only a hint, since other guests are told of the same free room.
+pub data Offer { promise: Promise, available: Size }
