@@ -1,0 +1,62 @@
+// Works out where a site would like its own traffic to be, if it could move all of it at once.
+import ./scenario { SiteId }
+import ./seating { Seating }
+
+// One flow, as the planner sees it.
+pub data Traffic {
+  demand: Size,
+  // The other sites within its delay limit, nearest first.
+  hosts: List<SiteId>,
+  // How much of it goes to each site now.
+  routed: List<Size>,
+}
+
+pub data Room {
+  home: SiteId,
+  capacity: Size,
+  // The load that the site tries to stay under, which is at most its capacity.
+  target: Size,
+  // What each other site could lend.
+  available: List<Size>,
+}
+
+// Returns how much of each flow should go to each host. The rest stays home, to be served or
+// refused. `traffic` is in order of class, the most delay-sensitive first.
+pub fn plan(traffic: [Traffic], room: Room) -> List<List<Size>> {
+  served = choose_served(traffic, room)
+  shed = choose_shed(traffic, served, room)
+  choose_hosts(traffic, shed, room)
+}
+
+// If there isn't room for everything, the most sensitive traffic gets what there is.
+fn choose_served(traffic: [Traffic], room: Room) -> List<Size> {
+  var everywhere = room.available
+  everywhere[room.home] = room.capacity
+  var seating = Seating.new(traffic.map(each => [room.home] + each.hosts), everywhere)
+  List.filled_by(traffic.size, flow => seating.seat(flow, traffic[flow].demand))
+}
+
+// Sheds the least sensitive traffic that has somewhere to go, until the site is down to its target.
+fn choose_shed(traffic: [Traffic], served: [Size], room: Room) -> List<Size> {
+  var seating = Seating.new(traffic.map(each => each.hosts), room.available)
+  var shed = List<Size>.filled(traffic.size, 0), excess = max(served.sum() - room.target, 0)
+  for flow in reverse 0..traffic.size {
+    shed[flow] = seating.seat(flow, min(served[flow], excess))
+    excess -= shed[flow]
+  }
+
+  shed
+}
+
+// Traffic that's already away stays where it is, even if a nearer host now has room.
+fn choose_hosts(traffic: [Traffic], shed: [Size], room: Room) -> List<List<Size>> {
+  var seating = Seating.new(traffic.map(each => each.hosts), room.available), left = copy shed
+  for flow, each in traffic {
+    for host in each.hosts {
+      left[flow] -= seating.seat_at(flow, host, min(each.routed[host], left[flow]))
+    }
+  }
+
+  for flow, amount in left { _ = seating.seat(flow, amount) }
+  seating.seated
+}

@@ -1,0 +1,99 @@
+// Fits flows into the room of several sites, where each flow can use only some of them. This is a
+// maximum flow by shortest augmenting paths: a flow that finds its sites full makes others shift to
+// theirs, but never makes them lose their place.
+import ./scenario { SiteId }
+
+pub type Seating {
+  // For each flow, the sites that it can use, best first.
+  choices: List<List<SiteId>>,
+  free: List<Size>,
+  // For each flow, how much of it is at each site.
+  pub readonly seated: List<List<Size>>,
+}
+
+// One link of a chain that makes room. The flow that's being seated comes from nowhere.
+data Shift { flow: Size, from: SiteId?, to: SiteId }
+
+pub fn Seating.new(take choices: List<List<SiteId>>, take room: List<Size>) -> Seating {
+  seated = List.filled(choices.size, List<Size>.filled(room.size, 0))
+  Seating { choices, free: room, seated }
+}
+
+// Seats as much of `amount` as is free at one site, and returns how much that was.
+pub fn Seating.seat_at(edit self, flow: Size, site: SiteId, amount: Size) -> Size {
+  placed = min(amount, @free[site])
+  @free[site] -= placed
+  @seated[flow][site] += placed
+  placed
+}
+
+// Seats as much of `amount` as possible, and returns how much that was.
+pub fn Seating.seat(edit self, flow: Size, amount: Size) -> Size {
+  var left = amount
+  while left > 0 {
+    chain = @shortest_chain(flow) else break
+    var moved = min(left, @free[chain[0].to])
+    for shift in chain {
+      if shift.from is some(from) { moved = min(moved, @seated[shift.flow][from]) }
+    }
+
+    @free[chain[0].to] -= moved
+    for shift in chain {
+      @seated[shift.flow][shift.to] += moved
+      if shift.from is some(from) { @seated[shift.flow][from] -= moved }
+    }
+
+    left -= moved
+  }
+
+  amount - left
+}
+
+// Returns the fewest shifts that make room for `flow`, starting with the one into free room. Where
+// there's a choice, flows later in the list are the ones to shift.
+fn Seating.shortest_chain(self, flow: Size) -> List<Shift>? {
+  var shift_into = List<Shift?>.filled(@free.size, none)
+  var is_queued = List.filled_by(@choices.size, other => other == flow)
+  var queue = Deque<(Size, SiteId?)>()
+  queue.push_back((flow, none))
+  while queue.pop_front() is some((mover, from)) {
+    for site in @choices[mover] {
+      if shift_into[site] is not none { continue }
+      shift_into[site] = Shift { flow: mover, from, to: site }
+      if @free[site] > 0 { return trace_back(shift_into, site) }
+
+      for other in reverse 0..@choices.size {
+        if not is_queued[other] and @seated[other][site] > 0 {
+          is_queued[other] = true
+          queue.push_back((other, site))
+        }
+      }
+    }
+  }
+
+  none
+}
+
+fn trace_back(shift_into: [Shift?], end: SiteId) -> List<Shift> {
+  var chain = List<Shift>(), site = end
+  loop {
+    shift = shift_into[site] else panic("the search came through this site")
+    chain.push(shift)
+    site = shift.from else return chain
+  }
+}
+
+test "a flow fills its best site first" {
+  var seating = Seating.new([[1, 0]], [10, 4])
+  expect seating.seat(0, 9) == 9
+  expect seating.seated == [[5, 4]]
+  expect seating.seat(0, 9) == 5
+}
+
+test "others shift along a chain, and only as far as is needed" {
+  var seating = Seating.new([[1, 2], [0, 1], [0]], [10, 10, 10])
+  expect [0, 1].map(flow => seating.seat(flow, 10)) == [10, 10]
+  expect seating.seat(2, 3) == 3
+  expect seating.seated == [[0, 7, 3], [7, 3, 0], [3, 0, 0]]
+  expect seating.seat(2, 99) == 7
+}
