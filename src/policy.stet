@@ -1,0 +1,12 @@
+// The settings that every site follows.
+
+pub type Positive = Size where it >= 1
+
+pub data Policy {
+  // The most traffic that a site moves to hosts in a tick, and the most that it takes back.
+  step: Positive,
+  // The most that it brings home in a tick by its own choice.
+  return_step: Positive,
+  // How long room has to have been spare before a site relies on it.
+  calm_ticks: Size = 10,
+} where return_step <= step, "return_step can't be more than step"

@@ -1,0 +1,138 @@
+// A site's rules for its own traffic: how it moves toward the plan, a step at a time.
+import ./planner { Room, Traffic }
+import ./policy { Policy }
+import ./recent { Recent }
+import ./route { Route }
+import ./scenario { Flow, SiteId }
+
+pub type Router {
+  policy: Policy,
+  // The most delay-sensitive first.
+  pub readonly routes: List<Route>,
+  // How much of each flow the latest plans have had away from home.
+  needs: List<Recent>,
+}
+
+// What a host has promised this site.
+pub data Lease {
+  // The largest promise that hasn't run out. Traffic may stay in this much room.
+  held: Size,
+  // The newest promise. Traffic only moves into this much, since the rest is about to run out.
+  renewed: Size,
+} where renewed <= held
+
+// `flows` is in order of class, the most delay-sensitive first.
+pub fn Router.new(policy: Policy, flows: [Frozen<Flow>]) -> Router {
+  Router {
+    policy,
+    routes: flows.map(flow => Route.new(flow)),
+    needs: List.filled(flows.size, Recent.new(policy.calm_ticks)),
+  }
+}
+
+// Takes one tick's steps, given each flow's demand and each site's lease. Returns how much room to
+// ask each site for.
+pub fn Router.steer(edit self, demand: [Size], room: Room, leases: [Lease]) -> List<Size> {
+  // No host is sent more than it has promised.
+  tested claim every host, lease in leases { routed_to(@routes, host) <= lease.held }
+
+  drop_unpromised(edit @routes, leases)
+
+  traffic = List.filled_by(@routes.size, flow => {
+    Traffic { demand: demand[flow], hosts: @routes[flow].hosts, routed: @routes[flow].routed }
+  })
+
+  goals = planner.plan(traffic, room)
+  for flow, goal in goals { @needs[flow].record(goal.sum()) }
+  recent_needs = @needs.map(need => need.highest())
+
+  drop_unused(edit @routes, goals, recent_needs, demand)
+  step_left = make_way(edit @routes, goals, room.available, @policy.step)
+  bring_home(edit @routes, goals, recent_needs, min(@policy.return_step, step_left))
+  move_out(edit @routes, goals, leases, @policy.step)
+
+  List.filled_by(leases.size, host => room_wanted(@routes, goals, host))
+}
+
+pub spec fn routed_to(routes: [Route], host: SiteId) -> Int {
+  routes.sum(route => route.routed.get(host) else 0)
+}
+
+// Traffic whose promise has run out comes home at once, the least sensitive first. This is the one
+// move that has no step limit, since the host may have lent that room to someone else.
+fn drop_unpromised(edit routes: [Route], leases: [Lease]) {
+  for host, lease in leases {
+    var excess = routes.sum(route => route.routed[host]) - lease.held
+    for flow in reverse 0..routes.size {
+      if excess <= 0 { break }
+      amount = min(excess, routes[flow].routed[host])
+      routes[flow].lower(host, amount)
+      excess -= amount
+    }
+  }
+}
+
+// Gives up room that has no requests to fill it, and hasn't been needed lately. No traffic moves.
+fn drop_unused(edit routes: [Route], goals: [List<Size>], recent_needs: [Size], demand: [Size]) {
+  for flow, goal in goals {
+    routes[flow].withdraw_to(max(demand[flow], recent_needs[flow]), goal)
+  }
+}
+
+// Where a host can't hold both what's there and what's planned for it, takes back traffic that the
+// plan has at home, without waiting for calm. Returns what's left of `step`.
+fn make_way(edit routes: [Route], goals: [List<Size>], available: [Size], step: Size) -> Size {
+  var left = step
+  for host, room in available {
+    var crowding = room_wanted(routes, goals, host) - room
+    for flow, goal in reverse goals {
+      if crowding <= 0 { break }
+      unplanned = min(routes[flow].routed[host] - goal[host], routes[flow].away() - goal.sum())
+      amount = min(unplanned, min(crowding, left))
+      if amount > 0 {
+        routes[flow].lower(host, amount)
+        crowding -= amount
+        left -= amount
+      }
+    }
+  }
+
+  left
+}
+
+// Brings home what hasn't had to be away in any recent tick, the most sensitive first.
+fn bring_home(edit routes: [Route], goals: [List<Size>], recent_needs: [Size], step: Size) {
+  var left = step
+  for flow, goal in goals {
+    away = routes[flow].away()
+    routes[flow].withdraw_to(max(recent_needs[flow], away - left), goal)
+    left -= away - routes[flow].away()
+  }
+}
+
+// Moves traffic into promised room, the least sensitive first. It comes from home, or if enough of
+// its flow is away already, from a host that it has to leave.
+fn move_out(edit routes: [Route], goals: [List<Size>], leases: [Lease], step: Size) {
+  var left = step
+  for flow, goal in reverse goals {
+    for host in copy routes[flow].hosts {
+      missing = goal[host] - routes[flow].routed[host]
+      if missing <= 0 { continue }
+      unused = leases[host].renewed - routes.sum(route => route.routed[host])
+      amount = min(missing, min(unused, left))
+      if amount <= 0 { continue }
+
+      away = routes[flow].away()
+      routes[flow].raise(host, amount)
+      routes[flow].withdraw_to(max(away, goal.sum()), goal)
+      left -= amount
+    }
+  }
+}
+
+// Room for the traffic that's at the host, and for what's still to come.
+fn room_wanted(routes: [Route], goals: [List<Size>], host: SiteId) -> Size {
+  var wanted: Size = 0
+  for flow, route in routes { wanted += max(route.routed[host], goals[flow][host]) }
+  wanted
+}
