@@ -1,5 +1,6 @@
 {
   "ticks": 100,
+  "policy": {"step": 100, "return_step": 25},
   "classes": {
     "interactive": {"limit_ms": 25},
     "video": {"limit_ms": 60},

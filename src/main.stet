@@ -37,7 +37,7 @@ fn load(file: cli.FileOrDash) -> Scenario {
 fn run(options: Options) {
   scenario = load(options.scenario)
   var simulation = Simulation.new(scenario)
-  while not simulation.is_over() { simulation.advance() }
+  while not simulation.is_over() { _ = simulation.advance() }
   output = report.served_table(scenario.sites, simulation.totals)
   io.with_stdout(add => add(output)) catch e {
     fail Failure { problem: :output_lost, message: "the output is incomplete: {e.text()}" }

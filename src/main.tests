@@ -14,6 +14,7 @@ test "the table shows what was served and refused" with scenarios {
   input = """
     \{
       "ticks": 10,
+      "policy": \{"step": 10, "return_step": 5},
       "classes": \{"bulk": \{"limit_ms": 200}, "chat": \{"limit_ms": 30}},
       "sites": \{"oslo": \{"capacity": 150}, "rome": \{"capacity": 80}},
       "regions": \{

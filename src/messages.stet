@@ -1,7 +1,10 @@
 // What sites tell each other. Each message states the sender's whole position, and is sent afresh
 // every tick, so a lost one needs no retry and only the newest one matters.
 import ./promises { Promise }
-import ./scenario { Tick }
+import ./scenario { SiteId, Tick }
+
+pub data Message { from: SiteId, to: SiteId, body: Body }
+pub type Body = request(Request) | offer(Offer)
 
 // From a guest to a host: all the room that it wants there, including what it already has. The host
 // forgets the request at `until`.

@@ -1,6 +1,7 @@
 // The settings that every site follows.
 
 pub type Positive = Size where it >= 1
+pub type Percent = Int where 0 <= it <= 100
 
 pub data Policy {
   // The most traffic that a site moves to hosts in a tick, and the most that it takes back.
@@ -9,4 +10,8 @@ pub data Policy {
   return_step: Positive,
   // How long room has to have been spare before a site relies on it.
   calm_ticks: Size = 10,
+  // How long a request or a promise lasts, from the tick when it's sent.
+  lease_ticks: Positive = 8,
+  // A site sheds traffic above this much of its capacity, and lends what's spare below it.
+  target_percent: Percent = 90,
 } where return_step <= step, "return_step can't be more than step"

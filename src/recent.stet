@@ -16,12 +16,18 @@ pub fn Recent.highest(self) -> Size {
   highest
 }
 
+pub fn Recent.lowest(self) -> Size {
+  var lowest = @values.last() else panic("a value has been recorded")
+  for value in @values { lowest = min(lowest, value) }
+  lowest
+}
+
 test "a value counts in its own tick, and for look_back more" {
   var recent = Recent.new(2)
-  highest = [9, 1, 2, 1, 1, 1].map(value => {
+  ranges = [9, 1, 2, 3, 3, 3].map(value => {
     recent.record(value)
-    recent.highest()
+    (recent.lowest(), recent.highest())
   })
 
-  expect highest == [9, 9, 9, 2, 2, 1]
+  expect ranges == [(9, 9), (1, 9), (1, 9), (1, 3), (2, 3), (3, 3)]
 }

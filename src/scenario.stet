@@ -1,5 +1,6 @@
 // What is simulated: the sites, the traffic and how both change. Amounts of traffic are requests
 // per tick.
+import ./policy { Policy }
 
 pub type Tick = Size
 
@@ -8,6 +9,7 @@ pub type SiteId = Size
 
 pub data Scenario {
   ticks: Tick,
+  policy: Policy,
   sites: List<SiteSetup>,
   // In the order of the file's regions, and within a region, the most delay-sensitive class first.
   demands: List<Demand>,

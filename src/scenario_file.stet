@@ -1,11 +1,13 @@
 // Reads a scenario from JSON, and checks that it makes sense. README.md describes the format.
 import json { Json }
+import ./policy { Policy }
 import ./scenario { Change, Demand, Flow, Scenario, Schedule, SiteId, SiteSetup, Tick }
 
 pub data BadScenario { message: Text }
 
 data ScenarioFile {
   ticks: Tick,
+  policy: Policy,
   classes: Map<Text, ClassEntry>,
   sites: Map<Text, SiteEntry>,
   regions: Map<Text, RegionEntry>,
@@ -35,7 +37,7 @@ pub fn parse(source: [u8]) -> Scenario {
   for name, region in file.regions { demands.append(read_region(file, name, region)) }
   check_countable(file.ticks, demands)
 
-  Scenario { ticks: file.ticks, sites, demands }
+  Scenario { ticks: file.ticks, policy: file.policy, sites, demands }
 }
 
 fn read_site(name: Str, site: SiteEntry) -> SiteSetup {

@@ -1,6 +1,6 @@
 const valid = """
   \{
-    "ticks": 10,
+    "ticks": 10, "policy": \{"step": 10, "return_step": 5},
     "classes": \{"bulk": \{"limit_ms": 200}, "chat": \{"limit_ms": 30}, "game": \{"limit_ms": 1}},
     "sites": \{
       "oslo": \{"capacity": 100, "changes": [\{"at": 7, "capacity": 5}, \{"at": 3, "capacity": 50}]},
@@ -65,6 +65,12 @@ test "misspelled fields, repeated names and numbers out of range are refused" {
   expect complaint(`"lima"`, `"rome"`).contains("appears twice")
   expect complaint(`"capacity": 80`, `"capacity": -1`).contains("must be at least 0")
   expect complaint(`"chat": 20`, `"chat": 10000000000000000`).starts_with("too many requests")
+}
+
+test "a policy has to make sense" {
+  expect complaint(`"step": 10`, `"step": 4`).contains("return_step can't be more than step")
+  expect complaint(`"return_step": 5`, `"return_step": 0`).contains("return_step")
+  expect complaint(`"step": 10`, `"step": 10, "target_percent": 101`).contains("target_percent")
 }
 
 test "a damaged file is read or refused, and never panics" (position: u16, new_byte: u8?) {

@@ -1,30 +1,65 @@
-// Runs a scenario one tick at a time.
+// Runs a scenario one tick at a time. In each tick, messages arrive, the sites decide, and then the
+// requests are served.
 import ./admission
-import ./scenario { Scenario, Tick }
+import ./messages { Message }
+import ./scenario { Scenario, SiteId, Tick }
+import ./site { Conditions, Site }
 import ./tally { Tally }
 
 pub type Simulation {
   scenario: Scenario,
+  pub readonly sites: List<Site>,
+  // For each site, its flows' positions in the scenario's demands, in the order of its routes.
+  flows_at: List<List<Size>>,
+  in_flight: List<Message>,
   pub readonly now: Tick,
   // One tally for each of the scenario's demands, over all the ticks so far.
   pub readonly totals: List<Tally>,
 }
 
 pub fn Simulation.new(take scenario: Scenario) -> Simulation {
-  totals = scenario.demands.map(demand => Tally.new(demand.flow))
-  Simulation { scenario, now: 0, totals }
+  flows = scenario.demands.map(demand => demand.flow)
+  site_count = scenario.sites.size
+  flows_at = List.filled_by(site_count, id => {
+    List<Size>
+      .filled_by(flows.size, index => index)
+      .filter(index => flows[index].home == id)
+      .sorted_by(index => flows[index].limit_ms)
+  })
+
+  sites = List.filled_by(site_count, id => {
+    Site.new(id, site_count, scenario.policy, flows_at[id].map(index => flows[index]))
+  })
+
+  totals = flows.map(flow => Tally.new(flow))
+  Simulation { scenario, sites, flows_at, in_flight: [], now: 0, totals }
 }
 
 pub fn Simulation.is_over(self) -> Bool { @now >= @scenario.ticks }
 
-pub fn Simulation.advance(edit self) {
-  var tallies = @scenario.demands.map(demand => {
-    var tally = Tally.new(demand.flow)
-    tally.send(demand.flow.home, demand.requests.at(@now))
-    tally
-  })
+// Runs a tick, and returns its tally for each of the scenario's demands.
+pub fn Simulation.advance(edit self) -> List<Tally> {
+  demand = @scenario.demands.map(each => each.requests.at(@now))
+  capacities = @scenario.sites.map(site => site.capacity.at(@now))
+  @negotiate(demand, capacities)
 
-  for id, site in @scenario.sites { admission.admit(edit tallies, id, site.capacity.at(@now)) }
+  var tallies = List.filled_by(demand.size, index => @dispatch(index, demand[index]))
+  for id, capacity in capacities { admission.admit(edit tallies, id, capacity) }
   for index, tally in tallies { @totals[index].add(tally) }
   @now += 1
+  tallies
+}
+
+fn Simulation.negotiate(edit self, demand: [Size], capacities: [Size]) {
+  for message in replace(edit @in_flight, []) { @sites[message.to].receive(message, @now) }
+  for id, capacity in capacities {
+    conditions = Conditions { demand: @flows_at[id].map(index => demand[index]), capacity }
+    @in_flight.append(@sites[id].act(conditions, @now))
+  }
+}
+
+fn Simulation.dispatch(self, index: Size, demand: Size) -> Tally {
+  home = @scenario.demands[index].flow.home
+  position = @flows_at[home].find(index) else panic("a flow's home has a route for it")
+  @sites[home].router.routes[position].dispatch(demand)
 }

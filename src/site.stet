@@ -1,0 +1,100 @@
+// The rules that each site follows. A site knows the time, its own demand and capacity, and what
+// messages have told it, and nothing else.
+import ./lender { Lender }
+import ./messages { Message, Offer, Request }
+import ./planner { Room }
+import ./policy { Policy }
+import ./promises { Promise, Promises }
+import ./recent { Recent }
+import ./router { Lease, Router }
+import ./scenario { Flow, SiteId, Tick }
+
+pub type Site {
+  id: SiteId,
+  policy: Policy,
+  pub readonly router: Router,
+  pub readonly lender: Lender,
+  // The sites that can take at least one of this site's flows.
+  hosts: List<SiteId>,
+  // One for each site.
+  heard: List<HeardFromHost>,
+  spare: Recent,
+}
+
+// What a site measures for itself in a tick. `demand` has an amount for each of its flows.
+pub data Conditions { demand: List<Size>, capacity: Size }
+
+type HeardFromHost { promises: Promises, newest: Offer }
+
+// `flows` are those whose home this is, the most delay-sensitive first.
+pub fn Site.new(id: SiteId, site_count: Size, policy: Policy, flows: [Frozen<Flow>]) -> Site {
+  router = Router.new(policy, flows)
+  no_offer = Offer { promise: Promise { amount: 0, until: 0 }, available: 0 }
+  Site {
+    id,
+    policy,
+    hosts: Set.of(router.routes.flat_map(route => route.hosts)).keys(),
+    router,
+    lender: Lender.new(site_count),
+    heard: List.filled(site_count, HeardFromHost { promises: Promises.new(), newest: no_offer }),
+    spare: Recent.new(policy.calm_ticks),
+  }
+}
+
+pub fn Site.receive(edit self, message: Message, now: Tick) {
+  match message.body {
+    :request(request) => @lender.hear(message.from, request)
+    :offer(offer) => @heard[message.from].add(offer, now)
+  }
+}
+
+// Makes this tick's decisions, and returns the messages to send.
+pub fn Site.act(edit self, conditions: Conditions, now: Tick) -> List<Message> {
+  target = conditions.capacity * @policy.target_percent / 100
+  @act_as_guest(conditions.demand, conditions.capacity, target, now)
+    + @act_as_host(max(target - conditions.demand.sum(), 0), now)
+}
+
+// Guests play no part here, so a site never sends its own traffic away to make room for them.
+fn Site.act_as_guest(
+  edit self,
+  demand: [Size],
+  capacity: Size,
+  target: Size,
+  now: Tick,
+) -> List<Message> {
+  room = Room { home: @id, capacity, target, available: @heard.map(host => host.available(now)) }
+  wanted = @router.steer(demand, room, @heard.map(host => host.lease(now)))
+
+  // Even a request for nothing is answered, so the site knows where there's room before it needs
+  // any.
+  until = now + @policy.lease_ticks
+  @hosts.map(to => Message { from: @id, to, body: :request(Request { wanted: wanted[to], until }) })
+}
+
+// Lends only what's been spare all through the recent ticks, so that a short dip in this site's
+// demand doesn't draw in traffic that would soon have to leave.
+fn Site.act_as_host(edit self, spare: Size, now: Tick) -> List<Message> {
+  @spare.record(spare)
+  var messages = List<Message>()
+  for to, offer in @lender.lend(@spare.lowest(), now, now + @policy.lease_ticks) {
+    if offer is some(made) { messages.push(Message { from: @id, to, body: :offer(made) }) }
+  }
+
+  messages
+}
+
+// Every promise lasts equally long, so the one that ends last is the newest.
+fn HeardFromHost.add(edit self, offer: Offer, now: Tick) {
+  @promises.add(offer.promise, now)
+  if offer.promise.until > @newest.promise.until { @newest = offer }
+}
+
+fn HeardFromHost.available(self, now: Tick) -> Size {
+  if now < @newest.promise.until { @newest.available } else { 0 }
+}
+
+fn HeardFromHost.lease(self, now: Tick) -> Lease {
+  renewed = if now < @newest.promise.until { @newest.promise.amount } else { 0 }
+  Lease { held: @promises.room_at(now), renewed }
+}
