@@ -1,4 +1,4 @@
-// spill SCENARIO
+// spill SCENARIO [--seed N]
 //
 // Simulates a scenario, and prints where each region was served.
 import cli
@@ -12,6 +12,7 @@ import ./simulation { Simulation }
 // Simulates delivery sites that spill their excess traffic to each other.
 data Options {
   scenario: cli.FileOrDash,  // a JSON file, or - for standard input
+  seed: Int?,                // use this seed for the network's faults, in place of the scenario's
 }
 
 Options is cli.Cli { scenario as "SCENARIO" }
@@ -35,10 +36,14 @@ fn load(file: cli.FileOrDash) -> Scenario {
 }
 
 fn run(options: Options) {
-  scenario = load(options.scenario)
+  var scenario = load(options.scenario)
+  if options.seed is some(seed) { scenario.faults.seed = seed }
+
   var simulation = Simulation.new(scenario)
   while not simulation.is_over() { _ = simulation.advance() }
   output = report.served_table(scenario.sites, simulation.totals)
+    + "\n"
+    + report.message_counts(simulation.network)
   io.with_stdout(add => add(output)) catch e {
     fail Failure { problem: :output_lost, message: "the output is incomplete: {e.text()}" }
   }

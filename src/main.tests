@@ -30,6 +30,8 @@ test "the table shows what was served and refused" with scenarios {
     south   chat       30      -    30        -
     total           1,730  1,500    30      200
 
+    messages: 0 sent, 0 lost, 0 repeated
+
     """
   with_tool(() => {
     expect run_command("-", input: input) == CommandResult { stdout: table_text }
@@ -40,6 +42,15 @@ test "a scenario is read from a file or from standard input" with scenarios {
   with_tool(() => {
     expect run_command("surge.json").stdout.contains("england")
     expect run_command("-", input: surge.utf8_lossy()) == run_command("surge.json")
+  })
+}
+
+test "a seed repeats a run, and --seed replaces the scenario's" with scenarios {
+  input =
+    surge.utf8_lossy().replace(`"policy"`, `"network": {"seed": 5, "loss_percent": 40}, "policy"`)
+  with_tool(() => {
+    expect run_command("- --seed 5", input: input) == run_command("-", input: input)
+    expect run_command("- --seed 6", input: input).stdout != run_command("-", input: input).stdout
   })
 }
 

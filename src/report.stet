@@ -1,5 +1,6 @@
 // The tables that the command prints.
 import unicode { Align }
+import ./network { Network }
 import ./scenario { SiteSetup }
 import ./tally { Tally }
 
@@ -28,6 +29,11 @@ fn served_row(region: Str, class: Str, demand: Size, served: [Size], refused: Si
   row.append(served.map(cell))
   row.push(cell(refused))
   row
+}
+
+pub fn message_counts(network: Network) -> Text {
+  "messages: {network.sent.with_commas()} sent, {network.lost.with_commas()} lost, "
+    + "{network.repeated.with_commas()} repeated\n"
 }
 
 fn cell(amount: Size) -> Text {

@@ -1,6 +1,6 @@
 // What is simulated: the sites, the traffic and how both change. Amounts of traffic are requests
 // per tick.
-import ./policy { Policy }
+import ./policy { Percent, Policy, Positive }
 
 pub type Tick = Size
 
@@ -10,10 +10,27 @@ pub type SiteId = Size
 pub data Scenario {
   ticks: Tick,
   policy: Policy,
+  faults: Faults,
   sites: List<SiteSetup>,
   // In the order of the file's regions, and within a region, the most delay-sensitive class first.
   demands: List<Demand>,
 }
+
+// How the network treats the sites' messages.
+pub data Faults {
+  seed: Int = 1,
+  loss_percent: Percent = 0,
+  repeat_percent: Percent = 0,
+  max_delay_ticks: Positive = 1,
+  cuts: List<Cut> = [],
+}
+
+// No message gets between these sites and the others.
+pub data Cut { sites: List<SiteId>, during: Period }
+
+pub data Period { from: Tick, until: Tick } where from < until, "until has to be after from"
+
+pub fn Period.has(self, now: Tick) -> Bool { @from <= now < @until }
 
 pub data SiteSetup { name: Text, capacity: Schedule }
 

@@ -1,19 +1,32 @@
 // Reads a scenario from JSON, and checks that it makes sense. README.md describes the format.
 import json { Json }
-import ./policy { Policy }
-import ./scenario { Change, Demand, Flow, Scenario, Schedule, SiteId, SiteSetup, Tick }
+import ./policy { Percent, Policy, Positive }
+import ./scenario {
+  Change, Cut, Demand, Faults, Flow, Period, Scenario, Schedule, SiteId, SiteSetup, Tick,
+}
 
 pub data BadScenario { message: Text }
 
 data ScenarioFile {
   ticks: Tick,
   policy: Policy,
+  network: NetworkEntry = NetworkEntry {},
   classes: Map<Text, ClassEntry>,
   sites: Map<Text, SiteEntry>,
   regions: Map<Text, RegionEntry>,
 }
 
 ScenarioFile is Json
+
+data NetworkEntry {
+  seed: Int = 1,
+  loss_percent: Percent = 0,
+  repeat_percent: Percent = 0,
+  max_delay_ticks: Positive = 1,
+  cuts: List<CutEntry> = [],
+}
+
+data CutEntry { sites: List<Text>, during: Period }
 
 data ClassEntry { limit_ms: Size }
 
@@ -37,7 +50,21 @@ pub fn parse(source: [u8]) -> Scenario {
   for name, region in file.regions { demands.append(read_region(file, name, region)) }
   check_countable(file.ticks, demands)
 
-  Scenario { ticks: file.ticks, policy: file.policy, sites, demands }
+  Scenario { ticks: file.ticks, policy: file.policy, faults: read_faults(file), sites, demands }
+}
+
+fn read_faults(file: ScenarioFile) -> Faults {
+  site_names = file.sites.keys()
+  network = file.network
+  Faults {
+    seed: network.seed,
+    loss_percent: network.loss_percent,
+    repeat_percent: network.repeat_percent,
+    max_delay_ticks: network.max_delay_ticks,
+    cuts: network.cuts.map(cut => {
+      Cut { sites: cut.sites.map(name => find_site(site_names, name, "a cut")), during: cut.during }
+    }),
+  }
 }
 
 fn read_site(name: Str, site: SiteEntry) -> SiteSetup {

@@ -14,6 +14,10 @@ const valid = """
         "demand": \{"chat": 20},
         "changes": [\{"at": 4, "demand": \{"bulk": 9}}, \{"at": 6, "demand": \{"chat": 2}}]
       }
+    },
+    "network": \{
+      "seed": 7, "loss_percent": 20, "repeat_percent": 3, "max_delay_ticks": 4,
+      "cuts": [\{"sites": ["rome"], "during": \{"from": 2, "until": 5}}]
     }
   }
   """
@@ -71,6 +75,15 @@ test "a policy has to make sense" {
   expect complaint(`"step": 10`, `"step": 4`).contains("return_step can't be more than step")
   expect complaint(`"return_step": 5`, `"return_step": 0`).contains("return_step")
   expect complaint(`"step": 10`, `"step": 10, "target_percent": 101`).contains("target_percent")
+}
+
+test "the network's faults are read and checked" {
+  cuts = [Cut { sites: [1], during: Period { from: 2, until: 5 } }]
+  expect parse(valid).faults
+    == Faults { seed: 7, loss_percent: 20, repeat_percent: 3, max_delay_ticks: 4, cuts }
+  expect complaint(`["rome"]`, `["bern"]`) == "a cut names an unknown site: bern"
+  expect complaint(`"until": 5`, `"until": 2`).contains("until has to be after from")
+  expect complaint(`"max_delay_ticks": 4`, `"max_delay_ticks": 0`).contains("max_delay_ticks")
 }
 
 test "a damaged file is read or refused, and never panics" (position: u16, new_byte: u8?) {

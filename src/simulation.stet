@@ -1,7 +1,7 @@
 // Runs a scenario one tick at a time. In each tick, messages arrive, the sites decide, and then the
 // requests are served.
 import ./admission
-import ./messages { Message }
+import ./network { Network }
 import ./scenario { Scenario, SiteId, Tick }
 import ./site { Conditions, Site }
 import ./tally { Tally }
@@ -11,7 +11,7 @@ pub type Simulation {
   pub readonly sites: List<Site>,
   // For each site, its flows' positions in the scenario's demands, in the order of its routes.
   flows_at: List<List<Size>>,
-  in_flight: List<Message>,
+  pub readonly network: Network,
   pub readonly now: Tick,
   // One tally for each of the scenario's demands, over all the ticks so far.
   pub readonly totals: List<Tally>,
@@ -32,7 +32,7 @@ pub fn Simulation.new(take scenario: Scenario) -> Simulation {
   })
 
   totals = flows.map(flow => Tally.new(flow))
-  Simulation { scenario, sites, flows_at, in_flight: [], now: 0, totals }
+  Simulation { network: Network.new(scenario.faults), scenario, sites, flows_at, now: 0, totals }
 }
 
 pub fn Simulation.is_over(self) -> Bool { @now >= @scenario.ticks }
@@ -51,10 +51,10 @@ pub fn Simulation.advance(edit self) -> List<Tally> {
 }
 
 fn Simulation.negotiate(edit self, demand: [Size], capacities: [Size]) {
-  for message in replace(edit @in_flight, []) { @sites[message.to].receive(message, @now) }
+  for message in @network.deliver(@now) { @sites[message.to].receive(message, @now) }
   for id, capacity in capacities {
     conditions = Conditions { demand: @flows_at[id].map(index => demand[index]), capacity }
-    @in_flight.append(@sites[id].act(conditions, @now))
+    for message in @sites[id].act(conditions, @now) { @network.send(message, @now) }
   }
 }
 

@@ -1,3 +1,4 @@
+import ./scenario { Cut, Faults, Period }
 import ./scenario_file
 
 const surge: [u8] = embed "../examples/surge.json"
@@ -41,4 +42,28 @@ test "two sites that overload at once share their neighbor, and don't swamp it" 
   guests = ticks[49].filter(tally => sent_away(tally) > 0)
   expect guests.map(tally => "{tally.flow.region} {tally.flow.class} {tally.served[1]}")
     == ["illinois video 200", "new-york video 200"]
+}
+
+test "a bad network delays the spill, but it settles with nothing refused" {
+  var scenario = scenario_file.parse(surge)
+  seed = each(0..20)
+  scenario.faults = Faults { seed, loss_percent: 20, repeat_percent: 20, max_delay_ticks: 3 }
+  ticks = run(scenario)
+  for tallies in ticks[40..60] {
+    expect tallies.map(sent_away) == [0, 150, 200, 0, 0, 0, 0, 0, 0]
+    expect tallies.all(tally => tally.refused == 0)
+  }
+
+  expect ticks[99].all(tally => sent_away(tally) == 0)
+}
+
+test "a site that's cut off keeps its room until the promises run out, and regains it afterward" {
+  var scenario = scenario_file.parse(surge)
+  scenario.faults.cuts = [Cut { sites: [0], during: Period { from: 30, until: 45 } }]
+  away = run(scenario).map(tallies => tallies.sum(sent_away))
+
+  // The last promise to get through is sent at 29, and lasts for 8 ticks.
+  expect away[30..37].all(amount => amount == 350)
+  expect away[37..49].all(amount => amount == 0)
+  expect away[49..53] == [100, 200, 300, 350]
 }
