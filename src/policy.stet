@@ -12,6 +12,11 @@ pub data Policy {
   calm_ticks: Size = 10,
   // How long a request or a promise lasts, from the tick when it's sent.
   lease_ticks: Positive = 8,
+  // How long before its maintenance a site starts to empty.
+  notice_ticks: Size = 20,
   // A site sheds traffic above this much of its capacity, and lends what's spare below it.
   target_percent: Percent = 90,
-} where return_step <= step, "return_step can't be more than step"
+}
+  where return_step <= step, "return_step can't be more than step",
+    // Otherwise a site could promise room for a time when it will be closed.
+    lease_ticks <= notice_ticks, "lease_ticks can't be more than notice_ticks"

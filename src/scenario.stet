@@ -32,7 +32,16 @@ pub data Period { from: Tick, until: Tick } where from < until, "until has to be
 
 pub fn Period.has(self, now: Tick) -> Bool { @from <= now < @until }
 
-pub data SiteSetup { name: Text, capacity: Schedule }
+pub data SiteSetup { name: Text, capacity: Schedule, maintenance: List<Period> }
+
+pub fn SiteSetup.capacity_at(self, now: Tick) -> Size {
+  if @is_closed_within(0, now) { 0 } else { @capacity.at(now) }
+}
+
+// Whether the site is closed for maintenance now, or will be in one of the next `ticks`.
+pub fn SiteSetup.is_closed_within(self, ticks: Size, now: Tick) -> Bool {
+  @maintenance.any(period => period.from <= now + ticks and now < period.until)
+}
 
 pub data Demand { flow: Frozen<Flow>, requests: Schedule }
 
@@ -65,6 +74,13 @@ test "a change applies from its own tick until the next change" {
   schedule = Schedule { changes: [Change { at: 2, amount: 7 }, Change { at: 4, amount: 3 }] }
   expect [0, 1, 2, 3, 4, 99].map(now => schedule.at(now)) == [0, 0, 7, 7, 3, 3]
   expect schedule.peak() == 7
+}
+
+test "a site has no capacity during maintenance, and sees it coming" {
+  capacity = Schedule { changes: [Change { at: 0, amount: 7 }] }
+  site = SiteSetup { name: "s", capacity, maintenance: [Period { from: 3, until: 5 }] }
+  expect [2, 3, 4, 5].map(now => site.capacity_at(now)) == [7, 0, 0, 7]
+  expect [0, 1, 4, 5].map(now => site.is_closed_within(2, now)) == [false, true, true, false]
 }
 
 test "a flow may use a site at its limit, but none beyond it or out of reach" {

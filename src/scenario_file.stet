@@ -30,7 +30,12 @@ data CutEntry { sites: List<Text>, during: Period }
 
 data ClassEntry { limit_ms: Size }
 
-data SiteEntry { capacity: Size, changes: List<CapacityChange> = [] }
+data SiteEntry {
+  capacity: Size,
+  changes: List<CapacityChange> = [],
+  maintenance: List<Period> = [],
+}
+
 data CapacityChange { at: Tick, capacity: Size }
 
 data RegionEntry {
@@ -69,7 +74,8 @@ fn read_faults(file: ScenarioFile) -> Faults {
 
 fn read_site(name: Str, site: SiteEntry) -> SiteSetup {
   changes = site.changes.map(change => Change { at: change.at, amount: change.capacity })
-  SiteSetup { name, capacity: read_schedule("the capacity of {name}", site.capacity, changes) }
+  capacity = read_schedule("the capacity of {name}", site.capacity, changes)
+  SiteSetup { name, capacity, maintenance: site.maintenance }
 }
 
 // Returns a Demand for each class in which the region ever has traffic.

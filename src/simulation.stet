@@ -40,7 +40,7 @@ pub fn Simulation.is_over(self) -> Bool { @now >= @scenario.ticks }
 // Runs a tick, and returns its tally for each of the scenario's demands.
 pub fn Simulation.advance(edit self) -> List<Tally> {
   demand = @scenario.demands.map(each => each.requests.at(@now))
-  capacities = @scenario.sites.map(site => site.capacity.at(@now))
+  capacities = @scenario.sites.map(site => site.capacity_at(@now))
   @negotiate(demand, capacities)
 
   var tallies = List.filled_by(demand.size, index => @dispatch(index, demand[index]))
@@ -53,7 +53,12 @@ pub fn Simulation.advance(edit self) -> List<Tally> {
 fn Simulation.negotiate(edit self, demand: [Size], capacities: [Size]) {
   for message in @network.deliver(@now) { @sites[message.to].receive(message, @now) }
   for id, capacity in capacities {
-    conditions = Conditions { demand: @flows_at[id].map(index => demand[index]), capacity }
+    conditions = Conditions {
+      demand: @flows_at[id].map(index => demand[index]),
+      capacity,
+      is_closing: @scenario.sites[id].is_closed_within(@scenario.policy.notice_ticks, @now),
+    }
+
     for message in @sites[id].act(conditions, @now) { @network.send(message, @now) }
   }
 }

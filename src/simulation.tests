@@ -3,6 +3,7 @@ import ./scenario_file
 
 const surge: [u8] = embed "../examples/surge.json"
 const shared_neighbor: [u8] = embed "../examples/shared-neighbor.json"
+const maintenance: [u8] = embed "../examples/maintenance.json"
 
 // Returns every tick's tallies.
 fn run(scenario: Scenario) -> List<List<Tally>> {
@@ -66,4 +67,20 @@ test "a site that's cut off keeps its room until the promises run out, and regai
   expect away[30..37].all(amount => amount == 350)
   expect away[37..49].all(amount => amount == 0)
   expect away[49..53] == [100, 200, 300, 350]
+}
+
+test "a site empties before its maintenance, and its guests find another host" {
+  var scenario = scenario_file.parse(maintenance)
+  scenario.faults.seed = each(0..20)
+  ticks = run(scenario)
+  served_at_osaka = ticks.map(tallies => tallies.sum(tally => tally.served[1]))
+
+  // Osaka is hosting Tokyo's excess when its notice begins, at 30. It's closed from 50 until 80.
+  expect served_at_osaka[29] == 600
+  expect served_at_osaka[49..90].all(amount => amount == 0)
+  expect ticks[10..].all(tallies => tallies.all(tally => tally.refused == 0))
+
+  // Only Seoul is near enough for Osaka's interactive traffic.
+  expect ticks[60][3].served == [0, 0, 200, 0]
+  expect ticks[119][3..6].all(tally => sent_away(tally) == 0)
 }

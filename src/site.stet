@@ -21,8 +21,14 @@ pub type Site {
   spare: Recent,
 }
 
-// What a site measures for itself in a tick. `demand` has an amount for each of its flows.
-pub data Conditions { demand: List<Size>, capacity: Size }
+// What a site knows of itself in a tick.
+pub data Conditions {
+  // An amount for each of its flows.
+  demand: List<Size>,
+  capacity: Size,
+  // Its maintenance has begun, or will within the policy's notice.
+  is_closing: Bool,
+}
 
 type HeardFromHost { promises: Promises, newest: Offer }
 
@@ -50,8 +56,10 @@ pub fn Site.receive(edit self, message: Message, now: Tick) {
 
 // Makes this tick's decisions, and returns the messages to send.
 pub fn Site.act(edit self, conditions: Conditions, now: Tick) -> List<Message> {
-  target = conditions.capacity * @policy.target_percent / 100
-  @act_as_guest(conditions.demand, conditions.capacity, target, now)
+  // A closing site plans as if it were closed, and meanwhile serves whatever hasn't left yet.
+  capacity = if conditions.is_closing { 0 } else { conditions.capacity }
+  target = capacity * @policy.target_percent / 100
+  @act_as_guest(conditions.demand, capacity, target, now)
     + @act_as_host(max(target - conditions.demand.sum(), 0), now)
 }
 
