@@ -1,4 +1,4 @@
-// spill SCENARIO [--seed N]
+// spill SCENARIO [--seed N] [--timeline]
 //
 // Simulates a scenario, and prints where each region was served.
 import cli
@@ -8,11 +8,13 @@ import ./report
 import ./scenario { Scenario }
 import ./scenario_file
 import ./simulation { Simulation }
+import ./timeline { Timeline }
 
 // Simulates delivery sites that spill their excess traffic to each other.
 data Options {
   scenario: cli.FileOrDash,  // a JSON file, or - for standard input
   seed: Int?,                // use this seed for the network's faults, in place of the scenario's
+  timeline: Bool,            // also show each site's figures, whenever they change
 }
 
 Options is cli.Cli { scenario as "SCENARIO" }
@@ -35,15 +37,26 @@ fn load(file: cli.FileOrDash) -> Scenario {
   }
 }
 
+fn simulate(scenario: Scenario, shows_timeline: Bool) -> Text {
+  var simulation = Simulation.new(scenario), timeline = Timeline.new(scenario.sites)
+  while not simulation.is_over() {
+    now = simulation.now
+    tallies = simulation.advance()
+    if shows_timeline { timeline.record(now, tallies) }
+  }
+
+  var sections = List<Text>()
+  if shows_timeline { sections.push(timeline.text()) }
+  sections.push(report.served_table(scenario.sites, simulation.totals))
+  sections.push(report.message_counts(simulation.network))
+  sections.join("\n")
+}
+
 fn run(options: Options) {
   var scenario = load(options.scenario)
   if options.seed is some(seed) { scenario.faults.seed = seed }
 
-  var simulation = Simulation.new(scenario)
-  while not simulation.is_over() { _ = simulation.advance() }
-  output = report.served_table(scenario.sites, simulation.totals)
-    + "\n"
-    + report.message_counts(simulation.network)
+  output = simulate(scenario, options.timeline)
   io.with_stdout(add => add(output)) catch e {
     fail Failure { problem: :output_lost, message: "the output is incomplete: {e.text()}" }
   }

@@ -38,6 +38,49 @@ test "the table shows what was served and refused" with scenarios {
   })
 }
 
+test "the timeline has a row whenever a site's figures change" with scenarios {
+  input = """
+    \{
+      "ticks": 20,
+      "policy": \{"step": 20, "return_step": 15, "calm_ticks": 2, "target_percent": 100},
+      "classes": \{"bulk": \{"limit_ms": 200}},
+      "sites": \{"oslo": \{"capacity": 100}, "rome": \{"capacity": 80}},
+      "regions": \{
+        "north": \{
+          "home": "oslo",
+          "delay_ms": \{"oslo": 5, "rome": 40},
+          "demand": \{"bulk": 130},
+          "changes": [\{"at": 10, "demand": \{"bulk": 90}}]
+        }
+      }
+    }
+    """
+  output = """
+    tick  site  capacity  guests  demand  home  away  refused  served away
+       0  oslo       100       -     130   100     -       30
+       0  rome        80       -       -     -     -        -
+       4  oslo       100       -     130   100    20       10  bulk at rome 20
+       4  rome        80      20       -     -     -        -
+       5  oslo       100       -     130   100    30        -  bulk at rome 30
+       5  rome        80      30       -     -     -        -
+      10  oslo       100       -      90    60    30        -  bulk at rome 30
+      12  oslo       100       -      90    75    15        -  bulk at rome 15
+      12  rome        80      15       -     -     -        -
+      13  oslo       100       -      90    90     -        -
+      13  rome        80       -       -     -     -        -
+
+    region  class  demand   oslo  rome  refused
+    north   bulk    2,200  1,825   245      130
+    total           2,200  1,825   245      130
+
+    messages: 39 sent, 0 lost, 0 repeated
+
+    """
+  with_tool(() => {
+    expect run_command("- --timeline", input: input) == CommandResult { stdout: output }
+  })
+}
+
 test "a scenario is read from a file or from standard input" with scenarios {
   with_tool(() => {
     expect run_command("surge.json").stdout.contains("england")

@@ -36,6 +36,7 @@ pub fn message_counts(network: Network) -> Text {
     + "{network.repeated.with_commas()} repeated\n"
 }
 
-fn cell(amount: Size) -> Text {
+// A dash for zero makes the amounts that matter stand out.
+pub fn cell(amount: Size) -> Text {
   if amount == 0 { "-" } else { amount.with_commas() }
 }
