@@ -11,5 +11,6 @@ pub type Body = request(Request) | offer(Offer)
 pub data Request { wanted: Size, until: Tick }
 
 // From a host to a guest. `available` is how much the guest could have in all, if it asked. That's
-// only a hint, since other guests are told of the same free room.
+// only a hint, since other guests are told of the same free room. A host that's about to close
+// says 0, to ask its guests to leave.
 pub data Offer { promise: Promise, available: Size }

@@ -16,7 +16,6 @@ pub data Policy {
   notice_ticks: Size = 20,
   // A site sheds traffic above this much of its capacity, and lends what's spare below it.
   target_percent: Percent = 90,
-}
-  where return_step <= step, "return_step can't be more than step",
-    // Otherwise a site could promise room for a time when it will be closed.
-    lease_ticks <= notice_ticks, "lease_ticks can't be more than notice_ticks"
+} where return_step <= step, "return_step can't be more than step"
+
+pub fn Policy.target(self, capacity: Size) -> Size { capacity * @target_percent / 100 }

@@ -35,12 +35,12 @@ pub fn Period.has(self, now: Tick) -> Bool { @from <= now < @until }
 pub data SiteSetup { name: Text, capacity: Schedule, maintenance: List<Period> }
 
 pub fn SiteSetup.capacity_at(self, now: Tick) -> Size {
-  if @is_closed_within(0, now) { 0 } else { @capacity.at(now) }
+  if @closes_in(now) == 0 { 0 } else { @capacity.at(now) }
 }
 
-// Whether the site is closed for maintenance now, or will be in one of the next `ticks`.
-pub fn SiteSetup.is_closed_within(self, ticks: Size, now: Tick) -> Bool {
-  @maintenance.any(period => period.from <= now + ticks and now < period.until)
+// Returns the ticks until the site's next maintenance, which is 0 while it's closed.
+pub fn SiteSetup.closes_in(self, now: Tick) -> Int? {
+  @maintenance.filter(period => now < period.until).map(period => max(period.from - now, 0)).min()
 }
 
 pub data Demand { flow: Frozen<Flow>, requests: Schedule }
@@ -80,7 +80,7 @@ test "a site has no capacity during maintenance, and sees it coming" {
   capacity = Schedule { changes: [Change { at: 0, amount: 7 }] }
   site = SiteSetup { name: "s", capacity, maintenance: [Period { from: 3, until: 5 }] }
   expect [2, 3, 4, 5].map(now => site.capacity_at(now)) == [7, 0, 0, 7]
-  expect [0, 1, 4, 5].map(now => site.is_closed_within(2, now)) == [false, true, true, false]
+  expect [0, 2, 4, 5].map(now => site.closes_in(now)) == [3, 1, 0, none]
 }
 
 test "a flow may use a site at its limit, but none beyond it or out of reach" {

@@ -73,7 +73,6 @@ test "misspelled fields, repeated names and numbers out of range are refused" {
 
 test "a policy has to make sense" {
   expect complaint(`"step": 10`, `"step": 4`).contains("return_step can't be more than step")
-  expect complaint(`"step": 10`, `"step": 10, "notice_ticks": 7`).contains("more than notice_ticks")
   expect complaint(`"return_step": 5`, `"return_step": 0`).contains("return_step")
   expect complaint(`"step": 10`, `"step": 10, "target_percent": 101`).contains("target_percent")
 }

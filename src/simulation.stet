@@ -56,7 +56,7 @@ fn Simulation.negotiate(edit self, demand: [Size], capacities: [Size]) {
     conditions = Conditions {
       demand: @flows_at[id].map(index => demand[index]),
       capacity,
-      is_closing: @scenario.sites[id].is_closed_within(@scenario.policy.notice_ticks, @now),
+      closes_in: @scenario.sites[id].closes_in(@now),
     }
 
     for message in @sites[id].act(conditions, @now) { @network.send(message, @now) }

@@ -80,6 +80,9 @@ test "a site empties before its maintenance, and its guests find another host" {
   expect served_at_osaka[49..90].all(amount => amount == 0)
   expect ticks[10..].all(tallies => tallies.all(tally => tally.refused == 0))
 
+  // Tokyo's downloads go from Osaka to Singapore without coming home on the way.
+  expect ticks[20..].all(tallies => sent_away(tallies[2]) == 100)
+
   // Only Seoul is near enough for Osaka's interactive traffic.
   expect ticks[60][3].served == [0, 0, 200, 0]
   expect ticks[119][3..6].all(tally => sent_away(tally) == 0)

@@ -26,8 +26,8 @@ pub data Conditions {
   // An amount for each of its flows.
   demand: List<Size>,
   capacity: Size,
-  // Its maintenance has begun, or will within the policy's notice.
-  is_closing: Bool,
+  // The ticks until its next maintenance, which is 0 while it's closed.
+  closes_in: Int?,
 }
 
 type HeardFromHost { promises: Promises, newest: Offer }
@@ -56,23 +56,16 @@ pub fn Site.receive(edit self, message: Message, now: Tick) {
 
 // Makes this tick's decisions, and returns the messages to send.
 pub fn Site.act(edit self, conditions: Conditions, now: Tick) -> List<Message> {
-  // A closing site plans as if it were closed, and meanwhile serves whatever hasn't left yet.
-  capacity = if conditions.is_closing { 0 } else { conditions.capacity }
-  target = capacity * @policy.target_percent / 100
-  @act_as_guest(conditions.demand, capacity, target, now)
-    + @act_as_host(max(target - conditions.demand.sum(), 0), now)
+  @act_as_guest(conditions, now) + @act_as_host(conditions, now)
 }
 
 // Guests play no part here, so a site never sends its own traffic away to make room for them.
-fn Site.act_as_guest(
-  edit self,
-  demand: [Size],
-  capacity: Size,
-  target: Size,
-  now: Tick,
-) -> List<Message> {
-  room = Room { home: @id, capacity, target, available: @heard.map(host => host.available(now)) }
-  wanted = @router.steer(demand, room, @heard.map(host => host.lease(now)))
+fn Site.act_as_guest(edit self, conditions: Conditions, now: Tick) -> List<Message> {
+  // A closing site plans as if it were closed, and meanwhile serves whatever hasn't left yet.
+  capacity = if @is_emptying(conditions) { 0 } else { conditions.capacity }
+  available = @heard.map(host => host.available(now))
+  room = Room { home: @id, capacity, target: @policy.target(capacity), available }
+  wanted = @router.steer(conditions.demand, room, @heard.map(host => host.lease(now)))
 
   // Even a request for nothing is answered, so the site knows where there's room before it needs
   // any.
@@ -82,14 +75,28 @@ fn Site.act_as_guest(
 
 // Lends only what's been spare all through the recent ticks, so that a short dip in this site's
 // demand doesn't draw in traffic that would soon have to leave.
-fn Site.act_as_host(edit self, spare: Size, now: Tick) -> List<Message> {
-  @spare.record(spare)
+fn Site.act_as_host(edit self, conditions: Conditions, now: Tick) -> List<Message> {
+  @spare.record(spare_room(@policy, conditions))
   var messages = List<Message>()
   for to, offer in @lender.lend(@spare.lowest(), now, now + @policy.lease_ticks) {
-    if offer is some(made) { messages.push(Message { from: @id, to, body: :offer(made) }) }
+    some(made) = offer else continue
+
+    // A closing site keeps renewing its promises while it can, so its guests can leave in steps.
+    available = if @is_emptying(conditions) { 0 } else { made.available }
+    messages.push(Message { from: @id, to, body: :offer(Offer { ..made, available }) })
   }
 
   messages
+}
+
+fn Site.is_emptying(self, conditions: Conditions) -> Bool {
+  conditions.closes_in is some(ticks) and ticks <= @policy.notice_ticks
+}
+
+// A site has none to lend if it would close before a new promise ran out.
+fn spare_room(policy: Policy, conditions: Conditions) -> Size {
+  if conditions.closes_in is some(ticks) and ticks < policy.lease_ticks { return 0 }
+  max(policy.target(conditions.capacity) - conditions.demand.sum(), 0)
 }
 
 // Every promise lasts equally long, so the one that ends last is the newest.
