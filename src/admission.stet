@@ -54,6 +54,8 @@ pub fn admit(edit tallies: [Tally], site: SiteId, capacity: Size) {
 }
 
 // Returns the position of the flow that the site should refuse next, of those that it's serving.
+// A tie goes against the later flow, as it does in the planner. If they disagreed, a site could
+// move sensitive traffic to serve a flow that it then refused.
 fn next_to_refuse(tallies: [Tally], site: SiteId) -> Size? {
   claim if result is some(chosen) {
     chosen < tallies.size and every tally in tallies {
@@ -62,7 +64,18 @@ fn next_to_refuse(tallies: [Tally], site: SiteId) -> Size? {
     }
   }
 
-  tallies.find_max_by(tally => {
-    (tally.served[site] > 0, tally.flow.home == site, tally.flow.limit_ms)
-  })
+  var chosen: Size? = none
+  for index, tally in tallies {
+    if tally.served[site] == 0 { continue }
+    if chosen is some(earlier)
+        and rank(site, tallies[earlier].flow.value) > rank(site, tally.flow.value) {
+      continue
+    }
+
+    chosen = index
+  }
+
+  chosen
 }
+
+fn rank(site: SiteId, flow: Flow) -> (Bool, Size) { (flow.home == site, flow.limit_ms) }

@@ -26,3 +26,9 @@ test "guests are refused only once the site has refused all of its own" {
   expect refused_with(13) == [10, 10, 10, 7, 0]
   expect refused_with(0) == [10, 10, 10, 10, 10]
 }
+
+test "within a class, the later flow is refused first" {
+  var tallies = [sent_to_site_0(0, 60, 10), sent_to_site_0(0, 60, 10)]
+  admit(edit tallies, 0, 14)
+  expect tallies.map(tally => tally.refused) == [0, 6]
+}

@@ -1,4 +1,6 @@
-import ./scenario { Cut, Faults, Period }
+import ./random_scenarios { last_change, random_scenario }
+import ./route { Route }
+import ./scenario { Change, Cut, Faults, Flow, Period, Schedule }
 import ./scenario_file
 
 const surge: [u8] = embed "../examples/surge.json"
@@ -86,4 +88,155 @@ test "a site empties before its maintenance, and its guests find another host" {
   // Only Seoul is near enough for Osaka's interactive traffic.
   expect ticks[60][3].served == [0, 0, 200, 0]
   expect ticks[119][3..6].all(tally => sent_away(tally) == 0)
+}
+
+test "demand that swings up and down doesn't bounce traffic, at the guest or at the host" {
+  var scenario = scenario_file.parse(surge)
+  swinging = each(1, 4)  // England's video, or France's
+  scenario.demands[1].requests = Schedule { changes: [Change { at: 0, amount: 600 }] }
+  high = scenario.demands[swinging].requests.at(0)
+  scenario.demands[swinging].requests.changes = List.filled_by(25, swing => {
+    Change { at: 4 * swing, amount: if swing % 2 == 0 { high + 50 } else { high - 200 } }
+  })
+
+  ticks = run(scenario)
+  expect sent_away(ticks[99][2]) == 200
+  for tallies in ticks[20..] {
+    for flow in 0..3 {
+      expect tallies[flow].served[1..] == ticks[99][flow].served[1..]
+    }
+  }
+}
+
+// The tests below watch random scenarios from outside, and work from the scenario's own numbers.
+
+fn Simulation.routes(self) -> List<Route> { @sites.flat_map(site => site.router.routes) }
+
+fn is_near_enough(flow: Flow, site: SiteId) -> Bool {
+  flow.delays_ms[site] is some(delay) and delay <= flow.limit_ms
+}
+
+fn true_capacity(scenario: Scenario, id: SiteId, now: Tick) -> Int {
+  site = scenario.sites[id]
+  if site.maintenance.any(period => period.has(now)) { 0 } else { site.capacity.at(now) }
+}
+
+// How far the site's own demand is below its target. It's negative if the site is overloaded.
+fn true_spare(scenario: Scenario, id: SiteId, now: Tick) -> Int {
+  own = scenario.demands.sum(each => if each.flow.home == id { each.requests.at(now) } else { 0 })
+  true_capacity(scenario, id, now) * scenario.policy.target_percent / 100 - own
+}
+
+test "whatever happens, each request is served within its limits or refused" (seed: Int) {
+  scenario = random_scenario(seed)
+  var simulation = Simulation.new(scenario), demand_so_far = 0
+  for now in 0..scenario.ticks {
+    tallies = simulation.advance()
+    for index, tally in tallies {
+      expect tally.served.sum() + tally.refused == scenario.demands[index].requests.at(now)
+      demand_so_far += scenario.demands[index].requests.at(now)
+      for site, amount in tally.served {
+        expect amount == 0 or is_near_enough(scenario.demands[index].flow.value, site)
+      }
+    }
+
+    for site in 0..scenario.sites.size {
+      expect tallies.sum(tally => tally.served[site]) <= true_capacity(scenario, site, now)
+    }
+  }
+
+  expect simulation.totals.sum(tally => tally.served.sum() + tally.refused) == demand_so_far
+}
+
+test "whatever happens, a host is sent no more than it had spare, and passes nothing on" (
+  seed: Int,
+) {
+  scenario = random_scenario(seed)
+  var simulation = Simulation.new(scenario)
+  for now in 0..scenario.ticks {
+    tallies = simulation.advance()
+    routes = simulation.routes()
+    for host in 0..scenario.sites.size {
+      var most_spare = 0
+      for then in max(now - scenario.policy.lease_ticks + 1, 0)..now {
+        most_spare = max(most_spare, true_spare(scenario, host, then))
+      }
+
+      guests = routes.sum(route => route.routed[host])
+      expect guests <= most_spare
+      expect guests == 0 or not scenario.sites[host].maintenance.any(period => period.has(now))
+
+      // Everything that a host serves for others came straight from its home, into promised room.
+      for guest, site in simulation.sites {
+        if guest == host { continue }
+        sent = site.router.routes.sum(route => route.routed[host])
+        expect sent <= simulation.sites[host].lender.promised[guest].room_at(now)
+        expect tallies.filter(tally => tally.flow.home == guest).sum(tally => tally.served[host])
+          <= sent
+      }
+    }
+  }
+}
+
+test "whatever happens, a site moves at most one step to hosts in a tick" (seed: Int) {
+  scenario = random_scenario(seed)
+  var simulation = Simulation.new(scenario)
+  for _ in 0..scenario.ticks {
+    before = simulation.routes()
+    _ = simulation.advance()
+    var moved = List.filled(scenario.sites.size, 0)
+    for index, route in simulation.routes() {
+      for host, amount in route.routed {
+        moved[route.flow.home] += max(amount - before[index].routed[host], 0)
+      }
+    }
+
+    expect moved.all(amount => amount <= scenario.policy.step)
+  }
+}
+
+fn expect_to_settle_well(seed: Int) {
+  var scenario = random_scenario(seed)
+  scenario.ticks = last_change + 200
+  scenario.faults.loss_percent = 0
+  scenario.policy.lease_ticks += scenario.faults.max_delay_ticks
+  ticks = run(scenario)
+  now = scenario.ticks - 1
+  settled = ticks[now]
+  for tallies in ticks.last_items(30) {
+    expect tallies.map(tally => tally.served) == settled.map(tally => tally.served)
+  }
+
+  unlent = List.filled_by(scenario.sites.size, site => {
+    guests = settled.filter(tally => tally.flow.home != site).sum(tally => tally.served[site])
+    max(true_spare(scenario, site, now), 0) - guests
+  })
+
+  for home in 0..scenario.sites.size {
+    own = settled.filter(tally => tally.flow.home == home)
+    excess = max(-true_spare(scenario, home, now), 0)
+    expect unlent[home] >= 0 and own.sum(sent_away) <= excess
+
+    for tally in own {
+      for host in 0..scenario.sites.size {
+        if host == home or not is_near_enough(tally.flow.value, host) { continue }
+
+        // A site stays overloaded only if the hosts that could help are full.
+        is_stuck = tally.demand > sent_away(tally) and own.sum(sent_away) < excess
+        expect not is_stuck or unlent[host] == 0
+
+        // Nothing is served at home while more sensitive traffic is at a host that it could use.
+        expect tally.served[home] == 0
+          or own.all(other => other.flow.limit_ms >= tally.flow.limit_ms or other.served[host] == 0)
+      }
+    }
+  }
+}
+
+test "once the changes and the losses stop, traffic settles and wastes no room" (seed: Int) {
+  expect_to_settle_well(seed)
+}
+
+test "two regions that compete within a class don't push out a more sensitive one" {
+  expect_to_settle_well(10)
 }

@@ -1,0 +1,69 @@
+// Makes small, crowded scenarios in which everything happens before tick `last_change`.
+import random { Rng }
+import ./policy { Policy }
+import ./scenario { Change, Cut, Demand, Faults, Flow, Period, Scenario, Schedule, SiteSetup }
+
+pub const last_change = 60
+
+pub fn random_scenario(seed: Int) -> Scenario {
+  var rng = random.new(seed)
+  site_count = rng.between(1, 5)
+  sites = List.filled_by(site_count, id => SiteSetup {
+    name: "site {id}",
+    capacity: schedule(edit rng, 150, if rng.below(3) == 0 { 2 } else { 0 }),
+    maintenance: if rng.below(3) == 0 { [period(edit rng)] } else { [] },
+  })
+
+  var demands = List<Demand>()
+  for region in 0..rng.between(1, 6) {
+    demands.append(region_demands(edit rng, region, site_count))
+  }
+
+  step = rng.between(5, 40)
+  policy = Policy {
+    step,
+    return_step: rng.between(2, step),
+    calm_ticks: rng.below(8),
+    lease_ticks: rng.between(1, 10),
+    notice_ticks: rng.below(15),
+    target_percent: rng.between(70, 100),
+  }
+
+  faults = Faults {
+    seed,
+    loss_percent: rng.below(60),
+    repeat_percent: rng.below(50),
+    max_delay_ticks: rng.between(1, 6),
+    cuts: List.filled_by(rng.below(3), _ => {
+      Cut { sites: [rng.below(site_count)], during: period(edit rng) }
+    }),
+  }
+
+  Scenario { ticks: last_change + 20, policy, faults, sites, demands }
+}
+
+fn region_demands(edit rng: Rng, region: Int, site_count: Int) -> List<Demand> {
+  home = rng.below(site_count)
+  delays_ms = List<Size?>.filled_by(site_count, site => {
+    if site == home { 5 } else if rng.below(5) == 0 { none } else { 10 * rng.between(1, 7) }
+  })
+
+  [20, 40, 60].map(limit_ms => {
+    flow = Flow { region: "region {region}", class: "{limit_ms}", limit_ms, home, delays_ms }
+    Demand { flow: Frozen.of(flow), requests: schedule(edit rng, 30, rng.below(6)) }
+  })
+}
+
+fn schedule(edit rng: Rng, most: Int, change_count: Int) -> Schedule {
+  var changes: List<Change> = [Change { at: 0, amount: rng.below(most) }]
+  for _ in 0..change_count {
+    changes.push(Change { at: rng.below(last_change), amount: rng.below(most) })
+  }
+
+  Schedule { changes: changes.sorted_by(change => change.at) }
+}
+
+fn period(edit rng: Rng) -> Period {
+  from = rng.below(last_change)
+  Period { from, until: rng.between(from + 1, last_change) }
+}
