@@ -66,6 +66,13 @@ fn next_to_refuse(tallies: [Tally], site: SiteId) -> Size? {
 
   var chosen: Size? = none
   for index, tally in tallies {
+    invariant if chosen is some(at) { at < index }
+    invariant every other in tallies[..index] {
+      other.served[site] == 0
+        or (chosen is some(at)
+          and not is_refused_before(site, other.flow.value, tallies[at].flow.value))
+    }
+
     if tally.served[site] == 0 { continue }
     if chosen is some(earlier)
         and rank(site, tallies[earlier].flow.value) > rank(site, tally.flow.value) {

@@ -34,9 +34,14 @@ pub fn Router.new(policy: Policy, flows: [Frozen<Flow>]) -> Router {
 // ask each site for.
 pub fn Router.steer(edit self, demand: [Size], room: Room, leases: [Lease]) -> List<Size> {
   // No host is sent more than it has promised.
-  tested claim every host, lease in leases { routed_to(@routes, host) <= lease.held }
+  claim every host, lease in leases { routed_to(@routes, host) <= lease.held }
+
+  // The traffic that's routed away grows by at most a step.
+  claim routed_away(@routes) <= routed_away(old @routes) + @policy.step
 
   drop_unpromised(edit @routes, leases)
+  spec promised = @routes
+  proof totals_are_no_more(promised, old @routes)
 
   traffic = List.filled_by(@routes.size, flow => {
     Traffic { demand: demand[flow], hosts: @routes[flow].hosts, routed: @routes[flow].routed }
@@ -49,6 +54,7 @@ pub fn Router.steer(edit self, demand: [Size], room: Room, leases: [Lease]) -> L
   drop_unused(edit @routes, goals, recent_needs, demand)
   step_left = make_way(edit @routes, goals, room.available, @policy.step)
   bring_home(edit @routes, goals, recent_needs, min(@policy.return_step, step_left))
+  proof totals_are_no_more(@routes, promised)
   move_out(edit @routes, goals, leases, @policy.step)
 
   List.filled_by(leases.size, host => room_wanted(@routes, goals, host))
@@ -58,22 +64,52 @@ pub spec fn routed_to(routes: [Route], host: SiteId) -> Int {
   routes.sum(route => route.routed.get(host) else 0)
 }
 
+pub spec fn routed_away(routes: [Route]) -> Int { routes.sum(route => route.routed.sum()) }
+
+spec fn is_no_more_than(routes: [Route], before: [Route]) -> Bool {
+  routes.size == before.size and every flow, route in routes {
+    route.routed.size == before[flow].routed.size
+      and every host, amount in route.routed { amount <= before[flow].routed[host] }
+  }
+}
+
+proof fn totals_are_no_more(routes: [Route], before: [Route]) {
+  require is_no_more_than(routes, before)
+  claim routed_away(routes) <= routed_away(before)
+  claim every host: SiteId { routed_to(routes, host) <= routed_to(before, host) }
+}
+
 // Traffic whose promise has run out comes home at once, the least sensitive first. This is the one
 // move that has no step limit, since the host may have lent that room to someone else.
 fn drop_unpromised(edit routes: [Route], leases: [Lease]) {
+  claim is_no_more_than(routes, old routes)
+  claim every host, lease in leases { routed_to(routes, host) <= lease.held }
+
   for host, lease in leases {
+    invariant is_no_more_than(routes, old routes)
+    invariant every done in 0..host { routed_to(routes, done) <= leases[done].held }
+
+    spec before = routes
     var excess = routes.sum(route => route.routed[host]) - lease.held
     for flow in reverse 0..routes.size {
+      invariant is_no_more_than(routes, before)
+      invariant excess == routed_to(routes, host) - lease.held
+      invariant excess <= 0 or every done in flow..routes.size { routes[done].routed[host] == 0 }
+
       if excess <= 0 { break }
       amount = min(excess, routes[flow].routed[host])
       routes[flow].lower(host, amount)
       excess -= amount
     }
+
+    proof totals_are_no_more(routes, before)
   }
 }
 
 // Gives up room that has no requests to fill it, and hasn't been needed lately. No traffic moves.
 fn drop_unused(edit routes: [Route], goals: [List<Size>], recent_needs: [Size], demand: [Size]) {
+  claim is_no_more_than(routes, old routes)
+
   for flow, goal in goals {
     routes[flow].withdraw_to(max(demand[flow], recent_needs[flow]), goal)
   }
@@ -82,6 +118,8 @@ fn drop_unused(edit routes: [Route], goals: [List<Size>], recent_needs: [Size], 
 // Where a host can't hold both what's there and what's planned for it, takes back traffic that the
 // plan has at home, without waiting for calm. Returns what's left of `step`.
 fn make_way(edit routes: [Route], goals: [List<Size>], available: [Size], step: Size) -> Size {
+  claim is_no_more_than(routes, old routes)
+
   var left = step
   for host, room in available {
     var crowding = room_wanted(routes, goals, host) - room
@@ -102,6 +140,8 @@ fn make_way(edit routes: [Route], goals: [List<Size>], available: [Size], step: 
 
 // Brings home what hasn't had to be away in any recent tick, the most sensitive first.
 fn bring_home(edit routes: [Route], goals: [List<Size>], recent_needs: [Size], step: Size) {
+  claim is_no_more_than(routes, old routes)
+
   var left = step
   for flow, goal in goals {
     away = routes[flow].away()
@@ -113,9 +153,24 @@ fn bring_home(edit routes: [Route], goals: [List<Size>], recent_needs: [Size], s
 // Moves traffic into promised room, the least sensitive first. It comes from home, or if enough of
 // its flow is away already, from a host that it has to leave.
 fn move_out(edit routes: [Route], goals: [List<Size>], leases: [Lease], step: Size) {
+  claim routed_away(routes) <= routed_away(old routes) + step
+  claim every host, lease in leases {
+    routed_to(routes, host) <= max(routed_to(old routes, host), lease.renewed)
+  }
+
   var left = step
   for flow, goal in reverse goals {
+    invariant routed_away(routes) + left <= routed_away(old routes) + step
+    invariant every site, lease in leases {
+      routed_to(routes, site) <= max(routed_to(old routes, site), lease.renewed)
+    }
+
     for host in copy routes[flow].hosts {
+      invariant routed_away(routes) + left <= routed_away(old routes) + step
+      invariant every site, lease in leases {
+        routed_to(routes, site) <= max(routed_to(old routes, site), lease.renewed)
+      }
+
       missing = goal[host] - routes[flow].routed[host]
       if missing <= 0 { continue }
       unused = leases[host].renewed - routes.sum(route => route.routed[host])
@@ -124,7 +179,13 @@ fn move_out(edit routes: [Route], goals: [List<Size>], leases: [Lease], step: Si
 
       away = routes[flow].away()
       routes[flow].raise(host, amount)
+      spec raised = routes
+      prove every site, lease in leases {
+        routed_to(raised, site) <= max(routed_to(old routes, site), lease.renewed)
+      }
+
       routes[flow].withdraw_to(max(away, goal.sum()), goal)
+      proof totals_are_no_more(routes, raised)
       left -= amount
     }
   }

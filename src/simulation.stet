@@ -39,6 +39,20 @@ pub fn Simulation.is_over(self) -> Bool { @now >= @scenario.ticks }
 
 // Runs a tick, and returns its tally for each of the scenario's demands.
 pub fn Simulation.advance(edit self) -> List<Tally> {
+  // Every request that the scenario makes in this tick is served or refused, and added to the
+  // totals.
+  claim result.size == @scenario.demands.size and @now == old @now + 1
+  claim every index, tally in result {
+    demand = (old @scenario).demands[index].requests.at(old @now)
+    tally.served.sum() + tally.refused == demand
+      and @totals[index].demand == (old @totals)[index].demand + demand
+  }
+
+  // No site serves more than its capacity.
+  claim every id, site in @scenario.sites {
+    admission.load(result, id) <= site.capacity_at(old @now)
+  }
+
   demand = @scenario.demands.map(each => each.requests.at(@now))
   capacities = @scenario.sites.map(site => site.capacity_at(@now))
   @negotiate(demand, capacities)
@@ -64,6 +78,8 @@ fn Simulation.negotiate(edit self, demand: [Size], capacities: [Size]) {
 }
 
 fn Simulation.dispatch(self, index: Size, demand: Size) -> Tally {
+  claim result.demand == demand
+
   home = @scenario.demands[index].flow.home
   position = @flows_at[home].find(index) else panic("a flow's home has a route for it")
   @sites[home].router.routes[position].dispatch(demand)

@@ -95,6 +95,11 @@ fn Site.is_emptying(self, conditions: Conditions) -> Bool {
 
 // A site has none to lend if it would close before a new promise ran out.
 fn spare_room(policy: Policy, conditions: Conditions) -> Size {
+  claim result == 0 or result + conditions.demand.sum() <= conditions.capacity
+  claim result == 0
+    or conditions.closes_in is none
+    or (conditions.closes_in else 0) >= policy.lease_ticks
+
   if conditions.closes_in is some(ticks) and ticks < policy.lease_ticks { return 0 }
   max(policy.target(conditions.capacity) - conditions.demand.sum(), 0)
 }
