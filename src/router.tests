@@ -77,3 +77,43 @@ test "sensitive traffic takes over room from the rest, without waiting for calm"
   expect router.run(2, [100, 40], 40, 0) == [(0, 20), (0, 40)]
   expect router.run(2, [130, 40], 40, 0) == [(20, 20), (30, 10)]
 }
+
+type Amount = Int where 0 <= it <= 120
+data Pressure { chat: Amount, bulk: Amount, near: Amount, far: Amount }
+
+// The requests that each route would send away, if its demand were as given.
+fn Router.traffic_away(self, demand: [Size]) -> List<Int> {
+  List.filled_by(demand.size, flow => min(@routes[flow].away(), demand[flow]))
+}
+
+test "while promises hold, at most a step comes home in a tick" (ticks: List<Pressure>) {
+  var router = chat_and_bulk()
+  _ = router.run(6, [120, 120], 120, 120)
+  for tick in ticks {
+    demand: List<Size> = [tick.chat, tick.bulk]
+    before = router.traffic_away(demand)
+    _ = router.steer(demand, room_with(tick.near, tick.far), steady([0, 120, 120]))
+    after = router.traffic_away(demand)
+    expect max(before[0] - after[0], 0) + max(before[1] - after[1], 0) <= 20
+  }
+}
+
+test "while hosts have room, traffic comes home slowly, and never just after it left" (
+  ticks: List<(Amount, Amount)>,
+) {
+  var router = chat_and_bulk(), last_left = [0, 0]
+  _ = router.run(6, [120, 120], 240, 240)
+  for index, (chat, bulk) in ticks {
+    demand: List<Size> = [chat, bulk]
+    before = router.traffic_away(demand)
+    _ = router.run(1, demand, 240, 240)
+    after = router.traffic_away(demand)
+    expect max(before[0] - after[0], 0) + max(before[1] - after[1], 0) <= 5
+
+    now = index + 1
+    for flow in 0..2 {
+      if after[flow] > before[flow] { last_left[flow] = now }
+      if after[flow] < before[flow] { expect now - last_left[flow] > 2 }
+    }
+  }
+}
