@@ -54,6 +54,7 @@ pub fn parse(source: [u8]) -> Scenario {
   for name, site in file.sites { sites.push(read_site(name, site)) }
   for name, region in file.regions { demands.append(read_region(file, name, region)) }
   check_countable(file.ticks, demands)
+  check_last_tick(file)
 
   Scenario { ticks: file.ticks, policy: file.policy, faults: read_faults(file), sites, demands }
 }
@@ -150,5 +151,12 @@ fn check_countable(ticks: Tick, demands: [Demand]) {
         message: "too many requests to count: peak demand times ticks is over 2^56",
       }
     }
+  }
+}
+
+// Promises and messages from the end of a run name ticks that are after it.
+fn check_last_tick(file: ScenarioFile) {
+  if file.ticks + max(file.policy.lease_ticks, file.network.max_delay_ticks) > Size.largest() {
+    fail BadScenario { message: "too many ticks to count: a lease or a delay would end after 2^56" }
   }
 }

@@ -86,6 +86,14 @@ test "the network's faults are read and checked" {
   expect complaint(`"max_delay_ticks": 4`, `"max_delay_ticks": 0`).contains("max_delay_ticks")
 }
 
+test "a lease or a delay that would end after the last possible tick is refused" {
+  longest = Size.largest()
+  expect complaint(`"step": 10`, `"step": 10, "lease_ticks": ` + "{longest}")
+    .starts_with("too many ticks")
+  expect complaint(`"max_delay_ticks": 4`, `"max_delay_ticks": ` + "{longest}")
+    .starts_with("too many ticks")
+}
+
 test "a damaged file is read or refused, and never panics" (position: u16, new_byte: u8?) {
   var source = copy valid.bytes
   index = Int(position) % source.size
