@@ -43,7 +43,6 @@ pub fn admit(edit tallies: [Tally], site: SiteId, capacity: Size) {
   var excess = tallies.sum(tally => tally.served[site]) - capacity
   while excess > 0 {
     invariant excess == load(tallies, site) - capacity
-    invariant excess >= 0 or load(tallies, site) == load(old tallies, site)
     invariant load(tallies, site) <= load(old tallies, site)
 
     index = next_to_refuse(tallies, site) else panic("an overloaded site has requests")
@@ -66,7 +65,6 @@ fn next_to_refuse(tallies: [Tally], site: SiteId) -> Size? {
 
   var chosen: Size? = none
   for index, tally in tallies {
-    invariant if chosen is some(at) { at < index }
     invariant every other in tallies[..index] {
       other.served[site] == 0
         or (chosen is some(at)

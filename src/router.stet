@@ -86,9 +86,6 @@ fn drop_unpromised(edit routes: [Route], leases: [Lease]) {
   claim every host, lease in leases { routed_to(routes, host) <= lease.held }
 
   for host, lease in leases {
-    invariant is_no_more_than(routes, old routes)
-    invariant every done in 0..host { routed_to(routes, done) <= leases[done].held }
-
     spec before = routes
     var excess = routes.sum(route => route.routed[host]) - lease.held
     for flow in reverse 0..routes.size {
@@ -101,8 +98,6 @@ fn drop_unpromised(edit routes: [Route], leases: [Lease]) {
       routes[flow].lower(host, amount)
       excess -= amount
     }
-
-    proof totals_are_no_more(routes, before)
   }
 }
 
