@@ -6,7 +6,8 @@
 - **May one site's urgent traffic push out another site's downloads?** Here it may not, since that
   would bounce traffic around. A guest keeps the room that it uses, and only free room is shared.
 - **Does "shedding" cover refusals as well as moves?** Here it covers both: the class with the
-  highest delay limit is the first to be moved, and the first to be refused.
+  highest delay limit is the first to be moved, and the first to be refused. So after a sudden
+  outage, the most sensitive traffic is the last to find a host.
 
 ## Rules that must always hold
 1. Every request is accounted for: served and refused requests add up exactly to demand.
@@ -15,4 +16,21 @@
 4. Nobody is served from farther away than their class's delay limit.
 5. No site serves more than its capacity, or is sent more guests than it has promised room for.
 6. The least delay-sensitive traffic is shed first.
-7. Traffic moves in limited steps, comes home gradually, and doesn't bounce.
+7. Traffic moves in limited steps, comes home gradually, and doesn't bounce. The one exception is
+   traffic whose promise has run out, which comes home at once.
+
+## Other rules
+- The sites share one clock. A site that's closed, or has no capacity, still negotiates and routes.
+- A refused request is gone. It isn't queued or tried again.
+- Every run starts with all traffic at home and nothing known, so the first spill takes two round
+  trips. Later ones take one.
+- The step limits apply to routes. Within a route, traffic rises and falls with its demand.
+- A host that needs its room back cuts its guests evenly. They leave in steps, without waiting for
+  calm, for another host or else for home.
+- A change of capacity comes without notice, unlike maintenance, so it can break a promise. The
+  guests that no longer fit are refused.
+- Traffic stays at a far host even when a nearer one has room again.
+- When regions compete within a class, the one listed first is served first and moved last.
+- A scenario is refused if a region's home is beyond the limit of a class in which it has demand, or
+  if its counts of requests or ticks could pass 2^56.
+- The table has no row for a class in which a region has no demand anywhere in the scenario.
