@@ -115,3 +115,120 @@ test "a reader that goes away ends the tool with 141" with scenarios {
     expect process.wait_for_exit(1m) == 141
   })
 }
+
+// A region's demand for video, and its changes, each of which is (tick, demand).
+fn video(first: Int, changes: [(Int, Int)]) -> Text {
+  list = changes.map(((at, amount)) => "\{\"at\": {at}, \"demand\": \{\"video\": {amount}}}")
+  "\"demand\": \{\"video\": {first}}, \"changes\": [{list.join(", ")}]"
+}
+
+// East and west can spill only to hub, and each site has room for 100. East's demand is 150.
+fn expect_table_with_shared_hub(settings: Str, west: Str, hub: Str, table_text: Str) {
+  input = """
+    \{
+      {settings},
+      "classes": \{"video": \{"limit_ms": 50}},
+      "sites": \{"east": \{"capacity": 100}, "west": \{"capacity": 100}, "hub": \{"capacity": 100}},
+      "regions": \{
+        "e": \{"home": "east", "delay_ms": \{"east": 5, "hub": 10}, "demand": \{"video": 150}},
+        "w": \{"home": "west", "delay_ms": \{"west": 5, "hub": 10}, {west}},
+        "h": \{"home": "hub", "delay_ms": \{"hub": 5}, {hub}}
+      }
+    }
+    """
+  with_tool(() => {
+    expect run_command("-", input: input) == CommandResult { stdout: table_text }
+  })
+}
+
+fn with_east_cut_off(step: Int) -> Text {
+  """
+    "ticks": 37,
+    "policy": \{
+      "step": {step}, "return_step": {step}, "calm_ticks": 0, "lease_ticks": 7, "target_percent": 100
+    },
+    "network": \{"cuts": [\{"sites": ["east"], "during": \{"from": 31, "until": 37}}]}
+    """
+}
+
+fn with_no_faults(ticks: Int) -> Text {
+  """
+    "ticks": {ticks}, "policy": \{"step": 10, "return_step": 5, "target_percent": 100}
+    """
+}
+
+test "a busy host doesn't give a returning guest the room of one that's cut off" with scenarios {
+  table_text = """
+    region  class  demand   east   west    hub  refused
+    e       video   5,550  3,700      -  1,650      200
+    w       video   5,500      -  3,700  1,300      500
+    h       video     350      -      -    300       50
+    total          11,400  3,700  3,700  3,250      750
+
+    messages: 146 sent, 12 lost, 0 repeated
+
+    """
+  west = video(150, [(29, 100), (30, 150)])
+  expect_table_with_shared_hub(with_east_cut_off(50), west, video(0, [(30, 50)]), table_text)
+}
+
+test "a guest whose old promise is about to run out gets none of a cut-off guest's room"
+    with scenarios {
+  table_text = """
+    region  class  demand   east   west    hub  refused
+    e       video   5,550  3,700      -  1,625      225
+    w       video   5,300      -  3,675  1,050      575
+    h       video     350      -      -    350        -
+    total          11,200  3,700  3,675  3,025      800
+
+    messages: 146 sent, 12 lost, 0 repeated
+
+    """
+  west = video(150, [(25, 100), (30, 150)])
+  expect_table_with_shared_hub(with_east_cut_off(25), west, video(0, [(30, 50)]), table_text)
+}
+
+test "a busy host cuts its guests evenly" with scenarios {
+  table_text = """
+    region  class  demand   east   west    hub  refused
+    e       video   9,000  6,000      -  1,995    1,005
+    w       video   9,000      -  6,000  1,995    1,005
+    h       video   1,500      -      -  1,410       90
+    total          19,500  6,000  6,000  5,400    2,100
+
+    messages: 238 sent, 0 lost, 0 repeated
+
+    """
+  west = video(150, [])
+  expect_table_with_shared_hub(with_no_faults(60), west, video(0, [(30, 50)]), table_text)
+}
+
+test "room that one guest doesn't want goes to the others" with scenarios {
+  table_text = """
+    region  class  demand   east   west    hub  refused
+    e       video   9,000  6,000      -  2,410      590
+    w       video   6,600      -  6,000    560       40
+    h       video   1,500      -      -  1,490       10
+    total          17,100  6,000  6,000  4,460      640
+
+    messages: 238 sent, 0 lost, 0 repeated
+
+    """
+  west = video(110, [])
+  expect_table_with_shared_hub(with_no_faults(60), west, video(0, [(30, 50)]), table_text)
+}
+
+test "room that's spare again is lent again" with scenarios {
+  table_text = """
+    region  class  demand   east   west    hub  refused
+    e       video  12,000  8,000      -  2,900    1,100
+    w       video  12,000      -  8,000  2,900    1,100
+    h       video   1,000      -      -    910       90
+    total          25,000  8,000  8,000  6,710    2,290
+
+    messages: 318 sent, 0 lost, 0 repeated
+
+    """
+  west = video(150, [])
+  expect_table_with_shared_hub(with_no_faults(80), west, video(0, [(30, 50), (50, 0)]), table_text)
+}

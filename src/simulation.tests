@@ -5,6 +5,7 @@ import ./scenario_file
 
 const surge: [u8] = embed "../examples/surge.json"
 const shared_neighbor: [u8] = embed "../examples/shared-neighbor.json"
+const busy_neighbor: [u8] = embed "../examples/busy-neighbor.json"
 const maintenance: [u8] = embed "../examples/maintenance.json"
 
 // Returns every tick's tallies.
@@ -45,6 +46,19 @@ test "two sites that overload at once share their neighbor, and don't swamp it" 
   guests = ticks[49].filter(tally => sent_away(tally) > 0)
   expect guests.map(tally => "{tally.flow.region} {tally.flow.class} {tally.served[1]}")
     == ["illinois video 200", "new-york video 200"]
+}
+
+test "a neighbor that gets busy isn't swamped once its earlier promises have run out" {
+  var scenario = scenario_file.parse(busy_neighbor)
+  (lease_ticks, loss_percent) = each((5, 30), (8, 50))
+  scenario.policy.lease_ticks = lease_ticks
+  scenario.faults.loss_percent = loss_percent
+  scenario.faults.seed = each(1..=400)
+
+  // From 30, hub has 50 visitors of its own, and 50 to spare.
+  for tallies in run(scenario)[29 + lease_ticks..] {
+    expect tallies.sum(sent_away) <= 50 and tallies[2].refused == 0
+  }
 }
 
 test "a bad network delays the spill, but it settles with nothing refused" {
