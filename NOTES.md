@@ -11,7 +11,9 @@
 
 ## Rules that must always hold
 1. Every request is accounted for: served and refused requests add up exactly to demand.
-2. A site never promises the same spare room twice, whatever happens to the messages.
+2. A site never promises the same spare room twice, whatever happens to the messages. Its promises
+   in force in any tick, including ticks still to come, add up to no more than the most that it had
+   spare in any one tick when they were made.
 3. A site never passes on traffic that it took as a guest.
 4. Nobody is served from farther away than their class's delay limit.
 5. No site serves more than its capacity, or is sent more guests than it has promised room for.

@@ -28,9 +28,12 @@ pub fn Lender.committed(self, now: Tick) -> Int { @promised.sum(each => each.roo
 pub fn Lender.lend(edit self, spare: Size, now: Tick, until: Tick) -> List<Offer?> {
   require now < until
 
-  // Room is never promised twice. If spare room has shrunk below the earlier promises, nobody gets
-  // more until those have run out.
-  claim @committed(now) <= max(spare, (old self).committed(now))
+  // Room is never promised twice, for this tick or for any to come. The promises for a tick grow
+  // only if all of them together fit in the room that's spare now.
+  claim every later: Tick {
+    if later >= now { @committed(later) <= max(spare, (old self).committed(later)) }
+  }
+
   claim result.sum(offer => offer?.promise.amount else 0) <= spare
 
   // Every promise, old or new, is held until it runs out.

@@ -42,6 +42,52 @@ pub fn random_scenario(seed: Int) -> Scenario {
   Scenario { ticks: last_change + 20, policy, faults, sites, demands }
 }
 
+// Site 0 is the only host of several overloaded guests. Over ten ticks it gets busy, and all the
+// demands jump about, so that promises of many sizes and ages overlap.
+pub fn busy_host_scenario(seed: Int) -> Scenario {
+  var rng = random.new(seed)
+  site_count = rng.between(3, 5)
+  capacity = Schedule { changes: [Change { at: 0, amount: 100 }] }
+  sites =
+    List.filled_by(site_count, id => SiteSetup { name: "site {id}", capacity, maintenance: [] })
+  demands = List.filled_by(site_count, home => {
+    delays_ms =
+      List<Size?>.filled_by(site_count, site => if site == 0 or site == home { 5 } else { none })
+    flow = Flow { region: "region {home}", class: "video", limit_ms: 50, home, delays_ms }
+    requests = if home == 0 { jumpy(edit rng, 0, 0, 100) } else { jumpy(edit rng, 150, 90, 170) }
+    Demand { flow: Frozen.of(flow), requests }
+  })
+
+  step = rng.between(5, 80)
+  policy = Policy {
+    step,
+    return_step: rng.between(2, step),
+    calm_ticks: rng.below(3),
+    lease_ticks: rng.between(1, 25),
+    target_percent: 100,
+  }
+
+  faults = Faults {
+    seed,
+    loss_percent: rng.below(60),
+    repeat_percent: rng.below(50),
+    max_delay_ticks: rng.between(1, 3),
+  }
+
+  Scenario { ticks: last_change + 40, policy, faults, sites, demands }
+}
+
+fn jumpy(edit rng: Rng, first: Size, least: Size, most: Size) -> Schedule {
+  var changes: List<Change> = [Change { at: 0, amount: first }]
+  for at in last_change - 10..last_change {
+    if rng.below(3) == 0 {
+      changes.push(Change { at, amount: rng.between(least, most) })
+    }
+  }
+
+  Schedule { changes }
+}
+
 fn region_demands(edit rng: Rng, region: Int, site_count: Int) -> List<Demand> {
   home = rng.below(site_count)
   delays_ms = List<Size?>.filled_by(site_count, site => {

@@ -1,4 +1,4 @@
-import ./random_scenarios { last_change, random_scenario }
+import ./random_scenarios { busy_host_scenario, last_change, random_scenario }
 import ./route { Route }
 import ./scenario { Change, Cut, Faults, Flow, Period, Schedule }
 import ./scenario_file
@@ -187,6 +187,25 @@ test "whatever happens, a host is sent no more than it had spare, and passes not
         expect sent <= simulation.sites[host].lender.promised[guest].room_at(now)
         expect tallies.filter(tally => tally.flow.home == guest).sum(tally => tally.served[host])
           <= sent
+      }
+    }
+  }
+}
+
+test "whatever happens, the promises for any tick fit in what was spare when they were made" (
+  seed: Int,
+) {
+  scenario = each(random_scenario(seed), busy_host_scenario(seed))
+  lease = scenario.policy.lease_ticks
+  var simulation = Simulation.new(scenario)
+  var spare = List.filled(scenario.sites.size, List<Int>())
+  for now in 0..scenario.ticks {
+    _ = simulation.advance()
+    for host, site in simulation.sites {
+      spare[host].push(max(true_spare(scenario, host, now), 0))
+      for later in now..=now + lease {
+        most_spare = spare[host].last_items(now + lease - later).max() else 0
+        expect site.lender.promised.sum(guest => guest.room_at(later)) <= most_spare
       }
     }
   }
