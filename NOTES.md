@@ -29,6 +29,8 @@
 - The step limits apply to routes. Within a route, traffic rises and falls with its demand.
 - A host that needs its room back cuts its guests evenly. They leave in steps, without waiting for
   calm, for another host or else for home.
+- A guest that has let its room go, or has gone unheard, gets it back from a busy host only if the
+  promises to the others leave it free.
 - A change of capacity comes without notice, unlike maintenance, so it can break a promise. The
   guests that no longer fit are refused.
 - Traffic stays at a far host even when a nearer one has room again.

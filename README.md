@@ -89,15 +89,17 @@ missing from its `delay_ms`. A change lasts until the next one, and a period end
    Traffic comes home in smaller steps, once it hasn't had to be away for `calm_ticks`.
 3. **Asks** (src/site.stet) each host for all the room that it wants there.
 4. **Lends** (src/lender.stet). It renews its guests' promises, and shares any free room evenly among
-   those who ask. It holds each promise until it runs out, whether or not the message arrived.
+   those who ask. It holds each promise until it runs out, whether or not the message arrived. If
+   its spare room has shrunk, it cuts its guests evenly, but gives none of them room that's still
+   promised to another.
 5. **Serves** (src/admission.stet) what reaches it, up to its capacity, and refuses the rest.
 
 ## What's proved
 
 - In every tick and in the totals, each region's served and refused requests add up exactly to its
   demand, class by class. No site serves more than its capacity.
-- A site never promises the same room twice: its promises grow only while all of them together fit
-  in its spare room, and each is held until it runs out.
+- A site never promises the same room twice: its promises for a tick, whether this one or one to
+  come, grow only if all of them together fit in its spare room. Each is held until it runs out.
 - A site never routes more to a host than the promise that it holds, and what it routes away grows
   by at most `step` in a tick.
 - A site that's sent traffic either serves it or refuses it, and never passes it on. It refuses only

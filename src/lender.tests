@@ -26,6 +26,20 @@ test "when spare room shrinks, guests are cut back evenly" {
   for now in 1..9 { expect lender.round(now, 60, [50, 50]) == [30, 30] }
 }
 
+test "a guest that gave up its room at a busy host gets back only what's free" {
+  var lender = Lender.new(2)
+  expect lender.round(0, 100, [50, 50]) == [50, 50]
+  expect lender.round(1, 70, [50, 0]) == [50, 0]
+  for now in 2..9 { expect lender.round(now, 70, [50, 50]) == [50, 20] }
+}
+
+test "guests that still want their room get it back evenly as the host recovers" {
+  var lender = Lender.new(2)
+  expect lender.round(0, 100, [50, 50]) == [50, 50]
+  expect lender.round(1, 21, [50, 50]) == [11, 10]
+  expect lender.round(2, 80, [50, 50]) == [40, 40]
+}
+
 test "an offer says how much the guest could have" {
   var lender = Lender.new(3)
   _ = lender.round(0, 100, [30, 0])
