@@ -1,3 +1,4 @@
+import ./policy { Policy }
 import ./random_scenarios { busy_host_scenario, last_change, random_scenario }
 import ./route { Route }
 import ./scenario { Change, Cut, Faults, Flow, Period, Schedule }
@@ -59,6 +60,41 @@ test "a neighbor that gets busy isn't swamped once its earlier promises have run
   for tallies in run(scenario)[29 + lease_ticks..] {
     expect tallies.sum(sent_away) <= 50 and tallies[2].refused == 0
   }
+}
+
+fn schedule(changes: [(Tick, Size)]) -> Schedule {
+  Schedule { changes: changes.map(((at, amount)) => Change { at, amount }) }
+}
+
+// The busy neighbor, with no faults, no wait for calm, and steps that move everything at once.
+fn quick_busy_neighbor() -> Scenario {
+  var scenario = scenario_file.parse(busy_neighbor)
+  scenario.faults = Faults {}
+  scenario.policy = Policy {
+    step: 50,
+    return_step: 50,
+    calm_ticks: 0,
+    lease_ticks: 20,
+    target_percent: 100,
+  }
+
+  scenario
+}
+
+test "guests who are given room back after their host's spike stay in it" {
+  var scenario = quick_busy_neighbor()
+  scenario.demands[2].requests = schedule([(30, 80), (31, 20)])
+  away = run(scenario).map(tallies => tallies[..2].map(sent_away))
+  expect away[30..32] == [[50, 50], [10, 10]]
+  expect away[32..].all(amounts => amounts == [40, 40])
+}
+
+test "a guest whose demand dips for a tick at a busy host gets its room back for good" {
+  var scenario = quick_busy_neighbor()
+  scenario.demands[1].requests = schedule([(0, 150), (35, 100), (36, 150)])
+  away = run(scenario).map(tallies => tallies[..2].map(sent_away))
+  expect away[31..].all(amounts => amounts[0] == 25)
+  expect away[38..].all(amounts => amounts[1] == 25)
 }
 
 test "a bad network delays the spill, but it settles with nothing refused" {
