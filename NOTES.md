@@ -20,6 +20,8 @@
 6. The least delay-sensitive traffic is shed first.
 7. Traffic moves in limited steps, comes home gradually, and doesn't bounce. The one exception is
    traffic whose promise has run out, which comes home at once.
+8. While demand, capacity and the network stay steady, a busy host doesn't draw traffic in and send
+   it back over and over.
 
 ## Other rules
 - The sites share one clock. A site that's closed, or has no capacity, still negotiates and routes.

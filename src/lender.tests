@@ -60,3 +60,32 @@ test "a guest that falls silent loses its room" {
   expect [1, 2, 3].map(now => lender.round(now, 100, [])) == [[40], [40], [0]]
   expect [4, 5].map(now => lender.committed(now)) == [40, 0]
 }
+
+type Amount = Int where 0 <= it <= 100
+data Round { spare: Amount?, wanted: [Amount; 2] }
+
+// A guest's requests can lag behind the offers in any way, so they're drawn freely.
+test "until spare room shrinks, a guest isn't asked to leave room that it was just given" (
+  rounds: List<Round>,
+) {
+  long_lease = 10
+  var lender = Lender.new(2), spare: Size = 100
+  var latest = List<Size>.filled(2, 0), given = List.filled(2, Promises.new())
+  for now, round in [Round { spare, wanted: [50, 50] }] + rounds {
+    if round.spare is some(changed) {
+      if changed < spare { given = List.filled(2, Promises.new()) }
+      spare = changed
+    }
+
+    until = now + long_lease
+    for guest, wanted in round.wanted { lender.hear(guest, Request { wanted, until }) }
+    for guest, offer in lender.lend(spare, now, until) {
+      Offer { promise, available } = offer else panic("every guest has asked")
+      if promise.amount > latest[guest] { given[guest].add(promise, now) }
+      latest[guest] = promise.amount
+
+      expect available >= given[guest].room_at(now)
+      expect promise.amount >= min(round.wanted[guest], given[guest].room_at(now))
+    }
+  }
+}

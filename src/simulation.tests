@@ -264,6 +264,37 @@ test "whatever happens, a site moves at most one step to hosts in a tick" (seed:
   }
 }
 
+// How many times the amounts rise and then fall.
+fn count_bounces(amounts: [Int]) -> Int {
+  var bounces = 0, has_risen = false
+  for at in 1..amounts.size {
+    if amounts[at] == amounts[at - 1] { continue }
+    if has_risen and amounts[at] < amounts[at - 1] { bounces += 1 }
+    has_risen = amounts[at] > amounts[at - 1]
+  }
+
+  bounces
+}
+
+test "while nothing changes, no host draws traffic in and sends it back repeatedly" (seed: Int) {
+  var scenario = each(random_scenario(seed), busy_host_scenario(seed))
+
+  // Promises mustn't run out for want of a renewal. That takes an offer, the request that answers
+  // it, and the next offer.
+  scenario.faults.loss_percent = 0
+  scenario.policy.lease_ticks += 3 * scenario.faults.max_delay_ticks - 1
+  ticks = run(scenario)
+  for index, demand in scenario.demands {
+    for host in 0..scenario.sites.size {
+      if host == demand.flow.home { continue }
+
+      // Messages that were on their way at the last change can cause one.
+      served = ticks[last_change..].map(tallies => Int(tallies[index].served[host]))
+      expect count_bounces(served) <= 1
+    }
+  }
+}
+
 fn expect_to_settle_well(seed: Int) {
   var scenario = random_scenario(seed)
   scenario.ticks = last_change + 200
