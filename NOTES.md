@@ -8,6 +8,10 @@
 - **Does "shedding" cover refusals as well as moves?** Here it covers both: the class with the
   highest delay limit is the first to be moved, and the first to be refused. So after a sudden
   outage, the most sensitive traffic is the last to find a host.
+- **Should a lease that's short for its network be refused?** Here it isn't. Rule 8 needs a lease of
+  three times `max_delay_ticks`, for an offer, the request that answers it and the next offer. With
+  less, or when messages are lost, a promise can run out before its renewal arrives. Its traffic
+  then comes home, as rule 7 says, and that can happen more than once.
 
 ## Rules that must always hold
 1. Every request is accounted for: served and refused requests add up exactly to demand.

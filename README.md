@@ -71,7 +71,7 @@ missing from its `delay_ms`. A change lasts until the next one, and a period end
 | `return_step` | | The most that it brings home in a tick by its own choice |
 | `target_percent` | 90 | It sheds above this much of its capacity, and lends what's spare below it |
 | `calm_ticks` | 10 | How long room must have been spare before it's lent, or traffic comes home to it |
-| `lease_ticks` | 8 | How long a promise lasts. Keep it well above `max_delay_ticks` |
+| `lease_ticks` | 8 | How long a promise lasts. Under three times `max_delay_ticks`, it can run out between renewals |
 | `notice_ticks` | 20 | How long before its maintenance a site starts to empty |
 
 | In `network` | Default | Meaning |
@@ -114,8 +114,11 @@ and it's proved that nothing can be counted as served in any other way.
 
 - Reading the scenario, looking up a tick's demand and capacity, and printing the tables.
 - That the sites work together: each is given its true spare room and the promises that were really
-  made, so no host is sent more than it had spare. This runs on random scenarios and faults.
+  made, so no host promises or is sent more than it had spare when it made them. This runs on random
+  scenarios and faults.
 - That the plan serves as much as it can and moves the least sensitive traffic, against a model.
 - The step limit on moves between hosts and back home, and that traffic doesn't bounce.
+- That while nothing changes, a busy host doesn't draw traffic in and send it back over and over.
+  This is tested with no messages lost, and leases of at least three times `max_delay_ticks`.
 - That hosts share evenly, and that once the changes and losses stop, traffic settles with no site
   overloaded while a host that could help has room.

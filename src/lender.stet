@@ -5,13 +5,19 @@ import ./scenario { SiteId, Tick }
 import ./sharing { share_evenly }
 
 // Each list has an entry for each site.
-pub type Lender { requests: List<Request>, pub readonly promised: List<Promises> }
-  claim @requests.size == @promised.size
+pub type Lender {
+  requests: List<Request>,
+  pub readonly promised: List<Promises>,
+  // The room that a guest has been given back while the site is overbooked.
+  regained: List<Size>,
+}
+  claim @requests.size == @promised.size == @regained.size
 
 pub fn Lender.new(site_count: Size) -> Lender {
   Lender {
     requests: List.filled(site_count, Request { wanted: 0, until: 0 }),
     promised: List.filled(site_count, Promises.new()),
+    regained: List.filled(site_count, 0),
   }
 }
 
@@ -55,6 +61,11 @@ pub fn Lender.lend(edit self, spare: Size, now: Tick, until: Tick) -> List<Offer
   is_overbooked = fits_at > now
   held = @held_at(fits_at)
   amounts = @decide(spare, now, fits_at)
+  @regained = if is_overbooked {
+    @regained_with(amounts, held)
+  } else {
+    List.filled(amounts.size, 0)
+  }
 
   spec before = self
   for guest, amount in amounts { @promised[guest].add(Promise { amount, until }, now) }
@@ -66,7 +77,15 @@ pub fn Lender.lend(edit self, spare: Size, now: Tick, until: Tick) -> List<Offer
   List.filled_by(amounts.size, guest => {
     if @requests[guest].until <= now { return none }
     amount = amounts[guest]
-    available = if is_overbooked { amount } else { max(amount, held[guest]) + free }
+
+    // A guest asks for no more than it last heard was available, so its request may date from
+    // before it regained its room. Repeating that low figure would send its traffic home again.
+    available = if is_overbooked {
+      max(amount, @regained[guest])
+    } else {
+      max(amount, held[guest]) + free
+    }
+
     some(Offer { promise: Promise { amount, until }, available })
   })
 }
@@ -108,6 +127,16 @@ fn Lender.decide(self, spare: Size, now: Tick, fits_at: Tick) -> List<Size> {
 spec fn Lender.in_force_with(self, amounts: [Size], tick: Tick) -> Int {
   range_list(0, @promised.size)
     .sum(guest => max(amounts.get(guest) else 0, @promised[guest].room_at(tick)))
+}
+
+// What each guest has regained once it's promised its amount, and can still count as its own.
+fn Lender.regained_with(self, amounts: [Size], held: [Size]) -> List<Size> {
+  claim result.size == amounts.size
+
+  List.filled_by(amounts.size, guest => {
+    kept = min(@regained[guest], held[guest])
+    if amounts[guest] > @promised[guest].latest() { max(kept, amounts[guest]) } else { kept }
+  })
 }
 
 fn Lender.held_at(self, tick: Tick) -> List<Size> { @promised.map(each => each.room_at(tick)) }

@@ -23,6 +23,9 @@ pub fn Promises.room_at(self, now: Tick) -> Size {
   room
 }
 
+// Returns the amount of the promise that was added last, or 0 if there hasn't been one.
+pub fn Promises.latest(self) -> Size { @made.last()?.amount else 0 }
+
 // Also forgets the promises that have run out, or that the new one makes pointless.
 pub fn Promises.add(edit self, promise: Promise, now: Tick) {
   claim every later: Tick {
