@@ -1,13 +1,6 @@
 # Notes
 
 ## Open questions about the spec
-- **Who loses when a host gets busy after it has promised room?** Here a promise holds until it runs
-  out, so the host refuses its own visitors before its guests, and asks for the room back.
-- **May one site's urgent traffic push out another site's downloads?** Here it may not, since that
-  would bounce traffic around. A guest keeps the room that it uses, and only free room is shared.
-- **Does "shedding" cover refusals as well as moves?** Here it covers both: the class with the
-  highest delay limit is the first to be moved, and the first to be refused. So after a sudden
-  outage, the most sensitive traffic is the last to find a host.
 - **Should a lease that's short for its network be refused?** Here it isn't. Rule 8 needs a lease of
   three times `max_delay_ticks`, for an offer, the request that answers it and the next offer. With
   less, or when messages are lost, a promise can run out before its renewal arrives. Its traffic
@@ -21,11 +14,17 @@
 3. A site never passes on traffic that it took as a guest.
 4. Nobody is served from farther away than their class's delay limit.
 5. No site serves more than its capacity, or is sent more guests than it has promised room for.
-6. The least delay-sensitive traffic is shed first.
+6. The least delay-sensitive traffic is shed first. That covers both moves and refusals: the class
+   with the highest delay limit is the first to be moved, and the first to be refused. So after a
+   sudden outage, the most sensitive traffic is the last to find a host.
 7. Traffic moves in limited steps, comes home gradually, and doesn't bounce. The one exception is
    traffic whose promise has run out, which comes home at once.
 8. While demand, capacity and the network stay steady, a busy host doesn't draw traffic in and send
    it back over and over.
+9. A promise is kept until it runs out. A host that gets busy after it has promised room refuses its
+   own visitors before its guests, and asks for the room back.
+10. One site's urgent traffic never pushes out another site's downloads. A guest keeps the room that
+    it uses, and only free room is shared.
 
 ## Other rules
 - The sites share one clock. A site that's closed, or has no capacity, still negotiates and routes.
@@ -37,8 +36,8 @@
   calm, for another host or else for home.
 - A guest that has let its room go, or has gone unheard, gets it back from a busy host only if the
   promises to the others leave it free.
-- A change of capacity comes without notice, unlike maintenance, so it can break a promise. The
-  guests that no longer fit are refused.
+- A change of capacity comes without notice, unlike maintenance, so it can break a promise: rule
+  5 outranks rule 9. The guests that no longer fit are refused.
 - Traffic stays at a far host even when a nearer one has room again.
 - When regions compete within a class, the one listed first is served first and moved last.
 - A scenario is refused if a region's home is beyond the limit of a class in which it has demand, or
