@@ -145,7 +145,8 @@ fn with_east_cut_off(step: Int) -> Text {
   """
     "ticks": 37,
     "policy": \{
-      "step": {step}, "return_step": {step}, "calm_ticks": 0, "lease_ticks": 7, "target_percent": 100
+      "step": {step}, "return_step": {step}, "calm_ticks": 0,
+      "lease_ticks": 7, "target_percent": 100
     },
     "network": \{"cuts": [\{"sites": ["east"], "during": \{"from": 31, "until": 37}}]}
     """
