@@ -6,7 +6,8 @@ import ./sharing { share_evenly }
 
 // Each list has an entry for each site.
 pub type Lender {
-  requests: List<Request>,
+  // The newest request from each guest.
+  pub readonly requests: List<Request>,
   pub readonly promised: List<Promises>,
   // The room that a guest has been given back while the site is overbooked.
   regained: List<Size>,
@@ -23,6 +24,10 @@ pub fn Lender.new(site_count: Size) -> Lender {
 
 pub fn Lender.hear(edit self, guest: SiteId, request: Request) {
   claim @promised == old @promised
+  claim every site, kept in @requests {
+    before = (old @requests)[site]
+    kept == if site == guest and request.until > before.until { request } else { before }
+  }
 
   if request.until > @requests[guest].until { @requests[guest] = request }
 }
@@ -32,6 +37,20 @@ pub fn Lender.committed(self, now: Tick) -> Int { @promised.sum(each => each.roo
 
 // The same total for claims, where it can't overflow.
 pub spec fn Lender.in_force(self, tick: Tick) -> Int { @promised.sum(each => each.room_at(tick)) }
+
+// The room that a guest wants, or 0 if its request has run out.
+pub spec fn Lender.asked(self, guest: SiteId, now: Tick) -> Int {
+  if @requests.get(guest) is some(request) and now < request.until { request.wanted } else { 0 }
+}
+
+pub spec fn granted(offer: Offer?) -> Int { offer?.promise.amount else 0 }
+
+// Whether each guest is promised all that it asks for of the room that it had for `tick`.
+pub spec fn Lender.is_renewed_by(self, offers: [Offer?], now: Tick, tick: Tick) -> Bool {
+  every guest, had in @promised {
+    granted(offers.get(guest) else none) >= min(@asked(guest, now), had.room_at(tick))
+  }
+}
 
 // Returns an offer for each guest whose request is still current, and none for the other sites.
 pub fn Lender.lend(edit self, spare: Size, now: Tick, until: Tick) -> List<Offer?> {
@@ -54,6 +73,42 @@ pub fn Lender.lend(edit self, spare: Size, now: Tick, until: Tick) -> List<Offer
         room >= (old @promised)[guest].room_at(later)
           and if offer is some(made) and later < made.promise.until { room >= made.promise.amount }
       }
+    }
+  }
+
+  // Every current request is answered, and nobody is promised more than they asked for.
+  claim @requests == old @requests
+  claim every guest, offer in result {
+    (offer is not none) == (now < @requests[guest].until)
+      and if offer is some(made) {
+        made.promise.until == until and made.promise.amount <= @asked(guest, now)
+      }
+  }
+
+  // A guest keeps the room that it uses, whatever the others ask for. If the site is overbooked,
+  // that's the room that the guest still has once the old promises fit.
+  claim every later in now..until {
+    if (old self).in_force(later) <= spare { (old self).is_renewed_by(result, now, later) }
+  }
+
+  // Free room is lent: nobody is left short while there's any, and each guest is told what's left.
+  claim if (old self).in_force(now) <= spare {
+    @in_force(now) == spare or every guest, offer in result { granted(offer) == @asked(guest, now) }
+  }
+
+  claim if (old self).in_force(now) <= spare {
+    every guest, offer in result {
+      if offer is some(made) {
+        made.available == @promised[guest].room_at(now) + spare - @in_force(now)
+      }
+    }
+  }
+
+  // An overbooked site takes back no more than it needs. If it cuts anyone, then all of its spare
+  // room is promised in the tick when the old promises first fit.
+  claim every later in now + 1..until {
+    if (old self).in_force(later) <= spare < (old self).in_force(later - 1) {
+      @in_force(later) == spare or (old self).is_renewed_by(result, now, later - 1)
     }
   }
 
@@ -96,6 +151,7 @@ fn Lender.first_fit(self, spare: Size, now: Tick, until: Tick) -> Tick {
   require now <= until
   claim now <= result <= until
   claim result == until or @in_force(result) <= spare
+  claim every earlier in now..result { @in_force(earlier) > spare }
 
   now + (until - now).partition_point(ahead => @committed(now + ahead) > spare)
 }
@@ -114,13 +170,39 @@ fn Lender.decide(self, spare: Size, now: Tick, fits_at: Tick) -> List<Size> {
     }
   }
 
+  claim every guest, amount in result {
+    min(@asked(guest, now), @promised[guest].room_at(fits_at)) <= amount
+      or @in_force(fits_at) > spare
+  }
+
+  claim every guest, amount in result { amount <= @asked(guest, now) }
+  claim @in_force_with(result, fits_at) >= spare or every guest, amount in result {
+    amount
+      >= if fits_at > now {
+        min(@asked(guest, now), @promised[guest].room_at(fits_at - 1))
+      } else {
+        @asked(guest, now)
+      }
+  }
+
   var wanted = @requests.map(request => if now < request.until { request.wanted } else { Size(0) })
   held = @held_at(fits_at)
   if fits_at > now {
     wanted = cut_back(spare, wanted, @held_at(fits_at - 1), held)
   }
 
-  allot(spare, wanted, held)
+  amounts = allot(spare, wanted, held)
+  prove held.sum() == @in_force(fits_at)
+  prove @in_force_with(amounts, fits_at)
+    == range_list(0, held.size).sum(guest => max(amounts[guest], held[guest]))
+  prove @in_force_with(amounts, fits_at) >= amounts.sum()
+  prove every later: Tick {
+    if later >= fits_at {
+      @in_force_with(amounts, later) <= @in_force_with(amounts, fits_at)
+    }
+  }
+
+  amounts
 }
 
 // What would be in force in a tick if each guest were also promised its amount.
@@ -147,7 +229,12 @@ fn Lender.held_at(self, tick: Tick) -> List<Size> { @promised.map(each => each.r
 fn cut_back(spare: Size, wanted: [Size], limit: [Size], held: [Size]) -> List<Size> {
   require wanted.size == limit.size == held.size
   claim result.size == wanted.size
-  claim every guest, amount in result { amount <= min(wanted[guest], limit[guest]) }
+  claim every guest, amount in result {
+    min(min(wanted[guest], limit[guest]), held[guest]) <= amount <= min(wanted[guest], limit[guest])
+  }
+
+  claim result.sum() >= spare
+    or every guest, amount in result { amount == min(wanted[guest], limit[guest]) }
 
   renewable = List<Size>.filled_by(held.size, guest => min(wanted[guest], limit[guest]))
   even = share_evenly(spare, renewable)
@@ -164,6 +251,12 @@ fn allot(spare: Size, wanted: [Size], held: [Size]) -> List<Size> {
   claim result.sum() <= spare
   claim range_list(0, held.size).sum(guest => max(result[guest], held[guest]))
     <= max(spare, held.sum())
+  claim if held.sum() <= spare {
+    every guest, amount in result { amount >= min(wanted[guest], held[guest]) }
+  }
+
+  claim range_list(0, held.size).sum(guest => max(result[guest], held[guest])) >= spare
+    or result == wanted
 
   to_renew = List<Size>.filled_by(held.size, guest => min(wanted[guest], held[guest]))
   to_add = List<Size>.filled_by(held.size, guest => wanted[guest] - to_renew[guest])
