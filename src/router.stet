@@ -106,7 +106,13 @@ fn drop_unused(edit routes: [Route], goals: [List<Size>], recent_needs: [Size], 
   claim is_no_more_than(routes, old routes)
 
   for flow, goal in goals {
-    routes[flow].withdraw_to(max(demand[flow], recent_needs[flow]), goal)
+    keep = max(demand[flow], recent_needs[flow])
+    if routes[flow].away() <= keep { continue }
+
+    // Room that's in use stays even if the plan has no use for it. Its requests would otherwise
+    // jump to a farther host's empty room, with no step limit.
+    in_use = routes[flow].dispatch(demand[flow]).served
+    routes[flow].withdraw_to(keep, List.filled_by(goal.size, site => max(goal[site], in_use[site])))
   }
 }
 

@@ -78,6 +78,20 @@ test "sensitive traffic takes over room from the rest, without waiting for calm"
   expect router.run(2, [130, 40], 40, 0) == [(20, 20), (30, 10)]
 }
 
+test "traffic leaves a host in steps, even for room that it's already routed to" {
+  var router = chat_and_bulk()
+  _ = router.run(10, [100, 200], 100, 100)
+  expect router.routes[1].routed == [0, 100, 100]
+
+  // Bulk halves, so the near host serves all of it. Then that host wants its room back.
+  served = List.filled_by(5, _ => {
+    _ = router.steer([100, 100], room_with(0, 100), steady([0, 100, 100]))
+    router.routes[1].dispatch(100).served
+  })
+
+  expect served == [[0, 80, 20], [0, 60, 40], [0, 40, 60], [0, 20, 80], [0, 0, 100]]
+}
+
 type Amount = Int where 0 <= it <= 120
 data Pressure { chat: Amount, bulk: Amount, near: Amount, far: Amount }
 
@@ -95,6 +109,27 @@ test "while promises hold, at most a step comes home in a tick" (ticks: List<Pre
     _ = router.steer(demand, room_with(tick.near, tick.far), steady([0, 120, 120]))
     after = router.traffic_away(demand)
     expect max(before[0] - after[0], 0) + max(before[1] - after[1], 0) <= 20
+  }
+}
+
+test "while promises hold, at most a step out and a step back change sites in a tick" (
+  ticks: List<Pressure>,
+) {
+  var router = chat_and_bulk()
+  _ = router.run(12, [100, 240], 120, 120)
+  for tick in ticks {
+    demand: List<Size> = [tick.chat, tick.bulk]
+    before = router.routes
+    _ = router.steer(demand, room_with(tick.near, tick.far), steady([0, 120, 120]))
+    var moved = 0
+    for flow, route in router.routes {
+      was = before[flow].dispatch(demand[flow]).served
+      for site, amount in route.dispatch(demand[flow]).served {
+        moved += max(amount - was[site], 0)
+      }
+    }
+
+    expect moved <= 40
   }
 }
 
