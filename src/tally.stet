@@ -25,7 +25,7 @@ pub fn Tally.new(take flow: Frozen<Flow>) -> Tally {
 
 // Sends new requests to a site. They count as served there unless the site refuses them.
 pub fn Tally.send(edit self, site: SiteId, amount: Size) {
-  require @flow.may_use(site)
+  proved require @flow.may_use(site)
   claim @demand == old @demand + amount and @refused == old @refused and @flow == old @flow
   claim @served == (old @served).with_item_at(site, (old @served)[site] + amount)
 
