@@ -49,6 +49,7 @@ pub fn Route.lower(edit self, host: SiteId, amount: Size) {
 pub fn Route.withdraw_to(edit self, keep: Int, goal: [Size]) {
   claim @flow == old @flow and @hosts == old @hosts
   claim every site, amount in @routed { amount <= (old @routed)[site] }
+  claim every site, amount in @routed { amount == (old @routed)[site] or amount >= goal[site] }
   claim @routed.sum() >= min(keep, (old @routed).sum())
 
   var excess = @away() - keep
@@ -59,6 +60,24 @@ pub fn Route.withdraw_to(edit self, keep: Int, goal: [Size]) {
       excess -= amount
     }
   }
+}
+
+// The same, but it only gives up room that `demand` leaves empty. If room that's in use went, its
+// requests would jump to a farther host's empty room, with no step limit.
+pub fn Route.withdraw_unused(edit self, demand: Size, keep: Size, goal: [Size]) {
+  claim @flow == old @flow and @hosts == old @hosts
+  claim every site, amount in @routed { amount <= (old @routed)[site] }
+  claim @routed.sum() >= min(max(demand, keep), (old @routed).sum())
+  claim every site, amount in @routed {
+    site == @flow.home or amount >= (old self).sent_to(site, demand)
+  }
+
+  if @away() <= max(demand, keep) { return }
+  in_use = @dispatch(demand).served
+  @withdraw_to(
+    max(demand, keep),
+    List.filled_by(in_use.size, site => max(goal[site], in_use[site])),
+  )
 }
 
 // How many of a tick's requests go to a site. If there are fewer than the route has room for, the

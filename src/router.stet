@@ -4,9 +4,13 @@ import ./policy { Policy }
 import ./recent { Recent }
 import ./route { Route }
 import ./scenario { Flow, SiteId }
+import ./steps {
+  are_same_ways, came_home, moves_out_one_raise, is_no_more_than, keeps_used_room, left_hosts,
+  moved_out, moves_add_up, routed_away, routed_to, totals_are_no_more,
+}
 
 pub type Router {
-  policy: Policy,
+  pub readonly policy: Policy,
   // The most delay-sensitive first.
   pub readonly routes: List<Route>,
   // How much of each flow the latest plans have had away from home.
@@ -39,6 +43,16 @@ pub fn Router.steer(edit self, demand: [Size], room: Room, leases: [Lease]) -> L
   // The traffic that's routed away grows by at most a step.
   claim routed_away(@routes) <= routed_away(old @routes) + @policy.step
 
+  // At most a step moves to hosts, whether it's from home or from other hosts.
+  claim moved_out(old @routes, @routes) <= @policy.step
+
+  // Apart from traffic whose promise has run out, at most a step comes home. No more leaves its
+  // hosts than that step and the one that moves to other hosts.
+  claim came_home(old @routes, @routes, demand) <= @policy.step + unpromised(old @routes, leases)
+  claim left_hosts(old @routes, @routes, demand)
+    <= 2 * @policy.step + unpromised(old @routes, leases)
+  claim @policy == old @policy and are_same_ways(@routes, old @routes)
+
   drop_unpromised(edit @routes, leases)
   spec promised = @routes
   proof totals_are_no_more(promised, old @routes)
@@ -52,31 +66,20 @@ pub fn Router.steer(edit self, demand: [Size], room: Room, leases: [Lease]) -> L
   recent_needs = @needs.map(need => need.highest())
 
   drop_unused(edit @routes, goals, recent_needs, demand)
+  spec used = @routes
   step_left = make_way(edit @routes, goals, room.available, @policy.step)
   bring_home(edit @routes, goals, recent_needs, min(@policy.return_step, step_left))
   proof totals_are_no_more(@routes, promised)
+  spec kept = @routes
   move_out(edit @routes, goals, leases, @policy.step)
+  proof moves_add_up(old @routes, promised, used, kept, @routes, demand)
 
   List.filled_by(leases.size, host => room_wanted(@routes, goals, host))
 }
 
-pub spec fn routed_to(routes: [Route], host: SiteId) -> Int {
-  routes.sum(route => route.routed.get(host) else 0)
-}
-
-pub spec fn routed_away(routes: [Route]) -> Int { routes.sum(route => route.routed.sum()) }
-
-spec fn is_no_more_than(routes: [Route], before: [Route]) -> Bool {
-  routes.size == before.size and every flow, route in routes {
-    route.routed.size == before[flow].routed.size
-      and every host, amount in route.routed { amount <= before[flow].routed[host] }
-  }
-}
-
-proof fn totals_are_no_more(routes: [Route], before: [Route]) {
-  require is_no_more_than(routes, before)
-  claim routed_away(routes) <= routed_away(before)
-  claim every host: SiteId { routed_to(routes, host) <= routed_to(before, host) }
+// How much is routed to hosts beyond what their promises still cover.
+pub spec fn unpromised(routes: [Route], leases: [Lease]) -> Int {
+  range_list(0, leases.size).sum(host => max(routed_to(routes, host) - leases[host].held, 0))
 }
 
 // Traffic whose promise has run out comes home at once, the least sensitive first. This is the one
@@ -84,13 +87,27 @@ proof fn totals_are_no_more(routes: [Route], before: [Route]) {
 fn drop_unpromised(edit routes: [Route], leases: [Lease]) {
   claim is_no_more_than(routes, old routes)
   claim every host, lease in leases { routed_to(routes, host) <= lease.held }
+  claim routed_away(routes) == routed_away(old routes) - unpromised(old routes, leases)
 
   for host, lease in leases {
+    invariant routed_away(routes)
+      == routed_away(old routes) - unpromised(old routes, leases[..host])
+    invariant every later in host..leases.size {
+      routed_to(routes, later) == routed_to(old routes, later)
+    }
+
     spec before = routes
     var excess = routes.sum(route => route.routed[host]) - lease.held
     for flow in reverse 0..routes.size {
       invariant is_no_more_than(routes, before)
       invariant excess == routed_to(routes, host) - lease.held
+      invariant routed_away(before) - routed_away(routes)
+        == routed_to(before, host) - routed_to(routes, host)
+      invariant excess >= min(routed_to(before, host) - lease.held, 0)
+      invariant every other: SiteId {
+        other == host or routed_to(routes, other) == routed_to(before, other)
+      }
+
       invariant excess <= 0 or every done in flow..routes.size { routes[done].routed[host] == 0 }
 
       if excess <= 0 { break }
@@ -103,16 +120,14 @@ fn drop_unpromised(edit routes: [Route], leases: [Lease]) {
 
 // Gives up room that has no requests to fill it, and hasn't been needed lately. No traffic moves.
 fn drop_unused(edit routes: [Route], goals: [List<Size>], recent_needs: [Size], demand: [Size]) {
+  require goals.size == routes.size
   claim is_no_more_than(routes, old routes)
+  claim every flow, route in routes {
+    keeps_used_room(route, (old routes)[flow], demand.get(flow) else 0)
+  }
 
   for flow, goal in goals {
-    keep = max(demand[flow], recent_needs[flow])
-    if routes[flow].away() <= keep { continue }
-
-    // Room that's in use stays even if the plan has no use for it. Its requests would otherwise
-    // jump to a farther host's empty room, with no step limit.
-    in_use = routes[flow].dispatch(demand[flow]).served
-    routes[flow].withdraw_to(keep, List.filled_by(goal.size, site => max(goal[site], in_use[site])))
+    routes[flow].withdraw_unused(demand[flow], recent_needs[flow], goal)
   }
 }
 
@@ -120,6 +135,7 @@ fn drop_unused(edit routes: [Route], goals: [List<Size>], recent_needs: [Size], 
 // plan has at home, without waiting for calm. Returns what's left of `step`.
 fn make_way(edit routes: [Route], goals: [List<Size>], available: [Size], step: Size) -> Size {
   claim is_no_more_than(routes, old routes)
+  claim result <= step and routed_away(routes) == routed_away(old routes) - (step - result)
 
   var left = step
   for host, room in available {
@@ -142,9 +158,12 @@ fn make_way(edit routes: [Route], goals: [List<Size>], available: [Size], step: 
 // Brings home what hasn't had to be away in any recent tick, the most sensitive first.
 fn bring_home(edit routes: [Route], goals: [List<Size>], recent_needs: [Size], step: Size) {
   claim is_no_more_than(routes, old routes)
+  claim routed_away(routes) >= routed_away(old routes) - step
 
   var left = step
   for flow, goal in goals {
+    invariant routed_away(routes) - left == routed_away(old routes) - step
+
     away = routes[flow].away()
     routes[flow].withdraw_to(max(recent_needs[flow], away - left), goal)
     left -= away - routes[flow].away()
@@ -155,6 +174,8 @@ fn bring_home(edit routes: [Route], goals: [List<Size>], recent_needs: [Size], s
 // its flow is away already, from a host that it has to leave.
 fn move_out(edit routes: [Route], goals: [List<Size>], leases: [Lease], step: Size) {
   claim routed_away(routes) <= routed_away(old routes) + step
+  claim are_same_ways(routes, old routes) and moved_out(old routes, routes) <= step
+  claim every flow, route in routes { route.routed.sum() >= (old routes)[flow].routed.sum() }
   claim every host, lease in leases {
     routed_to(routes, host) <= max(routed_to(old routes, host), lease.renewed)
   }
@@ -162,12 +183,16 @@ fn move_out(edit routes: [Route], goals: [List<Size>], leases: [Lease], step: Si
   var left = step
   for flow, goal in reverse goals {
     invariant routed_away(routes) + left <= routed_away(old routes) + step
+    invariant are_same_ways(routes, old routes) and moved_out(old routes, routes) + left <= step
+    invariant every at, route in routes { route.routed.sum() >= (old routes)[at].routed.sum() }
     invariant every site, lease in leases {
       routed_to(routes, site) <= max(routed_to(old routes, site), lease.renewed)
     }
 
     for host in copy routes[flow].hosts {
       invariant routed_away(routes) + left <= routed_away(old routes) + step
+      invariant are_same_ways(routes, old routes) and moved_out(old routes, routes) + left <= step
+      invariant every at, route in routes { route.routed.sum() >= (old routes)[at].routed.sum() }
       invariant every site, lease in leases {
         routed_to(routes, site) <= max(routed_to(old routes, site), lease.renewed)
       }
@@ -179,6 +204,7 @@ fn move_out(edit routes: [Route], goals: [List<Size>], leases: [Lease], step: Si
       if amount <= 0 { continue }
 
       away = routes[flow].away()
+      spec before = routes
       routes[flow].raise(host, amount)
       spec raised = routes
       prove every site, lease in leases {
@@ -187,6 +213,7 @@ fn move_out(edit routes: [Route], goals: [List<Size>], leases: [Lease], step: Si
 
       routes[flow].withdraw_to(max(away, goal.sum()), goal)
       proof totals_are_no_more(routes, raised)
+      proof moves_out_one_raise(old routes, before, routes, flow, host, amount)
       left -= amount
     }
   }
