@@ -23,6 +23,9 @@ pub data Room {
 // Returns how much of each flow should go to each host. The rest stays home, to be served or
 // refused. `traffic` is in order of class, the most delay-sensitive first.
 pub fn plan(traffic: [Traffic], room: Room) -> List<List<Size>> {
+  // A site sheds no more than it's over its target.
+  claim result.sum(goal => goal.sum()) <= max(traffic.sum(each => each.demand) - room.target, 0)
+
   served = choose_served(traffic, room)
   shed = choose_shed(traffic, served, room)
   choose_hosts(traffic, shed, room)
@@ -30,6 +33,9 @@ pub fn plan(traffic: [Traffic], room: Room) -> List<List<Size>> {
 
 // If there isn't room for everything, the most sensitive traffic gets what there is.
 fn choose_served(traffic: [Traffic], room: Room) -> List<Size> {
+  claim result.size == traffic.size
+    and every flow, amount in result { amount <= traffic[flow].demand }
+
   var everywhere = room.available
   everywhere[room.home] = room.capacity
   var seating = Seating.new(traffic.map(each => [room.home] + each.hosts), everywhere)
@@ -38,6 +44,8 @@ fn choose_served(traffic: [Traffic], room: Room) -> List<Size> {
 
 // Sheds the least sensitive traffic that has somewhere to go, until the site is down to its target.
 fn choose_shed(traffic: [Traffic], served: [Size], room: Room) -> List<Size> {
+  claim result.sum() <= max(served.sum() - room.target, 0)
+
   var seating = Seating.new(traffic.map(each => each.hosts), room.available)
   var shed = List<Size>.filled(traffic.size, 0), excess = max(served.sum() - room.target, 0)
   for flow in reverse 0..traffic.size {
@@ -50,13 +58,24 @@ fn choose_shed(traffic: [Traffic], served: [Size], room: Room) -> List<Size> {
 
 // Traffic that's already away stays where it is, even if a nearer host now has room.
 fn choose_hosts(traffic: [Traffic], shed: [Size], room: Room) -> List<List<Size>> {
+  claim result.sum(goal => goal.sum()) <= shed.sum()
+
   var seating = Seating.new(traffic.map(each => each.hosts), room.available), left = copy shed
   for flow, each in traffic {
+    invariant seating.total() + left.sum() == shed.sum()
+
     for host in each.hosts {
+      invariant seating.total() + left.sum() == shed.sum()
+
       left[flow] -= seating.seat_at(flow, host, min(each.routed[host], left[flow]))
     }
   }
 
-  for flow, amount in left { _ = seating.seat(flow, amount) }
+  for flow, amount in left {
+    invariant seating.total() + left[flow..].sum() <= shed.sum()
+
+    _ = seating.seat(flow, amount)
+  }
+
   seating.seated
 }

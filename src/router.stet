@@ -37,6 +37,8 @@ pub fn Router.new(policy: Policy, flows: [Frozen<Flow>]) -> Router {
 // Takes one tick's steps, given each flow's demand and each site's lease. Returns how much room to
 // ask each site for.
 pub fn Router.steer(edit self, demand: [Size], room: Room, leases: [Lease]) -> List<Size> {
+  require demand.size == @routes.size
+
   // No host is sent more than it has promised.
   claim every host, lease in leases { routed_to(@routes, host) <= lease.held }
 
@@ -51,6 +53,12 @@ pub fn Router.steer(edit self, demand: [Size], room: Room, leases: [Lease]) -> L
   claim came_home(old @routes, @routes, demand) <= @policy.step + unpromised(old @routes, leases)
   claim left_hosts(old @routes, @routes, demand)
     <= 2 * @policy.step + unpromised(old @routes, leases)
+
+  // While no host is short of room, traffic comes home in the smaller steps.
+  claim if hosts_have_room(old @routes, room.available, max(demand.sum() - room.target, 0)) {
+    came_home(old @routes, @routes, demand) <= @policy.return_step + unpromised(old @routes, leases)
+  }
+
   claim @policy == old @policy and are_same_ways(@routes, old @routes)
 
   drop_unpromised(edit @routes, leases)
@@ -61,12 +69,14 @@ pub fn Router.steer(edit self, demand: [Size], room: Room, leases: [Lease]) -> L
     Traffic { demand: demand[flow], hosts: @routes[flow].hosts, routed: @routes[flow].routed }
   })
 
+  prove traffic.sum(each => each.demand) == demand.sum()
   goals = planner.plan(traffic, room)
   for flow, goal in goals { @needs[flow].record(goal.sum()) }
   recent_needs = @needs.map(need => need.highest())
 
   drop_unused(edit @routes, goals, recent_needs, demand)
   spec used = @routes
+  proof totals_are_no_more(used, old @routes)
   step_left = make_way(edit @routes, goals, room.available, @policy.step)
   bring_home(edit @routes, goals, recent_needs, min(@policy.return_step, step_left))
   proof totals_are_no_more(@routes, promised)
@@ -75,6 +85,13 @@ pub fn Router.steer(edit self, demand: [Size], room: Room, leases: [Lease]) -> L
   proof moves_add_up(old @routes, promised, used, kept, @routes, demand)
 
   List.filled_by(leases.size, host => room_wanted(@routes, goals, host))
+}
+
+// Whether each host that's in use has room for what's routed there, and for `more`.
+pub spec fn hosts_have_room(routes: [Route], available: [Size], more: Int) -> Bool {
+  every host, room in available {
+    routed_to(routes, host) == 0 or routed_to(routes, host) + more <= room
+  }
 }
 
 // How much is routed to hosts beyond what their promises still cover.
@@ -136,6 +153,7 @@ fn drop_unused(edit routes: [Route], goals: [List<Size>], recent_needs: [Size], 
 fn make_way(edit routes: [Route], goals: [List<Size>], available: [Size], step: Size) -> Size {
   claim is_no_more_than(routes, old routes)
   claim result <= step and routed_away(routes) == routed_away(old routes) - (step - result)
+  claim if hosts_have_room(old routes, available, goals.sum(goal => goal.sum())) { result == step }
 
   var left = step
   for host, room in available {
@@ -221,7 +239,15 @@ fn move_out(edit routes: [Route], goals: [List<Size>], leases: [Lease], step: Si
 
 // Room for the traffic that's at the host, and for what's still to come.
 fn room_wanted(routes: [Route], goals: [List<Size>], host: SiteId) -> Size {
+  claim result <= routed_to(routes, host) + goals.sum(goal => goal.sum())
+
   var wanted: Size = 0
-  for flow, route in routes { wanted += max(route.routed[host], goals[flow][host]) }
+  for flow, route in routes {
+    invariant flow <= goals.size
+    invariant wanted <= routed_to(routes[..flow], host) + goals[..flow].sum(goal => goal.sum())
+
+    wanted += max(route.routed[host], goals[flow][host])
+  }
+
   wanted
 }

@@ -15,12 +15,18 @@ pub type Seating {
 data Shift { flow: Size, from: SiteId?, to: SiteId }
 
 pub fn Seating.new(take choices: List<List<SiteId>>, take room: List<Size>) -> Seating {
+  claim result.total() == 0
+
   seated = List.filled(choices.size, List<Size>.filled(room.size, 0))
   Seating { choices, free: room, seated }
 }
 
+pub spec fn Seating.total(self) -> Int { @seated.sum(amounts => amounts.sum()) }
+
 // Seats as much of `amount` as is free at one site, and returns how much that was.
 pub fn Seating.seat_at(edit self, flow: Size, site: SiteId, amount: Size) -> Size {
+  claim result <= amount and @total() == (old self).total() + result
+
   placed = min(amount, @free[site])
   @free[site] -= placed
   @seated[flow][site] += placed
@@ -29,8 +35,12 @@ pub fn Seating.seat_at(edit self, flow: Size, site: SiteId, amount: Size) -> Siz
 
 // Seats as much of `amount` as possible, and returns how much that was.
 pub fn Seating.seat(edit self, flow: Size, amount: Size) -> Size {
+  claim result <= amount and @total() == (old self).total() + result
+
   var left = amount
   while left > 0 {
+    invariant left <= amount and @total() + left == (old self).total() + amount
+
     chain = @shortest_chain(flow) else break
     var moved = min(left, @free[chain[0].to])
     for shift in chain {
@@ -38,7 +48,10 @@ pub fn Seating.seat(edit self, flow: Size, amount: Size) -> Size {
     }
 
     @free[chain[0].to] -= moved
-    for shift in chain {
+    spec before = @total()
+    for link, shift in chain {
+      invariant @total() == before + if link == chain.size { moved } else { 0 }
+
       @seated[shift.flow][shift.to] += moved
       if shift.from is some(from) { @seated[shift.flow][from] -= moved }
     }
@@ -52,6 +65,8 @@ pub fn Seating.seat(edit self, flow: Size, amount: Size) -> Size {
 // Returns the fewest shifts that make room for `flow`, starting with the one into free room. Where
 // there's a choice, flows later in the list are the ones to shift.
 fn Seating.shortest_chain(self, flow: Size) -> List<Shift>? {
+  claim if result is some(chain) { seats_one_more(chain) }
+
   var shift_into = List<Shift?>.filled(@free.size, none)
   var is_queued = List.filled_by(@choices.size, other => other == flow)
   var queue = Deque<(Size, SiteId?)>()
@@ -74,7 +89,14 @@ fn Seating.shortest_chain(self, flow: Size) -> List<Shift>? {
   none
 }
 
+// Only a chain's last link brings in a flow from nowhere.
+spec fn seats_one_more(chain: [Shift]) -> Bool {
+  chain.size > 0 and every link, shift in chain { (shift.from is none) == (link == chain.size - 1) }
+}
+
 fn trace_back(shift_into: [Shift?], end: SiteId) -> List<Shift> {
+  claim seats_one_more(result)
+
   var chain = List<Shift>(), site = end
   loop {
     shift = shift_into[site] else panic("the search came through this site")
