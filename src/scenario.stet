@@ -34,12 +34,28 @@ pub fn Period.has(self, now: Tick) -> Bool { @from <= now < @until }
 
 pub data SiteSetup { name: Text, capacity: Schedule, maintenance: List<Period> }
 
+// Whether the site is closed for maintenance in any tick of `from..until`.
+pub spec fn SiteSetup.is_closed_during(self, from: Int, until: Int) -> Bool {
+  any period in @maintenance { from < period.until and period.from < until }
+}
+
+pub spec fn SiteSetup.true_capacity(self, now: Int) -> Size {
+  if @is_closed_during(now, now + 1) { 0 } else { @capacity.amount_at(now) }
+}
+
 pub fn SiteSetup.capacity_at(self, now: Tick) -> Size {
+  claim result == @true_capacity(now)
+
   if @closes_in(now) == 0 { 0 } else { @capacity.at(now) }
 }
 
 // Returns the ticks until the site's next maintenance, which is 0 while it's closed.
 pub fn SiteSetup.closes_in(self, now: Tick) -> Int? {
+  claim if result is some(ticks) { ticks >= 0 }
+  claim every span: Positive {
+    @is_closed_during(now, now + span) == (result is some(ticks) and ticks < span)
+  }
+
   @maintenance.filter(period => now < period.until).map(period => max(period.from - now, 0)).min()
 }
 
@@ -59,11 +75,19 @@ pub fn Flow.may_use(self, site: SiteId) -> Bool {
   site < @delays_ms.size and @delays_ms[site] is some(delay) and delay <= @limit_ms
 }
 
-// An amount that changes over time. It's 0 until the first change, and changes are in time order.
+// An amount that changes over time. It's 0 until the first change.
 pub data Schedule { changes: List<Change> }
+  where every index in 1..changes.size { changes[index - 1].at <= changes[index].at }
+
 pub data Change { at: Tick, amount: Size }
 
+pub spec fn Schedule.amount_at(self, now: Int) -> Size {
+  @changes.last_where(change => change.at <= now)?.amount else 0
+}
+
 pub fn Schedule.at(self, now: Tick) -> Size {
+  claim result == @amount_at(now)
+
   begun = @changes.partition_point(change => change.at <= now)
   if begun == 0 { 0 } else { @changes[begun - 1].amount }
 }

@@ -43,14 +43,14 @@ pub fn Simulation.advance(edit self) -> List<Tally> {
   // totals.
   claim result.size == @scenario.demands.size and @now == old @now + 1
   claim every index, tally in result {
-    demand = (old @scenario).demands[index].requests.at(old @now)
+    demand = (old @scenario).demands[index].requests.amount_at(old @now)
     tally.served.sum() + tally.refused == demand
       and @totals[index].demand == (old @totals)[index].demand + demand
   }
 
   // No site serves more than its capacity.
   claim every id, site in @scenario.sites {
-    admission.load(result, id) <= site.capacity_at(old @now)
+    admission.load(result, id) <= site.true_capacity(old @now)
   }
 
   demand = @scenario.demands.map(each => each.requests.at(@now))
