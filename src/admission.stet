@@ -17,8 +17,52 @@ pub spec fn load(tallies: [Tally], site: SiteId) -> Int {
   tallies.sum(tally => tally.served.get(site) else 0)
 }
 
+// Has every site refuse what it can't serve.
+pub fn admit_everywhere(edit tallies: [Tally], capacities: [Size]) {
+  require tallies.all(tally => tally.served.size == capacities.size)
+  claim every index, tally in tallies {
+    tally.flow == (old tallies)[index].flow and tally.demand == (old tallies)[index].demand
+  }
+
+  claim every site, capacity in capacities { is_admitted(tallies, old tallies, site, capacity) }
+
+  for site, capacity in capacities {
+    invariant every index, tally in tallies {
+      sent = (old tallies)[index]
+      tally.flow == sent.flow
+        and tally.demand == sent.demand
+        and every later in site..capacities.size { tally.served[later] == sent.served[later] }
+    }
+
+    invariant every done in 0..site { is_admitted(tallies, old tallies, done, capacities[done]) }
+
+    spec before = tallies
+    prove load(tallies, site) == load(old tallies, site)
+    admit(edit tallies, site, capacity)
+    prove every done in 0..site { load(tallies, done) == load(before, done) }
+  }
+}
+
+// Whether a site serves as much as it can of what it was `sent`, and has refused the rest in order.
+pub spec fn is_admitted(tallies: [Tally], sent: [Tally], site: SiteId, capacity: Int) -> Bool {
+  tallies.size == sent.size
+    and load(tallies, site) == min(load(sent, site), capacity)
+    and every index, tally in tallies {
+      served = tally.served.get(site) else 0
+      arrived = sent[index].served.get(site) else 0
+      served == arrived or (served < arrived and is_next_to_refuse(tallies, site, tally.flow.value))
+    }
+}
+
+// Whether the site serves nothing that it should refuse before `flow`.
+pub spec fn is_next_to_refuse(tallies: [Tally], site: SiteId, flow: Flow) -> Bool {
+  every other in tallies {
+    (other.served.get(site) else 0) == 0 or not is_refused_before(site, other.flow.value, flow)
+  }
+}
+
 // Refuses whatever the site can't serve of the requests that were sent to it.
-pub fn admit(edit tallies: [Tally], site: SiteId, capacity: Size) {
+fn admit(edit tallies: [Tally], site: SiteId, capacity: Size) {
   require tallies.all(tally => site < tally.served.size)
 
   // The site serves all that it can, and no more.

@@ -27,6 +27,11 @@ pub data Lease {
 
 // `flows` is in order of class, the most delay-sensitive first.
 pub fn Router.new(policy: Policy, flows: [Frozen<Flow>]) -> Router {
+  claim result.policy == policy and result.routes.size == flows.size
+  claim every index, route in result.routes {
+    route.flow == flows[index] and every amount in route.routed { amount == 0 }
+  }
+
   Router {
     policy,
     routes: flows.map(flow => Route.new(flow)),

@@ -1,13 +1,13 @@
 // Runs a scenario one tick at a time. In each tick, messages arrive, the sites decide, and then the
 // requests are served.
-import ./admission
+import ./admission { is_next_to_refuse, load }
 import ./network { Network }
-import ./scenario { Scenario, SiteId, Tick }
+import ./scenario { Demand, Scenario, SiteId, Tick }
 import ./site { Conditions, Site }
 import ./tally { Tally }
 
 pub type Simulation {
-  scenario: Scenario,
+  pub readonly scenario: Scenario,
   pub readonly sites: List<Site>,
   // For each site, its flows' positions in the scenario's demands, in the order of its routes.
   flows_at: List<List<Size>>,
@@ -16,17 +16,39 @@ pub type Simulation {
   // One tally for each of the scenario's demands, over all the ticks so far.
   pub readonly totals: List<Tally>,
 }
+  claim @sites.size == @flows_at.size == @scenario.sites.size
+  claim every demand in @scenario.demands {
+    demand.flow.delays_ms.size == @sites.size and demand.flow.home < @sites.size
+  }
+  claim every id, flows in @flows_at { are_flows_of(flows, @scenario.demands, id) }
+  claim every id, site in @sites { has_routes_for(site, @flows_at[id], @scenario.demands) }
+  claim @totals.size == @scenario.demands.size
+  claim every index, total in @totals { total.flow == @scenario.demands[index].flow }
+
+// Whether `flows` has the position of each demand whose home is `id`, once.
+spec fn are_flows_of(flows: [Size], demands: [Demand], id: SiteId) -> Bool {
+  flows.all_distinct(index => index)
+    and (every index in flows { index < demands.size and demands[index].flow.home == id })
+    and every index, demand in demands { demand.flow.home != id or flows.has(index) }
+}
+
+spec fn has_routes_for(site: Site, flows: [Size], demands: [Demand]) -> Bool {
+  site.router.routes.size == flows.size and every position, index in flows {
+    index < demands.size and site.router.routes[position].flow == demands[index].flow
+  }
+}
 
 pub fn Simulation.new(take scenario: Scenario) -> Simulation {
-  flows = scenario.demands.map(demand => demand.flow)
-  site_count = scenario.sites.size
-  flows_at = List.filled_by(site_count, id => {
-    List<Size>
-      .filled_by(flows.size, index => index)
-      .filter(index => flows[index].home == id)
-      .sorted_by(index => flows[index].limit_ms)
+  require scenario.demands.all(demand => {
+    demand.flow.delays_ms.size == scenario.sites.size and demand.flow.may_use(demand.flow.home)
   })
 
+  claim result.scenario == old scenario and result.now == 0
+  claim every total in result.totals { total.demand == 0 }
+
+  flows = scenario.demands.map(demand => demand.flow)
+  site_count = scenario.sites.size
+  flows_at = List.filled_by(site_count, id => flows_of(scenario.demands, id))
   sites = List.filled_by(site_count, id => {
     Site.new(id, site_count, scenario.policy, flows_at[id].map(index => flows[index]))
   })
@@ -35,22 +57,64 @@ pub fn Simulation.new(take scenario: Scenario) -> Simulation {
   Simulation { network: Network.new(scenario.faults), scenario, sites, flows_at, now: 0, totals }
 }
 
+// Returns the positions of a site's own demands, the most delay-sensitive first.
+fn flows_of(demands: [Demand], id: SiteId) -> List<Size> {
+  claim are_flows_of(result, demands, id)
+
+  List<Size>
+    .filled_by(demands.size, index => index)
+    .filter(index => demands[index].flow.home == id)
+    .sorted_by(index => demands[index].flow.limit_ms)
+}
+
 pub fn Simulation.is_over(self) -> Bool { @now >= @scenario.ticks }
+
+// How many of a demand's requests in `tick` its home sends to a site, by the route that it has now.
+pub spec fn Simulation.sent(self, index: Int, site: SiteId, tick: Int) -> Int {
+  demand = @scenario.demands.get(index) else return 0
+  position = @flows_at[demand.flow.home].find(index) else return 0
+  @sites[demand.flow.home].router.routes[position].sent_to(site, demand.requests.amount_at(tick))
+}
+
+// The same, for all the demands together.
+pub spec fn Simulation.arrivals(self, site: SiteId, tick: Int) -> Int {
+  range_list(0, @scenario.demands.size).sum(index => @sent(index, site, tick))
+}
 
 // Runs a tick, and returns its tally for each of the scenario's demands.
 pub fn Simulation.advance(edit self) -> List<Tally> {
-  // Every request that the scenario makes in this tick is served or refused, and added to the
-  // totals.
-  claim result.size == @scenario.demands.size and @now == old @now + 1
+  claim @scenario == old @scenario and @now == old @now + 1
+  claim result.size == @scenario.demands.size
+
+  // Every request that the scenario makes in this tick is served or refused.
   claim every index, tally in result {
-    demand = (old @scenario).demands[index].requests.amount_at(old @now)
-    tally.served.sum() + tally.refused == demand
-      and @totals[index].demand == (old @totals)[index].demand + demand
+    demand = @scenario.demands[index]
+    tally.flow == demand.flow
+      and tally.served.sum() + tally.refused == demand.requests.amount_at(old @now)
   }
 
-  // No site serves more than its capacity.
+  // The totals grow by just this tick's figures.
+  claim every index, total in @totals {
+    before = (old @totals)[index]
+    total.demand == before.demand + result[index].demand
+      and total.refused == before.refused + result[index].refused
+      and every site, amount in total.served {
+        amount == before.served[site] + result[index].served[site]
+      }
+  }
+
+  // Each site serves all that reaches it, up to its capacity and no further.
   claim every id, site in @scenario.sites {
-    admission.load(result, id) <= site.true_capacity(old @now)
+    load(result, id) == min(@arrivals(id, old @now), site.true_capacity(old @now))
+  }
+
+  // Nothing is passed on: a site serves only what a flow's own home sent it. It refuses some of
+  // that only once it has refused all that should go first.
+  claim every index, tally in result {
+    every site, amount in tally.served {
+      sent = @sent(index, site, old @now)
+      amount == sent or (amount < sent and is_next_to_refuse(result, site, tally.flow.value))
+    }
   }
 
   demand = @scenario.demands.map(each => each.requests.at(@now))
@@ -58,13 +122,21 @@ pub fn Simulation.advance(edit self) -> List<Tally> {
   @negotiate(demand, capacities)
 
   var tallies = List.filled_by(demand.size, index => @dispatch(index, demand[index]))
-  for id, capacity in capacities { admission.admit(edit tallies, id, capacity) }
+  spec dispatched = tallies
+  admission.admit_everywhere(edit tallies, capacities)
   for index, tally in tallies { @totals[index].add(tally) }
   @now += 1
+  prove every index, tally in dispatched {
+    every site, amount in tally.served { amount == @sent(index, site, old @now) }
+  }
+
+  prove every id in 0..@sites.size { load(dispatched, id) == @arrivals(id, old @now) }
   tallies
 }
 
 fn Simulation.negotiate(edit self, demand: [Size], capacities: [Size]) {
+  claim @scenario == old @scenario and @totals == old @totals and @now == old @now
+
   for message in @network.deliver(@now) { @sites[message.to].receive(message, @now) }
   for id, capacity in capacities {
     conditions = Conditions {
@@ -78,7 +150,13 @@ fn Simulation.negotiate(edit self, demand: [Size], capacities: [Size]) {
 }
 
 fn Simulation.dispatch(self, index: Size, demand: Size) -> Tally {
-  claim result.demand == demand
+  require index < @scenario.demands.size
+  claim result.flow == @scenario.demands[index].flow and result.demand == demand
+  claim every tick: Tick {
+    if demand == @scenario.demands[index].requests.amount_at(tick) {
+      every site, amount in result.served { amount == @sent(index, site, tick) }
+    }
+  }
 
   home = @scenario.demands[index].flow.home
   position = @flows_at[home].find(index) else panic("a flow's home has a route for it")

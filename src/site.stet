@@ -8,6 +8,7 @@ import ./promises { Promise, Promises }
 import ./recent { Recent }
 import ./router { Lease, Router }
 import ./scenario { Flow, SiteId, Tick }
+import ./steps { are_same_ways }
 
 pub type Site {
   id: SiteId,
@@ -34,6 +35,8 @@ type HeardFromHost { promises: Promises, newest: Offer }
 
 // `flows` are those whose home this is, the most delay-sensitive first.
 pub fn Site.new(id: SiteId, site_count: Size, policy: Policy, flows: [Frozen<Flow>]) -> Site {
+  claim result.router.routes.map(route => route.flow) == flows
+
   router = Router.new(policy, flows)
   no_offer = Offer { promise: Promise { amount: 0, until: 0 }, available: 0 }
   Site {
@@ -48,6 +51,8 @@ pub fn Site.new(id: SiteId, site_count: Size, policy: Policy, flows: [Frozen<Flo
 }
 
 pub fn Site.receive(edit self, message: Message, now: Tick) {
+  claim @router == old @router
+
   match message.body {
     :request(request) => @lender.hear(message.from, request)
     :offer(offer) => @heard[message.from].add(offer, now)
@@ -56,6 +61,8 @@ pub fn Site.receive(edit self, message: Message, now: Tick) {
 
 // Makes this tick's decisions, and returns the messages to send.
 pub fn Site.act(edit self, conditions: Conditions, now: Tick) -> List<Message> {
+  claim are_same_ways(@router.routes, old @router.routes)
+
   @act_as_guest(conditions, now) + @act_as_host(conditions, now)
 }
 

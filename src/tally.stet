@@ -45,6 +45,7 @@ pub fn Tally.refuse(edit self, site: SiteId, amount: Size) {
 // Adds another tally of the same flow to this one.
 pub fn Tally.add(edit self, other: Tally) {
   require other.flow == @flow
+  claim @flow == old @flow
   claim @demand == old @demand + other.demand and @refused == old @refused + other.refused
   claim every site, amount in @served { amount == (old @served)[site] + other.served[site] }
 
