@@ -15,6 +15,9 @@ pub type Lender {
   claim @requests.size == @promised.size == @regained.size
 
 pub fn Lender.new(site_count: Size) -> Lender {
+  claim result.promised.size == site_count
+  claim every promises in result.promised { promises.made.is_empty() }
+
   Lender {
     requests: List.filled(site_count, Request { wanted: 0, until: 0 }),
     promised: List.filled(site_count, Promises.new()),

@@ -6,6 +6,11 @@ import ./scenario { SiteId, Tick }
 pub data Message { from: SiteId, to: SiteId, body: Body }
 pub type Body = request(Request) | offer(Offer)
 
+// The room that a message promises its receiver for a tick.
+pub spec fn Message.room_at(self, tick: Tick) -> Int {
+  if @body is :offer(offer) and tick < offer.promise.until { offer.promise.amount } else { 0 }
+}
+
 // From a guest to a host: all the room that it wants there, including what it already has. The host
 // forgets the request at `until`.
 pub data Request { wanted: Size, until: Tick }

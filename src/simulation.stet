@@ -1,9 +1,11 @@
 // Runs a scenario one tick at a time. In each tick, messages arrive, the sites decide, and then the
 // requests are served.
 import ./admission { is_next_to_refuse, load }
+import ./messages { Message }
 import ./network { Network }
 import ./scenario { Demand, Scenario, SiteId, Tick }
 import ./site { Conditions, Site }
+import ./steps { are_same_ways, routed_to }
 import ./tally { Tally }
 
 pub type Simulation {
@@ -24,6 +26,39 @@ pub type Simulation {
   claim every id, site in @sites { has_routes_for(site, @flows_at[id], @scenario.demands) }
   claim @totals.size == @scenario.demands.size
   claim every index, total in @totals { total.flow == @scenario.demands[index].flow }
+  claim every id, site in @sites {
+    site.id == id and site.policy == @scenario.policy and site.site_count() == @sites.size
+  }
+  // Whatever happens to the messages, a guest counts only on room that its host is holding for it.
+  claim are_promises_backed(@sites, @now) and are_offers_backed(@network, @sites, @now)
+
+spec fn are_promises_backed(sites: [Site], now: Tick) -> Bool {
+  every guest_id, guest in sites {
+    every host_id, host in sites {
+      every later: Tick {
+        later < now or guest.holds(host_id, later) <= host.owes(guest_id, later)
+      }
+    }
+  }
+}
+
+spec fn are_offers_backed(network: Network, sites: [Site], now: Tick) -> Bool {
+  every message: Message {
+    not network.carries(message) or is_backed(message, sites, now)
+  }
+}
+
+spec fn is_backed(message: Message, sites: [Site], now: Tick) -> Bool {
+  message.from < sites.size and sites[message.from].stands_behind(message, now)
+}
+
+spec fn are_routes_promised(sites: [Site], now: Tick) -> Bool {
+  every guest_id, guest in sites {
+    every host_id, host in sites {
+      routed_to(guest.router.routes, host_id) <= host.owes(guest_id, now)
+    }
+  }
+}
 
 // Whether `flows` has the position of each demand whose home is `id`, once.
 spec fn are_flows_of(flows: [Size], demands: [Demand], id: SiteId) -> Bool {
@@ -117,6 +152,9 @@ pub fn Simulation.advance(edit self) -> List<Tally> {
     }
   }
 
+  // No site routes more to a host than that host is holding for it.
+  claim are_routes_promised(@sites, old @now)
+
   demand = @scenario.demands.map(each => each.requests.at(@now))
   capacities = @scenario.sites.map(site => site.capacity_at(@now))
   @negotiate(demand, capacities)
@@ -135,17 +173,56 @@ pub fn Simulation.advance(edit self) -> List<Tally> {
 }
 
 fn Simulation.negotiate(edit self, demand: [Size], capacities: [Size]) {
+  require capacities.size == @sites.size
   claim @scenario == old @scenario and @totals == old @totals and @now == old @now
+  claim are_routes_promised(@sites, @now)
 
-  for message in @network.deliver(@now) { @sites[message.to].receive(message, @now) }
+  deliver(edit @network, edit @sites, @now)
   for id, capacity in capacities {
+    invariant @sites.size == old @sites.size
+    invariant every at, site in @sites { is_same_site(site, (old @sites)[at]) }
+    invariant are_promises_backed(@sites, @now) and are_offers_backed(@network, @sites, @now)
+    invariant every done in 0..id {
+      every host in 0..@sites.size {
+        routed_to(@sites[done].router.routes, host) <= @sites[done].holds(host, @now)
+      }
+    }
+
     conditions = Conditions {
       demand: @flows_at[id].map(index => demand[index]),
       capacity,
       closes_in: @scenario.sites[id].closes_in(@now),
     }
 
-    for message in @sites[id].act(conditions, @now) { @network.send(message, @now) }
+    messages = @sites[id].act(conditions, @now)
+    prove are_offers_backed(@network, @sites, @now)
+    for message in messages {
+      invariant are_offers_backed(@network, @sites, @now)
+
+      @network.send(message, @now)
+    }
+  }
+}
+
+spec fn is_same_site(site: Site, before: Site) -> Bool {
+  site.id == before.id
+    and site.policy == before.policy
+    and site.site_count() == before.site_count()
+    and are_same_ways(site.router.routes, before.router.routes)
+}
+
+// Hands each site the messages that reach it in this tick.
+fn deliver(edit network: Network, edit sites: [Site], now: Tick) {
+  proved require are_promises_backed(sites, now) and are_offers_backed(network, sites, now)
+  claim are_promises_backed(sites, now) and are_offers_backed(network, sites, now)
+  claim every id, site in sites { site.has_only_listened_since((old sites)[id]) }
+
+  for message in network.deliver(now) {
+    invariant are_promises_backed(sites, now)
+    invariant every id, site in sites { site.has_only_listened_since((old sites)[id]) }
+
+    prove is_backed(message, old sites, now)
+    sites[message.to].receive(message, now)
   }
 }
 

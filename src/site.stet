@@ -8,11 +8,11 @@ import ./promises { Promise, Promises }
 import ./recent { Recent }
 import ./router { Lease, Router }
 import ./scenario { Flow, SiteId, Tick }
-import ./steps { are_same_ways }
+import ./steps { are_same_ways, routed_to }
 
 pub type Site {
-  id: SiteId,
-  policy: Policy,
+  pub readonly id: SiteId,
+  pub readonly policy: Policy,
   pub readonly router: Router,
   pub readonly lender: Lender,
   // The sites that can take at least one of this site's flows.
@@ -21,6 +21,7 @@ pub type Site {
   heard: List<HeardFromHost>,
   spare: Recent,
 }
+  claim @router.policy == @policy and @heard.size == @lender.promised.size
 
 // What a site knows of itself in a tick.
 pub data Conditions {
@@ -36,6 +37,12 @@ type HeardFromHost { promises: Promises, newest: Offer }
 // `flows` are those whose home this is, the most delay-sensitive first.
 pub fn Site.new(id: SiteId, site_count: Size, policy: Policy, flows: [Frozen<Flow>]) -> Site {
   claim result.router.routes.map(route => route.flow) == flows
+  claim result.id == id and result.policy == policy and result.site_count() == site_count
+  claim every other: SiteId {
+    every tick: Tick {
+      result.holds(other, tick) == 0 and result.owes(other, tick) == 0
+    }
+  }
 
   router = Router.new(policy, flows)
   no_offer = Offer { promise: Promise { amount: 0, until: 0 }, available: 0 }
@@ -50,8 +57,44 @@ pub fn Site.new(id: SiteId, site_count: Size, policy: Policy, flows: [Frozen<Flo
   }
 }
 
+pub spec fn Site.site_count(self) -> Int { @lender.promised.size }
+
+// The room that this site, as a guest, has heard that a host promised it for a tick.
+pub spec fn Site.holds(self, host: SiteId, tick: Tick) -> Int {
+  if host < @heard.size { @heard[host].promises.room_at(tick) } else { 0 }
+}
+
+// The room that this site, as a host, has promised a guest for a tick.
+pub spec fn Site.owes(self, guest: SiteId, tick: Tick) -> Int {
+  if guest < @lender.promised.size { @lender.promised[guest].room_at(tick) } else { 0 }
+}
+
+// Whether this site is holding all the room that a message promises, from `now` on.
+pub spec fn Site.stands_behind(self, message: Message, now: Tick) -> Bool {
+  every later: Tick {
+    later < now or message.room_at(later) <= @owes(message.to, later)
+  }
+}
+
+// Whether nothing has changed but the requests and offers that the site has heard.
+pub spec fn Site.has_only_listened_since(self, before: Site) -> Bool {
+  @id == before.id
+    and @policy == before.policy
+    and @router == before.router
+    and @lender.promised == before.lender.promised
+    and @spare == before.spare
+}
+
 pub fn Site.receive(edit self, message: Message, now: Tick) {
-  claim @router == old @router
+  claim @has_only_listened_since(old self)
+
+  // A guest counts on no room but what it has been offered.
+  claim every host: SiteId {
+    every later: Tick {
+      offered = if host == message.from { message.room_at(later) } else { 0 }
+      later < now or @holds(host, later) == max((old self).holds(host, later), offered)
+    }
+  }
 
   match message.body {
     :request(request) => @lender.hear(message.from, request)
@@ -61,13 +104,34 @@ pub fn Site.receive(edit self, message: Message, now: Tick) {
 
 // Makes this tick's decisions, and returns the messages to send.
 pub fn Site.act(edit self, conditions: Conditions, now: Tick) -> List<Message> {
+  claim @id == old @id and @policy == old @policy and @site_count() == (old self).site_count()
   claim are_same_ways(@router.routes, old @router.routes)
+
+  // As a guest, it sends a host no more than it has been promised.
+  claim every host: SiteId {
+    every tick: Tick { @holds(host, tick) == (old self).holds(host, tick) }
+  }
+
+  claim every host in 0..@site_count() { routed_to(@router.routes, host) <= @holds(host, now) }
+
+  // As a host, it holds room for each promise that it sends, and goes back on none.
+  claim every message in result { message.from == @id and @stands_behind(message, now) }
+  claim every guest: SiteId {
+    every later: Tick {
+      later < now or @owes(guest, later) >= (old self).owes(guest, later)
+    }
+  }
 
   @act_as_guest(conditions, now) + @act_as_host(conditions, now)
 }
 
 // Guests play no part here, so a site never sends its own traffic away to make room for them.
 fn Site.act_as_guest(edit self, conditions: Conditions, now: Tick) -> List<Message> {
+  claim self == Site { ..old self, router: @router }
+  claim are_same_ways(@router.routes, old @router.routes)
+  claim every host in 0..@site_count() { routed_to(@router.routes, host) <= @holds(host, now) }
+  claim every message in result { message.from == @id and message.body is :request(_) }
+
   // A closing site plans as if it were closed, and meanwhile serves whatever hasn't left yet.
   capacity = if @is_emptying(conditions) { 0 } else { conditions.capacity }
   available = @heard.map(host => host.available(now))
@@ -83,6 +147,14 @@ fn Site.act_as_guest(edit self, conditions: Conditions, now: Tick) -> List<Messa
 // Lends only what's been spare all through the recent ticks, so that a short dip in this site's
 // demand doesn't draw in traffic that would soon have to leave.
 fn Site.act_as_host(edit self, conditions: Conditions, now: Tick) -> List<Message> {
+  claim self == Site { ..old self, lender: @lender, spare: @spare }
+  claim every message in result { message.from == @id and @stands_behind(message, now) }
+  claim every guest: SiteId {
+    every later: Tick {
+      later < now or @owes(guest, later) >= (old self).owes(guest, later)
+    }
+  }
+
   @spare.record(spare_room(@policy, conditions))
   var messages = List<Message>()
   for to, offer in @lender.lend(@spare.lowest(), now, now + @policy.lease_ticks) {
