@@ -65,6 +65,10 @@ pub fn Lender.lend(edit self, spare: Size, now: Tick, until: Tick) -> List<Offer
     if later >= now { @in_force(later) <= max(spare, (old self).in_force(later)) }
   }
 
+  claim every later: Tick {
+    if later >= until { @in_force(later) == (old self).in_force(later) }
+  }
+
   claim result.sum(offer => offer?.promise.amount else 0) <= spare
 
   // Every promise, old or new, is held until it runs out.

@@ -1,11 +1,18 @@
 // An amount's latest value, and those from a fixed number of ticks before it.
 
-pub type Recent { look_back: Size, values: Deque<Size> }
+pub type Recent { pub readonly look_back: Size, values: Deque<Size> }
+  claim @values.size <= @look_back + 1
+
+// The oldest first.
+pub spec fn Recent.recorded(self) -> [Size] { @values.items() }
 
 pub fn Recent.new(look_back: Size) -> Recent { Recent { look_back, values: Deque() } }
 
 // Call this once in each tick.
 pub fn Recent.record(edit self, value: Size) {
+  claim @look_back == old @look_back
+  claim @recorded() == ((old self).recorded() + [value]).last_items(@look_back + 1)
+
   if @values.size > @look_back { _ = @values.pop_front() }
   @values.push_back(value)
 }
@@ -16,9 +23,30 @@ pub fn Recent.highest(self) -> Size {
   highest
 }
 
+// The smallest of some values, or 0 if there are none.
+pub spec fn least(values: [Size]) -> Int {
+  claim every value in values { result <= value }
+  claim if values.size == 0 {
+    result == 0
+  } else {
+    any value in values { value == result }
+  }
+
+  last = values.last() else return 0
+  if values.size == 1 { last } else { min(least(values[..values.size - 1]), last) }
+}
+
 pub fn Recent.lowest(self) -> Size {
+  claim result == least(@recorded())
+
   var lowest = @values.last() else panic("a value has been recorded")
-  for value in @values { lowest = min(lowest, value) }
+  for index, value in @values {
+    invariant every earlier in @recorded()[..index] { lowest <= earlier }
+    invariant any each in @recorded() { each == lowest }
+
+    lowest = min(lowest, value)
+  }
+
   lowest
 }
 

@@ -1,11 +1,15 @@
 // Runs a scenario one tick at a time. In each tick, messages arrive, the sites decide, and then the
 // requests are served.
+part proofs/simulation
+
 import ./admission { is_next_to_refuse, load }
 import ./messages { Message }
 import ./network { Network }
 import ./scenario { Demand, Scenario, SiteId, Tick }
 import ./site { Conditions, Site }
+import ./spare { most_lendable, own_demand, recent_spare, spare_at }
 import ./steps { are_same_ways, routed_to }
+import ./sums { sum_by_positions }
 import ./tally { Tally }
 
 pub type Simulation {
@@ -31,6 +35,17 @@ pub type Simulation {
   }
   // Whatever happens to the messages, a guest counts only on room that its host is holding for it.
   claim are_promises_backed(@sites, @now) and are_offers_backed(@network, @sites, @now)
+  // No room is promised twice.
+  claim every site in @sites { lends_only_spare_room(site, @scenario, @now) }
+
+// Whether a site's promises for each tick from `now` on add up to no more than it could lend in one
+// of the ticks when they could have been made.
+spec fn lends_only_spare_room(site: Site, scenario: Scenario, now: Int) -> Bool {
+  site.spare.recorded() == recent_spare(scenario, site.id, now) and every later: Tick {
+    first = later - scenario.policy.lease_ticks + 1
+    later < now or site.lender.in_force(later) <= most_lendable(scenario, site.id, first, now)
+  }
+}
 
 spec fn are_promises_backed(sites: [Site], now: Tick) -> Bool {
   every guest_id, guest in sites {
@@ -155,31 +170,39 @@ pub fn Simulation.advance(edit self) -> List<Tally> {
   // No site routes more to a host than that host is holding for it.
   claim are_routes_promised(@sites, old @now)
 
-  demand = @scenario.demands.map(each => each.requests.at(@now))
-  capacities = @scenario.sites.map(site => site.capacity_at(@now))
-  @negotiate(demand, capacities)
+  now = @now
+  @negotiate()
 
-  var tallies = List.filled_by(demand.size, index => @dispatch(index, demand[index]))
+  capacities = @scenario.sites.map(site => site.capacity_at(now))
+  var tallies = List.filled_by(@totals.size, index => @dispatch(index, now))
   spec dispatched = tallies
   admission.admit_everywhere(edit tallies, capacities)
   for index, tally in tallies { @totals[index].add(tally) }
-  @now += 1
   prove every index, tally in dispatched {
     every site, amount in tally.served { amount == @sent(index, site, old @now) }
   }
 
-  prove every id in 0..@sites.size { load(dispatched, id) == @arrivals(id, old @now) }
+  prove every id in 0..@sites.size { load(dispatched, id) == @arrivals(id, old @now) } by {
+    prove every index, tally in dispatched {
+      (tally.served.get(id) else 0) == @sent(index, id, now)
+    }
+  }
+
   tallies
 }
 
-fn Simulation.negotiate(edit self, demand: [Size], capacities: [Size]) {
-  require capacities.size == @sites.size
-  claim @scenario == old @scenario and @totals == old @totals and @now == old @now
-  claim are_routes_promised(@sites, @now)
+// Has every site make this tick's decisions, and moves the clock on.
+fn Simulation.negotiate(edit self) {
+  claim @scenario == old @scenario and @totals == old @totals and @now == old @now + 1
+  claim are_routes_promised(@sites, old @now)
 
   deliver(edit @network, edit @sites, @now)
-  for id, capacity in capacities {
+  for id, flows in @flows_at {
     invariant @sites.size == old @sites.size
+    invariant every at, site in @sites {
+      lends_only_spare_room(site, @scenario, if at < id { @now + 1 } else { @now })
+    }
+
     invariant every at, site in @sites { is_same_site(site, (old @sites)[at]) }
     invariant are_promises_backed(@sites, @now) and are_offers_backed(@network, @sites, @now)
     invariant every done in 0..id {
@@ -188,13 +211,9 @@ fn Simulation.negotiate(edit self, demand: [Size], capacities: [Size]) {
       }
     }
 
-    conditions = Conditions {
-      demand: @flows_at[id].map(index => demand[index]),
-      capacity,
-      closes_in: @scenario.sites[id].closes_in(@now),
-    }
-
-    messages = @sites[id].act(conditions, @now)
+    spec before = @sites[id]
+    messages = @sites[id].act(conditions(@scenario, id, flows, @now), @now)
+    proof lending_stays_within_spare_room(@sites[id], before, @scenario, @now)
     prove are_offers_backed(@network, @sites, @now)
     for message in messages {
       invariant are_offers_backed(@network, @sites, @now)
@@ -202,13 +221,23 @@ fn Simulation.negotiate(edit self, demand: [Size], capacities: [Size]) {
       @network.send(message, @now)
     }
   }
+
+  @now += 1
 }
 
-spec fn is_same_site(site: Site, before: Site) -> Bool {
-  site.id == before.id
-    and site.policy == before.policy
-    and site.site_count() == before.site_count()
-    and are_same_ways(site.router.routes, before.router.routes)
+// What a site knows of itself. `flows` are its flows' positions in the scenario's demands.
+fn conditions(scenario: Scenario, id: SiteId, flows: [Size], now: Tick) -> Conditions {
+  proved require are_flows_of(flows, scenario.demands, id)
+  claim result.spare(scenario.policy) == spare_at(scenario, id, now)
+
+  demand = flows.map(index => scenario.demands[index].requests.at(now))
+  proof sum_by_positions(flows, scenario.demands.size, index => {
+    if scenario.demands.get(index) is some(each) { each.requests.amount_at(now) } else { 0 }
+  })
+
+  prove demand.sum() == own_demand(scenario, id, now)
+  site = scenario.sites[id]
+  Conditions { demand, capacity: site.capacity_at(now), closes_in: site.closes_in(now) }
 }
 
 // Hands each site the messages that reach it in this tick.
@@ -226,16 +255,14 @@ fn deliver(edit network: Network, edit sites: [Site], now: Tick) {
   }
 }
 
-fn Simulation.dispatch(self, index: Size, demand: Size) -> Tally {
+fn Simulation.dispatch(self, index: Size, now: Tick) -> Tally {
   require index < @scenario.demands.size
-  claim result.flow == @scenario.demands[index].flow and result.demand == demand
-  claim every tick: Tick {
-    if demand == @scenario.demands[index].requests.amount_at(tick) {
-      every site, amount in result.served { amount == @sent(index, site, tick) }
-    }
-  }
+  claim result.flow == @scenario.demands[index].flow
+  claim result.demand == @scenario.demands[index].requests.amount_at(now)
+  claim every site, amount in result.served { amount == @sent(index, site, now) }
 
-  home = @scenario.demands[index].flow.home
+  demand = @scenario.demands[index]
+  home = demand.flow.home
   position = @flows_at[home].find(index) else panic("a flow's home has a route for it")
-  @sites[home].router.routes[position].dispatch(demand)
+  @sites[home].router.routes[position].dispatch(demand.requests.at(now))
 }

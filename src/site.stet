@@ -5,7 +5,7 @@ import ./messages { Message, Offer, Request }
 import ./planner { Room }
 import ./policy { Policy }
 import ./promises { Promise, Promises }
-import ./recent { Recent }
+import ./recent { Recent, least }
 import ./router { Lease, Router }
 import ./scenario { Flow, SiteId, Tick }
 import ./steps { are_same_ways, routed_to }
@@ -19,8 +19,9 @@ pub type Site {
   hosts: List<SiteId>,
   // One for each site.
   heard: List<HeardFromHost>,
-  spare: Recent,
+  pub readonly spare: Recent,
 }
+  claim @spare.look_back == @policy.calm_ticks
   claim @router.policy == @policy and @heard.size == @lender.promised.size
 
 // What a site knows of itself in a tick.
@@ -32,12 +33,20 @@ pub data Conditions {
   closes_in: Int?,
 }
 
+// The same as `spare_room`, for claims, where the demand's total can't overflow.
+pub spec fn Conditions.spare(self, policy: Policy) -> Size {
+  if @closes_in is some(ticks) and ticks < policy.lease_ticks { return 0 }
+  max(@capacity * policy.target_percent / 100 - @demand.sum(), 0)
+}
+
 type HeardFromHost { promises: Promises, newest: Offer }
 
 // `flows` are those whose home this is, the most delay-sensitive first.
 pub fn Site.new(id: SiteId, site_count: Size, policy: Policy, flows: [Frozen<Flow>]) -> Site {
   claim result.router.routes.map(route => route.flow) == flows
   claim result.id == id and result.policy == policy and result.site_count() == site_count
+  claim result.spare.recorded().is_empty()
+    and every tick: Tick { result.lender.in_force(tick) == 0 }
   claim every other: SiteId {
     every tick: Tick {
       result.holds(other, tick) == 0 and result.owes(other, tick) == 0
@@ -74,6 +83,16 @@ pub spec fn Site.stands_behind(self, message: Message, now: Tick) -> Bool {
   every later: Tick {
     later < now or message.room_at(later) <= @owes(message.to, later)
   }
+}
+
+// Whether the site has noted this tick's `spare` room, and has made new promises only for a lease,
+// and only within the least that was spare lately.
+pub spec fn Site.has_lent_since(self, before: Site, spare: Size, now: Tick) -> Bool {
+  @spare.recorded() == (before.spare.recorded() + [spare]).last_items(@policy.calm_ticks + 1)
+    and every later: Tick {
+      lendable = if later < now + @policy.lease_ticks { least(@spare.recorded()) } else { 0 }
+      later < now or @lender.in_force(later) <= max(lendable, before.lender.in_force(later))
+    }
 }
 
 // Whether nothing has changed but the requests and offers that the site has heard.
@@ -122,6 +141,8 @@ pub fn Site.act(edit self, conditions: Conditions, now: Tick) -> List<Message> {
     }
   }
 
+  claim @has_lent_since(old self, conditions.spare(@policy), now)
+
   @act_as_guest(conditions, now) + @act_as_host(conditions, now)
 }
 
@@ -155,6 +176,8 @@ fn Site.act_as_host(edit self, conditions: Conditions, now: Tick) -> List<Messag
     }
   }
 
+  claim @has_lent_since(old self, conditions.spare(@policy), now)
+
   @spare.record(spare_room(@policy, conditions))
   var messages = List<Message>()
   for to, offer in @lender.lend(@spare.lowest(), now, now + @policy.lease_ticks) {
@@ -174,6 +197,7 @@ fn Site.is_emptying(self, conditions: Conditions) -> Bool {
 
 // A site has none to lend if it would close before a new promise ran out.
 fn spare_room(policy: Policy, conditions: Conditions) -> Size {
+  claim result == conditions.spare(policy)
   claim result == 0 or result + conditions.demand.sum() <= conditions.capacity
   claim result == 0
     or conditions.closes_in is none
