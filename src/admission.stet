@@ -61,6 +61,32 @@ pub spec fn is_next_to_refuse(tallies: [Tally], site: SiteId, flow: Flow) -> Boo
   }
 }
 
+pub spec fn guest_load(tallies: [Tally], site: SiteId) -> Int {
+  tallies.sum(tally => if tally.flow.home == site { 0 } else { tally.served.get(site) else 0 })
+}
+
+pub proof fn guests_that_fit_are_served(
+  tallies: [Tally],
+  sent: [Tally],
+  site: SiteId,
+  capacity: Int,
+) {
+  require is_admitted(tallies, sent, site, capacity), guest_load(sent, site) <= capacity
+  require every index, tally in tallies {
+    tally.flow == sent[index].flow and site < tally.served.size
+  }
+
+  claim every index, tally in tallies {
+    tally.flow.home == site or tally.served[site] == sent[index].served[site]
+  } by {
+    if tally.flow.home != site and tally.served[site] != sent[index].served[site] {
+      prove load(tallies, site) == guest_load(tallies, site)
+      prove guest_load(tallies, site) < guest_load(sent, site)
+      prove guest_load(sent, site) <= load(sent, site)
+    }
+  }
+}
+
 // Refuses whatever the site can't serve of the requests that were sent to it.
 fn admit(edit tallies: [Tally], site: SiteId, capacity: Size) {
   require tallies.all(tally => site < tally.served.size)

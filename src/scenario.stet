@@ -43,6 +43,11 @@ pub spec fn SiteSetup.true_capacity(self, now: Int) -> Size {
   if @is_closed_during(now, now + 1) { 0 } else { @capacity.amount_at(now) }
 }
 
+// Whether its capacity is less than in some tick since `from`, maintenance apart.
+pub spec fn SiteSetup.has_lost_capacity(self, from: Int, now: Int) -> Bool {
+  any earlier in from..now { @capacity.amount_at(earlier) > @capacity.amount_at(now) }
+}
+
 pub fn SiteSetup.capacity_at(self, now: Tick) -> Size {
   claim result == @true_capacity(now)
 

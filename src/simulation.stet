@@ -2,7 +2,7 @@
 // requests are served.
 part proofs/simulation
 
-import ./admission { is_next_to_refuse, load }
+import ./admission { guest_load, is_admitted, is_next_to_refuse, load }
 import ./messages { Message }
 import ./network { Network }
 import ./scenario { Demand, Scenario, SiteId, Tick }
@@ -67,9 +67,9 @@ spec fn is_backed(message: Message, sites: [Site], now: Tick) -> Bool {
   message.from < sites.size and sites[message.from].stands_behind(message, now)
 }
 
-spec fn are_routes_promised(sites: [Site], now: Tick) -> Bool {
-  every guest_id, guest in sites {
-    every host_id, host in sites {
+spec fn are_routes_promised(guests: [Site], hosts: [Site], now: Tick) -> Bool {
+  every guest_id, guest in guests {
+    every host_id, host in hosts {
       routed_to(guest.router.routes, host_id) <= host.owes(guest_id, now)
     }
   }
@@ -131,6 +131,66 @@ pub spec fn Simulation.arrivals(self, site: SiteId, tick: Int) -> Int {
   range_list(0, @scenario.demands.size).sum(index => @sent(index, site, tick))
 }
 
+// The same, for the demands whose home is elsewhere.
+pub spec fn Simulation.guests(self, host: SiteId, tick: Int) -> Int {
+  range_list(0, @scenario.demands.size).sum(index => @sent_as_guest(index, host, tick))
+}
+
+spec fn Simulation.sent_as_guest(self, index: Int, host: SiteId, tick: Int) -> Int {
+  if @scenario.demands.get(index)?.flow.home == host { 0 } else { @sent(index, host, tick) }
+}
+
+// All of a host's guests together fit in what it had spare in one tick of the last lease, and it
+// has none while it's closed.
+pub spec fn Simulation.is_not_swamped(self, host: SiteId, tick: Tick) -> Bool {
+  opaque
+
+  site = @scenario.sites.get(host) else return false
+  guests = @guests(host, tick)
+  guests == 0
+    or (not site.is_closed_during(tick, tick + 1)
+      and any earlier in @lease_start(tick)..tick { guests <= spare_at(@scenario, host, earlier) })
+}
+
+// A host refuses no guest, unless its capacity has fallen within the last lease.
+pub spec fn Simulation.keeps_its_promises(
+  self,
+  host: SiteId,
+  tallies: [Tally],
+  tick: Tick,
+) -> Bool {
+  opaque
+
+  site = @scenario.sites.get(host) else return false
+  site.has_lost_capacity(@lease_start(tick), tick) or every index, tally in tallies {
+    tally.flow.home == host or tally.served.get(host) == @sent(index, host, tick)
+  }
+}
+
+// A host that has guests refuses nobody, unless its capacity has fallen or its own demand has risen
+// within the last lease.
+pub spec fn Simulation.is_unharmed_by_guests(
+  self,
+  host: SiteId,
+  tallies: [Tally],
+  tick: Tick,
+) -> Bool {
+  opaque
+
+  site = @scenario.sites.get(host) else return false
+  @guests(host, tick) == 0
+    or load(tallies, host) == @arrivals(host, tick)
+    or site.has_lost_capacity(@lease_start(tick), tick)
+    or any earlier in @lease_start(tick)..tick {
+      own_demand(@scenario, host, earlier) < own_demand(@scenario, host, tick)
+    }
+}
+
+// The first tick whose promises haven't run out by `tick`.
+spec fn Simulation.lease_start(self, tick: Tick) -> Int {
+  max(tick - @scenario.policy.lease_ticks + 1, 0)
+}
+
 // Runs a tick, and returns its tally for each of the scenario's demands.
 pub fn Simulation.advance(edit self) -> List<Tally> {
   claim @scenario == old @scenario and @now == old @now + 1
@@ -167,8 +227,15 @@ pub fn Simulation.advance(edit self) -> List<Tally> {
     }
   }
 
-  // No site routes more to a host than that host is holding for it.
-  claim are_routes_promised(@sites, old @now)
+  // No site routes more to a host than that host had already promised it.
+  claim are_routes_promised(@sites, old @sites, old @now)
+
+  // What that means for each host and its guests.
+  claim every host in 0..@sites.size {
+    @is_not_swamped(host, old @now)
+      and @keeps_its_promises(host, result, old @now)
+      and @is_unharmed_by_guests(host, result, old @now)
+  }
 
   now = @now
   @negotiate()
@@ -178,14 +245,18 @@ pub fn Simulation.advance(edit self) -> List<Tally> {
   spec dispatched = tallies
   admission.admit_everywhere(edit tallies, capacities)
   for index, tally in tallies { @totals[index].add(tally) }
-  prove every index, tally in dispatched {
-    every site, amount in tally.served { amount == @sent(index, site, old @now) }
+  prove @has_sent(dispatched, now)
+  prove every id in 0..@sites.size { load(dispatched, id) == @arrivals(id, now) } by {
+    loads_are_arrivals(self, dispatched, id, now)
   }
 
-  prove every id in 0..@sites.size { load(dispatched, id) == @arrivals(id, old @now) } by {
-    prove every index, tally in dispatched {
-      (tally.served.get(id) else 0) == @sent(index, id, now)
-    }
+  prove every id in 0..@sites.size {
+    @is_not_swamped(id, now)
+      and @keeps_its_promises(id, tallies, now)
+      and @is_unharmed_by_guests(id, tallies, now)
+  } by {
+    guests_fit_in_promises(self, old @sites, id, now)
+    guests_in_spare_room_do_no_harm(self, dispatched, tallies, id, now)
   }
 
   tallies
@@ -194,9 +265,10 @@ pub fn Simulation.advance(edit self) -> List<Tally> {
 // Has every site make this tick's decisions, and moves the clock on.
 fn Simulation.negotiate(edit self) {
   claim @scenario == old @scenario and @totals == old @totals and @now == old @now + 1
-  claim are_routes_promised(@sites, old @now)
+  claim are_routes_promised(@sites, old @sites, old @now)
 
   deliver(edit @network, edit @sites, @now)
+  spec informed = @sites
   for id, flows in @flows_at {
     invariant @sites.size == old @sites.size
     invariant every at, site in @sites {
@@ -207,9 +279,11 @@ fn Simulation.negotiate(edit self) {
     invariant are_promises_backed(@sites, @now) and are_offers_backed(@network, @sites, @now)
     invariant every done in 0..id {
       every host in 0..@sites.size {
-        routed_to(@sites[done].router.routes, host) <= @sites[done].holds(host, @now)
+        routed_to(@sites[done].router.routes, host) <= informed[done].holds(host, @now)
       }
     }
+
+    invariant every waiting in id..@sites.size { @sites[waiting] == informed[waiting] }
 
     spec before = @sites[id]
     messages = @sites[id].act(conditions(@scenario, id, flows, @now), @now)
