@@ -47,6 +47,10 @@ pub fn Router.steer(edit self, demand: [Size], room: Room, leases: [Lease]) -> L
   // No host is sent more than it has promised.
   claim every host, lease in leases { routed_to(@routes, host) <= lease.held }
 
+  // It asks to keep all the room that it uses.
+  claim result.size == leases.size
+    and every host, wanted in result { wanted >= routed_to(@routes, host) }
+
   // The traffic that's routed away grows by at most a step.
   claim routed_away(@routes) <= routed_away(old @routes) + @policy.step
 
@@ -244,12 +248,12 @@ fn move_out(edit routes: [Route], goals: [List<Size>], leases: [Lease], step: Si
 
 // Room for the traffic that's at the host, and for what's still to come.
 fn room_wanted(routes: [Route], goals: [List<Size>], host: SiteId) -> Size {
-  claim result <= routed_to(routes, host) + goals.sum(goal => goal.sum())
+  claim routed_to(routes, host) <= result <= routed_to(routes, host) + goals.sum(goal => goal.sum())
 
   var wanted: Size = 0
   for flow, route in routes {
     invariant flow <= goals.size
-    invariant wanted <= routed_to(routes[..flow], host) + goals[..flow].sum(goal => goal.sum())
+    invariant 0 <= wanted - routed_to(routes[..flow], host) <= goals[..flow].sum(goal => goal.sum())
 
     wanted += max(route.routed[host], goals[flow][host])
   }

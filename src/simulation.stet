@@ -7,7 +7,7 @@ import ./messages { Message }
 import ./network { Network }
 import ./scenario { Demand, Scenario, SiteId, Tick }
 import ./site { Conditions, Site }
-import ./spare { most_lendable, own_demand, recent_spare, spare_at }
+import ./spare { lendable, most_lendable, own_demand, recent_spare, spare_at }
 import ./steps { are_same_ways, routed_to }
 import ./sums { sum_by_positions }
 import ./tally { Tally }
@@ -73,6 +73,15 @@ spec fn are_routes_promised(guests: [Site], hosts: [Site], now: Tick) -> Bool {
       routed_to(guest.router.routes, host_id) <= host.owes(guest_id, now)
     }
   }
+}
+
+spec fn has_acted(site: Site, before: Site, scenario: Scenario, flows: [Size], now: Tick) -> Bool {
+  site.has_stepped_since(before, demand_of(flows, scenario, now), now)
+    and site.has_shared_since(before, lendable(scenario, site.id, now), now)
+}
+
+spec fn demand_of(flows: [Size], scenario: Scenario, now: Tick) -> [Size] {
+  flows.map(index => scenario.demands.get(index)?.requests.amount_at(now) else 0)
 }
 
 // Whether `flows` has the position of each demand whose home is `id`, once.
@@ -230,6 +239,11 @@ pub fn Simulation.advance(edit self) -> List<Tally> {
   // No site routes more to a host than that host had already promised it.
   claim are_routes_promised(@sites, old @sites, old @now)
 
+  // Each site moves its traffic in steps, and lends its room to those who ask.
+  claim every id, site in @sites {
+    has_acted(site, (old @sites)[id], @scenario, @flows_at[id], old @now)
+  }
+
   // What that means for each host and its guests.
   claim every host in 0..@sites.size {
     @is_not_swamped(host, old @now)
@@ -266,6 +280,9 @@ pub fn Simulation.advance(edit self) -> List<Tally> {
 fn Simulation.negotiate(edit self) {
   claim @scenario == old @scenario and @totals == old @totals and @now == old @now + 1
   claim are_routes_promised(@sites, old @sites, old @now)
+  claim every id, site in @sites {
+    has_acted(site, (old @sites)[id], @scenario, @flows_at[id], old @now)
+  }
 
   deliver(edit @network, edit @sites, @now)
   spec informed = @sites
@@ -283,11 +300,16 @@ fn Simulation.negotiate(edit self) {
       }
     }
 
+    invariant every done in 0..id {
+      has_acted(@sites[done], (old @sites)[done], @scenario, @flows_at[done], @now)
+    }
+
     invariant every waiting in id..@sites.size { @sites[waiting] == informed[waiting] }
 
     spec before = @sites[id]
     messages = @sites[id].act(conditions(@scenario, id, flows, @now), @now)
     proof lending_stays_within_spare_room(@sites[id], before, @scenario, @now)
+    prove has_acted(@sites[id], (old @sites)[id], @scenario, flows, @now)
     prove are_offers_backed(@network, @sites, @now)
     for message in messages {
       invariant are_offers_backed(@network, @sites, @now)
@@ -302,6 +324,7 @@ fn Simulation.negotiate(edit self) {
 // What a site knows of itself. `flows` are its flows' positions in the scenario's demands.
 fn conditions(scenario: Scenario, id: SiteId, flows: [Size], now: Tick) -> Conditions {
   proved require are_flows_of(flows, scenario.demands, id)
+  claim result.demand == demand_of(flows, scenario, now)
   claim result.spare(scenario.policy) == spare_at(scenario, id, now)
 
   demand = flows.map(index => scenario.demands[index].requests.at(now))

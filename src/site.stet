@@ -6,9 +6,10 @@ import ./planner { Room }
 import ./policy { Policy }
 import ./promises { Promise, Promises }
 import ./recent { Recent, least }
-import ./router { Lease, Router }
+import ./route { Route }
+import ./router { Lease, Router, unpromised }
 import ./scenario { Flow, SiteId, Tick }
-import ./steps { are_same_ways, routed_to }
+import ./steps { are_same_ways, came_home, left_hosts, moved_out, routed_to }
 
 pub type Site {
   pub readonly id: SiteId,
@@ -95,6 +96,34 @@ pub spec fn Site.has_lent_since(self, before: Site, spare: Size, now: Tick) -> B
     }
 }
 
+// Whether its traffic has moved by no more than a step out and a step back, apart from any whose
+// promise has run out.
+pub spec fn Site.has_stepped_since(self, before: Site, demand: [Size], now: Tick) -> Bool {
+  opaque
+
+  (from, to) = (before.router.routes, @router.routes)
+  moved_out(from, to) <= @policy.step
+    and came_home(from, to, demand) <= @policy.step + @lapsed(from, now)
+    and left_hosts(from, to, demand) <= 2 * @policy.step + @lapsed(from, now)
+}
+
+spec fn Site.lapsed(self, routes: [Route], now: Tick) -> Int {
+  range_list(0, @heard.size).sum(host => max(routed_to(routes, host) - @holds(host, now), 0))
+}
+
+// Whether, unless it's overbooked, it has renewed all the room that its guests still want, and has
+// left nobody short while some of its `spare` room is free.
+pub spec fn Site.has_shared_since(self, before: Site, spare: Int, now: Tick) -> Bool {
+  opaque
+
+  last = Tick.of(now + @policy.lease_ticks - 1) else return false
+  before.lender.in_force(now) > spare or every guest in 0..@site_count() {
+    asked = @lender.asked(guest, now)
+    @owes(guest, last) >= min(asked, before.owes(guest, now))
+      and (@owes(guest, last) >= asked or @lender.in_force(now) == spare)
+  }
+}
+
 // Whether nothing has changed but the requests and offers that the site has heard.
 pub spec fn Site.has_only_listened_since(self, before: Site) -> Bool {
   @id == before.id
@@ -132,6 +161,7 @@ pub fn Site.act(edit self, conditions: Conditions, now: Tick) -> List<Message> {
   }
 
   claim every host in 0..@site_count() { routed_to(@router.routes, host) <= @holds(host, now) }
+  claim @has_stepped_since(old self, conditions.demand, now)
 
   // As a host, it holds room for each promise that it sends, and goes back on none.
   claim every message in result { message.from == @id and @stands_behind(message, now) }
@@ -142,6 +172,7 @@ pub fn Site.act(edit self, conditions: Conditions, now: Tick) -> List<Message> {
   }
 
   claim @has_lent_since(old self, conditions.spare(@policy), now)
+  claim @has_shared_since(old self, least(@spare.recorded()), now)
 
   @act_as_guest(conditions, now) + @act_as_host(conditions, now)
 }
@@ -151,13 +182,20 @@ fn Site.act_as_guest(edit self, conditions: Conditions, now: Tick) -> List<Messa
   claim self == Site { ..old self, router: @router }
   claim are_same_ways(@router.routes, old @router.routes)
   claim every host in 0..@site_count() { routed_to(@router.routes, host) <= @holds(host, now) }
-  claim every message in result { message.from == @id and message.body is :request(_) }
+  claim @has_stepped_since(old self, conditions.demand, now)
+  claim every message in result {
+    message.from == @id
+      and message.body is :request(request)
+      and request.wanted >= routed_to(@router.routes, message.to)
+  }
 
   // A closing site plans as if it were closed, and meanwhile serves whatever hasn't left yet.
   capacity = if @is_emptying(conditions) { 0 } else { conditions.capacity }
   available = @heard.map(host => host.available(now))
   room = Room { home: @id, capacity, target: @policy.target(capacity), available }
-  wanted = @router.steer(conditions.demand, room, @heard.map(host => host.lease(now)))
+  leases = @heard.map(host => host.lease(now))
+  wanted = @router.steer(conditions.demand, room, leases)
+  prove unpromised(old @router.routes, leases) == @lapsed(old @router.routes, now)
 
   // Even a request for nothing is answered, so the site knows where there's room before it needs
   // any.
@@ -177,6 +215,7 @@ fn Site.act_as_host(edit self, conditions: Conditions, now: Tick) -> List<Messag
   }
 
   claim @has_lent_since(old self, conditions.spare(@policy), now)
+  claim @has_shared_since(old self, least(@spare.recorded()), now)
 
   @spare.record(spare_room(@policy, conditions))
   var messages = List<Message>()
