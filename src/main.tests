@@ -1,5 +1,7 @@
 // These tests run the real main on a simulated machine.
 import server/scenarios { CommandResult, run_command, start_command }
+import ./random_scenarios { random_scenario }
+import ./tally { Tally }
 
 const surge: [u8] = embed "../examples/surge.json"
 
@@ -232,4 +234,85 @@ test "room that's spare again is lent again" with scenarios {
     """
   west = video(150, [])
   expect_table_with_shared_hub(with_no_faults(80), west, video(0, [(30, 50), (50, 0)]), table_text)
+}
+
+// The tests below read the printed tables back, and compare them with the run's own tallies.
+
+fn read_cell(cell: Str) -> Int {
+  if cell == "-" { return 0 }
+  cell.replace(",", "").trim_suffix(";").to_int() else panic("a cell holds a number")
+}
+
+// Returns the words of each line, without the heading.
+fn read_rows(section: Str) -> List<List<Text>> {
+  section.lines()[1..].map(line => line.words().map(word => "{word}"))
+}
+
+test "the table has each flow's figures over the whole run, and then their totals" (seed: Int) {
+  scenario = random_scenario(seed)
+  var simulation = Simulation.new(scenario)
+  columns = scenario.sites.size + 2
+  var expected = List.filled(scenario.demands.size + 1, List.filled(columns, 0))
+  for _ in 0..scenario.ticks {
+    for index, tally in simulation.advance() {
+      for column, amount in [tally.demand] + tally.served + [tally.refused] {
+        expected[index][column] += amount
+        expected[scenario.demands.size][column] += amount
+      }
+    }
+  }
+
+  [served, messages] =
+    simulate(scenario, false).split_text("\n\n").list() else panic("expected two sections")
+  rows = read_rows(served)
+  expect rows.map(row => row.last_items(columns).map(cell => read_cell(cell))) == expected
+  for index, demand in scenario.demands {
+    expect rows[index][..3].join(" ") == "{demand.flow.region} {demand.flow.class}"
+  }
+
+  network = simulation.network
+  expect messages.replace(",", "")
+    == "messages: {network.sent} sent {network.lost} lost {network.repeated} repeated\n"
+}
+
+// A site's guests, demand, home, away and refused.
+fn timeline_figures(tallies: [Tally], id: Size) -> List<Int> {
+  var guests = 0, demand = 0, home = 0, refused = 0
+  for tally in tallies {
+    if tally.flow.home == id {
+      demand += tally.demand
+      home += tally.served[id]
+      refused += tally.refused
+    } else {
+      guests += tally.served[id]
+    }
+  }
+
+  [guests, demand, home, demand - home - refused, refused]
+}
+
+test "a site's latest row in the timeline has its figures in every tick" (seed: Int) {
+  scenario = random_scenario(seed)
+  (timeline, _) = simulate(scenario, true).cut_text("\n\n")
+  rows = read_rows(timeline)
+  var simulation = Simulation.new(scenario)
+  for now in 0..scenario.ticks {
+    tallies = simulation.advance()
+    for id, site in scenario.sites {
+      row = rows.last_where(each => read_cell(each[2]) == id and read_cell(each[0]) <= now)
+        else panic("each site has a row at tick 0")
+      expect read_cell(row[3]) == site.capacity_at(now)
+      expect row[4..9].map(cell => read_cell(cell)) == timeline_figures(tallies, id)
+
+      // The rest is entries such as "40 at site 2 15;".
+      var away = 0
+      for entry in row[9..].chunks(5) {
+        own = tallies.filter(tally => tally.flow.home == id and tally.flow.class == entry[0])
+        expect read_cell(entry[4]) == own.sum(tally => tally.served[read_cell(entry[3])])
+        away += read_cell(entry[4])
+      }
+
+      expect away == read_cell(row[7])
+    }
+  }
 }
