@@ -40,6 +40,14 @@ test "guests that still want their room get it back evenly as the host recovers"
   expect lender.round(2, 80, [50, 50]) == [40, 40]
 }
 
+test "room that was given back is asked for again if the host gets busier" {
+  var lender = Lender.new(2)
+  _ = lender.round(0, 100, [50, 50])
+  _ = lender.round(1, 20, [50, 50])
+  expect lender.round(2, 80, [50, 50]) == [40, 40]
+  expect lender.lend(20, 3, 3 + lease).map(offer => offer?.available) == [10, 10]
+}
+
 test "an offer says how much the guest could have" {
   var lender = Lender.new(3)
   _ = lender.round(0, 100, [30, 0])

@@ -25,3 +25,9 @@ test "traffic is withdrawn from the farthest host that has more than its goal" {
   route.withdraw_to(8, [4, 0, 0, 0, 0])
   expect route.routed == [4, 0, 0, 4, 0]
 }
+
+test "only room that's empty and unplanned is given up as unused" {
+  var route = spilling_route()
+  route.withdraw_unused(4, 0, [7, 0, 0, 0, 0])
+  expect route.routed == [7, 0, 0, 4, 0]
+}

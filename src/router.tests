@@ -78,6 +78,17 @@ test "sensitive traffic takes over room from the rest, without waiting for calm"
   expect router.run(2, [130, 40], 40, 0) == [(20, 20), (30, 10)]
 }
 
+test "a host that wants its room back loses the least sensitive traffic first" {
+  var router = chat_and_bulk()
+  _ = router.run(3, [125, 30], 99, 0)
+  away = List.filled_by(2, _ => {
+    _ = router.steer([50, 30], room_with(0, 0), steady([0, 99, 0]))
+    router.routes.map(route => route.away())
+  })
+
+  expect away == [[25, 10], [15, 0]]
+}
+
 test "traffic leaves a host in steps, even for room that it's already routed to" {
   var router = chat_and_bulk()
   _ = router.run(10, [100, 200], 100, 100)

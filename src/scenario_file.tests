@@ -71,6 +71,17 @@ test "misspelled fields, repeated names and numbers out of range are refused" {
   expect complaint(`"chat": 20`, `"chat": 10000000000000000`).starts_with("too many requests")
 }
 
+test "a policy has the defaults that README.md gives" {
+  expect parse(valid).policy == Policy {
+    step: 10,
+    return_step: 5,
+    target_percent: 90,
+    calm_ticks: 10,
+    lease_ticks: 8,
+    notice_ticks: 20,
+  }
+}
+
 test "a policy has to make sense" {
   expect complaint(`"step": 10`, `"step": 4`).contains("return_step can't be more than step")
   expect complaint(`"return_step": 5`, `"return_step": 0`).contains("return_step")

@@ -119,3 +119,9 @@ test "others shift along a chain, and only as far as is needed" {
   expect seating.seated == [[0, 7, 3], [7, 3, 0], [3, 0, 0]]
   expect seating.seat(2, 99) == 7
 }
+
+test "of two flows that could shift, the later one does" {
+  var seating = Seating.new([[0, 1], [0, 1], [0]], [10, 10])
+  expect [0, 1, 2].map(flow => seating.seat(flow, 5)) == [5, 5, 5]
+  expect seating.seated == [[5, 0], [0, 5], [5, 0]]
+}

@@ -35,6 +35,13 @@ fn Site.answer(edit self, now: Tick, demand: Size, closes_in: Int?) -> (Size, Si
   (made.promise.amount, made.available)
 }
 
+test "a site asks for the room that it's told of, and its request lasts for a lease" {
+  var site = new_site()
+  site.receive(offer(15, 4), 1)
+  expect site.act(Conditions { demand: [140], capacity: 100, closes_in: none }, 1)
+    == [Message { from: 0, to: 1, body: :request(Request { wanted: 15, until: 5 }) }]
+}
+
 test "an offer that arrives twice gives no more room, and none once it has run out" {
   var site = new_site()
   site.receive(offer(15, 4), 1)
