@@ -32,6 +32,9 @@
 - Every run starts with all traffic at home and nothing known, so the first spill takes two round
   trips. Later ones take one.
 - The step limits apply to routes. Within a route, traffic rises and falls with its demand.
+- After a calm, a route gives up its empty room all at once. Room that's in use goes only in steps.
+- Traffic that's taken back from a host fills its route's empty room at other hosts before it comes
+  home. So a step out and a step back can both end at hosts in the same tick.
 - A host that needs its room back cuts its guests evenly. They leave in steps, without waiting for
   calm, for another host or else for home.
 - A guest that has let its room go, or has gone unheard, gets it back from a busy host only if the

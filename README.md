@@ -96,29 +96,60 @@ missing from its `delay_ms`. A change lasts until the next one, and a period end
 
 ## What's proved
 
-- In every tick and in the totals, each region's served and refused requests add up exactly to its
-  demand, class by class. No site serves more than its capacity.
-- A site never promises the same room twice: its promises for a tick, whether this one or one to
-  come, grow only if all of them together fit in its spare room. Each is held until it runs out.
-- A site never routes more to a host than the promise that it holds, and what it routes away grows
-  by at most `step` in a tick.
-- A site that's sent traffic either serves it or refuses it, and never passes it on. It refuses only
-  what doesn't fit: its own visitors before its guests, and within each, the least sensitive first.
+These hold in every tick of every scenario, whatever the network does to the messages. They're
+claimed of a whole tick, in src/simulation.stet, against the scenario's own numbers.
+
+- Each region's served and refused requests add up exactly to its demand, class by class. The totals
+  start at zero and grow by just each tick's figures: demand, served at each site, and refused.
+- Nobody is served from beyond their class's delay limit.
+- A site serves all that reaches it, up to its capacity and no further. It refuses its own visitors
+  before its guests, and within each, the least sensitive first.
+- Nothing is passed on. A site serves only what a region's own home sent it.
+- A site never promises the same room twice. Its promises for a tick, whether this one or one to
+  come, add up to no more than it had spare in one of the ticks when they could have been made, and
+  in the `calm_ticks` before that.
+- A guest routes to a host no more than that host has promised it, and is still holding for it.
+- No host is swamped. Its guests together fit in what it had spare in one tick of the last lease, and
+  it has none during maintenance.
+- A host refuses no guest unless its capacity has fallen within the last lease. While it has guests,
+  it refuses nobody at all unless its capacity has fallen or its own demand has risen in that time.
+- A host that isn't overbooked renews all the room that each guest holds and still asks for. It
+  leaves no request that it has heard short while any room that it may lend is free.
+- A site routes at most `step` more to hosts in a tick, whether from home or from other hosts. Apart
+  from traffic whose promise has run out, at most `step` comes home, and at most twice `step` has to
+  leave its hosts: one step that's taken back, and one that moves to other hosts.
+
+These are proved of one part of a site. That the site gives the part what it has heard, and sends on
+its answers, is only tested.
+
+- Traffic comes home by at most `return_step`, again apart from promises that have run out, while
+  each host in use has room for what's there and for the site's whole excess (src/router.stet).
+- A guest asks to keep all the room that it uses (src/router.stet), and plans to shed no more than
+  it's over its target (src/planner.stet).
+- A host answers every current request, with no more than was asked for, and unless it's overbooked,
+  says how much is still free. An overbooked host leaves each guest the room that it asks for and
+  still has once the old promises fit, and takes back no more than it needs to (src/lender.stet).
+
+The proofs start once the scenario has been read, and end before the tables are printed. They cover
+the ticks that finish, and don't rule out a panic. They don't say that traffic ever moves: a site
+that kept all of it at home would meet them.
 
 ## What's checked at run time
 
-Nothing is served from beyond its class's delay limit. Every dispatch is checked against the limit,
-and it's proved that nothing can be counted as served in any other way.
+Before a run starts, it's checked that each region's home is within the limits of its classes, and
+that changes are in time order. The proofs rely on both.
 
 ## What's only tested
 
-- Reading the scenario, looking up a tick's demand and capacity, and printing the tables.
-- That the sites work together: each is given its true spare room and the promises that were really
-  made, so no host promises or is sent more than it had spare when it made them. This runs on random
-  scenarios and faults.
-- That the plan serves as much as it can and moves the least sensitive traffic, against a model.
-- The step limit on moves between hosts and back home, and that traffic doesn't bounce.
+- Reading the scenario, running it for the right number of ticks, and printing the tables. The
+  tables are read back and compared with the run's figures, on random scenarios.
+- That the plan serves as much as it can and moves the least sensitive traffic, against a model, and
+  that traffic follows the plan, to the nearest hosts first.
+- That a site empties before its maintenance.
+- That traffic waits for calm before it comes home, and doesn't bounce.
+- That no more than twice `step` changes sites in a tick in all, while promises hold.
 - That while nothing changes, a busy host doesn't draw traffic in and send it back over and over.
   This is tested with no messages lost, and leases of at least three times `max_delay_ticks`.
 - That hosts share evenly, and that once the changes and losses stop, traffic settles with no site
   overloaded while a host that could help has room.
+- That the network loses, delays and repeats messages as it's asked to.
