@@ -36,10 +36,7 @@ pub fn admit_everywhere(edit tallies: [Tally], capacities: [Size]) {
 
     invariant every done in 0..site { is_admitted(tallies, old tallies, done, capacities[done]) }
 
-    spec before = tallies
-    prove load(tallies, site) == load(old tallies, site)
     admit(edit tallies, site, capacity)
-    prove every done in 0..site { load(tallies, done) == load(before, done) }
   }
 }
 
@@ -78,12 +75,6 @@ pub proof fn guests_that_fit_are_served(
 
   claim every index, tally in tallies {
     tally.flow.home == site or tally.served[site] == sent[index].served[site]
-  } by {
-    if tally.flow.home != site and tally.served[site] != sent[index].served[site] {
-      prove load(tallies, site) == guest_load(tallies, site)
-      prove guest_load(tallies, site) < guest_load(sent, site)
-      prove guest_load(sent, site) <= load(sent, site)
-    }
   }
 }
 

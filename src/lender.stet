@@ -200,14 +200,7 @@ fn Lender.decide(self, spare: Size, now: Tick, fits_at: Tick) -> List<Size> {
 
   amounts = allot(spare, wanted, held)
   prove held.sum() == @in_force(fits_at)
-  prove @in_force_with(amounts, fits_at)
-    == range_list(0, held.size).sum(guest => max(amounts[guest], held[guest]))
   prove @in_force_with(amounts, fits_at) >= amounts.sum()
-  prove every later: Tick {
-    if later >= fits_at {
-      @in_force_with(amounts, later) <= @in_force_with(amounts, fits_at)
-    }
-  }
 
   amounts
 }

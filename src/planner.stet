@@ -65,8 +65,6 @@ fn choose_hosts(traffic: [Traffic], shed: [Size], room: Room) -> List<List<Size>
     invariant seating.total() + left.sum() == shed.sum()
 
     for host in each.hosts {
-      invariant seating.total() + left.sum() == shed.sum()
-
       left[flow] -= seating.seat_at(flow, host, min(each.routed[host], left[flow]))
     }
   }

@@ -42,7 +42,6 @@ pub fn Recent.lowest(self) -> Size {
   var lowest = @values.last() else panic("a value has been recorded")
   for index, value in @values {
     invariant every earlier in @recorded()[..index] { lowest <= earlier }
-    invariant any each in @recorded() { each == lowest }
 
     lowest = min(lowest, value)
   }

@@ -72,7 +72,6 @@ pub fn Router.steer(edit self, demand: [Size], room: Room, leases: [Lease]) -> L
 
   drop_unpromised(edit @routes, leases)
   spec promised = @routes
-  proof totals_are_no_more(promised, old @routes)
 
   traffic = List.filled_by(@routes.size, flow => {
     Traffic { demand: demand[flow], hosts: @routes[flow].hosts, routed: @routes[flow].routed }
@@ -130,10 +129,6 @@ fn drop_unpromised(edit routes: [Route], leases: [Lease]) {
       invariant routed_away(before) - routed_away(routes)
         == routed_to(before, host) - routed_to(routes, host)
       invariant excess >= min(routed_to(before, host) - lease.held, 0)
-      invariant every other: SiteId {
-        other == host or routed_to(routes, other) == routed_to(before, other)
-      }
-
       invariant excess <= 0 or every done in flow..routes.size { routes[done].routed[host] == 0 }
 
       if excess <= 0 { break }
@@ -165,9 +160,16 @@ fn make_way(edit routes: [Route], goals: [List<Size>], available: [Size], step: 
   claim if hosts_have_room(old routes, available, goals.sum(goal => goal.sum())) { result == step }
 
   var left = step
+  spec all_have_room = hosts_have_room(routes, available, goals.sum(goal => goal.sum()))
   for host, room in available {
+    // If every host has room, nothing is taken back.
+    invariant if all_have_room { left == step and routes == old routes }
+
     var crowding = room_wanted(routes, goals, host) - room
     for flow, goal in reverse goals {
+      // A host can only look crowded then if nothing is routed to it.
+      invariant if all_have_room { left == step and routes == old routes }
+
       if crowding <= 0 { break }
       unplanned = min(routes[flow].routed[host] - goal[host], routes[flow].away() - goal.sum())
       amount = min(unplanned, min(crowding, left))

@@ -39,8 +39,6 @@ pub fn Seating.seat(edit self, flow: Size, amount: Size) -> Size {
 
   var left = amount
   while left > 0 {
-    invariant left <= amount and @total() + left == (old self).total() + amount
-
     chain = @shortest_chain(flow) else break
     var moved = min(left, @free[chain[0].to])
     for shift in chain {

@@ -259,7 +259,6 @@ pub fn Simulation.advance(edit self) -> List<Tally> {
   spec dispatched = tallies
   admission.admit_everywhere(edit tallies, capacities)
   for index, tally in tallies { @totals[index].add(tally) }
-  prove @has_sent(dispatched, now)
   prove every id in 0..@sites.size { load(dispatched, id) == @arrivals(id, now) } by {
     loads_are_arrivals(self, dispatched, id, now)
   }
@@ -287,7 +286,7 @@ fn Simulation.negotiate(edit self) {
   deliver(edit @network, edit @sites, @now)
   spec informed = @sites
   for id, flows in @flows_at {
-    invariant @sites.size == old @sites.size
+    // The sites that have acted are a tick ahead of the rest.
     invariant every at, site in @sites {
       lends_only_spare_room(site, @scenario, if at < id { @now + 1 } else { @now })
     }
@@ -300,22 +299,11 @@ fn Simulation.negotiate(edit self) {
       }
     }
 
-    invariant every done in 0..id {
-      has_acted(@sites[done], (old @sites)[done], @scenario, @flows_at[done], @now)
-    }
-
-    invariant every waiting in id..@sites.size { @sites[waiting] == informed[waiting] }
-
     spec before = @sites[id]
     messages = @sites[id].act(conditions(@scenario, id, flows, @now), @now)
     proof lending_stays_within_spare_room(@sites[id], before, @scenario, @now)
     prove has_acted(@sites[id], (old @sites)[id], @scenario, flows, @now)
-    prove are_offers_backed(@network, @sites, @now)
-    for message in messages {
-      invariant are_offers_backed(@network, @sites, @now)
-
-      @network.send(message, @now)
-    }
+    for message in messages { @network.send(message, @now) }
   }
 
   @now += 1
@@ -343,13 +331,7 @@ fn deliver(edit network: Network, edit sites: [Site], now: Tick) {
   claim are_promises_backed(sites, now) and are_offers_backed(network, sites, now)
   claim every id, site in sites { site.has_only_listened_since((old sites)[id]) }
 
-  for message in network.deliver(now) {
-    invariant are_promises_backed(sites, now)
-    invariant every id, site in sites { site.has_only_listened_since((old sites)[id]) }
-
-    prove is_backed(message, old sites, now)
-    sites[message.to].receive(message, now)
-  }
+  for message in network.deliver(now) { sites[message.to].receive(message, now) }
 }
 
 fn Simulation.dispatch(self, index: Size, now: Tick) -> Tally {

@@ -109,7 +109,6 @@ proof fn flow_moves_add_up(
       + max(end.routed[host] - kept.routed[host], 0)
   })
 
-  prove every host, bound in bounds { displaced_from(host, start, end, demand) <= bound }
   prove displaced(start, end, demand) <= bounds.sum()
   prove bounds.sum() == lowered + kept.routed.sum() - end.routed.sum() + gain(kept, end)
 }
