@@ -75,9 +75,13 @@ spec fn are_routes_promised(guests: [Site], hosts: [Site], now: Tick) -> Bool {
   }
 }
 
+// Whether a site has kept to its steps in this tick, has shared its room, and has promised no more
+// for this tick than it could lend.
 spec fn has_acted(site: Site, before: Site, scenario: Scenario, flows: [Size], now: Tick) -> Bool {
+  first = now - scenario.policy.lease_ticks + 1
   site.has_stepped_since(before, demand_of(flows, scenario, now), now)
     and site.has_shared_since(before, lendable(scenario, site.id, now), now)
+    and site.lender.in_force(now) <= most_lendable(scenario, site.id, first, now + 1)
 }
 
 spec fn demand_of(flows: [Size], scenario: Scenario, now: Tick) -> [Size] {
