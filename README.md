@@ -109,8 +109,8 @@ claimed of a whole tick, in src/simulation.stet, against the scenario's own numb
   come, add up to no more than it had spare in one of the ticks when they could have been made, and
   in the `calm_ticks` before that.
 - A guest routes to a host no more than that host has promised it, and is still holding for it.
-- No host is swamped. Its guests together fit in what it had spare in one tick of the last lease, and
-  it has none during maintenance.
+- No host is swamped. Its guests together fit in what it had spare in one tick of the last lease,
+  and it has none during maintenance.
 - A host refuses no guest unless its capacity has fallen within the last lease. While it has guests,
   it refuses nobody at all unless its capacity has fallen or its own demand has risen in that time.
 - A host that isn't overbooked renews all the room that each guest holds and still asks for. It

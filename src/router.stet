@@ -5,8 +5,8 @@ import ./recent { Recent }
 import ./route { Route }
 import ./scenario { Flow, SiteId }
 import ./steps {
-  are_same_ways, came_home, moves_out_one_raise, is_no_more_than, keeps_used_room, left_hosts,
-  moved_out, moves_add_up, routed_away, routed_to, totals_are_no_more,
+  are_same_ways, came_home, is_no_more_than, keeps_used_room, left_hosts, moved_out, moves_add_up,
+  moves_out_one_raise, routed_away, routed_to, totals_are_no_more,
 }
 
 pub type Router {
