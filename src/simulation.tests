@@ -158,6 +158,35 @@ test "demand that swings up and down doesn't bounce traffic, at the guest or at 
   }
 }
 
+test "short dips in demand don't bounce traffic when its host is full" {
+  source = """
+    \{
+      "ticks": 60,
+      "policy": \{"step": 20, "return_step": 5, "target_percent": 100},
+      "classes": \{"chat": \{"limit_ms": 30}, "bulk": \{"limit_ms": 200}},
+      "sites": \{"oslo": \{"capacity": 100}, "rome": \{"capacity": 40}},
+      "regions": \{
+        "north": \{
+          "home": "oslo", "delay_ms": \{"oslo": 5, "rome": 20}, "demand": \{"chat": 100, "bulk": 40}
+        }
+      }
+    }
+    """
+  var scenario = scenario_file.parse(source)
+  scenario.demands[0].requests =
+    schedule([(0, 140), (12, 100), (16, 140), (20, 100), (24, 140), (28, 100)])
+  ticks = run(scenario)
+  away = ticks.map(tallies => tallies.map(sent_away))
+
+  // At its peak, chat needs all of Rome. In the dips everything fits, wherever chat is.
+  expect away[5..38].all(amounts => amounts == [40, 0])
+  expect ticks[5..].all(tallies => tallies[0].refused == 0)
+
+  // The last peak ends at 28. After the calm, bulk takes chat's place in small steps.
+  expect away[38..40] == [[35, 5], [30, 10]] and away[45] == [0, 40]
+  expect ticks[28..].all(tallies => tallies[1].refused == 0)
+}
+
 // The tests below watch random scenarios from outside, and work from the scenario's own numbers.
 
 fn Simulation.routes(self) -> List<Route> { @sites.flat_map(site => site.router.routes) }
