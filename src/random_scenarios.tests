@@ -77,6 +77,28 @@ pub fn busy_host_scenario(seed: Int) -> Scenario {
   Scenario { ticks: last_change + 40, policy, faults, sites, demands }
 }
 
+// Site 0's demands jump about all through the run, and its hosts often have too little room. All
+// else is steady and no message is lost, so no promise runs out and no host wants its room back.
+pub fn restless_guest_scenario(seed: Int) -> Scenario {
+  var scenario = random_scenario(seed), rng = random.new(seed)
+  scenario.faults = Faults { ..scenario.faults, loss_percent: 0, cuts: [] }
+  scenario.policy.lease_ticks += 3 * scenario.faults.max_delay_ticks - 1
+  for edit site in scenario.sites {
+    site.capacity = schedule(edit rng, 100, 0)
+    site.maintenance = []
+  }
+
+  for edit demand in scenario.demands {
+    demand.requests = if demand.flow.home == 0 {
+      schedule(edit rng, 50, 15)
+    } else {
+      schedule(edit rng, 15, 0)
+    }
+  }
+
+  scenario
+}
+
 fn jumpy(edit rng: Rng, first: Size, least: Size, most: Size) -> Schedule {
   var changes: List<Change> = [Change { at: 0, amount: first }]
   for at in last_change - 10..last_change {

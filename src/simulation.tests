@@ -1,5 +1,7 @@
 import ./policy { Policy }
-import ./random_scenarios { busy_host_scenario, last_change, random_scenario }
+import ./random_scenarios {
+  busy_host_scenario, last_change, random_scenario, restless_guest_scenario,
+}
 import ./route { Route }
 import ./scenario { Change, Cut, Faults, Flow, Period, Schedule }
 import ./scenario_file
@@ -321,6 +323,33 @@ test "while nothing changes, no host draws traffic in and sends it back repeated
       served = ticks[last_change..].map(tallies => Int(tallies[index].served[host]))
       expect count_bounces(served) <= 1
     }
+  }
+}
+
+test "traffic comes home slowly and after a calm, unless more sensitive traffic needs its room" (
+  seed: Int,
+) {
+  scenario = restless_guest_scenario(seed)
+  var simulation = Simulation.new(scenario), last_left = Map<Size, Tick>()
+  for now in 0..scenario.ticks {
+    before = simulation.sites[0].router.routes
+    tallies = simulation.advance()
+
+    // The flows are in order of class, so `more_sensitive` is what the earlier ones had at home.
+    var more_sensitive = 0, returned_by_choice = 0
+    for flow, index in simulation.flows_at[0] {
+      was_away = min(before[flow].away(), tallies[index].demand)
+      returned = was_away - sent_away(tallies[index])
+      if returned < 0 { last_left[flow] = now }
+      if returned > 0 and more_sensitive <= true_capacity(scenario, 0, now) {
+        returned_by_choice += returned
+        expect last_left.get(flow) is some(left) and now - left > scenario.policy.calm_ticks
+      }
+
+      more_sensitive += tallies[index].demand - was_away
+    }
+
+    expect returned_by_choice <= scenario.policy.return_step
   }
 }
 
