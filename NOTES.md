@@ -33,6 +33,8 @@
   trips. Later ones take one.
 - The step limits apply to routes. Within a route, traffic rises and falls with its demand.
 - After a calm, a route gives up its empty room all at once. Room that's in use goes only in steps.
+- At a full host, traffic comes home without waiting for calm if more sensitive traffic from the
+  same site needs its room. It doesn't for less sensitive traffic, which gets only its empty room.
 - Traffic that's taken back from a host fills its route's empty room at other hosts before it comes
   home. So a step out and a step back can both end at hosts in the same tick.
 - A host that needs its room back cuts its guests evenly. They leave in steps, without waiting for

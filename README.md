@@ -86,7 +86,8 @@ missing from its `delay_ms`. A change lasts until the next one, and a period end
 1. **Plans** (src/planner.stet). If it's over its target, it picks the least sensitive traffic that
    has somewhere to go, and the nearest hosts that have said they have room.
 2. **Moves** (src/router.stet) one step toward that plan, and only into room that's been promised.
-   Traffic comes home in smaller steps, once it hasn't had to be away for `calm_ticks`.
+   Traffic comes home in smaller steps, once it hasn't had to be away for `calm_ticks`. It
+   hurries only if its host, or more sensitive traffic, needs its room.
 3. **Asks** (src/site.stet) each host for all the room that it wants there.
 4. **Lends** (src/lender.stet). It renews its guests' promises, and shares any free room evenly among
    those who ask. It holds each promise until it runs out, whether or not the message arrived. If
@@ -146,7 +147,8 @@ that changes are in time order. The proofs rely on both.
 - That the plan serves as much as it can and moves the least sensitive traffic, against a model, and
   that traffic follows the plan, to the nearest hosts first.
 - That a site empties before its maintenance.
-- That traffic waits for calm before it comes home, and doesn't bounce.
+- That traffic waits for calm before it comes home, and keeps to `return_step` even from a full
+  host, unless the host or more sensitive traffic needs its room.
 - That no more than twice `step` changes sites in a tick in all, while promises hold.
 - That while nothing changes, a busy host doesn't draw traffic in and send it back over and over.
   This is tested with no messages lost, and leases of at least three times `max_delay_ticks`.

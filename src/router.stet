@@ -85,7 +85,7 @@ pub fn Router.steer(edit self, demand: [Size], room: Room, leases: [Lease]) -> L
   drop_unused(edit @routes, goals, recent_needs, demand)
   spec used = @routes
   proof totals_are_no_more(used, old @routes)
-  step_left = make_way(edit @routes, goals, room.available, @policy.step)
+  step_left = make_way(edit @routes, goals, demand, room.available, @policy.step)
   bring_home(edit @routes, goals, recent_needs, min(@policy.return_step, step_left))
   proof totals_are_no_more(@routes, promised)
   spec kept = @routes
@@ -153,8 +153,16 @@ fn drop_unused(edit routes: [Route], goals: [List<Size>], recent_needs: [Size], 
 }
 
 // Where a host can't hold both what's there and what's planned for it, takes back traffic that the
-// plan has at home, without waiting for calm. Returns what's left of `step`.
-fn make_way(edit routes: [Route], goals: [List<Size>], available: [Size], step: Size) -> Size {
+// plan has at home, without waiting for calm. Requests come home only if the host or a more
+// sensitive flow needs their room, since swapping them for less sensitive ones would serve no more.
+// Returns what's left of `step`.
+fn make_way(
+  edit routes: [Route],
+  goals: [List<Size>],
+  demand: [Size],
+  available: [Size],
+  step: Size,
+) -> Size {
   claim is_no_more_than(routes, old routes)
   claim result <= step and routed_away(routes) == routed_away(old routes) - (step - result)
   claim if hosts_have_room(old routes, available, goals.sum(goal => goal.sum())) { result == step }
@@ -162,17 +170,31 @@ fn make_way(edit routes: [Route], goals: [List<Size>], available: [Size], step: 
   var left = step
   spec all_have_room = hosts_have_room(routes, available, goals.sum(goal => goal.sum()))
   for host, room in available {
+    invariant routed_away(routes) - left == routed_away(old routes) - step
+
     // If every host has room, nothing is taken back.
     invariant if all_have_room { left == step and routes == old routes }
 
     var crowding = room_wanted(routes, goals, host) - room
+    var less_sensitive_waiting = 0
     for flow, goal in reverse goals {
+      invariant routed_away(routes) - left == routed_away(old routes) - step
+
       // A host can only look crowded then if nothing is routed to it.
       invariant if all_have_room { left == step and routes == old routes }
 
       if crowding <= 0 { break }
-      unplanned = min(routes[flow].routed[host] - goal[host], routes[flow].away() - goal.sum())
-      amount = min(unplanned, min(crowding, left))
+      surplus = routes[flow].routed[host] - goal[host]
+      if surplus <= 0 {
+        less_sensitive_waiting -= surplus
+        continue
+      }
+
+      away = routes[flow].away()
+      unplanned = min(surplus, away - goal.sum())
+      empty = away - demand[flow]
+      to_give_up = min(unplanned, max(crowding - less_sensitive_waiting, empty))
+      amount = min(to_give_up, min(crowding, left))
       if amount > 0 {
         routes[flow].lower(host, amount)
         crowding -= amount

@@ -78,6 +78,19 @@ test "sensitive traffic takes over room from the rest, without waiting for calm"
   expect router.run(2, [130, 40], 40, 0) == [(20, 20), (30, 10)]
 }
 
+test "at a full host, sensitive traffic hands over its empty room at once, and the rest after calm" {
+  var router = chat_and_bulk()
+  expect router.run(2, [140, 150], 40, 0) == [(20, 0), (40, 0)]
+  expect router.run(4, [25, 150], 40, 0) == [(25, 15), (25, 15), (20, 20), (15, 25)]
+}
+
+test "a full host that wants room back gets just that much from sensitive traffic" {
+  var router = chat_and_bulk()
+  _ = router.run(2, [140, 40], 40, 0)
+  _ = router.steer([100, 40], room_with(30, 0), steady([0, 40, 0]))
+  expect router.routes[0].away() == 30
+}
+
 test "a host that wants its room back loses the least sensitive traffic first" {
   var router = chat_and_bulk()
   _ = router.run(3, [125, 30], 99, 0)
