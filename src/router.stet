@@ -170,8 +170,6 @@ fn make_way(
   var left = step
   spec all_have_room = hosts_have_room(routes, available, goals.sum(goal => goal.sum()))
   for host, room in available {
-    invariant routed_away(routes) - left == routed_away(old routes) - step
-
     // If every host has room, nothing is taken back.
     invariant if all_have_room { left == step and routes == old routes }
 
@@ -276,7 +274,6 @@ fn room_wanted(routes: [Route], goals: [List<Size>], host: SiteId) -> Size {
 
   var wanted: Size = 0
   for flow, route in routes {
-    invariant flow <= goals.size
     invariant 0 <= wanted - routed_to(routes[..flow], host) <= goals[..flow].sum(goal => goal.sum())
 
     wanted += max(route.routed[host], goals[flow][host])

@@ -295,6 +295,7 @@ fn Simulation.negotiate(edit self) {
       lends_only_spare_room(site, @scenario, if at < id { @now + 1 } else { @now })
     }
 
+    // Acting changes a site's amounts and nothing else, and leaves every promise backed.
     invariant every at, site in @sites { is_same_site(site, (old @sites)[at]) }
     invariant are_promises_backed(@sites, @now) and are_offers_backed(@network, @sites, @now)
     invariant every done in 0..id {
