@@ -4,7 +4,16 @@
 - **Should a lease that's short for its network be refused?** Here it isn't. Rule 8 needs a lease of
   three times `max_delay_ticks`, for an offer, the request that answers it and the next offer. With
   less, or when messages are lost, a promise can run out before its renewal arrives. Its traffic
-  then comes home, as rule 7 says, and that can happen more than once.
+  then comes home, as rule 7 says, and that can happen more than once. It's worst when `lease_ticks`
+  is no more than `max_delay_ticks`. With both at 3 and nothing lost, steady traffic bounced 158
+  times in 1,000 ticks, and with a lease of 1 nothing ever spills. Neither run gives a warning.
+- **Should downloads use room that sensitive traffic has left empty for a moment?** Here they do, at
+  a full host, and they're sent home again at the next peak. That serves more, but it's a bounce,
+  and the sensitive traffic can be refused while it takes the room back in steps. Holding the room
+  through the calm would stop both, and would refuse downloads beside empty room.
+- **Should a guest with nowhere else to go leave a closing host early?** Here it starts to leave
+  `notice_ticks` before the maintenance, and is refused at home while the host is still open and
+  idle. It could instead stay for as long as its steps and the host's promises allow.
 
 ## Rules that must always hold
 1. Every request is accounted for: served and refused requests add up exactly to demand.
@@ -18,7 +27,8 @@
    with the highest delay limit is the first to be moved, and the first to be refused. So after a
    sudden outage, the most sensitive traffic is the last to find a host.
 7. Traffic moves in limited steps, comes home gradually, and doesn't bounce. The one exception is
-   traffic whose promise has run out, which comes home at once.
+   traffic whose promise has run out, which comes home at once. (The second open question is about
+   a bounce that this rule doesn't allow for.)
 8. While demand, capacity and the network stay steady, a busy host doesn't draw traffic in and send
    it back over and over.
 9. A promise is kept until it runs out. A host that gets busy after it has promised room refuses its
@@ -30,7 +40,9 @@
 - The sites share one clock. A site that's closed, or has no capacity, still negotiates and routes.
 - A refused request is gone. It isn't queued or tried again.
 - Every run starts with all traffic at home and nothing known, so the first spill takes two round
-  trips. Later ones take one.
+  trips. Later ones take one, so a shorter spike finds no new room, however often it comes back.
+- A site moves at most `step` a tick during its notice too. What's left at home when it closes is
+  refused until it has moved.
 - The step limits apply to routes. Within a route, traffic rises and falls with its demand.
 - After a calm, a route gives up its empty room all at once. Room that's in use goes only in steps.
 - At a full host, traffic comes home without waiting for calm if more sensitive traffic from the
