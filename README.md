@@ -78,7 +78,7 @@ missing from its `delay_ms`. A change lasts until the next one, and a period end
 |-|-|-|
 | `loss_percent`, `repeat_percent` | 0 | How many messages are lost, and how many arrive twice |
 | `max_delay_ticks` | 1 | A message takes from 1 to this many ticks |
-| `cuts` | | While a cut lasts, messages between its sites and the others are lost |
+| `cuts` | | Messages that are sent between a cut's sites and the others while it lasts are lost |
 | `seed` | 1 | The same seed gives the same run |
 
 ## What each site does in a tick
@@ -115,7 +115,8 @@ claimed of a whole tick, in src/simulation.stet, against the scenario's own numb
 - A host refuses no guest unless its capacity has fallen within the last lease. While it has guests,
   it refuses nobody at all unless its capacity has fallen or its own demand has risen in that time.
 - A host that isn't overbooked renews all the room that each guest holds and still asks for. It
-  leaves no request that it has heard short while any room that it may lend is free.
+  leaves no request that it has heard short while any room that it may lend is free. That's proved
+  of the host's own records. That it notes the requests and sends its offers is only tested.
 - A site routes at most `step` more to hosts in a tick, whether from home or from other hosts. Apart
   from traffic whose promise has run out, at most `step` comes home, and at most twice `step` has to
   leave its hosts: one step that's taken back, and one that moves to other hosts.
@@ -146,7 +147,8 @@ that changes are in time order. The proofs rely on both.
   tables are read back and compared with the run's figures, on random scenarios.
 - That the plan serves as much as it can and moves the least sensitive traffic, against a model, and
   that traffic follows the plan, to the nearest hosts first.
-- That a site empties before its maintenance.
+- That a site empties before its maintenance, given enough room elsewhere, and enough notice for its
+  steps.
 - That traffic waits for calm before it comes home, and keeps to `return_step` even from a full
   host, unless the host or more sensitive traffic needs its room.
 - That no more than twice `step` changes sites in a tick in all, while promises hold.
