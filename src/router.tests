@@ -78,7 +78,7 @@ test "sensitive traffic takes over room from the rest, without waiting for calm"
   expect router.run(2, [130, 40], 40, 0) == [(20, 20), (30, 10)]
 }
 
-test "at a full host, sensitive traffic hands over its empty room at once, and the rest after calm" {
+test "at a full host, sensitive traffic hands over empty room at once, and the rest after calm" {
   var router = chat_and_bulk()
   expect router.run(2, [140, 150], 40, 0) == [(20, 0), (40, 0)]
   expect router.run(4, [25, 150], 40, 0) == [(25, 15), (25, 15), (20, 20), (15, 25)]
