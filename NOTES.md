@@ -1,16 +1,6 @@
 # Notes
 
 ## Open questions about the spec
-- **Should a lease that's short for its network be refused?** Here it isn't. Rule 8 needs a lease of
-  three times `max_delay_ticks`, for an offer, the request that answers it and the next offer. With
-  less, or when messages are lost, a promise can run out before its renewal arrives. Its traffic
-  then comes home, as rule 7 says, and that can happen more than once. It's worst when `lease_ticks`
-  is no more than `max_delay_ticks`. With both at 3 and nothing lost, steady traffic bounced 158
-  times in 1,000 ticks, and with a lease of 1 nothing ever spills. Neither run gives a warning.
-- **Should downloads use room that sensitive traffic has left empty for a moment?** Here they do, at
-  a full host, and they're sent home again at the next peak. That serves more, but it's a bounce,
-  and the sensitive traffic can be refused while it takes the room back in steps. Holding the room
-  through the calm would stop both, and would refuse downloads beside empty room.
 - **Should a guest with nowhere else to go leave a closing host early?** Here it starts to leave
   `notice_ticks` before the maintenance, and is refused at home while the host is still open and
   idle. It could instead stay for as long as its steps and the host's promises allow.
@@ -26,9 +16,10 @@
 6. The least delay-sensitive traffic is shed first. That covers both moves and refusals: the class
    with the highest delay limit is the first to be moved, and the first to be refused. So after a
    sudden outage, the most sensitive traffic is the last to find a host.
-7. Traffic moves in limited steps, comes home gradually, and doesn't bounce. The one exception is
-   traffic whose promise has run out, which comes home at once. (The second open question is about
-   a bounce that this rule doesn't allow for.)
+7. Traffic moves in limited steps, comes home gradually, and doesn't bounce. There are two
+   exceptions. Traffic whose promise has run out comes home at once. And at a full host, less
+   sensitive traffic uses room that sensitive traffic leaves empty in a dip, and is sent home again
+   at the next peak, since that serves far more requests than holding the room would.
 8. While demand, capacity and the network stay steady, a busy host doesn't draw traffic in and send
    it back over and over.
 9. A promise is kept until it runs out. A host that gets busy after it has promised room refuses its
@@ -57,6 +48,9 @@
   5 outranks rule 9. The guests that no longer fit are refused.
 - Traffic stays at a far host even when a nearer one has room again.
 - When regions compete within a class, the one listed first is served first and moved last.
+- A short lease is never refused, since engineers simulate to see what a bad setting does. Rule 8
+  needs a `lease_ticks` of three times `max_delay_ticks`, for an offer, the request that answers it
+  and the next offer. With less, defaults included, one line on standard error warns of it.
 - A scenario is refused if a region's home is beyond the limit of a class in which it has demand, or
   if its counts of requests or ticks could pass 2^56.
 - The table has no row for a class in which a region has no demand anywhere in the scenario.
