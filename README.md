@@ -71,7 +71,7 @@ missing from its `delay_ms`. A change lasts until the next one, and a period end
 | `return_step` | | The most that it brings home in a tick by its own choice |
 | `target_percent` | 90 | It sheds above this much of its capacity, and lends what's spare below it |
 | `calm_ticks` | 10 | How long room must have been spare before it's lent, or traffic comes home to it |
-| `lease_ticks` | 8 | How long a promise lasts. Under three times `max_delay_ticks`, it can run out between renewals |
+| `lease_ticks` | 8 | How long a promise lasts. Under three times `max_delay_ticks`, it can run out between renewals, and a warning on standard error says so |
 | `notice_ticks` | 20 | How long before its maintenance a site starts to empty |
 
 | In `network` | Default | Meaning |

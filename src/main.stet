@@ -37,6 +37,16 @@ fn load(file: cli.FileOrDash) -> Scenario {
   }
 }
 
+// A promise has to last for an offer, the request that answers it, and the next offer.
+fn warn_of_short_lease(scenario: Scenario) {
+  (lease, delay) = (scenario.policy.lease_ticks, scenario.faults.max_delay_ticks)
+  if lease >= 3 * delay { return }
+  io.print_error(
+    "spill: warning: lease_ticks ({lease}) is less than three times max_delay_ticks ({delay}), "
+      + "so promises can run out before they're renewed"
+  )
+}
+
 fn simulate(scenario: Scenario, shows_timeline: Bool) -> Text {
   var simulation = Simulation.new(scenario), timeline = Timeline.new(scenario.sites)
   while not simulation.is_over() {
@@ -55,6 +65,7 @@ fn simulate(scenario: Scenario, shows_timeline: Bool) -> Text {
 fn run(options: Options) {
   var scenario = load(options.scenario)
   if options.seed is some(seed) { scenario.faults.seed = seed }
+  warn_of_short_lease(scenario)
 
   output = simulate(scenario, options.timeline)
   io.with_stdout(add => add(output)) catch e {

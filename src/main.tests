@@ -236,6 +236,60 @@ test "room that's spare again is lent again" with scenarios {
   expect_table_with_shared_hub(with_no_faults(80), west, video(0, [(30, 50), (50, 0)]), table_text)
 }
 
+fn short_lease_warning(lease: Int, delay: Int) -> Text {
+  "spill: warning: lease_ticks ({lease}) is less than three times max_delay_ticks ({delay}), "
+    + "so promises can run out before they're renewed\n"
+}
+
+test "a lease that's too short to spill anything still runs, with a warning" with scenarios {
+  input = """
+    \{
+      "ticks": 45,
+      "policy": \{"step": 20, "return_step": 5, "target_percent": 100, "lease_ticks": 1},
+      "classes": \{"video": \{"limit_ms": 60}},
+      "sites": \{"oslo": \{"capacity": 100}, "rome": \{"capacity": 100}},
+      "regions": \{
+        "north": \{"home": "oslo", "delay_ms": \{"oslo": 5, "rome": 20}, "demand": \{"video": 140}}
+      }
+    }
+    """
+  table_text = """
+    region  class  demand   oslo  rome  refused
+    north   video   6,300  4,500     -    1,800
+    total           6,300  4,500     -    1,800
+
+    messages: 45 sent, 0 lost, 0 repeated
+
+    """
+  with_tool(() => {
+    expect run_command("-", input: input)
+      == CommandResult { stdout: table_text, stderr: short_lease_warning(1, 1) }
+  })
+}
+
+// Runs an empty scenario with some more settings, and returns what it prints on standard error.
+fn warnings_with(policy: Str, network: Str) -> Text {
+  input = """
+    \{
+      "ticks": 1, "policy": \{"step": 1, "return_step": 1{policy}}, "network": \{{network}},
+      "classes": \{}, "sites": \{}, "regions": \{}
+    }
+    """
+  result = run_command("-", input: input)
+  expect result.exit_code == 0
+  result.stderr
+}
+
+test "a lease gets a warning only under three times the delay, defaults included" with scenarios {
+  with_tool(() => {
+    expect warnings_with(`, "lease_ticks": 2`, "") == short_lease_warning(2, 1)
+    expect warnings_with(`, "lease_ticks": 3`, "") == ""
+    expect warnings_with("", `"max_delay_ticks": 2`) == ""
+    expect warnings_with("", `"max_delay_ticks": 3`) == short_lease_warning(8, 3)
+    expect warnings_with(`, "lease_ticks": 9`, `"max_delay_ticks": 3`) == ""
+  })
+}
+
 // The tests below read the printed tables back, and compare them with the run's own tallies.
 
 fn read_cell(cell: Str) -> Int {
