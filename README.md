@@ -88,6 +88,8 @@ missing from its `delay_ms`. A change lasts until the next one, and a period end
 2. **Moves** (src/router.stet) one step toward that plan, and only into room that's been promised.
    Traffic comes home in smaller steps, once it hasn't had to be away for `calm_ticks`. It
    hurries only if its promise has run out, or its host or more sensitive traffic needs its room.
+   One bounce is allowed, since it serves far more requests: at a full host, downloads use room that
+   sensitive traffic leaves empty in a dip, and are sent home again at the next peak.
 3. **Asks** (src/site.stet) each host for all the room that it wants there.
 4. **Lends** (src/lender.stet). It renews its guests' promises, and shares any free room evenly among
    those who ask. It holds each promise until it runs out, whether or not the message arrived. If

@@ -236,6 +236,41 @@ test "room that's spare again is lent again" with scenarios {
   expect_table_with_shared_hub(with_no_faults(80), west, video(0, [(30, 50), (50, 0)]), table_text)
 }
 
+test "at a full host, downloads use the room that chat leaves empty in a dip" with scenarios {
+  input = """
+    \{
+      "ticks": 24,
+      "policy": \{"step": 20, "return_step": 5, "target_percent": 100},
+      "classes": \{"chat": \{"limit_ms": 30}, "bulk": \{"limit_ms": 200}},
+      "sites": \{"oslo": \{"capacity": 100}, "rome": \{"capacity": 40}},
+      "regions": \{
+        "north": \{
+          "home": "oslo",
+          "delay_ms": \{"oslo": 5, "rome": 20},
+          "demand": \{"chat": 140, "bulk": 150},
+          "changes": [
+            \{"at": 12, "demand": \{"chat": 10}},
+            \{"at": 16, "demand": \{"chat": 140}},
+            \{"at": 20, "demand": \{"chat": 10}}
+          ]
+        }
+      }
+    }
+    """
+  table_text = """
+    region  class  demand   oslo  rome  refused
+    north   chat    2,320  1,600   530      190
+    north   bulk    3,600    800   230    2,570
+    total           5,920  2,400   760    2,760
+
+    messages: 47 sent, 0 lost, 0 repeated
+
+    """
+  with_tool(() => {
+    expect run_command("-", input: input) == CommandResult { stdout: table_text }
+  })
+}
+
 fn short_lease_warning(lease: Int, delay: Int) -> Text {
   "spill: warning: lease_ticks ({lease}) is less than three times max_delay_ticks ({delay}), "
     + "so promises can run out before they're renewed\n"
