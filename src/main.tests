@@ -236,6 +236,114 @@ test "room that's spare again is lent again" with scenarios {
   expect_table_with_shared_hub(with_no_faults(80), west, video(0, [(30, 50), (50, 0)]), table_text)
 }
 
+// Oslo and Rome each have room for 100, and Rome closes at 40. North's home is Oslo.
+data RomeCloses {
+  policy: Text = `"step": 20, "target_percent": 100`,
+  north: Text = video(140, []),
+  north_delays: Text = `"oslo": 5, "rome": 20`,
+  more_sites: Text = "",
+  more_regions: Text = "",
+}
+
+fn RomeCloses.expect_table(self, table_text: Str) {
+  input = """
+    \{
+      "ticks": 45,
+      "policy": \{"return_step": 5, {@policy}},
+      "classes": \{"video": \{"limit_ms": 60}},
+      "sites": \{
+        "oslo": \{"capacity": 100},
+        "rome": \{"capacity": 100, "maintenance": [\{"from": 40, "until": 50}]}
+        {@more_sites}
+      },
+      "regions": \{
+        "north": \{"home": "oslo", "delay_ms": \{{@north_delays}}, {@north}}
+        {@more_regions}
+      }
+    }
+    """
+  with_tool(() => {
+    expect run_command("-", input: input) == CommandResult { stdout: table_text }
+  })
+}
+
+test "traffic with nowhere else to go stays until its host closes" with scenarios {
+  table_text = """
+    region  class  demand   oslo   rome  refused
+    north   video   6,300  4,500  1,420      380
+    total           6,300  4,500  1,420      380
+
+    messages: 89 sent, 0 lost, 0 repeated
+
+    """
+  RomeCloses {}.expect_table(table_text)
+}
+
+test "it stays just as long at a host that gives no notice" with scenarios {
+  table_text = """
+    region  class  demand   oslo   rome  refused
+    north   video   6,300  4,500  1,420      380
+    total           6,300  4,500  1,420      380
+
+    messages: 89 sent, 0 lost, 0 repeated
+
+    """
+  policy = `"step": 20, "target_percent": 100, "notice_ticks": 0`
+  RomeCloses { policy }.expect_table(table_text)
+}
+
+test "what fits at home leaves a closing host, even above the target" with scenarios {
+  table_text = """
+    region  class  demand   oslo   rome  refused
+    north   video   6,300  4,240  1,640      420
+    total           6,300  4,240  1,640      420
+
+    messages: 89 sent, 0 lost, 0 repeated
+
+    """
+  RomeCloses { policy: `"step": 10, "target_percent": 80` }.expect_table(table_text)
+}
+
+test "what another host has room for leaves a closing host" with scenarios {
+  table_text = """
+    region  class  demand   oslo   rome  bern  refused
+    north   video   6,300  4,500  1,165   330      305
+    total           6,300  4,500  1,165   330      305
+
+    messages: 178 sent, 0 lost, 0 repeated
+
+    """
+  north_delays = `"oslo": 5, "rome": 20, "bern": 30`
+  RomeCloses { north_delays, more_sites: `, "bern": {"capacity": 15}` }.expect_table(table_text)
+}
+
+test "a closing host that gets busy takes back only the room that it needs" with scenarios {
+  table_text = """
+    region  class  demand   oslo   rome  refused
+    north   video   6,300  4,500  1,340      460
+    south   video     800      -    380      420
+    total           7,100  4,500  1,720      880
+
+    messages: 89 sent, 0 lost, 0 repeated
+
+    """
+  south = video(0, [(35, 80)])
+  more_regions = ", \"south\": \{\"home\": \"rome\", \"delay_ms\": \{\"rome\": 5}, {south}}"
+  RomeCloses { more_regions }.expect_table(table_text)
+}
+
+test "what leaves a closing host in a dip doesn't go back at the next peak" with scenarios {
+  table_text = """
+    region  class  demand   oslo  rome  refused
+    north   video   6,450  4,490   980      980
+    total           6,450  4,490   980      980
+
+    messages: 89 sent, 0 lost, 0 repeated
+
+    """
+  RomeCloses { north: video(140, [(25, 110), (30, 160)]) }.expect_table(table_text)
+}
+
 test "at a full host, downloads use the room that chat leaves empty in a dip" with scenarios {
   input = """
     \{
