@@ -99,6 +99,22 @@ pub fn restless_guest_scenario(seed: Int) -> Scenario {
   scenario
 }
 
+// Most sites close in the second half of the run, so their notices overlap, and often find guests
+// with nowhere else to go. Messages can be late, but none is lost.
+pub fn closing_hosts_scenario(seed: Int) -> Scenario {
+  var scenario = random_scenario(seed), rng = random.new(seed)
+  scenario.faults = Faults { ..scenario.faults, loss_percent: 0, cuts: [] }
+  scenario.faults.max_delay_ticks = rng.between(1, 3)
+  scenario.policy.lease_ticks += 3 * scenario.faults.max_delay_ticks - 1
+  scenario.policy.notice_ticks = rng.below(25)
+  for edit site in scenario.sites {
+    from = rng.between(last_change / 2, last_change - 1)
+    site.maintenance = if rng.below(3) == 0 { [] } else { [Period { from, until: last_change }] }
+  }
+
+  scenario
+}
+
 fn jumpy(edit rng: Rng, first: Size, least: Size, most: Size) -> Schedule {
   var changes: List<Change> = [Change { at: 0, amount: first }]
   for at in last_change - 10..last_change {

@@ -1,6 +1,6 @@
 import ./policy { Policy }
 import ./random_scenarios {
-  busy_host_scenario, last_change, random_scenario, restless_guest_scenario,
+  busy_host_scenario, closing_hosts_scenario, last_change, random_scenario, restless_guest_scenario,
 }
 import ./route { Route }
 import ./scenario { Change, Cut, Faults, Flow, Period, Schedule }
@@ -351,6 +351,59 @@ test "traffic comes home slowly and after a calm, unless more sensitive traffic 
 
     expect returned_by_choice <= scenario.policy.return_step
   }
+}
+
+fn is_closing(scenario: Scenario, id: SiteId, now: Tick) -> Bool {
+  warning = max(scenario.policy.notice_ticks, scenario.policy.lease_ticks - 1)
+  scenario.sites[id].maintenance.any(period => period.from - warning <= now < period.from)
+}
+
+// Whether every message that a guest could be going by says that a host is closing, and doesn't
+// need its room back. `history` has the sites as they were at the start of each tick so far.
+fn is_closing_and_idle(scenario: Scenario, history: [List<Site>], host: SiteId) -> Bool {
+  now = history.size - 1
+  for then in max(now - scenario.faults.max_delay_ticks, 0)..=now {
+    if not is_closing(scenario, host, then) { return false }
+    if history[then][host].lender.committed(then) > true_spare(scenario, host, then) {
+      return false
+    }
+  }
+
+  true
+}
+
+fn expect_no_needless_refusals(scenario: Scenario) {
+  var simulation = Simulation.new(scenario), history = List<List<Site>>()
+  for now in 0..scenario.ticks {
+    history.push(simulation.sites)
+    tallies = simulation.advance()
+    heard_of = history[max(now + 1 - scenario.faults.max_delay_ticks, 0)]
+    for guest, site in simulation.sites {
+      before = history[now][guest].router.routes
+      could_stay = List.filled_by(scenario.sites.size, host => {
+        held = heard_of[host].lender.promised[guest].room_at(now)
+        is_closing_and_idle(scenario, history, host)
+          and before.sum(route => route.routed[host]) <= held
+      })
+
+      refused = simulation.flows_at[guest].sum(index => tallies[index].refused)
+      for flow, index in simulation.flows_at[guest] {
+        // What left those hosts, less what other hosts took in, has come home.
+        var came_home = 0
+        was_sent = before[flow].dispatch(tallies[index].demand).served
+        for host, sent in site.router.routes[flow].dispatch(tallies[index].demand).served {
+          left = was_sent[host] - sent
+          if host != guest and (could_stay[host] or left < 0) { came_home += left }
+        }
+
+        expect came_home <= 0 or refused == 0
+      }
+    }
+  }
+}
+
+test "no traffic leaves an idle closing host for a home that has to refuse requests" (seed: Int) {
+  expect_no_needless_refusals(closing_hosts_scenario(seed))
 }
 
 fn expect_to_settle_well(seed: Int) {
