@@ -7,6 +7,8 @@ pub type Seating {
   // For each flow, the sites that it can use, best first.
   choices: List<List<SiteId>>,
   free: List<Size>,
+  // The most of a flow that may be at a site, where that's limited.
+  limits: Map<(Size, SiteId), Size>,
   // For each flow, how much of it is at each site.
   pub readonly seated: List<List<Size>>,
 }
@@ -18,16 +20,29 @@ pub fn Seating.new(take choices: List<List<SiteId>>, take room: List<Size>) -> S
   claim result.total() == 0
 
   seated = List.filled(choices.size, List<Size>.filled(room.size, 0))
-  Seating { choices, free: room, seated }
+  Seating { choices, free: room, limits: Map(), seated }
 }
 
 pub spec fn Seating.total(self) -> Int { @seated.sum(amounts => amounts.sum()) }
+
+// Call this before the flow is seated.
+pub fn Seating.limit(edit self, flow: Size, site: SiteId, most: Size) {
+  @limits[(flow, site)] = most
+}
+
+// How much of `amount` a flow's limit lets it add at a site.
+fn Seating.allowed(self, flow: Size, site: SiteId, amount: Size) -> Size {
+  claim result <= amount
+
+  most = @limits.get((flow, site)) else return amount
+  min(amount, most - @seated[flow][site])
+}
 
 // Seats as much of `amount` as is free at one site, and returns how much that was.
 pub fn Seating.seat_at(edit self, flow: Size, site: SiteId, amount: Size) -> Size {
   claim result <= amount and @total() == (old self).total() + result
 
-  placed = min(amount, @free[site])
+  placed = @allowed(flow, site, min(amount, @free[site]))
   @free[site] -= placed
   @seated[flow][site] += placed
   placed
@@ -42,6 +57,7 @@ pub fn Seating.seat(edit self, flow: Size, amount: Size) -> Size {
     chain = @shortest_chain(flow) else break
     var moved = min(left, @free[chain[0].to])
     for shift in chain {
+      moved = @allowed(shift.flow, shift.to, moved)
       if shift.from is some(from) { moved = min(moved, @seated[shift.flow][from]) }
     }
 
@@ -60,6 +76,16 @@ pub fn Seating.seat(edit self, flow: Size, amount: Size) -> Size {
   amount - left
 }
 
+// Moves as much of a flow off a site as can be seated elsewhere, and keeps it from coming back.
+pub fn Seating.vacate(edit self, flow: Size, site: SiteId) {
+  amount = replace(edit @seated[flow][site], 0)
+  @free[site] += amount
+  @limit(flow, site, 0)
+  stuck = amount - @seat(flow, amount)
+  @limit(flow, site, stuck)
+  _ = @seat_at(flow, site, stuck)
+}
+
 // Returns the fewest shifts that make room for `flow`, starting with the one into free room. Where
 // there's a choice, flows later in the list are the ones to shift.
 fn Seating.shortest_chain(self, flow: Size) -> List<Shift>? {
@@ -71,7 +97,7 @@ fn Seating.shortest_chain(self, flow: Size) -> List<Shift>? {
   queue.push_back((flow, none))
   while queue.pop_front() is some((mover, from)) {
     for site in @choices[mover] {
-      if shift_into[site] is not none { continue }
+      if shift_into[site] is not none or @allowed(mover, site, 1) == 0 { continue }
       shift_into[site] = Shift { flow: mover, from, to: site }
       if @free[site] > 0 { return trace_back(shift_into, site) }
 
@@ -122,4 +148,21 @@ test "of two flows that could shift, the later one does" {
   var seating = Seating.new([[0, 1], [0, 1], [0]], [10, 10])
   expect [0, 1, 2].map(flow => seating.seat(flow, 5)) == [5, 5, 5]
   expect seating.seated == [[5, 0], [0, 5], [5, 0]]
+}
+
+test "a flow keeps to its limit at a site, even to make room for another" {
+  var seating = Seating.new([[0, 1], [0]], [10, 10])
+  seating.limit(0, 1, 3)
+  expect [0, 1].map(flow => seating.seat(flow, 10)) == [10, 3]
+  expect seating.seated == [[7, 3], [3, 0]]
+}
+
+test "a flow that vacates a site can swap places with another, and isn't shifted back" {
+  var seating = Seating.new([[0, 1], [1, 0]], [10, 10])
+  seating.limit(1, 0, 4)
+  expect [0, 1].map(flow => seating.seat(flow, 10)) == [10, 10]
+  seating.vacate(0, 0)
+  expect seating.seated == [[6, 4], [4, 6]]
+  seating.vacate(1, 0)
+  expect seating.seated == [[6, 4], [4, 6]]
 }
