@@ -152,6 +152,34 @@ pub fn Lender.lend(edit self, spare: Size, now: Tick, until: Tick) -> List<Offer
   })
 }
 
+// The room that each guest holds and was last heard to want.
+pub fn Lender.in_use(self, now: Tick) -> List<Size> {
+  List.filled_by(
+    @promised.size,
+    guest => min(@requests[guest].wanted, @promised[guest].room_at(now)),
+  )
+}
+
+// Returns how much room each guest of a closing site may keep, if that's `spare` for all of them. A
+// guest may be using more than it was last heard to want, so each is told of any that's left over.
+pub fn Lender.may_keep(self, spare: Size, now: Tick) -> List<Size> {
+  claim result.size == @promised.size
+
+  // A site that has room for all its promises asks for none back.
+  claim if @in_force(now) <= spare {
+    every guest, amount in result { amount >= @promised[guest].room_at(now) }
+  }
+
+  // Otherwise it takes back just what it needs from the room that's in use.
+  spec used = @in_use(now)
+  claim range_list(0, used.size).sum(guest => min(result[guest], used[guest]))
+    == min(used.sum(), spare)
+
+  shares = share_evenly(spare, @in_use(now))
+  left_over = spare - shares.sum()
+  shares.map(share => share + left_over)
+}
+
 // Returns the first tick whose promises fit in `spare`, or else `until`. If spare room has shrunk,
 // that's after `now`, and the site is overbooked in the meantime.
 fn Lender.first_fit(self, spare: Size, now: Tick, until: Tick) -> Tick {

@@ -55,6 +55,15 @@ test "an offer says how much the guest could have" {
   expect lender.lend(20, 2, 5).map(offer => offer?.available) == [20, 0, none]
 }
 
+test "a closing site cuts the room that's in use evenly, and only as far as it has to" {
+  var lender = Lender.new(3)
+  expect lender.round(0, 100, [40, 40, 20]) == [40, 40, 20]
+  _ = lender.round(1, 0, [40, 40, 5])
+  expect lender.may_keep(85, 1) == [40, 40, 5]
+  expect lender.may_keep(45, 1) == [20, 20, 5]
+  expect lender.may_keep(100, 1) == [55, 55, 20]
+}
+
 test "a request that was overtaken is ignored" {
   var lender = Lender.new(1)
   lender.hear(0, Request { wanted: 5, until: 9 })
@@ -88,7 +97,7 @@ test "until spare room shrinks, a guest isn't asked to leave room that it was ju
     until = now + long_lease
     for guest, wanted in round.wanted { lender.hear(guest, Request { wanted, until }) }
     for guest, offer in lender.lend(spare, now, until) {
-      Offer { promise, available } = offer else panic("every guest has asked")
+      Offer { promise, available, .. } = offer else panic("every guest has asked")
       if promise.amount > latest[guest] { given[guest].add(promise, now) }
       latest[guest] = promise.amount
 

@@ -16,6 +16,8 @@ pub spec fn Message.room_at(self, tick: Tick) -> Int {
 pub data Request { wanted: Size, until: Tick }
 
 // From a host to a guest. `available` is how much the guest could have in all, if it asked. That's
-// only a hint, since other guests are told of the same free room. A host that's about to close
-// says 0, to ask its guests to leave.
-pub data Offer { promise: Promise, available: Size }
+// only a hint, since other guests are told of the same free room. A host that's closing says 0,
+// and gives `may_keep` in its place: how much of the guest's traffic it doesn't need the room of.
+// That promises nothing, so traffic stays only in room that has been promised too.
+pub data Offer { promise: Promise, available: Size, may_keep: Size = 0 }
+  where available == 0 or may_keep == 0

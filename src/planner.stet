@@ -18,7 +18,9 @@ pub data Room {
   target: Size,
   // What each other site could lend.
   available: List<Size>,
-}
+  // How much of the traffic that's already there may stay at each closing host.
+  may_keep: List<Size>,
+} where every site, amount in may_keep { amount == 0 or available.get(site) == 0 }
 
 // Returns how much of each flow should go to each host. The rest stays home, to be served or
 // refused. `traffic` is in order of class, the most delay-sensitive first.

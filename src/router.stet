@@ -1,4 +1,5 @@
 // A site's rules for its own traffic: how it moves toward the plan, a step at a time.
+import ./closing
 import ./planner { Room, Traffic }
 import ./policy { Policy }
 import ./recent { Recent }
@@ -78,7 +79,7 @@ pub fn Router.steer(edit self, demand: [Size], room: Room, leases: [Lease]) -> L
   })
 
   prove traffic.sum(each => each.demand) == demand.sum()
-  goals = planner.plan(traffic, room)
+  goals = closing.plan(traffic, room)
   for flow, goal in goals { @needs[flow].record(goal.sum()) }
   recent_needs = @needs.map(need => need.highest())
 

@@ -7,7 +7,7 @@ fn chat_and_bulk() -> Router {
 }
 
 fn room_with(near: Size, far: Size) -> Room {
-  Room { home: 0, capacity: 100, target: 100, available: [0, near, far] }
+  Room { home: 0, capacity: 100, target: 100, available: [0, near, far], may_keep: [0, 0, 0] }
 }
 
 fn steady(amounts: [Size]) -> List<Lease> { amounts.map(held => Lease { held, renewed: held }) }

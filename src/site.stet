@@ -192,7 +192,8 @@ fn Site.act_as_guest(edit self, conditions: Conditions, now: Tick) -> List<Messa
   // A closing site plans as if it were closed, and meanwhile serves whatever hasn't left yet.
   capacity = if @is_emptying(conditions) { 0 } else { conditions.capacity }
   available = @heard.map(host => host.available(now))
-  room = Room { home: @id, capacity, target: @policy.target(capacity), available }
+  may_keep = @heard.map(host => host.may_keep(now))
+  room = Room { home: @id, capacity, target: @policy.target(capacity), available, may_keep }
   leases = @heard.map(host => host.lease(now))
   wanted = @router.steer(conditions.demand, room, leases)
   prove unpromised(old @router.routes, leases) == @lapsed(old @router.routes, now)
@@ -218,16 +219,26 @@ fn Site.act_as_host(edit self, conditions: Conditions, now: Tick) -> List<Messag
   claim @has_shared_since(old self, least(@spare.recorded()), now)
 
   @spare.record(spare_room(@policy, conditions))
-  var messages = List<Message>()
-  for to, offer in @lender.lend(@spare.lowest(), now, now + @policy.lease_ticks) {
-    some(made) = offer else continue
+  var offers = @lender.lend(@spare.lowest(), now, now + @policy.lease_ticks)
+  if is_closing(@policy, conditions) {
+    // It keeps renewing its promises while it can, and after that, it still holds the earlier ones.
+    for guest, may_keep in @lender.may_keep(room_below_target(@policy, conditions), now) {
+      offers[guest] = offers[guest].map(made => Offer { ..made, available: 0, may_keep })
+    }
+  }
 
-    // A closing site keeps renewing its promises while it can, so its guests can leave in steps.
-    available = if @is_emptying(conditions) { 0 } else { made.available }
-    messages.push(Message { from: @id, to, body: :offer(Offer { ..made, available }) })
+  var messages = List<Message>()
+  for to, offer in offers {
+    if offer is some(made) { messages.push(Message { from: @id, to, body: :offer(made) }) }
   }
 
   messages
+}
+
+// A host is closing from the start of its notice, or from when it can't promise a whole lease.
+fn is_closing(policy: Policy, conditions: Conditions) -> Bool {
+  conditions.closes_in is some(ticks)
+    and (ticks <= policy.notice_ticks or ticks < policy.lease_ticks)
 }
 
 fn Site.is_emptying(self, conditions: Conditions) -> Bool {
@@ -243,6 +254,10 @@ fn spare_room(policy: Policy, conditions: Conditions) -> Size {
     or (conditions.closes_in else 0) >= policy.lease_ticks
 
   if conditions.closes_in is some(ticks) and ticks < policy.lease_ticks { return 0 }
+  room_below_target(policy, conditions)
+}
+
+fn room_below_target(policy: Policy, conditions: Conditions) -> Size {
   max(policy.target(conditions.capacity) - conditions.demand.sum(), 0)
 }
 
@@ -254,6 +269,10 @@ fn HeardFromHost.add(edit self, offer: Offer, now: Tick) {
 
 fn HeardFromHost.available(self, now: Tick) -> Size {
   if now < @newest.promise.until { @newest.available } else { 0 }
+}
+
+fn HeardFromHost.may_keep(self, now: Tick) -> Size {
+  if now < @newest.promise.until { @newest.may_keep } else { 0 }
 }
 
 fn HeardFromHost.lease(self, now: Tick) -> Lease {

@@ -65,7 +65,7 @@ test "room is withdrawn at once, but lent again only after a calm" {
     == [(30, 50), (10, 10), (10, 10), (10, 10), (30, 50)]
 }
 
-test "a closing site asks its guests to leave, and promises nothing past its closure" {
+test "a closing site offers no more room, and promises nothing past its closure" {
   var site = new_site()
   expect List.filled_by(6, now => site.answer(now, 50, 7 - now))
     == [(30, 50), (30, 0), (30, 0), (30, 0), (0, 0), (0, 0)]
