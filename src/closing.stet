@@ -18,6 +18,7 @@ pub fn plan(traffic: [Traffic], room: Room) -> List<List<Size>> {
     for host, amount in amounts { goals[flow][host] += amount }
   }
 
+  wait_for_room_at_home(edit goals, traffic, room)
   goals
 }
 
@@ -53,4 +54,31 @@ fn choose_staying(traffic: [Traffic], room: Room) -> List<List<Size>> {
       0
     })
   })
+}
+
+// A plan can count on room at home that isn't free yet, because other traffic or the site's guests
+// have still to leave it. Until they have, that much more stays, the least sensitive first.
+fn wait_for_room_at_home(edit goals: [List<Size>], traffic: [Traffic], room: Room) {
+  // The load at home if all that's planned to come home did, and nothing left.
+  var load = Int(room.guests)
+  for flow, each in traffic {
+    load += each.demand - min(each.routed.sum(), goals[flow].sum())
+  }
+
+  var unused = List.filled_by(room.may_keep.size, host => {
+    room.may_keep[host] - goals.sum(goal => goal[host])
+  })
+
+  for flow, each in reverse traffic {
+    var returning = min(each.routed.sum(), each.demand) - goals[flow].sum()
+    for host in each.hosts {
+      could_stay = min(each.routed[host] - goals[flow][host], unused[host])
+      amount = min(min(returning, could_stay), load - room.capacity)
+      if amount <= 0 { continue }
+      goals[flow][host] += amount
+      unused[host] -= amount
+      returning -= amount
+      load -= amount
+    }
+  }
 }

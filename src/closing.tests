@@ -20,7 +20,11 @@ fn at_closing_host(demand: Size, hosts: List<SiteId>, routed: Size) -> Traffic {
 test "the least sensitive traffic stays, and the rest goes home or to an open host" {
   traffic = [at_closing_host(100, [2, 1], 30), at_closing_host(40, [2, 1], 30)]
   expect plan(traffic, room_with(100, 0, [99, 0])) == [[0, 0, 10, 0], [0, 0, 30, 0]]
-  expect plan(traffic, room_with(100, 25, [99, 0])) == [[0, 0, 0, 0], [0, 25, 15, 0]]
+
+  // With an open host, the sensitive traffic waits only until the rest has left home.
+  expect plan(traffic, room_with(100, 25, [99, 0])) == [[0, 0, 10, 0], [0, 25, 15, 0]]
+  later = [traffic[0], Traffic { ..traffic[1], routed: [0, 10, 30, 0] }]
+  expect plan(later, room_with(100, 25, [99, 0])) == [[0, 0, 0, 0], [0, 25, 15, 0]]
 }
 
 test "at a busy host, sensitive traffic stays if it would be refused at home" {
@@ -34,6 +38,12 @@ test "sensitive traffic stays sooner than push the rest out of an open host" {
     Traffic { demand: 40, hosts: [2, 1], routed: [0, 40, 0, 0] },
   ]
   expect plan(traffic, room_with(100, 40, [99, 0])) == [[0, 0, 40, 0], [0, 40, 0, 0]]
+}
+
+test "traffic waits at a closing host while the home's own guests are using its room" {
+  traffic = [at_closing_host(90, [2], 40)]
+  expect plan(traffic, Room { ..room_with(100, 0, [99, 0]), guests: 25 }) == [[0, 0, 15, 0]]
+  expect plan(traffic, Room { ..room_with(100, 0, [10, 0]), guests: 25 }) == [[0, 0, 10, 0]]
 }
 
 type Tiny = Int where 0 <= it <= 2

@@ -20,6 +20,8 @@ pub data Room {
   available: List<Size>,
   // How much of the traffic that's already there may stay at each closing host.
   may_keep: List<Size>,
+  // The room at home that the site's own guests are using.
+  guests: Size = 0,
 } where every site, amount in may_keep { amount == 0 or available.get(site) == 0 }
 
 // Returns how much of each flow should go to each host. The rest stays home, to be served or

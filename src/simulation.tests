@@ -189,6 +189,38 @@ test "short dips in demand don't bounce traffic when its host is full" {
   expect ticks[28..].all(tallies => tallies[1].refused == 0)
 }
 
+// Oslo is 40 over its capacity, and its bulk can go only to Rome, which closes at 40. Its chat can
+// go only to Bern. Rome has no visitors of its own.
+fn rome_closes() -> Scenario {
+  source = """
+    \{
+      "ticks": 41,
+      "policy": \{"step": 20, "return_step": 5, "target_percent": 100},
+      "classes": \{"chat": \{"limit_ms": 30}, "bulk": \{"limit_ms": 200}},
+      "sites": \{
+        "oslo": \{"capacity": 100},
+        "rome": \{"capacity": 100, "maintenance": [\{"from": 40, "until": 50}]},
+        "bern": \{"capacity": 100}
+      },
+      "regions": \{
+        "east": \{"home": "oslo", "delay_ms": \{"oslo": 5, "bern": 20}, "demand": \{"chat": 100}},
+        "west": \{"home": "oslo", "delay_ms": \{"oslo": 5, "rome": 20}, "demand": \{"bulk": 40}},
+        "south": \{"home": "rome", "delay_ms": \{"rome": 5}, "demand": \{"chat": 1}}
+      }
+    }
+    """
+  var scenario = scenario_file.parse(source)
+  scenario.demands[2].requests = schedule([])
+  scenario
+}
+
+test "traffic leaves a closing host for home only once other traffic has made room there" {
+  ticks = run(rome_closes())
+  away = ticks.map(tallies => tallies[..2].map(sent_away))
+  expect away[22..26] == [[0, 40], [20, 40], [40, 20], [40, 0]]
+  expect ticks[5..].all(tallies => tallies.all(tally => tally.refused == 0))
+}
+
 // The tests below watch random scenarios from outside, and work from the scenario's own numbers.
 
 fn Simulation.routes(self) -> List<Route> { @sites.flat_map(site => site.router.routes) }
@@ -386,7 +418,12 @@ fn expect_no_needless_refusals(scenario: Scenario) {
           and before.sum(route => route.routed[host]) <= held
       })
 
-      refused = simulation.flows_at[guest].sum(index => tallies[index].refused)
+      var refused_at_home = 0
+      for flow, index in simulation.flows_at[guest] {
+        sent = site.router.routes[flow].dispatch(tallies[index].demand)
+        refused_at_home += sent.served[guest] - tallies[index].served[guest]
+      }
+
       for flow, index in simulation.flows_at[guest] {
         // What left those hosts, less what other hosts took in, has come home.
         var came_home = 0
@@ -396,7 +433,7 @@ fn expect_no_needless_refusals(scenario: Scenario) {
           if host != guest and (could_stay[host] or left < 0) { came_home += left }
         }
 
-        expect came_home <= 0 or refused == 0
+        expect came_home <= 0 or refused_at_home == 0
       }
     }
   }
@@ -404,6 +441,10 @@ fn expect_no_needless_refusals(scenario: Scenario) {
 
 test "no traffic leaves an idle closing host for a home that has to refuse requests" (seed: Int) {
   expect_no_needless_refusals(closing_hosts_scenario(seed))
+}
+
+test "nor does it when the room at home is about to be freed" {
+  expect_no_needless_refusals(closing_hosts_scenario(each(90, 149, 180, 189, 286, 337)))
 }
 
 fn expect_to_settle_well(seed: Int) {

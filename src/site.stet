@@ -177,7 +177,7 @@ pub fn Site.act(edit self, conditions: Conditions, now: Tick) -> List<Message> {
   @act_as_guest(conditions, now) + @act_as_host(conditions, now)
 }
 
-// Guests play no part here, so a site never sends its own traffic away to make room for them.
+// A site never sends its own traffic away to make room for its guests.
 fn Site.act_as_guest(edit self, conditions: Conditions, now: Tick) -> List<Message> {
   claim self == Site { ..old self, router: @router }
   claim are_same_ways(@router.routes, old @router.routes)
@@ -191,9 +191,15 @@ fn Site.act_as_guest(edit self, conditions: Conditions, now: Tick) -> List<Messa
 
   // A closing site plans as if it were closed, and meanwhile serves whatever hasn't left yet.
   capacity = if @is_emptying(conditions) { 0 } else { conditions.capacity }
-  available = @heard.map(host => host.available(now))
-  may_keep = @heard.map(host => host.may_keep(now))
-  room = Room { home: @id, capacity, target: @policy.target(capacity), available, may_keep }
+  room = Room {
+    home: @id,
+    capacity,
+    target: @policy.target(capacity),
+    available: @heard.map(host => host.available(now)),
+    may_keep: @heard.map(host => host.may_keep(now)),
+    guests: @lender.in_use(now).sum(),
+  }
+
   leases = @heard.map(host => host.lease(now))
   wanted = @router.steer(conditions.demand, room, leases)
   prove unpromised(old @router.routes, leases) == @lapsed(old @router.routes, now)
