@@ -6,7 +6,12 @@ import ./seating { Seating }
 // The same as `planner.plan`, which takes a closing host to have no room, but with what stays
 // there.
 pub fn plan(traffic: [Traffic], room: Room) -> List<List<Size>> {
-  if not traffic.any(each => uses_closing_host(each, room)) { return planner.plan(traffic, room) }
+  // A site sheds no more than it's over its target, unless it uses a host that has no room to lend.
+  claim if every host, amount in room.available { amount > 0 or routed_at(traffic, host) == 0 } {
+    result.sum(goal => goal.sum()) <= max(traffic.sum(each => each.demand) - room.target, 0)
+  }
+
+  if not uses_closing_host(traffic, room) { return planner.plan(traffic, room) }
 
   staying = choose_staying(traffic, room)
   rest = List.filled_by(traffic.size, flow => {
@@ -22,8 +27,20 @@ pub fn plan(traffic: [Traffic], room: Room) -> List<List<Size>> {
   goals
 }
 
-fn uses_closing_host(traffic: Traffic, room: Room) -> Bool {
-  traffic.hosts.any(host => room.may_keep[host] > 0 and traffic.routed[host] > 0)
+pub spec fn routed_at(traffic: [Traffic], host: Int) -> Int {
+  traffic.sum(each => each.routed.get(host) else 0)
+}
+
+fn uses_closing_host(traffic: [Traffic], room: Room) -> Bool {
+  claim if result {
+    any host, amount in room.may_keep { amount > 0 and routed_at(traffic, host) > 0 }
+  }
+
+  for host, amount in room.may_keep {
+    if amount > 0 and traffic.sum(each => each.routed[host]) > 0 { return true }
+  }
+
+  false
 }
 
 // Returns how much of each flow stays at each closing host. That's as little as lets the site serve
@@ -47,13 +64,13 @@ fn choose_staying(traffic: [Traffic], room: Room) -> List<List<Size>> {
     }
   }
 
-  seating.seated.map(amounts => {
-    List<Size>.filled_by(amounts.size, site => if room.may_keep[site] > 0 {
-      amounts[site]
-    } else {
-      0
-    })
-  })
+  var staying = List.filled(traffic.size, List<Size>.filled(everywhere.size, 0))
+  for host, amount in room.may_keep {
+    if amount == 0 { continue }
+    for flow, seated in seating.seated { staying[flow][host] = seated[host] }
+  }
+
+  staying
 }
 
 // A plan can count on room at home that isn't free yet, because other traffic or the site's guests

@@ -57,8 +57,8 @@ pub fn SiteSetup.capacity_at(self, now: Tick) -> Size {
 // Returns the ticks until the site's next maintenance, which is 0 while it's closed.
 pub fn SiteSetup.closes_in(self, now: Tick) -> Int? {
   claim if result is some(ticks) { ticks >= 0 }
-  claim every span: Positive {
-    @is_closed_during(now, now + span) == (result is some(ticks) and ticks < span)
+  claim every span: Int {
+    span <= 0 or @is_closed_during(now, now + span) == (result is some(ticks) and ticks < span)
   }
 
   @maintenance.filter(period => now < period.until).map(period => max(period.from - now, 0)).min()

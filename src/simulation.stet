@@ -7,7 +7,7 @@ import ./messages { Message }
 import ./network { Network }
 import ./scenario { Demand, Scenario, SiteId, Tick }
 import ./site { Conditions, Site }
-import ./spare { lendable, most_lendable, own_demand, recent_spare, spare_at }
+import ./spare { is_in_notice, lendable, most_lendable, own_demand, recent_spare, spare_at }
 import ./steps { are_same_ways, routed_to }
 import ./sums { sum_by_positions }
 import ./tally { Tally }
@@ -319,6 +319,8 @@ fn conditions(scenario: Scenario, id: SiteId, flows: [Size], now: Tick) -> Condi
   proved require are_flows_of(flows, scenario.demands, id)
   claim result.demand == demand_of(flows, scenario, now)
   claim result.spare(scenario.policy) == spare_at(scenario, id, now)
+  claim is_in_notice(scenario, id, now)
+    == (result.closes_in is some(ticks) and ticks <= scenario.policy.notice_ticks)
 
   demand = flows.map(index => scenario.demands[index].requests.at(now))
   proof sum_by_positions(flows, scenario.demands.size, index => {

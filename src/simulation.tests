@@ -221,6 +221,36 @@ test "traffic leaves a closing host for home only once other traffic has made ro
   expect ticks[5..].all(tallies => tallies.all(tally => tally.refused == 0))
 }
 
+test "after a closing host's short spike, what hasn't left stays until it closes" {
+  var scenario = rome_closes()
+  scenario.policy.step = 5
+  scenario.sites[2].capacity = schedule([])
+  spike = each(20..30)
+  scenario.demands[2].requests = schedule([(spike, 100), (spike + 2, 0)])
+  away = run(scenario).map(tallies => sent_away(tallies[1]))
+  expect away[spike..spike + 2] == [40, 35]
+  expect away[spike + 2..40].all(amount => amount == 30) and away[40] == 0
+}
+
+test "traffic that's cut off from a closing host stays until its promise runs out" {
+  var scenario = rome_closes()
+  scenario.sites[2].capacity = schedule([])
+  scenario.faults.cuts = [Cut { sites: [1], during: Period { from: 25, until: 41 } }]
+  away = run(scenario).map(tallies => sent_away(tallies[1]))
+  expect away[5..32].all(amount => amount == 40) and away[32..].all(amount => amount == 0)
+}
+
+test "guests give a busy closing host its room evenly and in steps, right up to its last tick" {
+  var scenario = quick_busy_neighbor()
+  scenario.policy = Policy { step: 10, return_step: 5, target_percent: 100 }
+  scenario.sites[2].maintenance = [Period { from: 40, until: 50 }]
+  busy = each(18..38)
+  scenario.demands[2].requests = schedule([(busy, 40)])
+  away = run(scenario).map(tallies => tallies[..2].map(sent_away))
+  expect away[busy..busy + 2] == [[50, 50], [40, 40]]
+  expect away[busy + 2..40].all(amounts => amounts == [30, 30]) and away[40] == [0, 0]
+}
+
 // The tests below watch random scenarios from outside, and work from the scenario's own numbers.
 
 fn Simulation.routes(self) -> List<Route> { @sites.flat_map(site => site.router.routes) }

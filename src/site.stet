@@ -86,13 +86,19 @@ pub spec fn Site.stands_behind(self, message: Message, now: Tick) -> Bool {
   }
 }
 
+// What the site may lend, once it has noted this tick's spare room.
+pub spec fn Site.lendable(self, conditions: Conditions) -> Int {
+  is_in_notice = conditions.closes_in is some(ticks) and ticks <= @policy.notice_ticks
+  if is_in_notice { conditions.spare(@policy) } else { least(@spare.recorded()) }
+}
+
 // Whether the site has noted this tick's `spare` room, and has made new promises only for a lease,
-// and only within the least that was spare lately.
-pub spec fn Site.has_lent_since(self, before: Site, spare: Size, now: Tick) -> Bool {
+// and only within what's `lendable`.
+pub spec fn Site.has_lent_since(self, before: Site, spare: Size, lendable: Int, now: Tick) -> Bool {
   @spare.recorded() == (before.spare.recorded() + [spare]).last_items(@policy.calm_ticks + 1)
     and every later: Tick {
-      lendable = if later < now + @policy.lease_ticks { least(@spare.recorded()) } else { 0 }
-      later < now or @lender.in_force(later) <= max(lendable, before.lender.in_force(later))
+      most = if later < now + @policy.lease_ticks { lendable } else { 0 }
+      later < now or @lender.in_force(later) <= max(most, before.lender.in_force(later))
     }
 }
 
@@ -171,8 +177,8 @@ pub fn Site.act(edit self, conditions: Conditions, now: Tick) -> List<Message> {
     }
   }
 
-  claim @has_lent_since(old self, conditions.spare(@policy), now)
-  claim @has_shared_since(old self, least(@spare.recorded()), now)
+  claim @has_lent_since(old self, conditions.spare(@policy), @lendable(conditions), now)
+  claim @has_shared_since(old self, @lendable(conditions), now)
 
   @act_as_guest(conditions, now) + @act_as_host(conditions, now)
 }
@@ -211,7 +217,8 @@ fn Site.act_as_guest(edit self, conditions: Conditions, now: Tick) -> List<Messa
 }
 
 // Lends only what's been spare all through the recent ticks, so that a short dip in this site's
-// demand doesn't draw in traffic that would soon have to leave.
+// demand doesn't draw in traffic that would soon have to leave. During its notice it draws in none,
+// so it renews its promises from what's spare now.
 fn Site.act_as_host(edit self, conditions: Conditions, now: Tick) -> List<Message> {
   claim self == Site { ..old self, lender: @lender, spare: @spare }
   claim every message in result { message.from == @id and @stands_behind(message, now) }
@@ -221,11 +228,13 @@ fn Site.act_as_host(edit self, conditions: Conditions, now: Tick) -> List<Messag
     }
   }
 
-  claim @has_lent_since(old self, conditions.spare(@policy), now)
-  claim @has_shared_since(old self, least(@spare.recorded()), now)
+  claim @has_lent_since(old self, conditions.spare(@policy), @lendable(conditions), now)
+  claim @has_shared_since(old self, @lendable(conditions), now)
 
-  @spare.record(spare_room(@policy, conditions))
-  var offers = @lender.lend(@spare.lowest(), now, now + @policy.lease_ticks)
+  spare = spare_room(@policy, conditions)
+  @spare.record(spare)
+  lendable = if @is_emptying(conditions) { spare } else { @spare.lowest() }
+  var offers = @lender.lend(lendable, now, now + @policy.lease_ticks)
   if is_closing(@policy, conditions) {
     // It keeps renewing its promises while it can, and after that, it still holds the earlier ones.
     for guest, may_keep in @lender.may_keep(room_below_target(@policy, conditions), now) {

@@ -24,10 +24,17 @@ pub spec fn recent_spare(scenario: Scenario, id: SiteId, until: Int) -> [Size] {
     .map(tick => spare_at(scenario, id, tick))
 }
 
-// What a site may lend in a tick: the room that has been spare all through the calm.
+pub spec fn is_in_notice(scenario: Scenario, id: SiteId, tick: Int) -> Bool {
+  site = scenario.sites.get(id) else return false
+  site.is_closed_during(tick, tick + scenario.policy.notice_ticks + 1)
+}
+
+// What a site may lend in a tick: the room that has been spare all through the calm. During its
+// notice, when no traffic moves to it, that's the room that's spare in the tick itself.
 pub spec fn lendable(scenario: Scenario, id: SiteId, tick: Int) -> Int {
   claim 0 <= result <= spare_at(scenario, id, tick)
 
+  if is_in_notice(scenario, id, tick) { return spare_at(scenario, id, tick) }
   least(recent_spare(scenario, id, tick + 1))
 }
 

@@ -4,7 +4,12 @@ part of simulation
 proof fn lending_stays_within_spare_room(site: Site, before: Site, scenario: Scenario, now: Tick) {
   require site.id == before.id and site.policy == scenario.policy
   require lends_only_spare_room(before, scenario, now)
-  require site.has_lent_since(before, spare_at(scenario, site.id, now), now)
+  require site.has_lent_since(
+    before,
+    spare_at(scenario, site.id, now),
+    lendable(scenario, site.id, now),
+    now,
+  )
   claim lends_only_spare_room(site, scenario, now + 1)
 }
 
