@@ -324,7 +324,7 @@ test "whatever happens, a host is sent no more than it had spare, and passes not
 test "whatever happens, the promises for any tick fit in what was spare when they were made" (
   seed: Int,
 ) {
-  scenario = each(random_scenario(seed), busy_host_scenario(seed))
+  scenario = each(random_scenario(seed), busy_host_scenario(seed), closing_hosts_scenario(seed))
   lease = scenario.policy.lease_ticks
   var simulation = Simulation.new(scenario)
   var spare = List.filled(scenario.sites.size, List<Int>())
@@ -473,8 +473,32 @@ test "no traffic leaves an idle closing host for a home that has to refuse reque
   expect_no_needless_refusals(closing_hosts_scenario(seed))
 }
 
-test "nor does it when the room at home is about to be freed" {
+test "no traffic leaves an idle closing host for room at home that isn't free yet" {
   expect_no_needless_refusals(closing_hosts_scenario(each(90, 149, 180, 189, 286, 337)))
+}
+
+test "whatever happens, no traffic moves to a host that's known to be closing" (seed: Int) {
+  var scenario = closing_hosts_scenario(seed)
+  scenario.faults.loss_percent = each(0, 30)
+
+  // With no loss, the news takes one delay. Otherwise older offers can stand until they run out.
+  lag = if scenario.faults.loss_percent == 0 {
+    scenario.faults.max_delay_ticks
+  } else {
+    scenario.policy.lease_ticks
+  }
+
+  var simulation = Simulation.new(scenario)
+  for now in 0..scenario.ticks {
+    before = simulation.routes()
+    _ = simulation.advance()
+    for index, route in simulation.routes() {
+      for host, amount in route.routed {
+        is_known = is_closing(scenario, host, max(now - lag, 0)) and is_closing(scenario, host, now)
+        expect not is_known or amount <= before[index].routed[host]
+      }
+    }
+  }
 }
 
 fn expect_to_settle_well(seed: Int) {
