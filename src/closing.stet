@@ -27,7 +27,7 @@ pub fn plan(traffic: [Traffic], room: Room) -> List<List<Size>> {
   goals
 }
 
-pub spec fn routed_at(traffic: [Traffic], host: Int) -> Int {
+spec fn routed_at(traffic: [Traffic], host: Int) -> Int {
   traffic.sum(each => each.routed.get(host) else 0)
 }
 

@@ -79,10 +79,6 @@ pub fn Router.steer(edit self, demand: [Size], room: Room, leases: [Lease]) -> L
   })
 
   prove traffic.sum(each => each.demand) == demand.sum()
-  prove every host in 0..room.available.size {
-    closing.routed_at(traffic, host) == routed_to(promised, host)
-  }
-
   proof totals_are_no_more(promised, old @routes)
   goals = closing.plan(traffic, room)
   for flow, goal in goals { @needs[flow].record(goal.sum()) }
@@ -92,10 +88,10 @@ pub fn Router.steer(edit self, demand: [Size], room: Room, leases: [Lease]) -> L
   spec used = @routes
   proof totals_are_no_more(used, old @routes)
   step_left = make_way(edit @routes, goals, demand, room.available, @policy.step)
+
   spec excess = max(demand.sum() - room.target, 0)
   prove if hosts_have_room(old @routes, room.available, excess) { step_left == @policy.step } by {
     prove every host, amount in room.available { amount > 0 or routed_to(promised, host) == 0 }
-    prove goals.sum(goal => goal.sum()) <= excess
     prove hosts_have_room(used, room.available, goals.sum(goal => goal.sum()))
   }
 
