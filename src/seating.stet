@@ -42,6 +42,7 @@ fn Seating.allowed(self, flow: Size, site: SiteId, amount: Size) -> Size {
 pub fn Seating.seat_at(edit self, flow: Size, site: SiteId, amount: Size) -> Size {
   claim result <= amount and @total() == (old self).total() + result
 
+  if amount == 0 { return 0 }
   placed = @allowed(flow, site, min(amount, @free[site]))
   @free[site] -= placed
   @seated[flow][site] += placed
