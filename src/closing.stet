@@ -49,28 +49,30 @@ fn choose_staying(traffic: [Traffic], room: Room) -> List<List<Size>> {
   var everywhere =
     List<Size>.filled_by(room.available.size, site => room.available[site] + room.may_keep[site])
   everywhere[room.home] = room.capacity
-  var seating = Seating.new(traffic.map(each => [room.home] + each.hosts), everywhere)
+
+  // Each flow is in the seating twice. Its second entry is for what has to stay, which can still
+  // shift from one closing host to another.
+  closing_hosts = traffic.map(each => each.hosts.filter(host => room.may_keep[host] > 0))
+  choices = traffic.map(each => [room.home] + each.hosts) + closing_hosts
+  var seating = Seating.new(choices, everywhere)
   for flow, each in traffic {
-    for host in each.hosts {
-      if room.may_keep[host] > 0 { seating.limit(flow, host, each.routed[host]) }
+    for host in closing_hosts[flow] {
+      seating.limit(flow, host, each.routed[host])
+      seating.limit(traffic.size + flow, host, each.routed[host])
     }
 
     _ = seating.seat(flow, each.demand)
   }
 
-  for flow, each in traffic {
-    for host in reverse each.hosts {
-      if room.may_keep[host] > 0 { seating.vacate(flow, host) }
-    }
+  // The most sensitive traffic is the first to look for room elsewhere.
+  for flow, hosts in closing_hosts {
+    var amount: Size = 0
+    for host in hosts { amount += seating.unseat(flow, host) }
+    amount -= seating.seat(flow, amount)
+    _ = seating.seat(traffic.size + flow, amount)
   }
 
-  var staying = List.filled(traffic.size, List<Size>.filled(everywhere.size, 0))
-  for host, amount in room.may_keep {
-    if amount == 0 { continue }
-    for flow, seated in seating.seated { staying[flow][host] = seated[host] }
-  }
-
-  staying
+  copy seating.seated[traffic.size..]
 }
 
 // A plan can count on room at home that isn't free yet, because other traffic or the site's guests

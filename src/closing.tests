@@ -40,6 +40,16 @@ test "sensitive traffic stays sooner than push the rest out of an open host" {
   expect plan(traffic, room_with(100, 40, [99, 0])) == [[0, 0, 40, 0], [0, 40, 0, 0]]
 }
 
+test "sensitive traffic stays at the closing host that leaves room for the least sensitive" {
+  traffic = [
+    Traffic { demand: 110, hosts: [2, 3], routed: [0, 0, 10, 10] },
+    Traffic { demand: 10, hosts: [3, 1], routed: [0, 0, 0, 10] },
+    Traffic { demand: 10, hosts: [2, 1], routed: [0, 0, 10, 0] },
+  ]
+  expect choose_staying(traffic, room_with(100, 10, [10, 10]))
+    == [[0, 0, 0, 10], [0, 0, 0, 0], [0, 0, 10, 0]]
+}
+
 test "traffic waits at a closing host while the home's own guests are using its room" {
   traffic = [at_closing_host(90, [2], 40)]
   expect plan(traffic, Room { ..room_with(100, 0, [99, 0]), guests: 25 }) == [[0, 0, 15, 0]]

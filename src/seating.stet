@@ -25,7 +25,7 @@ pub fn Seating.new(take choices: List<List<SiteId>>, take room: List<Size>) -> S
 
 pub spec fn Seating.total(self) -> Int { @seated.sum(amounts => amounts.sum()) }
 
-// Call this before the flow is seated.
+// No more than `most` of the flow may be at the site already.
 pub fn Seating.limit(edit self, flow: Size, site: SiteId, most: Size) {
   @limits[(flow, site)] = most
 }
@@ -77,14 +77,12 @@ pub fn Seating.seat(edit self, flow: Size, amount: Size) -> Size {
   amount - left
 }
 
-// Moves as much of a flow off a site as can be seated elsewhere, and keeps it from coming back.
-pub fn Seating.vacate(edit self, flow: Size, site: SiteId) {
+// Takes a flow off a site for good, and returns how much of it was there.
+pub fn Seating.unseat(edit self, flow: Size, site: SiteId) -> Size {
   amount = replace(edit @seated[flow][site], 0)
   @free[site] += amount
   @limit(flow, site, 0)
-  stuck = amount - @seat(flow, amount)
-  @limit(flow, site, stuck)
-  _ = @seat_at(flow, site, stuck)
+  amount
 }
 
 // Returns the fewest shifts that make room for `flow`, starting with the one into free room. Where
@@ -158,12 +156,11 @@ test "a flow keeps to its limit at a site, even to make room for another" {
   expect seating.seated == [[7, 3], [3, 0]]
 }
 
-test "a flow that vacates a site can swap places with another, and isn't shifted back" {
+test "a flow that's unseated can swap places with another, and doesn't go back" {
   var seating = Seating.new([[0, 1], [1, 0]], [10, 10])
   seating.limit(1, 0, 4)
   expect [0, 1].map(flow => seating.seat(flow, 10)) == [10, 10]
-  seating.vacate(0, 0)
-  expect seating.seated == [[6, 4], [4, 6]]
-  seating.vacate(1, 0)
-  expect seating.seated == [[6, 4], [4, 6]]
+  expect seating.unseat(0, 0) == 10
+  expect seating.seat(0, 10) == 4
+  expect seating.seated == [[0, 4], [4, 6]]
 }
