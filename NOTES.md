@@ -1,9 +1,7 @@
 # Notes
 
 ## Open questions about the spec
-- **Should a guest with nowhere else to go leave a closing host early?** Here it starts to leave
-  `notice_ticks` before the maintenance, and is refused at home while the host is still open and
-  idle. It could instead stay for as long as its steps and the host's promises allow.
+None.
 
 ## Rules that must always hold
 1. Every request is accounted for: served and refused requests add up exactly to demand.
@@ -26,6 +24,10 @@
    own visitors before its guests, and asks for the room back.
 10. One site's urgent traffic never pushes out another site's downloads. A guest keeps the room that
     it uses, and only free room is shared.
+11. Traffic never leaves a closing host early just to be refused at home, while the host still holds
+    room for it and doesn't need that room back. Traffic that has somewhere else to go still leaves
+    in limited steps.
+12. A site has no guests during its maintenance, whatever happens to the messages.
 
 ## Other rules
 - The sites share one clock. A site that's closed, or has no capacity, still negotiates and routes.
@@ -34,6 +36,19 @@
   trips. Later ones take one, so a shorter spike finds no new room, however often it comes back.
 - A site moves at most `step` a tick during its notice too. What's left at home when it closes is
   refused until it has moved.
+- A host is closing from the start of its notice, or from when it can no longer promise a whole
+  lease, if that's earlier. No traffic moves to it, so what leaves in a dip doesn't go back.
+- Traffic stays at a closing host as far as its site would otherwise refuse requests, until its
+  promise runs out. With no messages lost or late, that's the tick when the host closes. Where
+  there's a choice, the least sensitive traffic stays, and at the nearest host.
+- The rest leaves in steps, without waiting for calm: whatever another host has room for, and
+  whatever fits in its home's capacity, even above the target. A home that's emptying has no room.
+  Room that other traffic, or the home's guests, have still to leave counts once they've left it.
+- A closing host asks for the room that its own demand needs below its target, right up to its last
+  tick. Its guests give up that much, evenly and in steps. It stops asking as soon as the need is
+  over, with no calm.
+- A closing host makes its last promise a lease before it closes. Room that it needs in that tick
+  can't be promised again, so traffic that's still in it comes home before the host closes.
 - The step limits apply to routes. Within a route, traffic rises and falls with its demand.
 - After a calm, a route gives up its empty room all at once. Room that's in use goes only in steps.
 - At a full host, traffic comes home without waiting for calm if more sensitive traffic from the

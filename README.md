@@ -84,17 +84,20 @@ missing from its `delay_ms`. A change lasts until the next one, and a period end
 ## What each site does in a tick
 
 1. **Plans** (src/planner.stet). If it's over its target, it picks the least sensitive traffic that
-   has somewhere to go, and the nearest hosts that have said they have room.
+   has somewhere to go, and the nearest hosts that have said they have room. Nothing moves to
+   a host that's closing for maintenance, but what's there stays while requests would be refused
+   without it (src/closing.stet).
 2. **Moves** (src/router.stet) one step toward that plan, and only into room that's been promised.
    Traffic comes home in smaller steps, once it hasn't had to be away for `calm_ticks`. It
-   hurries only if its promise has run out, or its host or more sensitive traffic needs its room.
-   One bounce is allowed, since it serves far more requests: at a full host, downloads use room that
-   sensitive traffic leaves empty in a dip, and are sent home again at the next peak.
+   hurries only if its promise has run out, its host is closing, or its host or more sensitive
+   traffic needs its room. One bounce is allowed, since it serves far more requests: at a full host,
+   downloads use room that sensitive traffic leaves empty in a dip, and go home at the next peak.
 3. **Asks** (src/site.stet) each host for all the room that it wants there.
 4. **Lends** (src/lender.stet). It renews its guests' promises, and shares any free room evenly among
    those who ask. It holds each promise until it runs out, whether or not the message arrived. If
    its spare room has shrunk, it cuts its guests evenly, but gives none of them room that's still
-   promised to another.
+   promised to another. When it's closing, it offers no more room, and tells each guest how much it
+   may keep.
 5. **Serves** (src/admission.stet) what reaches it, up to its capacity, and refuses the rest.
 
 ## What's proved
@@ -110,7 +113,7 @@ claimed of a whole tick, in src/simulation.stet, against the scenario's own numb
 - Nothing is passed on. A site serves only what a region's own home sent it.
 - A site never promises the same room twice. Its promises for a tick, whether this one or one to
   come, add up to no more than it had spare in one of the ticks when they could have been made, and
-  in the `calm_ticks` before that.
+  in the `calm_ticks` before that. The calm doesn't apply to promises made during its notice.
 - A guest routes to a host no more than that host has promised it, and is still holding for it.
 - No host is swamped. Its guests together fit in what it had spare in one tick of the last lease,
   and it has none during maintenance.
@@ -128,11 +131,14 @@ its answers, is only tested.
 
 - Traffic comes home by at most `return_step`, again apart from promises that have run out, while
   each host in use has room for what's there and for the site's whole excess (src/router.stet).
-- A guest asks to keep all the room that it uses (src/router.stet), and plans to shed no more than
-  it's over its target (src/planner.stet).
+- A guest asks to keep all the room that it uses (src/router.stet). Unless it has traffic at a host
+  that says it has no room, as a closing one does, it plans to shed no more than it's over its
+  target (src/closing.stet).
 - A host answers every current request, with no more than was asked for, and unless it's overbooked,
   says how much is still free. An overbooked host leaves each guest the room that it asks for and
   still has once the old promises fit, and takes back no more than it needs to (src/lender.stet).
+- A closing host whose promises fit in its spare room asks for none back. Otherwise it asks for just
+  what it needs of the room that its guests hold and were last heard to want (src/lender.stet).
 
 The proofs start once the scenario has been read, and end before the tables are printed. They cover
 the ticks that finish, and don't rule out a panic. They don't say that traffic ever moves: a site
@@ -151,6 +157,9 @@ that changes are in time order. The proofs rely on both.
   that traffic follows the plan, to the nearest hosts first.
 - That a site empties before its maintenance, given enough room elsewhere, and enough notice for its
   steps.
+- That no traffic moves to a closing host, and that none leaves one that's idle to be refused at
+  home. The second is tested with messages late but not lost. What stays is tested against a model.
+- The warning about a short lease.
 - That traffic waits for calm before it comes home, and keeps to `return_step` even from a full
   host, unless the host or more sensitive traffic needs its room.
 - That no more than twice `step` changes sites in a tick in all, while promises hold.
