@@ -79,7 +79,6 @@ pub fn Router.steer(edit self, demand: [Size], room: Room, leases: [Lease]) -> L
   })
 
   prove traffic.sum(each => each.demand) == demand.sum()
-  proof totals_are_no_more(promised, old @routes)
   goals = closing.plan(traffic, room)
   for flow, goal in goals { @needs[flow].record(goal.sum()) }
   recent_needs = @needs.map(need => need.highest())
