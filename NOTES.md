@@ -1,7 +1,9 @@
 # Notes
 
 ## Open questions about the spec
-None.
+- Should urgent traffic at a closing host take room elsewhere before that host closes? The ticket
+  doesn't list a closing host among the room that a site counts first, so it does. Otherwise each
+  planned maintenance would refuse urgent requests for a lease.
 
 ## Rules that must always hold
 1. Every request is accounted for: served and refused requests add up exactly to demand.
@@ -12,8 +14,8 @@ None.
 4. Nobody is served from farther away than their class's delay limit.
 5. No site serves more than its capacity, or is sent more guests than it has promised room for.
 6. The least delay-sensitive traffic is shed first. That covers both moves and refusals: the class
-   with the highest delay limit is the first to be moved, and the first to be refused. So after a
-   sudden outage, the most sensitive traffic is the last to find a host.
+   with the highest delay limit is the first to be moved, and the first to be refused. There's one
+   exception. As far as a site's urgent requests at home exceed its capacity, they move first.
 7. Traffic moves in limited steps, comes home gradually, and doesn't bounce. There are two
    exceptions. Traffic whose promise has run out comes home at once. And at a full host, less
    sensitive traffic uses room that sensitive traffic leaves empty in a dip, and is sent home again
@@ -22,12 +24,18 @@ None.
    it back over and over.
 9. A promise is kept until it runs out. A host that gets busy after it has promised room refuses its
    own visitors before its guests, and asks for the room back.
-10. One site's urgent traffic never pushes out another site's downloads. A guest keeps the room that
-    it uses, and only free room is shared.
+10. A guest keeps the room that it uses, and only free room is shared, with one exception. A site may
+    take room from other sites' ordinary traffic, for urgent requests that would be refused without
+    it. Urgent traffic never loses room to another site.
 11. Traffic never leaves a closing host early just to be refused at home, while the host still holds
     room for it and doesn't need that room back. Traffic that has somewhere else to go still leaves
     in limited steps.
 12. A site has no guests during its maintenance, whatever happens to the messages.
+13. Once demand, capacity and the network stay steady, with no messages lost and a lease that gets no
+    warning, traffic settles. No urgent request is then refused while a host within its delay limit
+    serves ordinary guests, unless that host is closing.
+14. A host that isn't short of room cuts only ordinary traffic, and by no more than urgent traffic
+    asks for. Rules 2 and 9 hold for room that changes hands too.
 
 ## Other rules
 - The sites share one clock. A site that's closed, or has no capacity, still negotiates and routes.
@@ -45,8 +53,8 @@ None.
   whatever fits in its home's capacity, even above the target. A home that's emptying has no room.
   Room that other traffic, or the home's guests, have still to leave counts once they've left it.
 - A closing host asks for the room that its own demand needs below its target, right up to its last
-  tick. Its guests give up that much, evenly and in steps. It stops asking as soon as the need is
-  over, with no calm.
+  tick. Its guests give up that much in steps, as at any busy host. It stops asking as soon as the
+  need is over, with no calm.
 - A closing host makes its last promise a lease before it closes. Room that it needs in that tick
   can't be promised again, so traffic that's still in it comes home before the host closes.
 - The step limits apply to routes. Within a route, traffic rises and falls with its demand.
@@ -55,14 +63,23 @@ None.
   same site needs its room. It doesn't for less sensitive traffic, which gets only its empty room.
 - Traffic that's taken back from a host fills its route's empty room at other hosts before it comes
   home. So a step out and a step back can both end at hosts in the same tick.
-- A host that needs its room back cuts its guests evenly. They leave in steps, without waiting for
-  calm, for another host or else for home.
+- A host that needs its room back cuts ordinary traffic evenly, and only then urgent traffic, evenly
+  too. They leave in steps, without waiting for calm, for another host or else for home. So does
+  traffic whose room is taken.
 - A guest that has let its room go, or has gone unheard, gets it back from a busy host only if the
   promises to the others leave it free.
 - A change of capacity comes without notice, unlike maintenance, so it can break a promise: rule
   5 outranks rule 9. The guests that no longer fit are refused.
 - Traffic stays at a far host even when a nearer one has room again.
-- When regions compete within a class, the one listed first is served first and moved last.
+- When regions compete within a class, the one listed first is served first and moved last,
+  except that urgent traffic that moves first goes by class, and then in the order listed.
+- Moving first goes by a site's real capacity, even during its notice. Taking room goes by its plan,
+  in which a home that's emptying has no room.
+- Free room goes to urgent traffic first, even if its site is only over its target.
+- A site takes room only after counting its home's whole capacity, free room at any host and its own
+  ordinary traffic's room. It takes from the nearest host first, and never from a closing one.
+- Taken room changes hands as the old promises run out. Until then, all the sites that need it share
+  it evenly, whichever asked first.
 - A short lease is never refused, since engineers simulate to see what a bad setting does. Rule 8
   needs a `lease_ticks` of three times `max_delay_ticks`, for an offer, the request that answers it
   and the next offer. With less, defaults included, one line on standard error warns of it.
