@@ -58,7 +58,9 @@ fn simulate(scenario: Scenario, shows_timeline: Bool) -> Text {
   var sections = List<Text>()
   if shows_timeline { sections.push(timeline.text()) }
   sections.push(report.served_table(scenario.sites, simulation.totals))
-  sections.push(report.message_counts(simulation.network))
+  var counts = report.message_counts(simulation.network)
+  if scenario.has_urgent_class { counts.add(report.urgent_counts(simulation.totals)) }
+  sections.push(counts)
   sections.join("\n")
 }
 

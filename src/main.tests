@@ -433,6 +433,87 @@ test "a lease gets a warning only under three times the delay, defaults included
   })
 }
 
+// A scenario in which api and video are urgent, and bulk is ordinary.
+data WithUrgent { ticks: Int, target_percent: Int = 100, sites: Text, regions: List<Text> }
+
+fn WithUrgent.expect_output(self, output: Str) {
+  input = """
+    \{
+      "ticks": {@ticks},
+      "policy": \{"step": 20, "return_step": 5, "target_percent": {@target_percent}},
+      "classes": \{
+        "api": \{"limit_ms": 30, "urgent": true},
+        "video": \{"limit_ms": 60, "urgent": true},
+        "bulk": \{"limit_ms": 200}
+      },
+      "sites": \{{@sites}},
+      "regions": \{{@regions.join(", ")}}
+    }
+    """
+  with_tool(() => {
+    expect run_command("-", input: input) == CommandResult { stdout: output }
+  })
+}
+
+// A region that's named by its home's initial, and can also reach `hosts`. Each change is a tick
+// and the demand from then on.
+fn region(home: Str, hosts: Str, demand: Str, changes: [(Int, Str)]) -> Text {
+  list = changes.map(((at, changed)) => "\{\"at\": {at}, \"demand\": \{{changed}}}")
+  """
+    "{home[..1]}": \{
+      "home": "{home}", "delay_ms": \{"{home}": 5{hosts}},
+      "demand": \{{demand}}, "changes": [{list.join(", ")}]
+    }
+    """
+}
+
+test "the last line totals the urgent classes" with scenarios {
+  output = """
+    region  class  demand   west  refused
+    w       api     1,200  1,000      200
+    w       video     900      -      900
+    w       bulk       50      -       50
+    total           2,150  1,000    1,150
+
+    messages: 0 sent, 0 lost, 0 repeated
+    urgent: 1,100 of 2,100 refused
+
+    """
+  regions = [region("west", "", `"api": 120, "video": 90, "bulk": 5`, [])]
+  WithUrgent { ticks: 10, sites: `"west": {"capacity": 100}`, regions }.expect_output(output)
+}
+
+test "an urgent class gets its line even if it has no demand" with scenarios {
+  output = """
+    region  class  demand  west  refused
+    w       bulk       50    50        -
+    total              50    50        -
+
+    messages: 0 sent, 0 lost, 0 repeated
+    urgent: 0 of 0 refused
+
+    """
+  regions = [region("west", "", `"bulk": 5`, [])]
+  WithUrgent { ticks: 10, sites: `"west": {"capacity": 100}`, regions }.expect_output(output)
+}
+
+test "an urgent class that's no more sensitive than an ordinary one is a mistake" with scenarios {
+  input = """
+    \{
+      "ticks": 5,
+      "policy": \{"step": 20, "return_step": 5, "target_percent": 100},
+      "classes": \{"video": \{"limit_ms": 60}, "games": \{"limit_ms": 60, "urgent": true}},
+      "sites": \{"west": \{"capacity": 100}},
+      "regions": \{{region("west", "", `"video": 10`, [])}}
+    }
+    """
+  stderr = "spill: urgent class games has a limit of 60 ms, "
+    + "which isn't lower than the 60 ms of ordinary class video\n"
+  with_tool(() => {
+    expect run_command("-", input: input) == CommandResult { exit_code: 1, stderr }
+  })
+}
+
 // The tests below read the printed tables back, and compare them with the run's own tallies.
 
 fn read_cell(cell: Str) -> Int {

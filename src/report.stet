@@ -36,6 +36,12 @@ pub fn message_counts(network: Network) -> Text {
     + "{network.repeated.with_commas()} repeated\n"
 }
 
+pub fn urgent_counts(totals: [Tally]) -> Text {
+  urgent = totals.filter(tally => tally.flow.is_urgent)
+  (refused, demand) = (urgent.sum(tally => tally.refused), urgent.sum(tally => tally.demand))
+  "urgent: {refused.with_commas()} of {demand.with_commas()} refused\n"
+}
+
 // A dash for zero makes the amounts that matter stand out.
 pub fn cell(amount: Size) -> Text {
   if amount == 0 { "-" } else { amount.with_commas() }

@@ -14,6 +14,8 @@ pub data Scenario {
   sites: List<SiteSetup>,
   // In the order of the file's regions, and within a region, the most delay-sensitive class first.
   demands: List<Demand>,
+  // A class counts even if no region has demand in it.
+  has_urgent_class: Bool = false,
 }
 
 // How the network treats the sites' messages.
@@ -74,6 +76,8 @@ pub data Flow {
   home: SiteId,
   // The travel delay to each site, or none if the region can't reach it.
   delays_ms: List<Size?>,
+  // An urgent class has a lower limit than every ordinary one.
+  is_urgent: Bool = false,
 }
 
 pub fn Flow.may_use(self, site: SiteId) -> Bool {

@@ -28,7 +28,7 @@ data NetworkEntry {
 
 data CutEntry { sites: List<Text>, during: Period }
 
-data ClassEntry { limit_ms: Size }
+data ClassEntry { limit_ms: Size, urgent: Bool = false }
 
 data SiteEntry {
   capacity: Size,
@@ -49,6 +49,7 @@ data DemandChange { at: Tick, demand: Map<Text, Size> }
 
 pub fn parse(source: [u8]) -> Scenario {
   file = json.decode_strict<ScenarioFile>(source) catch e { fail BadScenario { message: "{e}" } }
+  check_urgent_limits(file.classes)
 
   var sites = List<SiteSetup>(), demands = List<Demand>()
   for name, site in file.sites { sites.push(read_site(name, site)) }
@@ -56,7 +57,14 @@ pub fn parse(source: [u8]) -> Scenario {
   check_countable(file.ticks, demands)
   check_last_tick(file)
 
-  Scenario { ticks: file.ticks, policy: file.policy, faults: read_faults(file), sites, demands }
+  Scenario {
+    ticks: file.ticks,
+    policy: file.policy,
+    faults: read_faults(file),
+    sites,
+    demands,
+    has_urgent_class: file.classes.any((_, entry) => entry.urgent),
+  }
 }
 
 fn read_faults(file: ScenarioFile) -> Faults {
@@ -104,7 +112,15 @@ fn read_region(file: ScenarioFile, name: Str, region: RegionEntry) -> List<Deman
       }
     }
 
-    flow = Flow { region: name, class, limit_ms: entry.limit_ms, home, delays_ms }
+    flow = Flow {
+      region: name,
+      class,
+      limit_ms: entry.limit_ms,
+      home,
+      delays_ms,
+      is_urgent: entry.urgent,
+    }
+
     demands.push(Demand { flow: Frozen.of(flow), requests })
   }
 
@@ -137,6 +153,20 @@ fn check_classes(file: ScenarioFile, region: Str, demand: Map<Text, Size>) {
   for class, _ in demand {
     if not file.classes.has(class) {
       fail BadScenario { message: "region {region} names an unknown class: {class}" }
+    }
+  }
+}
+
+// Sites refuse requests in order of their limits, so this makes urgent ones the last to be refused.
+fn check_urgent_limits(classes: Map<Text, ClassEntry>) {
+  for name, class in classes {
+    if not class.urgent { continue }
+    for other_name, other in classes {
+      if other.urgent or class.limit_ms < other.limit_ms { continue }
+      fail BadScenario {
+        message: "urgent class {name} has a limit of {class.limit_ms} ms, "
+          + "which isn't lower than the {other.limit_ms} ms of ordinary class {other_name}",
+      }
     }
   }
 }

@@ -59,6 +59,23 @@ test "a region's home has to be within the limits of its classes" {
     == "region north is 31 ms from its home, oslo, but chat has a limit of 30 ms"
 }
 
+test "a class is ordinary unless it says that it's urgent" {
+  expect not parse(valid).has_urgent_class
+  scenario =
+    parse(valid.replace(`30}`, `30, "urgent": true}`).replace(`1}}`, `1, "urgent": true}}`))
+  expect scenario.has_urgent_class
+  expect scenario.demands.map(demand => demand.flow.is_urgent) == [true, false]
+}
+
+test "an urgent class's limit has to be lower than every ordinary one's" {
+  expect complaint(`"limit_ms": 1}`, `"limit_ms": 29, "urgent": true}`) == "accepted"
+  expect complaint(`"limit_ms": 1}`, `"limit_ms": 30, "urgent": true}`)
+    == "urgent class game has a limit of 30 ms, "
+      + "which isn't lower than the 30 ms of ordinary class chat"
+  expect complaint(`"limit_ms": 30}`, `"limit_ms": 30, "urgent": true}`)
+    .ends_with("the 1 ms of ordinary class game")
+}
+
 test "an amount can't change twice in a tick" {
   expect complaint(`"at": 7`, `"at": 3`) == "the capacity of oslo changes twice at tick 3"
 }
