@@ -6,6 +6,7 @@ fn room_with(capacity: Size, open: Size, may_keep: [Size; 2]) -> Room {
   Room {
     home: 0,
     capacity,
+    capacity_now: capacity,
     target: capacity,
     available: [0, open, 0, 0],
     may_keep: [0, 0, may_keep[0], may_keep[1]],

@@ -514,6 +514,27 @@ test "an urgent class that's no more sensitive than an ordinary one is a mistake
   })
 }
 
+const near_hub = `, "hub": 10`
+
+test "after a sudden outage, urgent traffic moves first, the most sensitive first" with scenarios {
+  output = """
+    region  class  demand   west  hub  refused
+    w       api       600    300  230       70
+    w       video     600    300  190      110
+    w       bulk      800    400  180      220
+    total           2,000  1,000  600      400
+
+    messages: 39 sent, 0 lost, 0 repeated
+    urgent: 180 of 1,200 refused
+
+    """
+  sites = """
+    "west": \{"capacity": 100, "changes": [\{"at": 10, "capacity": 0}]}, "hub": \{"capacity": 200}
+    """
+  regions = [region("west", near_hub, `"api": 30, "video": 30, "bulk": 40`, [])]
+  WithUrgent { ticks: 20, sites, regions }.expect_output(output)
+}
+
 // The tests below read the printed tables back, and compare them with the run's own tallies.
 
 fn read_cell(cell: Str) -> Int {

@@ -14,6 +14,8 @@ pub data Traffic {
 pub data Room {
   home: SiteId,
   capacity: Size,
+  // What the home can serve in this tick. That's more than `capacity` while it's emptying.
+  capacity_now: Size,
   // The load that the site tries to stay under, which is at most its capacity.
   target: Size,
   // What each other site could lend.

@@ -5,7 +5,14 @@ fn at_home(demand: Size, hosts: List<SiteId>) -> Traffic {
 }
 
 fn room(capacity: Size, target: Size, near: Size, far: Size) -> Room {
-  Room { home: 0, capacity, target, available: [0, near, far], may_keep: [0, 0, 0] }
+  Room {
+    home: 0,
+    capacity,
+    capacity_now: capacity,
+    target,
+    available: [0, near, far],
+    may_keep: [0, 0, 0],
+  }
 }
 
 test "only the excess is shed, from the least sensitive class, to the nearest host" {
@@ -73,6 +80,7 @@ test "a plan is the best possible, and doesn't change once it's carried out" (
   given = Room {
     home: 0,
     capacity: target + headroom,
+    capacity_now: target + headroom,
     target,
     available: [0, lent[0], lent[1], lent[2]],
     may_keep: [0, 0, 0, 0],

@@ -97,7 +97,8 @@ pub fn Router.steer(edit self, demand: [Size], room: Room, leases: [Lease]) -> L
   bring_home(edit @routes, goals, recent_needs, min(@policy.return_step, step_left))
   proof totals_are_no_more(@routes, promised)
   spec kept = @routes
-  move_out(edit @routes, goals, leases, @policy.step)
+  overflow = urgent_overflow(@routes, demand, room.capacity_now)
+  move_out(edit @routes, goals, leases, overflow, @policy.step)
   proof moves_add_up(old @routes, promised, used, kept, @routes, demand)
 
   List.filled_by(leases.size, host => room_wanted(@routes, goals, host))
@@ -227,9 +228,26 @@ fn bring_home(edit routes: [Route], goals: [List<Size>], recent_needs: [Size], s
   }
 }
 
-// Moves traffic into promised room, the least sensitive first. It comes from home, or if enough of
-// its flow is away already, from a host that it has to leave.
-fn move_out(edit routes: [Route], goals: [List<Size>], leases: [Lease], step: Size) {
+// How far the urgent requests at home exceed its capacity.
+fn urgent_overflow(routes: [Route], demand: [Size], capacity: Size) -> Size {
+  var at_home = 0
+  for flow, route in routes {
+    if route.flow.is_urgent { at_home += max(demand[flow] - route.away(), 0) }
+  }
+
+  max(at_home - capacity, 0)
+}
+
+// Moves traffic into promised room. It comes from home, or if enough of its flow is away already,
+// from a host that it has to leave. Up to `overflow` of urgent traffic leaves home first, the most
+// sensitive first. Then every flow has a turn, the least sensitive first.
+fn move_out(
+  edit routes: [Route],
+  goals: [List<Size>],
+  leases: [Lease],
+  overflow: Size,
+  step: Size,
+) {
   claim routed_away(routes) <= routed_away(old routes) + step
   claim are_same_ways(routes, old routes) and moved_out(old routes, routes) <= step
   claim every flow, route in routes { route.routed.sum() >= (old routes)[flow].routed.sum() }
@@ -237,8 +255,10 @@ fn move_out(edit routes: [Route], goals: [List<Size>], leases: [Lease], step: Si
     routed_to(routes, host) <= max(routed_to(old routes, host), lease.renewed)
   }
 
-  var left = step
-  for flow, goal in reverse goals {
+  flows = List<Size>.filled_by(routes.size, flow => flow)
+  first = flows.filter(flow => routes[flow].flow.is_urgent)
+  var left = step, overflow_left = overflow
+  for turn, flow in first + flows.reversed() {
     invariant routed_away(routes) + left <= routed_away(old routes) + step
     invariant are_same_ways(routes, old routes) and moved_out(old routes, routes) + left <= step
     invariant every at, route in routes { route.routed.sum() >= (old routes)[at].routed.sum() }
@@ -246,6 +266,7 @@ fn move_out(edit routes: [Route], goals: [List<Size>], leases: [Lease], step: Si
       routed_to(routes, site) <= max(routed_to(old routes, site), lease.renewed)
     }
 
+    goal = goals[flow]
     for host in copy routes[flow].hosts {
       invariant routed_away(routes) + left <= routed_away(old routes) + step
       invariant are_same_ways(routes, old routes) and moved_out(old routes, routes) + left <= step
@@ -257,10 +278,12 @@ fn move_out(edit routes: [Route], goals: [List<Size>], leases: [Lease], step: Si
       missing = goal[host] - routes[flow].routed[host]
       if missing <= 0 { continue }
       unused = leases[host].renewed - routes.sum(route => route.routed[host])
-      amount = min(missing, min(unused, left))
+      away = routes[flow].away()
+      is_first = turn < first.size
+      most = if is_first { min(left, min(overflow_left, goal.sum() - away)) } else { left }
+      amount = min(missing, min(unused, most))
       if amount <= 0 { continue }
 
-      away = routes[flow].away()
       spec before = routes
       routes[flow].raise(host, amount)
       spec raised = routes
@@ -272,6 +295,7 @@ fn move_out(edit routes: [Route], goals: [List<Size>], leases: [Lease], step: Si
       proof totals_are_no_more(routes, raised)
       proof moves_out_one_raise(old routes, before, routes, flow, host, amount)
       left -= amount
+      if is_first { overflow_left -= amount }
     }
   }
 }

@@ -1,4 +1,4 @@
-import ./helpers { flow }
+import ./helpers { flow, urgent_flow }
 
 // Site 0 is home, with room for 100. Chat can go to site 1, and bulk to site 1 or 2.
 fn chat_and_bulk() -> Router {
@@ -7,7 +7,14 @@ fn chat_and_bulk() -> Router {
 }
 
 fn room_with(near: Size, far: Size) -> Room {
-  Room { home: 0, capacity: 100, target: 100, available: [0, near, far], may_keep: [0, 0, 0] }
+  Room {
+    home: 0,
+    capacity: 100,
+    capacity_now: 100,
+    target: 100,
+    available: [0, near, far],
+    may_keep: [0, 0, 0],
+  }
 }
 
 fn steady(amounts: [Size]) -> List<Lease> { amounts.map(held => Lease { held, renewed: held }) }
@@ -114,6 +121,39 @@ test "traffic leaves a host in steps, even for room that it's already routed to"
   })
 
   expect served == [[0, 80, 20], [0, 60, 40], [0, 40, 60], [0, 20, 80], [0, 0, 100]]
+}
+
+// Site 0 is home. Api and video are urgent, and can go only to site 1. Bulk can also go to site 2.
+fn api_video_and_bulk() -> Router {
+  delays_ms: List<Size?> = [5, 20, 90]
+  flows = [urgent_flow(0, 30, delays_ms), urgent_flow(0, 60, delays_ms), flow(0, 200, delays_ms)]
+  Router.new(Policy { step: 20, return_step: 5, calm_ticks: 2 }, flows)
+}
+
+// Steers for a tick with all of the hosts' room promised. Returns how much of each flow is away.
+fn Router.tick(edit self, demand: [Size], room: Room) -> List<Int> {
+  _ = @steer(demand, room, steady(room.available))
+  @routes.map(route => route.away())
+}
+
+test "urgent traffic moves first only as far as it exceeds its home's capacity" {
+  var router = api_video_and_bulk()
+  room = Room { ..room_with(99, 99), target: 70 }
+  expect List.filled_by(4, _ => router.tick([90, 15, 25], room))
+    == [[5, 0, 15], [5, 10, 25], [20, 15, 25], [20, 15, 25]]
+}
+
+test "a home that's emptying moves urgent traffic first only once it's short of capacity" {
+  var router = api_video_and_bulk()
+  room = Room { ..room_with(99, 99), capacity: 0, target: 0 }
+  expect router.tick([30, 30, 40], room) == [0, 0, 20]
+  expect router.tick([30, 30, 40], Room { ..room, capacity_now: 0 }) == [20, 0, 20]
+}
+
+test "urgent traffic that has no promised room leaves the step to the rest" {
+  var router = api_video_and_bulk()
+  _ = router.steer([130, 0, 40], room_with(30, 99), steady([0, 5, 99]))
+  expect router.routes.map(route => route.routed) == [[0, 5, 0], [0, 0, 0], [0, 0, 15]]
 }
 
 type Amount = Int where 0 <= it <= 120

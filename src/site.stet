@@ -200,6 +200,7 @@ fn Site.act_as_guest(edit self, conditions: Conditions, now: Tick) -> List<Messa
   room = Room {
     home: @id,
     capacity,
+    capacity_now: conditions.capacity,
     target: @policy.target(capacity),
     available: @heard.map(host => host.available(now)),
     may_keep: @heard.map(host => host.may_keep(now)),
