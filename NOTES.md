@@ -75,6 +75,8 @@
   except that urgent traffic that moves first goes by class, and then in the order listed.
 - Moving first goes by a site's real capacity, even during its notice. Taking room goes by its plan,
   in which a home that's emptying has no room.
+- Where urgent traffic that moves first needs the room of its own site's ordinary traffic, that
+  traffic goes straight to its next host. But if more of it has still to leave home, it comes home.
 - Free room goes to urgent traffic first, even if its site is only over its target.
 - A site takes room only after counting its home's whole capacity, free room at any host and its own
   ordinary traffic's room. It takes from the nearest host first, and never from a closing one.

@@ -86,7 +86,7 @@ pub fn Router.steer(edit self, demand: [Size], room: Room, leases: [Lease]) -> L
   drop_unused(edit @routes, goals, recent_needs, demand)
   spec used = @routes
   proof totals_are_no_more(used, old @routes)
-  step_left = make_way(edit @routes, goals, demand, room.available, @policy.step)
+  step_left = make_way(edit @routes, goals, demand, room, @policy.step)
 
   spec excess = max(demand.sum() - room.target, 0)
   prove if hosts_have_room(old @routes, room.available, excess) { step_left == @policy.step } by {
@@ -169,21 +169,29 @@ fn make_way(
   edit routes: [Route],
   goals: [List<Size>],
   demand: [Size],
-  available: [Size],
+  room: Room,
   step: Size,
 ) -> Size {
   claim is_no_more_than(routes, old routes)
   claim result <= step and routed_away(routes) == routed_away(old routes) - (step - result)
-  claim if hosts_have_room(old routes, available, goals.sum(goal => goal.sum())) { result == step }
+  claim if hosts_have_room(old routes, room.available, goals.sum(goal => goal.sum())) {
+    result == step
+  }
 
-  var left = step
-  spec all_have_room = hosts_have_room(routes, available, goals.sum(goal => goal.sum()))
-  for host, room in available {
+  var left = step, overflow = urgent_overflow(routes, demand, room.capacity_now)
+  spec all_have_room = hosts_have_room(routes, room.available, goals.sum(goal => goal.sum()))
+  for host, available in room.available {
     // If every host has room, nothing is taken back.
     invariant if all_have_room { left == step and routes == old routes }
 
-    var crowding = room_wanted(routes, goals, host) - room
+    var crowding = room_wanted(routes, goals, host) - available
     var less_sensitive_waiting = 0
+    var urgent_waiting = if crowding > 0 {
+      min(overflow, urgent_to_come(routes, goals, host))
+    } else {
+      0
+    }
+
     for flow, goal in reverse goals {
       invariant routed_away(routes) - left == routed_away(old routes) - step
 
@@ -197,8 +205,11 @@ fn make_way(
         continue
       }
 
+      // A flow goes from host to host only once all that's planned has left home. Urgent traffic
+      // that should move first doesn't wait for that.
       away = routes[flow].away()
-      unplanned = min(surplus, away - goal.sum())
+      is_in_the_way = not routes[flow].flow.is_urgent and away < goal.sum()
+      unplanned = min(surplus, if is_in_the_way { urgent_waiting } else { away - goal.sum() })
       empty = away - demand[flow]
       to_give_up = min(unplanned, max(crowding - less_sensitive_waiting, empty))
       amount = min(to_give_up, min(crowding, left))
@@ -206,11 +217,25 @@ fn make_way(
         routes[flow].lower(host, amount)
         crowding -= amount
         left -= amount
+        if is_in_the_way {
+          urgent_waiting -= amount
+          overflow -= amount
+        }
       }
     }
   }
 
   left
+}
+
+// How much urgent traffic is planned for a host, and isn't there yet.
+fn urgent_to_come(routes: [Route], goals: [List<Size>], host: SiteId) -> Size {
+  var to_come: Size = 0
+  for flow, route in routes {
+    if route.flow.is_urgent { to_come += max(goals[flow][host] - route.routed[host], 0) }
+  }
+
+  to_come
 }
 
 // Brings home what hasn't had to be away in any recent tick, the most sensitive first.

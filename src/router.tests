@@ -156,6 +156,23 @@ test "urgent traffic that has no promised room leaves the step to the rest" {
   expect router.routes.map(route => route.routed) == [[0, 5, 0], [0, 0, 0], [0, 0, 15]]
 }
 
+test "after an outage, urgent traffic doesn't wait for the site's own downloads to leave its host" {
+  var router = api_video_and_bulk()
+  for _ in 0..2 { _ = router.tick([30, 0, 100], room_with(30, 200)) }
+  expect router.routes[2].routed == [0, 30, 0]
+
+  failed = Room { ..room_with(30, 200), capacity: 0, capacity_now: 0, target: 0 }
+  expect List.filled_by(3, _ => router.tick([30, 0, 100], failed))
+    == [[20, 0, 10], [30, 0, 10], [30, 0, 30]]
+}
+
+test "downloads that are all away give urgent traffic their room without coming home" {
+  var router = api_video_and_bulk()
+  _ = router.tick([100, 0, 20], room_with(20, 99))
+  expect List.filled_by(2, _ => router.tick([120, 0, 20], room_with(20, 99)))
+    == [[0, 0, 20], [20, 0, 20]]
+}
+
 type Amount = Int where 0 <= it <= 120
 data Pressure { chat: Amount, bulk: Amount, near: Amount, far: Amount }
 
