@@ -2,7 +2,7 @@
 import ./messages { Offer, Request }
 import ./promises { Promise, Promises }
 import ./scenario { SiteId, Tick }
-import ./sharing { share_evenly }
+import ./sharing { share_evenly, share_urgent_first }
 
 // Each list has an entry for each site.
 pub type Lender {
@@ -11,8 +11,10 @@ pub type Lender {
   pub readonly promised: List<Promises>,
   // The room that a guest has been given back while the site is overbooked.
   regained: List<Size>,
+  // How much of each guest's latest promise was for urgent traffic.
+  promised_urgent: List<Size>,
 }
-  claim @requests.size == @promised.size == @regained.size
+  claim @requests.size == @promised.size == @regained.size == @promised_urgent.size
 
 pub fn Lender.new(site_count: Size) -> Lender {
   claim result.promised.size == site_count
@@ -22,6 +24,7 @@ pub fn Lender.new(site_count: Size) -> Lender {
     requests: List.filled(site_count, Request { wanted: 0, until: 0 }),
     promised: List.filled(site_count, Promises.new()),
     regained: List.filled(site_count, 0),
+    promised_urgent: List.filled(site_count, 0),
   }
 }
 
@@ -129,6 +132,10 @@ pub fn Lender.lend(edit self, spare: Size, now: Tick, until: Tick) -> List<Offer
     List.filled(amounts.size, 0)
   }
 
+  for guest, amount in amounts {
+    @promised_urgent[guest] = min(amount, @requests[guest].urgent)
+  }
+
   spec before = self
   for guest, amount in amounts { @promised[guest].add(Promise { amount, until }, now) }
   prove every later: Tick {
@@ -175,7 +182,7 @@ pub fn Lender.may_keep(self, spare: Size, now: Tick) -> List<Size> {
   claim range_list(0, used.size).sum(guest => min(result[guest], used[guest]))
     == min(used.sum(), spare)
 
-  shares = share_evenly(spare, @in_use(now))
+  shares = share_urgent_first(spare, @in_use(now), @requests.map(request => request.urgent))
   left_over = spare - shares.sum()
   shares.map(share => share + left_over)
 }
@@ -221,12 +228,19 @@ fn Lender.decide(self, spare: Size, now: Tick, fits_at: Tick) -> List<Size> {
   }
 
   var wanted = @requests.map(request => if now < request.until { request.wanted } else { Size(0) })
+  urgent = @requests.map(request => request.urgent)
   held = @held_at(fits_at)
   if fits_at > now {
-    wanted = cut_back(spare, wanted, @held_at(fits_at - 1), held)
+    wanted = cut_back(spare, wanted, urgent, @held_at(fits_at - 1), held)
   }
 
-  amounts = allot(spare, wanted, held)
+  // While there's free room, urgent traffic needn't use what its site has for ordinary traffic.
+  lacking = List<Size>.filled_by(held.size, guest => {
+    has = if fits_at > now { held[guest] } else { min(held[guest], @promised_urgent[guest]) }
+    max(urgent[guest] - has, 0)
+  })
+
+  amounts = allot(spare, wanted, held, lacking)
   prove held.sum() == @in_force(fits_at)
   prove @in_force_with(amounts, fits_at) >= amounts.sum()
 
@@ -251,11 +265,18 @@ fn Lender.regained_with(self, amounts: [Size], held: [Size]) -> List<Size> {
 
 fn Lender.held_at(self, tick: Tick) -> List<Size> { @promised.map(each => each.room_at(tick)) }
 
-// Cuts what guests want down to an even share of `spare`, for a site that's overbooked. Nobody may
-// have more than their `limit`, which is what they hold in the last overbooked tick. Nobody is cut
-// below what they've `held` after it, since no other guest could be given that room.
-fn cut_back(spare: Size, wanted: [Size], limit: [Size], held: [Size]) -> List<Size> {
-  require wanted.size == limit.size == held.size
+// Cuts what guests want down to a share of `spare`, for a site that's overbooked: their ordinary
+// traffic evenly, and only then what's `urgent`. Nobody may have more than their `limit`, which is
+// what they hold in the last overbooked tick. Nobody is cut below what they've `held` after it,
+// since no other guest could be given that room.
+fn cut_back(
+  spare: Size,
+  wanted: [Size],
+  urgent: [Size],
+  limit: [Size],
+  held: [Size],
+) -> List<Size> {
+  require wanted.size == urgent.size == limit.size == held.size
   claim result.size == wanted.size
   claim every guest, amount in result {
     min(min(wanted[guest], limit[guest]), held[guest]) <= amount <= min(wanted[guest], limit[guest])
@@ -265,15 +286,15 @@ fn cut_back(spare: Size, wanted: [Size], limit: [Size], held: [Size]) -> List<Si
     or every guest, amount in result { amount == min(wanted[guest], limit[guest]) }
 
   renewable = List<Size>.filled_by(held.size, guest => min(wanted[guest], limit[guest]))
-  even = share_evenly(spare, renewable)
-  List.filled_by(held.size, guest => max(even[guest], min(renewable[guest], held[guest])))
+  shares = share_urgent_first(spare, renewable, urgent)
+  List.filled_by(held.size, guest => max(shares[guest], min(renewable[guest], held[guest])))
 }
 
 // Decides what to promise each guest, given what its earlier promises still hold for it. Guests
 // keep the room that they have and still want, so that a newcomer doesn't make their traffic move
-// again.
-fn allot(spare: Size, wanted: [Size], held: [Size]) -> List<Size> {
-  require wanted.size == held.size
+// again. Free room goes first to what their urgent traffic is `lacking`.
+fn allot(spare: Size, wanted: [Size], held: [Size], lacking: [Size]) -> List<Size> {
+  require wanted.size == held.size == lacking.size
   claim result.size == wanted.size
   claim every guest, amount in result { amount <= wanted[guest] }
   claim result.sum() <= spare
@@ -289,6 +310,6 @@ fn allot(spare: Size, wanted: [Size], held: [Size]) -> List<Size> {
   to_renew = List<Size>.filled_by(held.size, guest => min(wanted[guest], held[guest]))
   to_add = List<Size>.filled_by(held.size, guest => wanted[guest] - to_renew[guest])
   renewed = share_evenly(spare, to_renew)
-  added = share_evenly(max(spare - held.sum(), 0), to_add)
+  added = share_urgent_first(max(spare - held.sum(), 0), to_add, lacking)
   List.filled_by(held.size, guest => renewed[guest] + added[guest])
 }

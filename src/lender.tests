@@ -78,6 +78,53 @@ test "a guest that falls silent loses its room" {
   expect [4, 5].map(now => lender.committed(now)) == [40, 0]
 }
 
+// The same as `round`, where `urgent` is the part of each amount that's for urgent traffic.
+fn Lender.urgent_round(
+  edit self,
+  now: Tick,
+  spare: Size,
+  wanted: [Size],
+  urgent: [Size],
+) -> List<Size> {
+  for guest, amount in wanted {
+    @hear(guest, Request { wanted: amount, urgent: urgent[guest], until: now + lease })
+  }
+
+  @round(now, spare, [])
+}
+
+test "free room goes to urgent traffic first, evenly, and the rest is shared" {
+  var lender = Lender.new(3), small = Lender.new(3)
+  expect lender.urgent_round(0, 100, [80, 80, 30], [0, 30, 30]) == [20, 50, 30]
+  expect small.urgent_round(0, 50, [80, 80, 30], [0, 40, 30]) == [0, 25, 25]
+}
+
+test "urgent traffic gets free room first even if its site has room for ordinary traffic" {
+  var lender = Lender.new(2)
+  expect lender.urgent_round(0, 60, [0, 20], [0, 0]) == [0, 20]
+  expect lender.urgent_round(1, 60, [40, 50], [0, 30]) == [10, 50]
+}
+
+test "ordinary traffic doesn't go first because its site has urgent traffic there" {
+  var lender = Lender.new(2)
+  expect lender.urgent_round(0, 60, [0, 20], [0, 20]) == [0, 20]
+  expect lender.urgent_round(1, 60, [40, 60], [0, 20]) == [20, 40]
+}
+
+test "a busy host cuts ordinary traffic evenly, and only then urgent traffic" {
+  var lender = Lender.new(3)
+  spare: List<Size> = [120, 80, 60, 30]
+  expect List.filled_by(4, now => lender.urgent_round(now, spare[now], [40, 60, 20], [0, 40, 20]))
+    == [[40, 60, 20], [10, 50, 20], [0, 40, 20], [0, 15, 15]]
+}
+
+test "so does one that's closing" {
+  var lender = Lender.new(3)
+  _ = lender.urgent_round(0, 120, [40, 60, 20], [0, 40, 20])
+  expect lender.may_keep(80, 1) == [10, 50, 20]
+  expect lender.may_keep(30, 1) == [0, 15, 15]
+}
+
 type Amount = Int where 0 <= it <= 100
 data Round { spare: Amount?, wanted: [Amount; 2] }
 

@@ -535,6 +535,32 @@ test "after a sudden outage, urgent traffic moves first, the most sensitive firs
   WithUrgent { ticks: 20, sites, regions }.expect_output(output)
 }
 
+// Sites with these capacities, which never change.
+fn steady_sites(capacities: [(Str, Int)]) -> Text {
+  capacities.map(((name, capacity)) => "\"{name}\": \{\"capacity\": {capacity}}").join(", ")
+}
+
+test "a busy host takes back ordinary traffic's room before urgent traffic's" with scenarios {
+  output = """
+    region  class  demand   east   west    hub  refused
+    e       bulk    4,550  3,500      -    510      540
+    w       api     4,550      -  3,500    780      270
+    h       bulk      600      -      -    550       50
+    total           9,700  3,500  3,500  1,840      860
+
+    messages: 138 sent, 0 lost, 0 repeated
+    urgent: 270 of 4,550 refused
+
+    """
+  sites = steady_sites([("east", 100), ("west", 100), ("hub", 60)])
+  regions = [
+    region("east", near_hub, `"bulk": 130`, []),
+    region("west", near_hub, `"api": 130`, []),
+    region("hub", "", `"bulk": 0`, [(20, `"bulk": 40`)]),
+  ]
+  WithUrgent { ticks: 35, sites, regions }.expect_output(output)
+}
+
 // The tests below read the printed tables back, and compare them with the run's own tallies.
 
 fn read_cell(cell: Str) -> Int {

@@ -13,7 +13,12 @@ pub spec fn Message.room_at(self, tick: Tick) -> Int {
 
 // From a guest to a host: all the room that it wants there, including what it already has. The host
 // forgets the request at `until`.
-pub data Request { wanted: Size, until: Tick }
+pub data Request {
+  wanted: Size,
+  until: Tick,
+  // How much of it is for urgent traffic.
+  urgent: Size = 0,
+} where urgent <= wanted
 
 // From a host to a guest. `available` is how much the guest could have in all, if it asked. That's
 // only a hint, since other guests are told of the same free room. A host that's closing says 0,

@@ -26,6 +26,9 @@ pub data Lease {
   renewed: Size,
 } where renewed <= held
 
+// The room to ask a host for, and how much of that is for urgent traffic.
+pub data Ask { wanted: Size, urgent: Size } where urgent <= wanted
+
 // `flows` is in order of class, the most delay-sensitive first.
 pub fn Router.new(policy: Policy, flows: [Frozen<Flow>]) -> Router {
   claim result.policy == policy and result.routes.size == flows.size
@@ -42,7 +45,7 @@ pub fn Router.new(policy: Policy, flows: [Frozen<Flow>]) -> Router {
 
 // Takes one tick's steps, given each flow's demand and each site's lease. Returns how much room to
 // ask each site for.
-pub fn Router.steer(edit self, demand: [Size], room: Room, leases: [Lease]) -> List<Size> {
+pub fn Router.steer(edit self, demand: [Size], room: Room, leases: [Lease]) -> List<Ask> {
   require demand.size == @routes.size
 
   // No host is sent more than it has promised.
@@ -50,7 +53,7 @@ pub fn Router.steer(edit self, demand: [Size], room: Room, leases: [Lease]) -> L
 
   // It asks to keep all the room that it uses.
   claim result.size == leases.size
-    and every host, wanted in result { wanted >= routed_to(@routes, host) }
+    and every host, ask in result { ask.wanted >= routed_to(@routes, host) }
 
   // The traffic that's routed away grows by at most a step.
   claim routed_away(@routes) <= routed_away(old @routes) + @policy.step
@@ -101,7 +104,10 @@ pub fn Router.steer(edit self, demand: [Size], room: Room, leases: [Lease]) -> L
   move_out(edit @routes, goals, leases, overflow, @policy.step)
   proof moves_add_up(old @routes, promised, used, kept, @routes, demand)
 
-  List.filled_by(leases.size, host => room_wanted(@routes, goals, host))
+  urgent = urgent_room_wanted(@routes, goals, leases.size)
+  List.filled_by(leases.size, host => {
+    Ask { wanted: room_wanted(@routes, goals, host), urgent: urgent[host] }
+  })
 }
 
 // Whether each host that's in use has room for what's routed there, and for `more`.
@@ -334,6 +340,17 @@ fn room_wanted(routes: [Route], goals: [List<Size>], host: SiteId) -> Size {
     invariant 0 <= wanted - routed_to(routes[..flow], host) <= goals[..flow].sum(goal => goal.sum())
 
     wanted += max(route.routed[host], goals[flow][host])
+  }
+
+  wanted
+}
+
+// The part of that which is for urgent traffic, at each site.
+fn urgent_room_wanted(routes: [Route], goals: [List<Size>], site_count: Size) -> List<Size> {
+  var wanted = List<Size>.filled(site_count, 0)
+  for flow, route in routes {
+    if not route.flow.is_urgent { continue }
+    for host in route.hosts { wanted[host] += max(route.routed[host], goals[flow][host]) }
   }
 
   wanted

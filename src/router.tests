@@ -30,7 +30,8 @@ fn Router.run(edit self, ticks: Size, demand: [Size], near: Size, far: Size) -> 
 
 test "room is asked for, and nothing moves until it's promised" {
   var router = chat_and_bulk()
-  expect router.steer([60, 90], room_with(30, 99), steady([0, 0, 0])) == [0, 30, 20]
+  expect router.steer([60, 90], room_with(30, 99), steady([0, 0, 0])).map(ask => ask.wanted)
+    == [0, 30, 20]
   expect router.routes.all(route => route.away() == 0)
 }
 
@@ -76,7 +77,7 @@ test "traffic leaves a host that wants its room back for another, without going 
   ]
   _ = router.steer([100, 30], room_with(0, 99), leases)
   expect router.routes[1].routed == [0, 10, 20]
-  expect router.steer([100, 30], room_with(0, 99), leases) == [0, 0, 30]
+  expect router.steer([100, 30], room_with(0, 99), leases).map(ask => ask.wanted) == [0, 0, 30]
 }
 
 test "sensitive traffic takes over room from the rest, without waiting for calm" {
@@ -171,6 +172,12 @@ test "downloads that are all away give urgent traffic their room without coming 
   _ = router.tick([100, 0, 20], room_with(20, 99))
   expect List.filled_by(2, _ => router.tick([120, 0, 20], room_with(20, 99)))
     == [[0, 0, 20], [20, 0, 20]]
+}
+
+test "a request says how much of it is for urgent traffic" {
+  var router = api_video_and_bulk()
+  expect router.steer([90, 25, 40], room_with(30, 99), steady([0, 0, 0]))[1..]
+    == [Ask { wanted: 30, urgent: 15 }, Ask { wanted: 25, urgent: 0 }]
 }
 
 type Amount = Int where 0 <= it <= 120

@@ -208,13 +208,16 @@ fn Site.act_as_guest(edit self, conditions: Conditions, now: Tick) -> List<Messa
   }
 
   leases = @heard.map(host => host.lease(now))
-  wanted = @router.steer(conditions.demand, room, leases)
+  asks = @router.steer(conditions.demand, room, leases)
   prove unpromised(old @router.routes, leases) == @lapsed(old @router.routes, now)
 
   // Even a request for nothing is answered, so the site knows where there's room before it needs
   // any.
   until = now + @policy.lease_ticks
-  @hosts.map(to => Message { from: @id, to, body: :request(Request { wanted: wanted[to], until }) })
+  @hosts.map(to => {
+    request = Request { wanted: asks[to].wanted, urgent: asks[to].urgent, until }
+    Message { from: @id, to, body: :request(request) }
+  })
 }
 
 // Lends only what's been spare all through the recent ticks, so that a short dip in this site's
