@@ -3,6 +3,7 @@ import ./messages { Offer, Request }
 import ./promises { Promise, Promises }
 import ./scenario { SiteId, Tick }
 import ./sharing { share_evenly, share_urgent_first }
+import ./taking
 
 // Each list has an entry for each site.
 pub type Lender {
@@ -59,7 +60,14 @@ pub spec fn Lender.is_renewed_by(self, offers: [Offer?], now: Tick, tick: Tick) 
 }
 
 // Returns an offer for each guest whose request is still current, and none for the other sites.
-pub fn Lender.lend(edit self, spare: Size, now: Tick, until: Tick) -> List<Offer?> {
+// Nobody may take room from a site that's closing.
+pub fn Lender.lend(
+  edit self,
+  spare: Size,
+  now: Tick,
+  until: Tick,
+  is_closing: Bool = false,
+) -> List<Offer?> {
   require now < until
 
   // Room is never promised twice, for this tick or for any to come. The promises for a tick grow
@@ -125,7 +133,18 @@ pub fn Lender.lend(edit self, spare: Size, now: Tick, until: Tick) -> List<Offer
   fits_at = @first_fit(spare, now, until)
   is_overbooked = fits_at > now
   held = @held_at(fits_at)
-  amounts = @decide(spare, now, fits_at)
+  wanted = @requests.map(request => if now < request.until { request.wanted } else { Size(0) })
+  needed = @requests.map(request => {
+    if now < request.until and not is_closing { request.needed } else { Size(0) }
+  })
+
+  // What's taken from ordinary traffic is cut at once, and promised again only when it's free.
+  var amounts = @decide(wanted, spare, now, fits_at)
+  due = taking.due(spare, amounts, @requests, needed)
+  if due != amounts { amounts = @decide(due, spare, now, fits_at) }
+  most_due = taking.most_due(spare, amounts, @requests, needed, held)
+  not_due = spare - due.sum()
+
   @regained = if is_overbooked {
     @regained_with(amounts, held)
   } else {
@@ -149,13 +168,16 @@ pub fn Lender.lend(edit self, spare: Size, now: Tick, until: Tick) -> List<Offer
 
     // A guest asks for no more than it last heard was available, so its request may date from
     // before it regained its room. Repeating that low figure would send its traffic home again.
-    available = if is_overbooked {
+    could_have = if is_overbooked {
       max(amount, @regained[guest])
     } else {
       max(amount, held[guest]) + free
     }
 
-    some(Offer { promise: Promise { amount, until }, available })
+    // A guest isn't told of room that's about to change hands.
+    available = min(could_have, amount + not_due)
+    takeable = if is_closing { 0 } else { max(most_due[guest] - available, 0) }
+    some(Offer { promise: Promise { amount, until }, available, takeable })
   })
 }
 
@@ -200,7 +222,8 @@ fn Lender.first_fit(self, spare: Size, now: Tick, until: Tick) -> Tick {
 
 // Returns what to promise each guest. A new promise outlasts the old ones, so the room that a guest
 // can count as its own is what it still holds once the site is no longer overbooked.
-fn Lender.decide(self, spare: Size, now: Tick, fits_at: Tick) -> List<Size> {
+fn Lender.decide(self, asked: [Size], spare: Size, now: Tick, fits_at: Tick) -> List<Size> {
+  require asked.size == @promised.size
   claim result.size == @promised.size and result.sum() <= spare
   claim every later: Tick {
     if now <= later < fits_at { @in_force_with(result, later) <= @in_force(later) }
@@ -213,21 +236,20 @@ fn Lender.decide(self, spare: Size, now: Tick, fits_at: Tick) -> List<Size> {
   }
 
   claim every guest, amount in result {
-    min(@asked(guest, now), @promised[guest].room_at(fits_at)) <= amount
-      or @in_force(fits_at) > spare
+    min(asked[guest], @promised[guest].room_at(fits_at)) <= amount or @in_force(fits_at) > spare
   }
 
-  claim every guest, amount in result { amount <= @asked(guest, now) }
+  claim every guest, amount in result { amount <= asked[guest] }
   claim @in_force_with(result, fits_at) >= spare or every guest, amount in result {
     amount
       >= if fits_at > now {
-        min(@asked(guest, now), @promised[guest].room_at(fits_at - 1))
+        min(asked[guest], @promised[guest].room_at(fits_at - 1))
       } else {
-        @asked(guest, now)
+        asked[guest]
       }
   }
 
-  var wanted = @requests.map(request => if now < request.until { request.wanted } else { Size(0) })
+  var wanted = copy asked
   urgent = @requests.map(request => request.urgent)
   held = @held_at(fits_at)
   if fits_at > now {

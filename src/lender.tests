@@ -125,6 +125,80 @@ test "so does one that's closing" {
   expect lender.may_keep(30, 1) == [0, 15, 15]
 }
 
+// Guest 0's traffic is ordinary, and each of the others asks to take what it wants.
+fn Lender.taking_round(
+  edit self,
+  now: Tick,
+  spare: Size,
+  wanted: [Size],
+  is_closing: Bool = false,
+) -> List<Offer> {
+  for guest, amount in wanted {
+    needed = if guest == 0 { 0 } else { amount }
+    @hear(guest, Request { wanted: amount, urgent: needed, needed, until: now + lease })
+  }
+
+  @lend(spare, now, now + lease, is_closing).filter_map(offer => offer)
+}
+
+fn amounts_of(offers: [Offer]) -> List<Size> { offers.map(offer => offer.promise.amount) }
+
+test "ordinary traffic is cut at once, and its room changes hands when the promise runs out" {
+  var lender = Lender.new(2)
+  expect lender.taking_round(0, 40, [40, 0]).map(offer => offer.takeable) == [0, 40]
+  rounds = [1, 2, 3].map(now => lender.taking_round(now, 40, [40, 30]))
+  expect rounds.map(offers => amounts_of(offers)) == [[10, 0], [10, 0], [10, 30]]
+  expect rounds.map(offers => offers[0].available) == [10, 10, 10]
+}
+
+test "sites that take share evenly, whichever asked first, and are told their shares" {
+  var lender = Lender.new(3)
+  _ = lender.taking_round(0, 41, [41, 0, 0])
+
+  // Guest 0 still holds the room, so urgent traffic of its own could have all of it.
+  expect lender.taking_round(1, 41, [41, 0, 40]).map(offer => offer.takeable) == [40, 21, 41]
+  expect lender.taking_round(2, 41, [41, 21, 40]).map(offer => offer.takeable) == [41, 21, 20]
+
+  // The last unit was still promised to guest 0 at tick 1, so it comes free a tick after the rest.
+  expect [3, 4].map(now => amounts_of(lender.taking_round(now, 41, [0, 21, 20])))
+    == [[0, 20, 20], [0, 21, 20]]
+}
+
+test "urgent traffic's room can't be taken" {
+  var lender = Lender.new(3)
+  _ = lender.taking_round(0, 40, [10, 30, 0])
+  expect amounts_of([1, 2, 3].map(now => lender.taking_round(now, 40, [10, 30, 40]))[2])
+    == [0, 30, 10]
+}
+
+test "nobody is cut for room that's about to come free" {
+  var lender = Lender.new(3)
+  _ = lender.taking_round(0, 60, [30, 30, 0])
+  offers = lender.taking_round(1, 60, [30, 0, 25])
+  expect amounts_of(offers) == [30, 0, 0] and offers[1].available == 5
+}
+
+test "the cut ends if the need is over before the room has changed hands" {
+  var lender = Lender.new(2)
+  _ = lender.taking_round(0, 40, [40, 0])
+  _ = lender.taking_round(1, 40, [40, 30])
+  expect amounts_of(lender.taking_round(2, 40, [40, 0])) == [40, 0]
+}
+
+test "a busy host cuts for itself and for urgent traffic at once" {
+  var lender = Lender.new(2)
+  _ = lender.taking_round(0, 60, [60, 0])
+  expect [1, 2, 3].map(now => amounts_of(lender.taking_round(now, 40, [60, 30])))
+    == [[10, 0], [10, 0], [10, 30]]
+}
+
+test "nothing is taken from a closing host" {
+  var lender = Lender.new(2)
+  _ = lender.taking_round(0, 40, [40, 0])
+  offers = lender.taking_round(1, 40, [40, 30], is_closing: true)
+  expect amounts_of(offers) == [40, 0] and offers[1].takeable == 0
+}
+
 type Amount = Int where 0 <= it <= 100
 data Round { spare: Amount?, wanted: [Amount; 2] }
 

@@ -18,11 +18,14 @@ pub data Request {
   until: Tick,
   // How much of it is for urgent traffic.
   urgent: Size = 0,
-} where urgent <= wanted
+  // If the guest asks to take room, all that its urgent requests need there not to be refused.
+  needed: Size = 0,
+} where needed <= urgent <= wanted
 
 // From a host to a guest. `available` is how much the guest could have in all, if it asked. That's
 // only a hint, since other guests are told of the same free room. A host that's closing says 0,
 // and gives `may_keep` in its place: how much of the guest's traffic it doesn't need the room of.
 // That promises nothing, so traffic stays only in room that has been promised too.
-pub data Offer { promise: Promise, available: Size, may_keep: Size = 0 }
+// `takeable` is another hint: how much more than `available` its urgent traffic could take.
+pub data Offer { promise: Promise, available: Size, may_keep: Size = 0, takeable: Size = 0 }
   where available == 0 or may_keep == 0

@@ -238,8 +238,9 @@ fn Site.act_as_host(edit self, conditions: Conditions, now: Tick) -> List<Messag
   spare = spare_room(@policy, conditions)
   @spare.record(spare)
   lendable = if @is_emptying(conditions) { spare } else { @spare.lowest() }
-  var offers = @lender.lend(lendable, now, now + @policy.lease_ticks)
-  if is_closing(@policy, conditions) {
+  closing = is_closing(@policy, conditions)
+  var offers = @lender.lend(lendable, now, now + @policy.lease_ticks, closing)
+  if closing {
     // It keeps renewing its promises while it can, and after that, it still holds the earlier ones.
     for guest, may_keep in @lender.may_keep(room_below_target(@policy, conditions), now) {
       offers[guest] = offers[guest].map(made => Offer { ..made, available: 0, may_keep })

@@ -1,0 +1,50 @@
+// How a host takes room from ordinary traffic, for urgent traffic that would be refused without it.
+// Each list has an entry for each guest.
+import ./messages { Request }
+import ./sharing { share_evenly, share_urgent_first }
+
+// Given the `amounts` that the guests would be promised otherwise, returns what each is due once
+// the old promises have run out. Room that nobody wants any more is used before anyone is cut.
+pub fn due(spare: Size, amounts: [Size], requests: [Request], needed: [Size]) -> List<Size> {
+  require amounts.size == requests.size == needed.size and amounts.sum() <= spare
+
+  kept = urgent_parts(amounts, requests)
+  short = shortfalls(amounts, needed)
+  others = List<Size>.filled_by(amounts.size, guest => amounts[guest] - kept[guest] + short[guest])
+  rest = share_urgent_first(spare - kept.sum(), others, short)
+  List.filled_by(amounts.size, guest => kept[guest] + rest[guest])
+}
+
+// Returns the most that each guest's urgent traffic would be due, however much it needed. That's
+// the room that the guest has `held`, and an even share of what no other urgent traffic has.
+pub fn most_due(
+  spare: Size,
+  amounts: [Size],
+  requests: [Request],
+  needed: [Size],
+  held: [Size],
+) -> List<Size> {
+  kept = urgent_parts(amounts, requests)
+  short = shortfalls(amounts, needed)
+  takers = List<Size>.filled_by(short.size, guest => guest).filter(guest => short[guest] > 0)
+  not_urgent = spare - kept.sum()
+  List.filled_by(amounts.size, guest => {
+    most = kept[guest] + not_urgent
+    own = max(amounts[guest], held[guest])
+    if own >= most or takers.is_empty() { return most }
+
+    // Its place among the others decides who gets any odd units.
+    before = takers.filter(other => other < guest).map(other => short[other])
+    after = takers.filter(other => other > guest).map(other => short[other])
+    contested: Size = most - own
+    own + share_evenly(contested, before + [contested] + after)[before.size]
+  })
+}
+
+fn urgent_parts(amounts: [Size], requests: [Request]) -> List<Size> {
+  List.filled_by(amounts.size, guest => min(amounts[guest], requests[guest].urgent))
+}
+
+fn shortfalls(amounts: [Size], needed: [Size]) -> List<Size> {
+  List.filled_by(amounts.size, guest => max(needed[guest] - amounts[guest], 0))
+}
