@@ -561,6 +561,108 @@ test "a busy host takes back ordinary traffic's room before urgent traffic's" wi
   WithUrgent { ticks: 35, sites, regions }.expect_output(output)
 }
 
+test "urgent traffic takes the nearby room, and the downloads go farther" with scenarios {
+  output = """
+    region  class  demand   east   west    hub  far  refused
+    e       bulk    5,600  4,000      -    950  470      180
+    w       api     4,600      -  4,000    320    -      280
+    total          10,200  4,000  4,000  1,270  470      460
+
+    messages: 237 sent, 0 lost, 0 repeated
+    urgent: 280 of 4,600 refused
+
+    """
+  sites = steady_sites([("east", 100), ("west", 100), ("hub", 40), ("far", 100)])
+  hosts = `, "hub": 10, "far": 90`
+  regions = [
+    region("east", hosts, `"bulk": 140`, []),
+    region("west", hosts, `"api": 100`, [(20, `"api": 130`)]),
+  ]
+  WithUrgent { ticks: 40, sites, regions }.expect_output(output)
+}
+
+test "ordinary guests are cut evenly, and get the room back when the need is over" with scenarios {
+  output = """
+    region  class  demand   east  south   west    hub  refused
+    e       bulk   12,000  8,000      -      -  2,525    1,475
+    s       bulk    8,800      -  8,000      -    760       40
+    w       api     8,600      -      -  7,625    695      280
+    total          29,400  8,000  8,000  7,625  3,980    1,795
+
+    messages: 477 sent, 0 lost, 0 repeated
+    urgent: 280 of 8,600 refused
+
+    """
+  sites = steady_sites([("east", 100), ("south", 100), ("west", 100), ("hub", 60)])
+  regions = [
+    region("east", near_hub, `"bulk": 150`, []),
+    region("south", near_hub, `"bulk": 110`, []),
+    region("west", near_hub, `"api": 100`, [(20, `"api": 130`), (40, `"api": 100`)]),
+  ]
+  WithUrgent { ticks: 80, sites, regions }.expect_output(output)
+}
+
+test "being over its target isn't enough for a site to take room" with scenarios {
+  output = """
+    region  class  demand   east   west    hub  refused
+    e       bulk    5,400  3,830      -  1,490       80
+    w       api     4,350      -  4,200     60       90
+    total           9,750  3,830  4,200  1,550      170
+
+    messages: 178 sent, 0 lost, 0 repeated
+    urgent: 90 of 4,350 refused
+
+    """
+  sites = steady_sites([("east", 100), ("west", 100), ("hub", 50)])
+  regions = [
+    region("east", near_hub, `"bulk": 120`, []),
+    region("west", near_hub, `"api": 80`, [(15, `"api": 100`), (30, `"api": 110`)]),
+  ]
+  WithUrgent { ticks: 45, target_percent: 80, sites, regions }.expect_output(output)
+}
+
+test "a site uses its own downloads' room before it takes any" with scenarios {
+  output = """
+    region  class  demand   east   west    hub  refused
+    e       bulk    4,200  3,500      -    490      210
+    w       api     3,950      -  3,500    360       90
+    w       bulk      700      -      -    320      380
+    total           8,850  3,500  3,500  1,170      680
+
+    messages: 138 sent, 0 lost, 0 repeated
+    urgent: 90 of 3,950 refused
+
+    """
+  sites = steady_sites([("east", 100), ("west", 100), ("hub", 40)])
+  regions = [
+    region("east", near_hub, `"bulk": 120`, []),
+    region("west", near_hub, `"api": 100, "bulk": 20`, [(20, `"api": 130`)]),
+  ]
+  WithUrgent { ticks: 35, sites, regions }.expect_output(output)
+}
+
+test "urgent traffic gets free room first, and keeps it from a more sensitive class"
+    with scenarios {
+  output = """
+    region  class  demand   east  south   west    hub  refused
+    e       bulk    5,600  4,000      -      -    180    1,420
+    s       video   5,200      -  4,000      -  1,070      130
+    w       api     4,600      -      -  4,000    110      490
+    total          15,400  4,000  4,000  4,000  1,360    2,040
+
+    messages: 237 sent, 0 lost, 0 repeated
+    urgent: 620 of 9,800 refused
+
+    """
+  sites = steady_sites([("east", 100), ("south", 100), ("west", 100), ("hub", 40)])
+  regions = [
+    region("east", near_hub, `"bulk": 140`, []),
+    region("south", near_hub, `"video": 130`, []),
+    region("west", near_hub, `"api": 100`, [(20, `"api": 130`)]),
+  ]
+  WithUrgent { ticks: 40, sites, regions }.expect_output(output)
+}
+
 // The tests below read the printed tables back, and compare them with the run's own tallies.
 
 fn read_cell(cell: Str) -> Int {

@@ -9,6 +9,7 @@ pub data Traffic {
   hosts: List<SiteId>,
   // How much of it goes to each site now.
   routed: List<Size>,
+  is_urgent: Bool = false,
 }
 
 pub data Room {
@@ -20,6 +21,8 @@ pub data Room {
   target: Size,
   // What each other site could lend.
   available: List<Size>,
+  // How much more each host could take from ordinary traffic, for this site's urgent traffic.
+  takeable: List<Size> = [],
   // How much of the traffic that's already there may stay at each closing host.
   may_keep: List<Size>,
   // The room at home that the site's own guests are using.

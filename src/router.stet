@@ -9,6 +9,7 @@ import ./steps {
   are_same_ways, came_home, is_no_more_than, keeps_used_room, left_hosts, moved_out, moves_add_up,
   moves_out_one_raise, routed_away, routed_to, totals_are_no_more,
 }
+import ./urgent
 
 pub type Router {
   pub readonly policy: Policy,
@@ -26,8 +27,8 @@ pub data Lease {
   renewed: Size,
 } where renewed <= held
 
-// The room to ask a host for, and how much of that is for urgent traffic.
-pub data Ask { wanted: Size, urgent: Size } where urgent <= wanted
+// The room to ask a host for. The amounts are those of a Request.
+pub data Ask { wanted: Size, urgent: Size, needed: Size = 0 } where needed <= urgent <= wanted
 
 // `flows` is in order of class, the most delay-sensitive first.
 pub fn Router.new(policy: Policy, flows: [Frozen<Flow>]) -> Router {
@@ -78,7 +79,13 @@ pub fn Router.steer(edit self, demand: [Size], room: Room, leases: [Lease]) -> L
   spec promised = @routes
 
   traffic = List.filled_by(@routes.size, flow => {
-    Traffic { demand: demand[flow], hosts: @routes[flow].hosts, routed: @routes[flow].routed }
+    route = @routes[flow]
+    Traffic {
+      demand: demand[flow],
+      hosts: route.hosts,
+      routed: route.routed,
+      is_urgent: route.flow.is_urgent,
+    }
   })
 
   prove traffic.sum(each => each.demand) == demand.sum()
@@ -104,9 +111,12 @@ pub fn Router.steer(edit self, demand: [Size], room: Room, leases: [Lease]) -> L
   move_out(edit @routes, goals, leases, overflow, @policy.step)
   proof moves_add_up(old @routes, promised, used, kept, @routes, demand)
 
-  urgent = urgent_room_wanted(@routes, goals, leases.size)
+  planned = urgent_room_wanted(@routes, goals, leases.size)
+  needed = urgent.room_needed(traffic, room)
   List.filled_by(leases.size, host => {
-    Ask { wanted: room_wanted(@routes, goals, host), urgent: urgent[host] }
+    more = max(needed[host] - planned[host], 0)
+    wanted = room_wanted(@routes, goals, host) + more
+    Ask { wanted, urgent: planned[host] + more, needed: needed[host] }
   })
 }
 

@@ -30,6 +30,8 @@ pub fn Seating.limit(edit self, flow: Size, site: SiteId, most: Size) {
   @limits[(flow, site)] = most
 }
 
+pub fn Seating.add_room(edit self, site: SiteId, amount: Size) { @free[site] += amount }
+
 // How much of `amount` a flow's limit lets it add at a site.
 fn Seating.allowed(self, flow: Size, site: SiteId, amount: Size) -> Size {
   claim result <= amount

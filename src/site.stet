@@ -7,7 +7,7 @@ import ./policy { Policy }
 import ./promises { Promise, Promises }
 import ./recent { Recent, least }
 import ./route { Route }
-import ./router { Lease, Router, unpromised }
+import ./router { Ask, Lease, Router, unpromised }
 import ./scenario { Flow, SiteId, Tick }
 import ./steps { are_same_ways, came_home, left_hosts, moved_out, routed_to }
 
@@ -203,6 +203,7 @@ fn Site.act_as_guest(edit self, conditions: Conditions, now: Tick) -> List<Messa
     capacity_now: conditions.capacity,
     target: @policy.target(capacity),
     available: @heard.map(host => host.available(now)),
+    takeable: @heard.map(host => host.takeable(now)),
     may_keep: @heard.map(host => host.may_keep(now)),
     guests: @lender.in_use(now).sum(),
   }
@@ -215,8 +216,8 @@ fn Site.act_as_guest(edit self, conditions: Conditions, now: Tick) -> List<Messa
   // any.
   until = now + @policy.lease_ticks
   @hosts.map(to => {
-    request = Request { wanted: asks[to].wanted, urgent: asks[to].urgent, until }
-    Message { from: @id, to, body: :request(request) }
+    Ask { wanted, urgent, needed } = asks[to]
+    Message { from: @id, to, body: :request(Request { wanted, urgent, needed, until }) }
   })
 }
 
@@ -289,6 +290,10 @@ fn HeardFromHost.add(edit self, offer: Offer, now: Tick) {
 
 fn HeardFromHost.available(self, now: Tick) -> Size {
   if now < @newest.promise.until { @newest.available } else { 0 }
+}
+
+fn HeardFromHost.takeable(self, now: Tick) -> Size {
+  if now < @newest.promise.until { @newest.takeable } else { 0 }
 }
 
 fn HeardFromHost.may_keep(self, now: Tick) -> Size {
