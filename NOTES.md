@@ -66,6 +66,8 @@
 - A host that needs its room back cuts ordinary traffic evenly, and only then urgent traffic, evenly
   too. They leave in steps, without waiting for calm, for another host or else for home. So does
   traffic whose room is taken.
+- A site whose room is cut withdraws its ordinary traffic first. After a calm, it may still put that
+  in the place of its own urgent traffic that fits at home, as rule 6 has it.
 - A guest that has let its room go, or has gone unheard, gets it back from a busy host only if the
   promises to the others leave it free.
 - A change of capacity comes without notice, unlike maintenance, so it can break a promise: rule

@@ -89,9 +89,10 @@ pub fn Router.steer(edit self, demand: [Size], room: Room, leases: [Lease]) -> L
   })
 
   prove traffic.sum(each => each.demand) == demand.sum()
-  goals = closing.plan(traffic, room)
+  var goals = closing.plan(traffic, room)
   for flow, goal in goals { @needs[flow].record(goal.sum()) }
   recent_needs = @needs.map(need => need.highest())
+  urgent.keep_at_cut_hosts(edit goals, traffic, room)
 
   drop_unused(edit @routes, goals, recent_needs, demand)
   spec used = @routes

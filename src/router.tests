@@ -180,6 +180,21 @@ test "a request says how much of it is for urgent traffic" {
     == [Ask { wanted: 30, urgent: 15 }, Ask { wanted: 25, urgent: 0 }]
 }
 
+test "ordinary traffic leaves a host that cuts, even if the urgent traffic would fit at home" {
+  var router = api_video_and_bulk()
+  room = Room { ..room_with(70, 0), target: 80 }
+  for _ in 0..4 { _ = router.tick([100, 0, 50], room) }
+  var leases = steady([0, 70, 0])
+  leases[1].renewed = 40
+  away = List.filled_by(4, _ => {
+    _ = router.steer([100, 0, 50], Room { ..room, available: [0, 40, 0] }, leases)
+    router.routes.map(route => route.away())
+  })
+
+  // After the calm, they start to change places, so that the least sensitive traffic is away.
+  expect away == [[20, 0, 30], [20, 0, 20], [15, 0, 25], [10, 0, 30]]
+}
+
 type Amount = Int where 0 <= it <= 120
 data Pressure { chat: Amount, bulk: Amount, near: Amount, far: Amount }
 

@@ -25,3 +25,27 @@ pub fn room_needed(traffic: [Traffic], room: Room) -> List<Size> {
     if seated > everywhere[site] { seated } else { 0 }
   })
 }
+
+// A plan would sooner have urgent traffic at home than ordinary traffic. But where a host has cut
+// this site's room, it's the ordinary traffic that leaves, so urgent traffic keeps its place there.
+pub fn keep_at_cut_hosts(edit goals: [List<Size>], traffic: [Traffic], room: Room) {
+  claim goals.sum(goal => goal.sum()) == (old goals).sum(goal => goal.sum())
+
+  for flow, each in traffic {
+    if not each.is_urgent { continue }
+    var returning = min(each.routed.sum(), each.demand) - goals[flow].sum()
+    for host in each.hosts {
+      if returning <= 0 { break }
+      is_cut = 0 < room.available[host] < traffic.sum(other => other.routed[host])
+      if not is_cut { continue }
+      for other in reverse 0..traffic.size {
+        leaving = min(returning, each.routed[host] - goals[flow][host])
+        amount = min(leaving, goals[other][host])
+        if traffic[other].is_urgent or amount <= 0 { continue }
+        goals[other][host] -= amount
+        goals[flow][host] += amount
+        returning -= amount
+      }
+    }
+  }
+}
