@@ -49,6 +49,8 @@
 - Traffic stays at a closing host as far as its site would otherwise refuse requests, until its
   promise runs out. With no messages lost or late, that's the tick when the host closes. Where
   there's a choice, the least sensitive traffic stays, and at the nearest host.
+- Urgent traffic that won't fit at home doesn't stay at a closing host just so that ordinary traffic
+  from home can have the room at an open one.
 - The rest leaves in steps, without waiting for calm: whatever another host has room for, and
   whatever fits in its home's capacity, even above the target. A home that's emptying has no room.
   Room that other traffic, or the home's guests, have still to leave counts once they've left it.

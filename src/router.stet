@@ -90,6 +90,7 @@ pub fn Router.steer(edit self, demand: [Size], room: Room, leases: [Lease]) -> L
 
   prove traffic.sum(each => each.demand) == demand.sum()
   var goals = closing.plan(traffic, room)
+  urgent.leave_closing_hosts(edit goals, traffic, room)
   for flow, goal in goals { @needs[flow].record(goal.sum()) }
   recent_needs = @needs.map(need => need.highest())
   urgent.keep_at_cut_hosts(edit goals, traffic, room)

@@ -251,6 +251,63 @@ test "guests give a busy closing host its room evenly and in steps, right up to 
   expect away[busy + 2..40].all(amounts => amounts == [30, 30]) and away[40] == [0, 0]
 }
 
+// East's downloads fill Hub from the start. From 10, West's api is 30 over its capacity, and goes
+// to Rome, which is closed from 50.
+fn api_at_rome() -> Scenario {
+  source = """
+    \{
+      "ticks": 60,
+      "policy": \{"step": 20, "return_step": 5, "target_percent": 100},
+      "classes": \{"api": \{"limit_ms": 30, "urgent": true}, "bulk": \{"limit_ms": 200}},
+      "sites": \{
+        "east": \{"capacity": 100},
+        "west": \{"capacity": 100},
+        "hub": \{"capacity": 40},
+        "rome": \{"capacity": 30, "maintenance": [\{"from": 50, "until": 60}]}
+      },
+      "regions": \{
+        "e": \{"home": "east", "delay_ms": \{"east": 5, "hub": 10}, "demand": \{"bulk": 140}},
+        "w": \{
+          "home": "west", "delay_ms": \{"west": 5, "hub": 10, "rome": 20},
+          "demand": \{}, "changes": [\{"at": 10, "demand": \{"api": 130, "bulk": 50}}]
+        }
+      }
+    }
+    """
+  scenario_file.parse(source)
+}
+
+test "urgent traffic at a closing host takes room in time, and its site's downloads get none" {
+  ticks = run(api_at_rome())
+
+  // Rome's notice starts at 30. West hears of it and asks at 31, and Hub promises at 39.
+  expect ticks[39..42].map(tallies => tallies[1].served)
+    == [[0, 100, 0, 30], [0, 100, 20, 10], [0, 100, 30, 0]]
+  expect ticks[13..].all(tallies => tallies[1].refused == 0 and sent_away(tallies[2]) == 0)
+  expect ticks[34..].all(tallies => sent_away(tallies[0]) == 10)
+}
+
+test "no room is taken from a closing host" {
+  var scenario = api_at_rome()
+  scenario.sites[2].maintenance = [Period { from: each(21..45), until: 60 }]
+  scenario.sites[3].capacity = schedule([])
+  closes = scenario.sites[2].maintenance[0].from
+  scenario.policy.notice_ticks = closes - 11
+  ticks = run(scenario)
+  expect ticks[5..closes].all(tallies => sent_away(tallies[0]) == 40)
+  expect ticks.all(tallies => sent_away(tallies[1]) == 0)
+}
+
+test "a home that's emptying takes room for all its urgent traffic" {
+  var scenario = api_at_rome()
+  scenario.sites[1].maintenance = [Period { from: 50, until: 60 }]
+  scenario.sites[3].capacity = schedule([])
+  scenario.demands[1].requests = schedule([(0, 25)])
+  away = run(scenario).map(tallies => tallies.map(sent_away))
+  expect away[38..41] == [[15, 0, 0], [15, 20, 0], [15, 25, 0]]
+  expect away[41..].all(amounts => amounts == [15, 25, 0])
+}
+
 // The tests below watch random scenarios from outside, and work from the scenario's own numbers.
 
 fn Simulation.routes(self) -> List<Route> { @sites.flat_map(site => site.router.routes) }

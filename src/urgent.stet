@@ -1,5 +1,6 @@
 // What a site's plan adds for its urgent traffic.
 import ./planner { Room, Traffic }
+import ./scenario { SiteId }
 import ./seating { Seating }
 
 // Returns the room that urgent traffic needs at each host where it has to take some, and 0 for the
@@ -48,4 +49,54 @@ pub fn keep_at_cut_hosts(edit goals: [List<Size>], traffic: [Traffic], room: Roo
       }
     }
   }
+}
+
+// A plan would leave urgent traffic at a closing host, and send ordinary traffic from home to the
+// room that was taken for it. So urgent traffic that won't fit at home gets that room instead.
+pub fn leave_closing_hosts(edit goals: [List<Size>], traffic: [Traffic], room: Room) {
+  claim goals.sum(goal => goal.sum()) <= (old goals).sum(goal => goal.sum())
+
+  var homeless = -room.capacity
+  for flow, each in traffic {
+    if not each.is_urgent { continue }
+    homeless += each.demand - each.hosts.sum(host => {
+      if room.available[host] > 0 { goals[flow][host] } else { 0 }
+    })
+  }
+
+  for flow, each in traffic {
+    if not each.is_urgent or homeless <= 0 { continue }
+    for closing in each.hosts {
+      if room.may_keep[closing] == 0 { continue }
+      for host in each.hosts {
+        amount = hold_back_ordinary(edit goals, traffic, host, min(goals[flow][closing], homeless))
+        goals[flow][closing] -= amount
+        goals[flow][host] += amount
+        homeless -= amount
+      }
+    }
+  }
+}
+
+// Keeps at home up to `most` of the ordinary traffic that was still to leave it for `host`, the
+// least sensitive first. Returns how much that was.
+fn hold_back_ordinary(
+  edit goals: [List<Size>],
+  traffic: [Traffic],
+  host: SiteId,
+  most: Size,
+) -> Size {
+  claim result <= most
+  claim goals.sum(goal => goal.sum()) <= (old goals).sum(goal => goal.sum())
+
+  var left = most
+  for flow, each in reverse traffic {
+    to_come = min(goals[flow][host] - each.routed[host], left)
+    if each.is_urgent or to_come <= 0 { continue }
+    amount = max(min(to_come, goals[flow].sum() - each.routed.sum()), 0)
+    goals[flow][host] -= amount
+    left -= amount
+  }
+
+  most - left
 }

@@ -1,5 +1,3 @@
-import ./scenario { SiteId }
-
 // In these tests, site 0 is home, with room for 100.
 
 fn room_with(available: [Size; 2], takeable: [Size; 2]) -> Room {
