@@ -89,7 +89,7 @@ fn wait_for_room_at_home(edit goals: [List<Size>], traffic: [Traffic], room: Roo
   })
 
   for flow, each in reverse traffic {
-    var returning = min(each.routed.sum(), each.demand) - goals[flow].sum()
+    var returning = each.returning(goals[flow])
     for host in each.hosts {
       could_stay = min(each.routed[host] - goals[flow][host], unused[host])
       amount = min(min(returning, could_stay), load - room.capacity)

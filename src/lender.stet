@@ -140,10 +140,14 @@ pub fn Lender.lend(
 
   // What's taken from ordinary traffic is cut at once, and promised again only when it's free.
   var amounts = @decide(wanted, spare, now, fits_at)
-  due = taking.due(spare, amounts, @requests, needed)
-  if due != amounts { amounts = @decide(due, spare, now, fits_at) }
+  var handover: Handover? = none
+  if taking.shortfalls(amounts, needed).any(amount => amount > 0) {
+    planned = @plan_handover(amounts, needed, spare, fits_at, until)
+    amounts = @decide(planned.due, spare, now, fits_at)
+    handover = planned
+  }
+
   most_due = taking.most_due(spare, amounts, @requests, needed, held)
-  not_due = spare - due.sum()
 
   @regained = if is_overbooked {
     @regained_with(amounts, held)
@@ -175,7 +179,12 @@ pub fn Lender.lend(
     }
 
     // A guest isn't told of room that's about to change hands.
-    available = min(could_have, amount + not_due)
+    available = if handover is some(planned) {
+      min(could_have, planned.most[guest])
+    } else {
+      could_have
+    }
+
     takeable = if is_closing { 0 } else { max(most_due[guest] - available, 0) }
     some(Offer { promise: Promise { amount, until }, available, takeable })
   })
@@ -267,6 +276,35 @@ fn Lender.decide(self, asked: [Size], spare: Size, now: Tick, fits_at: Tick) -> 
   prove @in_force_with(amounts, fits_at) >= amounts.sum()
 
   amounts
+}
+
+// What each guest is due once room has changed hands, and the most that it could have by then.
+data Handover { due: List<Size>, most: List<Size> }
+
+// Cuts the ordinary traffic in `amounts`, to make room for the urgent traffic that's `needed`. That
+// goes by what's promised for the first tick when there's room for it, so that no later promise can
+// put the tick off, and so that nobody is cut for room that will be free by then.
+fn Lender.plan_handover(
+  self,
+  amounts: [Size],
+  needed: [Size],
+  spare: Size,
+  from: Tick,
+  until: Tick,
+) -> Handover {
+  urgent = taking.urgent_due(spare, amounts, @requests, needed)
+  wait =
+    (until - from).partition_point(ahead => larger_of(@held_at(from + ahead), urgent).sum() > spare)
+  held = larger_of(@held_at(from + wait), urgent)
+  due = allot(spare, larger_of(amounts, urgent), held, List.filled(held.size, 0))
+
+  own = larger_of(due, held)
+  free = spare - own.sum()
+  Handover { due, most: own.map(amount => amount + free) }
+}
+
+fn larger_of(first: [Size], second: [Size]) -> List<Size> {
+  List.filled_by(first.size, index => max(first[index], second[index]))
 }
 
 // What would be in force in a tick if each guest were also promised its amount.

@@ -12,6 +12,9 @@ pub data Traffic {
   is_urgent: Bool = false,
 }
 
+// How many of its requests `goal` brings home. It's negative if more of them are to leave.
+pub fn Traffic.returning(self, goal: [Size]) -> Int { min(@routed.sum(), @demand) - goal.sum() }
+
 pub data Room {
   home: SiteId,
   capacity: Size,

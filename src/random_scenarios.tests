@@ -115,6 +115,46 @@ pub fn closing_hosts_scenario(seed: Int) -> Scenario {
   scenario
 }
 
+// Makes a scenario's most sensitive class urgent, and sometimes the next one too.
+pub fn with_urgent_classes(take scenario: Scenario) -> Scenario {
+  most_ms = if scenario.faults.seed % 2 == 0 { 20 } else { 40 }
+  for edit demand in scenario.demands {
+    demand.flow =
+      Frozen.of(Flow { ..demand.flow.value, is_urgent: demand.flow.limit_ms <= most_ms })
+  }
+
+  Scenario { ..scenario, has_urgent_class: true }
+}
+
+// Several sites compete for the first few, whose room is mostly lent to ordinary traffic by the
+// time that urgent demand rises.
+pub fn contested_scenario(seed: Int) -> Scenario {
+  var scenario = random_scenario(seed), rng = random.new(seed)
+  host_count = rng.between(1, 3)
+  site_count = host_count + rng.between(2, 4)
+  scenario.sites = List.filled_by(site_count, id => {
+    capacity = schedule(edit rng, if id < host_count { 120 } else { 40 }, rng.below(3) / 2)
+    SiteSetup { name: "site {id}", capacity, maintenance: [] }
+  })
+
+  scenario.demands = []
+  for region in 0..site_count + rng.below(3) {
+    home = if region < site_count { region } else { rng.between(host_count, site_count - 1) }
+    delays_ms = List<Size?>.filled_by(site_count, site => {
+      if site == home { 5 } else if site < host_count { 5 * rng.between(1, 10) } else { none }
+    })
+
+    for limit_ms in [20, 40, 60] {
+      flow = Flow { region: "region {region}", class: "{limit_ms}", limit_ms, home, delays_ms }
+      var requests = schedule(edit rng, if home < host_count { 15 } else { 50 }, rng.below(4))
+      if limit_ms < 60 { requests.changes[0].amount /= 8 }
+      scenario.demands.push(Demand { flow: Frozen.of(flow), requests })
+    }
+  }
+
+  with_urgent_classes(scenario)
+}
+
 fn jumpy(edit rng: Rng, first: Size, least: Size, most: Size) -> Schedule {
   var changes: List<Change> = [Change { at: 0, amount: first }]
   for at in last_change - 10..last_change {

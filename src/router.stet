@@ -44,6 +44,17 @@ pub fn Router.new(policy: Policy, flows: [Frozen<Flow>]) -> Router {
   }
 }
 
+// How much urgent traffic is routed to each site.
+pub fn Router.urgent_routed(self, site_count: Size) -> List<Size> {
+  var routed = List<Size>.filled(site_count, 0)
+  for route in @routes {
+    if not route.flow.is_urgent { continue }
+    for host in route.hosts { routed[host] += route.routed[host] }
+  }
+
+  routed
+}
+
 // Takes one tick's steps, given each flow's demand and each site's lease. Returns how much room to
 // ask each site for.
 pub fn Router.steer(edit self, demand: [Size], room: Room, leases: [Lease]) -> List<Ask> {

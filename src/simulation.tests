@@ -1,6 +1,7 @@
 import ./policy { Policy }
 import ./random_scenarios {
   busy_host_scenario, closing_hosts_scenario, last_change, random_scenario, restless_guest_scenario,
+  contested_scenario, with_urgent_classes,
 }
 import ./route { Route }
 import ./scenario { Change, Cut, Faults, Flow, Period, Schedule }
@@ -351,7 +352,7 @@ test "whatever happens, each request is served within its limits or refused" (se
 test "whatever happens, a host is sent no more than it had spare, and passes nothing on" (
   seed: Int,
 ) {
-  scenario = random_scenario(seed)
+  scenario = each(random_scenario(seed), contested_scenario(seed))
   var simulation = Simulation.new(scenario)
   for now in 0..scenario.ticks {
     tallies = simulation.advance()
@@ -381,7 +382,12 @@ test "whatever happens, a host is sent no more than it had spare, and passes not
 test "whatever happens, the promises for any tick fit in what was spare when they were made" (
   seed: Int,
 ) {
-  scenario = each(random_scenario(seed), busy_host_scenario(seed), closing_hosts_scenario(seed))
+  scenario = each(
+    random_scenario(seed),
+    busy_host_scenario(seed),
+    closing_hosts_scenario(seed),
+    contested_scenario(seed),
+  )
   lease = scenario.policy.lease_ticks
   var simulation = Simulation.new(scenario)
   var spare = List.filled(scenario.sites.size, List<Int>())
@@ -398,7 +404,7 @@ test "whatever happens, the promises for any tick fit in what was spare when the
 }
 
 test "whatever happens, a site moves at most one step to hosts in a tick" (seed: Int) {
-  scenario = random_scenario(seed)
+  scenario = each(random_scenario(seed), contested_scenario(seed))
   var simulation = Simulation.new(scenario)
   for _ in 0..scenario.ticks {
     before = simulation.routes()
@@ -527,7 +533,8 @@ fn expect_no_needless_refusals(scenario: Scenario) {
 }
 
 test "no traffic leaves an idle closing host for a home that has to refuse requests" (seed: Int) {
-  expect_no_needless_refusals(closing_hosts_scenario(seed))
+  scenario = closing_hosts_scenario(seed)
+  expect_no_needless_refusals(each(scenario, with_urgent_classes(scenario)))
 }
 
 test "no traffic leaves an idle closing host for room at home that isn't free yet" {
@@ -536,6 +543,7 @@ test "no traffic leaves an idle closing host for room at home that isn't free ye
 
 test "whatever happens, no traffic moves to a host that's known to be closing" (seed: Int) {
   var scenario = closing_hosts_scenario(seed)
+  if each(false, true) { scenario = with_urgent_classes(scenario) }
   scenario.faults.loss_percent = each(0, 30)
 
   // With no loss, the news takes one delay. Otherwise older offers can stand until they run out.
@@ -558,8 +566,7 @@ test "whatever happens, no traffic moves to a host that's known to be closing" (
   }
 }
 
-fn expect_to_settle_well(seed: Int) {
-  var scenario = random_scenario(seed)
+fn expect_to_settle_well(take scenario: Scenario) {
   scenario.ticks = last_change + 200
   scenario.faults.loss_percent = 0
   scenario.policy.lease_ticks += scenario.faults.max_delay_ticks
@@ -591,15 +598,76 @@ fn expect_to_settle_well(seed: Int) {
         // Nothing is served at home while more sensitive traffic is at a host that it could use.
         expect tally.served[home] == 0
           or own.all(other => other.flow.limit_ms >= tally.flow.limit_ms or other.served[host] == 0)
+
+        // No urgent request is refused while a host that it could use serves ordinary guests.
+        expect not tally.flow.is_urgent
+          or tally.refused == 0
+          or settled.all(
+            other => other.flow.is_urgent or other.flow.home == host or other.served[host] == 0
+          )
       }
     }
   }
 }
 
 test "once the changes and the losses stop, traffic settles and wastes no room" (seed: Int) {
-  expect_to_settle_well(seed)
+  expect_to_settle_well(random_scenario(seed))
 }
 
 test "two regions that compete within a class don't push out a more sensitive one" {
-  expect_to_settle_well(10)
+  expect_to_settle_well(random_scenario(10))
+}
+
+// Loses no messages, and has a lease that gets no warning.
+fn with_reliable_network(take scenario: Scenario) -> Scenario {
+  scenario.faults = Faults { ..scenario.faults, loss_percent: 0, cuts: [] }
+  scenario.policy.lease_ticks =
+    max(scenario.policy.lease_ticks, 3 * scenario.faults.max_delay_ticks)
+  scenario
+}
+
+test "traffic settles with no urgent request refused beside ordinary guests" (seed: Int) {
+  var scenario = each(contested_scenario(seed), with_urgent_classes(random_scenario(seed)))
+  scenario.policy.lease_ticks = with_reliable_network(scenario).policy.lease_ticks
+  expect_to_settle_well(scenario)
+}
+
+test "other sites never make a steady site refuse more of its urgent requests" (seed: Int) {
+  var scenario = with_reliable_network(contested_scenario(seed))
+
+  // With less calm than a round trip, a site can bring one of its own flows home before the flow
+  // that's to leave in its place has been promised room.
+  scenario.policy.calm_ticks += 2 * scenario.faults.max_delay_ticks
+
+  // The last site and its hosts have no changes.
+  steady = scenario.sites.size - 1
+  for edit site in scenario.sites { site.capacity = schedule([(0, site.capacity.at(0))]) }
+  reachable = scenario.demands[
+    scenario.demands.find_where(each => each.flow.home == steady)
+      else panic("each site has a region")
+  ].flow.delays_ms
+  for edit demand in scenario.demands {
+    if reachable[demand.flow.home] is not none {
+      demand.requests = schedule([(0, demand.requests.peak())])
+    }
+  }
+
+  refused = run(scenario).map(tallies => {
+    tallies
+      .filter(tally => tally.flow.home == steady and tally.flow.is_urgent)
+      .sum(tally => tally.refused)
+  })
+
+  expect refused.reversed().is_sorted()
+}
+
+// The same guests' requests once went up and down in turn, so that the room never came free.
+test "room changes hands even if stale requests keep asking for it back" {
+  var scenario = contested_scenario(each(1092, 15278))
+  scenario.policy.lease_ticks = with_reliable_network(scenario).policy.lease_ticks
+  expect_to_settle_well(scenario)
+}
+
+test "urgent traffic isn't sent home from a closing host in place of going to an open one" {
+  expect_no_needless_refusals(with_urgent_classes(closing_hosts_scenario(each(337, 7039))))
 }

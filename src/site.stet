@@ -197,13 +197,24 @@ fn Site.act_as_guest(edit self, conditions: Conditions, now: Tick) -> List<Messa
 
   // A closing site plans as if it were closed, and meanwhile serves whatever hasn't left yet.
   capacity = if @is_emptying(conditions) { 0 } else { conditions.capacity }
+  var available = @heard.map(host => host.available(now))
+  var takeable = @heard.map(host => host.takeable(now))
+
+  // A host may have cut room before it heard that urgent traffic is using it. That traffic stays.
+  for host, urgent in @router.urgent_routed(@heard.size) {
+    kept = min(urgent - available[host], takeable[host])
+    if kept <= 0 { continue }
+    available[host] += kept
+    takeable[host] -= kept
+  }
+
   room = Room {
     home: @id,
     capacity,
     capacity_now: conditions.capacity,
     target: @policy.target(capacity),
-    available: @heard.map(host => host.available(now)),
-    takeable: @heard.map(host => host.takeable(now)),
+    available,
+    takeable,
     may_keep: @heard.map(host => host.may_keep(now)),
     guests: @lender.in_use(now).sum(),
   }

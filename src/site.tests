@@ -1,4 +1,4 @@
-import ./helpers { flow }
+import ./helpers { flow, urgent_flow }
 
 const settings = Policy {
   step: 50,
@@ -55,6 +55,20 @@ test "an offer that was overtaken by a smaller one draws no traffic" {
   var site = new_site()
   site.receive(offer(10, 6), 3)
   site.receive(offer(40, 5), 3)
+  expect site.spill(3) == 10
+}
+
+test "urgent traffic stays in room that its host cut before it heard of that traffic" {
+  var site = Site.new(0, 2, settings, [urgent_flow(0, 30, [5, 20])])
+  site.receive(offer(40, 4), 1)
+  expect site.spill(1) == 40
+
+  cut = Offer { promise: Promise { amount: 10, until: 5 }, available: 10, takeable: 30 }
+  site.receive(Message { from: 1, to: 0, body: :offer(cut) }, 2)
+  expect site.spill(2) == 40
+
+  // A host that's short of room has none to take.
+  site.receive(offer(10, 6), 3)
   expect site.spill(3) == 10
 }
 

@@ -1,18 +1,16 @@
 // How a host takes room from ordinary traffic, for urgent traffic that would be refused without it.
 // Each list has an entry for each guest.
 import ./messages { Request }
-import ./sharing { share_evenly, share_urgent_first }
+import ./sharing { share_evenly }
 
-// Given the `amounts` that the guests would be promised otherwise, returns what each is due once
-// the old promises have run out. Room that nobody wants any more is used before anyone is cut.
-pub fn due(spare: Size, amounts: [Size], requests: [Request], needed: [Size]) -> List<Size> {
+// Given the `amounts` that the guests would be promised otherwise, returns what each one's urgent
+// traffic is due. It keeps what it has, and those that need more share the rest evenly.
+pub fn urgent_due(spare: Size, amounts: [Size], requests: [Request], needed: [Size]) -> List<Size> {
   require amounts.size == requests.size == needed.size and amounts.sum() <= spare
 
   kept = urgent_parts(amounts, requests)
-  short = shortfalls(amounts, needed)
-  others = List<Size>.filled_by(amounts.size, guest => amounts[guest] - kept[guest] + short[guest])
-  rest = share_urgent_first(spare - kept.sum(), others, short)
-  List.filled_by(amounts.size, guest => kept[guest] + rest[guest])
+  taken = share_evenly(spare - kept.sum(), shortfalls(amounts, needed))
+  List.filled_by(amounts.size, guest => kept[guest] + taken[guest])
 }
 
 // Returns the most that each guest's urgent traffic would be due, however much it needed. That's
@@ -45,6 +43,6 @@ fn urgent_parts(amounts: [Size], requests: [Request]) -> List<Size> {
   List.filled_by(amounts.size, guest => min(amounts[guest], requests[guest].urgent))
 }
 
-fn shortfalls(amounts: [Size], needed: [Size]) -> List<Size> {
+pub fn shortfalls(amounts: [Size], needed: [Size]) -> List<Size> {
   List.filled_by(amounts.size, guest => max(needed[guest] - amounts[guest], 0))
 }

@@ -34,7 +34,7 @@ pub fn keep_at_cut_hosts(edit goals: [List<Size>], traffic: [Traffic], room: Roo
 
   for flow, each in traffic {
     if not each.is_urgent { continue }
-    var returning = min(each.routed.sum(), each.demand) - goals[flow].sum()
+    var returning = each.returning(goals[flow])
     for host in each.hosts {
       if returning <= 0 { break }
       is_cut = 0 < room.available[host] < traffic.sum(other => other.routed[host])
@@ -66,6 +66,9 @@ pub fn leave_closing_hosts(edit goals: [List<Size>], traffic: [Traffic], room: R
 
   for flow, each in traffic {
     if not each.is_urgent or homeless <= 0 { continue }
+
+    // If the plan brings some of this flow home, what left the closing host would go there.
+    if each.returning(goals[flow]) > 0 { continue }
     for closing in each.hosts {
       if room.may_keep[closing] == 0 { continue }
       for host in each.hosts {
