@@ -70,6 +70,9 @@
   traffic whose room is taken.
 - A site whose room is cut withdraws its ordinary traffic first. After a calm, it may still put that
   in the place of its own urgent traffic that fits at home, as rule 6 has it.
+- No ordinary traffic leaves home for a full host where another site needs more than it can take,
+  since it would only be sent back. Urgent traffic stays there as far as it's over its site's target
+  by itself. Rules 8 and 10 outrank rule 6, and rule 7's use of empty room.
 - A guest that has let its room go, or has gone unheard, gets it back from a busy host only if the
   promises to the others leave it free.
 - A change of capacity comes without notice, unlike maintenance, so it can break a promise: rule

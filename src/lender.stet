@@ -166,6 +166,7 @@ pub fn Lender.lend(
   }
 
   free = spare - @committed(now)
+  short_count = @requests.count(request => now < request.until and request.is_short)
   List.filled_by(amounts.size, guest => {
     if @requests[guest].until <= now { return none }
     amount = amounts[guest]
@@ -186,7 +187,8 @@ pub fn Lender.lend(
     }
 
     takeable = if is_closing { 0 } else { max(most_due[guest] - available, 0) }
-    some(Offer { promise: Promise { amount, until }, available, takeable })
+    is_contested = free <= 0 and short_count > if @requests[guest].is_short { 1 } else { 0 }
+    some(Offer { promise: Promise { amount, until }, available, takeable, is_contested })
   })
 }
 

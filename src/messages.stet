@@ -20,12 +20,20 @@ pub data Request {
   urgent: Size = 0,
   // If the guest asks to take room, all that its urgent requests need there not to be refused.
   needed: Size = 0,
+  // Whether it would still refuse urgent requests that more room there would serve.
+  is_short: Bool = false,
 } where needed <= urgent <= wanted
 
 // From a host to a guest. `available` is how much the guest could have in all, if it asked. That's
 // only a hint, since other guests are told of the same free room. A host that's closing says 0,
 // and gives `may_keep` in its place: how much of the guest's traffic it doesn't need the room of.
 // That promises nothing, so traffic stays only in room that has been promised too.
-// `takeable` is another hint: how much more than `available` its urgent traffic could take.
-pub data Offer { promise: Promise, available: Size, may_keep: Size = 0, takeable: Size = 0 }
-  where available == 0 or may_keep == 0
+pub data Offer {
+  promise: Promise,
+  available: Size,
+  may_keep: Size = 0,
+  // Another hint: how much more than `available` the guest's urgent traffic could take.
+  takeable: Size = 0,
+  // Whether another site would take any room that the guest's ordinary traffic moved into.
+  is_contested: Bool = false,
+} where available == 0 or may_keep == 0

@@ -26,6 +26,8 @@ pub data Room {
   available: List<Size>,
   // How much more each host could take from ordinary traffic, for this site's urgent traffic.
   takeable: List<Size> = [],
+  // The hosts where another site would take any room that ordinary traffic moved into.
+  contested: List<SiteId> = [],
   // How much of the traffic that's already there may stay at each closing host.
   may_keep: List<Size>,
   // The room at home that the site's own guests are using.

@@ -28,7 +28,8 @@ pub data Lease {
 } where renewed <= held
 
 // The room to ask a host for. The amounts are those of a Request.
-pub data Ask { wanted: Size, urgent: Size, needed: Size = 0 } where needed <= urgent <= wanted
+pub data Ask { wanted: Size, urgent: Size, needed: Size = 0, is_short: Bool = false }
+  where needed <= urgent <= wanted
 
 // `flows` is in order of class, the most delay-sensitive first.
 pub fn Router.new(policy: Policy, flows: [Frozen<Flow>]) -> Router {
@@ -102,6 +103,7 @@ pub fn Router.steer(edit self, demand: [Size], room: Room, leases: [Lease]) -> L
   prove traffic.sum(each => each.demand) == demand.sum()
   var goals = closing.plan(traffic, room)
   urgent.leave_closing_hosts(edit goals, traffic, room)
+  urgent.avoid_contested_hosts(edit goals, traffic, room)
   for flow, goal in goals { @needs[flow].record(goal.sum()) }
   recent_needs = @needs.map(need => need.highest())
   urgent.keep_at_cut_hosts(edit goals, traffic, room)
@@ -125,11 +127,16 @@ pub fn Router.steer(edit self, demand: [Size], room: Room, leases: [Lease]) -> L
   proof moves_add_up(old @routes, promised, used, kept, @routes, demand)
 
   planned = urgent_room_wanted(@routes, goals, leases.size)
-  needed = urgent.room_needed(traffic, room)
+  need = urgent.need(traffic, room)
   List.filled_by(leases.size, host => {
-    more = max(needed[host] - planned[host], 0)
+    more = max(need.room[host] - planned[host], 0)
     wanted = room_wanted(@routes, goals, host) + more
-    Ask { wanted, urgent: planned[host] + more, needed: needed[host] }
+    Ask {
+      wanted,
+      urgent: planned[host] + more,
+      needed: need.room[host],
+      is_short: need.is_short[host],
+    }
   })
 }
 

@@ -288,6 +288,20 @@ test "urgent traffic at a closing host takes room in time, and its site's downlo
   expect ticks[34..].all(tallies => sent_away(tallies[0]) == 10)
 }
 
+test "urgent traffic that's over its site's target keeps its room, however much is needed" {
+  var scenario = api_at_rome()
+  scenario.policy.target_percent = 80
+  scenario.sites[2].capacity = schedule([(0, 50)])
+  scenario.sites[3].capacity = schedule([])
+  scenario.demands[0].flow =
+    Frozen.of(Flow { ..scenario.demands[1].flow.value, home: 0, delays_ms: [5, none, 10, none] })
+  scenario.demands[0].requests = schedule([(20, 200)])
+  scenario.demands[1].requests = schedule([(0, 100)])
+  scenario.demands[2].requests = schedule([(0, 20)])
+  away = run(scenario).map(tallies => tallies.map(sent_away))
+  expect away[19] == [0, 20, 20] and away[29..].all(amounts => amounts == [20, 20, 0])
+}
+
 test "no room is taken from a closing host" {
   var scenario = api_at_rome()
   scenario.sites[2].maintenance = [Period { from: each(21..45), until: 60 }]
@@ -432,9 +446,7 @@ fn count_bounces(amounts: [Int]) -> Int {
   bounces
 }
 
-test "while nothing changes, no host draws traffic in and sends it back repeatedly" (seed: Int) {
-  var scenario = each(random_scenario(seed), busy_host_scenario(seed))
-
+fn expect_few_bounces(take scenario: Scenario, most: Int) {
   // Promises mustn't run out for want of a renewal. That takes an offer, the request that answers
   // it, and the next offer.
   scenario.faults.loss_percent = 0
@@ -444,11 +456,25 @@ test "while nothing changes, no host draws traffic in and sends it back repeated
     for host in 0..scenario.sites.size {
       if host == demand.flow.home { continue }
 
-      // Messages that were on their way at the last change can cause one.
       served = ticks[last_change..].map(tallies => Int(tallies[index].served[host]))
-      expect count_bounces(served) <= 1
+      expect count_bounces(served) <= most
     }
   }
+}
+
+test "while nothing changes, no host draws traffic in and sends it back repeatedly" (seed: Int) {
+  // Messages that were on their way at the last change can cause one.
+  expect_few_bounces(each(random_scenario(seed), busy_host_scenario(seed)), 1)
+}
+
+test "nor does one whose room is being taken" (seed: Int) {
+  // Room that's lent and then taken can cause a second.
+  expect_few_bounces(Scenario { ..contested_scenario(seed), ticks: last_change + 60 }, 2)
+}
+
+test "a site's downloads don't keep moving into its urgent traffic's room, to have it taken" {
+  seed = each(2093, 3492, 7729, 9273)
+  expect_few_bounces(Scenario { ..contested_scenario(seed), ticks: last_change + 60 }, 1)
 }
 
 test "traffic comes home slowly and after a calm, unless more sensitive traffic needs its room" (
@@ -566,6 +592,16 @@ test "whatever happens, no traffic moves to a host that's known to be closing" (
   }
 }
 
+// Whether a site other than `guest` refuses urgent requests, and has some that could use `host`.
+fn is_contested(tallies: [Tally], guest: SiteId, host: SiteId) -> Bool {
+  urgent = tallies.filter(tally => tally.flow.is_urgent and tally.flow.home != guest)
+  urgent.any(
+    refusing => refusing.refused > 0 and urgent.any(other => {
+      other.flow.home == refusing.flow.home and is_near_enough(other.flow.value, host)
+    })
+  )
+}
+
 fn expect_to_settle_well(take scenario: Scenario) {
   scenario.ticks = last_change + 200
   scenario.faults.loss_percent = 0
@@ -596,8 +632,14 @@ fn expect_to_settle_well(take scenario: Scenario) {
         expect not is_stuck or unlent[host] == 0
 
         // Nothing is served at home while more sensitive traffic is at a host that it could use.
-        expect tally.served[home] == 0
-          or own.all(other => other.flow.limit_ms >= tally.flow.limit_ms or other.served[host] == 0)
+        // Urgent traffic is let off if another site would take the room from ordinary traffic.
+        expect tally.served[home] == 0 or own.all(other => {
+          other.flow.limit_ms >= tally.flow.limit_ms
+            or other.served[host] == 0
+            or (is_contested(settled, home, host)
+              and other.flow.is_urgent
+              and not tally.flow.is_urgent)
+        })
 
         // No urgent request is refused while a host that it could use serves ordinary guests.
         expect not tally.flow.is_urgent
@@ -635,10 +677,6 @@ test "traffic settles with no urgent request refused beside ordinary guests" (se
 test "other sites never make a steady site refuse more of its urgent requests" (seed: Int) {
   var scenario = with_reliable_network(contested_scenario(seed))
 
-  // With less calm than a round trip, a site can bring one of its own flows home before the flow
-  // that's to leave in its place has been promised room.
-  scenario.policy.calm_ticks += 2 * scenario.faults.max_delay_ticks
-
   // The last site and its hosts have no changes.
   steady = scenario.sites.size - 1
   for edit site in scenario.sites { site.capacity = schedule([(0, site.capacity.at(0))]) }
@@ -649,6 +687,14 @@ test "other sites never make a steady site refuse more of its urgent requests" (
   for edit demand in scenario.demands {
     if reachable[demand.flow.home] is not none {
       demand.requests = schedule([(0, demand.requests.peak())])
+    }
+  }
+
+  // It has one urgent flow, since a site can refuse a few more while two of them change places.
+  urgent = scenario.demands.find_where(each => each.flow.home == steady)
+  for index, edit demand in scenario.demands {
+    if demand.flow.home == steady and demand.flow.is_urgent and index != urgent {
+      demand.requests = schedule([])
     }
   }
 
@@ -666,6 +712,10 @@ test "room changes hands even if stale requests keep asking for it back" {
   var scenario = contested_scenario(each(1092, 15278))
   scenario.policy.lease_ticks = with_reliable_network(scenario).policy.lease_ticks
   expect_to_settle_well(scenario)
+}
+
+test "of the urgent traffic at a contested host, the least sensitive stays" {
+  expect_to_settle_well(with_reliable_network(contested_scenario(57)))
 }
 
 test "urgent traffic isn't sent home from a closing host in place of going to an open one" {

@@ -215,6 +215,7 @@ fn Site.act_as_guest(edit self, conditions: Conditions, now: Tick) -> List<Messa
     target: @policy.target(capacity),
     available,
     takeable,
+    contested: @hosts.filter(host => @heard[host].newest.is_contested and available[host] > 0),
     may_keep: @heard.map(host => host.may_keep(now)),
     guests: @lender.in_use(now).sum(),
   }
@@ -227,8 +228,8 @@ fn Site.act_as_guest(edit self, conditions: Conditions, now: Tick) -> List<Messa
   // any.
   until = now + @policy.lease_ticks
   @hosts.map(to => {
-    Ask { wanted, urgent, needed } = asks[to]
-    Message { from: @id, to, body: :request(Request { wanted, urgent, needed, until }) }
+    Ask { wanted, urgent, needed, is_short } = asks[to]
+    Message { from: @id, to, body: :request(Request { wanted, urgent, needed, is_short, until }) }
   })
 }
 

@@ -3,28 +3,45 @@ import ./planner { Room, Traffic }
 import ./scenario { SiteId }
 import ./seating { Seating }
 
-// Returns the room that urgent traffic needs at each host where it has to take some, and 0 for the
-// other sites. First it counts the home's capacity and all that's available, which includes the
-// room of the site's own ordinary traffic. The plan gets the rest only once that's been promised.
-pub fn room_needed(traffic: [Traffic], room: Room) -> List<Size> {
-  claim result.size == room.available.size
+// Each list has an entry for each site.
+pub data Need {
+  // All the room that urgent traffic needs at a host where it has to take some, or else 0.
+  room: List<Size>,
+  // Whether requests would still be refused that more room there would serve.
+  is_short: List<Bool>,
+}
 
+// Works out what to take. First it counts the home's capacity and all that's available, which
+// includes the room of the site's own ordinary traffic. The plan gets the rest once it's promised.
+pub fn need(traffic: [Traffic], room: Room) -> Need {
+  site_count = room.available.size
+  var found = Need { room: List.filled(site_count, 0), is_short: List.filled(site_count, false) }
   urgent = traffic.filter(each => each.is_urgent)
-  if urgent.sum(each => each.demand) <= room.capacity { return List.filled(room.available.size, 0) }
+  if urgent.sum(each => each.demand) <= room.capacity { return found }
 
   var everywhere = room.available
   everywhere[room.home] = room.capacity
   var seating = Seating.new(urgent.map(each => [room.home] + each.hosts), everywhere)
-  refused = List<Size>.filled_by(urgent.size, flow => {
+  var refused = List<Size>.filled_by(urgent.size, flow => {
     urgent[flow].demand - seating.seat(flow, urgent[flow].demand)
   })
 
   for host, amount in room.takeable { seating.add_room(host, amount) }
-  for flow, amount in refused { _ = seating.seat(flow, amount) }
-  List.filled_by(everywhere.size, site => {
+  for flow in 0..urgent.size { refused[flow] -= seating.seat(flow, refused[flow]) }
+  for site, had in everywhere {
     seated = seating.seated.sum(amounts => amounts[site])
-    if seated > everywhere[site] { seated } else { 0 }
-  })
+    if seated > had { found.room[site] = seated }
+  }
+
+  if refused.sum() == 0 { return found }
+
+  // A flow that's served at home could leave, to make room there.
+  for flow, each in urgent {
+    if refused[flow] == 0 and seating.seated[flow][room.home] == 0 { continue }
+    for host in each.hosts { found.is_short[host] = true }
+  }
+
+  found
 }
 
 // A plan would sooner have urgent traffic at home than ordinary traffic. But where a host has cut
@@ -43,6 +60,14 @@ pub fn keep_at_cut_hosts(edit goals: [List<Size>], traffic: [Traffic], room: Roo
         leaving = min(returning, each.routed[host] - goals[flow][host])
         amount = min(leaving, goals[other][host])
         if traffic[other].is_urgent or amount <= 0 { continue }
+
+        // A flow that's on its way from a closing host would come home from there.
+        if traffic[other].hosts.any(
+          at => room.may_keep[at] > 0 and traffic[other].routed[at] > goals[other][at]
+        ) {
+          continue
+        }
+
         goals[other][host] -= amount
         goals[flow][host] += amount
         returning -= amount
@@ -81,6 +106,35 @@ pub fn leave_closing_hosts(edit goals: [List<Size>], traffic: [Traffic], room: R
   }
 }
 
+// Ordinary traffic that moved to a contested host would only be sent back, so it stays home. Urgent
+// traffic keeps the place that it was to give up, as far as it's over the site's target by itself.
+pub fn avoid_contested_hosts(edit goals: [List<Size>], traffic: [Traffic], room: Room) {
+  claim goals.sum(goal => goal.sum()) <= (old goals).sum(goal => goal.sum())
+
+  if room.contested.is_empty() { return }
+  var over_target = -room.target
+  for flow, each in traffic {
+    if each.is_urgent { over_target += each.demand - goals[flow].sum() }
+  }
+
+  for host in room.contested {
+    var leaving = 0
+    for flow, each in traffic {
+      if each.is_urgent { leaving += each.routed[host] - goals[flow][host] }
+    }
+
+    freed = hold_back_ordinary(edit goals, traffic, host, room.available[host])
+    var to_keep = max(min(freed, min(leaving, over_target)), 0)
+    for flow, each in reverse traffic {
+      if to_keep == 0 or not each.is_urgent or not each.hosts.has(host) { continue }
+      amount = min(to_keep, each.demand - goals[flow].sum())
+      goals[flow][host] += amount
+      to_keep -= amount
+      over_target -= amount
+    }
+  }
+}
+
 // Keeps at home up to `most` of the ordinary traffic that was still to leave it for `host`, the
 // least sensitive first. Returns how much that was.
 fn hold_back_ordinary(
@@ -90,7 +144,7 @@ fn hold_back_ordinary(
   most: Size,
 ) -> Size {
   claim result <= most
-  claim goals.sum(goal => goal.sum()) <= (old goals).sum(goal => goal.sum())
+  claim goals.sum(goal => goal.sum()) + result == (old goals).sum(goal => goal.sum())
 
   var left = most
   for flow, each in reverse traffic {

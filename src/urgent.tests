@@ -18,17 +18,23 @@ fn api(demand: Size, hosts: List<SiteId>) -> Traffic {
 
 test "nothing is taken for ordinary traffic, or just to get under the target" {
   traffic = [api(100, [1, 2]), Traffic { ..api(50, [1, 2]), is_urgent: false }]
-  expect room_needed(traffic, room_with([0, 0], [99, 99])) == [0, 0, 0]
+  expect need(traffic, room_with([0, 0], [99, 99])).room == [0, 0, 0]
 }
 
 test "free room at any host counts first, and the rest is taken from the nearest" {
-  expect room_needed([api(130, [1, 2])], room_with([0, 30], [99, 99])) == [0, 0, 0]
-  expect room_needed([api(130, [1, 2])], room_with([5, 10], [99, 99])) == [0, 20, 0]
-  expect room_needed([api(130, [2, 1])], room_with([0, 0], [99, 25])) == [0, 5, 25]
+  expect need([api(130, [1, 2])], room_with([0, 30], [99, 99])).room == [0, 0, 0]
+  expect need([api(130, [1, 2])], room_with([5, 10], [99, 99])).room == [0, 20, 0]
+  expect need([api(130, [2, 1])], room_with([0, 0], [99, 25])).room == [0, 5, 25]
 }
 
 test "room is taken for urgent traffic that can move, if that serves some that can't" {
-  expect room_needed([api(50, [1]), api(80, [])], room_with([0, 0], [99, 99])) == [0, 30, 0]
+  expect need([api(50, [1]), api(80, [])], room_with([0, 0], [99, 99])).room == [0, 30, 0]
+}
+
+test "a site is short at the hosts that would help, if it can't take enough" {
+  traffic = [api(50, [1]), api(80, [])]
+  expect need(traffic, room_with([0, 0], [30, 0])).is_short == [false, false, false]
+  expect need(traffic, room_with([0, 0], [29, 0])).is_short == [false, true, false]
 }
 
 type Small = Int where 0 <= it <= 12
@@ -57,7 +63,7 @@ test "what's taken serves all that taking could, and every unit of it is needed"
   })
 
   room = room_with([available[0], available[1]], [takeable[0], takeable[1]])
-  needed = room_needed(traffic, Room { ..room, capacity })
+  needed = need(traffic, Room { ..room, capacity }).room
   without = [0, 1].map(host => Int(available[host]))
   taken = [0, 1].map(host => max(needed[host + 1] - available[host], 0))
   served = most_served(drawn, capacity, [0, 1].map(host => available[host] + taken[host]))
