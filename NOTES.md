@@ -87,6 +87,7 @@
 - Free room goes to urgent traffic first, even if its site is only over its target.
 - A site takes room only after counting its home's whole capacity, free room at any host and its own
   ordinary traffic's room. It takes from the nearest host first, and never from a closing one.
+- A site keeps waiting for room that it has asked to take, even if a nearer host could then be cut.
 - Taken room changes hands as the old promises run out. Until then, all the sites that need it share
   it evenly, whichever asked first.
 - A short lease is never refused, since engineers simulate to see what a bad setting does. Rule 8

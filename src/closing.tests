@@ -9,6 +9,7 @@ fn room_with(capacity: Size, open: Size, may_keep: [Size; 2]) -> Room {
     capacity_now: capacity,
     target: capacity,
     available: [0, open, 0, 0],
+    takeable: [0, 0, 0, 0],
     may_keep: [0, 0, may_keep[0], may_keep[1]],
   }
 }

@@ -25,7 +25,7 @@ pub data Room {
   // What each other site could lend.
   available: List<Size>,
   // How much more each host could take from ordinary traffic, for this site's urgent traffic.
-  takeable: List<Size> = [],
+  takeable: List<Size>,
   // The hosts where another site would take any room that ordinary traffic moved into.
   contested: List<SiteId> = [],
   // How much of the traffic that's already there may stay at each closing host.

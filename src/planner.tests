@@ -11,6 +11,7 @@ fn room(capacity: Size, target: Size, near: Size, far: Size) -> Room {
     capacity_now: capacity,
     target,
     available: [0, near, far],
+    takeable: [0, 0, 0],
     may_keep: [0, 0, 0],
   }
 }
@@ -83,6 +84,7 @@ test "a plan is the best possible, and doesn't change once it's carried out" (
     capacity_now: target + headroom,
     target,
     available: [0, lent[0], lent[1], lent[2]],
+    takeable: [0, 0, 0, 0],
     may_keep: [0, 0, 0, 0],
   }
 

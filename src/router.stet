@@ -17,6 +17,8 @@ pub type Router {
   pub readonly routes: List<Route>,
   // How much of each flow the latest plans have had away from home.
   needs: List<Recent>,
+  // The room that its urgent traffic last needed at each site where it asked to take some.
+  taking: List<Size> = [],
 }
 
 // What a host has promised this site.
@@ -127,7 +129,8 @@ pub fn Router.steer(edit self, demand: [Size], room: Room, leases: [Lease]) -> L
   proof moves_add_up(old @routes, promised, used, kept, @routes, demand)
 
   planned = urgent_room_wanted(@routes, goals, leases.size)
-  need = urgent.need(traffic, room)
+  need = urgent.need(traffic, room, @taking)
+  @taking = need.room
   List.filled_by(leases.size, host => {
     more = max(need.room[host] - planned[host], 0)
     wanted = room_wanted(@routes, goals, host) + more

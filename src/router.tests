@@ -13,6 +13,7 @@ fn room_with(near: Size, far: Size) -> Room {
     capacity_now: 100,
     target: 100,
     available: [0, near, far],
+    takeable: [0, 0, 0],
     may_keep: [0, 0, 0],
   }
 }

@@ -472,6 +472,10 @@ test "nor does one whose room is being taken" (seed: Int) {
   expect_few_bounces(Scenario { ..contested_scenario(seed), ticks: last_change + 60 }, 2)
 }
 
+test "a site that's waiting for room doesn't have two hosts cut for it in turn" {
+  expect_few_bounces(Scenario { ..contested_scenario(18263), ticks: last_change + 60 }, 2)
+}
+
 test "a site's downloads don't keep moving into its urgent traffic's room, to have it taken" {
   seed = each(2093, 3492, 7729, 9273)
   expect_few_bounces(Scenario { ..contested_scenario(seed), ticks: last_change + 60 }, 1)

@@ -13,7 +13,8 @@ pub data Need {
 
 // Works out what to take. First it counts the home's capacity and all that's available, which
 // includes the room of the site's own ordinary traffic. The plan gets the rest once it's promised.
-pub fn need(traffic: [Traffic], room: Room) -> Need {
+// `asked` is the room that it needed in the tick before.
+pub fn need(traffic: [Traffic], room: Room, asked: [Size] = []) -> Need {
   site_count = room.available.size
   var found = Need { room: List.filled(site_count, 0), is_short: List.filled(site_count, false) }
   urgent = traffic.filter(each => each.is_urgent)
@@ -26,7 +27,16 @@ pub fn need(traffic: [Traffic], room: Room) -> Need {
     urgent[flow].demand - seating.seat(flow, urgent[flow].demand)
   })
 
-  for host, amount in room.takeable { seating.add_room(host, amount) }
+  // What it's already waiting for comes next, since a change of host would start the wait again.
+  var takeable = room.takeable
+  for host, amount in asked {
+    awaited = min(max(amount - everywhere[host], 0), takeable[host])
+    seating.add_room(host, awaited)
+    takeable[host] -= awaited
+  }
+
+  for flow in 0..urgent.size { refused[flow] -= seating.seat(flow, refused[flow]) }
+  for host, amount in takeable { seating.add_room(host, amount) }
   for flow in 0..urgent.size { refused[flow] -= seating.seat(flow, refused[flow]) }
   for site, had in everywhere {
     seated = seating.seated.sum(amounts => amounts[site])

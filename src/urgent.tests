@@ -27,6 +27,11 @@ test "free room at any host counts first, and the rest is taken from the nearest
   expect need([api(130, [2, 1])], room_with([0, 0], [99, 25])).room == [0, 5, 25]
 }
 
+test "a site keeps waiting for room that it has asked for, unless there's free room" {
+  expect need([api(130, [1, 2])], room_with([0, 0], [99, 99]), [0, 0, 20]).room == [0, 10, 20]
+  expect need([api(130, [1, 2])], room_with([25, 0], [99, 99]), [0, 0, 20]).room == [0, 0, 5]
+}
+
 test "room is taken for urgent traffic that can move, if that serves some that can't" {
   expect need([api(50, [1]), api(80, [])], room_with([0, 0], [99, 99])).room == [0, 30, 0]
 }
@@ -57,13 +62,14 @@ test "what's taken serves all that taking could, and every unit of it is needed"
   capacity: Small,
   available: [Small; 2],
   takeable: [Small; 2],
+  asked: [Small; 2],
 ) {
   traffic = drawn.map(each => {
     api(each.demand, List<SiteId>.filled_by(2, at => at + 1).filter(host => each.may_use[host - 1]))
   })
 
   room = room_with([available[0], available[1]], [takeable[0], takeable[1]])
-  needed = need(traffic, Room { ..room, capacity }).room
+  needed = need(traffic, Room { ..room, capacity }, [0, asked[0], asked[1]]).room
   without = [0, 1].map(host => Int(available[host]))
   taken = [0, 1].map(host => max(needed[host + 1] - available[host], 0))
   served = most_served(drawn, capacity, [0, 1].map(host => available[host] + taken[host]))
