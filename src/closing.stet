@@ -6,8 +6,8 @@ import ./seating { Seating }
 // The same as `planner.plan`, which takes a closing host to have no room, but with what stays
 // there.
 pub fn plan(traffic: [Traffic], room: Room) -> List<List<Size>> {
-  // A site sheds no more than it's over its target, unless it uses a host that has no room to lend.
-  claim if every host, amount in room.available { amount > 0 or routed_at(traffic, host) == 0 } {
+  // A site sheds no more than it's over its target, unless it has traffic at a closing host.
+  claim if uses_open_hosts_only(traffic, room.may_keep) {
     result.sum(goal => goal.sum()) <= max(traffic.sum(each => each.demand) - room.target, 0)
   }
 
@@ -25,6 +25,10 @@ pub fn plan(traffic: [Traffic], room: Room) -> List<List<Size>> {
 
   wait_for_room_at_home(edit goals, traffic, room)
   goals
+}
+
+pub spec fn uses_open_hosts_only(traffic: [Traffic], may_keep: [Size]) -> Bool {
+  every host, amount in may_keep { amount == 0 or routed_at(traffic, host) == 0 }
 }
 
 spec fn routed_at(traffic: [Traffic], host: Int) -> Int {

@@ -1,5 +1,4 @@
 // A site's rules for its own traffic: how it moves toward the plan, a step at a time.
-import ./closing
 import ./planner { Room, Traffic }
 import ./policy { Policy }
 import ./recent { Recent }
@@ -103,9 +102,7 @@ pub fn Router.steer(edit self, demand: [Size], room: Room, leases: [Lease]) -> L
   })
 
   prove traffic.sum(each => each.demand) == demand.sum()
-  var goals = closing.plan(traffic, room)
-  urgent.leave_closing_hosts(edit goals, traffic, room)
-  urgent.avoid_contested_hosts(edit goals, traffic, room)
+  var goals = urgent.plan(traffic, room)
   for flow, goal in goals { @needs[flow].record(goal.sum()) }
   recent_needs = @needs.map(need => need.highest())
   urgent.keep_at_cut_hosts(edit goals, traffic, room)

@@ -718,8 +718,16 @@ test "room changes hands even if stale requests keep asking for it back" {
   expect_to_settle_well(scenario)
 }
 
-test "of the urgent traffic at a contested host, the least sensitive stays" {
-  expect_to_settle_well(with_reliable_network(contested_scenario(57)))
+test "apart from what stays at a contested host, the least sensitive traffic is away" {
+  expect_to_settle_well(with_reliable_network(contested_scenario(each(57, 1814, 2694))))
+}
+
+test "nothing leaves an idle closing host to be refused, while others' room is contested" (
+  seed: Int,
+) {
+  var scenario = with_reliable_network(contested_scenario(seed))
+  scenario.sites[0].maintenance = [Period { from: last_change - 5, until: last_change }]
+  expect_no_needless_refusals(scenario)
 }
 
 test "urgent traffic isn't sent home from a closing host in place of going to an open one" {

@@ -1,4 +1,5 @@
 // What a site's plan adds for its urgent traffic.
+import ./closing
 import ./planner { Room, Traffic }
 import ./scenario { SiteId }
 import ./seating { Seating }
@@ -54,6 +55,48 @@ pub fn need(traffic: [Traffic], room: Room, asked: [Size] = []) -> Need {
   found
 }
 
+// The same as `closing.plan`, but it keeps ordinary traffic out of room that urgent traffic needs.
+pub fn plan(traffic: [Traffic], room: Room) -> List<List<Size>> {
+  claim if closing.uses_open_hosts_only(traffic, room.may_keep) {
+    result.sum(goal => goal.sum()) <= max(traffic.sum(each => each.demand) - room.target, 0)
+  }
+
+  var goals = closing.plan(traffic, room)
+  leave_closing_hosts(edit goals, traffic, room)
+  if not avoid_contested_hosts(edit goals, traffic, room) { return goals }
+
+  // That settles the contested hosts. What's best at the others may have changed.
+  plan_around(goals.map(goal => only_at(room.contested, goal)), traffic, room)
+}
+
+fn only_at(hosts: [SiteId], amounts: [Size]) -> List<Size> {
+  List.filled_by(amounts.size, site => if hosts.has(site) { amounts[site] } else { 0 })
+}
+
+// Plans the rest of the traffic, given what's `settled` for the contested hosts.
+fn plan_around(settled: [List<Size>], traffic: [Traffic], room: Room) -> List<List<Size>> {
+  require settled.size == traffic.size
+
+  var rest = List<Traffic>(), elsewhere = room
+  for host in room.contested { elsewhere.available[host] = 0 }
+  for flow, each in traffic {
+    amounts = settled[flow]
+    routed = List<Size>.filled_by(amounts.size, host => max(each.routed[host] - amounts[host], 0))
+    rest.push(Traffic { ..each, demand: each.demand - amounts.sum(), routed })
+
+    // Like the home's guests, what has still to leave is using room there.
+    elsewhere.guests += amounts.sum() - (each.routed.sum() - routed.sum())
+  }
+
+  var goals = closing.plan(rest, elsewhere)
+  leave_closing_hosts(edit goals, rest, elsewhere)
+  for flow, amounts in settled {
+    for host, amount in amounts { goals[flow][host] += amount }
+  }
+
+  goals
+}
+
 // A plan would sooner have urgent traffic at home than ordinary traffic. But where a host has cut
 // this site's room, it's the ordinary traffic that leaves, so urgent traffic keeps its place there.
 pub fn keep_at_cut_hosts(edit goals: [List<Size>], traffic: [Traffic], room: Room) {
@@ -72,12 +115,7 @@ pub fn keep_at_cut_hosts(edit goals: [List<Size>], traffic: [Traffic], room: Roo
         if traffic[other].is_urgent or amount <= 0 { continue }
 
         // A flow that's on its way from a closing host would come home from there.
-        if traffic[other].hosts.any(
-          at => room.may_keep[at] > 0 and traffic[other].routed[at] > goals[other][at]
-        ) {
-          continue
-        }
-
+        if is_leaving_closing_host(traffic[other], goals[other], room) { continue }
         goals[other][host] -= amount
         goals[flow][host] += amount
         returning -= amount
@@ -86,9 +124,13 @@ pub fn keep_at_cut_hosts(edit goals: [List<Size>], traffic: [Traffic], room: Roo
   }
 }
 
+fn is_leaving_closing_host(traffic: Traffic, goal: [Size], room: Room) -> Bool {
+  traffic.hosts.any(host => room.may_keep[host] > 0 and traffic.routed[host] > goal[host])
+}
+
 // A plan would leave urgent traffic at a closing host, and send ordinary traffic from home to the
 // room that was taken for it. So urgent traffic that won't fit at home gets that room instead.
-pub fn leave_closing_hosts(edit goals: [List<Size>], traffic: [Traffic], room: Room) {
+fn leave_closing_hosts(edit goals: [List<Size>], traffic: [Traffic], room: Room) {
   claim goals.sum(goal => goal.sum()) <= (old goals).sum(goal => goal.sum())
 
   var homeless = -room.capacity
@@ -104,11 +146,11 @@ pub fn leave_closing_hosts(edit goals: [List<Size>], traffic: [Traffic], room: R
 
     // If the plan brings some of this flow home, what left the closing host would go there.
     if each.returning(goals[flow]) > 0 { continue }
-    for closing in each.hosts {
-      if room.may_keep[closing] == 0 { continue }
+    for from in each.hosts {
+      if room.may_keep[from] == 0 { continue }
       for host in each.hosts {
-        amount = hold_back_ordinary(edit goals, traffic, host, min(goals[flow][closing], homeless))
-        goals[flow][closing] -= amount
+        amount = hold_back_ordinary(edit goals, traffic, host, min(goals[flow][from], homeless))
+        goals[flow][from] -= amount
         goals[flow][host] += amount
         homeless -= amount
       }
@@ -118,11 +160,11 @@ pub fn leave_closing_hosts(edit goals: [List<Size>], traffic: [Traffic], room: R
 
 // Ordinary traffic that moved to a contested host would only be sent back, so it stays home. Urgent
 // traffic keeps the place that it was to give up, as far as it's over the site's target by itself.
-pub fn avoid_contested_hosts(edit goals: [List<Size>], traffic: [Traffic], room: Room) {
+// Returns whether any was held back.
+fn avoid_contested_hosts(edit goals: [List<Size>], traffic: [Traffic], room: Room) -> Bool {
   claim goals.sum(goal => goal.sum()) <= (old goals).sum(goal => goal.sum())
 
-  if room.contested.is_empty() { return }
-  var over_target = -room.target
+  var over_target = -room.target, has_changed = false
   for flow, each in traffic {
     if each.is_urgent { over_target += each.demand - goals[flow].sum() }
   }
@@ -134,6 +176,7 @@ pub fn avoid_contested_hosts(edit goals: [List<Size>], traffic: [Traffic], room:
     }
 
     freed = hold_back_ordinary(edit goals, traffic, host, room.available[host])
+    if freed > 0 { has_changed = true }
     var to_keep = max(min(freed, min(leaving, over_target)), 0)
     for flow, each in reverse traffic {
       if to_keep == 0 or not each.is_urgent or not each.hosts.has(host) { continue }
@@ -143,6 +186,8 @@ pub fn avoid_contested_hosts(edit goals: [List<Size>], traffic: [Traffic], room:
       over_target -= amount
     }
   }
+
+  has_changed
 }
 
 // Keeps at home up to `most` of the ordinary traffic that was still to leave it for `host`, the
