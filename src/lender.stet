@@ -228,6 +228,7 @@ fn Lender.first_fit(self, spare: Size, now: Tick, until: Tick) -> Tick {
   claim result == until or @in_force(result) <= spare
   claim every earlier in now..result { @in_force(earlier) > spare }
 
+  if @committed(now) <= spare { return now }  // That's usual, and saves a search.
   now + (until - now).partition_point(ahead => @committed(now + ahead) > spare)
 }
 

@@ -215,6 +215,7 @@ fn make_way(
   }
 
   var left = step, overflow = urgent_overflow(routes, demand, room.capacity_now)
+  if routes.all(route => route.away() == 0) { return left }
   spec all_have_room = hosts_have_room(routes, room.available, goals.sum(goal => goal.sum()))
   for host, available in room.available {
     // If every host has room, nothing is taken back.

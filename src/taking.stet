@@ -22,6 +22,8 @@ pub fn most_due(
   needed: [Size],
   held: [Size],
 ) -> List<Size> {
+  if requests.all(request => request.urgent == 0) { return List.filled(amounts.size, spare) }
+
   kept = urgent_parts(amounts, requests)
   short = shortfalls(amounts, needed)
   takers = List<Size>.filled_by(short.size, guest => guest).filter(guest => short[guest] > 0)
