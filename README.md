@@ -33,6 +33,31 @@ faults. `-` reads the scenario from standard input.
 It exits with 1 for a mistake in the scenario, 2 for a wrong option or an unreadable file, and 3 if
 output was lost. 100 sites and 500 regions with four classes take 10 to 15 seconds for 1,000 ticks.
 
+## Urgent traffic
+
+A class with `"urgent": true` goes first, across sites. In this example, Brussels fails at tick 30,
+while a surge of England's downloads holds all the room that Paris can spare. Belgium's API calls
+can't go any farther, so they take that room, and the downloads move to New York.
+
+    tmp/main examples/failed-neighbor.json
+
+```text
+region   class       demand  london   paris  brussels  newyork  refused
+england  api         40,000  40,000       -         -        -        -
+england  downloads   76,000  49,400  13,000         -   13,100      500
+france   api         30,000       -  30,000         -        -        -
+france   downloads   30,000       -  30,000         -        -        -
+belgium  api         20,000       -   8,800     9,300        -    1,900
+belgium  downloads   10,000       -       -     4,050    5,750      200
+total               206,000  89,400  81,800    13,350   18,850    2,600
+
+messages: 796 sent, 0 lost, 0 repeated
+urgent: 1,900 of 90,000 refused
+```
+
+Paris cuts the downloads at 31, and the API calls move at 39, once the old promises have run out.
+Without `urgent`, all 8,000 API calls during the outage are refused.
+
 ## The scenario
 
 Time is counted in ticks from 0, and every amount of traffic is a whole number of requests per tick.
@@ -63,7 +88,8 @@ Time is counted in ticks from 0, and every amount of traffic is a whole number o
 
 The higher a class's `limit_ms`, the less delay-sensitive it is. A region can't use a site that's
 missing from its `delay_ms`. A change lasts until the next one, and a period ends just before
-`until`. `network`, `changes` and `maintenance` are optional.
+`until`. `network`, `changes` and `maintenance` are optional. So is a class's `urgent`, which is
+false by default. An urgent class's `limit_ms` has to be lower than every ordinary class's.
 
 | In `policy` | Default | Meaning |
 |-|-|-|
@@ -86,18 +112,22 @@ missing from its `delay_ms`. A change lasts until the next one, and a period end
 1. **Plans** (src/planner.stet). If it's over its target, it picks the least sensitive traffic that
    has somewhere to go, and the nearest hosts that have said they have room. Nothing moves to
    a host that's closing for maintenance, but what's there stays while requests would be refused
-   without it (src/closing.stet).
+   without it (src/closing.stet). If urgent requests would be refused even with all the room that
+   it can have, it works out how much to take, from the nearest hosts first (src/urgent.stet).
 2. **Moves** (src/router.stet) one step toward that plan, and only into room that's been promised.
+   Urgent traffic moves first, as far as it exceeds its home's capacity.
    Traffic comes home in smaller steps, once it hasn't had to be away for `calm_ticks`. It
    hurries only if its promise has run out, its host is closing, or its host or more sensitive
    traffic needs its room. One bounce is allowed, since it serves far more requests: at a full host,
    downloads use room that sensitive traffic leaves empty in a dip, and go home at the next peak.
-3. **Asks** (src/site.stet) each host for all the room that it wants there.
+3. **Asks** (src/site.stet) each host for all the room that it wants there, and says how much is
+   for urgent traffic, and whether that has to take room.
 4. **Lends** (src/lender.stet). It renews its guests' promises, and shares any free room evenly among
-   those who ask. It holds each promise until it runs out, whether or not the message arrived. If
-   its spare room has shrunk, it cuts its guests evenly, but gives none of them room that's still
-   promised to another. When it's closing, it offers no more room, and tells each guest how much it
-   may keep.
+   those who ask, urgent traffic first. It holds each promise until it runs out, whether or not the
+   message arrived. If its spare room has shrunk, it cuts ordinary traffic evenly, and only then
+   urgent traffic. It also cuts ordinary traffic for a site that takes room (src/taking.stet). But
+   it gives nobody room that's still promised to another. When it's closing, it offers no more room,
+   lets nobody take any, and tells each guest how much it may keep.
 5. **Serves** (src/admission.stet) what reaches it, up to its capacity, and refuses the rest.
 
 ## What's proved

@@ -10,6 +10,7 @@ import ./scenario_file
 const surge: [u8] = embed "../examples/surge.json"
 const shared_neighbor: [u8] = embed "../examples/shared-neighbor.json"
 const busy_neighbor: [u8] = embed "../examples/busy-neighbor.json"
+const failed_neighbor: [u8] = embed "../examples/failed-neighbor.json"
 const maintenance: [u8] = embed "../examples/maintenance.json"
 
 // Returns every tick's tallies.
@@ -250,6 +251,17 @@ test "guests give a busy closing host its room evenly and in steps, right up to 
   away = run(scenario).map(tallies => tallies[..2].map(sent_away))
   expect away[busy..busy + 2] == [[50, 50], [40, 40]]
   expect away[busy + 2..40].all(amounts => amounts == [30, 30]) and away[40] == [0, 0]
+}
+
+test "a failed site's api calls take over from a neighbor's downloads, which go farther" {
+  ticks = run(scenario_file.parse(failed_neighbor))
+
+  // Brussels fails at 30, while England's downloads have all that Paris can spare.
+  expect ticks[29][1].served == [500, 300, 0, 0]
+  expect ticks[35..].all(tallies => tallies[1].served == [500, 100, 0, 200])
+  expect ticks[38..41].map(tallies => tallies[4].served[1]) == [0, 100, 200]
+  expect ticks[13..].all(tallies => tallies[1].refused == 0)
+  expect ticks[40..].all(tallies => tallies.all(tally => tally.refused == 0))
 }
 
 // East's downloads fill Hub from the start. From 10, West's api is 30 over its capacity, and goes

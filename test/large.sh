@@ -1,6 +1,7 @@
 #!/bin/sh
 # Runs 100 sites and 1,200 flows through the built program, $PROGRAM, with a surge, rolling
-# maintenance and a bad network, and checks that the printed table adds up.
+# maintenance and a bad network, and checks that the printed table adds up. Then it does the same
+# with two of the classes urgent, and less capacity.
 set -eu
 
 awk -v sites=100 -v regions=400 'BEGIN {
@@ -25,26 +26,33 @@ awk -v sites=100 -v regions=400 'BEGIN {
   print "}}"
 }' > large.json
 
-"$PROGRAM" large.json > table
+sed -e 's/"limit_ms": [26]0/&, "urgent": true/g' -e 's/"capacity": 20000/"capacity": 16000/' \
+  large.json > urgent.json
 
-tr -d , < table | awk '
-  $1 ~ /^r[0-9]+$/ {
-    rows++
-    region = substr($1, 2)
-    home = region % 100
-    limit = ($2 == "chat" ? 20 : $2 == "video" ? 60 : 300)
-    demand = ($2 == "video" && region % 2 == 0 ? 500000 : 200000)
-    sum = $NF + 0
-    for (s = 0; s < 100; s++) {
-      served = $(s + 4) + 0
-      sum += served
-      if (s != home) away += served
-      if (served > 0 && 5 + 3 * (s > home ? s - home : home - s) > limit) bad = $1 " went too far"
+for scenario in large.json urgent.json; do
+  "$PROGRAM" "$scenario" > table
+
+  tr -d , < table | awk '
+    $1 ~ /^r[0-9]+$/ {
+      rows++
+      region = substr($1, 2)
+      home = region % 100
+      limit = ($2 == "chat" ? 20 : $2 == "video" ? 60 : 300)
+      demand = ($2 == "video" && region % 2 == 0 ? 500000 : 200000)
+      sum = $NF + 0
+      for (s = 0; s < 100; s++) {
+        served = $(s + 4) + 0
+        sum += served
+        if (s != home) away += served
+        if (served > 0 && 5 + 3 * (s > home ? s - home : home - s) > limit) bad = $1 " went too far"
+      }
+      if ($3 != demand || sum != demand) bad = $1 " " $2 " does not add up"
     }
-    if ($3 != demand || sum != demand) bad = $1 " " $2 " does not add up"
-  }
-  END {
-    if (rows != 1200) bad = "expected 1200 rows, but got " rows
-    if (away == 0) bad = "nothing was spilled"
-    if (bad) { print bad; exit 1 }
-  }'
+    END {
+      if (rows != 1200) bad = "expected 1200 rows, but got " rows
+      if (away == 0) bad = "nothing was spilled"
+      if (bad) { print bad; exit 1 }
+    }'
+done
+
+grep -q '^urgent: [0-9,]* of 220,000,000 refused$' table
