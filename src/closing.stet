@@ -31,7 +31,7 @@ pub spec fn uses_open_hosts_only(traffic: [Traffic], may_keep: [Size]) -> Bool {
   every host, amount in may_keep { amount == 0 or routed_at(traffic, host) == 0 }
 }
 
-spec fn routed_at(traffic: [Traffic], host: Int) -> Int {
+pub spec fn routed_at(traffic: [Traffic], host: Int) -> Int {
   traffic.sum(each => each.routed.get(host) else 0)
 }
 

@@ -50,7 +50,35 @@ pub spec fn Lender.asked(self, guest: SiteId, now: Tick) -> Int {
   if @requests.get(guest) is some(request) and now < request.until { request.wanted } else { 0 }
 }
 
-pub spec fn granted(offer: Offer?) -> Int { offer?.promise.amount else 0 }
+// The part of that which is for urgent traffic.
+pub spec fn Lender.asked_urgently(self, guest: SiteId, now: Tick) -> Int {
+  if @requests.get(guest) is some(request) and now < request.until { request.urgent } else { 0 }
+}
+
+// The room that a guest's urgent traffic needs, if it asks to take any.
+pub spec fn Lender.needed(self, guest: SiteId, now: Tick) -> Int {
+  if @requests.get(guest) is some(request) and now < request.until { request.needed } else { 0 }
+}
+
+// Whether a guest asks to take more room than it has for `tick`.
+pub spec fn Lender.has_taker(self, now: Tick, tick: Tick) -> Bool {
+  any guest, had in @promised { @needed(guest, now) > had.room_at(tick) }
+}
+
+// How much all the guests ask to take, beyond the room that they hold.
+pub spec fn Lender.to_take(self, now: Tick) -> Int {
+  range_list(0, @promised.size)
+    .sum(guest => max(@needed(guest, now) - @promised[guest].room_at(now), 0))
+}
+
+// How far `amounts` fall short of the room that the guests hold and still ask for.
+pub spec fn Lender.cut_by(self, amounts: [Size], now: Tick) -> Int {
+  range_list(0, @promised.size).sum(guest => {
+    max(min(@asked(guest, now), @promised[guest].room_at(now)) - (amounts.get(guest) else 0), 0)
+  })
+}
+
+pub spec fn granted(offer: Offer?) -> Size { offer?.promise.amount else 0 }
 
 // Whether each guest is promised all that it asks for of the room that it had for `tick`.
 pub spec fn Lender.is_renewed_by(self, offers: [Offer?], now: Tick, tick: Tick) -> Bool {
@@ -103,10 +131,27 @@ pub fn Lender.lend(
       }
   }
 
-  // A guest keeps the room that it uses, whatever the others ask for. If the site is overbooked,
+  // A guest keeps the room that it uses, unless another may take it. If the site is overbooked,
   // that's the room that the guest still has once the old promises fit.
   claim every later in now..until {
-    if (old self).in_force(later) <= spare { (old self).is_renewed_by(result, now, later) }
+    if (old self).in_force(later) <= spare
+        and (is_closing or not (old self).has_taker(now, later)) {
+      (old self).is_renewed_by(result, now, later)
+    }
+  }
+
+  // Urgent traffic keeps its room, whatever the others ask for.
+  claim every later in now..until {
+    if (old self).in_force(later) <= spare {
+      every guest, had in old @promised {
+        granted(result[guest]) >= min(@asked_urgently(guest, now), had.room_at(later))
+      }
+    }
+  }
+
+  // A site that isn't overbooked cuts by no more than urgent traffic asks to take.
+  claim if (old self).in_force(now) <= spare {
+    (old self).cut_by(result.map(offer => granted(offer)), now) <= (old self).to_take(now)
   }
 
   // Free room is lent: nobody is left short while there's any, and each guest is told what's left.
@@ -114,7 +159,8 @@ pub fn Lender.lend(
     @in_force(now) == spare or every guest, offer in result { granted(offer) == @asked(guest, now) }
   }
 
-  claim if (old self).in_force(now) <= spare {
+  claim if (old self).in_force(now) <= spare
+      and (is_closing or not (old self).has_taker(now, now)) {
     every guest, offer in result {
       if offer is some(made) {
         made.available == @promised[guest].room_at(now) + spare - @in_force(now)
@@ -123,41 +169,26 @@ pub fn Lender.lend(
   }
 
   // An overbooked site takes back no more than it needs. If it cuts anyone, then all of its spare
-  // room is promised in the tick when the old promises first fit.
+  // room is promised in the tick when the old promises first fit, unless some is being taken.
   claim every later in now + 1..until {
     if (old self).in_force(later) <= spare < (old self).in_force(later - 1) {
-      @in_force(later) == spare or (old self).is_renewed_by(result, now, later - 1)
+      @in_force(later) == spare
+        or (old self).is_renewed_by(result, now, later - 1)
+        or (not is_closing and (old self).has_taker(now, later))
     }
   }
 
   fits_at = @first_fit(spare, now, until)
   is_overbooked = fits_at > now
   held = @held_at(fits_at)
-  wanted = @requests.map(request => if now < request.until { request.wanted } else { Size(0) })
-  needed = @requests.map(request => {
-    if now < request.until and not is_closing { request.needed } else { Size(0) }
-  })
-
-  // What's taken from ordinary traffic is cut at once, and promised again only when it's free.
-  var amounts = @decide(wanted, spare, now, fits_at)
-  var handover: Handover? = none
-  if taking.shortfalls(amounts, needed).any(amount => amount > 0) {
-    planned = @plan_handover(amounts, needed, spare, fits_at, until)
-    amounts = @decide(planned.due, spare, now, fits_at)
-    handover = planned
-  }
-
-  most_due = taking.most_due(spare, amounts, @requests, needed, held)
-
+  Decision { amounts, most, most_urgent } = @decide_all(spare, now, fits_at, until, is_closing)
   @regained = if is_overbooked {
     @regained_with(amounts, held)
   } else {
     List.filled(amounts.size, 0)
   }
 
-  for guest, amount in amounts {
-    @promised_urgent[guest] = min(amount, @requests[guest].urgent)
-  }
+  @promised_urgent = taking.urgent_parts(amounts, @requests)
 
   spec before = self
   for guest, amount in amounts { @promised[guest].add(Promise { amount, until }, now) }
@@ -167,7 +198,7 @@ pub fn Lender.lend(
 
   free = spare - @committed(now)
   short_count = @requests.count(request => now < request.until and request.is_short)
-  List.filled_by(amounts.size, guest => {
+  offers = List.filled_by(amounts.size, guest => {
     if @requests[guest].until <= now { return none }
     amount = amounts[guest]
 
@@ -180,16 +211,15 @@ pub fn Lender.lend(
     }
 
     // A guest isn't told of room that's about to change hands.
-    available = if handover is some(planned) {
-      min(could_have, planned.most[guest])
-    } else {
-      could_have
-    }
-
-    takeable = if is_closing { 0 } else { max(most_due[guest] - available, 0) }
+    available = if most is some(limits) { min(could_have, limits[guest]) } else { could_have }
+    takeable = if is_closing { 0 } else { max(most_urgent[guest] - available, 0) }
     is_contested = free <= 0 and short_count > if @requests[guest].is_short { 1 } else { 0 }
     some(Offer { promise: Promise { amount, until }, available, takeable, is_contested })
   })
+
+  prove every guest, offer in offers { granted(offer) == amounts[guest] }
+  prove offers.sum(offer => offer?.promise.amount else 0) <= amounts.sum()
+  offers
 }
 
 // The room that each guest holds and was last heard to want.
@@ -232,21 +262,100 @@ fn Lender.first_fit(self, spare: Size, now: Tick, until: Tick) -> Tick {
   now + (until - now).partition_point(ahead => @committed(now + ahead) > spare)
 }
 
+data Decision {
+  // What to promise each guest.
+  amounts: List<Size>,
+  // If room is changing hands, the most that each could have once it has.
+  most: List<Size>?,
+  // The most that each one's urgent traffic could have, if it took room.
+  most_urgent: List<Size>,
+}
+
+// Decides as if nobody took room, and then cuts what's taken. That's promised only once it's free.
+fn Lender.decide_all(
+  self,
+  spare: Size,
+  now: Tick,
+  fits_at: Tick,
+  until: Tick,
+  is_closing: Bool,
+) -> Decision {
+  require now <= fits_at <= until
+  claim result.amounts.size == @promised.size and result.amounts.sum() <= spare
+  claim @promises_no_room_twice(result.amounts, spare, now, fits_at)
+  claim every guest, amount in result.amounts { amount <= @asked(guest, now) }
+  claim result.most is none
+    or (not is_closing and (@in_force(fits_at) > spare or @has_taker(now, fits_at)))
+  claim @in_force(fits_at) > spare or every guest, amount in result.amounts {
+    kept = if result.most is none { @asked(guest, now) } else { @asked_urgently(guest, now) }
+    amount >= min(kept, @promised[guest].room_at(fits_at))
+  }
+
+  claim if fits_at == now and @in_force(now) <= spare {
+    @cut_by(result.amounts, now) <= @to_take(now)
+  }
+
+  claim if fits_at == now {
+    @in_force_with(result.amounts, now) >= spare
+      or every guest, amount in result.amounts { amount == @asked(guest, now) }
+  }
+
+  claim if fits_at > now and result.most is none {
+    @in_force_with(result.amounts, fits_at) >= spare or every guest, amount in result.amounts {
+      amount >= min(@asked(guest, now), @promised[guest].room_at(fits_at - 1))
+    }
+  }
+
+  wanted = @requests.map(request => if now < request.until { request.wanted } else { Size(0) })
+  needed = @requests.map(request => {
+    if now < request.until and not is_closing { request.needed } else { Size(0) }
+  })
+
+  var amounts = @decide(wanted, spare, now, fits_at), most: List<Size>? = none
+  if taking.shortfalls(amounts, needed).any(amount => amount > 0) {
+    handover = @plan_handover(amounts, needed, spare, fits_at, until)
+    spec first = amounts
+    amounts = @decide(handover.due, spare, now, fits_at)
+
+    spec guests = range_list(0, first.size)
+    spec cuts = guests.map(
+      guest => max(min(first[guest], @promised[guest].room_at(fits_at)) - handover.due[guest], 0)
+    )
+    spec lacks = guests.map(guest => max(needed[guest] - first[guest], 0))
+    prove if fits_at == now and @in_force(now) <= spare { @cut_by(amounts, now) <= cuts.sum() }
+    prove if fits_at == now and @in_force(now) <= spare { lacks.sum() <= @to_take(now) }
+    prove if fits_at == now and @in_force(now) <= spare { cuts.sum() <= lacks.sum() }
+
+    most = handover.most
+  }
+
+  most_urgent = taking.most_due(spare, amounts, @requests, needed, @held_at(fits_at))
+  Decision { amounts, most, most_urgent }
+}
+
+spec fn Lender.promises_no_room_twice(
+  self,
+  amounts: [Size],
+  spare: Size,
+  now: Tick,
+  fits_at: Tick,
+) -> Bool {
+  (every later: Tick {
+    if now <= later < fits_at { @in_force_with(amounts, later) <= @in_force(later) }
+  })
+    and every later: Tick {
+      if later >= fits_at {
+        @in_force_with(amounts, later) <= max(spare, @in_force(fits_at))
+      }
+    }
+}
+
 // Returns what to promise each guest. A new promise outlasts the old ones, so the room that a guest
 // can count as its own is what it still holds once the site is no longer overbooked.
 fn Lender.decide(self, asked: [Size], spare: Size, now: Tick, fits_at: Tick) -> List<Size> {
   require asked.size == @promised.size
   claim result.size == @promised.size and result.sum() <= spare
-  claim every later: Tick {
-    if now <= later < fits_at { @in_force_with(result, later) <= @in_force(later) }
-  }
-
-  claim every later: Tick {
-    if later >= fits_at {
-      @in_force_with(result, later) <= max(spare, @in_force(fits_at))
-    }
-  }
-
+  claim @promises_no_room_twice(result, spare, now, fits_at)
   claim every guest, amount in result {
     min(asked[guest], @promised[guest].room_at(fits_at)) <= amount or @in_force(fits_at) > spare
   }
@@ -295,15 +404,62 @@ fn Lender.plan_handover(
   from: Tick,
   until: Tick,
 ) -> Handover {
+  require from <= until and amounts.size == needed.size == @promised.size
+  claim result.due.size == amounts.size
+
+  // Only ordinary traffic is cut, and only if all the room is needed.
+  claim every guest, amount in result.due {
+    min(amounts[guest], @requests[guest].urgent) <= amount <= max(amounts[guest], needed[guest])
+  }
+
+  claim @in_force_with(result.due, from) >= spare
+    or every guest, amount in result.due { amount >= amounts[guest] }
+
+  // The room that's held is cut by no more than is lacking.
+  claim if @in_force_with(amounts, from) <= spare {
+    range_list(0, amounts.size).sum(
+      guest => max(min(amounts[guest], @promised[guest].room_at(from)) - result.due[guest], 0)
+    ) <= range_list(0, amounts.size).sum(guest => max(needed[guest] - amounts[guest], 0))
+  }
+
   urgent = taking.urgent_due(spare, amounts, @requests, needed)
+  held = @held_once_free(urgent, spare, from, until)
+  due = allot(spare, larger_of(amounts, urgent), held, List.filled(held.size, 0))
+  own = larger_of(due, held)
+
+  spec guests = range_list(0, amounts.size)
+  spec cuts =
+    guests.map(guest => max(min(amounts[guest], @promised[guest].room_at(from)) - due[guest], 0))
+  spec lacks = guests.map(guest => max(needed[guest] - amounts[guest], 0))
+  prove every guest, amount in due {
+    urgent[guest] <= amount <= max(amounts[guest], urgent[guest])
+  }
+
+  prove own.sum() >= spare or every guest, amount in due { amount >= amounts[guest] }
+  prove own.sum() <= @in_force_with(due, from)
+  prove every guest in guests {
+    cuts[guest] + own[guest] <= max(amounts[guest], @promised[guest].room_at(from)) + lacks[guest]
+  }
+
+  prove cuts.sum() + own.sum() <= @in_force_with(amounts, from) + lacks.sum()
+
+  free = spare - own.sum()
+  Handover { due, most: own.map(amount => amount + free) }
+}
+
+// Returns what each guest holds, or its `urgent` room if that's more, in the first tick when all of
+// that fits in `spare`. If there's none by `until`, it returns just the urgent room.
+fn Lender.held_once_free(self, urgent: [Size], spare: Size, from: Tick, until: Tick) -> List<Size> {
+  require from <= until and urgent.size == @promised.size and urgent.sum() <= spare
+  claim result.size == urgent.size and result.sum() <= spare
+  claim every guest, amount in result {
+    urgent[guest] <= amount <= max(urgent[guest], @promised[guest].room_at(from))
+  }
+
   wait =
     (until - from).partition_point(ahead => larger_of(@held_at(from + ahead), urgent).sum() > spare)
   held = larger_of(@held_at(from + wait), urgent)
-  due = allot(spare, larger_of(amounts, urgent), held, List.filled(held.size, 0))
-
-  own = larger_of(due, held)
-  free = spare - own.sum()
-  Handover { due, most: own.map(amount => amount + free) }
+  if held.sum() <= spare { held } else { copy urgent }
 }
 
 fn larger_of(first: [Size], second: [Size]) -> List<Size> {

@@ -222,6 +222,7 @@ fn make_way(
     invariant if all_have_room { left == step and routes == old routes }
 
     var crowding = room_wanted(routes, goals, host) - available
+    prove if all_have_room and crowding > 0 { routed_to(routes, host) == 0 }
     var less_sensitive_waiting = 0
     var urgent_waiting = if crowding > 0 {
       min(overflow, urgent_to_come(routes, goals, host))
@@ -231,11 +232,14 @@ fn make_way(
 
     for flow, goal in reverse goals {
       invariant routed_away(routes) - left == routed_away(old routes) - step
+      invariant is_no_more_than(routes, old routes)
+      invariant if all_have_room and crowding > 0 { routed_to(routes, host) == 0 }
 
       // A host can only look crowded then if nothing is routed to it.
       invariant if all_have_room { left == step and routes == old routes }
 
       if crowding <= 0 { break }
+      prove if all_have_room { routed_to(routes, host) == 0 }
       surplus = routes[flow].routed[host] - goal[host]
       if surplus <= 0 {
         less_sensitive_waiting -= surplus

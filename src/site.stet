@@ -117,17 +117,24 @@ spec fn Site.lapsed(self, routes: [Route], now: Tick) -> Int {
   range_list(0, @heard.size).sum(host => max(routed_to(routes, host) - @holds(host, now), 0))
 }
 
-// Whether, unless it's overbooked, it has renewed all the room that its guests still want, and has
-// left nobody short while some of its `spare` room is free.
+// Whether, unless it's overbooked, it has renewed all the room that urgent traffic still wants, has
+// cut the rest by no more than guests ask to take, and has left nobody short while some of its
+// `spare` room is free.
 pub spec fn Site.has_shared_since(self, before: Site, spare: Int, now: Tick) -> Bool {
   opaque
 
   last = Tick.of(now + @policy.lease_ticks - 1) else return false
-  before.lender.in_force(now) > spare or every guest in 0..@site_count() {
-    asked = @lender.asked(guest, now)
-    @owes(guest, last) >= min(asked, before.owes(guest, now))
-      and (@owes(guest, last) >= asked or @lender.in_force(now) == spare)
-  }
+  guests = range_list(0, @site_count())
+  cut = guests.sum(guest => {
+    max(min(@lender.asked(guest, now), before.owes(guest, now)) - @owes(guest, last), 0)
+  })
+
+  to_take = guests.sum(guest => max(@lender.needed(guest, now) - before.owes(guest, now), 0))
+  before.lender.in_force(now) > spare
+    or (cut <= to_take and every guest in 0..@site_count() {
+      @owes(guest, last) >= min(@lender.asked_urgently(guest, now), before.owes(guest, now))
+        and (@owes(guest, last) >= @lender.asked(guest, now) or @lender.in_force(now) == spare)
+    })
 }
 
 // Whether nothing has changed but the requests and offers that the site has heard.

@@ -7,6 +7,11 @@ import ./sharing { share_evenly }
 // traffic is due. It keeps what it has, and those that need more share the rest evenly.
 pub fn urgent_due(spare: Size, amounts: [Size], requests: [Request], needed: [Size]) -> List<Size> {
   require amounts.size == requests.size == needed.size and amounts.sum() <= spare
+  claim result.size == amounts.size and result.sum() <= spare
+  claim every guest, amount in result {
+    has = min(amounts[guest], requests[guest].urgent)
+    has <= amount <= has + max(needed[guest] - amounts[guest], 0)
+  }
 
   kept = urgent_parts(amounts, requests)
   taken = share_evenly(spare - kept.sum(), shortfalls(amounts, needed))
@@ -41,7 +46,7 @@ pub fn most_due(
   })
 }
 
-fn urgent_parts(amounts: [Size], requests: [Request]) -> List<Size> {
+pub fn urgent_parts(amounts: [Size], requests: [Request]) -> List<Size> {
   List.filled_by(amounts.size, guest => min(amounts[guest], requests[guest].urgent))
 }
 

@@ -70,16 +70,30 @@ pub fn plan(traffic: [Traffic], room: Room) -> List<List<Size>> {
 }
 
 fn only_at(hosts: [SiteId], amounts: [Size]) -> List<Size> {
+  claim result.sum() <= amounts.sum()
+
   List.filled_by(amounts.size, site => if hosts.has(site) { amounts[site] } else { 0 })
 }
 
 // Plans the rest of the traffic, given what's `settled` for the contested hosts.
 fn plan_around(settled: [List<Size>], traffic: [Traffic], room: Room) -> List<List<Size>> {
   require settled.size == traffic.size
+  claim if closing.uses_open_hosts_only(traffic, room.may_keep) {
+    result.sum(goal => goal.sum())
+      <= max(traffic.sum(each => each.demand) - room.target, settled.sum(goal => goal.sum()))
+  }
 
   var rest = List<Traffic>(), elsewhere = room
   for host in room.contested { elsewhere.available[host] = 0 }
   for flow, each in traffic {
+    invariant rest.size == flow
+    invariant elsewhere.target == room.target and elsewhere.may_keep == room.may_keep
+    invariant rest.sum(other => other.demand) + settled[..flow].sum(goal => goal.sum())
+      == traffic[..flow].sum(other => other.demand)
+    invariant every host: SiteId {
+      closing.routed_at(rest, host) <= closing.routed_at(traffic[..flow], host)
+    }
+
     amounts = settled[flow]
     routed = List<Size>.filled_by(amounts.size, host => max(each.routed[host] - amounts[host], 0))
     rest.push(Traffic { ..each, demand: each.demand - amounts.sum(), routed })
@@ -90,8 +104,16 @@ fn plan_around(settled: [List<Size>], traffic: [Traffic], room: Room) -> List<Li
 
   var goals = closing.plan(rest, elsewhere)
   leave_closing_hosts(edit goals, rest, elsewhere)
+  spec planned = goals.sum(goal => goal.sum())
   for flow, amounts in settled {
-    for host, amount in amounts { goals[flow][host] += amount }
+    invariant goals.sum(goal => goal.sum()) == planned + settled[..flow].sum(goal => goal.sum())
+
+    for host, amount in amounts {
+      invariant goals.sum(goal => goal.sum())
+        == planned + settled[..flow].sum(goal => goal.sum()) + amounts[..host].sum()
+
+      goals[flow][host] += amount
+    }
   }
 
   goals
@@ -170,6 +192,8 @@ fn avoid_contested_hosts(edit goals: [List<Size>], traffic: [Traffic], room: Roo
   }
 
   for host in room.contested {
+    invariant goals.sum(goal => goal.sum()) <= (old goals).sum(goal => goal.sum())
+
     var leaving = 0
     for flow, each in traffic {
       if each.is_urgent { leaving += each.routed[host] - goals[flow][host] }
@@ -179,8 +203,10 @@ fn avoid_contested_hosts(edit goals: [List<Size>], traffic: [Traffic], room: Roo
     if freed > 0 { has_changed = true }
     var to_keep = max(min(freed, min(leaving, over_target)), 0)
     for flow, each in reverse traffic {
+      invariant goals.sum(goal => goal.sum()) + to_keep <= (old goals).sum(goal => goal.sum())
+
       if to_keep == 0 or not each.is_urgent or not each.hosts.has(host) { continue }
-      amount = min(to_keep, each.demand - goals[flow].sum())
+      amount: Size = min(to_keep, each.demand - goals[flow].sum())
       goals[flow][host] += amount
       to_keep -= amount
       over_target -= amount
