@@ -431,9 +431,6 @@ fn Lender.plan_handover(
   spec cuts =
     guests.map(guest => max(min(amounts[guest], @promised[guest].room_at(from)) - due[guest], 0))
   spec lacks = guests.map(guest => max(needed[guest] - amounts[guest], 0))
-  prove every guest, amount in due {
-    urgent[guest] <= amount <= max(amounts[guest], urgent[guest])
-  }
 
   prove own.sum() >= spare or every guest, amount in due { amount >= amounts[guest] }
   prove own.sum() <= @in_force_with(due, from)

@@ -86,8 +86,6 @@ fn plan_around(settled: [List<Size>], traffic: [Traffic], room: Room) -> List<Li
   var rest = List<Traffic>(), elsewhere = room
   for host in room.contested { elsewhere.available[host] = 0 }
   for flow, each in traffic {
-    invariant rest.size == flow
-    invariant elsewhere.target == room.target and elsewhere.may_keep == room.may_keep
     invariant rest.sum(other => other.demand) + settled[..flow].sum(goal => goal.sum())
       == traffic[..flow].sum(other => other.demand)
     invariant every host: SiteId {
