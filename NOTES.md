@@ -4,6 +4,8 @@
 - Should urgent traffic at a closing host take room elsewhere before that host closes? The ticket
   doesn't list a closing host among the room that a site counts first, so it does. Otherwise each
   planned maintenance would refuse urgent requests for a lease.
+- Rule 13 says that no urgent request stays refused beside ordinary guests, but nothing may be taken
+  from a closing host. During a long notice they clash, and the closing host is left alone.
 
 ## Rules that must always hold
 1. Every request is accounted for: served and refused requests add up exactly to demand.
@@ -72,7 +74,7 @@
   in the place of its own urgent traffic that fits at home, as rule 6 has it.
 - No ordinary traffic leaves home for a full host where another site needs more than it can take,
   since it would only be sent back. Urgent traffic stays there as far as it's over its site's target
-  by itself. Rules 8 and 10 outrank rule 6, and rule 7's use of empty room.
+  by itself. There, rules 8 and 10 outrank both rule 6 and the use of empty room in rule 7.
 - A guest that has let its room go, or has gone unheard, gets it back from a busy host only if the
   promises to the others leave it free.
 - A change of capacity comes without notice, unlike maintenance, so it can break a promise: rule

@@ -115,11 +115,11 @@ false by default. An urgent class's `limit_ms` has to be lower than every ordina
    without it (src/closing.stet). If urgent requests would be refused even with all the room that
    it can have, it works out how much to take, from the nearest hosts first (src/urgent.stet).
 2. **Moves** (src/router.stet) one step toward that plan, and only into room that's been promised.
-   Urgent traffic moves first, as far as it exceeds its home's capacity.
-   Traffic comes home in smaller steps, once it hasn't had to be away for `calm_ticks`. It
-   hurries only if its promise has run out, its host is closing, or its host or more sensitive
-   traffic needs its room. One bounce is allowed, since it serves far more requests: at a full host,
-   downloads use room that sensitive traffic leaves empty in a dip, and go home at the next peak.
+   Urgent traffic moves first, as far as it exceeds its home's capacity. Traffic comes home in
+   smaller steps, once it hasn't had to be away for `calm_ticks`. It hurries only if its promise has
+   run out, its host is closing, or its host or more sensitive traffic needs its room. One bounce is
+   allowed, since it serves far more requests: at a full host, downloads use room that sensitive
+   traffic leaves empty in a dip, and go home at the next peak.
 3. **Asks** (src/site.stet) each host for all the room that it wants there, and says how much is
    for urgent traffic, and whether that has to take room.
 4. **Lends** (src/lender.stet). It renews its guests' promises, and shares any free room evenly among
@@ -143,15 +143,18 @@ claimed of a whole tick, in src/simulation.stet, against the scenario's own numb
 - Nothing is passed on. A site serves only what a region's own home sent it.
 - A site never promises the same room twice. Its promises for a tick, whether this one or one to
   come, add up to no more than it had spare in one of the ticks when they could have been made, and
-  in the `calm_ticks` before that. The calm doesn't apply to promises made during its notice.
+  in the `calm_ticks` before that. The calm doesn't apply to promises made during its notice. This
+  and the next three cover room that's taken for urgent traffic too.
 - A guest routes to a host no more than that host has promised it, and is still holding for it.
 - No host is swamped. Its guests together fit in what it had spare in one tick of the last lease,
   and it has none during maintenance.
 - A host refuses no guest unless its capacity has fallen within the last lease. While it has guests,
   it refuses nobody at all unless its capacity has fallen or its own demand has risen in that time.
-- A host that isn't overbooked renews all the room that each guest holds and still asks for. It
-  leaves no request that it has heard short while any room that it may lend is free. That's proved
-  of the host's own records. That it notes the requests and sends its offers is only tested.
+- A host that isn't overbooked renews all the room that a guest holds and still asks for as urgent.
+  It cuts the rest by no more in all than guests ask to take, so not at all if none does. It leaves
+  no request that it has heard short while any room that it may lend is free. That's proved of the
+  host's own records. That a guest says truly what's urgent and what it has to take, and that the
+  host notes the requests and sends its offers, is only tested.
 - A site routes at most `step` more to hosts in a tick, whether from home or from other hosts. Apart
   from traffic whose promise has run out, at most `step` comes home, and at most twice `step` has to
   leave its hosts: one step that's taken back, and one that moves to other hosts.
@@ -162,11 +165,11 @@ its answers, is only tested.
 - Traffic comes home by at most `return_step`, again apart from promises that have run out, while
   each host in use has room for what's there and for the site's whole excess (src/router.stet).
 - A guest asks to keep all the room that it uses (src/router.stet). Unless it has traffic at a host
-  that says it has no room, as a closing one does, it plans to shed no more than it's over its
-  target (src/closing.stet).
-- A host answers every current request, with no more than was asked for, and unless it's overbooked,
-  says how much is still free. An overbooked host leaves each guest the room that it asks for and
-  still has once the old promises fit, and takes back no more than it needs to (src/lender.stet).
+  that's closing, it plans to shed no more than it's over its target (src/urgent.stet).
+- A host answers every current request, with no more than was asked for. An overbooked host leaves
+  urgent traffic the room that it asks for and still has once the old promises fit. While nobody
+  asks to take room, or the host is closing, it does the same for ordinary traffic, and takes back
+  no more than it needs to. If it's not overbooked then, it says how much is free (src/lender.stet).
 - A closing host whose promises fit in its spare room asks for none back. Otherwise it asks for just
   what it needs of the room that its guests hold and were last heard to want (src/lender.stet).
 
@@ -194,7 +197,12 @@ that changes are in time order. The proofs rely on both.
   host, unless the host or more sensitive traffic needs its room.
 - That no more than twice `step` changes sites in a tick in all, while promises hold.
 - That while nothing changes, a busy host doesn't draw traffic in and send it back over and over.
-  This is tested with no messages lost, and leases of at least three times `max_delay_ticks`.
+  This is tested with no messages lost, and leases of at least three times `max_delay_ticks`. It
+  allows one bounce after the last change, or two where room is being taken.
 - That hosts share evenly, and that once the changes and losses stop, traffic settles with no site
   overloaded while a host that could help has room.
+- That urgent traffic moves first, gets free room first and is cut last by a busy host, and when
+  taken room changes hands. How much a site takes is tested against a model.
+- That once traffic has settled, no urgent request is refused while a host within its limit serves
+  ordinary guests, and that other sites never make a steady site refuse more urgent requests.
 - That the network loses, delays and repeats messages as it's asked to.
