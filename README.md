@@ -204,5 +204,6 @@ that changes are in time order. The proofs rely on both.
 - That urgent traffic moves first, gets free room first and is cut last by a busy host, and when
   taken room changes hands. How much a site takes is tested against a model.
 - That once traffic has settled, no urgent request is refused while a host within its limit serves
-  ordinary guests, and that other sites never make a steady site refuse more urgent requests.
+  ordinary guests, and that other sites never make a steady site with one urgent flow refuse more of
+  it. Both are tested with no messages lost.
 - That the network loses, delays and repeats messages as it's asked to.
