@@ -26,16 +26,16 @@
    it back over and over.
 9. A promise is kept until it runs out. A host that gets busy after it has promised room refuses its
    own visitors before its guests, and asks for the room back.
-10. A guest keeps the room that it uses, and only free room is shared, with one exception. A site may
-    take room from other sites' ordinary traffic, for urgent requests that would be refused without
-    it. Urgent traffic never loses room to another site.
+10. A guest keeps the room that it uses, and only free room is shared, with one exception. A site
+    may take room from other sites' ordinary traffic, for urgent requests that would be refused
+    without it. Urgent traffic never loses room to another site.
 11. Traffic never leaves a closing host early just to be refused at home, while the host still holds
     room for it and doesn't need that room back. Traffic that has somewhere else to go still leaves
     in limited steps.
 12. A site has no guests during its maintenance, whatever happens to the messages.
-13. Once demand, capacity and the network stay steady, with no messages lost and a lease that gets no
-    warning, traffic settles. No urgent request is then refused while a host within its delay limit
-    serves ordinary guests, unless that host is closing.
+13. Once demand, capacity and the network stay steady, with no messages lost and a lease that gets
+    no warning, traffic settles. No urgent request is then refused while a host within its delay
+    limit serves ordinary guests, unless that host is closing.
 14. A host that isn't short of room cuts only ordinary traffic, and by no more than urgent traffic
     asks for. Rules 2 and 9 hold for room that changes hands too.
 
