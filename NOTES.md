@@ -1,11 +1,10 @@
 # Notes
 
 ## Open questions about the spec
-- Should urgent traffic at a closing host take room elsewhere before that host closes? The ticket
-  doesn't list a closing host among the room that a site counts first, so it does. Otherwise each
-  planned maintenance would refuse urgent requests for a lease.
-- Rule 13 says that no urgent request stays refused beside ordinary guests, but nothing may be taken
-  from a closing host. During a long notice they clash, and the closing host is left alone.
+- May a site lend less than its guest limit just before that limit falls? A promise lasts a whole
+  lease, so lending up to the old limit until the change would break rule 9 or rule 15. Limits are
+  agreed in advance, so a site promises no more than its lowest limit in the lease ahead. The cost
+  is that in that last lease, no new traffic gets the room between the two limits.
 
 ## Rules that must always hold
 1. Every request is accounted for: served and refused requests add up exactly to demand.
@@ -22,8 +21,8 @@
    exceptions. Traffic whose promise has run out comes home at once. And at a full host, less
    sensitive traffic uses room that sensitive traffic leaves empty in a dip, and is sent home again
    at the next peak, since that serves far more requests than holding the room would.
-8. While demand, capacity and the network stay steady, a busy host doesn't draw traffic in and send
-   it back over and over.
+8. While demand, capacity, guest limits and the network stay steady, a busy host doesn't draw
+   traffic in and send it back over and over.
 9. A promise is kept until it runs out. A host that gets busy after it has promised room refuses its
    own visitors before its guests, and asks for the room back.
 10. A guest keeps the room that it uses, and only free room is shared, with one exception. A site
@@ -33,11 +32,14 @@
     room for it and doesn't need that room back. Traffic that has somewhere else to go still leaves
     in limited steps.
 12. A site has no guests during its maintenance, whatever happens to the messages.
-13. Once demand, capacity and the network stay steady, with no messages lost and a lease that gets
-    no warning, traffic settles. No urgent request is then refused while a host within its delay
-    limit serves ordinary guests, unless that host is closing.
+13. Once demand, capacity, guest limits and the network stay steady, with no messages lost and a
+    lease that gets no warning, traffic settles. No urgent request is then refused while a host
+    within its delay limit serves ordinary guests, unless that host is closing. Nothing is taken
+    from a closing host, however long its notice.
 14. A host that isn't short of room cuts only ordinary traffic, and by no more than urgent traffic
     asks for. Rules 2 and 9 hold for room that changes hands too.
+15. A site serves no more guests in a tick than its guest limit for that tick, urgent ones included.
+16. Guest limits change nothing in a scenario that has none.
 
 ## Other rules
 - The sites share one clock. A site that's closed, or has no capacity, still negotiates and routes.
@@ -79,6 +81,11 @@
   promises to the others leave it free.
 - A change of capacity comes without notice, unlike maintenance, so it can break a promise: rule
   5 outranks rule 9. The guests that no longer fit are refused.
+- A host whose promises exceed a coming guest limit is short of room, and cuts them as a busy host
+  does. Traffic that has another host, or fits in its home's capacity, leaves in steps. The rest
+  stays until its promise runs out, unless the host or its own site's more sensitive traffic needs
+  the room. With no messages lost or late, that's the tick when the limit falls.
+- A `guest_limit` of `null` counts as left out, so a change can raise a limit but not remove it.
 - Traffic stays at a far host even when a nearer one has room again.
 - When regions compete within a class, the one listed first is served first and moved last,
   except that urgent traffic that moves first goes by class, and then in the order listed.
@@ -89,6 +96,8 @@
 - Free room goes to urgent traffic first, even if its site is only over its target.
 - A site takes room only after counting its home's whole capacity, free room at any host and its own
   ordinary traffic's room. It takes from the nearest host first, and never from a closing one.
+- Urgent traffic at a closing host takes room elsewhere before that host closes. So does urgent
+  traffic that a coming guest limit has no room for, before that limit falls.
 - A site keeps waiting for room that it has asked to take, even if a nearer host could then be cut.
 - Taken room changes hands as the old promises run out. Until then, all the sites that need it share
   it evenly, whichever asked first.
