@@ -663,6 +663,119 @@ test "urgent traffic gets free room first, and keeps it from a more sensitive cl
   WithUrgent { ticks: 40, sites, regions }.expect_output(output)
 }
 
+// A scenario whose sites have guest limits.
+data WithLimits {
+  ticks: Int = 20,
+  policy: Text = `"target_percent": 100`,
+  classes: Text = `"video": {"limit_ms": 60}`,
+  sites: List<Text>,
+  regions: List<Text>,
+}
+
+fn WithLimits.expect_result(self, expected: CommandResult) {
+  input = """
+    \{
+      "ticks": {@ticks},
+      "policy": \{"step": 20, "return_step": 5, {@policy}},
+      "classes": \{{@classes}},
+      "sites": \{{@sites.join(", ")}},
+      "regions": \{{@regions.join(", ")}}
+    }
+    """
+  with_tool(() => { expect run_command("-", input: input) == expected })
+}
+
+test "what's over a host's guest limit goes farther" with scenarios {
+  output = """
+    region  class  demand   east  hub  far  refused
+    e       video   3,000  2,000  470  290      240
+    total           3,000  2,000  470  290      240
+
+    messages: 78 sent, 0 lost, 0 repeated
+
+    """
+  sites: List<Text> = [
+    `"east": {"capacity": 100}`,
+    `"hub": {"capacity": 200, "guest_limit": 30}`,
+    `"far": {"capacity": 200}`,
+  ]
+  regions = [region("east", `, "hub": 10, "far": 40`, `"video": 150`, [])]
+  WithLimits { sites, regions }.expect_result(CommandResult { stdout: output })
+}
+
+test "a guest limit adds no room, and doesn't apply to a site's own traffic" with scenarios {
+  output = """
+    region  class  demand   east    hub    far  refused
+    e       video   3,000  2,000      -    320      680
+    h       video   2,400      -  2,400      -        -
+    f       video   1,600      -      -  1,600        -
+    total           7,000  2,000  2,400  1,920      680
+
+    messages: 78 sent, 0 lost, 0 repeated
+
+    """
+  sites: List<Text> = [
+    `"east": {"capacity": 100, "guest_limit": 0}`,
+    `"hub": {"capacity": 200, "guest_limit": 0}`,
+    `"far": {"capacity": 100, "guest_limit": 500}`,
+  ]
+  regions = [
+    region("east", `, "hub": 10, "far": 40`, `"video": 150`, []),
+    region("hub", "", `"video": 120`, []),
+    region("far", "", `"video": 80`, []),
+  ]
+  WithLimits { sites, regions }.expect_result(CommandResult { stdout: output })
+}
+
+test "guests share a limit evenly, and the target doesn't scale it" with scenarios {
+  output = """
+    region  class  demand   east   west    hub  refused
+    e       video   2,600  2,000      -    320      280
+    w       video   3,000      -  2,000    320      680
+    h       video   1,000      -      -  1,000        -
+    total           6,600  2,000  2,000  1,640      960
+
+    messages: 78 sent, 0 lost, 0 repeated
+
+    """
+  sites: List<Text> = [
+    steady_sites([("east", 100), ("west", 100)]),
+    `"hub": {"capacity": 200, "guest_limit": 40}`,
+  ]
+  regions = [
+    region("east", near_hub, `"video": 130`, []),
+    region("west", near_hub, `"video": 150`, []),
+    region("hub", "", `"video": 50`, []),
+  ]
+  policy = `"target_percent": 90`
+  WithLimits { policy, sites, regions }.expect_result(CommandResult { stdout: output })
+}
+
+test "urgent traffic takes room within a guest limit, and none beyond it" with scenarios {
+  output = """
+    region  class  demand   east   west    hub  far  refused
+    e       bulk    5,600  4,000      -    800  620      180
+    w       api     5,000      -  4,000    420    -      580
+    total          10,600  4,000  4,000  1,220  620      760
+
+    messages: 237 sent, 0 lost, 0 repeated
+    urgent: 580 of 5,000 refused
+
+    """
+  classes = `"api": {"limit_ms": 30, "urgent": true}, "bulk": {"limit_ms": 200}`
+  sites: List<Text> = [
+    steady_sites([("east", 100), ("west", 100)]),
+    `"hub": {"capacity": 500, "guest_limit": 40}`,
+    `"far": {"capacity": 100}`,
+  ]
+  hosts = `, "hub": 10, "far": 90`
+  regions = [
+    region("east", hosts, `"bulk": 140`, []),
+    region("west", hosts, `"api": 100`, [(20, `"api": 150`)]),
+  ]
+  WithLimits { ticks: 40, classes, sites, regions }.expect_result(CommandResult { stdout: output })
+}
+
 // The tests below read the printed tables back, and compare them with the run's own tallies.
 
 fn read_cell(cell: Str) -> Int {

@@ -34,7 +34,16 @@ pub data Period { from: Tick, until: Tick } where from < until, "until has to be
 
 pub fn Period.has(self, now: Tick) -> Bool { @from <= now < @until }
 
-pub data SiteSetup { name: Text, capacity: Schedule, maintenance: List<Period> }
+// No capacity is larger, so this guest limit never holds a site back.
+pub const no_limit: Size = Size.largest()
+
+pub data SiteSetup {
+  name: Text,
+  capacity: Schedule,
+  maintenance: List<Period>,
+  // The most requests from other sites that it serves in a tick.
+  guest_limit: Size = no_limit,
+}
 
 // Whether the site is closed for maintenance in any tick of `from..until`.
 pub spec fn SiteSetup.is_closed_during(self, from: Int, until: Int) -> Bool {

@@ -2,7 +2,7 @@
 import json { Json }
 import ./policy { Percent, Policy, Positive }
 import ./scenario {
-  Change, Cut, Demand, Faults, Flow, Period, Scenario, Schedule, SiteId, SiteSetup, Tick,
+  Change, Cut, Demand, Faults, Flow, Period, Scenario, Schedule, SiteId, SiteSetup, Tick, no_limit,
 }
 
 pub data BadScenario { message: Text }
@@ -32,6 +32,7 @@ data ClassEntry { limit_ms: Size, urgent: Bool = false }
 
 data SiteEntry {
   capacity: Size,
+  guest_limit: Size?,
   changes: List<CapacityChange> = [],
   maintenance: List<Period> = [],
 }
@@ -84,7 +85,8 @@ fn read_faults(file: ScenarioFile) -> Faults {
 fn read_site(name: Str, site: SiteEntry) -> SiteSetup {
   changes = site.changes.map(change => Change { at: change.at, amount: change.capacity })
   capacity = read_schedule("the capacity of {name}", site.capacity, changes)
-  SiteSetup { name, capacity, maintenance: site.maintenance }
+  guest_limit = site.guest_limit else no_limit
+  SiteSetup { name, capacity, maintenance: site.maintenance, guest_limit }
 }
 
 // Returns a Demand for each class in which the region ever has traffic.

@@ -88,6 +88,12 @@ test "misspelled fields, repeated names and numbers out of range are refused" {
   expect complaint(`"chat": 20`, `"chat": 10000000000000000`).starts_with("too many requests")
 }
 
+test "a guest limit is a whole number, and isn't negative" {
+  expect complaint(`"capacity": 80`, `"capacity": 80, "guest_limit": 0`) == "accepted"
+  expect complaint(`"capacity": 80`, `"capacity": 80, "guest_limit": ` + each("-1", "2.5"))
+    .contains("guest_limit")
+}
+
 test "a policy has the defaults that README.md gives" {
   expect parse(valid).policy == Policy {
     step: 10,

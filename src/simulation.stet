@@ -329,7 +329,12 @@ fn conditions(scenario: Scenario, id: SiteId, flows: [Size], now: Tick) -> Condi
 
   prove demand.sum() == own_demand(scenario, id, now)
   site = scenario.sites[id]
-  Conditions { demand, capacity: site.capacity_at(now), closes_in: site.closes_in(now) }
+  Conditions {
+    demand,
+    capacity: site.capacity_at(now),
+    closes_in: site.closes_in(now),
+    guest_limit: site.guest_limit,
+  }
 }
 
 // Hands each site the messages that reach it in this tick.

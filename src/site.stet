@@ -8,7 +8,7 @@ import ./promises { Promise, Promises }
 import ./recent { Recent, least }
 import ./route { Route }
 import ./router { Ask, Lease, Router, unpromised }
-import ./scenario { Flow, SiteId, Tick }
+import ./scenario { Flow, SiteId, Tick, no_limit }
 import ./steps { are_same_ways, came_home, left_hosts, moved_out, routed_to }
 
 pub type Site {
@@ -32,12 +32,13 @@ pub data Conditions {
   capacity: Size,
   // The ticks until its next maintenance, which is 0 while it's closed.
   closes_in: Int?,
+  guest_limit: Size = no_limit,
 }
 
 // The same as `spare_room`, for claims, where the demand's total can't overflow.
 pub spec fn Conditions.spare(self, policy: Policy) -> Size {
   if @closes_in is some(ticks) and ticks < policy.lease_ticks { return 0 }
-  max(@capacity * policy.target_percent / 100 - @demand.sum(), 0)
+  min(max(@capacity * policy.target_percent / 100 - @demand.sum(), 0), @guest_limit)
 }
 
 type HeardFromHost { promises: Promises, newest: Offer }
@@ -294,7 +295,7 @@ fn spare_room(policy: Policy, conditions: Conditions) -> Size {
     or (conditions.closes_in else 0) >= policy.lease_ticks
 
   if conditions.closes_in is some(ticks) and ticks < policy.lease_ticks { return 0 }
-  room_below_target(policy, conditions)
+  min(room_below_target(policy, conditions), conditions.guest_limit)
 }
 
 fn room_below_target(policy: Policy, conditions: Conditions) -> Size {
