@@ -776,6 +776,57 @@ test "urgent traffic takes room within a guest limit, and none beyond it" with s
   WithLimits { ticks: 40, classes, sites, regions }.expect_result(CommandResult { stdout: output })
 }
 
+// East is 50 over its capacity, and can spill only to hub.
+fn with_hub(settings: Str) -> WithLimits {
+  WithLimits {
+    sites: [`"east": {"capacity": 100}`, "\"hub\": \{\"capacity\": 200, {settings}}"],
+    regions: [region("east", near_hub, `"video": 150`, [])],
+  }
+}
+
+test "room that a higher limit opens is lent after the calm" with scenarios {
+  output = """
+    region  class  demand   east  hub  refused
+    e       video   4,500  3,000  500    1,000
+    total           4,500  3,000  500    1,000
+
+    messages: 59 sent, 0 lost, 0 repeated
+
+    """
+  hub = `"guest_limit": 10, "changes": [{"at": 10, "capacity": 300, "guest_limit": 30}]`
+  policy = `"target_percent": 100, "calm_ticks": 5`
+  WithLimits { ..with_hub(hub), ticks: 30, policy }.expect_result(CommandResult { stdout: output })
+}
+
+test "capacity and limit can change in separate entries, even at the same tick" with scenarios {
+  output = """
+    region  class  demand   east  hub  refused
+    e       video   5,000  4,000  360      640
+    total           5,000  4,000  360      640
+
+    messages: 79 sent, 0 lost, 0 repeated
+
+    """
+  hub = """
+    "changes": [
+      \{"at": 5, "guest_limit": 20}, \{"at": 5, "capacity": 150}, \{"at": 12, "capacity": 300}
+    ]
+    """
+  regions = [region("east", near_hub, `"video": 100`, [(20, `"video": 150`)])]
+  WithLimits { ..with_hub(hub), ticks: 40, regions }.expect_result(CommandResult { stdout: output })
+}
+
+test "two changes to a limit at the same tick are a mistake" with scenarios {
+  changes = `"changes": [{"at": 7, "guest_limit": 20}, {"at": 7, "guest_limit": 30}]`
+  stderr = "spill: the guest limit of hub changes twice at tick 7\n"
+  with_hub(`"guest_limit": 10, ` + changes).expect_result(CommandResult { exit_code: 1, stderr })
+}
+
+test "a change that gives neither capacity nor limit is a mistake" with scenarios {
+  stderr = "spill: the change to hub at tick 7 gives neither capacity nor guest_limit\n"
+  with_hub(`"changes": [{"at": 7}]`).expect_result(CommandResult { exit_code: 1, stderr })
+}
+
 // The tests below read the printed tables back, and compare them with the run's own tallies.
 
 fn read_cell(cell: Str) -> Int {

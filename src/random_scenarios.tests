@@ -126,6 +126,20 @@ pub fn with_urgent_classes(take scenario: Scenario) -> Scenario {
   Scenario { ..scenario, has_urgent_class: true }
 }
 
+// Gives most sites a guest limit, which may change a few times, and is sometimes 0.
+pub fn with_guest_limits(take scenario: Scenario) -> Scenario {
+  var rng = random.new(scenario.faults.seed)
+  for edit site in scenario.sites {
+    if rng.below(4) == 0 { continue }
+    site.guest_limit = schedule(edit rng, 80, rng.below(5))
+    for edit change in site.guest_limit.changes {
+      if rng.below(6) == 0 { change.amount = 0 }
+    }
+  }
+
+  scenario
+}
+
 // Several sites compete for the first few, whose room is mostly lent to ordinary traffic by the
 // time that urgent demand rises.
 pub fn contested_scenario(seed: Int) -> Scenario {

@@ -42,7 +42,7 @@ pub data SiteSetup {
   capacity: Schedule,
   maintenance: List<Period>,
   // The most requests from other sites that it serves in a tick.
-  guest_limit: Size = no_limit,
+  guest_limit: Schedule = Schedule { changes: [Change { at: 0, amount: no_limit }] },
 }
 
 // Whether the site is closed for maintenance in any tick of `from..until`.
@@ -110,12 +110,48 @@ pub fn Schedule.at(self, now: Tick) -> Size {
   if begun == 0 { 0 } else { @changes[begun - 1].amount }
 }
 
+// The least amount in any tick of `from..until`.
+pub spec fn Schedule.least_amount(self, from: Int, until: Int) -> Size {
+  claim every tick in from..until { result <= @amount_at(tick) }
+  claim until <= from or any tick in from..until { result == @amount_at(tick) }
+  decreases until - from
+
+  if until <= from + 1 { return @amount_at(from) }
+  min(@least_amount(from, until - 1), @amount_at(until - 1))
+}
+
+pub fn Schedule.lowest_during(self, from: Tick, until: Tick) -> Size {
+  require from < until
+  claim result == @least_amount(from, until)
+
+  var lowest = @at(from)
+  begun = @changes.partition_point(change => change.at <= from)
+  for change in @changes[begun..] {
+    if change.at >= until { break }
+    lowest = min(lowest, @at(change.at))
+  }
+
+  lowest
+}
+
 pub fn Schedule.peak(self) -> Size { @changes.map(change => change.amount).max() else 0 }
 
 test "a change applies from its own tick until the next change" {
   schedule = Schedule { changes: [Change { at: 2, amount: 7 }, Change { at: 4, amount: 3 }] }
   expect [0, 1, 2, 3, 4, 99].map(now => schedule.at(now)) == [0, 0, 7, 7, 3, 3]
   expect schedule.peak() == 7
+}
+
+test "the lowest amount in a period counts a short dip, but no change at its end" {
+  schedule = Schedule {
+    changes: [
+      Change { at: 0, amount: 7 },
+      Change { at: 4, amount: 3 },
+      Change { at: 5, amount: 9 },
+    ],
+  }
+
+  expect [1, 2, 3, 4, 5].map(now => schedule.lowest_during(now, now + 3)) == [7, 3, 3, 3, 9]
 }
 
 test "a site has no capacity during maintenance, and sees it coming" {

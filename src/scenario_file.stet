@@ -33,11 +33,11 @@ data ClassEntry { limit_ms: Size, urgent: Bool = false }
 data SiteEntry {
   capacity: Size,
   guest_limit: Size?,
-  changes: List<CapacityChange> = [],
+  changes: List<SiteChange> = [],
   maintenance: List<Period> = [],
 }
 
-data CapacityChange { at: Tick, capacity: Size }
+data SiteChange { at: Tick, capacity: Size?, guest_limit: Size? }
 
 data RegionEntry {
   home: Text,
@@ -83,9 +83,20 @@ fn read_faults(file: ScenarioFile) -> Faults {
 }
 
 fn read_site(name: Str, site: SiteEntry) -> SiteSetup {
-  changes = site.changes.map(change => Change { at: change.at, amount: change.capacity })
-  capacity = read_schedule("the capacity of {name}", site.capacity, changes)
-  guest_limit = site.guest_limit else no_limit
+  var capacities = List<Change>(), limits = List<Change>()
+  for change in site.changes {
+    if change.capacity is none and change.guest_limit is none {
+      fail BadScenario {
+        message: "the change to {name} at tick {change.at} gives neither capacity nor guest_limit",
+      }
+    }
+
+    if change.capacity is some(amount) { capacities.push(Change { at: change.at, amount }) }
+    if change.guest_limit is some(amount) { limits.push(Change { at: change.at, amount }) }
+  }
+
+  capacity = read_schedule("the capacity of {name}", site.capacity, capacities)
+  guest_limit = read_schedule("the guest limit of {name}", site.guest_limit else no_limit, limits)
   SiteSetup { name, capacity, maintenance: site.maintenance, guest_limit }
 }
 

@@ -92,6 +92,14 @@ test "a guest limit is a whole number, and isn't negative" {
   expect complaint(`"capacity": 80`, `"capacity": 80, "guest_limit": 0`) == "accepted"
   expect complaint(`"capacity": 80`, `"capacity": 80, "guest_limit": ` + each("-1", "2.5"))
     .contains("guest_limit")
+  expect complaint(`"capacity": 50`, `"guest_limit": ` + each("-1", "2.5")).contains("guest_limit")
+}
+
+test "a site's change leaves what it doesn't give as it was" {
+  changes = `"guest_limit": 9}, {"at": 8, "capacity": 6, "guest_limit": 0`
+  site = parse(valid.replace(`"capacity": 50`, changes)).sites[0]
+  expect [2, 3, 7, 8].map(now => site.capacity.at(now)) == [100, 100, 5, 6]
+  expect [2, 3, 7, 8].map(now => site.guest_limit.at(now)) == [no_limit, 9, 9, 0]
 }
 
 test "a policy has the defaults that README.md gives" {

@@ -333,7 +333,7 @@ fn conditions(scenario: Scenario, id: SiteId, flows: [Size], now: Tick) -> Condi
     demand,
     capacity: site.capacity_at(now),
     closes_in: site.closes_in(now),
-    guest_limit: site.guest_limit,
+    guest_limit: site.guest_limit.lowest_during(now, now + scenario.policy.lease_ticks),
   }
 }
 

@@ -1,7 +1,7 @@
 import ./policy { Policy }
 import ./random_scenarios {
   busy_host_scenario, closing_hosts_scenario, last_change, random_scenario, restless_guest_scenario,
-  contested_scenario, with_urgent_classes,
+  contested_scenario, with_guest_limits, with_urgent_classes,
 }
 import ./route { Route }
 import ./scenario { Change, Cut, Faults, Flow, Period, Schedule }
@@ -631,7 +631,8 @@ fn expect_to_settle_well(take scenario: Scenario) {
 
   unlent = List.filled_by(scenario.sites.size, site => {
     guests = settled.filter(tally => tally.flow.home != site).sum(tally => tally.served[site])
-    max(true_spare(scenario, site, now), 0) - guests
+    limit = scenario.sites[site].guest_limit.at(now)
+    min(max(true_spare(scenario, site, now), 0), limit) - guests
   })
 
   for home in 0..scenario.sites.size {
@@ -744,4 +745,42 @@ test "nothing leaves an idle closing host to be refused, while others' room is c
 
 test "urgent traffic isn't sent home from a closing host in place of going to an open one" {
   expect_no_needless_refusals(with_urgent_classes(closing_hosts_scenario(each(337, 7039))))
+}
+
+test "whatever happens, a host keeps to its guest limit, and breaks no promise to do so" (
+  seed: Int,
+) {
+  scenario = with_guest_limits(
+    each(
+      random_scenario(seed),
+      busy_host_scenario(seed),
+      closing_hosts_scenario(seed),
+      contested_scenario(seed),
+    )
+  )
+  var simulation = Simulation.new(scenario)
+  for now in 0..scenario.ticks {
+    tallies = simulation.advance()
+    routes = simulation.routes()
+    for host, site in scenario.sites {
+      served = tallies.filter(tally => tally.flow.home != host).sum(tally => tally.served[host])
+      promised = simulation.sites[host].lender.committed(now)
+      expect served <= routes.sum(route => route.routed[host]) <= promised
+      expect promised <= site.guest_limit.at(now)
+    }
+  }
+}
+
+test "once guest limits stop changing, traffic settles and wastes no room within them" (seed: Int) {
+  scenario = each(random_scenario(seed), contested_scenario(seed))
+  expect_to_settle_well(with_reliable_network(with_guest_limits(scenario)))
+}
+
+test "a host with a steady guest limit doesn't draw traffic in and send it back" (seed: Int) {
+  expect_few_bounces(with_guest_limits(each(random_scenario(seed), busy_host_scenario(seed))), 1)
+}
+
+test "nor does one whose limited room is being taken" (seed: Int) {
+  scenario = with_guest_limits(contested_scenario(seed))
+  expect_few_bounces(Scenario { ..scenario, ticks: last_change + 60 }, 2)
 }

@@ -1,5 +1,5 @@
-// The rules that each site follows. A site knows the time, its own demand and capacity, and what
-// messages have told it, and nothing else.
+// The rules that each site follows. A site knows the time, its own demand, capacity and guest
+// limits, and what messages have told it, and nothing else.
 import ./lender { Lender }
 import ./messages { Message, Offer, Request }
 import ./planner { Room }
@@ -32,6 +32,7 @@ pub data Conditions {
   capacity: Size,
   // The ticks until its next maintenance, which is 0 while it's closed.
   closes_in: Int?,
+  // The lowest guest limit in any tick that a new promise would cover.
   guest_limit: Size = no_limit,
 }
 

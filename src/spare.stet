@@ -9,13 +9,14 @@ pub spec fn own_demand(scenario: Scenario, id: SiteId, tick: Int) -> Int {
   scenario.demands.sum(each => if each.flow.home == id { each.requests.amount_at(tick) } else { 0 })
 }
 
-// How far a site's own demand is below its target, up to its guest limit. It has none to spare if
-// it would be closed before a promise ran out.
+// How far a site's own demand is below its target, up to its lowest guest limit in the lease ahead.
+// It has none to spare if it would be closed before a promise ran out.
 pub spec fn spare_at(scenario: Scenario, id: SiteId, tick: Int) -> Size {
   site = scenario.sites.get(id) else return 0
   if site.is_closed_during(tick, tick + scenario.policy.lease_ticks) { return 0 }
   target = site.true_capacity(tick) * scenario.policy.target_percent / 100
-  min(max(target - own_demand(scenario, id, tick), 0), site.guest_limit)
+  guest_limit = site.guest_limit.least_amount(tick, tick + scenario.policy.lease_ticks)
+  min(max(target - own_demand(scenario, id, tick), 0), guest_limit)
 }
 
 // What was spare in the tick before `until`, and in the `calm_ticks` before that.
