@@ -96,8 +96,9 @@
 - Free room goes to urgent traffic first, even if its site is only over its target.
 - A site takes room only after counting its home's whole capacity, free room at any host and its own
   ordinary traffic's room. It takes from the nearest host first, and never from a closing one.
-- Urgent traffic at a closing host takes room elsewhere before that host closes. So does urgent
-  traffic that a coming guest limit has no room for, before that limit falls.
+- Urgent traffic at a closing host takes room elsewhere before that host closes. Urgent traffic
+  that's over a coming guest limit asks as soon as it hears of the cut. That's less than a lease
+  ahead, so room that it has to take comes a few ticks after the limit falls.
 - A site keeps waiting for room that it has asked to take, even if a nearer host could then be cut.
 - Taken room changes hands as the old promises run out. Until then, all the sites that need it share
   it evenly, whichever asked first.

@@ -11,6 +11,7 @@ fn room_with(capacity: Size, open: Size, may_keep: [Size; 2]) -> Room {
     available: [0, open, 0, 0],
     takeable: [0, 0, 0, 0],
     may_keep: [0, 0, may_keep[0], may_keep[1]],
+    grace: [0, 0, 0, 0],
   }
 }
 
@@ -118,4 +119,28 @@ test "what stays is the best of all the ways to leave traffic where it is" (
     expect staying.sum(amounts => amounts[site]) <= most
     for flow, each in traffic { expect staying[flow][site] <= each.routed[site] }
   }
+}
+
+// Site 1's guest limit is about to fall to 10. Each flow is its demand, and how much of it is
+// there. Returns how much of each is planned to be there.
+fn planned_before_limit(flows: [(Size, Size)], grace: Size) -> List<Size> {
+  traffic =
+    flows.map(((demand, routed)) => Traffic { demand, hosts: [1], routed: [0, routed, 0, 0] })
+  room = Room { ..room_with(100, 10, [0, 0]), target: 80, grace: [0, grace, 0, 0] }
+  plan(traffic, room).map(goal => goal[1])
+}
+
+test "before a limit falls, what fits at home leaves, and the least sensitive traffic stays" {
+  expect planned_before_limit([(110, 30), (20, 20)], 99) == [10, 20]
+  expect planned_before_limit([(105, 25)], 99) == [10]
+}
+
+test "if that host is busy too, the most sensitive traffic gets the room that's left" {
+  expect planned_before_limit([(130, 30), (20, 20)], 35) == [30, 5]
+  expect planned_before_limit([(130, 30), (20, 20)], 10) == [10, 0]
+}
+
+test "traffic over a coming limit makes way for more sensitive traffic, if that lets any in" {
+  expect planned_before_limit([(130, 0), (40, 40)], 99) == [10, 0]
+  expect planned_before_limit([(130, 10), (40, 40)], 99) == [10, 40]
 }

@@ -36,4 +36,7 @@ pub data Offer {
   takeable: Size = 0,
   // Whether another site would take any room that the guest's ordinary traffic moved into.
   is_contested: Bool = false,
+  // Like `may_keep`, from a host whose guest limit is about to fall. `available` then goes by the
+  // new limit.
+  grace: Size = 0,
 } where available == 0 or may_keep == 0

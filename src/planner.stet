@@ -30,6 +30,8 @@ pub data Room {
   contested: List<SiteId> = [],
   // How much of the traffic that's already there may stay at each closing host.
   may_keep: List<Size>,
+  // The same, at each host whose guest limit is about to fall.
+  grace: List<Size>,
   // The room at home that the site's own guests are using.
   guests: Size = 0,
 } where every site, amount in may_keep { amount == 0 or available.get(site) == 0 }

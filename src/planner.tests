@@ -13,6 +13,7 @@ fn room(capacity: Size, target: Size, near: Size, far: Size) -> Room {
     available: [0, near, far],
     takeable: [0, 0, 0],
     may_keep: [0, 0, 0],
+    grace: [0, 0, 0],
   }
 }
 
@@ -86,6 +87,7 @@ test "a plan is the best possible, and doesn't change once it's carried out" (
     available: [0, lent[0], lent[1], lent[2]],
     takeable: [0, 0, 0, 0],
     may_keep: [0, 0, 0, 0],
+    grace: [0, 0, 0, 0],
   }
 
   goals = plan(traffic, given)

@@ -15,6 +15,7 @@ fn room_with(near: Size, far: Size) -> Room {
     available: [0, near, far],
     takeable: [0, 0, 0],
     may_keep: [0, 0, 0],
+    grace: [0, 0, 0],
   }
 }
 

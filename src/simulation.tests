@@ -4,7 +4,7 @@ import ./random_scenarios {
   contested_scenario, with_guest_limits, with_urgent_classes,
 }
 import ./route { Route }
-import ./scenario { Change, Cut, Faults, Flow, Period, Schedule }
+import ./scenario { Change, Cut, Faults, Flow, Period, Schedule, no_limit }
 import ./scenario_file
 
 const surge: [u8] = embed "../examples/surge.json"
@@ -333,6 +333,68 @@ test "a home that's emptying takes room for all its urgent traffic" {
   away = run(scenario).map(tallies => tallies.map(sent_away))
   expect away[38..41] == [[15, 0, 0], [15, 20, 0], [15, 25, 0]]
   expect away[41..].all(amounts => amounts == [15, 25, 0])
+}
+
+// The same as `rome_closes`, but Rome stays open, and has a guest limit from 40.
+fn rome_is_limited(limit: Size) -> Scenario {
+  var scenario = rome_closes()
+  scenario.sites[1].maintenance = []
+  scenario.sites[1].guest_limit = schedule([(0, no_limit), (40, limit)])
+  scenario
+}
+
+test "traffic with nowhere else to go stays until the tick when a limit falls" {
+  limit = each(0, 10)
+  var scenario = rome_is_limited(limit)
+  scenario.sites[2].capacity = schedule([])
+  away = run(scenario).map(tallies => sent_away(tallies[1]))
+  expect away[5..40].all(amount => amount == 40) and away[40] == limit
+}
+
+test "other traffic makes room at home in steps before a limit falls, so nothing is refused" {
+  ticks = run(rome_is_limited(10))
+  away = ticks.map(tallies => tallies[..2].map(sent_away))
+  expect away[35..39] == [[0, 40], [20, 40], [30, 20], [30, 10]]
+  expect ticks[5..].all(tallies => tallies.all(tally => tally.refused == 0))
+}
+
+test "a host that gets busy just before its limit falls takes back only the room that it needs" {
+  var scenario = rome_is_limited(10)
+  scenario.sites[2].capacity = schedule([])
+  scenario.demands[2].requests = schedule([(35, 70)])
+  away = run(scenario).map(tallies => sent_away(tallies[1]))
+  expect away[35..] == [40, 30, 30, 30, 30, 10]
+}
+
+test "a limit that falls during a host's notice applies from its own tick" {
+  var scenario = rome_closes()
+  scenario.sites[2].capacity = schedule([])
+  falls = each(18..40)
+  scenario.sites[1].guest_limit = schedule([(0, 30), (falls, 10)])
+  away = run(scenario).map(tallies => sent_away(tallies[1]))
+  expect away[5..falls].all(amount => amount == 30)
+  expect away[falls..40].all(amount => amount == 10) and away[40] == 0
+}
+
+test "a lower limit cuts ordinary traffic first" {
+  var scenario = api_at_rome()
+  scenario.sites[2].capacity = schedule([(0, 100)])
+  scenario.sites[2].guest_limit = schedule([(0, 70), (40, 35)])
+  scenario.demands[2].requests = schedule([])
+  away = run(scenario).map(tallies => tallies[..2].map(tally => tally.served[2]))
+  expect away[15..40].all(amounts => amounts == [40, 30])
+  expect away[40..].all(amounts => amounts == [5, 30])
+}
+
+test "urgent traffic starts to take room elsewhere before its host's limit falls" {
+  var scenario = api_at_rome()
+  scenario.sites[3].maintenance = []
+  scenario.sites[3].guest_limit = schedule([(0, 30), (40, 10)])
+  ticks = run(scenario)
+
+  // West hears of the cut and asks at 34, and Hub's old promises run out at 42.
+  expect ticks[13..40].all(tallies => tallies[1].refused == 0)
+  expect ticks[43..].all(tallies => tallies[1].served == [0, 100, 20, 10])
 }
 
 // The tests below watch random scenarios from outside, and work from the scenario's own numbers.
@@ -783,4 +845,52 @@ test "a host with a steady guest limit doesn't draw traffic in and send it back"
 test "nor does one whose limited room is being taken" (seed: Int) {
   scenario = with_guest_limits(contested_scenario(seed))
   expect_few_bounces(Scenario { ..scenario, ticks: last_change + 60 }, 2)
+}
+
+// Lets traffic settle, and has site 0's limit fall just as the run ends. If any class is urgent,
+// only those count, since they take room from ordinary traffic ahead of the fall.
+fn expect_no_early_refusals(take scenario: Scenario) {
+  // The lease is long enough for traffic to settle again before the fall.
+  scenario.policy.lease_ticks = 50
+  scenario.ticks = last_change + 300
+  fall = Change { at: scenario.ticks, amount: 5 * scenario.faults.seed.floor_mod(4) }
+  scenario.sites[0].guest_limit.changes.push(fall)
+  ticks = run(scenario)
+    .last_items(scenario.policy.lease_ticks)
+    .map(tallies => tallies.filter(tally => tally.flow.is_urgent or not scenario.has_urgent_class))
+  refused = ticks.map(tallies => tallies.sum(tally => tally.refused))
+  expect refused[refused.size - 1] <= refused[0]
+
+  // Meanwhile, flows can change places at other hosts, and what makes way there can be refused.
+  for at, tallies in ticks {
+    var made_way = 0
+    for index, tally in tallies {
+      for host in 1..scenario.sites.size {
+        if host == tally.flow.home { continue }
+        made_way += max(ticks[0][index].served[host] - tally.served[host], 0)
+      }
+    }
+
+    expect refused[at] <= refused[0] + made_way
+  }
+}
+
+test "settled traffic doesn't leave a host before its limit falls, just to be refused" (seed: Int) {
+  scenario = each(random_scenario(seed), busy_host_scenario(seed), contested_scenario(seed))
+  expect_no_early_refusals(with_reliable_network(with_guest_limits(scenario)))
+}
+
+test "traffic that could stay until a limit falls doesn't push other traffic out early" {
+  scenario = each(random_scenario(265), random_scenario(397), contested_scenario(3))
+  expect_no_early_refusals(with_reliable_network(with_guest_limits(scenario)))
+}
+
+test "flows that change places before a limit falls are refused only until they have" {
+  scenario = random_scenario(each(2067, 10152))
+  expect_no_early_refusals(with_reliable_network(with_guest_limits(scenario)))
+}
+
+test "nothing leaves an idle closing host to be refused, while guest limits change" (seed: Int) {
+  scenario = with_guest_limits(closing_hosts_scenario(seed))
+  expect_no_needless_refusals(each(scenario, with_urgent_classes(scenario)))
 }

@@ -226,6 +226,7 @@ fn Site.act_as_guest(edit self, conditions: Conditions, now: Tick) -> List<Messa
     takeable,
     contested: @hosts.filter(host => @heard[host].newest.is_contested and available[host] > 0),
     may_keep: @heard.map(host => host.may_keep(now)),
+    grace: @heard.map(host => host.grace(now)),
     guests: @lender.in_use(now).sum(),
   }
 
@@ -262,10 +263,17 @@ fn Site.act_as_host(edit self, conditions: Conditions, now: Tick) -> List<Messag
   lendable = if @is_emptying(conditions) { spare } else { @spare.lowest() }
   closing = is_closing(@policy, conditions)
   var offers = @lender.lend(lendable, now, now + @policy.lease_ticks, closing)
-  if closing {
-    // It keeps renewing its promises while it can, and after that, it still holds the earlier ones.
+  if closing or @lender.committed(now) > conditions.guest_limit {
+    // Before it closes or its limit falls, it renews its promises while it can. After that, it
+    // still holds the earlier ones.
     for guest, may_keep in @lender.may_keep(room_below_target(@policy, conditions), now) {
-      offers[guest] = offers[guest].map(made => Offer { ..made, available: 0, may_keep })
+      offers[guest] = offers[guest].map(made => {
+        if closing {
+          Offer { ..made, available: 0, may_keep }
+        } else {
+          Offer { ..made, grace: may_keep }
+        }
+      })
     }
   }
 
@@ -319,6 +327,10 @@ fn HeardFromHost.takeable(self, now: Tick) -> Size {
 
 fn HeardFromHost.may_keep(self, now: Tick) -> Size {
   if now < @newest.promise.until { @newest.may_keep } else { 0 }
+}
+
+fn HeardFromHost.grace(self, now: Tick) -> Size {
+  if now < @newest.promise.until { @newest.grace } else { 0 }
 }
 
 fn HeardFromHost.lease(self, now: Tick) -> Lease {

@@ -57,7 +57,7 @@ pub fn need(traffic: [Traffic], room: Room, asked: [Size] = []) -> Need {
 
 // The same as `closing.plan`, but it keeps ordinary traffic out of room that urgent traffic needs.
 pub fn plan(traffic: [Traffic], room: Room) -> List<List<Size>> {
-  claim if closing.uses_open_hosts_only(traffic, room.may_keep) {
+  claim if closing.uses_open_room_only(traffic, room) {
     result.sum(goal => goal.sum()) <= max(traffic.sum(each => each.demand) - room.target, 0)
   }
 
@@ -78,13 +78,17 @@ fn only_at(hosts: [SiteId], amounts: [Size]) -> List<Size> {
 // Plans the rest of the traffic, given what's `settled` for the contested hosts.
 fn plan_around(settled: [List<Size>], traffic: [Traffic], room: Room) -> List<List<Size>> {
   require settled.size == traffic.size
-  claim if closing.uses_open_hosts_only(traffic, room.may_keep) {
+  claim if closing.uses_open_room_only(traffic, room) {
     result.sum(goal => goal.sum())
       <= max(traffic.sum(each => each.demand) - room.target, settled.sum(goal => goal.sum()))
   }
 
   var rest = List<Traffic>(), elsewhere = room
-  for host in room.contested { elsewhere.available[host] = 0 }
+  for host in room.contested {
+    elsewhere.available[host] = 0
+    elsewhere.grace[host] = 0
+  }
+
   for flow, each in traffic {
     invariant rest.sum(other => other.demand) + settled[..flow].sum(goal => goal.sum())
       == traffic[..flow].sum(other => other.demand)
@@ -153,25 +157,30 @@ fn is_leaving_closing_host(traffic: Traffic, goal: [Size], room: Room) -> Bool {
 fn leave_closing_hosts(edit goals: [List<Size>], traffic: [Traffic], room: Room) {
   claim goals.sum(goal => goal.sum()) <= (old goals).sum(goal => goal.sum())
 
-  var homeless = -room.capacity
+  if traffic.all(each => not each.is_urgent) { return }
+
+  // How much urgent traffic is planned for each host, beyond the room that's staying open there.
+  var over = room.available.map(amount => -amount), homeless = -room.capacity
   for flow, each in traffic {
     if not each.is_urgent { continue }
-    homeless += each.demand - each.hosts.sum(host => {
-      if room.available[host] > 0 { goals[flow][host] } else { 0 }
-    })
+    homeless += each.demand - goals[flow].sum()
+    for host in each.hosts { over[host] += goals[flow][host] }
   }
 
+  homeless += over.sum(amount => max(amount, 0))
   for flow, each in traffic {
     if not each.is_urgent or homeless <= 0 { continue }
 
     // If the plan brings some of this flow home, what left the closing host would go there.
     if each.returning(goals[flow]) > 0 { continue }
     for from in each.hosts {
-      if room.may_keep[from] == 0 { continue }
+      if over[from] <= 0 { continue }
       for host in each.hosts {
-        amount = hold_back_ordinary(edit goals, traffic, host, min(goals[flow][from], homeless))
+        most = min(goals[flow][from], min(over[from], homeless))
+        amount = hold_back_ordinary(edit goals, traffic, host, most)
         goals[flow][from] -= amount
         goals[flow][host] += amount
+        over[from] -= amount
         homeless -= amount
       }
     }

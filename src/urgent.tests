@@ -9,6 +9,7 @@ fn room_with(available: [Size; 2], takeable: [Size; 2]) -> Room {
     available: [0, available[0], available[1]],
     takeable: [0, takeable[0], takeable[1]],
     may_keep: [0, 0, 0],
+    grace: [0, 0, 0],
   }
 }
 
@@ -76,4 +77,13 @@ test "what's taken serves all that taking could, and every unit of it is needed"
   expect needed[0] == 0 and [0, 1].all(host => taken[host] <= takeable[host])
   expect served == most_served(drawn, capacity, [0, 1].map(at => available[at] + takeable[at]))
   expect served == most_served(drawn, capacity, without) + taken.sum()
+}
+
+test "urgent traffic that's over a coming guest limit gets open room before ordinary traffic" {
+  traffic = [
+    Traffic { demand: 130, hosts: [1, 2], routed: [0, 30, 0], is_urgent: true },
+    Traffic { demand: 50, hosts: [1, 2], routed: [0, 0, 0] },
+  ]
+  expect plan(traffic, Room { ..room_with([10, 25], [0, 0]), grace: [0, 99, 0] })
+    == [[0, 10, 20], [0, 0, 5]]
 }
