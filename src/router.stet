@@ -1,4 +1,5 @@
 // A site's rules for its own traffic: how it moves toward the plan, a step at a time.
+import ./closing
 import ./planner { Room, Traffic }
 import ./policy { Policy }
 import ./recent { Recent }
@@ -115,6 +116,11 @@ pub fn Router.steer(edit self, demand: [Size], room: Room, leases: [Lease]) -> L
   spec excess = max(demand.sum() - room.target, 0)
   prove if hosts_have_room(old @routes, room.available, excess) { step_left == @policy.step } by {
     prove every host, amount in room.available { amount > 0 or routed_to(promised, host) == 0 }
+    prove every host, amount in room.available {
+      closing.routed_at(traffic, host) == routed_to(promised, host) <= amount
+    }
+
+    prove closing.uses_open_room_only(traffic, room)
     prove hosts_have_room(used, room.available, goals.sum(goal => goal.sum()))
   }
 

@@ -106,8 +106,16 @@ pub spec fn Schedule.amount_at(self, now: Int) -> Size {
 pub fn Schedule.at(self, now: Tick) -> Size {
   claim result == @amount_at(now)
 
-  begun = @changes.partition_point(change => change.at <= now)
+  begun = @count_begun(now)
   if begun == 0 { 0 } else { @changes[begun - 1].amount }
+}
+
+// How many of the changes have been made by `now`.
+fn Schedule.count_begun(self, now: Tick) -> Size {
+  claim result <= @changes.size
+  claim every index, change in @changes { (index < result) == (change.at <= now) }
+
+  @changes.partition_point(change => change.at <= now)
 }
 
 // The least amount in any tick of `from..until`.
@@ -125,13 +133,31 @@ pub fn Schedule.lowest_during(self, from: Tick, until: Tick) -> Size {
   claim result == @least_amount(from, until)
 
   var lowest = @at(from)
-  begun = @changes.partition_point(change => change.at <= from)
-  for change in @changes[begun..] {
-    if change.at >= until { break }
-    lowest = min(lowest, @at(change.at))
+  begun = @count_begun(from)
+  for index in begun..@count_begun(until - 1) {
+    invariant @least_amount(from, until) <= lowest <= @amount_at(from)
+    invariant every done in begun..index { lowest <= @amount_at(@changes[done].at) }
+
+    lowest = min(lowest, @at(@changes[index].at))
   }
 
+  proof falls_only_at_changes(self, lowest, from, until)
   lowest
+}
+
+proof fn falls_only_at_changes(schedule: Schedule, floor: Int, from: Int, until: Int) {
+  require floor <= schedule.amount_at(from)
+  require every change in schedule.changes {
+    if from < change.at < until { floor <= schedule.amount_at(change.at) }
+  }
+
+  claim floor <= schedule.least_amount(from, until)
+  decreases until - from
+
+  if until <= from + 1 { return }
+  falls_only_at_changes(schedule, floor, from, until - 1)
+  prove schedule.amount_at(until - 1) == schedule.amount_at(until - 2)
+    or any change in schedule.changes { change.at == until - 1 }
 }
 
 pub fn Schedule.peak(self) -> Size { @changes.map(change => change.amount).max() else 0 }

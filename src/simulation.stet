@@ -199,6 +199,20 @@ pub spec fn Simulation.is_unharmed_by_guests(
     }
 }
 
+// A host serves no more guests than its limit for this very tick. It isn't sent more either, so it
+// never has to refuse one for its limit.
+pub spec fn Simulation.keeps_to_guest_limit(
+  self,
+  host: SiteId,
+  tallies: [Tally],
+  tick: Tick,
+) -> Bool {
+  opaque
+
+  site = @scenario.sites.get(host) else return false
+  guest_load(tallies, host) <= @guests(host, tick) <= site.guest_limit.amount_at(tick)
+}
+
 // The first tick whose promises haven't run out by `tick`.
 spec fn Simulation.lease_start(self, tick: Tick) -> Int {
   max(tick - @scenario.policy.lease_ticks + 1, 0)
@@ -253,6 +267,7 @@ pub fn Simulation.advance(edit self) -> List<Tally> {
     @is_not_swamped(host, old @now)
       and @keeps_its_promises(host, result, old @now)
       and @is_unharmed_by_guests(host, result, old @now)
+      and @keeps_to_guest_limit(host, result, old @now)
   }
 
   now = @now
@@ -271,6 +286,7 @@ pub fn Simulation.advance(edit self) -> List<Tally> {
     @is_not_swamped(id, now)
       and @keeps_its_promises(id, tallies, now)
       and @is_unharmed_by_guests(id, tallies, now)
+      and @keeps_to_guest_limit(id, tallies, now)
   } by {
     guests_fit_in_promises(self, old @sites, id, now)
     guests_in_spare_room_do_no_harm(self, dispatched, tallies, id, now)

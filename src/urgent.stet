@@ -85,6 +85,11 @@ fn plan_around(settled: [List<Size>], traffic: [Traffic], room: Room) -> List<Li
 
   var rest = List<Traffic>(), elsewhere = room
   for host in room.contested {
+    invariant every site, available in elsewhere.available {
+      elsewhere.grace.get(site) == 0
+        or (available == room.available[site] and elsewhere.grace.get(site) == room.grace.get(site))
+    }
+
     elsewhere.available[host] = 0
     elsewhere.grace[host] = 0
   }

@@ -21,10 +21,11 @@ spec fn is_same_site(site: Site, before: Site) -> Bool {
 }
 
 // Whether `amount` fitted beside a site's own demand in one tick of the last lease, and the site is
-// still open.
+// still open to that many guests.
 spec fn is_spare(amount: Int, scenario: Scenario, id: SiteId, now: Tick) -> Bool {
   site = scenario.sites.get(id) else return false
   not site.is_closed_during(now, now + 1)
+    and amount <= site.guest_limit.amount_at(now)
     and any earlier in max(now - scenario.policy.lease_ticks + 1, 0)..now {
       amount <= spare_at(scenario, id, earlier)
         and amount + own_demand(scenario, id, earlier) <= site.capacity.amount_at(earlier)
@@ -157,6 +158,7 @@ proof fn guests_in_spare_room_do_no_harm(
   claim simulation.is_not_swamped(host, now)
   claim simulation.keeps_its_promises(host, served, now)
   claim simulation.is_unharmed_by_guests(host, served, now)
+  claim simulation.keeps_to_guest_limit(host, served, now)
 
   lendable_room_is_spare(guests, scenario, host, now)
   loads_are_arrivals(simulation, sent, host, now)
