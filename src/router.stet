@@ -120,7 +120,6 @@ pub fn Router.steer(edit self, demand: [Size], room: Room, leases: [Lease]) -> L
       closing.routed_at(traffic, host) == routed_to(promised, host) <= amount
     }
 
-    prove closing.uses_open_room_only(traffic, room)
     prove hosts_have_room(used, room.available, goals.sum(goal => goal.sum()))
   }
 

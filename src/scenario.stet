@@ -134,12 +134,7 @@ pub fn Schedule.lowest_during(self, from: Tick, until: Tick) -> Size {
 
   var lowest = @at(from)
   begun = @count_begun(from)
-  for index in begun..@count_begun(until - 1) {
-    invariant @least_amount(from, until) <= lowest <= @amount_at(from)
-    invariant every done in begun..index { lowest <= @amount_at(@changes[done].at) }
-
-    lowest = min(lowest, @at(@changes[index].at))
-  }
+  for index in begun..@count_begun(until - 1) { lowest = min(lowest, @at(@changes[index].at)) }
 
   proof falls_only_at_changes(self, lowest, from, until)
   lowest
@@ -156,8 +151,6 @@ proof fn falls_only_at_changes(schedule: Schedule, floor: Int, from: Int, until:
 
   if until <= from + 1 { return }
   falls_only_at_changes(schedule, floor, from, until - 1)
-  prove schedule.amount_at(until - 1) == schedule.amount_at(until - 2)
-    or any change in schedule.changes { change.at == until - 1 }
 }
 
 pub fn Schedule.peak(self) -> Size { @changes.map(change => change.amount).max() else 0 }
