@@ -58,6 +58,36 @@ urgent: 1,900 of 90,000 refused
 Paris cuts the downloads at 31, and the API calls move at 39, once the old promises have run out.
 Without `urgent`, all 8,000 API calls during the outage are refused.
 
+## Guest limits
+
+A site's `guest_limit` is the most requests from other sites that it serves in a tick, all together
+and urgent ones included. It's a whole number, and 0 means no guests. The site lends its spare room
+or its limit, whichever is less, and `target_percent` doesn't scale the limit. It doesn't apply to
+the site's own visitors, or to what the site sends away.
+
+```json
+"paris": {"capacity": 1000, "guest_limit": 300, "changes": [{"at": 50, "guest_limit": 100}]}
+```
+
+A new limit applies from its own tick. Room that a higher one opens is lent after `calm_ticks`. A
+site sees a lower one coming, so it never has to break a promise: in the last `lease_ticks` before
+the change, it promises only what the new limit allows. Traffic that's already there leaves in steps
+if it has somewhere to go, and otherwise stays until the change.
+
+    tmp/main examples/guest-limit.json
+
+```text
+region   class   demand   london   paris  madrid  refused
+england  video  130,000  100,000  17,950   8,050    4,000
+france   video   50,000        -  50,000       -        -
+total           180,000  100,000  67,950   8,050    4,000
+
+messages: 398 sent, 0 lost, 0 repeated
+```
+
+England has 300 in Paris, whose limit falls to 100 at tick 50. By 47, 150 have moved to Madrid,
+which is all that its own limit allows. The other 50 stay through tick 49, and are then refused.
+
 ## The scenario
 
 Time is counted in ticks from 0, and every amount of traffic is a whole number of requests per tick.
@@ -90,6 +120,9 @@ The higher a class's `limit_ms`, the less delay-sensitive it is. A region can't 
 missing from its `delay_ms`. A change lasts until the next one, and a period ends just before
 `until`. `network`, `changes` and `maintenance` are optional. So is a class's `urgent`, which is
 false by default. An urgent class's `limit_ms` has to be lower than every ordinary class's.
+
+A site's `guest_limit` is optional too. Each of a site's `changes` gives `capacity`, `guest_limit`
+or both, and what it leaves out stays as it was. Neither can change twice at the same tick.
 
 | In `policy` | Default | Meaning |
 |-|-|-|

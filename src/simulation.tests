@@ -11,6 +11,7 @@ const surge: [u8] = embed "../examples/surge.json"
 const shared_neighbor: [u8] = embed "../examples/shared-neighbor.json"
 const busy_neighbor: [u8] = embed "../examples/busy-neighbor.json"
 const failed_neighbor: [u8] = embed "../examples/failed-neighbor.json"
+const guest_limit: [u8] = embed "../examples/guest-limit.json"
 const maintenance: [u8] = embed "../examples/maintenance.json"
 
 // Returns every tick's tallies.
@@ -333,6 +334,13 @@ test "a home that's emptying takes room for all its urgent traffic" {
   away = run(scenario).map(tallies => tallies.map(sent_away))
   expect away[38..41] == [[15, 0, 0], [15, 20, 0], [15, 25, 0]]
   expect away[41..].all(amounts => amounts == [15, 25, 0])
+}
+
+test "before a limit falls, what another host has room for moves in steps, and the rest stays" {
+  ticks = run(scenario_file.parse(guest_limit))
+  expect ticks[45..51].map(tallies => tallies[0].served[1]) == [300, 200, 150, 150, 150, 100]
+  expect ticks[6..50].all(tallies => tallies[0].refused == 0)
+  expect ticks[50..].all(tallies => tallies[0].served == [1000, 100, 150])
 }
 
 // The same as `rome_closes`, but Rome stays open, and has a guest limit from 40.

@@ -1,7 +1,7 @@
 #!/bin/sh
 # Runs 100 sites and 1,200 flows through the built program, $PROGRAM, with a surge, rolling
 # maintenance and a bad network, and checks that the printed table adds up. Then it does the same
-# with two of the classes urgent, and less capacity.
+# with two of the classes urgent, and less capacity, and once more with guest limits too.
 set -eu
 
 awk -v sites=100 -v regions=400 'BEGIN {
@@ -29,7 +29,10 @@ awk -v sites=100 -v regions=400 'BEGIN {
 sed -e 's/"limit_ms": [26]0/&, "urgent": true/g' -e 's/"capacity": 20000/"capacity": 16000/' \
   large.json > urgent.json
 
-for scenario in large.json urgent.json; do
+limits='"guest_limit": 2000, "changes": [{"at": 120, "guest_limit": 500}]'
+sed "s/\"capacity\": 16000/&, $limits/" urgent.json > limited.json
+
+for scenario in large.json urgent.json limited.json; do
   "$PROGRAM" "$scenario" > table
 
   tr -d , < table | awk '
@@ -56,3 +59,17 @@ for scenario in large.json urgent.json; do
 done
 
 grep -q '^urgent: [0-9,]* of 220,000,000 refused$' table
+
+# A site's row in the timeline holds until its next one. The busiest hosts reach each limit exactly.
+"$PROGRAM" limited.json --timeline > timeline
+tr -d , < timeline | awk '
+  $2 ~ /^s[0-9]+$/ {
+    guests = $4 + 0
+    if ($1 <= 120) at_change[$2] = guests
+    if ($1 < 120 && guests > before) before = guests
+    if ($1 >= 120 && guests > after) after = guests
+  }
+  END {
+    for (site in at_change) if (at_change[site] > after) after = at_change[site]
+    if (before != 2000 || after != 500) { print "most guests: " before ", then " after; exit 1 }
+  }'
