@@ -145,8 +145,9 @@ or both, and what it leaves out stays as it was. Neither can change twice at the
 1. **Plans** (src/planner.stet). If it's over its target, it picks the least sensitive traffic that
    has somewhere to go, and the nearest hosts that have said they have room. Nothing moves to
    a host that's closing for maintenance, but what's there stays while requests would be refused
-   without it (src/closing.stet). If urgent requests would be refused even with all the room that
-   it can have, it works out how much to take, from the nearest hosts first (src/urgent.stet).
+   without it. So does what's over a host's coming guest limit (src/closing.stet). If urgent
+   requests would be refused even with all the room that it can have, it works out how much to take,
+   from the nearest hosts first (src/urgent.stet).
 2. **Moves** (src/router.stet) one step toward that plan, and only into room that's been promised.
    Urgent traffic moves first, as far as it exceeds its home's capacity. Traffic comes home in
    smaller steps, once it hasn't had to be away for `calm_ticks`. It hurries only if its promise has
@@ -160,13 +161,16 @@ or both, and what it leaves out stays as it was. Neither can change twice at the
    message arrived. If its spare room has shrunk, it cuts ordinary traffic evenly, and only then
    urgent traffic. It also cuts ordinary traffic for a site that takes room (src/taking.stet). But
    it gives nobody room that's still promised to another. When it's closing, it offers no more room,
-   lets nobody take any, and tells each guest how much it may keep.
+   lets nobody take any, and tells each guest how much it may keep. It tells them that before its
+   guest limit falls, too.
 5. **Serves** (src/admission.stet) what reaches it, up to its capacity, and refuses the rest.
 
 ## What's proved
 
 These hold in every tick of every scenario, whatever the network does to the messages. They're
-claimed of a whole tick, in src/simulation.stet, against the scenario's own numbers.
+claimed of a whole tick, in src/simulation.stet, against the scenario's own numbers. A site's spare
+room counts only up to its lowest guest limit in the lease ahead, and it's overbooked if its
+promises exceed the room that it may lend.
 
 - Each region's served and refused requests add up exactly to its demand, class by class. The totals
   start at zero and grow by just each tick's figures: demand, served at each site, and refused.
@@ -181,6 +185,8 @@ claimed of a whole tick, in src/simulation.stet, against the scenario's own numb
 - A guest routes to a host no more than that host has promised it, and is still holding for it.
 - No host is swamped. Its guests together fit in what it had spare in one tick of the last lease,
   and it has none during maintenance.
+- No site serves more guests than its guest limit for that tick, even in the tick when it falls. It
+  isn't sent more either, so a limit never makes it break a promise.
 - A host refuses no guest unless its capacity has fallen within the last lease. While it has guests,
   it refuses nobody at all unless its capacity has fallen or its own demand has risen in that time.
 - A host that isn't overbooked renews all the room that a guest holds and still asks for as urgent.
@@ -198,7 +204,8 @@ its answers, is only tested.
 - Traffic comes home by at most `return_step`, again apart from promises that have run out, while
   each host in use has room for what's there and for the site's whole excess (src/router.stet).
 - A guest asks to keep all the room that it uses (src/router.stet). Unless it has traffic at a host
-  that's closing, it plans to shed no more than it's over its target (src/urgent.stet).
+  that's closing, or over its share of a coming guest limit, it plans to shed no more than it's over
+  its target (src/urgent.stet).
 - A host answers every current request, with no more than was asked for. An overbooked host leaves
   urgent traffic the room that it asks for and still has once the old promises fit. While nobody
   asks to take room, or the host is closing, it does the same for ordinary traffic, and takes back
@@ -225,6 +232,10 @@ that changes are in time order. The proofs rely on both.
   steps.
 - That no traffic moves to a closing host, and that none leaves one that's idle to be refused at
   home. The second is tested with messages late but not lost. What stays is tested against a model.
+- That traffic with nowhere else to go stays until a guest limit falls. This is tested with no
+  messages lost. A few requests can still be refused while flows change places at other hosts, and
+  ordinary ones where urgent traffic takes room ahead of the fall.
+- That a scenario with no guest limit prints the tables that it did before there were limits.
 - The warning about a short lease.
 - That traffic waits for calm before it comes home, and keeps to `return_step` even from a full
   host, unless the host or more sensitive traffic needs its room.
