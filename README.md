@@ -168,9 +168,11 @@ or both, and what it leaves out stays as it was. Neither can change twice at the
 ## What's proved
 
 These hold in every tick of every scenario, whatever the network does to the messages. They're
-claimed of a whole tick, in src/simulation.stet, against the scenario's own numbers. A site's spare
-room counts only up to its lowest guest limit in the lease ahead, and it's overbooked if its
-promises exceed the room that it may lend.
+claimed of a whole tick, in src/simulation.stet, against the scenario's own numbers.
+
+A site's spare room is how far its own demand is below its target, up to its lowest guest limit in
+the lease ahead. It has none if it closes within that lease. It may lend what has stayed spare for
+`calm_ticks`, or during its notice, what's spare now. It's overbooked if its promises exceed that.
 
 - Each region's served and refused requests add up exactly to its demand, class by class. The totals
   start at zero and grow by just each tick's figures: demand, served at each site, and refused.
@@ -179,9 +181,8 @@ promises exceed the room that it may lend.
   before its guests, and within each, the least sensitive first.
 - Nothing is passed on. A site serves only what a region's own home sent it.
 - A site never promises the same room twice. Its promises for a tick, whether this one or one to
-  come, add up to no more than it had spare in one of the ticks when they could have been made, and
-  in the `calm_ticks` before that. The calm doesn't apply to promises made during its notice. This
-  and the next three cover room that's taken for urgent traffic too.
+  come, add up to no more than it could lend in one of the ticks when they could have been made.
+  This and the next three cover room that's taken for urgent traffic too.
 - A guest routes to a host no more than that host has promised it, and is still holding for it.
 - No host is swamped. Its guests together fit in what it had spare in one tick of the last lease,
   and it has none during maintenance.
@@ -190,32 +191,38 @@ promises exceed the room that it may lend.
 - A host refuses no guest unless its capacity has fallen within the last lease. While it has guests,
   it refuses nobody at all unless its capacity has fallen or its own demand has risen in that time.
 - A host that isn't overbooked renews all the room that a guest holds and still asks for as urgent.
-  It cuts the rest by no more in all than guests ask to take, so not at all if none does. It leaves
-  no request that it has heard short while any room that it may lend is free. That's proved of the
-  host's own records. That a guest says truly what's urgent and what it has to take, and that the
-  host notes the requests and sends its offers, is only tested.
-- A site routes at most `step` more to hosts in a tick, whether from home or from other hosts. Apart
-  from traffic whose promise has run out, at most `step` comes home, and at most twice `step` has to
-  leave its hosts: one step that's taken back, and one that moves to other hosts.
+  It cuts the rest by no more in all than guests ask to take, so not at all if none does. While it
+  has room left to lend, every guest is promised all that it asks for. That's proved of the host's
+  own records. That a guest says truly what's urgent and what it has to take, and that the host
+  notes what's asked and sends its offers, is only tested.
+- A site routes at most `step` more to hosts in a tick, whether from home or from other hosts. That
+  limits its routes. Within them, traffic rises and falls with demand, by any amount.
+- At most `step` comes home in a tick, and at most twice `step` has to leave a site's hosts: one
+  step for home, and one for other hosts. Traffic whose promise has run out isn't counted, and comes
+  home all at once. That happens even with no messages lost, when a host closes or its limit falls.
 
-These are proved of one part of a site. That the site gives the part what it has heard, and sends on
-its answers, is only tested.
+These are proved of one part of a site. That the site gives the part the right figures, such as its
+target and what it has heard, and sends on its answers, is only tested.
 
 - Traffic comes home by at most `return_step`, again apart from promises that have run out, while
   each host in use has room for what's there and for the site's whole excess (src/router.stet).
 - A guest asks to keep all the room that it uses (src/router.stet). Unless it has traffic at a host
   that's closing, or over its share of a coming guest limit, it plans to shed no more than it's over
-  its target (src/urgent.stet).
-- A host answers every current request, with no more than was asked for. An overbooked host leaves
-  urgent traffic the room that it asks for and still has once the old promises fit. While nobody
-  asks to take room, or the host is closing, it does the same for ordinary traffic, and takes back
-  no more than it needs to. If it's not overbooked then, it says how much is free (src/lender.stet).
-- A closing host whose promises fit in its spare room asks for none back. Otherwise it asks for just
-  what it needs of the room that its guests hold and were last heard to want (src/lender.stet).
+  its target, which is 0 during its own notice (src/urgent.stet).
+- A host answers every guest that's still asking, and promises no more than was asked for. Unless
+  it's overbooked or room is being taken, it says how much is free (src/lender.stet).
+- An overbooked host renews what a guest asks for, up to the room that the guest would still hold
+  once enough old promises had run out for the rest to fit. It takes back no more than it needs to.
+  While room is being taken, only urgent traffic's renewal is proved. The room that a guest would
+  still hold is often none, so this doesn't prove that urgent traffic is cut last (src/lender.stet).
+- A closing host whose promises fit below its target asks for no room back. Otherwise it asks for
+  just what it needs of the room that its guests are using. Working out what they're using is only
+  tested (src/lender.stet).
 
 The proofs start once the scenario has been read, and end before the tables are printed. They cover
-the ticks that finish, and don't rule out a panic. They don't say that traffic ever moves: a site
-that kept all of it at home would meet them.
+the ticks that finish, and don't rule out a panic. They don't say that traffic ever moves, or
+stays where it's served: a site that kept it at home, or brought it home in steps to be refused,
+could meet them. REVIEWS.md has three cases of the second.
 
 ## What's checked at run time
 
