@@ -83,3 +83,101 @@ These look deliberate, but could hurt a user.
 - **Are thousands of regions in scope?** Time grows with about the square of a site's regions. With
   10 sites, half of them overloaded, and four classes, 1,000 ticks took 4 s for 500 regions, 49 s
   for 2,000 and 177 s for 4,000. The size in README.md took 5 to 8 s.
+
+## 2027-01-07, second review, at 210befe
+
+The code hasn't changed, so the three bugs above still stand. I looked where that review didn't: at
+sites whose regions reach different hosts, at the gaps that README.md and NOTES.md name, and at the
+earlier tickets' rules. That took several hundred thousand drawn scenarios, and some made by hand.
+
+I found no fault in lowering demand or raising capacity once traffic has settled, in recovering from
+cuts, or with late and repeated messages. On 15,000 scenarios with a bad network, the output matched
+that of the builds from before the last three tickets, where those tickets say that it must. A day
+of 86,400 ticks on 10 sites took 3 s, or 25 s with a calm of 3,600 and a lease of 600. With six
+neighbors each, 1,000 ticks took 3 s for 100 sites and 33 s for 400.
+
+There are three more bugs, worst first. Each has a site whose regions reach different hosts, and no
+network faults. They're rare in drawn scenarios, at about one in 30,000 or fewer. Run each input
+with `--timeline`.
+
+### Bug 4: with nothing changing, a site loses all its urgent traffic's room, over 3,500 ticks
+
+```json
+{"ticks": 4000, "policy": {"step": 100, "return_step": 25, "target_percent": 100},
+ "classes": {"api": {"limit_ms": 20, "urgent": true}, "video": {"limit_ms": 60}},
+ "sites": {"london": {"capacity": 500}, "madrid": {"capacity": 1000},
+   "paris": {"capacity": 500}, "rome": {"capacity": 200}},
+ "regions": {
+   "england": {"home": "london", "delay_ms": {"london": 5, "paris": 15}, "demand": {"api": 1000}},
+   "spain": {"home": "madrid", "delay_ms": {"madrid": 5, "paris": 15, "rome": 30},
+     "demand": {"api": 500, "video": 201}},
+   "portugal": {"home": "madrid", "delay_ms": {"madrid": 10}, "demand": {"video": 749}}}}
+```
+
+- **Right answer:** traffic settles within a lease or two, and Madrid keeps about 250 API calls in
+  Paris. Urgent traffic never loses room to another site (rule 10), and steady traffic settles (rule
+  13). If Spain's video is 200 and Portugal's 750, it settles at tick 8 and Madrid refuses no more.
+- **What it did:** Madrid's 247 API calls in Paris fell by one every 14 ticks, to none at tick
+  3,466, and London got the room. Madrid's refusals crept from 2 a tick to 250, and came to 569,204
+  video requests from tick 8 on. So a run of 100 or 1,000 ticks ends with traffic still moving.
+
+### Bug 5: a site whose room is taken withdraws its urgent traffic, and leaves its video there
+
+```json
+{"ticks": 80, "policy": {"step": 100, "return_step": 25, "target_percent": 100},
+ "classes": {"api": {"limit_ms": 20, "urgent": true}, "video": {"limit_ms": 60}},
+ "sites": {"london": {"capacity": 1200, "changes": [{"at": 40, "capacity": 0}]},
+   "paris": {"capacity": 1400}, "madrid": {"capacity": 1300}, "rome": {"capacity": 1300}},
+ "regions": {
+   "england": {"home": "london", "delay_ms": {"london": 5, "paris": 10}, "demand": {"api": 1200}},
+   "east": {"home": "madrid", "delay_ms": {"madrid": 5, "paris": 15, "rome": 18},
+     "demand": {"api": 700, "video": 600}},
+   "north": {"home": "madrid", "delay_ms": {"madrid": 5, "paris": 15},
+     "demand": {"api": 1000, "video": 300}},
+   "south": {"home": "madrid", "delay_ms": {"madrid": 5, "rome": 30},
+     "demand": {"api": 300, "video": 1000}}}}
+```
+
+- **Right answer:** Madrid refuses no urgent request after tick 9. When London fails, it may take
+  only the room of Madrid's video (rules 10 and 14), and NOTES.md says that a site whose room is cut
+  withdraws its ordinary traffic first. The 700 API calls can stay in Paris until Rome has room.
+- **What it did:** Madrid refused 3,900 urgent requests in ticks 45 to 57, up to 500 a tick. By 53
+  it had taken all 700 API calls out of Paris, and had only 200 in Rome. All that time, 300 of its
+  video requests were still served in Paris.
+
+### Bug 6: a host's notice gets visitors refused while it's still open and idle
+
+```json
+{"ticks": 80, "policy": {"step": 100, "return_step": 50, "target_percent": 100, "notice_ticks": 40},
+ "classes": {"chat": {"limit_ms": 40}, "video": {"limit_ms": 60}, "downloads": {"limit_ms": 200}},
+ "sites": {"london": {"capacity": 500}, "madrid": {"capacity": 2000}, "oslo": {"capacity": 500},
+   "paris": {"capacity": 2000, "maintenance": [{"from": 80, "until": 90}]}},
+ "regions": {
+   "scotland": {"home": "london", "delay_ms": {"london": 5, "oslo": 20}, "demand": {"chat": 500}},
+   "wales": {"home": "london", "delay_ms": {"london": 5, "madrid": 30}, "demand": {"video": 500}},
+   "england": {"home": "london", "delay_ms": {"london": 5, "paris": 15, "madrid": 30},
+     "demand": {"downloads": 2000}}}}
+```
+
+- **Right answer:** nothing refused from tick 28 on. By NOTES.md, traffic stays at a closing host as
+  far as its site would otherwise refuse requests, and room at home counts only once other traffic
+  has left it. If Oslo's capacity is 0, so that there's less room, nothing is refused in that time.
+- **What it did:** it refused 4,750 requests in ticks 51 to 66, up to 500 a tick. It brought video
+  home from Madrid to a full London from tick 51, but moved no chat to Oslo until 63. Paris stood
+  empty from 62, 18 ticks before it closed. Unlike in bug 2, it's the host that's closing.
+
+### For the owner to decide
+
+These look deliberate, but could hurt a user. Each has a step of 100 and the default calm and lease.
+
+- **Should traffic wait at a failed host for its next one, when its home has room?** London is over
+  its target but within its capacity, and has 500 in Paris, whose capacity falls to 0. With no other
+  host, the traffic comes home in steps and 1,500 are refused. With an idle Madrid too, it keeps
+  going to Paris until it can move there, and 2,500 are refused.
+- **Should one busy tick at a host send all its guests home?** London needs the 500 that it has in
+  Paris, whose own visitors fill it for one tick. The guests leave after the spike is over, and
+  London refuses 6,500 in the next 17 ticks, beside an idle host. A guest limit of 0 for one tick
+  costs 8,000.
+- **Should a short spike that keeps coming back get room?** NOTES.md says that it doesn't. London is
+  500 over its capacity for two ticks in every four, and Paris is idle. London was still refusing
+  all 500 in every spike after 100 ticks.
