@@ -4,6 +4,7 @@ import ./random_scenarios { random_scenario }
 import ./tally { Tally }
 
 const surge: [u8] = embed "../examples/surge.json"
+const contested_later: [u8] = embed "../test/scenarios/contested-later.json"
 
 fn with_tool(scene: fn()) {
   scenarios.run(main, autostart: false, () => {
@@ -825,6 +826,31 @@ test "two changes to a limit at the same tick are a mistake" with scenarios {
 test "a change that gives neither capacity nor limit is a mistake" with scenarios {
   stderr = "spill: the change to hub at tick 7 gives neither capacity nor guest_limit\n"
   with_hub(`"changes": [{"at": 7}]`).expect_result(CommandResult { exit_code: 1, stderr })
+}
+
+// Runs a scenario file for `ticks`, in place of the number that it starts with.
+fn expect_first_ticks(source: [u8], ticks: Int, output: Str) {
+  (_, some(rest)) = source.utf8_lossy().cut(',') else panic("a scenario has several settings")
+  with_tool(() => {
+    expect run_command("-", input: "\{\"ticks\": {ticks},{rest}")
+      == CommandResult { stdout: output }
+  })
+}
+
+test "urgent traffic keeps room that its site needs, however short another is" with scenarios {
+  output = """
+    region    class   demand  london   madrid   paris    rome  refused
+    england   api    110,000  60,000        -  24,780       -   25,220
+    spain     api     60,000       -   33,980  26,020       -        -
+    spain     video   26,400       -    2,980   4,320  19,100        -
+    portugal  video   87,600       -   83,040       -       -    4,560
+    total            284,000  60,000  120,000  55,120  19,100   29,780
+
+    messages: 717 sent, 0 lost, 0 repeated
+    urgent: 25,220 of 170,000 refused
+
+    """
+  expect_first_ticks(contested_later, 120, output)
 }
 
 // The tests below read the printed tables back, and compare them with the run's own tallies.

@@ -13,6 +13,7 @@ const busy_neighbor: [u8] = embed "../examples/busy-neighbor.json"
 const failed_neighbor: [u8] = embed "../examples/failed-neighbor.json"
 const guest_limit: [u8] = embed "../examples/guest-limit.json"
 const maintenance: [u8] = embed "../examples/maintenance.json"
+const contested_from_start: [u8] = embed "../test/scenarios/contested-from-start.json"
 
 // Returns every tick's tallies.
 fn run(scenario: Scenario) -> List<List<Tally>> {
@@ -403,6 +404,13 @@ test "urgent traffic starts to take room elsewhere before its host's limit falls
   // West hears of the cut and asks at 34, and Hub's old promises run out at 42.
   expect ticks[13..40].all(tallies => tallies[1].refused == 0)
   expect ticks[43..].all(tallies => tallies[1].served == [0, 100, 20, 10])
+}
+
+test "with nothing changing, Madrid's api calls stay in Paris, though London refuses its own" {
+  ticks = run(scenario_file.parse(contested_from_start))
+    .map(tallies => tallies.map(tally => tally.served))
+  expect ticks[40..].all(served => served == ticks[40])
+  expect ticks[40][1][2] >= 245
 }
 
 // The tests below watch random scenarios from outside, and work from the scenario's own numbers.
