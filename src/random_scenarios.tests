@@ -1,7 +1,7 @@
 // Makes small, crowded scenarios in which everything happens before tick `last_change`.
 import random { Rng }
 import ./policy { Policy }
-import ./scenario { Change, Cut, Demand, Faults, Flow, Period, Scenario, Schedule, SiteSetup }
+import ./scenario { Change, Cut, Demand, Faults, Flow, Period, Scenario, Schedule, SiteSetup, Tick }
 
 pub const last_change = 60
 
@@ -167,6 +167,68 @@ pub fn contested_scenario(seed: Int) -> Scenario {
   }
 
   with_urgent_classes(scenario)
+}
+
+// Site 0 has several regions that reach different hosts, and the hosts have no visitors. Nothing
+// changes, and no message is lost or late.
+pub fn patchy_scenario(seed: Int) -> Scenario {
+  var rng = random.new(seed)
+  site_count = rng.between(3, 5)
+  sites = List.filled_by(site_count, id => {
+    SiteSetup { name: "site {id}", capacity: steady(edit rng, 15), maintenance: [] }
+  })
+
+  var demands = List<Demand>()
+  for region in 0..rng.between(1, 4) {
+    delays_ms = List<Size?>.filled_by(site_count, site => {
+      if site == 0 { 5 } else if rng.below(3) == 0 { none } else { 10 * rng.between(1, 5) }
+    })
+
+    for limit_ms in [20, 40, 60] {
+      if rng.below(3) == 0 { continue }
+      flow = Flow { region: "region {region}", class: "{limit_ms}", limit_ms, home: 0, delays_ms }
+      demands.push(Demand { flow: Frozen.of(flow), requests: steady(edit rng, 9) })
+    }
+  }
+
+  step = 50 * rng.between(2, 5)
+  policy = Policy {
+    step,
+    return_step: step / rng.between(1, 4),
+    calm_ticks: rng.below(11),
+    lease_ticks: rng.between(3, 12),
+    notice_ticks: rng.below(40),
+    target_percent: if rng.below(3) == 0 { 90 } else { 100 },
+  }
+
+  Scenario { ticks: 2 * last_change, policy, faults: Faults { seed }, sites, demands }
+}
+
+// Adds a site that fails at `fails_at`, and whose urgent traffic then needs some of the hosts.
+pub fn with_rival(take scenario: Scenario, fails_at: Tick) -> Scenario {
+  var rng = random.new(scenario.faults.seed + 3)
+  for edit demand in scenario.demands {
+    demand.flow = Frozen.of(Flow { ..demand.flow.value, delays_ms: demand.flow.delays_ms + [none] })
+  }
+
+  home = scenario.sites.size
+  delays_ms = List<Size?>.filled_by(home + 1, site => {
+    if site == home or site == 1 or (site > 1 and rng.below(4) == 0) { 5 } else { none }
+  })
+
+  flow = Flow { region: "rival", class: "20", limit_ms: 20, home, delays_ms }
+  requests = steady(edit rng, 20)
+  capacity = Schedule { changes: requests.changes + [Change { at: fails_at, amount: 0 }] }
+  scenario.sites.push(SiteSetup { name: "site {home}", capacity, maintenance: [] })
+  scenario.demands.push(Demand { flow: Frozen.of(flow), requests })
+  with_urgent_classes(scenario)
+}
+
+// Round amounts make exact fits, and the odd ones near misses.
+fn steady(edit rng: Rng, most_hundreds: Int) -> Schedule {
+  amount = 100 * rng.between(1, most_hundreds)
+    + if rng.below(3) == 0 { rng.between(-2, 2) } else { 0 }
+  Schedule { changes: [Change { at: 0, amount }] }
 }
 
 fn jumpy(edit rng: Rng, first: Size, least: Size, most: Size) -> Schedule {

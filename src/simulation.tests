@@ -1,7 +1,8 @@
 import ./policy { Policy }
 import ./random_scenarios {
-  busy_host_scenario, closing_hosts_scenario, last_change, random_scenario, restless_guest_scenario,
-  contested_scenario, with_guest_limits, with_urgent_classes,
+  patchy_scenario, with_rival, busy_host_scenario, closing_hosts_scenario, last_change,
+  random_scenario, restless_guest_scenario, contested_scenario, with_guest_limits,
+  with_urgent_classes,
 }
 import ./route { Route }
 import ./scenario { Change, Cut, Faults, Flow, Period, Schedule, no_limit }
@@ -767,6 +768,15 @@ test "traffic settles with no urgent request refused beside ordinary guests" (se
   var scenario = each(contested_scenario(seed), with_urgent_classes(random_scenario(seed)))
   scenario.policy.lease_ticks = with_reliable_network(scenario).policy.lease_ticks
   expect_to_settle_well(scenario)
+}
+
+test "traffic settles when a rival takes room from a site with several regions" (seed: Int) {
+  expect_to_settle_well(with_rival(patchy_scenario(seed), each(0, last_change - 1)))
+}
+
+test "urgent traffic doesn't keep making way for ordinary traffic that's then sent back" {
+  seed = each(2731, 7881, 10397, 21229)
+  expect_to_settle_well(with_rival(patchy_scenario(seed), last_change - 1))
 }
 
 test "other sites never make a steady site refuse more of its urgent requests" (seed: Int) {

@@ -87,3 +87,33 @@ test "urgent traffic that's over a coming guest limit gets open room before ordi
   expect plan(traffic, Room { ..room_with([10, 25], [0, 0]), grace: [0, 99, 0] })
     == [[0, 10, 20], [0, 0, 5]]
 }
+
+// Carries out a plan, after which another site takes all of host 1 that urgent traffic isn't using.
+// Returns how much is left there.
+fn lose_round(edit traffic: [Traffic], edit room: Room) -> Size {
+  var left: Size = 0
+  for flow, goal in plan(traffic, room) {
+    traffic[flow].routed = goal
+    if traffic[flow].is_urgent { left += goal[1] } else { traffic[flow].routed[1] = 0 }
+  }
+
+  room.available[1] = left
+  left
+}
+
+test "at a contested host, urgent traffic doesn't lose room round after round" (
+  drawn: [Drawn; 4],
+  capacity: Small,
+  available: [Small; 2],
+) {
+  var traffic = List.filled_by(4, flow => {
+    hosts = List<SiteId>.filled_by(2, at => at + 1).filter(host => drawn[flow].may_use[host - 1])
+    Traffic { ..api(drawn[flow].demand, hosts), is_urgent: flow < 2 }
+  })
+
+  var room = Room { ..room_with([available[0], available[1]], [0, 0]), capacity, target: capacity }
+  _ = lose_round(edit traffic, edit room)
+  room.contested = [1]
+  kept = lose_round(edit traffic, edit room)
+  for _ in 0..3 { expect lose_round(edit traffic, edit room) == kept }
+}
