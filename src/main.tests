@@ -5,6 +5,7 @@ import ./tally { Tally }
 
 const surge: [u8] = embed "../examples/surge.json"
 const contested_later: [u8] = embed "../test/scenarios/contested-later.json"
+const room_taken_simply: [u8] = embed "../test/scenarios/room-taken-simply.json"
 
 fn with_tool(scene: fn()) {
   scenarios.run(main, autostart: false, () => {
@@ -851,6 +852,23 @@ test "urgent traffic keeps room that its site needs, however short another is" w
 
     """
   expect_first_ticks(contested_later, 120, output)
+}
+
+test "a site whose room is taken withdraws its video before its urgent traffic" with scenarios {
+  output = """
+    region   class   demand  london   paris  madrid  rome  refused
+    england  api     56,400  48,000   1,500       -     -    6,900
+    east     api     23,500       -       -  23,500     -        -
+    east     video   14,100       -  10,500       -   600    3,000
+    north    api     18,800       -  16,600       -     -    2,200
+    north    video    4,700       -   3,400       -     -    1,300
+    total           117,500  48,000  32,000  23,500   600   13,400
+
+    messages: 279 sent, 0 lost, 0 repeated
+    urgent: 9,100 of 98,700 refused
+
+    """
+  expect_first_ticks(room_taken_simply, 47, output)
 }
 
 // The tests below read the printed tables back, and compare them with the run's own tallies.

@@ -15,6 +15,7 @@ const failed_neighbor: [u8] = embed "../examples/failed-neighbor.json"
 const guest_limit: [u8] = embed "../examples/guest-limit.json"
 const maintenance: [u8] = embed "../examples/maintenance.json"
 const contested_from_start: [u8] = embed "../test/scenarios/contested-from-start.json"
+const room_taken: [u8] = embed "../test/scenarios/room-taken.json"
 
 // Returns every tick's tallies.
 fn run(scenario: Scenario) -> List<List<Tally>> {
@@ -412,6 +413,25 @@ test "with nothing changing, Madrid's api calls stay in Paris, though London ref
     .map(tallies => tallies.map(tally => tally.served))
   expect ticks[40..].all(served => served == ticks[40])
   expect ticks[40][1][2] >= 245
+}
+
+test "when London takes its room, Madrid refuses no urgent request, and its video leaves first" {
+  ticks = run(scenario_file.parse(room_taken))
+    .map(tallies => tallies.filter(tally => tally.flow.home == 2))
+  for tallies in ticks[10..] {
+    expect tallies.all(tally => not tally.flow.is_urgent or tally.refused == 0)
+  }
+
+  at_paris = ticks.map(tallies => {
+    [true, false].map(
+      urgent => tallies
+        .filter(tally => tally.flow.is_urgent == urgent)
+        .sum(tally => tally.served[1])
+    )
+  })
+
+  expect at_paris[39] == [700, 700] and at_paris[47] == [700, 0]
+  expect at_paris[10..47].all(amounts => amounts[0] == 700)
 }
 
 // The tests below watch random scenarios from outside, and work from the scenario's own numbers.
