@@ -1,10 +1,7 @@
 # Notes
 
 ## Open questions about the spec
-- May a site lend less than its guest limit just before that limit falls? A promise lasts a whole
-  lease, so lending up to the old limit until the change would break rule 9 or rule 15. Limits are
-  agreed in advance, so a site promises no more than its lowest limit in the lease ahead. The cost
-  is that in that last lease, no new traffic gets the room between the two limits.
+None.
 
 ## Rules that must always hold
 1. Every request is accounted for: served and refused requests add up exactly to demand.
@@ -27,7 +24,7 @@
    own visitors before its guests, and asks for the room back.
 10. A guest keeps the room that it uses, and only free room is shared, with one exception. A site
     may take room from other sites' ordinary traffic, for urgent requests that would be refused
-    without it. Urgent traffic never loses room to another site.
+    without it. Urgent traffic never loses room to another site, not even bit by bit.
 11. Traffic never leaves a closing host early just to be refused at home, while the host still holds
     room for it and doesn't need that room back. Traffic that has somewhere else to go still leaves
     in limited steps.
@@ -74,13 +71,16 @@
   traffic whose room is taken.
 - A site whose room is cut withdraws its ordinary traffic first. After a calm, it may still put that
   in the place of its own urgent traffic that fits at home, as rule 6 has it.
-- No ordinary traffic leaves home for a full host where another site needs more than it can take,
-  since it would only be sent back. Urgent traffic stays there as far as it's over its site's target
-  by itself. There, rules 8 and 10 outrank both rule 6 and the use of empty room in rule 7.
+- No ordinary traffic moves to a full host where another site needs more than it can take, since it
+  would only be sent back. Urgent traffic stays there as far as its site would be over its target
+  even with all the ordinary traffic away that could use that host. The site's other hosts don't
+  count. There, rules 8 and 10 outrank both rule 6 and the use of empty room in rule 7.
 - A guest that has let its room go, or has gone unheard, gets it back from a busy host only if the
   promises to the others leave it free.
 - A change of capacity comes without notice, unlike maintenance, so it can break a promise: rule
   5 outranks rule 9. The guests that no longer fit are refused.
+- A site promises no more than its lowest guest limit in the lease ahead, however long the lease. So
+  in the last lease before a limit falls, no new traffic gets the room between the two limits.
 - A host whose promises exceed a coming guest limit is short of room, and cuts them as a busy host
   does. Traffic that has another host, or fits in its home's capacity, leaves in steps. The rest
   stays until its promise runs out, unless the host or its own site's more sensitive traffic needs

@@ -61,69 +61,62 @@ pub fn plan(traffic: [Traffic], room: Room) -> List<List<Size>> {
     result.sum(goal => goal.sum()) <= max(traffic.sum(each => each.demand) - room.target, 0)
   }
 
+  goals = plan_freely(traffic, room)
+  if room.contested.all(host => urgent_at(host, traffic, goals) == goals.sum(goal => goal[host])) {
+    return goals
+  }
+
+  // Ordinary traffic at a contested host would only be sent back, so it plans again without any.
+  barred = traffic.map(each => {
+    Traffic {
+      ..each,
+      hosts: each.hosts.filter(host => each.is_urgent or not room.contested.has(host)),
+    }
+  })
+
+  // Urgent traffic keeps the place that it was to give up, as far as its site needs that.
+  var open = room
+  kept = room_to_keep(traffic, room)
+  for host in room.contested {
+    has = traffic.sum(each => if each.is_urgent { each.routed[host] } else { 0 })
+    open.available[host] = max(urgent_at(host, traffic, goals), min(has, kept[host]))
+    open.grace[host] = 0
+  }
+
+  plan_freely(barred, open)
+}
+
+fn plan_freely(traffic: [Traffic], room: Room) -> List<List<Size>> {
+  claim if closing.uses_open_room_only(traffic, room) {
+    result.sum(goal => goal.sum()) <= max(traffic.sum(each => each.demand) - room.target, 0)
+  }
+
   var goals = closing.plan(traffic, room)
   leave_closing_hosts(edit goals, traffic, room)
-  if not avoid_contested_hosts(edit goals, traffic, room) { return goals }
-
-  // That settles the contested hosts. What's best at the others may have changed.
-  plan_around(goals.map(goal => only_at(room.contested, goal)), traffic, room)
-}
-
-fn only_at(hosts: [SiteId], amounts: [Size]) -> List<Size> {
-  claim result.sum() <= amounts.sum()
-
-  List.filled_by(amounts.size, site => if hosts.has(site) { amounts[site] } else { 0 })
-}
-
-// Plans the rest of the traffic, given what's `settled` for the contested hosts.
-fn plan_around(settled: [List<Size>], traffic: [Traffic], room: Room) -> List<List<Size>> {
-  require settled.size == traffic.size
-  claim if closing.uses_open_room_only(traffic, room) {
-    result.sum(goal => goal.sum())
-      <= max(traffic.sum(each => each.demand) - room.target, settled.sum(goal => goal.sum()))
-  }
-
-  var rest = List<Traffic>(), elsewhere = room
-  for host in room.contested {
-    invariant every site, available in elsewhere.available {
-      elsewhere.grace.get(site) == 0
-        or (available == room.available[site] and elsewhere.grace.get(site) == room.grace.get(site))
-    }
-
-    elsewhere.available[host] = 0
-    elsewhere.grace[host] = 0
-  }
-
-  for flow, each in traffic {
-    invariant rest.sum(other => other.demand) + settled[..flow].sum(goal => goal.sum())
-      == traffic[..flow].sum(other => other.demand)
-    invariant every host: SiteId {
-      closing.routed_at(rest, host) <= closing.routed_at(traffic[..flow], host)
-    }
-
-    amounts = settled[flow]
-    routed = List<Size>.filled_by(amounts.size, host => max(each.routed[host] - amounts[host], 0))
-    rest.push(Traffic { ..each, demand: each.demand - amounts.sum(), routed })
-
-    // Like the home's guests, what has still to leave is using room there.
-    elsewhere.guests += amounts.sum() - (each.routed.sum() - routed.sum())
-  }
-
-  var goals = closing.plan(rest, elsewhere)
-  leave_closing_hosts(edit goals, rest, elsewhere)
-  spec planned = goals.sum(goal => goal.sum())
-  for flow, amounts in settled {
-    invariant goals.sum(goal => goal.sum()) == planned + settled[..flow].sum(goal => goal.sum())
-
-    for host, amount in amounts {
-      invariant goals.sum(goal => goal.sum())
-        == planned + settled[..flow].sum(goal => goal.sum()) + amounts[..host].sum()
-
-      goals[flow][host] += amount
-    }
-  }
-
   goals
+}
+
+fn urgent_at(host: SiteId, traffic: [Traffic], goals: [List<Size>]) -> Size {
+  var amount: Size = 0
+  for flow, each in traffic {
+    if each.is_urgent { amount += goals[flow][host] }
+  }
+
+  amount
+}
+
+// The room that a site means to keep. At a contested host, that's what its urgent traffic would
+// need even with all the ordinary traffic away that could go there. It goes by demand alone, since
+// if it went by where traffic is, each loss of room could lead to another.
+pub fn room_to_keep(traffic: [Traffic], room: Room) -> List<Size> {
+  var kept = room.available
+  for host in room.contested {
+    rest =
+      traffic.sum(each => if each.is_urgent or not each.hosts.has(host) { each.demand } else { 0 })
+    kept[host] = min(kept[host], max(rest - room.target, 0))
+  }
+
+  kept
 }
 
 // A plan would sooner have urgent traffic at home than ordinary traffic. But where a host has cut
@@ -190,42 +183,6 @@ fn leave_closing_hosts(edit goals: [List<Size>], traffic: [Traffic], room: Room)
       }
     }
   }
-}
-
-// Ordinary traffic that moved to a contested host would only be sent back, so it stays home. Urgent
-// traffic keeps the place that it was to give up, as far as it's over the site's target by itself.
-// Returns whether any was held back.
-fn avoid_contested_hosts(edit goals: [List<Size>], traffic: [Traffic], room: Room) -> Bool {
-  claim goals.sum(goal => goal.sum()) <= (old goals).sum(goal => goal.sum())
-
-  var over_target = -room.target, has_changed = false
-  for flow, each in traffic {
-    if each.is_urgent { over_target += each.demand - goals[flow].sum() }
-  }
-
-  for host in room.contested {
-    invariant goals.sum(goal => goal.sum()) <= (old goals).sum(goal => goal.sum())
-
-    var leaving = 0
-    for flow, each in traffic {
-      if each.is_urgent { leaving += each.routed[host] - goals[flow][host] }
-    }
-
-    freed = hold_back_ordinary(edit goals, traffic, host, room.available[host])
-    if freed > 0 { has_changed = true }
-    var to_keep = max(min(freed, min(leaving, over_target)), 0)
-    for flow, each in reverse traffic {
-      invariant goals.sum(goal => goal.sum()) + to_keep <= (old goals).sum(goal => goal.sum())
-
-      if to_keep == 0 or not each.is_urgent or not each.hosts.has(host) { continue }
-      amount: Size = min(to_keep, each.demand - goals[flow].sum())
-      goals[flow][host] += amount
-      to_keep -= amount
-      over_target -= amount
-    }
-  }
-
-  has_changed
 }
 
 // Keeps at home up to `most` of the ordinary traffic that was still to leave it for `host`, the

@@ -117,3 +117,15 @@ test "at a contested host, urgent traffic doesn't lose room round after round" (
   kept = lose_round(edit traffic, edit room)
   for _ in 0..3 { expect lose_round(edit traffic, edit room) == kept }
 }
+
+test "at a contested host, urgent traffic keeps what its site would need with its video away" {
+  room = Room { ..room_with([30, 0], [0, 0]), target: 100, contested: [1] }
+  calls = Traffic { ..api(50, [1]), routed: [0, 30, 0] }
+  video = Traffic { ..api(40, [1]), is_urgent: false }
+  kept = [90, 60, 40].map(homebound => {
+    plan([calls, video, Traffic { ..video, demand: homebound, hosts: [] }], room)
+      .map(goal => goal[1])
+  })
+
+  expect kept == [[30, 0, 0], [10, 0, 0], [0, 0, 0]]
+}
