@@ -6,6 +6,9 @@ import ./tally { Tally }
 const surge: [u8] = embed "../examples/surge.json"
 const contested_later: [u8] = embed "../test/scenarios/contested-later.json"
 const room_taken_simply: [u8] = embed "../test/scenarios/room-taken-simply.json"
+const home_closes: [u8] = embed "../test/scenarios/home-closes.json"
+const host_closes: [u8] = embed "../test/scenarios/host-closes.json"
+const home_closes_one_host: [u8] = embed "../test/scenarios/home-closes-one-host.json"
 
 fn with_tool(scene: fn()) {
   scenarios.run(main, autostart: false, () => {
@@ -869,6 +872,46 @@ test "a site whose room is taken withdraws its video before its urgent traffic" 
 
     """
   expect_first_ticks(room_taken_simply, 47, output)
+}
+
+test "during a site's notice, its downloads come home only as its chat leaves" with scenarios {
+  output = """
+    region   class      demand  london   paris  madrid  refused
+    england  chat       47,000  45,700   1,300       -        -
+    england  downloads  47,000   1,300  35,700   1,500    8,500
+    total               94,000  47,000  37,000   1,500    8,500
+
+    messages: 186 sent, 0 lost, 0 repeated
+
+    """
+  expect_first_ticks(home_closes, 47, output)
+}
+
+test "during a host's notice, video doesn't come home to a full site" with scenarios {
+  output = """
+    region    class       demand  london  madrid  oslo   paris  refused
+    scotland  chat        29,000  29,000       -     -       -        -
+    wales     video       29,000       -  16,000     -       -   13,000
+    england   downloads  116,000       -  12,000     -  77,000   27,000
+    total                174,000  29,000  28,000     -  77,000   40,000
+
+    messages: 345 sent, 0 lost, 0 repeated
+
+    """
+  expect_first_ticks(host_closes, 58, output)
+}
+
+test "during a site's notice, chat still swaps with downloads at a full host" with scenarios {
+  output = """
+    region   class       demand  london   paris  refused
+    england  chat        65,000  44,500  20,500        -
+    england  downloads   65,000  15,500  36,000   13,500
+    total               130,000  60,000  56,500   13,500
+
+    messages: 129 sent, 0 lost, 0 repeated
+
+    """
+  expect_first_ticks(home_closes_one_host, 65, output)
 }
 
 // The tests below read the printed tables back, and compare them with the run's own tallies.

@@ -16,6 +16,8 @@ const guest_limit: [u8] = embed "../examples/guest-limit.json"
 const maintenance: [u8] = embed "../examples/maintenance.json"
 const contested_from_start: [u8] = embed "../test/scenarios/contested-from-start.json"
 const room_taken: [u8] = embed "../test/scenarios/room-taken.json"
+const home_closes: [u8] = embed "../test/scenarios/home-closes.json"
+const host_closes: [u8] = embed "../test/scenarios/host-closes.json"
 
 // Returns every tick's tallies.
 fn run(scenario: Scenario) -> List<List<Tally>> {
@@ -432,6 +434,17 @@ test "when London takes its room, Madrid refuses no urgent request, and its vide
 
   expect at_paris[39] == [700, 700] and at_paris[47] == [700, 0]
   expect at_paris[10..47].all(amounts => amounts[0] == 700)
+}
+
+test "a site's own notice gets nothing refused, and it still empties as far as it can" {
+  ticks = run(scenario_file.parse(home_closes))
+  expect ticks[13..60].all(tallies => tallies.all(tally => tally.refused == 0))
+  expect ticks[59].map(tally => tally.served) == [[0, 1000, 0], [500, 0, 500]]
+}
+
+test "a host's notice gets nothing refused, even once it has closed" {
+  ticks = run(Scenario { ..scenario_file.parse(host_closes), ticks: 120 })
+  expect ticks[28..].all(tallies => tallies.all(tally => tally.refused == 0))
 }
 
 // The tests below watch random scenarios from outside, and work from the scenario's own numbers.
