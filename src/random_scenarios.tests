@@ -204,6 +204,35 @@ pub fn patchy_scenario(seed: Int) -> Scenario {
   Scenario { ticks: 2 * last_change, policy, faults: Faults { seed }, sites, demands }
 }
 
+// Some sites close just as the run ends.
+pub fn with_closures_ahead(take scenario: Scenario) -> Scenario {
+  var rng = random.new(scenario.faults.seed + 1)
+  at = scenario.ticks
+  for edit site in scenario.sites {
+    if rng.below(4) == 0 { site.maintenance = [Period { from: at, until: at + 1 }] }
+  }
+
+  scenario
+}
+
+// Site 0's demands, and perhaps its capacity, change at one of the run's last ticks. Nothing else
+// happens after that, since every notice has begun by then.
+pub fn with_late_change(take scenario: Scenario) -> Scenario {
+  var rng = random.new(scenario.faults.seed + 2)
+  at = scenario.ticks - rng.between(1, 15)
+  scenario.policy.notice_ticks += 16
+  for edit demand in scenario.demands {
+    amount = demand.requests.at(0) + rng.between(-1, 2) * 10.pow(rng.below(3))
+    demand.requests.changes.push(Change { at, amount: max(amount, 0) })
+  }
+
+  if rng.below(3) == 0 {
+    scenario.sites[0].capacity.changes.push(Change { at, amount: 100 * rng.below(8) })
+  }
+
+  scenario
+}
+
 // Adds a site that fails at `fails_at`, and whose urgent traffic then needs some of the hosts.
 pub fn with_rival(take scenario: Scenario, fails_at: Tick) -> Scenario {
   var rng = random.new(scenario.faults.seed + 3)

@@ -1,8 +1,8 @@
 import ./policy { Policy }
 import ./random_scenarios {
-  patchy_scenario, with_rival, busy_host_scenario, closing_hosts_scenario, last_change,
-  random_scenario, restless_guest_scenario, contested_scenario, with_guest_limits,
-  with_urgent_classes,
+  with_closures_ahead, with_late_change, patchy_scenario, with_rival, busy_host_scenario,
+  closing_hosts_scenario, last_change, random_scenario, restless_guest_scenario, contested_scenario,
+  with_guest_limits, with_urgent_classes,
 }
 import ./route { Route }
 import ./scenario { Change, Cut, Faults, Flow, Period, Schedule, no_limit }
@@ -828,14 +828,6 @@ test "other sites never make a steady site refuse more of its urgent requests" (
     }
   }
 
-  // It has one urgent flow, since a site can refuse a few more while two of them change places.
-  urgent = scenario.demands.find_where(each => each.flow.home == steady)
-  for index, edit demand in scenario.demands {
-    if demand.flow.home == steady and demand.flow.is_urgent and index != urgent {
-      demand.requests = schedule([])
-    }
-  }
-
   refused = run(scenario).map(tallies => {
     tallies
       .filter(tally => tally.flow.home == steady and tally.flow.is_urgent)
@@ -952,4 +944,79 @@ test "flows that change places before a limit falls are refused only until they 
 test "nothing leaves an idle closing host to be refused, while guest limits change" (seed: Int) {
   scenario = with_guest_limits(closing_hosts_scenario(seed))
   expect_no_needless_refusals(each(scenario, with_urgent_classes(scenario)))
+}
+
+// What's refused of each class together with the more sensitive ones.
+fn refused_by_class(tallies: [Tally]) -> List<Int> {
+  [20, 40, 60].map(limit_ms => {
+    tallies.filter(tally => tally.flow.limit_ms <= limit_ms).sum(tally => tally.refused)
+  })
+}
+
+// A tick's tallies, and what they'd have been if nothing had moved in it.
+data Outcome { moved: List<Tally>, unmoved: List<Tally>, has_promise_run_out: Bool }
+
+fn Simulation.next_outcome(edit self) -> Outcome {
+  var unmoved = List.filled_by(@totals.size, index => @dispatch(index, @now))
+  admission.admit_everywhere(edit unmoved, @scenario.sites.map(site => site.capacity_at(@now)))
+  has_promise_run_out = @sites.any(host => {
+    @routes().sum(route => route.routed[host.id]) > host.lender.committed(@now)
+  })
+
+  Outcome { moved: @advance(), unmoved, has_promise_run_out }
+}
+
+// Whether traffic came home to a full site, while the room that it left stands empty.
+fn Outcome.wastes_room(self) -> Bool {
+  if @moved.all(tally => tally.refused == 0) { return false }
+  for index, tally in @moved {
+    before = @unmoved[index]
+    if sent_away(tally) >= sent_away(before) { continue }
+    for host in 1..tally.served.size {
+      is_emptier = @moved.sum(each => each.served[host]) < @unmoved.sum(each => each.served[host])
+      if is_emptier and tally.served[host] < before.served[host] { return true }
+    }
+  }
+
+  false
+}
+
+// Only site 0 has visitors, so its hosts never need their room back.
+fn expect_moves_to_refuse_nobody(scenario: Scenario) {
+  var simulation = Simulation.new(scenario)
+  for _ in 0..scenario.ticks {
+    outcome = simulation.next_outcome()
+    if outcome.has_promise_run_out { continue }
+    for class, refused in refused_by_class(outcome.moved) {
+      expect refused <= refused_by_class(outcome.unmoved)[class]
+    }
+
+    expect not outcome.wastes_room()
+  }
+}
+
+test "a site's moves get no more refused than standing still, whatever is closing" (seed: Int) {
+  var scenario = with_closures_ahead(patchy_scenario(seed))
+  if each(false, true) { scenario = with_late_change(scenario) }
+  expect_moves_to_refuse_nobody(each(scenario, with_urgent_classes(scenario)))
+}
+
+fn expect_urgent_to_stay_served(seed: Int) {
+  refused = run(with_rival(patchy_scenario(seed), last_change)).map(tallies => {
+    tallies
+      .filter(tally => tally.flow.home == 0 and tally.flow.is_urgent)
+      .sum(tally => tally.refused)
+  })
+
+  expect refused.reversed().is_sorted()
+}
+
+test "a site with several regions refuses no more urgent requests when its room is taken" (
+  seed: Int,
+) {
+  expect_urgent_to_stay_served(seed)
+}
+
+test "urgent traffic doesn't come home before other urgent traffic has left" {
+  expect_urgent_to_stay_served(2343)
 }
