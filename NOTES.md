@@ -37,6 +37,10 @@ None.
     asks for. Rules 2 and 9 hold for room that changes hands too.
 15. A site serves no more guests in a tick than its guest limit for that tick, urgent ones included.
 16. Guest limits change nothing in a scenario that has none.
+17. Traffic that could stay where it's served isn't brought home to be refused, or to have other
+    traffic refused there, unless that serves more sensitive traffic.
+18. A site whose room is taken never refuses urgent requests that it was serving, just because it
+    withdrew them.
 
 ## Other rules
 - The sites share one clock. A site that's closed, or has no capacity, still negotiates and routes.
@@ -64,6 +68,8 @@ None.
 - After a calm, a route gives up its empty room all at once. Room that's in use goes only in steps.
 - At a full host, traffic comes home without waiting for calm if more sensitive traffic from the
   same site needs its room. It doesn't for less sensitive traffic, which gets only its empty room.
+- Traffic comes home to a full site only as other traffic leaves it in the same tick, or as a host
+  needs the room. If that takes a chain of moves through several hosts, they share the step.
 - Traffic that's taken back from a host fills its route's empty room at other hosts before it comes
   home. So a step out and a step back can both end at hosts in the same tick.
 - A host that needs its room back cuts ordinary traffic evenly, and only then urgent traffic, evenly

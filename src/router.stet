@@ -1,5 +1,6 @@
 // A site's rules for its own traffic: how it moves toward the plan, a step at a time.
 import ./closing
+import ./pace { Pace }
 import ./planner { Room, Traffic }
 import ./policy { Policy }
 import ./recent { Recent }
@@ -111,23 +112,23 @@ pub fn Router.steer(edit self, demand: [Size], room: Room, leases: [Lease]) -> L
   drop_unused(edit @routes, goals, recent_needs, demand)
   spec used = @routes
   proof totals_are_no_more(used, old @routes)
-  step_left = make_way(edit @routes, goals, demand, room, @policy.step)
+  course = Course { goals, recent_needs, demand, room, leases, policy: @policy }
+  chosen = pace.choose(@routes, course, urgent.room_to_keep(traffic, room))
 
   spec excess = max(demand.sum() - room.target, 0)
-  prove if hosts_have_room(old @routes, room.available, excess) { step_left == @policy.step } by {
+  prove if hosts_have_room(old @routes, room.available, excess) {
+    hosts_have_room(used, room.available, goals.sum(goal => goal.sum()))
+  } by {
     prove every host, amount in room.available { amount > 0 or routed_to(promised, host) == 0 }
     prove every host, amount in room.available {
       closing.routed_at(traffic, host) == routed_to(promised, host) <= amount
     }
-
-    prove hosts_have_room(used, room.available, goals.sum(goal => goal.sum()))
   }
 
-  bring_home(edit @routes, goals, recent_needs, min(@policy.return_step, step_left))
+  course.step_back(edit @routes, chosen)
   proof totals_are_no_more(@routes, promised)
   spec kept = @routes
-  overflow = urgent_overflow(@routes, demand, room.capacity_now)
-  move_out(edit @routes, goals, leases, overflow, @policy.step)
+  course.step_out(edit @routes, chosen)
   proof moves_add_up(old @routes, promised, used, kept, @routes, demand)
 
   planned = urgent_room_wanted(@routes, goals, room.contested, leases.size)
@@ -143,6 +144,35 @@ pub fn Router.steer(edit self, demand: [Size], room: Room, leases: [Lease]) -> L
       is_short: need.is_short[host],
     }
   })
+}
+
+// What a tick's steps go by. The first three lists have an entry for each flow.
+pub data Course {
+  goals: [List<Size>],
+  recent_needs: [Size],
+  demand: [Size],
+  room: read Room,
+  leases: [Lease],
+  policy: Policy,
+}
+
+pub fn Course.step_back(self, edit routes: [Route], pace: Pace) {
+  claim is_no_more_than(routes, old routes)
+  claim routed_away(routes) >= routed_away(old routes) - @policy.step
+  claim if hosts_have_room(old routes, @room.available, @goals.sum(goal => goal.sum())) {
+    routed_away(routes) >= routed_away(old routes) - @policy.return_step
+  }
+
+  step_left = make_way(edit routes, @goals, @demand, @room, pace.stay_away, @policy.step)
+
+  // The rest comes home only if it hasn't had to be away in any recent tick.
+  keep = List<Size>.filled_by(routes.size, flow => max(@recent_needs[flow], pace.stay_away[flow]))
+  bring_home(edit routes, @goals, keep, min(@policy.return_step, step_left))
+}
+
+pub fn Course.step_out(self, edit routes: [Route], pace: Pace) {
+  overflow = urgent_overflow(routes, @demand, @room.capacity_now)
+  move_out(edit routes, @goals, @leases, overflow, @policy.step, pace.refills)
 }
 
 // Whether each host that's in use has room for what's routed there, and for `more`.
@@ -205,12 +235,13 @@ fn drop_unused(edit routes: [Route], goals: [List<Size>], recent_needs: [Size], 
 // Where a host can't hold both what's there and what's planned for it, takes back traffic that the
 // plan has at home, without waiting for calm. Requests come home only if the host or a more
 // sensitive flow needs their room, since swapping them for less sensitive ones would serve no more.
-// Returns what's left of `step`.
+// Each flow keeps at least `stay_away` of its route. Returns what's left of `step`.
 fn make_way(
   edit routes: [Route],
   goals: [List<Size>],
   demand: [Size],
   room: Room,
+  stay_away: [Size],
   step: Size,
 ) -> Size {
   claim is_no_more_than(routes, old routes)
@@ -258,7 +289,7 @@ fn make_way(
       unplanned = min(surplus, if is_in_the_way { urgent_waiting } else { away - goal.sum() })
       empty = away - demand[flow]
       to_give_up = min(unplanned, max(crowding - less_sensitive_waiting, empty))
-      amount = min(to_give_up, min(crowding, left))
+      amount = min(min(to_give_up, away - stay_away[flow]), min(crowding, left))
       if amount > 0 {
         routes[flow].lower(host, amount)
         crowding -= amount
@@ -284,8 +315,9 @@ fn urgent_to_come(routes: [Route], goals: [List<Size>], host: SiteId) -> Size {
   to_come
 }
 
-// Brings home what hasn't had to be away in any recent tick, the most sensitive first.
-fn bring_home(edit routes: [Route], goals: [List<Size>], recent_needs: [Size], step: Size) {
+// Brings home what's planned to, the most sensitive first, down to what each flow has to `keep`
+// away.
+fn bring_home(edit routes: [Route], goals: [List<Size>], keep: [Size], step: Size) {
   claim is_no_more_than(routes, old routes)
   claim routed_away(routes) >= routed_away(old routes) - step
 
@@ -294,13 +326,13 @@ fn bring_home(edit routes: [Route], goals: [List<Size>], recent_needs: [Size], s
     invariant routed_away(routes) - left == routed_away(old routes) - step
 
     away = routes[flow].away()
-    routes[flow].withdraw_to(max(recent_needs[flow], away - left), goal)
+    routes[flow].withdraw_to(max(keep[flow], away - left), goal)
     left -= away - routes[flow].away()
   }
 }
 
 // How far the urgent requests at home exceed its capacity.
-fn urgent_overflow(routes: [Route], demand: [Size], capacity: Size) -> Size {
+pub fn urgent_overflow(routes: [Route], demand: [Size], capacity: Size) -> Size {
   var at_home = 0
   for flow, route in routes {
     if route.flow.is_urgent { at_home += max(demand[flow] - route.away(), 0) }
@@ -311,13 +343,15 @@ fn urgent_overflow(routes: [Route], demand: [Size], capacity: Size) -> Size {
 
 // Moves traffic into promised room. It comes from home, or if enough of its flow is away already,
 // from a host that it has to leave. Up to `overflow` of urgent traffic leaves home first, the most
-// sensitive first. Then every flow has a turn, the least sensitive first.
+// sensitive first. Then every flow has a turn, the least sensitive first. With `refills`, the turns
+// start again whenever a flow leaves room at a host.
 fn move_out(
   edit routes: [Route],
   goals: [List<Size>],
   leases: [Lease],
   overflow: Size,
   step: Size,
+  refills: Bool,
 ) {
   claim routed_away(routes) <= routed_away(old routes) + step
   claim are_same_ways(routes, old routes) and moved_out(old routes, routes) <= step
@@ -328,8 +362,9 @@ fn move_out(
 
   flows = List<Size>.filled_by(routes.size, flow => flow)
   first = flows.filter(flow => routes[flow].flow.is_urgent)
-  var left = step, overflow_left = overflow
-  for turn, flow in first + flows.reversed() {
+  order = first + flows.reversed()
+  var left = step, overflow_left = overflow, turn: Size = 0
+  while turn < order.size {
     invariant routed_away(routes) + left <= routed_away(old routes) + step
     invariant are_same_ways(routes, old routes) and moved_out(old routes, routes) + left <= step
     invariant every at, route in routes { route.routed.sum() >= (old routes)[at].routed.sum() }
@@ -337,7 +372,10 @@ fn move_out(
       routed_to(routes, site) <= max(routed_to(old routes, site), lease.renewed)
     }
 
+    flow = order[turn]
     goal = goals[flow]
+    is_first = turn < first.size
+    turn += 1
     for host in copy routes[flow].hosts {
       invariant routed_away(routes) + left <= routed_away(old routes) + step
       invariant are_same_ways(routes, old routes) and moved_out(old routes, routes) + left <= step
@@ -350,7 +388,6 @@ fn move_out(
       if missing <= 0 { continue }
       unused = leases[host].renewed - routes.sum(route => route.routed[host])
       away = routes[flow].away()
-      is_first = turn < first.size
       most = if is_first { min(left, min(overflow_left, goal.sum() - away)) } else { left }
       amount = min(missing, min(unused, most))
       if amount <= 0 { continue }
@@ -367,6 +404,7 @@ fn move_out(
       proof moves_out_one_raise(old routes, before, routes, flow, host, amount)
       left -= amount
       if is_first { overflow_left -= amount }
+      if refills and routes[flow].away() < away + amount { turn = 0 }
     }
   }
 }

@@ -197,6 +197,36 @@ test "ordinary traffic leaves a host that cuts, even if the urgent traffic would
   expect away == [[20, 0, 30], [20, 0, 20], [15, 0, 25], [10, 0, 30]]
 }
 
+// Chat can go only to site 1, which video fills. Video can also go to site 2, which bulk fills. So
+// when chat rises, all three have to move. Returns what's at home after each tick from then on.
+fn chain_of_moves(step: Size, amount: Size, ticks: Size) -> List<List<Int>> {
+  flows = [flow(0, 30, [5, 20, 90]), flow(0, 60, [5, 20, 50]), flow(0, 200, [5, none, 50])]
+  var router = Router.new(Policy { step, return_step: step, calm_ticks: 0 }, flows)
+  router.routes[1].raise(1, amount)
+  router.routes[2].raise(2, amount)
+  demand: List<Size> = [100 + amount, amount, amount]
+  List.filled_by(ticks, _ => {
+    away = router.tick(demand, room_with(amount, amount))
+    List.filled_by(3, flow => demand[flow] - away[flow])
+  })
+}
+
+test "a chain of moves shares the step, so that what comes home is replaced in the same tick" {
+  expect chain_of_moves(20, 30, 3) == [[120, 0, 10], [110, 0, 20], [100, 0, 30]]
+}
+
+test "a chain that's longer than the step goes one request at a time" {
+  expect chain_of_moves(1, 2, 4) == [[102, 0, 1], [101, 0, 1], [101, 0, 2], [100, 0, 2]]
+}
+
+test "bulk keeps its room until chat's turn to move, even while other bulk leaves home" {
+  flows = [flow(0, 30, [5, 20, 90]), flow(0, 200, [5, 20, none]), flow(0, 200, [5, none, 90])]
+  var router = Router.new(Policy { step: 20, return_step: 5 }, flows)
+  router.routes[1].raise(1, 40)
+  expect List.filled_by(3, _ => router.tick([140, 40, 40], room_with(40, 40)))
+    == [[0, 40, 20], [0, 40, 40], [20, 20, 40]]
+}
+
 type Amount = Int where 0 <= it <= 120
 data Pressure { chat: Amount, bulk: Amount, near: Amount, far: Amount }
 

@@ -1,0 +1,83 @@
+// A plan says where traffic should end up, but its moves don't all fit in one tick. This holds back
+// what would come home before there's room for it, or before anything can use the room it leaves.
+import ./footing { Footing }
+import ./policy { Policy }
+import ./route { Route }
+import ./router { Course, urgent_overflow }
+
+pub data Pace {
+  // How much of each flow may not be taken back in this tick.
+  stay_away: List<Size>,
+  // Whether the room that a flow leaves at a host goes to those that have already had their turn.
+  refills: Bool = false,
+}
+
+// `open` is the room that the site means to keep at each host that isn't closing.
+pub fn choose(routes: [Route], course: Course, open: [Size]) -> Pace {
+  room = course.room
+  var staying = List<Size>.filled_by(open.size, host => open[host] + room.may_keep[host])
+  staying[room.home] = max(room.capacity_now - room.guests, 0)
+  fastest_within(staying, routes, course)
+}
+
+// Returns the full pace if that does no harm, given the `room` that traffic could stay in.
+// Otherwise each flow in turn, the least sensitive first, may come home as far as is harmless.
+fn fastest_within(room: [Size], routes: [Route], course: Course) -> Pace {
+  (home, step) = (course.room.home, course.policy.step)
+  full = Pace { stay_away: List.filled(routes.size, 0) }
+  away = List<Size>.filled_by(routes.size, flow => min(routes[flow].away(), course.demand[flow]))
+
+  // Usually the home has room for all that could come back, or nothing is to leave its host.
+  if course.demand.sum() - max(away.sum() - step, 0) <= room[home] { return full }
+  leaving = List<Size>.filled_by(routes.size, flow => flow).reversed().filter(flow => {
+    route = routes[flow]
+    away[flow] > 0 and route.hosts.any(host => route.routed[host] > course.goals[flow][host])
+  })
+
+  if leaving.is_empty() { return full }
+  footing = Footing.new(routes, course.demand, home, room)
+  if footing.allows(full.tried(routes, course)) { return full }
+
+  held_back = Pace { stay_away: away, refills: true }
+  var pace = held_back
+  for flow in leaving {
+    // Often none may, which one try shows.
+    if not footing.allows(pace.letting(flow, 1).tried(routes, course)) { continue }
+    most = min(away[flow], step).partition_point(amount => {
+      footing.allows(pace.letting(flow, amount + 1).tried(routes, course))
+    })
+
+    pace.stay_away[flow] -= most
+  }
+
+  if step >= room.size or pace.tried(routes, course) != routes { return pace }
+
+  // Nothing can move, perhaps because a chain of moves through several hosts is longer than a step.
+  // One request then goes ahead, and an ordinary one may be refused until the chain is complete.
+  longer = Course { ..course, policy: Policy { ..course.policy, step: room.size } }
+  overflow = urgent_overflow(routes, course.demand, room[home])
+  for flow in leaving {
+    one = held_back.letting(flow, 1)
+    completed = one.tried(routes, longer)
+    if completed == routes or not footing.allows(completed) { continue }
+    if urgent_overflow(one.tried(routes, course), course.demand, room[home]) <= overflow {
+      return one
+    }
+  }
+
+  pace
+}
+
+fn Pace.letting(self, flow: Size, amount: Size) -> Pace {
+  var faster = self
+  faster.stay_away[flow] -= amount
+  faster
+}
+
+// The routes as they'd be after a tick at this pace.
+fn Pace.tried(self, routes: [Route], course: Course) -> List<Route> {
+  var after = copy routes
+  course.step_back(edit after, self)
+  course.step_out(edit after, self)
+  after
+}
