@@ -1017,6 +1017,16 @@ test "a site with several regions refuses no more urgent requests when its room 
   expect_urgent_to_stay_served(seed)
 }
 
+test "urgent traffic doesn't come home from a cut host while ordinary traffic waits there" {
+  ticks = run(with_rival(patchy_scenario(4017), last_change))[last_change..]
+    .map(tallies => tallies.filter(tally => tally.flow.home == 0))
+  urgent_away = ticks.map(tallies => tallies.filter(tally => tally.flow.is_urgent).sum(sent_away))
+  left = ticks.find_where(
+    tallies => tallies.all(tally => tally.flow.is_urgent or tally.served[1] == 0)
+  ) else panic("the rival takes all the room of the ordinary traffic")
+  expect left > 1 and urgent_away[..left].is_sorted()
+}
+
 test "urgent traffic doesn't come home before other urgent traffic has left" {
   expect_urgent_to_stay_served(2343)
 }
