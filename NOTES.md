@@ -75,8 +75,9 @@ None.
 - A host that needs its room back cuts ordinary traffic evenly, and only then urgent traffic, evenly
   too. They leave in steps, without waiting for calm, for another host or else for home. So does
   traffic whose room is taken.
-- A site whose room is cut withdraws its ordinary traffic first. After a calm, it may still put that
-  in the place of its own urgent traffic that fits at home, as rule 6 has it.
+- A site whose room is cut withdraws its ordinary traffic first, even if that has to wait for its
+  next host. After a calm, it may still put that in the place of its own urgent traffic that fits
+  at home, as rule 6 has it.
 - No ordinary traffic moves to a full host where another site needs more than it can take, since it
   would only be sent back. Urgent traffic stays there as far as its site would be over its target
   even with all the ordinary traffic away that could use that host. The site's other hosts don't

@@ -112,12 +112,15 @@ pub fn Router.steer(edit self, demand: [Size], room: Room, leases: [Lease]) -> L
   drop_unused(edit @routes, goals, recent_needs, demand)
   spec used = @routes
   proof totals_are_no_more(used, old @routes)
-  course = Course { goals, recent_needs, demand, room, leases, policy: @policy }
+
+  // Room is still asked for by `goals`, so that urgent traffic claims none that it's to leave.
+  for_now = urgent.wait_for_ordinary(goals, traffic, room)
+  course = Course { goals: for_now, recent_needs, demand, room, leases, policy: @policy }
   chosen = pace.choose(@routes, course, urgent.room_to_keep(traffic, room))
 
   spec excess = max(demand.sum() - room.target, 0)
   prove if hosts_have_room(old @routes, room.available, excess) {
-    hosts_have_room(used, room.available, goals.sum(goal => goal.sum()))
+    hosts_have_room(used, room.available, for_now.sum(goal => goal.sum()))
   } by {
     prove every host, amount in room.available { amount > 0 or routed_to(promised, host) == 0 }
     prove every host, amount in room.available {

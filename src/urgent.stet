@@ -129,8 +129,7 @@ pub fn keep_at_cut_hosts(edit goals: [List<Size>], traffic: [Traffic], room: Roo
     var returning = each.returning(goals[flow])
     for host in each.hosts {
       if returning <= 0 { break }
-      is_cut = 0 < room.available[host] < traffic.sum(other => other.routed[host])
-      if not is_cut { continue }
+      if not is_cut(host, traffic, room) { continue }
       for other in reverse 0..traffic.size {
         leaving = min(returning, each.routed[host] - goals[flow][host])
         amount = min(leaving, goals[other][host])
@@ -144,6 +143,39 @@ pub fn keep_at_cut_hosts(edit goals: [List<Size>], traffic: [Traffic], room: Roo
       }
     }
   }
+}
+
+// Ordinary traffic can be slow to leave a host that has cut its room, while it waits for its next
+// one. Urgent traffic doesn't come home in its place, so this returns the goals for the meantime.
+pub fn wait_for_ordinary(
+  take goals: List<List<Size>>,
+  traffic: [Traffic],
+  room: Room,
+) -> List<List<Size>> {
+  claim if every host, amount in room.available { closing.routed_at(traffic, host) <= amount } {
+    result == old goals
+  }
+
+  for flow, each in traffic {
+    if not each.is_urgent { continue }
+    for host in each.hosts {
+      leaving = min(each.returning(goals[flow]), each.routed[host] - goals[flow][host])
+      if leaving <= 0 or not is_cut(host, traffic, room) { continue }
+      var unclaimed = Int(room.available[host]), waiting = 0
+      for at, other in traffic {
+        unclaimed -= min(other.routed[host], goals[at][host])
+        if not other.is_urgent { waiting += max(other.routed[host] - goals[at][host], 0) }
+      }
+
+      goals[flow][host] += max(min(leaving, min(unclaimed, waiting)), 0)
+    }
+  }
+
+  goals
+}
+
+fn is_cut(host: SiteId, traffic: [Traffic], room: Room) -> Bool {
+  0 < room.available[host] < traffic.sum(each => each.routed[host])
 }
 
 fn is_leaving_closing_host(traffic: Traffic, goal: [Size], room: Room) -> Bool {
