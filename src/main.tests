@@ -9,6 +9,7 @@ const room_taken_simply: [u8] = embed "../test/scenarios/room-taken-simply.json"
 const home_closes: [u8] = embed "../test/scenarios/home-closes.json"
 const host_closes: [u8] = embed "../test/scenarios/host-closes.json"
 const home_closes_one_host: [u8] = embed "../test/scenarios/home-closes-one-host.json"
+const limit_falls: [u8] = embed "../test/scenarios/limit-falls.json"
 
 fn with_tool(scene: fn()) {
   scenarios.run(main, autostart: false, () => {
@@ -912,6 +913,19 @@ test "during a site's notice, chat still swaps with downloads at a full host" wi
 
     """
   expect_first_ticks(home_closes_one_host, 65, output)
+}
+
+test "one extra chat request before a limit falls sends no downloads home" with scenarios {
+  output = """
+    region   class      demand  london   paris  refused
+    england  chat       50,006  50,000       -        6
+    england  downloads  45,000       -  37,800    7,200
+    total               95,006  50,000  37,800    7,206
+
+    messages: 99 sent, 0 lost, 0 repeated
+
+    """
+  expect_first_ticks(limit_falls, 50, output)
 }
 
 // The tests below read the printed tables back, and compare them with the run's own tallies.

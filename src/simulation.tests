@@ -18,6 +18,8 @@ const contested_from_start: [u8] = embed "../test/scenarios/contested-from-start
 const room_taken: [u8] = embed "../test/scenarios/room-taken.json"
 const home_closes: [u8] = embed "../test/scenarios/home-closes.json"
 const host_closes: [u8] = embed "../test/scenarios/host-closes.json"
+const limit_falls: [u8] = embed "../test/scenarios/limit-falls.json"
+const limit_falls_several_hosts: [u8] = embed "../test/scenarios/limit-falls-several-hosts.json"
 
 // Returns every tick's tallies.
 fn run(scenario: Scenario) -> List<List<Tally>> {
@@ -445,6 +447,30 @@ test "a site's own notice gets nothing refused, and it still empties as far as i
 test "a host's notice gets nothing refused, even once it has closed" {
   ticks = run(Scenario { ..scenario_file.parse(host_closes), ticks: 120 })
   expect ticks[28..].all(tallies => tallies.all(tally => tally.refused == 0))
+}
+
+// England's chat rises to 1,100 at 44. Returns what's refused of chat and downloads until the fall.
+fn refused_before_fall(downloads: Size, is_urgent: Bool) -> List<List<Size>> {
+  var scenario = scenario_file.parse(limit_falls)
+  scenario.demands[0].flow = Frozen.of(Flow { ..scenario.demands[0].flow.value, is_urgent })
+  scenario.demands[0].requests = schedule([(0, 1000), (44, 1100)])
+  scenario.demands[1].requests = schedule([(0, downloads)])
+  run(scenario)[44..].map(tallies => tallies.map(tally => tally.refused))
+}
+
+test "downloads stay until a limit falls, if chat couldn't get their room in time" {
+  expect refused_before_fall(each(700, 900), each(false, true)).all(refused => refused == [100, 0])
+}
+
+test "they still make way for chat if it can" {
+  expect refused_before_fall(300, each(false, true))
+    == [[100, 100], [100, 200], [0, 300], [0, 300], [0, 300], [0, 300]]
+  expect refused_before_fall(600, each(false, true))[5] == [0, 600]
+}
+
+test "before a limit falls, no more comes home than fits there" {
+  ticks = run(scenario_file.parse(limit_falls_several_hosts))
+  expect ticks[16..].all(tallies => tallies.all(tally => tally.refused == 0))
 }
 
 // The tests below watch random scenarios from outside, and work from the scenario's own numbers.
