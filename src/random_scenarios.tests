@@ -204,12 +204,16 @@ pub fn patchy_scenario(seed: Int) -> Scenario {
   Scenario { ticks: 2 * last_change, policy, faults: Faults { seed }, sites, demands }
 }
 
-// Some sites close just as the run ends.
+// Some sites close, and some guest limits fall, just as the run ends.
 pub fn with_closures_ahead(take scenario: Scenario) -> Scenario {
-  var rng = random.new(scenario.faults.seed + 1)
+  var rng = random.new(scenario.faults.seed +% 1)
   at = scenario.ticks
   for edit site in scenario.sites {
-    if rng.below(4) == 0 { site.maintenance = [Period { from: at, until: at + 1 }] }
+    match rng.below(4) {
+      0 => site.maintenance = [Period { from: at, until: at + 1 }]
+      1 => site.guest_limit.changes.push(Change { at, amount: 100 * rng.below(5) })
+      else => {}
+    }
   }
 
   scenario
@@ -218,7 +222,7 @@ pub fn with_closures_ahead(take scenario: Scenario) -> Scenario {
 // Site 0's demands, and perhaps its capacity, change at one of the run's last ticks. Nothing else
 // happens after that, since every notice has begun by then.
 pub fn with_late_change(take scenario: Scenario) -> Scenario {
-  var rng = random.new(scenario.faults.seed + 2)
+  var rng = random.new(scenario.faults.seed +% 2)
   at = scenario.ticks - rng.between(1, 15)
   scenario.policy.notice_ticks += 16
   for edit demand in scenario.demands {
@@ -235,7 +239,7 @@ pub fn with_late_change(take scenario: Scenario) -> Scenario {
 
 // Adds a site that fails at `fails_at`, and whose urgent traffic then needs some of the hosts.
 pub fn with_rival(take scenario: Scenario, fails_at: Tick) -> Scenario {
-  var rng = random.new(scenario.faults.seed + 3)
+  var rng = random.new(scenario.faults.seed +% 3)
   for edit demand in scenario.demands {
     demand.flow = Frozen.of(Flow { ..demand.flow.value, delays_ms: demand.flow.delays_ms + [none] })
   }

@@ -972,13 +972,6 @@ test "nothing leaves an idle closing host to be refused, while guest limits chan
   expect_no_needless_refusals(each(scenario, with_urgent_classes(scenario)))
 }
 
-// What's refused of each class together with the more sensitive ones.
-fn refused_by_class(tallies: [Tally]) -> List<Int> {
-  [20, 40, 60].map(limit_ms => {
-    tallies.filter(tally => tally.flow.limit_ms <= limit_ms).sum(tally => tally.refused)
-  })
-}
-
 // A tick's tallies, and what they'd have been if nothing had moved in it.
 data Outcome { moved: List<Tally>, unmoved: List<Tally>, has_promise_run_out: Bool }
 
@@ -990,6 +983,13 @@ fn Simulation.next_outcome(edit self) -> Outcome {
   })
 
   Outcome { moved: @advance(), unmoved, has_promise_run_out }
+}
+
+// How many more the moves got refused, of a class together with the more sensitive ones.
+fn Outcome.extra_refused(self, class: Size) -> Int {
+  limit_ms = [20, 40, 60][class]
+  @moved.sum(tally => if tally.flow.limit_ms <= limit_ms { tally.refused } else { 0 })
+    - @unmoved.sum(tally => if tally.flow.limit_ms <= limit_ms { tally.refused } else { 0 })
 }
 
 // Whether traffic came home to a full site, while the room that it left stands empty.
@@ -1010,20 +1010,40 @@ fn Outcome.wastes_room(self) -> Bool {
 // Only site 0 has visitors, so its hosts never need their room back.
 fn expect_moves_to_refuse_nobody(scenario: Scenario) {
   var simulation = Simulation.new(scenario)
-  for _ in 0..scenario.ticks {
-    outcome = simulation.next_outcome()
+  outcomes = List.filled_by(scenario.ticks, _ => simulation.next_outcome())
+  is_falling = scenario.sites.any(site => site.guest_limit.at(scenario.ticks) < no_limit)
+  for now, outcome in outcomes {
     if outcome.has_promise_run_out { continue }
-    for class, refused in refused_by_class(outcome.moved) {
-      expect refused <= refused_by_class(outcome.unmoved)[class]
+
+    // Just before a limit falls, it can take several ticks to make way for more sensitive traffic.
+    may_be_making_way = is_falling and now + scenario.policy.lease_ticks >= scenario.ticks
+    var has_made_way = false
+    for class in 0..3 {
+      expect outcome.extra_refused(class) <= 0 or has_made_way
+      if may_be_making_way
+          and class < 2
+          and outcomes[now..].any(later => later.extra_refused(class) < 0) {
+        has_made_way = true
+      }
     }
 
-    expect not outcome.wastes_room()
+    expect not outcome.wastes_room() or has_made_way
   }
 }
 
 test "a site's moves get no more refused than standing still, whatever is closing" (seed: Int) {
   var scenario = with_closures_ahead(patchy_scenario(seed))
   if each(false, true) { scenario = with_late_change(scenario) }
+  expect_moves_to_refuse_nobody(each(scenario, with_urgent_classes(scenario)))
+}
+
+test "nor when every host's limit is about to fall, and the site's demand changes" (seed: Int) {
+  var scenario = with_late_change(patchy_scenario(seed))
+  limit = each(100, 300)
+  for edit site in scenario.sites {
+    site.guest_limit = schedule([(0, no_limit), (scenario.ticks, limit)])
+  }
+
   expect_moves_to_refuse_nobody(each(scenario, with_urgent_classes(scenario)))
 }
 
