@@ -92,6 +92,9 @@ None.
   does. Traffic that has another host, or fits in its home's capacity, leaves in steps. The rest
   stays until its promise runs out, unless the host or its own site's more sensitive traffic needs
   the room. With no messages lost or late, that's the tick when the limit falls.
+- Nothing moves to that host until the site is down to its new share there. So it makes way for more
+  sensitive traffic only if that's being refused, and its steps would get some of it in before the
+  fall. While it has moves to other hosts to make too, that has to happen in the same tick.
 - A `guest_limit` of `null` counts as left out, so a change can raise a limit but not remove it.
 - Traffic stays at a far host even when a nearer one has room again.
 - When regions compete within a class, the one listed first is served first and moved last,

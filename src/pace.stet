@@ -1,9 +1,10 @@
 // A plan says where traffic should end up, but its moves don't all fit in one tick. This holds back
 // what would come home before there's room for it, or before anything can use the room it leaves.
-import ./footing { Footing }
+import ./footing { Footing, ends_class }
 import ./policy { Policy }
 import ./route { Route }
 import ./router { Course, urgent_overflow }
+import ./scenario { SiteId }
 
 pub data Pace {
   // How much of each flow may not be taken back in this tick.
@@ -15,9 +16,59 @@ pub data Pace {
 // `open` is the room that the site means to keep at each host that isn't closing.
 pub fn choose(routes: [Route], course: Course, open: [Size]) -> Pace {
   room = course.room
-  var staying = List<Size>.filled_by(open.size, host => open[host] + room.may_keep[host])
+  var staying = List<Size>.filled_by(open.size, host => {
+    max(open[host] + room.may_keep[host], room.grace[host])
+  })
+
   staying[room.home] = max(room.capacity_now - room.guests, 0)
+
+  // Nothing can move to a host while the site is over its share of a coming guest limit. So it
+  // gives up the rest early if that lets more sensitive traffic in, and only then.
+  for host, share in open {
+    if room.grace[host] <= share { continue }
+    staying[host] = share
+    if not lets_sensitive_in(host, staying, routes, course) { staying[host] = room.grace[host] }
+  }
+
   fastest_within(staying, routes, course)
+}
+
+// Tries the ticks until the host's old promises run out, as if nothing else changed. Returns
+// whether a class that's now refused would get room there.
+fn lets_sensitive_in(host: SiteId, room: [Size], routes: [Route], course: Course) -> Bool {
+  if not is_awaited(host, routes, course.goals) { return false }
+
+  others = List<SiteId>.filled_by(room.size, site => site).filter(site => site != host)
+  var later = copy routes, goals = copy course.goals
+  for _ in 0..course.leases[host].ticks_left {
+    // It doesn't count on a calm, nor on the offers that further moves to other hosts would need.
+    then = Course { ..course, goals, recent_needs: course.demand }
+    next = fastest_within(room, later, then).tried(later, then)
+    is_last = next == later or others.any(other => is_awaited(other, later, goals))
+    later = next
+    if is_last { break }
+    goals = course.goals_from(later)
+  }
+
+  var gained = 0, at_home = 0, at_home_later = 0
+  for flow, route in routes {
+    gained += later[flow].routed[host] - route.routed[host]
+    at_home += max(course.demand[flow] - route.away(), 0)
+    at_home_later += max(course.demand[flow] - later[flow].away(), 0)
+    is_better_served = at_home > max(at_home_later, room[course.room.home])
+    if ends_class(routes, flow) and gained > 0 and is_better_served { return true }
+  }
+
+  false
+}
+
+// Whether some flow has still to move to `host`.
+fn is_awaited(host: SiteId, routes: [Route], goals: [List<Size>]) -> Bool {
+  for flow, route in routes {
+    if goals[flow][host] > route.routed[host] { return true }
+  }
+
+  false
 }
 
 // Returns the full pace if that does no harm, given the `room` that traffic could stay in.

@@ -23,6 +23,16 @@ pub fn Promises.room_at(self, now: Tick) -> Size {
   room
 }
 
+// Returns how many ticks, from `now`, there's room for more than `amount`.
+pub fn Promises.ticks_above(self, amount: Size, now: Tick) -> Size {
+  var until = now
+  for promise in @made {
+    if promise.amount > amount { until = max(until, promise.until) }
+  }
+
+  until - now
+}
+
 // Returns the amount of the promise that was added last, or 0 if there hasn't been one.
 pub fn Promises.latest(self) -> Size { @made.last()?.amount else 0 }
 
@@ -48,4 +58,5 @@ test "a smaller promise doesn't cut a larger one short" {
   promises.add(Promise { amount: 4, until: 5 }, 1)
   promises.add(Promise { amount: 4, until: 5 }, 1)
   expect [1, 2, 3, 4, 5].map(now => promises.room_at(now)) == [9, 9, 4, 4, 0]
+  expect [0, 4, 9].map(amount => promises.ticks_above(amount, 1)) == [4, 2, 0]
 }

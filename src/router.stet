@@ -28,6 +28,8 @@ pub data Lease {
   held: Size,
   // The newest promise. Traffic only moves into this much, since the rest is about to run out.
   renewed: Size,
+  // How many ticks, from this one, more than `renewed` is still held for.
+  ticks_left: Size = 0,
 } where renewed <= held
 
 // The room to ask a host for. The amounts are those of a Request.
@@ -93,16 +95,7 @@ pub fn Router.steer(edit self, demand: [Size], room: Room, leases: [Lease]) -> L
   drop_unpromised(edit @routes, leases)
   spec promised = @routes
 
-  traffic = List.filled_by(@routes.size, flow => {
-    route = @routes[flow]
-    Traffic {
-      demand: demand[flow],
-      hosts: route.hosts,
-      routed: route.routed,
-      is_urgent: route.flow.is_urgent,
-    }
-  })
-
+  traffic = traffic_of(@routes, demand)
   prove traffic.sum(each => each.demand) == demand.sum()
   var goals = urgent.plan(traffic, room)
   for flow, goal in goals { @needs[flow].record(goal.sum()) }
@@ -149,6 +142,18 @@ pub fn Router.steer(edit self, demand: [Size], room: Room, leases: [Lease]) -> L
   })
 }
 
+fn traffic_of(routes: [Route], demand: [Size]) -> List<Traffic> {
+  List.filled_by(routes.size, flow => {
+    route = routes[flow]
+    Traffic {
+      demand: demand[flow],
+      hosts: route.hosts,
+      routed: route.routed,
+      is_urgent: route.flow.is_urgent,
+    }
+  })
+}
+
 // What a tick's steps go by. The first three lists have an entry for each flow.
 pub data Course {
   goals: [List<Size>],
@@ -157,6 +162,14 @@ pub data Course {
   room: read Room,
   leases: [Lease],
   policy: Policy,
+}
+
+// The goals that a later tick would have, if only the routes had changed.
+pub fn Course.goals_from(self, routes: [Route]) -> List<List<Size>> {
+  traffic = traffic_of(routes, @demand)
+  var goals = urgent.plan(traffic, @room)
+  urgent.keep_at_cut_hosts(edit goals, traffic, @room)
+  urgent.wait_for_ordinary(goals, traffic, @room)
 }
 
 pub fn Course.step_back(self, edit routes: [Route], pace: Pace) {

@@ -335,5 +335,5 @@ fn HeardFromHost.grace(self, now: Tick) -> Size {
 
 fn HeardFromHost.lease(self, now: Tick) -> Lease {
   renewed = if now < @newest.promise.until { @newest.promise.amount } else { 0 }
-  Lease { held: @promises.room_at(now), renewed }
+  Lease { held: @promises.room_at(now), renewed, ticks_left: @promises.ticks_above(renewed, now) }
 }
