@@ -197,6 +197,23 @@ test "ordinary traffic leaves a host that cuts, even if the urgent traffic would
   expect away == [[20, 0, 30], [20, 0, 20], [15, 0, 25], [10, 0, 30]]
 }
 
+test "however little ordinary traffic waits at a host that cuts, urgent traffic doesn't go first" {
+  var router = api_video_and_bulk()
+  router.routes[0].raise(1, 30)
+  router.routes[2].raise(1, 10)
+  var leases = steady([0, 40, 0])
+  leases[1].renewed = 30
+  _ = router.steer([100, 0, 10], Room { ..room_with(30, 99), contested: [1] }, leases)
+  expect router.routes[0].routed[1] == 30
+}
+
+test "ordinary traffic stays at a contested host until it's cut, sooner than be refused" {
+  var router = api_video_and_bulk()
+  router.routes[2].raise(1, 20)
+  room = Room { ..room_with(20, 0), contested: [1] }
+  expect router.tick([100, 0, each(20, 40)], room) == [0, 0, 20]
+}
+
 // Chat can go only to site 1, which video fills. Video can also go to site 2, which bulk fills. So
 // when chat rises, all three have to move. Returns what's at home after each tick from then on.
 fn chain_of_moves(step: Size, amount: Size, ticks: Size) -> List<List<Int>> {
