@@ -127,7 +127,7 @@ pub fn Router.steer(edit self, demand: [Size], room: Room, leases: [Lease]) -> L
   course.step_out(edit @routes, chosen)
   proof moves_add_up(old @routes, promised, used, kept, @routes, demand)
 
-  planned = urgent_room_wanted(@routes, goals, room.contested, leases.size)
+  planned = urgent_room_wanted(@routes, goals, leases.size)
   need = urgent.need(traffic, room, @taking)
   @taking = need.room
   List.filled_by(leases.size, host => {
@@ -439,30 +439,17 @@ fn room_wanted(routes: [Route], goals: [List<Size>], host: SiteId) -> Size {
   wanted
 }
 
-// The part of that which is for urgent traffic, at each site. At a contested host, flows that
-// change places count once, or they'd claim room that the site's ordinary traffic has to give up.
-fn urgent_room_wanted(
-  routes: [Route],
-  goals: [List<Size>],
-  contested: [SiteId],
-  site_count: Size,
-) -> List<Size> {
-  var wanted = List<Size>.filled(site_count, 0)
+// The part of that which is for urgent traffic, at each site. Flows that change places count once,
+// or they'd claim room that the site's ordinary traffic has to give up.
+fn urgent_room_wanted(routes: [Route], goals: [List<Size>], site_count: Size) -> List<Size> {
+  var routed = List<Size>.filled(site_count, 0), planned = copy routed
   for flow, route in routes {
     if not route.flow.is_urgent { continue }
-    for host in route.hosts { wanted[host] += max(route.routed[host], goals[flow][host]) }
-  }
-
-  for host in contested {
-    var routed: Size = 0, planned: Size = 0
-    for flow, route in routes {
-      if not route.flow.is_urgent { continue }
-      routed += route.routed[host]
-      planned += goals[flow][host]
+    for host in route.hosts {
+      routed[host] += route.routed[host]
+      planned[host] += goals[flow][host]
     }
-
-    wanted[host] = max(routed, planned)
   }
 
-  wanted
+  List.filled_by(site_count, host => max(routed[host], planned[host]))
 }

@@ -76,10 +76,10 @@ pub fn plan(traffic: [Traffic], room: Room) -> List<List<Size>> {
 
   // Urgent traffic keeps the place that it was to give up, as far as its site needs that.
   var open = room
-  kept = room_to_keep(traffic, room)
   for host in room.contested {
-    has = traffic.sum(each => if each.is_urgent { each.routed[host] } else { 0 })
-    open.available[host] = max(urgent_at(host, traffic, goals), min(has, kept[host]))
+    has = urgent_routed_at(host, traffic)
+    open.available[host] =
+      max(urgent_at(host, traffic, goals), min(has, worth_keeping(host, traffic, room)))
     open.grace[host] = 0
   }
 
@@ -96,6 +96,10 @@ fn plan_freely(traffic: [Traffic], room: Room) -> List<List<Size>> {
   goals
 }
 
+fn urgent_routed_at(host: SiteId, traffic: [Traffic]) -> Size {
+  traffic.sum(each => if each.is_urgent { each.routed[host] } else { 0 })
+}
+
 fn urgent_at(host: SiteId, traffic: [Traffic], goals: [List<Size>]) -> Size {
   var amount: Size = 0
   for flow, each in traffic {
@@ -105,15 +109,20 @@ fn urgent_at(host: SiteId, traffic: [Traffic], goals: [List<Size>]) -> Size {
   amount
 }
 
-// The room that a site means to keep. At a contested host, that's what its urgent traffic would
-// need even with all the ordinary traffic away that could go there. It goes by demand alone, since
-// if it went by where traffic is, each loss of room could lead to another.
+// What urgent traffic would need at a contested host, even with all the ordinary traffic away that
+// could go there. If this went by where traffic is, each loss of room could lead to another.
+fn worth_keeping(host: SiteId, traffic: [Traffic], room: Room) -> Size {
+  rest =
+    traffic.sum(each => if each.is_urgent or not each.hosts.has(host) { each.demand } else { 0 })
+  max(rest - room.target, 0)
+}
+
+// The room that's available at each host, less what urgent traffic is to give up at contested ones.
 pub fn room_to_keep(traffic: [Traffic], room: Room) -> List<Size> {
   var kept = room.available
   for host in room.contested {
-    rest =
-      traffic.sum(each => if each.is_urgent or not each.hosts.has(host) { each.demand } else { 0 })
-    kept[host] = min(kept[host], max(rest - room.target, 0))
+    ordinary = traffic.sum(each => each.routed[host]) - urgent_routed_at(host, traffic)
+    kept[host] = min(kept[host], ordinary + worth_keeping(host, traffic, room))
   }
 
   kept
@@ -159,15 +168,16 @@ pub fn wait_for_ordinary(
   for flow, each in traffic {
     if not each.is_urgent { continue }
     for host in each.hosts {
-      leaving = min(each.returning(goals[flow]), each.routed[host] - goals[flow][host])
-      if leaving <= 0 or not is_cut(host, traffic, room) { continue }
-      var unclaimed = Int(room.available[host]), waiting = 0
+      surplus = each.routed[host] - goals[flow][host]
+      if surplus <= 0 or not is_cut(host, traffic, room) { continue }
+      var unclaimed = Int(room.available[host]), is_waiting = false
       for at, other in traffic {
         unclaimed -= min(other.routed[host], goals[at][host])
-        if not other.is_urgent { waiting += max(other.routed[host] - goals[at][host], 0) }
+        if not other.is_urgent and other.routed[host] > goals[at][host] { is_waiting = true }
       }
 
-      goals[flow][host] += max(min(leaving, min(unclaimed, waiting)), 0)
+      amount = min(min(surplus, each.returning(goals[flow])), unclaimed)
+      if is_waiting and amount > 0 { goals[flow][host] += amount }
     }
   }
 
