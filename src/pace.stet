@@ -24,8 +24,10 @@ pub fn choose(routes: [Route], course: Course, open: [Size]) -> Pace {
 
   // Nothing can move to a host while the site is over its share of a coming guest limit. So it
   // gives up the rest early if that lets more sensitive traffic in, and only then.
+  is_refusing = load_at_home(routes, course.demand) > staying[room.home]
   for host, share in open {
-    if room.grace[host] <= share { continue }
+    if not is_refusing or room.grace[host] <= share { continue }
+    if routes.sum(route => route.routed[host]) <= share { continue }
     staying[host] = share
     if not lets_sensitive_in(host, staying, routes, course) { staying[host] = room.grace[host] }
   }
@@ -50,16 +52,21 @@ fn lets_sensitive_in(host: SiteId, room: [Size], routes: [Route], course: Course
     goals = course.goals_from(later)
   }
 
-  var gained = 0, at_home = 0, at_home_later = 0
+  var gained = 0
   for flow, route in routes {
     gained += later[flow].routed[host] - route.routed[host]
-    at_home += max(course.demand[flow] - route.away(), 0)
-    at_home_later += max(course.demand[flow] - later[flow].away(), 0)
-    is_better_served = at_home > max(at_home_later, room[course.room.home])
-    if ends_class(routes, flow) and gained > 0 and is_better_served { return true }
+    if not ends_class(routes, flow) or gained <= 0 { continue }
+    fits = max(load_at_home(later[..flow + 1], course.demand), room[course.room.home])
+    if load_at_home(routes[..flow + 1], course.demand) > fits { return true }
   }
 
   false
+}
+
+fn load_at_home(routes: [Route], demand: [Size]) -> Int {
+  var load = 0
+  for flow, route in routes { load += max(demand[flow] - route.away(), 0) }
+  load
 }
 
 // Whether some flow has still to move to `host`.
