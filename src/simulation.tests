@@ -834,7 +834,7 @@ test "traffic settles when a rival takes room from a site with several regions" 
 }
 
 test "urgent traffic doesn't keep making way for ordinary traffic that's then sent back" {
-  seed = each(2731, 7881, 10397, 21229, 72505)
+  seed = each(2731, 7881, 10397, 21229, 72505, 193027)
   expect_to_settle_well(with_rival(patchy_scenario(seed), last_change - 1))
 }
 
