@@ -155,7 +155,7 @@ pub fn keep_at_cut_hosts(edit goals: [List<Size>], traffic: [Traffic], room: Roo
 }
 
 // Ordinary traffic can be slow to leave a host that has cut its room, while it waits for its next
-// one. Urgent traffic doesn't come home in its place, so this returns the goals for the meantime.
+// one. Urgent traffic doesn't leave in its place, so this returns the goals for the meantime.
 pub fn wait_for_ordinary(
   take goals: List<List<Size>>,
   traffic: [Traffic],
@@ -176,8 +176,20 @@ pub fn wait_for_ordinary(
         if not other.is_urgent and other.routed[host] > goals[at][host] { is_waiting = true }
       }
 
-      amount = min(min(surplus, each.returning(goals[flow])), unclaimed)
-      if is_waiting and amount > 0 { goals[flow][host] += amount }
+      if not is_waiting { continue }
+
+      // At a contested host it doesn't move on either, since it would never get that room back.
+      most = if room.contested.has(host) { surplus } else { each.returning(goals[flow]) }
+      amount = min(min(surplus, most), unclaimed)
+      if amount <= 0 { continue }
+      var moving_on = amount - max(each.returning(goals[flow]), 0)
+      goals[flow][host] += amount
+      for next in each.hosts {
+        put_off = min(moving_on, goals[flow][next] - each.routed[next])
+        if put_off <= 0 { continue }
+        goals[flow][next] -= put_off
+        moving_on -= put_off
+      }
     }
   }
 
