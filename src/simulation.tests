@@ -936,20 +936,7 @@ fn expect_no_early_refusals(take scenario: Scenario) {
     .last_items(scenario.policy.lease_ticks)
     .map(tallies => tallies.filter(tally => tally.flow.is_urgent or not scenario.has_urgent_class))
   refused = ticks.map(tallies => tallies.sum(tally => tally.refused))
-  expect refused[refused.size - 1] <= refused[0]
-
-  // Meanwhile, flows can change places at other hosts, and what makes way there can be refused.
-  for at, tallies in ticks {
-    var made_way = 0
-    for index, tally in tallies {
-      for host in 1..scenario.sites.size {
-        if host == tally.flow.home { continue }
-        made_way += max(ticks[0][index].served[host] - tally.served[host], 0)
-      }
-    }
-
-    expect refused[at] <= refused[0] + made_way
-  }
+  expect refused.all(amount => amount <= refused[0])
 }
 
 test "settled traffic doesn't leave a host before its limit falls, just to be refused" (seed: Int) {
@@ -962,7 +949,7 @@ test "traffic that could stay until a limit falls doesn't push other traffic out
   expect_no_early_refusals(with_reliable_network(with_guest_limits(scenario)))
 }
 
-test "flows that change places before a limit falls are refused only until they have" {
+test "flows that change places before a limit falls aren't refused meanwhile" {
   scenario = random_scenario(each(2067, 10152))
   expect_no_early_refusals(with_reliable_network(with_guest_limits(scenario)))
 }
