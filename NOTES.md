@@ -1,7 +1,10 @@
 # Notes
 
 ## Open questions about the spec
-None.
+- Should a site give up a lot of room before a limit falls, to serve a little more sensitive
+  traffic? Nothing gets in until it's down to its new share, so with enough time left, one extra
+  chat request can still get hundreds of downloads refused in each tick. Rules 6 and 17 allow that,
+  so it does, but only when the chat gets in.
 
 ## Rules that must always hold
 1. Every request is accounted for: served and refused requests add up exactly to demand.
@@ -38,7 +41,7 @@ None.
 15. A site serves no more guests in a tick than its guest limit for that tick, urgent ones included.
 16. Guest limits change nothing in a scenario that has none.
 17. Traffic that could stay where it's served isn't brought home to be refused, or to have other
-    traffic refused there, unless that serves more sensitive traffic.
+    traffic refused there, unless that serves more sensitive traffic. README.md gives the limits.
 18. A site whose room is taken never refuses urgent requests that it was serving, just because it
     withdrew them.
 
@@ -69,7 +72,8 @@ None.
 - At a full host, traffic comes home without waiting for calm if more sensitive traffic from the
   same site needs its room. It doesn't for less sensitive traffic, which gets only its empty room.
 - Traffic comes home to a full site only as other traffic leaves it in the same tick, or as a host
-  needs the room. If that takes a chain of moves through several hosts, they share the step.
+  needs the room. If that takes a chain of moves through several hosts, they share the step. If
+  the step is too small for that, and the chain would get an urgent request refused, nothing moves.
 - Traffic that's taken back from a host fills its route's empty room at other hosts before it comes
   home. So a step out and a step back can both end at hosts in the same tick.
 - A host that needs its room back cuts ordinary traffic evenly, and only then urgent traffic, evenly

@@ -153,7 +153,8 @@ or both, and what it leaves out stays as it was. Neither can change twice at the
    smaller steps, once it hasn't had to be away for `calm_ticks`. It hurries only if its promise has
    run out, its host is closing, or its host or more sensitive traffic needs its room. One bounce is
    allowed, since it serves far more requests: at a full host, downloads use room that sensitive
-   traffic leaves empty in a dip, and go home at the next peak.
+   traffic leaves empty in a dip, and go home at the next peak. It tries each tick's steps first,
+   and holds back whatever would come home to be refused and could have stayed (src/pace.stet).
 3. **Asks** (src/site.stet) each host for all the room that it wants there, and says how much is
    for urgent traffic, and whether that has to take room.
 4. **Lends** (src/lender.stet). It renews its guests' promises, and shares any free room evenly among
@@ -164,6 +165,21 @@ or both, and what it leaves out stays as it was. Neither can change twice at the
    lets nobody take any, and tells each guest how much it may keep. It tells them that before its
    guest limit falls, too.
 5. **Serves** (src/admission.stet) what reaches it, up to its capacity, and refuses the rest.
+
+### When a move still gets requests refused
+
+- Traffic comes home, whether or not there's room, if its host needs the room back or its promise
+  runs out. So what hasn't left a host by the time it closes, or its limit falls, may be refused.
+- Less sensitive traffic is refused if that serves more sensitive traffic. Before a limit falls,
+  that can cost much more than it gains, since nothing gets in until the site is down to its new
+  share. A site starts only if there's time, but a change meanwhile can make it all in vain.
+- Urgent traffic gives up room that another site's urgent requests need, as far as its own site
+  would be under its target with all the ordinary traffic away that could use that host. Some
+  ordinary traffic may then be refused.
+- A full site may need a chain of moves: chat leaves home for Paris, video goes from Paris to Rome,
+  and downloads come home from Rome. Only if those are made in one tick is nobody refused, and that
+  takes a `step` of at least the number of hosts in the chain. With less, one request goes at a
+  time, and an ordinary one is refused until each chain is complete.
 
 ## What's proved
 
@@ -222,7 +238,7 @@ target and what it has heard, and sends on its answers, is only tested.
 The proofs start once the scenario has been read, and end before the tables are printed. They cover
 the ticks that finish, and don't rule out a panic. They don't say that traffic ever moves, or
 stays where it's served: a site that kept it at home, or brought it home in steps to be refused,
-could meet them. REVIEWS.md has three cases of the second.
+could meet them. That it does neither is only tested.
 
 ## What's checked at run time
 
@@ -240,9 +256,12 @@ that changes are in time order. The proofs rely on both.
 - That no traffic moves to a closing host, and that none leaves one that's idle to be refused at
   home. The second is tested with messages late but not lost. What stays is tested against a model.
 - That traffic with nowhere else to go stays until a guest limit falls. This is tested with no
-  messages lost. A few requests can still be refused while flows change places at other hosts, and
-  ordinary ones where urgent traffic takes room ahead of the fall.
-- That a scenario with no guest limit prints the tables that it did before there were limits.
+  messages lost. Ordinary requests can still be refused where urgent traffic takes room ahead of the
+  fall.
+- That a site's moves get no more refused than if nothing had moved, ahead of maintenance or a
+  falling limit and after a change in its demand or capacity, unless they serve more sensitive
+  traffic. This is tested on one site with idle hosts, with no messages lost or late.
+- That the older example runs, which have no guest limit, print the tables that they always did.
 - The warning about a short lease.
 - That traffic waits for calm before it comes home, and keeps to `return_step` even from a full
   host, unless the host or more sensitive traffic needs its room.
@@ -255,6 +274,8 @@ that changes are in time order. The proofs rely on both.
 - That urgent traffic moves first, gets free room first and is cut last by a busy host, and when
   taken room changes hands. How much a site takes is tested against a model.
 - That once traffic has settled, no urgent request is refused while a host within its limit serves
-  ordinary guests, and that other sites never make a steady site with one urgent flow refuse more of
-  it. Both are tested with no messages lost.
+  ordinary guests, and that other sites never make a steady site refuse more of its urgent requests.
+  Both are tested with no messages lost.
+- That a site whose room is taken withdraws its ordinary traffic first, and that its urgent traffic
+  doesn't lose its room bit by bit.
 - That the network loses, delays and repeats messages as it's asked to.

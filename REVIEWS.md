@@ -1,5 +1,8 @@
 # Reviews
 
+Bugs 1 to 6 have been fixed, and their inputs are in test/scenarios. The owner has settled the
+question about long leases, and left the rest of what's listed for them as it is.
+
 ## 2027-01-07, at c7e5197
 
 I read the code, and ran the built program on about 70 odd or broken inputs: bad numbers, repeated
