@@ -75,15 +75,15 @@ pub fn plan(traffic: [Traffic], room: Room) -> List<List<Size>> {
   })
 
   // Urgent traffic keeps the place that it was to give up, as far as its site needs that.
-  var open = room
+  var available = room.available, grace = room.grace
   for host in room.contested {
     has = urgent_routed_at(host, traffic)
-    open.available[host] =
+    available[host] =
       max(urgent_at(host, traffic, goals), min(has, worth_keeping(host, traffic, room)))
-    open.grace[host] = 0
+    grace[host] = 0
   }
 
-  plan_freely(barred, open)
+  plan_freely(barred, Room { ..room, available, grace })
 }
 
 fn plan_freely(traffic: [Traffic], room: Room) -> List<List<Size>> {
