@@ -1,49 +1,50 @@
 # Notes
 
-## Open questions about the spec
-- Should a site give up a lot of room before a limit falls, to serve a little more sensitive
-  traffic? Nothing gets in until it's down to its new share, so with enough time left, one extra
-  chat request can still get hundreds of downloads refused in each tick. Rules 6 and 17 allow that,
-  so it does, but only when the chat gets in.
-
 ## Rules that must always hold
+README.md explains the words that are used here, and gives the limits of these rules.
+
 1. Every request is accounted for: served and refused requests add up exactly to demand.
-2. A site never promises the same spare room twice, whatever happens to the messages. Its promises
-   in force in any tick, including ticks still to come, add up to no more than the most that it had
-   spare in any one tick when they were made.
+2. A site never promises the same spare room twice, whatever happens to the messages, and even when
+   room changes hands. Its promises in force in any tick, including ticks still to come, add up to
+   no more than the most that it had spare in any one tick when they were made.
 3. A site never passes on traffic that it took as a guest.
 4. Nobody is served from farther away than their class's delay limit.
-5. No site serves more than its capacity, or is sent more guests than it has promised room for.
-6. The least delay-sensitive traffic is shed first. That covers both moves and refusals: the class
-   with the highest delay limit is the first to be moved, and the first to be refused. There's one
-   exception. As far as a site's urgent requests at home exceed its capacity, they move first.
-7. Traffic moves in limited steps, comes home gradually, and doesn't bounce. There are two
-   exceptions. Traffic whose promise has run out comes home at once. And at a full host, less
-   sensitive traffic uses room that sensitive traffic leaves empty in a dip, and is sent home again
-   at the next peak, since that serves far more requests than holding the room would.
-8. While demand, capacity, guest limits and the network stay steady, a busy host doesn't draw
-   traffic in and send it back over and over.
-9. A promise is kept until it runs out. A host that gets busy after it has promised room refuses its
-   own visitors before its guests, and asks for the room back.
-10. A guest keeps the room that it uses, and only free room is shared, with one exception. A site
-    may take room from other sites' ordinary traffic, for urgent requests that would be refused
-    without it. Urgent traffic never loses room to another site, not even bit by bit.
-11. Traffic never leaves a closing host early just to be refused at home, while the host still holds
-    room for it and doesn't need that room back. Traffic that has somewhere else to go still leaves
-    in limited steps.
-12. A site has no guests during its maintenance, whatever happens to the messages.
-13. Once demand, capacity, guest limits and the network stay steady, with no messages lost and a
+5. No site serves more than its capacity, or is sent more guests than it has promised room for. It
+   serves no more guests than its guest limit for that tick, urgent ones included, and has none
+   during its maintenance, whatever happens to the messages.
+6. A promise is kept until it runs out, even if its room is being taken. A host that gets busy after
+   it has promised room refuses its own visitors before its guests, and asks for the room back. Only
+   a fall in capacity, which comes without notice, can break a promise: rule 5 outranks this one.
+7. A site sheds its least delay-sensitive traffic first. The class with the highest delay limit is
+   the first to be moved, if it has somewhere to go, and the first to be refused. The exceptions are:
+   - As far as a site's urgent requests at home exceed its capacity, they move first.
+   - A host's own visitors are refused before its guests, whatever their classes (rule 6).
+   - Urgent traffic that won't fit at home doesn't stay in vanishing room just so that ordinary
+     traffic from home can have the room that lasts.
+   - At a host that has cut a site's room, urgent traffic stays while ordinary traffic goes home
+     (rule 10). After a calm, the site may still swap them, if the urgent traffic fits at home.
+   - No ordinary traffic moves to a contested host, since it would only be sent back (rule 8), and
+     urgent traffic may stay there in its place (rule 10).
+8. Traffic moves in limited steps, comes home gradually, and doesn't bounce. While demand, capacity,
+   guest limits and the network stay steady, a busy host doesn't draw traffic in and send it back
+   over and over. The exceptions are:
+   - Traffic whose promise has run out comes home at once.
+   - At a full host that isn't contested, less sensitive traffic uses room that sensitive traffic
+     leaves empty in a dip, and is sent home again at the next peak. That serves far more requests
+     than holding the room would.
+9. Traffic that could stay where it's served isn't brought home to be refused, or to have other
+   traffic refused there, unless that serves more sensitive traffic. So it doesn't leave a closing
+   host early just to be refused, while the host still holds room for it and doesn't need that room
+   back. Traffic that has somewhere else to go still leaves in limited steps.
+10. A guest keeps the room that it uses, and only free room is shared, except that a site may take
+    room from other sites' ordinary traffic for urgent requests that would be refused without it.
+    - A host that isn't short of room cuts only ordinary traffic, and by no more than urgent traffic
+      asks for. Nothing is taken from a closing host, however long its notice.
+    - Urgent traffic never loses room to another site, not even bit by bit. A site whose room is
+      taken never refuses urgent requests that it was serving, just because it withdrew them.
+11. Once demand, capacity, guest limits and the network stay steady, with no messages lost and a
     lease that gets no warning, traffic settles. No urgent request is then refused while a host
-    within its delay limit serves ordinary guests, unless that host is closing. Nothing is taken
-    from a closing host, however long its notice.
-14. A host that isn't short of room cuts only ordinary traffic, and by no more than urgent traffic
-    asks for. Rules 2 and 9 hold for room that changes hands too.
-15. A site serves no more guests in a tick than its guest limit for that tick, urgent ones included.
-16. Guest limits change nothing in a scenario that has none.
-17. Traffic that could stay where it's served isn't brought home to be refused, or to have other
-    traffic refused there, unless that serves more sensitive traffic. README.md gives the limits.
-18. A site whose room is taken never refuses urgent requests that it was serving, just because it
-    withdrew them.
+    within its delay limit serves ordinary guests, unless that host is closing.
 
 ## Other rules
 - The sites share one clock. A site that's closed, or has no capacity, still negotiates and routes.
@@ -81,15 +82,13 @@
   traffic whose room is taken.
 - A site whose room is cut withdraws its ordinary traffic first, even if that has to wait for its
   next host. After a calm, it may still put that in the place of its own urgent traffic that fits
-  at home, as rule 6 has it.
+  at home, as rule 7 has it.
 - No ordinary traffic moves to a full host where another site needs more than it can take, since it
   would only be sent back. Urgent traffic stays there as far as its site would be over its target
   even with all the ordinary traffic away that could use that host. The site's other hosts don't
-  count. There, rules 8 and 10 outrank both rule 6 and the use of empty room in rule 7.
+  count. There, rules 8 and 10 outrank both rule 7 and the use of empty room in a dip.
 - A guest that has let its room go, or has gone unheard, gets it back from a busy host only if the
   promises to the others leave it free.
-- A change of capacity comes without notice, unlike maintenance, so it can break a promise: rule
-  5 outranks rule 9. The guests that no longer fit are refused.
 - A site promises no more than its lowest guest limit in the lease ahead, however long the lease. So
   in the last lease before a limit falls, no new traffic gets the room between the two limits.
 - A host whose promises exceed a coming guest limit is short of room, and cuts them as a busy host

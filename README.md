@@ -172,7 +172,8 @@ or both, and what it leaves out stays as it was. Neither can change twice at the
   runs out. So what hasn't left a host by the time it closes, or its limit falls, may be refused.
 - Less sensitive traffic is refused if that serves more sensitive traffic. Before a limit falls,
   that can cost much more than it gains, since nothing gets in until the site is down to its new
-  share. A site starts only if there's time, but a change meanwhile can make it all in vain.
+  share. One extra chat request can get hundreds of downloads refused in each tick. A site starts
+  only if there's time, but a change meanwhile can make it all in vain.
 - Urgent traffic gives up room that another site's urgent requests need, as far as its own site
   would be under its target with all the ordinary traffic away that could use that host. Some
   ordinary traffic may then be refused.
