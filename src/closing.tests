@@ -1,18 +1,10 @@
+import ./helpers { plain_room }
 import ./scenario { SiteId }
 
 // In these tests, site 0 is home, site 1 is open, and sites 2 and 3 are closing.
 
 fn room_with(capacity: Size, open: Size, may_keep: [Size; 2]) -> Room {
-  Room {
-    home: 0,
-    capacity,
-    capacity_now: capacity,
-    target: capacity,
-    available: [0, open, 0, 0],
-    takeable: [0, 0, 0, 0],
-    may_keep: [0, 0, may_keep[0], may_keep[1]],
-    grace: [0, 0, 0, 0],
-  }
+  Room { ..plain_room(capacity, [open, 0, 0]), may_keep: [0, 0, may_keep[0], may_keep[1]] }
 }
 
 // A flow that has traffic at site 2 alone.

@@ -1,3 +1,4 @@
+import ./planner { Room }
 import ./scenario { Flow, SiteId }
 
 // A flow of a made-up region. Its limit also serves as the name of its class.
@@ -7,4 +8,20 @@ pub fn flow(home: SiteId, limit_ms: Size, delays_ms: List<Size?>) -> Frozen<Flow
 
 pub fn urgent_flow(home: SiteId, limit_ms: Size, delays_ms: List<Size?>) -> Frozen<Flow> {
   Frozen.of(Flow { ..flow(home, limit_ms, delays_ms).value, is_urgent: true })
+}
+
+// The room of site 0, whose target is its whole capacity. `at_hosts` is what sites 1, 2 and so on
+// could lend it. None of that is about to go, and there's no more to take.
+pub fn plain_room(capacity: Size, at_hosts: [Size]) -> Room {
+  nothing = List<Size>.filled(at_hosts.size + 1, 0)
+  Room {
+    home: 0,
+    capacity,
+    capacity_now: capacity,
+    target: capacity,
+    available: [Size(0)] + at_hosts,
+    takeable: nothing,
+    may_keep: nothing,
+    grace: nothing,
+  }
 }

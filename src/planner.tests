@@ -1,3 +1,5 @@
+import ./helpers { plain_room }
+
 // In these tests, site 0 is home.
 
 fn at_home(demand: Size, hosts: List<SiteId>) -> Traffic {
@@ -5,16 +7,7 @@ fn at_home(demand: Size, hosts: List<SiteId>) -> Traffic {
 }
 
 fn room(capacity: Size, target: Size, near: Size, far: Size) -> Room {
-  Room {
-    home: 0,
-    capacity,
-    capacity_now: capacity,
-    target,
-    available: [0, near, far],
-    takeable: [0, 0, 0],
-    may_keep: [0, 0, 0],
-    grace: [0, 0, 0],
-  }
+  Room { ..plain_room(capacity, [near, far]), target }
 }
 
 test "only the excess is shed, from the least sensitive class, to the nearest host" {
@@ -79,17 +72,7 @@ test "a plan is the best possible, and doesn't change once it's carried out" (
     routed: [0, each.routed[0], each.routed[1], each.routed[2]],
   })
 
-  given = Room {
-    home: 0,
-    capacity: target + headroom,
-    capacity_now: target + headroom,
-    target,
-    available: [0, lent[0], lent[1], lent[2]],
-    takeable: [0, 0, 0, 0],
-    may_keep: [0, 0, 0, 0],
-    grace: [0, 0, 0, 0],
-  }
-
+  given = Room { ..plain_room(target + headroom, [lent[0], lent[1], lent[2]]), target }
   goals = plan(traffic, given)
 
   for site in 0..4 {

@@ -1,4 +1,4 @@
-import ./helpers { flow, urgent_flow }
+import ./helpers { flow, plain_room, urgent_flow }
 
 // Site 0 is home, with room for 100. Chat can go to site 1, and bulk to site 1 or 2.
 fn chat_and_bulk() -> Router {
@@ -6,18 +6,7 @@ fn chat_and_bulk() -> Router {
   Router.new(policy, [flow(0, 30, [5, 20, 90]), flow(0, 200, [5, 20, 90])])
 }
 
-fn room_with(near: Size, far: Size) -> Room {
-  Room {
-    home: 0,
-    capacity: 100,
-    capacity_now: 100,
-    target: 100,
-    available: [0, near, far],
-    takeable: [0, 0, 0],
-    may_keep: [0, 0, 0],
-    grace: [0, 0, 0],
-  }
-}
+fn room_with(near: Size, far: Size) -> Room { plain_room(100, [near, far]) }
 
 fn steady(amounts: [Size]) -> List<Lease> { amounts.map(held => Lease { held, renewed: held }) }
 

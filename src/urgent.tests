@@ -1,16 +1,9 @@
+import ./helpers { plain_room }
+
 // In these tests, site 0 is home, with room for 100.
 
 fn room_with(available: [Size; 2], takeable: [Size; 2]) -> Room {
-  Room {
-    home: 0,
-    capacity: 100,
-    capacity_now: 100,
-    target: 80,
-    available: [0, available[0], available[1]],
-    takeable: [0, takeable[0], takeable[1]],
-    may_keep: [0, 0, 0],
-    grace: [0, 0, 0],
-  }
+  Room { ..plain_room(100, available), target: 80, takeable: [0, takeable[0], takeable[1]] }
 }
 
 fn api(demand: Size, hosts: List<SiteId>) -> Traffic {
