@@ -44,6 +44,8 @@ pub spec fn Conditions.spare(self, policy: Policy) -> Size {
 
 type HeardFromHost { promises: Promises, newest: Offer }
 
+const no_offer = Offer { promise: Promise { amount: 0, until: 0 }, available: 0 }
+
 // `flows` are those whose home this is, the most delay-sensitive first.
 pub fn Site.new(id: SiteId, site_count: Size, policy: Policy, flows: [Frozen<Flow>]) -> Site {
   claim result.router.routes.map(route => route.flow) == flows
@@ -57,7 +59,6 @@ pub fn Site.new(id: SiteId, site_count: Size, policy: Policy, flows: [Frozen<Flo
   }
 
   router = Router.new(policy, flows)
-  no_offer = Offer { promise: Promise { amount: 0, until: 0 }, available: 0 }
   Site {
     id,
     policy,
@@ -206,8 +207,9 @@ fn Site.act_as_guest(edit self, conditions: Conditions, now: Tick) -> List<Messa
 
   // A closing site plans as if it were closed, and meanwhile serves whatever hasn't left yet.
   capacity = if @is_emptying(conditions) { 0 } else { conditions.capacity }
-  var available = @heard.map(host => host.available(now))
-  var takeable = @heard.map(host => host.takeable(now))
+  offers = @heard.map(host => host.offer(now))
+  var available = offers.map(offer => offer.available)
+  var takeable = offers.map(offer => offer.takeable)
 
   // A host may have cut room before it heard that urgent traffic is using it. That traffic stays.
   for host, urgent in @router.urgent_routed(@heard.size) {
@@ -224,9 +226,9 @@ fn Site.act_as_guest(edit self, conditions: Conditions, now: Tick) -> List<Messa
     target: @policy.target(capacity),
     available,
     takeable,
-    contested: @hosts.filter(host => @heard[host].newest.is_contested and available[host] > 0),
-    may_keep: @heard.map(host => host.may_keep(now)),
-    grace: @heard.map(host => host.grace(now)),
+    contested: @hosts.filter(host => offers[host].is_contested and available[host] > 0),
+    may_keep: offers.map(offer => offer.may_keep),
+    grace: offers.map(offer => offer.grace),
     guests: @lender.in_use(now).sum(),
   }
 
@@ -317,23 +319,12 @@ fn HeardFromHost.add(edit self, offer: Offer, now: Tick) {
   if offer.promise.until > @newest.promise.until { @newest = offer }
 }
 
-fn HeardFromHost.available(self, now: Tick) -> Size {
-  if now < @newest.promise.until { @newest.available } else { 0 }
-}
-
-fn HeardFromHost.takeable(self, now: Tick) -> Size {
-  if now < @newest.promise.until { @newest.takeable } else { 0 }
-}
-
-fn HeardFromHost.may_keep(self, now: Tick) -> Size {
-  if now < @newest.promise.until { @newest.may_keep } else { 0 }
-}
-
-fn HeardFromHost.grace(self, now: Tick) -> Size {
-  if now < @newest.promise.until { @newest.grace } else { 0 }
+// The newest offer, until it runs out. After that, nothing that it said counts.
+fn HeardFromHost.offer(self, now: Tick) -> Offer {
+  if now < @newest.promise.until { @newest } else { no_offer }
 }
 
 fn HeardFromHost.lease(self, now: Tick) -> Lease {
-  renewed = if now < @newest.promise.until { @newest.promise.amount } else { 0 }
+  renewed = @offer(now).promise.amount
   Lease { held: @promises.room_at(now), renewed, ticks_left: @promises.ticks_above(renewed, now) }
 }
