@@ -1,11 +1,12 @@
 // A site's rules for its own traffic: how it moves toward the plan, a step at a time.
 import ./closing
+import ./messages { Request }
 import ./pace { Pace }
 import ./planner { Room, Traffic }
 import ./policy { Policy }
 import ./recent { Recent }
 import ./route { Route }
-import ./scenario { Flow, SiteId }
+import ./scenario { Flow, SiteId, Tick }
 import ./steps {
   are_same_ways, came_home, is_no_more_than, keeps_used_room, left_hosts, moved_out, moves_add_up,
   moves_out_one_raise, routed_away, routed_to, totals_are_no_more,
@@ -32,10 +33,6 @@ pub data Lease {
   ticks_left: Size = 0,
 } where renewed <= held
 
-// The room to ask a host for. The amounts are those of a Request.
-pub data Ask { wanted: Size, urgent: Size, needed: Size = 0, is_short: Bool = false }
-  where needed <= urgent <= wanted
-
 // `flows` is in order of class, the most delay-sensitive first.
 pub fn Router.new(policy: Policy, flows: [Frozen<Flow>]) -> Router {
   claim result.policy == policy and result.routes.size == flows.size
@@ -61,9 +58,15 @@ pub fn Router.urgent_routed(self, site_count: Size) -> List<Size> {
   routed
 }
 
-// Takes one tick's steps, given each flow's demand and each site's lease. Returns how much room to
-// ask each site for.
-pub fn Router.steer(edit self, demand: [Size], room: Room, leases: [Lease]) -> List<Ask> {
+// Takes one tick's steps, given each flow's demand and each site's lease. Returns a request for
+// each site, which lasts until `until`.
+pub fn Router.steer(
+  edit self,
+  demand: [Size],
+  room: Room,
+  leases: [Lease],
+  until: Tick,
+) -> List<Request> {
   require demand.size == @routes.size
 
   // No host is sent more than it has promised.
@@ -71,7 +74,7 @@ pub fn Router.steer(edit self, demand: [Size], room: Room, leases: [Lease]) -> L
 
   // It asks to keep all the room that it uses.
   claim result.size == leases.size
-    and every host, ask in result { ask.wanted >= routed_to(@routes, host) }
+    and every host, request in result { request.wanted >= routed_to(@routes, host) }
 
   // The traffic that's routed away grows by at most a step.
   claim routed_away(@routes) <= routed_away(old @routes) + @policy.step
@@ -133,8 +136,9 @@ pub fn Router.steer(edit self, demand: [Size], room: Room, leases: [Lease]) -> L
   List.filled_by(leases.size, host => {
     more = max(need.room[host] - planned[host], 0)
     wanted = room_wanted(@routes, goals, host) + more
-    Ask {
+    Request {
       wanted,
+      until,
       urgent: planned[host] + more,
       needed: need.room[host],
       is_short: need.is_short[host],

@@ -1,5 +1,8 @@
 import ./helpers { flow, plain_room, urgent_flow }
 
+// When requests run out. The router only passes this on.
+const until = 8
+
 // Site 0 is home, with room for 100. Chat can go to site 1, and bulk to site 1 or 2.
 fn chat_and_bulk() -> Router {
   policy = Policy { step: 20, return_step: 5, calm_ticks: 2 }
@@ -14,14 +17,15 @@ fn steady(amounts: [Size]) -> List<Lease> { amounts.map(held => Lease { held, re
 // away after each.
 fn Router.run(edit self, ticks: Size, demand: [Size], near: Size, far: Size) -> List<(Int, Int)> {
   List.filled_by(ticks, _ => {
-    _ = @steer(demand, room_with(near, far), steady([0, near, far]))
+    _ = @steer(demand, room_with(near, far), steady([0, near, far]), until)
     (@routes[0].away(), @routes[1].away())
   })
 }
 
 test "room is asked for, and nothing moves until it's promised" {
   var router = chat_and_bulk()
-  expect router.steer([60, 90], room_with(30, 99), steady([0, 0, 0])).map(ask => ask.wanted)
+  expect router.steer([60, 90], room_with(30, 99), steady([0, 0, 0]), until)
+      .map(request => request.wanted)
     == [0, 30, 20]
   expect router.routes.all(route => route.away() == 0)
 }
@@ -66,9 +70,10 @@ test "traffic leaves a host that wants its room back for another, without going 
     Lease { held: 30, renewed: 0 },
     Lease { held: 30, renewed: 30 },
   ]
-  _ = router.steer([100, 30], room_with(0, 99), leases)
+  _ = router.steer([100, 30], room_with(0, 99), leases, until)
   expect router.routes[1].routed == [0, 10, 20]
-  expect router.steer([100, 30], room_with(0, 99), leases).map(ask => ask.wanted) == [0, 0, 30]
+  expect router.steer([100, 30], room_with(0, 99), leases, until).map(request => request.wanted)
+    == [0, 0, 30]
 }
 
 test "sensitive traffic takes over room from the rest, without waiting for calm" {
@@ -86,7 +91,7 @@ test "at a full host, sensitive traffic hands over empty room at once, and the r
 test "a full host that wants room back gets just that much from sensitive traffic" {
   var router = chat_and_bulk()
   _ = router.run(2, [140, 40], 40, 0)
-  _ = router.steer([100, 40], room_with(30, 0), steady([0, 40, 0]))
+  _ = router.steer([100, 40], room_with(30, 0), steady([0, 40, 0]), until)
   expect router.routes[0].away() == 30
 }
 
@@ -94,7 +99,7 @@ test "a host that wants its room back loses the least sensitive traffic first" {
   var router = chat_and_bulk()
   _ = router.run(3, [125, 30], 99, 0)
   away = List.filled_by(2, _ => {
-    _ = router.steer([50, 30], room_with(0, 0), steady([0, 99, 0]))
+    _ = router.steer([50, 30], room_with(0, 0), steady([0, 99, 0]), until)
     router.routes.map(route => route.away())
   })
 
@@ -108,7 +113,7 @@ test "traffic leaves a host in steps, even for room that it's already routed to"
 
   // Bulk halves, so the near host serves all of it. Then that host wants its room back.
   served = List.filled_by(5, _ => {
-    _ = router.steer([100, 100], room_with(0, 100), steady([0, 100, 100]))
+    _ = router.steer([100, 100], room_with(0, 100), steady([0, 100, 100]), until)
     router.routes[1].dispatch(100).served
   })
 
@@ -124,7 +129,7 @@ fn api_video_and_bulk() -> Router {
 
 // Steers for a tick with all of the hosts' room promised. Returns how much of each flow is away.
 fn Router.tick(edit self, demand: [Size], room: Room) -> List<Int> {
-  _ = @steer(demand, room, steady(room.available))
+  _ = @steer(demand, room, steady(room.available), until)
   @routes.map(route => route.away())
 }
 
@@ -144,7 +149,7 @@ test "a home that's emptying moves urgent traffic first only once it's short of 
 
 test "urgent traffic that has no promised room leaves the step to the rest" {
   var router = api_video_and_bulk()
-  _ = router.steer([130, 0, 40], room_with(30, 99), steady([0, 5, 99]))
+  _ = router.steer([130, 0, 40], room_with(30, 99), steady([0, 5, 99]), until)
   expect router.routes.map(route => route.routed) == [[0, 5, 0], [0, 0, 0], [0, 0, 15]]
 }
 
@@ -167,8 +172,8 @@ test "downloads that are all away give urgent traffic their room without coming 
 
 test "a request says how much of it is for urgent traffic" {
   var router = api_video_and_bulk()
-  expect router.steer([90, 25, 40], room_with(30, 99), steady([0, 0, 0]))[1..]
-    == [Ask { wanted: 30, urgent: 15 }, Ask { wanted: 25, urgent: 0 }]
+  expect router.steer([90, 25, 40], room_with(30, 99), steady([0, 0, 0]), until)[1..]
+    == [Request { wanted: 30, until, urgent: 15 }, Request { wanted: 25, until, urgent: 0 }]
 }
 
 test "ordinary traffic leaves a host that cuts, even if the urgent traffic would fit at home" {
@@ -178,7 +183,7 @@ test "ordinary traffic leaves a host that cuts, even if the urgent traffic would
   var leases = steady([0, 70, 0])
   leases[1].renewed = 40
   away = List.filled_by(4, _ => {
-    _ = router.steer([100, 0, 50], Room { ..room, available: [0, 40, 0] }, leases)
+    _ = router.steer([100, 0, 50], Room { ..room, available: [0, 40, 0] }, leases, until)
     router.routes.map(route => route.away())
   })
 
@@ -192,7 +197,7 @@ test "however little ordinary traffic waits at a host that cuts, urgent traffic 
   router.routes[2].raise(1, 10)
   var leases = steady([0, 40, 0])
   leases[1].renewed = 30
-  _ = router.steer([100, 0, 10], Room { ..room_with(30, 99), contested: [1] }, leases)
+  _ = router.steer([100, 0, 10], Room { ..room_with(30, 99), contested: [1] }, leases, until)
   expect router.routes[0].routed[1] == 30
 }
 
@@ -247,7 +252,7 @@ test "while promises hold, at most a step comes home in a tick" (ticks: List<Pre
   for tick in ticks {
     demand: List<Size> = [tick.chat, tick.bulk]
     before = router.traffic_away(demand)
-    _ = router.steer(demand, room_with(tick.near, tick.far), steady([0, 120, 120]))
+    _ = router.steer(demand, room_with(tick.near, tick.far), steady([0, 120, 120]), until)
     after = router.traffic_away(demand)
     expect max(before[0] - after[0], 0) + max(before[1] - after[1], 0) <= 20
   }
@@ -261,7 +266,7 @@ test "while promises hold, at most a step out and a step back change sites in a 
   for tick in ticks {
     demand: List<Size> = [tick.chat, tick.bulk]
     before = router.routes
-    _ = router.steer(demand, room_with(tick.near, tick.far), steady([0, 120, 120]))
+    _ = router.steer(demand, room_with(tick.near, tick.far), steady([0, 120, 120]), until)
     var moved = 0
     for flow, route in router.routes {
       was = before[flow].dispatch(demand[flow]).served

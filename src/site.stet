@@ -1,13 +1,13 @@
 // The rules that each site follows. A site knows the time, its own demand, capacity and guest
 // limits, and what messages have told it, and nothing else.
 import ./lender { Lender }
-import ./messages { Message, Offer, Request }
+import ./messages { Message, Offer }
 import ./planner { Room }
 import ./policy { Policy }
 import ./promises { Promise, Promises }
 import ./recent { Recent, least }
 import ./route { Route }
-import ./router { Ask, Lease, Router, unpromised }
+import ./router { Lease, Router, unpromised }
 import ./scenario { Flow, SiteId, Tick, no_limit }
 import ./steps { are_same_ways, came_home, left_hosts, moved_out, routed_to }
 
@@ -233,16 +233,12 @@ fn Site.act_as_guest(edit self, conditions: Conditions, now: Tick) -> List<Messa
   }
 
   leases = @heard.map(host => host.lease(now))
-  asks = @router.steer(conditions.demand, room, leases)
+  requests = @router.steer(conditions.demand, room, leases, now + @policy.lease_ticks)
   prove unpromised(old @router.routes, leases) == @lapsed(old @router.routes, now)
 
   // Even a request for nothing is answered, so the site knows where there's room before it needs
   // any.
-  until = now + @policy.lease_ticks
-  @hosts.map(to => {
-    Ask { wanted, urgent, needed, is_short } = asks[to]
-    Message { from: @id, to, body: :request(Request { wanted, urgent, needed, is_short, until }) }
-  })
+  @hosts.map(to => Message { from: @id, to, body: :request(requests[to]) })
 }
 
 // Lends only what's been spare all through the recent ticks, so that a short dip in this site's

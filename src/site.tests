@@ -1,4 +1,5 @@
 import ./helpers { flow, urgent_flow }
+import ./messages { Request }
 
 const settings = Policy {
   step: 50,
