@@ -13,13 +13,11 @@ pub fn plan(traffic: [Traffic], room: Room) -> List<List<Size>> {
     result.sum(goal => goal.sum()) <= max(traffic.sum(each => each.demand) - room.target, 0)
   }
 
-  limited = hosts_over_limit(traffic, room)
-  if limited.is_empty() and not uses_closing_host(traffic, room) {
-    return planner.plan(traffic, room)
-  }
+  over_share = hosts_over_share(traffic, room)
+  if over_share.is_empty() { return planner.plan(traffic, room) }
 
-  closing = as_closing(room, hosts_to_stay_at(limited, traffic, room))
-  staying = choose_staying(traffic, closing)
+  may_stay = room_to_stay_in(hosts_to_stay_at(over_share, traffic, room), room)
+  staying = choose_staying(traffic, room, may_stay)
   var rest = copy traffic, left = copy room
   for flow, amounts in staying {
     for host, amount in amounts {
@@ -34,40 +32,28 @@ pub fn plan(traffic: [Traffic], room: Room) -> List<List<Size>> {
     for host, amount in amounts { goals[flow][host] += amount }
   }
 
-  wait_for_room_at_home(edit goals, traffic, closing)
+  wait_for_room_at_home(edit goals, traffic, room, may_stay)
   goals
 }
 
 pub spec fn uses_open_room_only(traffic: [Traffic], room: Room) -> Bool {
-  (every host, amount in room.may_keep { amount == 0 or routed_at(traffic, host) == 0 })
-    and every host, available in room.available {
-      room.grace.get(host) == 0 or routed_at(traffic, host) <= available
-    }
+  every host, available in room.available {
+    room.may_keep(host) == 0 or routed_at(traffic, host) <= available
+  }
 }
 
 pub spec fn routed_at(traffic: [Traffic], host: Int) -> Int {
   traffic.sum(each => each.routed.get(host) else 0)
 }
 
-fn uses_closing_host(traffic: [Traffic], room: Room) -> Bool {
-  claim if result {
-    any host, amount in room.may_keep { amount > 0 and routed_at(traffic, host) > 0 }
-  }
-
-  for host, amount in room.may_keep {
-    if amount > 0 and traffic.sum(each => each.routed[host]) > 0 { return true }
-  }
-
-  false
-}
-
-// Returns the hosts that have more of the site's traffic than a coming guest limit leaves room for.
-fn hosts_over_limit(traffic: [Traffic], room: Room) -> List<SiteId> {
+// Returns the hosts that have more of the site's traffic than they'll have room for, and that let
+// some of it stay until then.
+fn hosts_over_share(traffic: [Traffic], room: Room) -> List<SiteId> {
   claim if uses_open_room_only(traffic, room) { result.is_empty() }
 
   var hosts = List<SiteId>()
   for host, available in room.available {
-    if room.grace[host] > 0 and traffic.sum(each => each.routed[host]) > available {
+    if room.may_keep(host) > 0 and traffic.sum(each => each.routed[host]) > available {
       hosts.push(host)
     }
   }
@@ -76,12 +62,12 @@ fn hosts_over_limit(traffic: [Traffic], room: Room) -> List<SiteId> {
 }
 
 // Nothing can move to a host while the site is over its new share there. So this leaves out those
-// of the `limited` hosts where a flow that would be refused could replace less sensitive traffic.
-fn hosts_to_stay_at(limited: [SiteId], traffic: [Traffic], room: Room) -> List<SiteId> {
-  if limited.is_empty() { return [] }
+// hosts where a flow that would be refused could replace less sensitive traffic in the share.
+fn hosts_to_stay_at(over_share: [SiteId], traffic: [Traffic], room: Room) -> List<SiteId> {
+  var hosts = copy over_share
+  if hosts.all(host => room.available[host] == 0) { return hosts }
 
-  seating = seat_everywhere(traffic, as_closing(room, limited))
-  var hosts = copy limited
+  seating = seat_everywhere(traffic, room, room_to_stay_in(over_share, room))
   for flow, each in traffic {
     if seating.seated[flow].sum() == each.demand { continue }
     hosts.retain(host => {
@@ -93,29 +79,29 @@ fn hosts_to_stay_at(limited: [SiteId], traffic: [Traffic], room: Room) -> List<S
   hosts
 }
 
-// The room that there would be if `hosts` were closing, and not just lowering their guest limits.
-fn as_closing(take room: Room, hosts: [SiteId]) -> Room {
-  for host in hosts {
-    room.available[host] = 0
-    room.may_keep[host] = room.grace[host]
-  }
-
-  room
+// Returns how much traffic may stay at each site, which is none unless it's one of `hosts`.
+fn room_to_stay_in(hosts: [SiteId], room: Room) -> List<Size> {
+  var may_stay = List<Size>.filled(room.available.size, 0)
+  for host in hosts { may_stay[host] = room.may_keep(host) }
+  may_stay
 }
 
-// Seats all that can be served, with no more of a flow at a closing host than is there now.
-fn seat_everywhere(traffic: [Traffic], room: Room) -> Seating {
-  var everywhere =
-    List<Size>.filled_by(room.available.size, site => room.available[site] + room.may_keep[site])
+// Seats all that can be served. At a host where traffic `may_stay`, that's all the room there is,
+// and no flow gets more of it than it has now.
+fn seat_everywhere(traffic: [Traffic], room: Room, may_stay: [Size]) -> Seating {
+  var everywhere = List<Size>.filled_by(may_stay.size, site => {
+    if may_stay[site] > 0 { may_stay[site] } else { room.available[site] }
+  })
+
   everywhere[room.home] = room.capacity
 
   // Each flow is in the seating twice. Its second entry is for what has to stay, which can still
-  // shift from one closing host to another.
-  closing_hosts = closing_hosts_of(traffic, room)
-  choices = traffic.map(each => [room.home] + each.hosts) + closing_hosts
+  // shift from one such host to another.
+  places = places_to_stay(traffic, may_stay)
+  choices = traffic.map(each => [room.home] + each.hosts) + places
   var seating = Seating.new(choices, everywhere)
   for flow, each in traffic {
-    for host in closing_hosts[flow] {
+    for host in places[flow] {
       seating.limit(flow, host, each.routed[host])
       seating.limit(traffic.size + flow, host, each.routed[host])
     }
@@ -126,17 +112,17 @@ fn seat_everywhere(traffic: [Traffic], room: Room) -> Seating {
   seating
 }
 
-fn closing_hosts_of(traffic: [Traffic], room: Room) -> List<List<SiteId>> {
-  traffic.map(each => each.hosts.filter(host => room.may_keep[host] > 0))
+fn places_to_stay(traffic: [Traffic], may_stay: [Size]) -> List<List<SiteId>> {
+  traffic.map(each => each.hosts.filter(host => may_stay[host] > 0))
 }
 
-// Returns how much of each flow stays at each closing host. That's as little as lets the site serve
+// Returns how much of each flow stays in vanishing room. That's as little as lets the site serve
 // all that it can, and where there's a choice, it's the least sensitive traffic.
-fn choose_staying(traffic: [Traffic], room: Room) -> List<List<Size>> {
-  var seating = seat_everywhere(traffic, room)
+fn choose_staying(traffic: [Traffic], room: Room, may_stay: [Size]) -> List<List<Size>> {
+  var seating = seat_everywhere(traffic, room, may_stay)
 
   // The most sensitive traffic is the first to look for room elsewhere.
-  for flow, hosts in closing_hosts_of(traffic, room) {
+  for flow, hosts in places_to_stay(traffic, may_stay) {
     var amount: Size = 0
     for host in hosts { amount += seating.unseat(flow, host) }
     amount -= seating.seat(flow, amount)
@@ -148,17 +134,19 @@ fn choose_staying(traffic: [Traffic], room: Room) -> List<List<Size>> {
 
 // A plan can count on room at home that isn't free yet, because other traffic or the site's guests
 // have still to leave it. Until they have, that much more stays, the least sensitive first.
-fn wait_for_room_at_home(edit goals: [List<Size>], traffic: [Traffic], room: Room) {
+fn wait_for_room_at_home(
+  edit goals: [List<Size>],
+  traffic: [Traffic],
+  room: Room,
+  may_stay: [Size],
+) {
   // The load at home if all that's planned to come home did, and nothing left.
   var load = Int(room.guests)
   for flow, each in traffic {
     load += each.demand - min(each.routed.sum(), goals[flow].sum())
   }
 
-  var unused = List.filled_by(room.may_keep.size, host => {
-    room.may_keep[host] - goals.sum(goal => goal[host])
-  })
-
+  var unused = List.filled_by(may_stay.size, host => may_stay[host] - goals.sum(goal => goal[host]))
   for flow, each in reverse traffic {
     var returning = each.returning(goals[flow])
     for host in each.hosts {

@@ -1,10 +1,12 @@
-import ./helpers { plain_room }
+import ./helpers { closure, lower_limit, plain_room }
+import ./messages { Vanishing }
 import ./scenario { SiteId }
 
 // In these tests, site 0 is home, site 1 is open, and sites 2 and 3 are closing.
 
 fn room_with(capacity: Size, open: Size, may_keep: [Size; 2]) -> Room {
-  Room { ..plain_room(capacity, [open, 0, 0]), may_keep: [0, 0, may_keep[0], may_keep[1]] }
+  vanishing: List<Vanishing?> = [none, none, closure(may_keep[0]), closure(may_keep[1])]
+  Room { ..plain_room(capacity, [open, 0, 0]), vanishing }
 }
 
 // A flow that has traffic at site 2 alone.
@@ -41,7 +43,7 @@ test "sensitive traffic stays at the closing host that leaves room for the least
     Traffic { demand: 10, hosts: [3, 1], routed: [0, 0, 0, 10] },
     Traffic { demand: 10, hosts: [2, 1], routed: [0, 0, 10, 0] },
   ]
-  expect choose_staying(traffic, room_with(100, 10, [10, 10]))
+  expect choose_staying(traffic, room_with(100, 10, [10, 10]), [0, 0, 10, 10])
     == [[0, 0, 0, 10], [0, 0, 0, 0], [0, 0, 10, 0]]
 }
 
@@ -77,7 +79,7 @@ fn best_staying(drawn: [Drawn; 3], room: Room) -> List<Int> {
   for way in 0..3.pow(6) {
     amounts = List.filled_by(3, flow => [0, 1].map(host => way / 3.pow(2 * flow + host) % 3))
     is_allowed = [0, 1].all(host => {
-      amounts.sum(each => each[host]) <= room.may_keep[2 + host]
+      amounts.sum(each => each[host]) <= room.may_keep(2 + host)
         and [0, 1, 2].all(flow => amounts[flow][host] <= drawn[flow].routed[host])
     })
 
@@ -105,20 +107,22 @@ test "what stays is the best of all the ways to leave traffic where it is" (
   })
 
   room = room_with(capacity, open, [may_keep[0], may_keep[1]])
-  staying = choose_staying(traffic, room)
+  may_stay = room_to_stay_in(hosts_over_share(traffic, room), room)
+  staying = choose_staying(traffic, room, may_stay)
   expect staying.map(amounts => Int(amounts.sum())) == best_staying(drawn, room)
-  for site, most in room.may_keep {
-    expect staying.sum(amounts => amounts[site]) <= most
+  for site in 0..4 {
+    expect staying.sum(amounts => amounts[site]) <= room.may_keep(site)
     for flow, each in traffic { expect staying[flow][site] <= each.routed[site] }
   }
 }
 
 // Site 1's guest limit is about to fall to 10. Each flow is its demand, and how much of it is
 // there. Returns how much of each is planned to be there.
-fn planned_before_limit(flows: [(Size, Size)], grace: Size) -> List<Size> {
+fn planned_before_limit(flows: [(Size, Size)], may_keep: Size) -> List<Size> {
   traffic =
     flows.map(((demand, routed)) => Traffic { demand, hosts: [1], routed: [0, routed, 0, 0] })
-  room = Room { ..room_with(100, 10, [0, 0]), target: 80, grace: [0, grace, 0, 0] }
+  var room = Room { ..plain_room(100, [10, 0, 0]), target: 80 }
+  room.vanishing[1] = lower_limit(may_keep)
   plan(traffic, room).map(goal => goal[1])
 }
 

@@ -1,3 +1,4 @@
+import ./messages { Vanishing }
 import ./planner { Room }
 import ./scenario { Flow, SiteId }
 
@@ -13,15 +14,18 @@ pub fn urgent_flow(home: SiteId, limit_ms: Size, delays_ms: List<Size?>) -> Froz
 // The room of site 0, whose target is its whole capacity. `at_hosts` is what sites 1, 2 and so on
 // could lend it. None of that is about to go, and there's no more to take.
 pub fn plain_room(capacity: Size, at_hosts: [Size]) -> Room {
-  nothing = List<Size>.filled(at_hosts.size + 1, 0)
+  site_count = at_hosts.size + 1
   Room {
     home: 0,
     capacity,
     capacity_now: capacity,
     target: capacity,
     available: [Size(0)] + at_hosts,
-    takeable: nothing,
-    may_keep: nothing,
-    grace: nothing,
+    takeable: List.filled(site_count, 0),
+    vanishing: List.filled(site_count, none),
   }
 }
+
+pub fn closure(may_keep: Size) -> Vanishing { Vanishing { cause: :closure, may_keep } }
+
+pub fn lower_limit(may_keep: Size) -> Vanishing { Vanishing { cause: :lower_limit, may_keep } }

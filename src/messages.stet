@@ -25,18 +25,24 @@ pub data Request {
 } where needed <= urgent <= wanted
 
 // From a host to a guest. `available` is how much the guest could have in all, if it asked. That's
-// only a hint, since other guests are told of the same free room. A host that's closing says 0,
-// and gives `may_keep` in its place: how much of the guest's traffic it doesn't need the room of.
-// That promises nothing, so traffic stays only in room that has been promised too.
+// only a hint, since other guests are told of the same free room.
 pub data Offer {
   promise: Promise,
   available: Size,
-  may_keep: Size = 0,
   // Another hint: how much more than `available` the guest's urgent traffic could take.
   takeable: Size = 0,
   // Whether another site would take any room that the guest's ordinary traffic moved into.
   is_contested: Bool = false,
-  // Like `may_keep`, from a host whose guest limit is about to fall. `available` then goes by the
-  // new limit.
-  grace: Size = 0,
-} where available == 0 or may_keep == 0
+  vanishing: Vanishing? = none,
+} where available == 0 or vanishing?.cause != :closure
+
+// A host's word that its room is about to go. Its `available` then counts only the room that will
+// last: none if it's closing, and otherwise the guest's share of the lower guest limit.
+pub data Vanishing {
+  cause: Cause,
+  // How much of the traffic that's already there may stay meanwhile, since the host doesn't need
+  // its room. That promises nothing, so traffic stays only in room that has been promised too.
+  may_keep: Size,
+}
+
+pub type Cause = closure | lower_limit

@@ -13,23 +13,20 @@ pub data Pace {
   refills: Bool = false,
 }
 
-// `open` is the room that the site means to keep at each host that isn't closing.
+// `open` is the room that the site means to keep at each host, apart from what's about to go.
 pub fn choose(routes: [Route], course: Course, open: [Size]) -> Pace {
   room = course.room
-  var staying = List<Size>.filled_by(open.size, host => {
-    max(open[host] + room.may_keep[host], room.grace[host])
-  })
-
+  var staying = List<Size>.filled_by(open.size, host => max(open[host], room.may_keep(host)))
   staying[room.home] = max(room.capacity_now - room.guests, 0)
 
   // Nothing can move to a host while the site is over its share of a coming guest limit. So it
   // gives up the rest early if that lets more sensitive traffic in, and only then.
   is_refusing = load_at_home(routes, course.demand) > staying[room.home]
   for host, share in open {
-    if not is_refusing or room.grace[host] <= share { continue }
+    if not is_refusing or room.is_closing(host) or room.may_keep(host) <= share { continue }
     if routes.sum(route => route.routed[host]) <= share { continue }
     staying[host] = share
-    if not lets_sensitive_in(host, staying, routes, course) { staying[host] = room.grace[host] }
+    if not lets_sensitive_in(host, staying, routes, course) { staying[host] = room.may_keep(host) }
   }
 
   fastest_within(staying, routes, course)

@@ -1,4 +1,5 @@
 // Works out where a site would like its own traffic to be, if it could move all of it at once.
+import ./messages { Vanishing }
 import ./scenario { SiteId }
 import ./seating { Seating }
 
@@ -28,13 +29,18 @@ pub data Room {
   takeable: List<Size>,
   // The hosts where another site would take any room that ordinary traffic moved into.
   contested: List<SiteId> = [],
-  // How much of the traffic that's already there may stay at each closing host.
-  may_keep: List<Size>,
-  // The same, at each host whose guest limit is about to fall.
-  grace: List<Size>,
+  // The room that's about to go at each host, if any is.
+  vanishing: List<Vanishing?>,
   // The room at home that the site's own guests are using.
   guests: Size = 0,
-} where every site, amount in may_keep { amount == 0 or available.get(site) == 0 }
+}
+  where vanishing.size == available.size
+    and every site, amount in available { amount == 0 or vanishing[site]?.cause != :closure }
+
+// How much of the traffic that's already at a host may stay there until its room goes.
+pub fn Room.may_keep(self, host: SiteId) -> Size { @vanishing[host]?.may_keep else 0 }
+
+pub fn Room.is_closing(self, host: SiteId) -> Bool { @vanishing[host]?.cause == :closure }
 
 // Returns how much of each flow should go to each host. The rest stays home, to be served or
 // refused. `traffic` is in order of class, the most delay-sensitive first.

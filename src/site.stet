@@ -1,7 +1,7 @@
 // The rules that each site follows. A site knows the time, its own demand, capacity and guest
 // limits, and what messages have told it, and nothing else.
 import ./lender { Lender }
-import ./messages { Message, Offer }
+import ./messages { Message, Offer, Vanishing }
 import ./planner { Room }
 import ./policy { Policy }
 import ./promises { Promise, Promises }
@@ -227,8 +227,7 @@ fn Site.act_as_guest(edit self, conditions: Conditions, now: Tick) -> List<Messa
     available,
     takeable,
     contested: @hosts.filter(host => offers[host].is_contested and available[host] > 0),
-    may_keep: offers.map(offer => offer.may_keep),
-    grace: offers.map(offer => offer.grace),
+    vanishing: offers.map(offer => offer.vanishing),
     guests: @lender.in_use(now).sum(),
   }
 
@@ -267,9 +266,9 @@ fn Site.act_as_host(edit self, conditions: Conditions, now: Tick) -> List<Messag
     for guest, may_keep in @lender.may_keep(room_below_target(@policy, conditions), now) {
       offers[guest] = offers[guest].map(made => {
         if closing {
-          Offer { ..made, available: 0, may_keep }
+          Offer { ..made, available: 0, vanishing: Vanishing { cause: :closure, may_keep } }
         } else {
-          Offer { ..made, grace: may_keep }
+          Offer { ..made, vanishing: Vanishing { cause: :lower_limit, may_keep } }
         }
       })
     }

@@ -75,15 +75,15 @@ pub fn plan(traffic: [Traffic], room: Room) -> List<List<Size>> {
   })
 
   // Urgent traffic keeps the place that it was to give up, as far as its site needs that.
-  var available = room.available, grace = room.grace
+  var available = room.available, vanishing = room.vanishing
   for host in room.contested {
     has = urgent_routed_at(host, traffic)
     available[host] =
       max(urgent_at(host, traffic, goals), min(has, worth_keeping(host, traffic, room)))
-    grace[host] = 0
+    vanishing[host] = none
   }
 
-  plan_freely(barred, Room { ..room, available, grace })
+  plan_freely(barred, Room { ..room, available, vanishing })
 }
 
 fn plan_freely(traffic: [Traffic], room: Room) -> List<List<Size>> {
@@ -201,7 +201,9 @@ fn is_cut(host: SiteId, traffic: [Traffic], room: Room) -> Bool {
 }
 
 fn is_leaving_closing_host(traffic: Traffic, goal: [Size], room: Room) -> Bool {
-  traffic.hosts.any(host => room.may_keep[host] > 0 and traffic.routed[host] > goal[host])
+  traffic.hosts.any(
+    host => room.is_closing(host) and room.may_keep(host) > 0 and traffic.routed[host] > goal[host]
+  )
 }
 
 // A plan would leave urgent traffic at a closing host, and send ordinary traffic from home to the

@@ -1,4 +1,4 @@
-import ./helpers { plain_room }
+import ./helpers { lower_limit, plain_room }
 
 // In these tests, site 0 is home, with room for 100.
 
@@ -77,8 +77,10 @@ test "urgent traffic that's over a coming guest limit gets open room before ordi
     Traffic { demand: 130, hosts: [1, 2], routed: [0, 30, 0], is_urgent: true },
     Traffic { demand: 50, hosts: [1, 2], routed: [0, 0, 0] },
   ]
-  expect plan(traffic, Room { ..room_with([10, 25], [0, 0]), grace: [0, 99, 0] })
-    == [[0, 10, 20], [0, 0, 5]]
+  expect plan(traffic, Room {
+    ..room_with([10, 25], [0, 0]),
+    vanishing: [none, lower_limit(99), none],
+  }) == [[0, 10, 20], [0, 0, 5]]
 }
 
 // Carries out a plan, after which another site takes all of host 1 that urgent traffic isn't using.
