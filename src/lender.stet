@@ -1,7 +1,7 @@
 // A site's rules as a host: how it lends its spare room.
-import ./messages { Offer, Request }
+import ./messages { Cause, Offer, Request, Vanishing }
 import ./promises { Promise, Promises }
-import ./scenario { SiteId, Tick }
+import ./scenario { SiteId, Tick, no_limit }
 import ./sharing { share_evenly, share_urgent_first }
 import ./taking
 
@@ -87,6 +87,15 @@ pub spec fn Lender.is_renewed_by(self, offers: [Offer?], now: Tick, tick: Tick) 
   }
 }
 
+// What a host knows of the room that it's about to lose.
+pub data Outlook {
+  is_closing: Bool = false,
+  // The lowest guest limit in any tick that a new promise would cover.
+  guest_limit: Size = no_limit,
+  // The room that its own visitors leave below its target, which guests can keep until it goes.
+  unneeded: Size = 0,
+}
+
 // Returns an offer for each guest whose request is still current, and none for the other sites.
 // Nobody may take room from a site that's closing.
 pub fn Lender.lend(
@@ -94,7 +103,7 @@ pub fn Lender.lend(
   spare: Size,
   now: Tick,
   until: Tick,
-  is_closing: Bool = false,
+  outlook: Outlook = Outlook {},
 ) -> List<Offer?> {
   require now < until
 
@@ -135,7 +144,7 @@ pub fn Lender.lend(
   // that's the room that the guest still has once the old promises fit.
   claim every later in now..until {
     if (old self).in_force(later) <= spare
-        and (is_closing or not (old self).has_taker(now, later)) {
+        and (outlook.is_closing or not (old self).has_taker(now, later)) {
       (old self).is_renewed_by(result, now, later)
     }
   }
@@ -155,15 +164,17 @@ pub fn Lender.lend(
   }
 
   // Free room is lent: nobody is left short while there's any, and each guest is told what's left.
+  // A closing site has none to tell of.
   claim if (old self).in_force(now) <= spare {
     @in_force(now) == spare or every guest, offer in result { granted(offer) == @asked(guest, now) }
   }
 
   claim if (old self).in_force(now) <= spare
-      and (is_closing or not (old self).has_taker(now, now)) {
+      and (outlook.is_closing or not (old self).has_taker(now, now)) {
     every guest, offer in result {
       if offer is some(made) {
-        made.available == @promised[guest].room_at(now) + spare - @in_force(now)
+        could_have = @promised[guest].room_at(now) + spare - @in_force(now)
+        made.available == if outlook.is_closing { 0 } else { could_have }
       }
     }
   }
@@ -174,14 +185,15 @@ pub fn Lender.lend(
     if (old self).in_force(later) <= spare < (old self).in_force(later - 1) {
       @in_force(later) == spare
         or (old self).is_renewed_by(result, now, later - 1)
-        or (not is_closing and (old self).has_taker(now, later))
+        or (not outlook.is_closing and (old self).has_taker(now, later))
     }
   }
 
   fits_at = @first_fit(spare, now, until)
   is_overbooked = fits_at > now
   held = @held_at(fits_at)
-  Decision { amounts, most, most_urgent } = @decide_all(spare, now, fits_at, until, is_closing)
+  Decision { amounts, most, most_urgent } =
+    @decide_all(spare, now, fits_at, until, outlook.is_closing)
   @regained = if is_overbooked {
     @regained_with(amounts, held)
   } else {
@@ -198,9 +210,14 @@ pub fn Lender.lend(
 
   free = spare - @committed(now)
   short_count = @requests.count(request => now < request.until and request.is_short)
+  vanishing = @vanishing(outlook, now)
   offers = List.filled_by(amounts.size, guest => {
     if @requests[guest].until <= now { return none }
     amount = amounts[guest]
+    promise = Promise { amount, until }
+    if outlook.is_closing {
+      return some(Offer { promise, available: 0, vanishing: vanishing[guest] })
+    }
 
     // A guest asks for no more than it last heard was available, so its request may date from
     // before it regained its room. Repeating that low figure would send its traffic home again.
@@ -212,14 +229,25 @@ pub fn Lender.lend(
 
     // A guest isn't told of room that's about to change hands.
     available = if most is some(limits) { min(could_have, limits[guest]) } else { could_have }
-    takeable = if is_closing { 0 } else { max(most_urgent[guest] - available, 0) }
+    takeable = max(most_urgent[guest] - available, 0)
     is_contested = free <= 0 and short_count > if @requests[guest].is_short { 1 } else { 0 }
-    some(Offer { promise: Promise { amount, until }, available, takeable, is_contested })
+    some(Offer { promise, available, takeable, is_contested, vanishing: vanishing[guest] })
   })
 
   prove every guest, offer in offers { granted(offer) == amounts[guest] }
   prove offers.sum(offer => offer?.promise.amount else 0) <= amounts.sum()
   offers
+}
+
+// What to tell each guest of room that's about to go. Before a site closes or its limit falls, it
+// renews its promises while it can. After that, it still holds the earlier ones.
+fn Lender.vanishing(self, outlook: Outlook, now: Tick) -> List<Vanishing?> {
+  if not outlook.is_closing and @committed(now) <= outlook.guest_limit {
+    return List.filled(@promised.size, none)
+  }
+
+  cause = if outlook.is_closing { Cause.closure } else { Cause.lower_limit }
+  @may_keep(outlook.unneeded, now).map(may_keep => some(Vanishing { cause, may_keep }))
 }
 
 // The room that each guest holds and was last heard to want.
@@ -230,9 +258,9 @@ pub fn Lender.in_use(self, now: Tick) -> List<Size> {
   )
 }
 
-// Returns how much room each guest of a closing site may keep, if that's `spare` for all of them. A
-// guest may be using more than it was last heard to want, so each is told of any that's left over.
-pub fn Lender.may_keep(self, spare: Size, now: Tick) -> List<Size> {
+// Returns how much vanishing room each guest may keep, if that's `spare` for all of them. A guest
+// may be using more than it was last heard to want, so each is told of any that's left over.
+fn Lender.may_keep(self, spare: Size, now: Tick) -> List<Size> {
   claim result.size == @promised.size
 
   // A site that has room for all its promises asks for none back.

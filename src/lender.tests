@@ -1,3 +1,5 @@
+import ./helpers { closure, lower_limit }
+
 const lease = 3
 
 // Each guest asks for its amount at tick `now`. Returns what each is promised.
@@ -62,6 +64,19 @@ test "a closing site cuts the room that's in use evenly, and only as far as it h
   expect lender.may_keep(85, 1) == [40, 40, 5]
   expect lender.may_keep(45, 1) == [20, 20, 5]
   expect lender.may_keep(100, 1) == [55, 55, 20]
+}
+
+test "an offer says what a guest may keep, if the site is closing or its limit is about to fall" {
+  var lender = Lender.new(1)
+  _ = lender.round(0, 100, [40])
+  (outlook, available, vanishing) = each<(Outlook, Size, Vanishing?)>(
+    (Outlook { guest_limit: 40, unneeded: 70 }, 40, none),
+    (Outlook { guest_limit: 30, unneeded: 70 }, 30, lower_limit(70)),
+    (Outlook { is_closing: true, unneeded: 70 }, 0, closure(70)),
+  )
+  [some(offer)] = lender.lend(min(70, outlook.guest_limit), 1, 1 + lease, outlook)
+    else panic("the guest has asked")
+  expect offer.available == available and offer.vanishing == vanishing
 }
 
 test "a request that was overtaken is ignored" {
@@ -138,7 +153,7 @@ fn Lender.taking_round(
     @hear(guest, Request { wanted: amount, urgent: needed, needed, until: now + lease })
   }
 
-  @lend(spare, now, now + lease, is_closing).filter_map(offer => offer)
+  @lend(spare, now, now + lease, Outlook { is_closing }).filter_map(offer => offer)
 }
 
 fn amounts_of(offers: [Offer]) -> List<Size> { offers.map(offer => offer.promise.amount) }

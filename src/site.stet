@@ -1,7 +1,7 @@
 // The rules that each site follows. A site knows the time, its own demand, capacity and guest
 // limits, and what messages have told it, and nothing else.
-import ./lender { Lender }
-import ./messages { Message, Offer, Vanishing }
+import ./lender { Lender, Outlook }
+import ./messages { Message, Offer }
 import ./planner { Room }
 import ./policy { Policy }
 import ./promises { Promise, Promises }
@@ -258,22 +258,13 @@ fn Site.act_as_host(edit self, conditions: Conditions, now: Tick) -> List<Messag
   spare = spare_room(@policy, conditions)
   @spare.record(spare)
   lendable = if @is_emptying(conditions) { spare } else { @spare.lowest() }
-  closing = is_closing(@policy, conditions)
-  var offers = @lender.lend(lendable, now, now + @policy.lease_ticks, closing)
-  if closing or @lender.committed(now) > conditions.guest_limit {
-    // Before it closes or its limit falls, it renews its promises while it can. After that, it
-    // still holds the earlier ones.
-    for guest, may_keep in @lender.may_keep(room_below_target(@policy, conditions), now) {
-      offers[guest] = offers[guest].map(made => {
-        if closing {
-          Offer { ..made, available: 0, vanishing: Vanishing { cause: :closure, may_keep } }
-        } else {
-          Offer { ..made, vanishing: Vanishing { cause: :lower_limit, may_keep } }
-        }
-      })
-    }
+  outlook = Outlook {
+    is_closing: is_closing(@policy, conditions),
+    guest_limit: conditions.guest_limit,
+    unneeded: room_below_target(@policy, conditions),
   }
 
+  offers = @lender.lend(lendable, now, now + @policy.lease_ticks, outlook)
   var messages = List<Message>()
   for to, offer in offers {
     if offer is some(made) { messages.push(Message { from: @id, to, body: :offer(made) }) }
