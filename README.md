@@ -145,7 +145,7 @@ or both, and what it leaves out stays as it was. Neither can change twice at the
 1. **Plans** (src/planner.stet). If it's over its target, it picks the least sensitive traffic that
    has somewhere to go, and the nearest hosts that have said they have room. Nothing moves to
    a host that's closing for maintenance, but what's there stays while requests would be refused
-   without it. So does what's over a host's coming guest limit (src/closing.stet). If urgent
+   without it. So does what's over a host's coming guest limit (src/vanishing.stet). If urgent
    requests would be refused even with all the room that it can have, it works out how much to take,
    from the nearest hosts first (src/urgent.stet).
 2. **Moves** (src/router.stet) one step toward that plan, and only into room that's been promised.

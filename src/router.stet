@@ -1,5 +1,5 @@
 // A site's rules for its own traffic: how it moves toward the plan, a step at a time.
-import ./closing
+import ./vanishing
 import ./messages { Request }
 import ./pace { Pace }
 import ./planner { Room, Traffic }
@@ -120,7 +120,7 @@ pub fn Router.steer(
   } by {
     prove every host, amount in room.available { amount > 0 or routed_to(promised, host) == 0 }
     prove every host, amount in room.available {
-      closing.routed_at(traffic, host) == routed_to(promised, host) <= amount
+      vanishing.routed_at(traffic, host) == routed_to(promised, host) <= amount
     }
   }
 

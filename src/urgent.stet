@@ -1,5 +1,5 @@
 // What a site's plan adds for its urgent traffic.
-import ./closing
+import ./vanishing
 import ./planner { Room, Traffic }
 import ./scenario { SiteId }
 import ./seating { Seating }
@@ -55,9 +55,10 @@ pub fn need(traffic: [Traffic], room: Room, asked: [Size] = []) -> Need {
   found
 }
 
-// The same as `closing.plan`, but it keeps ordinary traffic out of room that urgent traffic needs.
+// The same as `vanishing.plan`, but it keeps ordinary traffic out of room that urgent traffic
+// needs.
 pub fn plan(traffic: [Traffic], room: Room) -> List<List<Size>> {
-  claim if closing.uses_open_room_only(traffic, room) {
+  claim if vanishing.uses_lasting_room_only(traffic, room) {
     result.sum(goal => goal.sum()) <= max(traffic.sum(each => each.demand) - room.target, 0)
   }
 
@@ -75,24 +76,24 @@ pub fn plan(traffic: [Traffic], room: Room) -> List<List<Size>> {
   })
 
   // Urgent traffic keeps the place that it was to give up, as far as its site needs that.
-  var available = room.available, vanishing = room.vanishing
+  var available = room.available, going = room.vanishing
   for host in room.contested {
     has = urgent_routed_at(host, traffic)
     available[host] =
       max(urgent_at(host, traffic, goals), min(has, worth_keeping(host, traffic, room)))
-    vanishing[host] = none
+    going[host] = none
   }
 
-  plan_freely(barred, Room { ..room, available, vanishing })
+  plan_freely(barred, Room { ..room, available, vanishing: going })
 }
 
 fn plan_freely(traffic: [Traffic], room: Room) -> List<List<Size>> {
-  claim if closing.uses_open_room_only(traffic, room) {
+  claim if vanishing.uses_lasting_room_only(traffic, room) {
     result.sum(goal => goal.sum()) <= max(traffic.sum(each => each.demand) - room.target, 0)
   }
 
-  var goals = closing.plan(traffic, room)
-  leave_closing_hosts(edit goals, traffic, room)
+  var goals = vanishing.plan(traffic, room)
+  leave_vanishing_room(edit goals, traffic, room)
   goals
 }
 
@@ -161,7 +162,7 @@ pub fn wait_for_ordinary(
   traffic: [Traffic],
   room: Room,
 ) -> List<List<Size>> {
-  claim if every host, amount in room.available { closing.routed_at(traffic, host) <= amount } {
+  claim if every host, amount in room.available { vanishing.routed_at(traffic, host) <= amount } {
     result == old goals
   }
 
@@ -206,9 +207,9 @@ fn is_leaving_closing_host(traffic: Traffic, goal: [Size], room: Room) -> Bool {
   )
 }
 
-// A plan would leave urgent traffic at a closing host, and send ordinary traffic from home to the
+// A plan would leave urgent traffic in vanishing room, and send ordinary traffic from home to the
 // room that was taken for it. So urgent traffic that won't fit at home gets that room instead.
-fn leave_closing_hosts(edit goals: [List<Size>], traffic: [Traffic], room: Room) {
+fn leave_vanishing_room(edit goals: [List<Size>], traffic: [Traffic], room: Room) {
   claim goals.sum(goal => goal.sum()) <= (old goals).sum(goal => goal.sum())
 
   if traffic.all(each => not each.is_urgent) { return }
@@ -225,7 +226,7 @@ fn leave_closing_hosts(edit goals: [List<Size>], traffic: [Traffic], room: Room)
   for flow, each in traffic {
     if not each.is_urgent or homeless <= 0 { continue }
 
-    // If the plan brings some of this flow home, what left the closing host would go there.
+    // If the plan brings some of this flow home, what left the vanishing room would go there.
     if each.returning(goals[flow]) > 0 { continue }
     for from in each.hosts {
       if over[from] <= 0 { continue }

@@ -1,15 +1,15 @@
-// A site's plan when some of its hosts are closing. No traffic moves to such a host, but what's
-// there stays for as long as requests would be refused without it. So does traffic that's over
-// a host's coming guest limit.
+// A site's plan when some of its room is about to go, because a host is closing or its guest limit
+// is about to fall. No traffic moves into that room, but what's there stays for as long as requests
+// would be refused without it.
 import ./planner { Room, Traffic }
 import ./scenario { SiteId }
 import ./seating { Seating }
 
-// The same as `planner.plan`, which takes a closing host to have no room, but with what stays
-// there.
+// The same as `planner.plan`, which counts only the room that lasts, but with what stays in the
+// rest.
 pub fn plan(traffic: [Traffic], room: Room) -> List<List<Size>> {
-  // A site sheds no more than it's over its target, unless it has traffic in room that's closing.
-  claim if uses_open_room_only(traffic, room) {
+  // A site sheds no more than it's over its target, unless it has traffic in vanishing room.
+  claim if uses_lasting_room_only(traffic, room) {
     result.sum(goal => goal.sum()) <= max(traffic.sum(each => each.demand) - room.target, 0)
   }
 
@@ -36,7 +36,7 @@ pub fn plan(traffic: [Traffic], room: Room) -> List<List<Size>> {
   goals
 }
 
-pub spec fn uses_open_room_only(traffic: [Traffic], room: Room) -> Bool {
+pub spec fn uses_lasting_room_only(traffic: [Traffic], room: Room) -> Bool {
   every host, available in room.available {
     room.may_keep(host) == 0 or routed_at(traffic, host) <= available
   }
@@ -49,7 +49,7 @@ pub spec fn routed_at(traffic: [Traffic], host: Int) -> Int {
 // Returns the hosts that have more of the site's traffic than they'll have room for, and that let
 // some of it stay until then.
 fn hosts_over_share(traffic: [Traffic], room: Room) -> List<SiteId> {
-  claim if uses_open_room_only(traffic, room) { result.is_empty() }
+  claim if uses_lasting_room_only(traffic, room) { result.is_empty() }
 
   var hosts = List<SiteId>()
   for host, available in room.available {
