@@ -225,7 +225,7 @@ target and what it has heard, and sends on its answers, is only tested.
   each host in use has room for what's there and for the site's whole excess (src/router.stet).
 - A guest asks to keep all the room that it uses (src/router.stet). Unless it has traffic at a host
   that's closing, or over its share of a coming guest limit, it plans to shed no more than it's over
-  its target, which is 0 during its own notice (src/urgent.stet).
+  its target, which is 0 during its own notice (src/stages.stet).
 - A host answers every guest that's still asking, and promises no more than was asked for. Unless
   it's overbooked or room is being taken, it says how much is free (src/lender.stet).
 - An overbooked host renews what a guest asks for, up to the room that the guest would still hold

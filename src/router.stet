@@ -7,6 +7,7 @@ import ./policy { Policy }
 import ./recent { Recent }
 import ./route { Route }
 import ./scenario { Flow, SiteId, Tick }
+import ./stages
 import ./steps {
   are_same_ways, came_home, is_no_more_than, keeps_used_room, left_hosts, moved_out, moves_add_up,
   moves_out_one_raise, routed_away, routed_to, totals_are_no_more,
@@ -100,23 +101,20 @@ pub fn Router.steer(
 
   traffic = traffic_of(@routes, demand)
   prove traffic.sum(each => each.demand) == demand.sum()
-  var goals = urgent.plan(traffic, room)
-  for flow, goal in goals { @needs[flow].record(goal.sum()) }
+  plan = stages.plan(traffic, room)
+  for flow, amount in plan.needed_away { @needs[flow].record(amount) }
   recent_needs = @needs.map(need => need.highest())
-  urgent.keep_at_cut_hosts(edit goals, traffic, room)
 
-  drop_unused(edit @routes, goals, recent_needs, demand)
+  drop_unused(edit @routes, plan.goals, recent_needs, demand)
   spec used = @routes
   proof totals_are_no_more(used, old @routes)
 
-  // Room is still asked for by `goals`, so that urgent traffic claims none that it's to leave.
-  for_now = urgent.wait_for_ordinary(goals, traffic, room)
-  course = Course { goals: for_now, recent_needs, demand, room, leases, policy: @policy }
-  chosen = pace.choose(@routes, course, urgent.room_to_keep(traffic, room))
+  course = Course { goals: plan.goals_for_now, recent_needs, demand, room, leases, policy: @policy }
+  chosen = pace.choose(@routes, course, stages.room_to_keep(traffic, room))
 
   spec excess = max(demand.sum() - room.target, 0)
   prove if hosts_have_room(old @routes, room.available, excess) {
-    hosts_have_room(used, room.available, for_now.sum(goal => goal.sum()))
+    hosts_have_room(used, room.available, plan.goals_for_now.sum(goal => goal.sum()))
   } by {
     prove every host, amount in room.available { amount > 0 or routed_to(promised, host) == 0 }
     prove every host, amount in room.available {
@@ -130,12 +128,12 @@ pub fn Router.steer(
   course.step_out(edit @routes, chosen)
   proof moves_add_up(old @routes, promised, used, kept, @routes, demand)
 
-  planned = urgent_room_wanted(@routes, goals, leases.size)
+  planned = urgent_room_wanted(@routes, plan.goals, leases.size)
   need = urgent.need(traffic, room, @taking)
   @taking = need.room
   List.filled_by(leases.size, host => {
     more = max(need.room[host] - planned[host], 0)
-    wanted = room_wanted(@routes, goals, host) + more
+    wanted = room_wanted(@routes, plan.goals, host) + more
     Request {
       wanted,
       until,
@@ -170,10 +168,7 @@ pub data Course {
 
 // The goals that a later tick would have, if only the routes had changed.
 pub fn Course.goals_from(self, routes: [Route]) -> List<List<Size>> {
-  traffic = traffic_of(routes, @demand)
-  var goals = urgent.plan(traffic, @room)
-  urgent.keep_at_cut_hosts(edit goals, traffic, @room)
-  urgent.wait_for_ordinary(goals, traffic, @room)
+  stages.plan(traffic_of(routes, @demand), @room).goals_for_now
 }
 
 pub fn Course.step_back(self, edit routes: [Route], pace: Pace) {

@@ -9,6 +9,7 @@ import ./recent { Recent, least }
 import ./route { Route }
 import ./router { Lease, Router, unpromised }
 import ./scenario { Flow, SiteId, Tick, no_limit }
+import ./stages
 import ./steps { are_same_ways, came_home, left_hosts, moved_out, routed_to }
 
 pub type Site {
@@ -208,29 +209,19 @@ fn Site.act_as_guest(edit self, conditions: Conditions, now: Tick) -> List<Messa
   // A closing site plans as if it were closed, and meanwhile serves whatever hasn't left yet.
   capacity = if @is_emptying(conditions) { 0 } else { conditions.capacity }
   offers = @heard.map(host => host.offer(now))
-  var available = offers.map(offer => offer.available)
-  var takeable = offers.map(offer => offer.takeable)
-
-  // A host may have cut room before it heard that urgent traffic is using it. That traffic stays.
-  for host, urgent in @router.urgent_routed(@heard.size) {
-    kept = min(urgent - available[host], takeable[host])
-    if kept <= 0 { continue }
-    available[host] += kept
-    takeable[host] -= kept
-  }
-
-  room = Room {
+  offered = Room {
     home: @id,
     capacity,
     capacity_now: conditions.capacity,
     target: @policy.target(capacity),
-    available,
-    takeable,
-    contested: @hosts.filter(host => offers[host].is_contested and available[host] > 0),
+    available: offers.map(offer => offer.available),
+    takeable: offers.map(offer => offer.takeable),
+    contested: @hosts.filter(host => offers[host].is_contested),
     vanishing: offers.map(offer => offer.vanishing),
     guests: @lender.in_use(now).sum(),
   }
 
+  room = stages.claim_urgent_room(offered, @router.urgent_routed(offers.size))
   leases = @heard.map(host => host.lease(now))
   requests = @router.steer(conditions.demand, room, leases, now + @policy.lease_ticks)
   prove unpromised(old @router.routes, leases) == @lapsed(old @router.routes, now)
