@@ -154,7 +154,7 @@ or both, and what it leaves out stays as it was. Neither can change twice at the
    run out, its host is closing, or its host or more sensitive traffic needs its room. One bounce is
    allowed, since it serves far more requests: at a full host, downloads use room that sensitive
    traffic leaves empty in a dip, and go home at the next peak. It tries each tick's steps first,
-   and holds back whatever would come home to be refused and could have stayed (src/pace.stet).
+   and holds back whatever would come home to be refused and could have stayed (src/holdback.stet).
 3. **Asks** (src/site.stet) each host for all the room that it wants there, and says how much is
    for urgent traffic, and whether that has to take room.
 4. **Lends** (src/lender.stet). It renews its guests' promises, and shares any free room evenly among

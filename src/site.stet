@@ -2,12 +2,13 @@
 // limits, and what messages have told it, and nothing else.
 import ./lender { Lender, Outlook }
 import ./messages { Message, Offer }
+import ./moves { Lease, unpromised }
 import ./planner { Room }
 import ./policy { Policy }
 import ./promises { Promise, Promises }
 import ./recent { Recent, least }
 import ./route { Route }
-import ./router { Lease, Router, unpromised }
+import ./router { Router }
 import ./scenario { Flow, SiteId, Tick, no_limit }
 import ./stages
 import ./steps { are_same_ways, came_home, left_hosts, moved_out, routed_to }

@@ -15,6 +15,7 @@
 // 6. `wait_for_ordinary`: urgent traffic doesn't leave a cut host ahead of ordinary traffic.
 //    This only puts moves off, so it's last, and room is asked for without it.
 import ./planner { Room, Traffic }
+import ./route { Route }
 import ./scenario { SiteId }
 import ./vanishing
 
@@ -27,6 +28,19 @@ pub data Plan {
   goals: List<List<Size>>,
   // What this tick's steps head for.
   goals_for_now: List<List<Size>>,
+}
+
+// The routes as the planner sees them.
+pub fn traffic_of(routes: [Route], demand: [Size]) -> List<Traffic> {
+  List.filled_by(routes.size, flow => {
+    route = routes[flow]
+    Traffic {
+      demand: demand[flow],
+      hosts: route.hosts,
+      routed: route.routed,
+      is_urgent: route.flow.is_urgent,
+    }
+  })
 }
 
 // Stages 2 to 6. A new stage belongs here, where both a real tick and a trial of one will get it.

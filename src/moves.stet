@@ -1,0 +1,319 @@
+// The moves that a site makes in a tick, in their order. Its routes lose what's no longer promised,
+// and then what's unused. Last, a Mover takes a step back from hosts, and a step out to them.
+import ./planner { Room }
+import ./policy { Policy }
+import ./route { Route }
+import ./scenario { SiteId }
+import ./steps {
+  are_same_ways, is_no_more_than, keeps_used_room, moved_out, moves_out_one_raise, routed_away,
+  routed_to, totals_are_no_more,
+}
+
+// What a host has promised this site.
+pub data Lease {
+  // The largest promise that hasn't run out. Traffic may stay in this much room.
+  held: Size,
+  // The newest promise. Traffic only moves into this much, since the rest is about to run out.
+  renewed: Size,
+  // How many ticks, from this one, more than `renewed` is still held for.
+  ticks_left: Size = 0,
+} where renewed <= held
+
+// Limits a tick's steps, so that nothing comes home too soon. holdback.stet chooses one.
+pub data Holdback {
+  // How much of each flow may not be taken back in this tick.
+  stay_away: List<Size>,
+  // Whether the room that a flow leaves at a host goes to those that have already had their turn.
+  refills: Bool = false,
+}
+
+// Takes a tick's steps toward `goals`. The first three lists have an entry for each flow.
+pub data Mover {
+  goals: [List<Size>],
+  recent_needs: [Size],
+  demand: [Size],
+  room: read Room,
+  leases: [Lease],
+  policy: Policy,
+}
+
+pub fn Mover.step_back(self, edit routes: [Route], holdback: Holdback) {
+  claim is_no_more_than(routes, old routes)
+  claim routed_away(routes) >= routed_away(old routes) - @policy.step
+  claim if hosts_have_room(old routes, @room.available, @goals.sum(goal => goal.sum())) {
+    routed_away(routes) >= routed_away(old routes) - @policy.return_step
+  }
+
+  step_left = make_way(edit routes, @goals, @demand, @room, holdback.stay_away, @policy.step)
+
+  // The rest comes home only if it hasn't had to be away in any recent tick.
+  keep =
+    List<Size>.filled_by(routes.size, flow => max(@recent_needs[flow], holdback.stay_away[flow]))
+  bring_home(edit routes, @goals, keep, min(@policy.return_step, step_left))
+}
+
+pub fn Mover.step_out(self, edit routes: [Route], holdback: Holdback) {
+  overflow = urgent_overflow(routes, @demand, @room.capacity_now)
+  move_out(edit routes, @goals, @leases, overflow, @policy.step, holdback.refills)
+}
+
+// The routes as they'd be after both steps.
+pub fn Mover.tried(self, routes: [Route], holdback: Holdback) -> List<Route> {
+  var after = copy routes
+  @step_back(edit after, holdback)
+  @step_out(edit after, holdback)
+  after
+}
+
+// Whether each host that's in use has room for what's routed there, and for `more`.
+pub spec fn hosts_have_room(routes: [Route], available: [Size], more: Int) -> Bool {
+  every host, room in available {
+    routed_to(routes, host) == 0 or routed_to(routes, host) + more <= room
+  }
+}
+
+// How much is routed to hosts beyond what their promises still cover.
+pub spec fn unpromised(routes: [Route], leases: [Lease]) -> Int {
+  range_list(0, leases.size).sum(host => max(routed_to(routes, host) - leases[host].held, 0))
+}
+
+// Traffic whose promise has run out comes home at once, the least sensitive first. This is the one
+// move that has no step limit, since the host may have lent that room to someone else.
+pub fn drop_unpromised(edit routes: [Route], leases: [Lease]) {
+  claim is_no_more_than(routes, old routes)
+  claim every host, lease in leases { routed_to(routes, host) <= lease.held }
+  claim routed_away(routes) == routed_away(old routes) - unpromised(old routes, leases)
+
+  for host, lease in leases {
+    invariant routed_away(routes)
+      == routed_away(old routes) - unpromised(old routes, leases[..host])
+    invariant every later in host..leases.size {
+      routed_to(routes, later) == routed_to(old routes, later)
+    }
+
+    spec before = routes
+    var excess = routes.sum(route => route.routed[host]) - lease.held
+    for flow in reverse 0..routes.size {
+      invariant is_no_more_than(routes, before)
+      invariant excess == routed_to(routes, host) - lease.held
+      invariant routed_away(before) - routed_away(routes)
+        == routed_to(before, host) - routed_to(routes, host)
+      invariant excess >= min(routed_to(before, host) - lease.held, 0)
+      invariant excess <= 0 or every done in flow..routes.size { routes[done].routed[host] == 0 }
+
+      if excess <= 0 { break }
+      amount = min(excess, routes[flow].routed[host])
+      routes[flow].lower(host, amount)
+      excess -= amount
+    }
+  }
+}
+
+// Gives up room that has no requests to fill it, and hasn't been needed lately. No traffic moves.
+pub fn drop_unused(
+  edit routes: [Route],
+  goals: [List<Size>],
+  recent_needs: [Size],
+  demand: [Size],
+) {
+  require goals.size == routes.size
+  claim is_no_more_than(routes, old routes)
+  claim every flow, route in routes {
+    keeps_used_room(route, (old routes)[flow], demand.get(flow) else 0)
+  }
+
+  for flow, goal in goals {
+    routes[flow].withdraw_unused(demand[flow], recent_needs[flow], goal)
+  }
+}
+
+// Where a host can't hold both what's there and what's planned for it, takes back traffic that the
+// plan has at home, without waiting for calm. Requests come home only if the host or a more
+// sensitive flow needs their room, since swapping them for less sensitive ones would serve no more.
+// Each flow keeps at least `stay_away` of its route. Returns what's left of `step`.
+fn make_way(
+  edit routes: [Route],
+  goals: [List<Size>],
+  demand: [Size],
+  room: Room,
+  stay_away: [Size],
+  step: Size,
+) -> Size {
+  claim is_no_more_than(routes, old routes)
+  claim result <= step and routed_away(routes) == routed_away(old routes) - (step - result)
+  claim if hosts_have_room(old routes, room.available, goals.sum(goal => goal.sum())) {
+    result == step
+  }
+
+  var left = step, overflow = urgent_overflow(routes, demand, room.capacity_now)
+  if routes.all(route => route.away() == 0) { return left }
+  spec all_have_room = hosts_have_room(routes, room.available, goals.sum(goal => goal.sum()))
+  for host, available in room.available {
+    // If every host has room, nothing is taken back.
+    invariant if all_have_room { left == step and routes == old routes }
+
+    var crowding = room_wanted(routes, goals, host) - available
+    prove if all_have_room and crowding > 0 { routed_to(routes, host) == 0 }
+    var less_sensitive_waiting = 0
+    var urgent_waiting = if crowding > 0 {
+      min(overflow, urgent_to_come(routes, goals, host))
+    } else {
+      0
+    }
+
+    for flow, goal in reverse goals {
+      invariant routed_away(routes) - left == routed_away(old routes) - step
+      invariant is_no_more_than(routes, old routes)
+      invariant if all_have_room and crowding > 0 { routed_to(routes, host) == 0 }
+
+      // A host can only look crowded then if nothing is routed to it.
+      invariant if all_have_room { left == step and routes == old routes }
+
+      if crowding <= 0 { break }
+      prove if all_have_room { routed_to(routes, host) == 0 }
+      surplus = routes[flow].routed[host] - goal[host]
+      if surplus <= 0 {
+        less_sensitive_waiting -= surplus
+        continue
+      }
+
+      // A flow goes from host to host only once all that's planned has left home. Urgent traffic
+      // that should move first doesn't wait for that.
+      away = routes[flow].away()
+      is_in_the_way = not routes[flow].flow.is_urgent and away < goal.sum()
+      unplanned = min(surplus, if is_in_the_way { urgent_waiting } else { away - goal.sum() })
+      empty = away - demand[flow]
+      to_give_up = min(unplanned, max(crowding - less_sensitive_waiting, empty))
+      amount = min(min(to_give_up, away - stay_away[flow]), min(crowding, left))
+      if amount > 0 {
+        routes[flow].lower(host, amount)
+        crowding -= amount
+        left -= amount
+        if is_in_the_way {
+          urgent_waiting -= amount
+          overflow -= amount
+        }
+      }
+    }
+  }
+
+  left
+}
+
+// How much urgent traffic is planned for a host, and isn't there yet.
+fn urgent_to_come(routes: [Route], goals: [List<Size>], host: SiteId) -> Size {
+  var to_come: Size = 0
+  for flow, route in routes {
+    if route.flow.is_urgent { to_come += max(goals[flow][host] - route.routed[host], 0) }
+  }
+
+  to_come
+}
+
+// Brings home what's planned to, the most sensitive first, down to what each flow has to `keep`
+// away.
+fn bring_home(edit routes: [Route], goals: [List<Size>], keep: [Size], step: Size) {
+  claim is_no_more_than(routes, old routes)
+  claim routed_away(routes) >= routed_away(old routes) - step
+
+  var left = step
+  for flow, goal in goals {
+    invariant routed_away(routes) - left == routed_away(old routes) - step
+
+    away = routes[flow].away()
+    routes[flow].withdraw_to(max(keep[flow], away - left), goal)
+    left -= away - routes[flow].away()
+  }
+}
+
+// How far the urgent requests at home exceed its capacity.
+pub fn urgent_overflow(routes: [Route], demand: [Size], capacity: Size) -> Size {
+  var at_home = 0
+  for flow, route in routes {
+    if route.flow.is_urgent { at_home += max(demand[flow] - route.away(), 0) }
+  }
+
+  max(at_home - capacity, 0)
+}
+
+// Moves traffic into promised room. It comes from home, or if enough of its flow is away already,
+// from a host that it has to leave. Up to `overflow` of urgent traffic leaves home first, the most
+// sensitive first. Then every flow has a turn, the least sensitive first. With `refills`, the turns
+// start again whenever a flow leaves room at a host.
+fn move_out(
+  edit routes: [Route],
+  goals: [List<Size>],
+  leases: [Lease],
+  overflow: Size,
+  step: Size,
+  refills: Bool,
+) {
+  claim routed_away(routes) <= routed_away(old routes) + step
+  claim are_same_ways(routes, old routes) and moved_out(old routes, routes) <= step
+  claim every flow, route in routes { route.routed.sum() >= (old routes)[flow].routed.sum() }
+  claim every host, lease in leases {
+    routed_to(routes, host) <= max(routed_to(old routes, host), lease.renewed)
+  }
+
+  flows = List<Size>.filled_by(routes.size, flow => flow)
+  first = flows.filter(flow => routes[flow].flow.is_urgent)
+  order = first + flows.reversed()
+  var left = step, overflow_left = overflow, turn: Size = 0
+  while turn < order.size {
+    invariant routed_away(routes) + left <= routed_away(old routes) + step
+    invariant are_same_ways(routes, old routes) and moved_out(old routes, routes) + left <= step
+    invariant every at, route in routes { route.routed.sum() >= (old routes)[at].routed.sum() }
+    invariant every site, lease in leases {
+      routed_to(routes, site) <= max(routed_to(old routes, site), lease.renewed)
+    }
+
+    flow = order[turn]
+    goal = goals[flow]
+    is_first = turn < first.size
+    turn += 1
+    for host in copy routes[flow].hosts {
+      invariant routed_away(routes) + left <= routed_away(old routes) + step
+      invariant are_same_ways(routes, old routes) and moved_out(old routes, routes) + left <= step
+      invariant every at, route in routes { route.routed.sum() >= (old routes)[at].routed.sum() }
+      invariant every site, lease in leases {
+        routed_to(routes, site) <= max(routed_to(old routes, site), lease.renewed)
+      }
+
+      missing = goal[host] - routes[flow].routed[host]
+      if missing <= 0 { continue }
+      unused = leases[host].renewed - routes.sum(route => route.routed[host])
+      away = routes[flow].away()
+      most = if is_first { min(left, min(overflow_left, goal.sum() - away)) } else { left }
+      amount = min(missing, min(unused, most))
+      if amount <= 0 { continue }
+
+      spec before = routes
+      routes[flow].raise(host, amount)
+      spec raised = routes
+      prove every site, lease in leases {
+        routed_to(raised, site) <= max(routed_to(old routes, site), lease.renewed)
+      }
+
+      routes[flow].withdraw_to(max(away, goal.sum()), goal)
+      proof totals_are_no_more(routes, raised)
+      proof moves_out_one_raise(old routes, before, routes, flow, host, amount)
+      left -= amount
+      if is_first { overflow_left -= amount }
+      if refills and routes[flow].away() < away + amount { turn = 0 }
+    }
+  }
+}
+
+// Room for the traffic that's at the host, and for what's still to come.
+pub fn room_wanted(routes: [Route], goals: [List<Size>], host: SiteId) -> Size {
+  claim routed_to(routes, host) <= result <= routed_to(routes, host) + goals.sum(goal => goal.sum())
+
+  var wanted: Size = 0
+  for flow, route in routes {
+    invariant 0 <= wanted - routed_to(routes[..flow], host) <= goals[..flow].sum(goal => goal.sum())
+
+    wanted += max(route.routed[host], goals[flow][host])
+  }
+
+  wanted
+}
