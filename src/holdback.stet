@@ -1,6 +1,6 @@
 // A plan says where traffic should end up, but its moves don't all fit in one tick. This holds back
 // what would come home before there's room for it, or before anything can use the room it leaves.
-import ./moves { Holdback, Mover, urgent_overflow }
+import ./moves { Holdback, Mover, load_at_home, urgent_overflow }
 import ./policy { Policy }
 import ./route { Route }
 import ./scenario { SiteId }
@@ -22,7 +22,7 @@ pub fn choose(routes: [Route], mover: Mover, open: [Size]) -> Holdback {
     if not lets_sensitive_in(host, staying, routes, mover) { staying[host] = room.may_keep(host) }
   }
 
-  fastest_within(staying, routes, mover)
+  least_holdback(staying, routes, mover)
 }
 
 // Tries the ticks until the host's old promises run out, as if nothing else changed. Returns
@@ -35,7 +35,7 @@ fn lets_sensitive_in(host: SiteId, room: [Size], routes: [Route], mover: Mover) 
   for _ in 0..mover.leases[host].ticks_left {
     // It doesn't count on a calm, nor on the offers that further moves to other hosts would need.
     then = Mover { ..mover, goals, recent_needs: mover.demand }
-    next = then.tried(later, fastest_within(room, later, then))
+    next = then.tried(later, least_holdback(room, later, then))
     is_last = next == later or others.any(other => is_awaited(other, later, goals))
     later = next
     if is_last { break }
@@ -53,12 +53,6 @@ fn lets_sensitive_in(host: SiteId, room: [Size], routes: [Route], mover: Mover) 
   false
 }
 
-fn load_at_home(routes: [Route], demand: [Size]) -> Int {
-  var load = 0
-  for flow, route in routes { load += max(demand[flow] - route.away(), 0) }
-  load
-}
-
 // Whether some flow has still to move to `host`.
 fn is_awaited(host: SiteId, routes: [Route], goals: [List<Size>]) -> Bool {
   for flow, route in routes {
@@ -68,52 +62,80 @@ fn is_awaited(host: SiteId, routes: [Route], goals: [List<Size>]) -> Bool {
   false
 }
 
-// Returns no holdback if the full steps do no harm, given the `room` that traffic could stay in.
-// Otherwise each flow in turn, the least sensitive first, may come home as far as is harmless.
-fn fastest_within(room: [Size], routes: [Route], mover: Mover) -> Holdback {
-  (home, step) = (mover.room.home, mover.policy.step)
-  full = Holdback { stay_away: List.filled(routes.size, 0) }
+// Holds back only what would do harm, given the `room` that traffic could stay in at each site.
+fn least_holdback(room: [Size], routes: [Route], mover: Mover) -> Holdback {
+  home = mover.room.home
   away = List<Size>.filled_by(routes.size, flow => min(routes[flow].away(), mover.demand[flow]))
+  nothing = Holdback { stay_away: List.filled(routes.size, 0) }
+  leaving = flows_at_risk(away, room[home], routes, mover)
+  if leaving.is_empty() { return nothing }
 
-  // Usually the home has room for all that could come back, or nothing is to leave its host.
-  if mover.demand.sum() - max(away.sum() - step, 0) <= room[home] { return full }
-  leaving = List<Size>.filled_by(routes.size, flow => flow).reversed().filter(flow => {
+  check = RefusalCheck.new(routes, mover.demand, home, room)
+  if check.allows(mover.tried(routes, nothing)) { return nothing }
+
+  everything = Holdback { stay_away: away, refills: true }
+  found = loosen(everything, leaving, check, routes, mover)
+
+  // No chain of moves has more links than there are sites.
+  is_stuck = mover.policy.step < room.size and mover.tried(routes, found) == routes
+  if not is_stuck { return found }
+  start_long_chain(everything, leaving, check, routes, mover) else found
+}
+
+// Returns the flows that could come home to be refused, the least sensitive first. Usually there
+// are none, since the home has room for all that could come back, or nothing is to leave its host.
+fn flows_at_risk(away: [Size], room_at_home: Size, routes: [Route], mover: Mover) -> List<Size> {
+  if mover.demand.sum() - max(away.sum() - mover.policy.step, 0) <= room_at_home { return [] }
+
+  List<Size>.filled_by(routes.size, flow => flow).reversed().filter(flow => {
     route = routes[flow]
     away[flow] > 0 and route.hosts.any(host => route.routed[host] > mover.goals[flow][host])
   })
+}
 
-  if leaving.is_empty() { return full }
-  check = RefusalCheck.new(routes, mover.demand, home, room)
-  if check.allows(mover.tried(routes, full)) { return full }
-
-  held_back = Holdback { stay_away: away, refills: true }
-  var holdback = held_back
+// Lets each of the `leaving` flows in turn come home as far as is harmless.
+fn loosen(
+  everything: Holdback,
+  leaving: [Size],
+  check: RefusalCheck,
+  routes: [Route],
+  mover: Mover,
+) -> Holdback {
+  var holdback = everything
   for flow in leaving {
     // Often none may, which one try shows.
     if not check.allows(mover.tried(routes, letting(holdback, flow, 1))) { continue }
-    most = min(away[flow], step).partition_point(amount => {
+    most = min(holdback.stay_away[flow], mover.policy.step).partition_point(amount => {
       check.allows(mover.tried(routes, letting(holdback, flow, amount + 1)))
     })
 
     holdback.stay_away[flow] -= most
   }
 
-  if step >= room.size or mover.tried(routes, holdback) != routes { return holdback }
+  holdback
+}
 
-  // Nothing can move, perhaps because a chain of moves through several hosts is longer than a step.
-  // One request then goes ahead, and an ordinary one may be refused until the chain is complete.
-  longer = Mover { ..mover, policy: Policy { ..mover.policy, step: room.size } }
-  overflow = urgent_overflow(routes, mover.demand, room[home])
+// A chain of moves through several hosts can be longer than a step, so that no move is harmless by
+// itself. This lets one request go ahead, if the whole chain would be harmless and no urgent
+// request is refused meanwhile. An ordinary one may be, until the chain is complete.
+fn start_long_chain(
+  everything: Holdback,
+  leaving: [Size],
+  check: RefusalCheck,
+  routes: [Route],
+  mover: Mover,
+) -> Holdback? {
+  longer = Mover { ..mover, policy: Policy { ..mover.policy, step: check.room.size } }
+  at_home = check.room[check.home]
+  overflow = urgent_overflow(routes, mover.demand, at_home)
   for flow in leaving {
-    one = letting(held_back, flow, 1)
+    one = letting(everything, flow, 1)
     completed = longer.tried(routes, one)
     if completed == routes or not check.allows(completed) { continue }
-    if urgent_overflow(mover.tried(routes, one), mover.demand, room[home]) <= overflow {
-      return one
-    }
+    if urgent_overflow(mover.tried(routes, one), mover.demand, at_home) <= overflow { return one }
   }
 
-  holdback
+  none
 }
 
 fn letting(holdback: Holdback, flow: Size, amount: Size) -> Holdback {

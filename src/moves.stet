@@ -226,15 +226,19 @@ fn bring_home(edit routes: [Route], goals: [List<Size>], keep: [Size], step: Siz
   }
 }
 
+pub fn load_at_home(routes: [Route], demand: [Size]) -> Int {
+  var load = 0
+  for flow, route in routes { load += max(demand[flow] - route.away(), 0) }
+  load
+}
+
 // How far the urgent requests at home exceed its capacity.
 pub fn urgent_overflow(routes: [Route], demand: [Size], capacity: Size) -> Size {
-  var at_home = 0
-  for flow, route in routes {
-    if route.flow.is_urgent { at_home += max(demand[flow] - route.away(), 0) }
-  }
-
-  max(at_home - capacity, 0)
+  max(load_at_home(routes[..urgent_count(routes)], demand) - capacity, 0)
 }
+
+// Urgent classes are the most sensitive, so their routes come first.
+fn urgent_count(routes: [Route]) -> Size { routes.count(route => route.flow.is_urgent) }
 
 // Moves traffic into promised room. It comes from home, or if enough of its flow is away already,
 // from a host that it has to leave. Up to `overflow` of urgent traffic leaves home first, the most
