@@ -44,7 +44,7 @@ pub fn Mover.step_back(self, edit routes: [Route], holdback: Holdback) {
     routed_away(routes) >= routed_away(old routes) - @policy.return_step
   }
 
-  step_left = make_way(edit routes, @goals, @demand, @room, holdback.stay_away, @policy.step)
+  step_left = @make_way(edit routes, holdback.stay_away)
 
   // The rest comes home only if it hasn't had to be away in any recent tick.
   keep =
@@ -127,87 +127,125 @@ pub fn drop_unused(
   }
 }
 
-// Where a host can't hold both what's there and what's planned for it, takes back traffic that the
-// plan has at home, without waiting for calm. Requests come home only if the host or a more
-// sensitive flow needs their room, since swapping them for less sensitive ones would serve no more.
-// Each flow keeps at least `stay_away` of its route. Returns what's left of `step`.
-fn make_way(
-  edit routes: [Route],
-  goals: [List<Size>],
-  demand: [Size],
-  room: Room,
-  stay_away: [Size],
-  step: Size,
-) -> Size {
+// Where a host can't hold both what's there and what's planned for it, takes back traffic without
+// waiting for calm. Returns what's left of the step.
+fn Mover.make_way(self, edit routes: [Route], stay_away: [Size]) -> Size {
   claim is_no_more_than(routes, old routes)
-  claim result <= step and routed_away(routes) == routed_away(old routes) - (step - result)
-  claim if hosts_have_room(old routes, room.available, goals.sum(goal => goal.sum())) {
-    result == step
+  claim result <= @policy.step
+    and routed_away(routes) == routed_away(old routes) - (@policy.step - result)
+  claim if hosts_have_room(old routes, @room.available, @goals.sum(goal => goal.sum())) {
+    result == @policy.step
   }
 
-  var left = step, overflow = urgent_overflow(routes, demand, room.capacity_now)
+  var left: Size = @policy.step
   if routes.all(route => route.away() == 0) { return left }
-  spec all_have_room = hosts_have_room(routes, room.available, goals.sum(goal => goal.sum()))
-  for host, available in room.available {
+  var backlog = @urgent_backlog(routes)
+  spec all_have_room = hosts_have_room(routes, @room.available, @goals.sum(goal => goal.sum()))
+  for host, available in @room.available {
+    invariant is_no_more_than(routes, old routes)
+    invariant routed_away(routes) - left == routed_away(old routes) - @policy.step
+
     // If every host has room, nothing is taken back.
-    invariant if all_have_room { left == step and routes == old routes }
+    invariant if all_have_room { left == @policy.step and routes == old routes }
 
-    var crowding = room_wanted(routes, goals, host) - available
-    prove if all_have_room and crowding > 0 { routed_to(routes, host) == 0 }
-    var less_sensitive_waiting = 0
-    var urgent_waiting = if crowding > 0 {
-      min(overflow, urgent_to_come(routes, goals, host))
-    } else {
-      0
-    }
+    crowding = room_wanted(routes, @goals, host) - available
+    if crowding <= 0 { continue }
 
-    for flow, goal in reverse goals {
-      invariant routed_away(routes) - left == routed_away(old routes) - step
-      invariant is_no_more_than(routes, old routes)
-      invariant if all_have_room and crowding > 0 { routed_to(routes, host) == 0 }
-
-      // A host can only look crowded then if nothing is routed to it.
-      invariant if all_have_room { left == step and routes == old routes }
-
-      if crowding <= 0 { break }
-      prove if all_have_room { routed_to(routes, host) == 0 }
-      surplus = routes[flow].routed[host] - goal[host]
-      if surplus <= 0 {
-        less_sensitive_waiting -= surplus
-        continue
-      }
-
-      // A flow goes from host to host only once all that's planned has left home. Urgent traffic
-      // that should move first doesn't wait for that.
-      away = routes[flow].away()
-      is_in_the_way = not routes[flow].flow.is_urgent and away < goal.sum()
-      unplanned = min(surplus, if is_in_the_way { urgent_waiting } else { away - goal.sum() })
-      empty = away - demand[flow]
-      to_give_up = min(unplanned, max(crowding - less_sensitive_waiting, empty))
-      amount = min(min(to_give_up, away - stay_away[flow]), min(crowding, left))
-      if amount > 0 {
-        routes[flow].lower(host, amount)
-        crowding -= amount
-        left -= amount
-        if is_in_the_way {
-          urgent_waiting -= amount
-          overflow -= amount
-        }
-      }
-    }
+    // A host can only look crowded then if nothing is routed to it.
+    prove if all_have_room { routed_to(routes, host) == 0 }
+    left -= @make_way_at(edit routes, host, crowding, left, stay_away, edit backlog)
   }
 
   left
 }
 
-// How much urgent traffic is planned for a host, and isn't there yet.
-fn urgent_to_come(routes: [Route], goals: [List<Size>], host: SiteId) -> Size {
-  var to_come: Size = 0
-  for flow, route in routes {
-    if route.flow.is_urgent { to_come += max(goals[flow][host] - route.routed[host], 0) }
+// Takes back up to `most` from a host that's short of room by `crowding`, the least sensitive
+// first, and returns how much that was. Requests come home only if the host or a more sensitive
+// flow needs their room, since swapping them for less sensitive ones would serve no more.
+fn Mover.make_way_at(
+  self,
+  edit routes: [Route],
+  host: SiteId,
+  crowding: Size,
+  most: Size,
+  stay_away: [Size],
+  edit backlog: UrgentBacklog,
+) -> Size {
+  claim is_no_more_than(routes, old routes)
+  claim result <= most and routed_away(routes) == routed_away(old routes) - result
+  claim if routed_to(old routes, host) == 0 { result == 0 and routes == old routes }
+
+  var taken: Size = 0, less_sensitive_waiting = 0
+  for flow, goal in reverse @goals {
+    invariant is_no_more_than(routes, old routes)
+    invariant taken <= most and routed_away(routes) == routed_away(old routes) - taken
+    invariant if routed_to(old routes, host) == 0 { taken == 0 and routes == old routes }
+
+    short = crowding - taken
+    if short <= 0 { break }
+    surplus = routes[flow].routed[host] - goal[host]
+    if surplus <= 0 {
+      less_sensitive_waiting -= surplus
+      continue
+    }
+
+    away = routes[flow].away()
+    useful = min(short, max(short - less_sensitive_waiting, away - @demand[flow]))
+    allowed = min(surplus, min(away - stay_away[flow], most - taken))
+    amount = may_come_home(routes[flow], goal, host, min(useful, allowed), edit backlog)
+    if amount > 0 {
+      routes[flow].lower(host, amount)
+      taken += amount
+    }
   }
 
-  to_come
+  taken
+}
+
+// How much of `most` may come home from a host to make way. That's what the plan has at home, and
+// the rest goes from host to host, once all that's planned has left home. But urgent traffic that
+// should move first doesn't wait for that, so ordinary traffic comes home for it meanwhile.
+fn may_come_home(
+  route: Route,
+  goal: [Size],
+  host: SiteId,
+  most: Int,
+  edit backlog: UrgentBacklog,
+) -> Size {
+  claim result <= max(most, 0)
+
+  if most <= 0 { return 0 }
+  unplanned = route.away() - goal.sum()
+  if unplanned >= 0 { return min(most, unplanned) }
+  if route.flow.is_urgent { 0 } else { backlog.relieve(host, most) }
+}
+
+// The urgent requests that exceed their home's capacity, and that no room has been made for yet.
+type UrgentBacklog {
+  overflow: Size,
+  // How much urgent traffic is planned for each host, and isn't there yet.
+  to_come: List<Size>,
+}
+
+fn Mover.urgent_backlog(self, routes: [Route]) -> UrgentBacklog {
+  var to_come = List<Size>.filled(@leases.size, 0)
+  for flow, route in routes[..urgent_count(routes)] {
+    for host in route.hosts {
+      to_come[host] += max(@goals[flow][host] - route.routed[host], 0)
+    }
+  }
+
+  UrgentBacklog { overflow: urgent_overflow(routes, @demand, @room.capacity_now), to_come }
+}
+
+// Counts up to `most` room at a host as made for the backlog, and returns how much it can use.
+fn UrgentBacklog.relieve(edit self, host: SiteId, most: Size) -> Size {
+  claim result <= most
+
+  amount = min(most, min(@overflow, @to_come[host]))
+  @overflow -= amount
+  @to_come[host] -= amount
+  amount
 }
 
 // Brings home what's planned to, the most sensitive first, down to what each flow has to `keep`
