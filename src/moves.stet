@@ -5,8 +5,8 @@ import ./policy { Policy }
 import ./route { Route }
 import ./scenario { SiteId }
 import ./steps {
-  are_same_ways, is_no_more_than, keeps_used_room, moved_out, moves_out_one_raise, routed_away,
-  routed_to, totals_are_no_more,
+  are_same_ways, is_no_more_than, keeps_used_room, moved_out, moves_out_in_two_parts,
+  moves_out_one_raise, routed_away, routed_to, totals_are_no_more,
 }
 
 // What a host has promised this site.
@@ -52,9 +52,28 @@ pub fn Mover.step_back(self, edit routes: [Route], holdback: Holdback) {
   bring_home(edit routes, @goals, keep, min(@policy.return_step, step_left))
 }
 
+// Moves traffic into promised room. Urgent traffic that exceeds its home's capacity goes first, and
+// then every flow has a turn. If the holdback `refills`, a flow that leaves room at a host ends the
+// round, and another begins.
 pub fn Mover.step_out(self, edit routes: [Route], holdback: Holdback) {
-  overflow = urgent_overflow(routes, @demand, @room.capacity_now)
-  move_out(edit routes, @goals, @leases, overflow, @policy.step, holdback.refills)
+  claim is_step_out(old routes, routes, @leases, @policy.step)
+
+  var moved: Size = 0, overflow = urgent_overflow(routes, @demand, @room.capacity_now)
+  loop {
+    invariant moved <= @policy.step and is_step_out(old routes, routes, @leases, moved)
+
+    spec before = routes
+    first = @move_urgent_out(edit routes, min(@policy.step - moved, overflow))
+    proof steps_out_add_up(old routes, before, routes, @leases, moved, first)
+    overflow -= first
+    moved += first
+
+    spec between = routes
+    round = @take_turns(edit routes, @policy.step - moved, holdback.refills)
+    proof steps_out_add_up(old routes, between, routes, @leases, moved, round.moved)
+    moved += round.moved
+    if not round.has_room_to_refill { return }
+  }
 }
 
 // The routes as they'd be after both steps.
@@ -278,72 +297,106 @@ pub fn urgent_overflow(routes: [Route], demand: [Size], capacity: Size) -> Size 
 // Urgent classes are the most sensitive, so their routes come first.
 fn urgent_count(routes: [Route]) -> Size { routes.count(route => route.flow.is_urgent) }
 
-// Moves traffic into promised room. It comes from home, or if enough of its flow is away already,
-// from a host that it has to leave. Up to `overflow` of urgent traffic leaves home first, the most
-// sensitive first. Then every flow has a turn, the least sensitive first. With `refills`, the turns
-// start again whenever a flow leaves room at a host.
-fn move_out(
-  edit routes: [Route],
-  goals: [List<Size>],
+// Moves up to `most` urgent traffic from home, the most sensitive first. Returns how much that was.
+fn Mover.move_urgent_out(self, edit routes: [Route], most: Size) -> Size {
+  claim result <= most and is_step_out(old routes, routes, @leases, result)
+
+  var moved: Size = 0
+  for flow in 0..urgent_count(routes) {
+    invariant moved <= most and is_step_out(old routes, routes, @leases, moved)
+
+    if moved == most { break }
+    still_to_leave = max(@goals[flow].sum() - routes[flow].away(), 0)
+    spec before = routes
+    amount = @move_out(edit routes, flow, min(most - moved, still_to_leave))
+    proof steps_out_add_up(old routes, before, routes, @leases, moved, amount)
+    moved += amount
+  }
+
+  moved
+}
+
+data Round { moved: Size, has_room_to_refill: Bool }
+
+// Gives each flow a turn, the least sensitive first, and moves up to `most` in all.
+fn Mover.take_turns(self, edit routes: [Route], most: Size, refills: Bool) -> Round {
+  claim result.moved <= most and is_step_out(old routes, routes, @leases, result.moved)
+
+  var moved: Size = 0
+  for flow in reverse 0..routes.size {
+    invariant moved <= most and is_step_out(old routes, routes, @leases, moved)
+
+    if moved == most { break }
+    spec before = routes
+    away = routes[flow].away()
+    amount = @move_out(edit routes, flow, most - moved)
+    proof steps_out_add_up(old routes, before, routes, @leases, moved, amount)
+    moved += amount
+    if refills and amount > 0 and routes[flow].away() < away + amount {
+      return Round { moved, has_room_to_refill: true }
+    }
+  }
+
+  Round { moved, has_room_to_refill: false }
+}
+
+// Moves up to `most` of a flow, to the nearest hosts first, and returns how much that was. It comes
+// from home, or if enough of the flow is away already, from a host that it has to leave.
+fn Mover.move_out(self, edit routes: [Route], flow: Size, most: Size) -> Size {
+  claim result <= most and is_step_out(old routes, routes, @leases, result)
+
+  goal = @goals[flow]
+  var moved: Size = 0
+  for host in copy routes[flow].hosts {
+    invariant moved <= most and is_step_out(old routes, routes, @leases, moved)
+
+    missing = goal[host] - routes[flow].routed[host]
+    if missing <= 0 { continue }
+    unused = @leases[host].renewed - routes.sum(route => route.routed[host])
+    amount = min(missing, min(unused, most - moved))
+    if amount <= 0 { continue }
+
+    spec before = routes
+    away = routes[flow].away()
+    routes[flow].raise(host, amount)
+    spec raised = routes
+    prove every site, lease in @leases {
+      routed_to(raised, site) <= max(routed_to(old routes, site), lease.renewed)
+    }
+
+    routes[flow].withdraw_to(max(away, goal.sum()), goal)
+    proof totals_are_no_more(routes, raised)
+    proof moves_out_one_raise(old routes, before, routes, flow, host, amount)
+    moved += amount
+  }
+
+  moved
+}
+
+// Whether at most `amount` has moved to hosts, all of it into promised room, and none has come
+// home.
+pub spec fn is_step_out(before: [Route], after: [Route], leases: [Lease], amount: Int) -> Bool {
+  are_same_ways(after, before)
+    and moved_out(before, after) <= amount
+    and routed_away(after) <= routed_away(before) + amount
+    and (every flow, route in after { route.routed.sum() >= before[flow].routed.sum() })
+    and every host, lease in leases {
+      routed_to(after, host) <= max(routed_to(before, host), lease.renewed)
+    }
+}
+
+proof fn steps_out_add_up(
+  start: [Route],
+  middle: [Route],
+  end: [Route],
   leases: [Lease],
-  overflow: Size,
-  step: Size,
-  refills: Bool,
+  first: Int,
+  second: Int,
 ) {
-  claim routed_away(routes) <= routed_away(old routes) + step
-  claim are_same_ways(routes, old routes) and moved_out(old routes, routes) <= step
-  claim every flow, route in routes { route.routed.sum() >= (old routes)[flow].routed.sum() }
-  claim every host, lease in leases {
-    routed_to(routes, host) <= max(routed_to(old routes, host), lease.renewed)
-  }
+  require is_step_out(start, middle, leases, first), is_step_out(middle, end, leases, second)
+  claim is_step_out(start, end, leases, first + second)
 
-  flows = List<Size>.filled_by(routes.size, flow => flow)
-  first = flows.filter(flow => routes[flow].flow.is_urgent)
-  order = first + flows.reversed()
-  var left = step, overflow_left = overflow, turn: Size = 0
-  while turn < order.size {
-    invariant routed_away(routes) + left <= routed_away(old routes) + step
-    invariant are_same_ways(routes, old routes) and moved_out(old routes, routes) + left <= step
-    invariant every at, route in routes { route.routed.sum() >= (old routes)[at].routed.sum() }
-    invariant every site, lease in leases {
-      routed_to(routes, site) <= max(routed_to(old routes, site), lease.renewed)
-    }
-
-    flow = order[turn]
-    goal = goals[flow]
-    is_first = turn < first.size
-    turn += 1
-    for host in copy routes[flow].hosts {
-      invariant routed_away(routes) + left <= routed_away(old routes) + step
-      invariant are_same_ways(routes, old routes) and moved_out(old routes, routes) + left <= step
-      invariant every at, route in routes { route.routed.sum() >= (old routes)[at].routed.sum() }
-      invariant every site, lease in leases {
-        routed_to(routes, site) <= max(routed_to(old routes, site), lease.renewed)
-      }
-
-      missing = goal[host] - routes[flow].routed[host]
-      if missing <= 0 { continue }
-      unused = leases[host].renewed - routes.sum(route => route.routed[host])
-      away = routes[flow].away()
-      most = if is_first { min(left, min(overflow_left, goal.sum() - away)) } else { left }
-      amount = min(missing, min(unused, most))
-      if amount <= 0 { continue }
-
-      spec before = routes
-      routes[flow].raise(host, amount)
-      spec raised = routes
-      prove every site, lease in leases {
-        routed_to(raised, site) <= max(routed_to(old routes, site), lease.renewed)
-      }
-
-      routes[flow].withdraw_to(max(away, goal.sum()), goal)
-      proof totals_are_no_more(routes, raised)
-      proof moves_out_one_raise(old routes, before, routes, flow, host, amount)
-      left -= amount
-      if is_first { overflow_left -= amount }
-      if refills and routes[flow].away() < away + amount { turn = 0 }
-    }
-  }
+  moves_out_in_two_parts(start, middle, end)
 }
 
 // Room for the traffic that's at the host, and for what's still to come.

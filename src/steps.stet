@@ -189,6 +189,26 @@ pub proof fn moves_out_one_raise(
   )
 }
 
+// Two changes in a row move out no more than each does by itself.
+pub proof fn moves_out_in_two_parts(start: [Route], middle: [Route], end: [Route]) {
+  require are_same_ways(middle, start), are_same_ways(end, middle)
+  claim moved_out(start, end) <= moved_out(start, middle) + moved_out(middle, end)
+
+  spec flows = range_list(0, end.size)
+  spec bounds = flows.map(flow => gain(start[flow], middle[flow]) + gain(middle[flow], end[flow]))
+  prove every flow in 0..end.size { gain(start[flow], end[flow]) <= bounds[flow] } by {
+    gains_in_two_parts(start[flow], middle[flow], end[flow])
+  }
+
+  prove moved_out(start, end) <= bounds.sum()
+  prove bounds.sum() == moved_out(start, middle) + moved_out(middle, end)
+}
+
+proof fn gains_in_two_parts(start: Route, middle: Route, end: Route) {
+  require is_same_way(middle, start), is_same_way(end, middle)
+  claim gain(start, end) <= gain(start, middle) + gain(middle, end)
+}
+
 pub proof fn totals_are_no_more(routes: [Route], before: [Route]) {
   require is_no_more_than(routes, before)
   claim routed_away(routes) <= routed_away(before)
