@@ -70,9 +70,9 @@ pub fn Mover.step_out(self, edit routes: [Route], holdback: Holdback) {
 
     spec between = routes
     round = @take_turns(edit routes, @policy.step - moved, holdback.refills)
-    proof steps_out_add_up(old routes, between, routes, @leases, moved, round.moved)
-    moved += round.moved
-    if not round.has_room_to_refill { return }
+    proof steps_out_add_up(old routes, between, routes, @leases, moved, round.amount)
+    moved += round.amount
+    if not (holdback.refills and round.has_freed_room) { return }
   }
 }
 
@@ -278,6 +278,7 @@ fn bring_home(edit routes: [Route], goals: [List<Size>], keep: [Size], step: Siz
     invariant routed_away(routes) - left == routed_away(old routes) - step
 
     away = routes[flow].away()
+    if away <= keep[flow] { continue }
     routes[flow].withdraw_to(max(keep[flow], away - left), goal)
     left -= away - routes[flow].away()
   }
@@ -308,7 +309,7 @@ fn Mover.move_urgent_out(self, edit routes: [Route], most: Size) -> Size {
     if moved == most { break }
     still_to_leave = max(@goals[flow].sum() - routes[flow].away(), 0)
     spec before = routes
-    amount = @move_out(edit routes, flow, min(most - moved, still_to_leave))
+    amount = @move_out(edit routes, flow, min(most - moved, still_to_leave)).amount
     proof steps_out_add_up(old routes, before, routes, @leases, moved, amount)
     moved += amount
   }
@@ -316,37 +317,36 @@ fn Mover.move_urgent_out(self, edit routes: [Route], most: Size) -> Size {
   moved
 }
 
-data Round { moved: Size, has_room_to_refill: Bool }
+// How much has moved to hosts, and whether any of it left room behind at another host.
+data Moved { amount: Size, has_freed_room: Bool }
 
-// Gives each flow a turn, the least sensitive first, and moves up to `most` in all.
-fn Mover.take_turns(self, edit routes: [Route], most: Size, refills: Bool) -> Round {
-  claim result.moved <= most and is_step_out(old routes, routes, @leases, result.moved)
+// Gives each flow a turn, the least sensitive first, and moves up to `most` in all. With `refills`,
+// it stops after a flow that frees room.
+fn Mover.take_turns(self, edit routes: [Route], most: Size, refills: Bool) -> Moved {
+  claim result.amount <= most and is_step_out(old routes, routes, @leases, result.amount)
 
-  var moved: Size = 0
+  var moved: Size = 0, has_freed_room = false
   for flow in reverse 0..routes.size {
     invariant moved <= most and is_step_out(old routes, routes, @leases, moved)
 
-    if moved == most { break }
+    if moved == most or (refills and has_freed_room) { break }
     spec before = routes
-    away = routes[flow].away()
-    amount = @move_out(edit routes, flow, most - moved)
-    proof steps_out_add_up(old routes, before, routes, @leases, moved, amount)
-    moved += amount
-    if refills and amount > 0 and routes[flow].away() < away + amount {
-      return Round { moved, has_room_to_refill: true }
-    }
+    turn = @move_out(edit routes, flow, most - moved)
+    proof steps_out_add_up(old routes, before, routes, @leases, moved, turn.amount)
+    moved += turn.amount
+    if turn.has_freed_room { has_freed_room = true }
   }
 
-  Round { moved, has_room_to_refill: false }
+  Moved { amount: moved, has_freed_room }
 }
 
-// Moves up to `most` of a flow, to the nearest hosts first, and returns how much that was. It comes
-// from home, or if enough of the flow is away already, from a host that it has to leave.
-fn Mover.move_out(self, edit routes: [Route], flow: Size, most: Size) -> Size {
-  claim result <= most and is_step_out(old routes, routes, @leases, result)
+// Moves up to `most` of a flow, to the nearest hosts first. It comes from home, or if enough of the
+// flow is away already, from a host that it has to leave.
+fn Mover.move_out(self, edit routes: [Route], flow: Size, most: Size) -> Moved {
+  claim result.amount <= most and is_step_out(old routes, routes, @leases, result.amount)
 
   goal = @goals[flow]
-  var moved: Size = 0
+  var moved: Size = 0, has_freed_room = false
   for host in copy routes[flow].hosts {
     invariant moved <= most and is_step_out(old routes, routes, @leases, moved)
 
@@ -368,9 +368,10 @@ fn Mover.move_out(self, edit routes: [Route], flow: Size, most: Size) -> Size {
     proof totals_are_no_more(routes, raised)
     proof moves_out_one_raise(old routes, before, routes, flow, host, amount)
     moved += amount
+    if routes[flow].away() < away + amount { has_freed_room = true }
   }
 
-  moved
+  Moved { amount: moved, has_freed_room }
 }
 
 // Whether at most `amount` has moved to hosts, all of it into promised room, and none has come

@@ -34,8 +34,8 @@ pub data Room {
   // The room at home that the site's own guests are using.
   guests: Size = 0,
 }
-  where vanishing.size == available.size
-    and every site, amount in available { amount == 0 or vanishing[site]?.cause != :closure }
+  where vanishing.size == available.size,
+    every site, each in vanishing { each?.cause != :closure or available.get(site) == 0 }
 
 // How much of the traffic that's already at a host may stay there until its room goes.
 pub fn Room.may_keep(self, host: SiteId) -> Size { @vanishing[host]?.may_keep else 0 }

@@ -209,20 +209,20 @@ fn Site.act_as_guest(edit self, conditions: Conditions, now: Tick) -> List<Messa
 
   // A closing site plans as if it were closed, and meanwhile serves whatever hasn't left yet.
   capacity = if @is_emptying(conditions) { 0 } else { conditions.capacity }
-  offers = @heard.map(host => host.offer(now))
-  offered = Room {
+  var offers = @heard.map(host => host.offer(now))
+  stages.claim_urgent_room(edit offers, @router.urgent_routed(offers.size))
+  room = Room {
     home: @id,
     capacity,
     capacity_now: conditions.capacity,
     target: @policy.target(capacity),
     available: offers.map(offer => offer.available),
     takeable: offers.map(offer => offer.takeable),
-    contested: @hosts.filter(host => offers[host].is_contested),
+    contested: @hosts.filter(host => offers[host].is_contested and offers[host].available > 0),
     vanishing: offers.map(offer => offer.vanishing),
     guests: @lender.in_use(now).sum(),
   }
 
-  room = stages.claim_urgent_room(offered, @router.urgent_routed(offers.size))
   leases = @heard.map(host => host.lease(now))
   requests = @router.steer(conditions.demand, room, leases, now + @policy.lease_ticks)
   prove unpromised(old @router.routes, leases) == @lapsed(old @router.routes, now)

@@ -3,7 +3,7 @@
 // ordinary traffic. The others correct for that, and do nothing in a scenario with no urgent class.
 //
 // 1. `claim_urgent_room`: urgent traffic keeps room that was cut before its host heard of it.
-//    This corrects the room, so it's first. It's done once in a tick, and `plan` runs the rest.
+//    This corrects the offers, so it's first. It's done once in a tick, and `plan` runs the rest.
 // 2. `vanishing.plan`: the least sensitive traffic is shed, and none leaves vanishing room only to
 //    be refused.
 // 3. `leave_vanishing_room`: urgent traffic gets the room that lasts, if it won't fit at home.
@@ -14,6 +14,7 @@
 //    The need that a calm is counted by is taken before this, since a cut doesn't add to it.
 // 6. `wait_for_ordinary`: urgent traffic doesn't leave a cut host ahead of ordinary traffic.
 //    This only puts moves off, so it's last, and room is asked for without it.
+import ./messages { Offer }
 import ./planner { Room, Traffic }
 import ./route { Route }
 import ./scenario { SiteId }
@@ -64,17 +65,14 @@ pub fn plan(traffic: [Traffic], room: Room) -> Plan {
 
 // Stage 1. A host offers the room of what it thinks is ordinary traffic as takeable. As far as
 // that's in fact `urgent_routed`, it counts as available, so the traffic stays.
-pub fn claim_urgent_room(take room: Room, urgent_routed: [Size]) -> Room {
+pub fn claim_urgent_room(edit offers: [Offer], urgent_routed: [Size]) {
   for host, urgent in urgent_routed {
-    kept = min(urgent - room.available[host], room.takeable[host])
+    edit offer = offers[host]
+    kept = min(urgent - offer.available, offer.takeable)
     if kept <= 0 { continue }
-    room.available[host] += kept
-    room.takeable[host] -= kept
+    offer.available += kept
+    offer.takeable -= kept
   }
-
-  // There's nothing to contest at a host where the site still has no room.
-  room.contested = room.contested.filter(host => room.available[host] > 0)
-  room
 }
 
 // Stages 2 and 3.
