@@ -1,6 +1,9 @@
 // These tests run the real main on a simulated machine.
 import server/scenarios { CommandResult, run_command, start_command }
 import ./random_scenarios { random_scenario }
+import ./sketch {
+  Sketch, api_and_bulk, api_video_and_bulk, chat_and_bulk, policy_with, region, site,
+}
 import ./tally { Tally }
 
 const surge: [u8] = embed "../examples/surge.json"
@@ -18,6 +21,16 @@ fn with_tool(scene: fn()) {
   })
 }
 
+pub fn expect_result(sketch: Sketch, expected: CommandResult, options: Str = "") {
+  with_tool(() => {
+    expect run_command("- {options}", input: sketch.json()) == expected
+  })
+}
+
+pub fn expect_output(sketch: Sketch, stdout: Str, options: Str = "") {
+  expect_result(sketch, CommandResult { stdout }, options)
+}
+
 test "the table shows what was served and refused" with scenarios {
   input = """
     \{
@@ -31,7 +44,7 @@ test "the table shows what was served and refused" with scenarios {
       }
     }
     """
-  table_text = """
+  output = """
     region  class  demand   oslo  rome  refused
     north   chat    1,000  1,000     -        -
     north   bulk      700    500     -      200
@@ -42,7 +55,7 @@ test "the table shows what was served and refused" with scenarios {
 
     """
   with_tool(() => {
-    expect run_command("-", input: input) == CommandResult { stdout: table_text }
+    expect run_command("-", input: input) == CommandResult { stdout: output }
   })
 }
 
@@ -124,50 +137,33 @@ test "a reader that goes away ends the tool with 141" with scenarios {
   })
 }
 
-// A region's demand for video, and its changes, each of which is (tick, demand).
-fn video(first: Int, changes: [(Int, Int)]) -> Text {
-  list = changes.map(((at, amount)) => "\{\"at\": {at}, \"demand\": \{\"video\": {amount}}}")
-  "\"demand\": \{\"video\": {first}}, \"changes\": [{list.join(", ")}]"
+// East and west can spill only to hub, and each site has room for 100. East's demand is 150, and
+// hub's own is 50 from tick 30.
+fn shared_hub(ticks: Int, west: Str, west_changes: [(Int, Str)] = []) -> Sketch {
+  Sketch {
+    ticks,
+    policy: policy_with(step: 10),
+    classes: `"video": {"limit_ms": 50}`,
+    sites: [site("east", 100), site("west", 100), site("hub", 100)],
+    regions: [
+      region("e", [("east", 5), ("hub", 10)], `"video": 150`),
+      region("w", [("west", 5), ("hub", 10)], west, west_changes),
+      region("h", [("hub", 5)], `"video": 0`, [(30, `"video": 50`)]),
+    ],
+  }
 }
 
-// East and west can spill only to hub, and each site has room for 100. East's demand is 150.
-fn expect_table_with_shared_hub(settings: Str, west: Str, hub: Str, table_text: Str) {
-  input = """
-    \{
-      {settings},
-      "classes": \{"video": \{"limit_ms": 50}},
-      "sites": \{"east": \{"capacity": 100}, "west": \{"capacity": 100}, "hub": \{"capacity": 100}},
-      "regions": \{
-        "e": \{"home": "east", "delay_ms": \{"east": 5, "hub": 10}, "demand": \{"video": 150}},
-        "w": \{"home": "west", "delay_ms": \{"west": 5, "hub": 10}, {west}},
-        "h": \{"home": "hub", "delay_ms": \{"hub": 5}, {hub}}
-      }
-    }
-    """
-  with_tool(() => {
-    expect run_command("-", input: input) == CommandResult { stdout: table_text }
-  })
-}
-
-fn with_east_cut_off(step: Int) -> Text {
-  """
-    "ticks": 37,
-    "policy": \{
-      "step": {step}, "return_step": {step}, "calm_ticks": 0,
-      "lease_ticks": 7, "target_percent": 100
-    },
-    "network": \{"cuts": [\{"sites": ["east"], "during": \{"from": 31, "until": 37}}]}
-    """
-}
-
-fn with_no_faults(ticks: Int) -> Text {
-  """
-    "ticks": {ticks}, "policy": \{"step": 10, "return_step": 5, "target_percent": 100}
-    """
+// West needs no host from `west_dips` until 30, and east is cut off from 31.
+fn east_is_cut_off(step: Int, west_dips: Int) -> Sketch {
+  Sketch {
+    ..shared_hub(37, `"video": 150`, [(west_dips, `"video": 100`), (30, `"video": 150`)]),
+    policy: policy_with(step, return_step: step, more: `"calm_ticks": 0, "lease_ticks": 7`),
+    network: `"cuts": [{"sites": ["east"], "during": {"from": 31, "until": 37}}]`,
+  }
 }
 
 test "a busy host doesn't give a returning guest the room of one that's cut off" with scenarios {
-  table_text = """
+  output = """
     region  class  demand   east   west    hub  refused
     e       video   5,550  3,700      -  1,650      200
     w       video   5,500      -  3,700  1,300      500
@@ -177,13 +173,12 @@ test "a busy host doesn't give a returning guest the room of one that's cut off"
     messages: 146 sent, 12 lost, 0 repeated
 
     """
-  west = video(150, [(29, 100), (30, 150)])
-  expect_table_with_shared_hub(with_east_cut_off(50), west, video(0, [(30, 50)]), table_text)
+  expect_output(east_is_cut_off(step: 50, west_dips: 29), output)
 }
 
 test "a guest whose old promise is about to run out gets none of a cut-off guest's room"
     with scenarios {
-  table_text = """
+  output = """
     region  class  demand   east   west    hub  refused
     e       video   5,550  3,700      -  1,625      225
     w       video   5,300      -  3,675  1,050      575
@@ -193,12 +188,11 @@ test "a guest whose old promise is about to run out gets none of a cut-off guest
     messages: 146 sent, 12 lost, 0 repeated
 
     """
-  west = video(150, [(25, 100), (30, 150)])
-  expect_table_with_shared_hub(with_east_cut_off(25), west, video(0, [(30, 50)]), table_text)
+  expect_output(east_is_cut_off(step: 25, west_dips: 25), output)
 }
 
 test "a busy host cuts its guests evenly" with scenarios {
-  table_text = """
+  output = """
     region  class  demand   east   west    hub  refused
     e       video   9,000  6,000      -  1,995    1,005
     w       video   9,000      -  6,000  1,995    1,005
@@ -208,12 +202,11 @@ test "a busy host cuts its guests evenly" with scenarios {
     messages: 238 sent, 0 lost, 0 repeated
 
     """
-  west = video(150, [])
-  expect_table_with_shared_hub(with_no_faults(60), west, video(0, [(30, 50)]), table_text)
+  expect_output(shared_hub(60, west: `"video": 150`), output)
 }
 
 test "room that one guest doesn't want goes to the others" with scenarios {
-  table_text = """
+  output = """
     region  class  demand   east   west    hub  refused
     e       video   9,000  6,000      -  2,410      590
     w       video   6,600      -  6,000    560       40
@@ -223,12 +216,11 @@ test "room that one guest doesn't want goes to the others" with scenarios {
     messages: 238 sent, 0 lost, 0 repeated
 
     """
-  west = video(110, [])
-  expect_table_with_shared_hub(with_no_faults(60), west, video(0, [(30, 50)]), table_text)
+  expect_output(shared_hub(60, west: `"video": 110`), output)
 }
 
 test "room that's spare again is lent again" with scenarios {
-  table_text = """
+  output = """
     region  class  demand   east   west    hub  refused
     e       video  12,000  8,000      -  2,900    1,100
     w       video  12,000      -  8,000  2,900    1,100
@@ -238,43 +230,23 @@ test "room that's spare again is lent again" with scenarios {
     messages: 318 sent, 0 lost, 0 repeated
 
     """
-  west = video(150, [])
-  expect_table_with_shared_hub(with_no_faults(80), west, video(0, [(30, 50), (50, 0)]), table_text)
+  var sketch = shared_hub(80, west: `"video": 150`)
+  sketch.regions[2] =
+    region("h", [("hub", 5)], `"video": 0`, [(30, `"video": 50`), (50, `"video": 0`)])
+  expect_output(sketch, output)
 }
 
-// Oslo and Rome each have room for 100, and Rome closes at 40. North's home is Oslo.
-data RomeCloses {
-  policy: Text = `"step": 20, "target_percent": 100`,
-  north: Text = video(140, []),
-  north_delays: Text = `"oslo": 5, "rome": 20`,
-  more_sites: Text = "",
-  more_regions: Text = "",
-}
-
-fn RomeCloses.expect_table(self, table_text: Str) {
-  input = """
-    \{
-      "ticks": 45,
-      "policy": \{"return_step": 5, {@policy}},
-      "classes": \{"video": \{"limit_ms": 60}},
-      "sites": \{
-        "oslo": \{"capacity": 100},
-        "rome": \{"capacity": 100, "maintenance": [\{"from": 40, "until": 50}]}
-        {@more_sites}
-      },
-      "regions": \{
-        "north": \{"home": "oslo", "delay_ms": \{{@north_delays}}, {@north}}
-        {@more_regions}
-      }
-    }
-    """
-  with_tool(() => {
-    expect run_command("-", input: input) == CommandResult { stdout: table_text }
-  })
+// Oslo is 40 over its capacity, and can spill only to Rome, which closes at 40.
+fn only_host_closes() -> Sketch {
+  Sketch {
+    ticks: 45,
+    sites: [site("oslo", 100), site("rome", 100, `"maintenance": [{"from": 40, "until": 50}]`)],
+    regions: [region("north", [("oslo", 5), ("rome", 20)], `"video": 140`)],
+  }
 }
 
 test "traffic with nowhere else to go stays until its host closes" with scenarios {
-  table_text = """
+  output = """
     region  class  demand   oslo   rome  refused
     north   video   6,300  4,500  1,420      380
     total           6,300  4,500  1,420      380
@@ -282,11 +254,11 @@ test "traffic with nowhere else to go stays until its host closes" with scenario
     messages: 89 sent, 0 lost, 0 repeated
 
     """
-  RomeCloses {}.expect_table(table_text)
+  expect_output(only_host_closes(), output)
 }
 
 test "it stays just as long at a host that gives no notice" with scenarios {
-  table_text = """
+  output = """
     region  class  demand   oslo   rome  refused
     north   video   6,300  4,500  1,420      380
     total           6,300  4,500  1,420      380
@@ -294,12 +266,13 @@ test "it stays just as long at a host that gives no notice" with scenarios {
     messages: 89 sent, 0 lost, 0 repeated
 
     """
-  policy = `"step": 20, "target_percent": 100, "notice_ticks": 0`
-  RomeCloses { policy }.expect_table(table_text)
+  var sketch = only_host_closes()
+  sketch.policy = policy_with(more: `"notice_ticks": 0`)
+  expect_output(sketch, output)
 }
 
 test "what fits at home leaves a closing host, even above the target" with scenarios {
-  table_text = """
+  output = """
     region  class  demand   oslo   rome  refused
     north   video   6,300  4,240  1,640      420
     total           6,300  4,240  1,640      420
@@ -307,11 +280,13 @@ test "what fits at home leaves a closing host, even above the target" with scena
     messages: 89 sent, 0 lost, 0 repeated
 
     """
-  RomeCloses { policy: `"step": 10, "target_percent": 80` }.expect_table(table_text)
+  var sketch = only_host_closes()
+  sketch.policy = policy_with(step: 10, target_percent: 80)
+  expect_output(sketch, output)
 }
 
 test "what another host has room for leaves a closing host" with scenarios {
-  table_text = """
+  output = """
     region  class  demand   oslo   rome  bern  refused
     north   video   6,300  4,500  1,165   330      305
     total           6,300  4,500  1,165   330      305
@@ -319,12 +294,14 @@ test "what another host has room for leaves a closing host" with scenarios {
     messages: 178 sent, 0 lost, 0 repeated
 
     """
-  north_delays = `"oslo": 5, "rome": 20, "bern": 30`
-  RomeCloses { north_delays, more_sites: `, "bern": {"capacity": 15}` }.expect_table(table_text)
+  var sketch = only_host_closes()
+  sketch.sites.push(site("bern", 15))
+  sketch.regions = [region("north", [("oslo", 5), ("rome", 20), ("bern", 30)], `"video": 140`)]
+  expect_output(sketch, output)
 }
 
 test "a closing host that gets busy takes back only the room that it needs" with scenarios {
-  table_text = """
+  output = """
     region  class  demand   oslo   rome  refused
     north   video   6,300  4,500  1,340      460
     south   video     800      -    380      420
@@ -333,13 +310,13 @@ test "a closing host that gets busy takes back only the room that it needs" with
     messages: 89 sent, 0 lost, 0 repeated
 
     """
-  south = video(0, [(35, 80)])
-  more_regions = ", \"south\": \{\"home\": \"rome\", \"delay_ms\": \{\"rome\": 5}, {south}}"
-  RomeCloses { more_regions }.expect_table(table_text)
+  var sketch = only_host_closes()
+  sketch.regions.push(region("south", [("rome", 5)], `"video": 0`, [(35, `"video": 80`)]))
+  expect_output(sketch, output)
 }
 
 test "what leaves a closing host in a dip doesn't go back at the next peak" with scenarios {
-  table_text = """
+  output = """
     region  class  demand   oslo  rome  refused
     north   video   6,450  4,490   980      980
     total           6,450  4,490   980      980
@@ -347,31 +324,27 @@ test "what leaves a closing host in a dip doesn't go back at the next peak" with
     messages: 89 sent, 0 lost, 0 repeated
 
     """
-  RomeCloses { north: video(140, [(25, 110), (30, 160)]) }.expect_table(table_text)
+  var sketch = only_host_closes()
+  changes = [(25, `"video": 110`), (30, `"video": 160`)]
+  sketch.regions = [region("north", [("oslo", 5), ("rome", 20)], `"video": 140`, changes)]
+  expect_output(sketch, output)
 }
 
 test "at a full host, downloads use the room that chat leaves empty in a dip" with scenarios {
-  input = """
-    \{
-      "ticks": 24,
-      "policy": \{"step": 20, "return_step": 5, "target_percent": 100},
-      "classes": \{"chat": \{"limit_ms": 30}, "bulk": \{"limit_ms": 200}},
-      "sites": \{"oslo": \{"capacity": 100}, "rome": \{"capacity": 40}},
-      "regions": \{
-        "north": \{
-          "home": "oslo",
-          "delay_ms": \{"oslo": 5, "rome": 20},
-          "demand": \{"chat": 140, "bulk": 150},
-          "changes": [
-            \{"at": 12, "demand": \{"chat": 10}},
-            \{"at": 16, "demand": \{"chat": 140}},
-            \{"at": 20, "demand": \{"chat": 10}}
-          ]
-        }
-      }
-    }
-    """
-  table_text = """
+  sketch = Sketch {
+    ticks: 24,
+    classes: chat_and_bulk,
+    sites: [site("oslo", 100), site("rome", 40)],
+    regions: [
+      region("north", [("oslo", 5), ("rome", 20)], `"chat": 140, "bulk": 150`, [
+        (12, `"chat": 10`),
+        (16, `"chat": 140`),
+        (20, `"chat": 10`),
+      ]),
+    ],
+  }
+
+  output = """
     region  class  demand   oslo  rome  refused
     north   chat    2,320  1,600   530      190
     north   bulk    3,600    800   230    2,570
@@ -380,9 +353,7 @@ test "at a full host, downloads use the room that chat leaves empty in a dip" wi
     messages: 47 sent, 0 lost, 0 repeated
 
     """
-  with_tool(() => {
-    expect run_command("-", input: input) == CommandResult { stdout: table_text }
-  })
+  expect_output(sketch, output)
 }
 
 fn short_lease_warning(lease: Int, delay: Int) -> Text {
@@ -391,18 +362,14 @@ fn short_lease_warning(lease: Int, delay: Int) -> Text {
 }
 
 test "a lease that's too short to spill anything still runs, with a warning" with scenarios {
-  input = """
-    \{
-      "ticks": 45,
-      "policy": \{"step": 20, "return_step": 5, "target_percent": 100, "lease_ticks": 1},
-      "classes": \{"video": \{"limit_ms": 60}},
-      "sites": \{"oslo": \{"capacity": 100}, "rome": \{"capacity": 100}},
-      "regions": \{
-        "north": \{"home": "oslo", "delay_ms": \{"oslo": 5, "rome": 20}, "demand": \{"video": 140}}
-      }
-    }
-    """
-  table_text = """
+  sketch = Sketch {
+    ticks: 45,
+    policy: policy_with(more: `"lease_ticks": 1`),
+    sites: [site("oslo", 100), site("rome", 100)],
+    regions: [region("north", [("oslo", 5), ("rome", 20)], `"video": 140`)],
+  }
+
+  output = """
     region  class  demand   oslo  rome  refused
     north   video   6,300  4,500     -    1,800
     total           6,300  4,500     -    1,800
@@ -410,67 +377,34 @@ test "a lease that's too short to spill anything still runs, with a warning" wit
     messages: 45 sent, 0 lost, 0 repeated
 
     """
-  with_tool(() => {
-    expect run_command("-", input: input)
-      == CommandResult { stdout: table_text, stderr: short_lease_warning(1, 1) }
-  })
+  expect_result(sketch, CommandResult { stdout: output, stderr: short_lease_warning(1, 1) })
 }
 
 // Runs an empty scenario with some more settings, and returns what it prints on standard error.
-fn warnings_with(policy: Str, network: Str) -> Text {
-  input = """
-    \{
-      "ticks": 1, "policy": \{"step": 1, "return_step": 1{policy}}, "network": \{{network}},
-      "classes": \{}, "sites": \{}, "regions": \{}
-    }
-    """
-  result = run_command("-", input: input)
+fn warnings_with(more: Str, network: Str) -> Text {
+  policy = policy_with(step: 1, return_step: 1, target_percent: 90, more: more)
+  sketch = Sketch {
+    ticks: 1,
+    policy,
+    network: some("{network}"),
+    classes: "",
+    sites: [],
+    regions: [],
+  }
+
+  result = run_command("-", input: sketch.json())
   expect result.exit_code == 0
   result.stderr
 }
 
 test "a lease gets a warning only under three times the delay, defaults included" with scenarios {
   with_tool(() => {
-    expect warnings_with(`, "lease_ticks": 2`, "") == short_lease_warning(2, 1)
-    expect warnings_with(`, "lease_ticks": 3`, "") == ""
+    expect warnings_with(`"lease_ticks": 2`, "") == short_lease_warning(2, 1)
+    expect warnings_with(`"lease_ticks": 3`, "") == ""
     expect warnings_with("", `"max_delay_ticks": 2`) == ""
     expect warnings_with("", `"max_delay_ticks": 3`) == short_lease_warning(8, 3)
-    expect warnings_with(`, "lease_ticks": 9`, `"max_delay_ticks": 3`) == ""
+    expect warnings_with(`"lease_ticks": 9`, `"max_delay_ticks": 3`) == ""
   })
-}
-
-// A scenario in which api and video are urgent, and bulk is ordinary.
-data WithUrgent { ticks: Int, target_percent: Int = 100, sites: Text, regions: List<Text> }
-
-fn WithUrgent.expect_output(self, output: Str) {
-  input = """
-    \{
-      "ticks": {@ticks},
-      "policy": \{"step": 20, "return_step": 5, "target_percent": {@target_percent}},
-      "classes": \{
-        "api": \{"limit_ms": 30, "urgent": true},
-        "video": \{"limit_ms": 60, "urgent": true},
-        "bulk": \{"limit_ms": 200}
-      },
-      "sites": \{{@sites}},
-      "regions": \{{@regions.join(", ")}}
-    }
-    """
-  with_tool(() => {
-    expect run_command("-", input: input) == CommandResult { stdout: output }
-  })
-}
-
-// A region that's named by its home's initial, and can also reach `hosts`. Each change is a tick
-// and the demand from then on.
-fn region(home: Str, hosts: Str, demand: Str, changes: [(Int, Str)]) -> Text {
-  list = changes.map(((at, changed)) => "\{\"at\": {at}, \"demand\": \{{changed}}}")
-  """
-    "{home[..1]}": \{
-      "home": "{home}", "delay_ms": \{"{home}": 5{hosts}},
-      "demand": \{{demand}}, "changes": [{list.join(", ")}]
-    }
-    """
 }
 
 test "the last line totals the urgent classes" with scenarios {
@@ -485,8 +419,14 @@ test "the last line totals the urgent classes" with scenarios {
     urgent: 1,100 of 2,100 refused
 
     """
-  regions = [region("west", "", `"api": 120, "video": 90, "bulk": 5`, [])]
-  WithUrgent { ticks: 10, sites: `"west": {"capacity": 100}`, regions }.expect_output(output)
+  sketch = Sketch {
+    ticks: 10,
+    classes: api_video_and_bulk,
+    sites: [site("west", 100)],
+    regions: [region("w", [("west", 5)], `"api": 120, "video": 90, "bulk": 5`)],
+  }
+
+  expect_output(sketch, output)
 }
 
 test "an urgent class gets its line even if it has no demand" with scenarios {
@@ -499,28 +439,28 @@ test "an urgent class gets its line even if it has no demand" with scenarios {
     urgent: 0 of 0 refused
 
     """
-  regions = [region("west", "", `"bulk": 5`, [])]
-  WithUrgent { ticks: 10, sites: `"west": {"capacity": 100}`, regions }.expect_output(output)
+  sketch = Sketch {
+    ticks: 10,
+    classes: api_video_and_bulk,
+    sites: [site("west", 100)],
+    regions: [region("w", [("west", 5)], `"bulk": 5`)],
+  }
+
+  expect_output(sketch, output)
 }
 
 test "an urgent class that's no more sensitive than an ordinary one is a mistake" with scenarios {
-  input = """
-    \{
-      "ticks": 5,
-      "policy": \{"step": 20, "return_step": 5, "target_percent": 100},
-      "classes": \{"video": \{"limit_ms": 60}, "games": \{"limit_ms": 60, "urgent": true}},
-      "sites": \{"west": \{"capacity": 100}},
-      "regions": \{{region("west", "", `"video": 10`, [])}}
-    }
-    """
+  sketch = Sketch {
+    ticks: 5,
+    classes: `"video": {"limit_ms": 60}, "games": {"limit_ms": 60, "urgent": true}`,
+    sites: [site("west", 100)],
+    regions: [region("w", [("west", 5)], `"video": 10`)],
+  }
+
   stderr = "spill: urgent class games has a limit of 60 ms, "
     + "which isn't lower than the 60 ms of ordinary class video\n"
-  with_tool(() => {
-    expect run_command("-", input: input) == CommandResult { exit_code: 1, stderr }
-  })
+  expect_result(sketch, CommandResult { exit_code: 1, stderr })
 }
-
-const near_hub = `, "hub": 10`
 
 test "after a sudden outage, urgent traffic moves first, the most sensitive first" with scenarios {
   output = """
@@ -534,16 +474,14 @@ test "after a sudden outage, urgent traffic moves first, the most sensitive firs
     urgent: 180 of 1,200 refused
 
     """
-  sites = """
-    "west": \{"capacity": 100, "changes": [\{"at": 10, "capacity": 0}]}, "hub": \{"capacity": 200}
-    """
-  regions = [region("west", near_hub, `"api": 30, "video": 30, "bulk": 40`, [])]
-  WithUrgent { ticks: 20, sites, regions }.expect_output(output)
-}
+  sketch = Sketch {
+    ticks: 20,
+    classes: api_video_and_bulk,
+    sites: [site("west", 100, `"changes": [{"at": 10, "capacity": 0}]`), site("hub", 200)],
+    regions: [region("w", [("west", 5), ("hub", 10)], `"api": 30, "video": 30, "bulk": 40`)],
+  }
 
-// Sites with these capacities, which never change.
-fn steady_sites(capacities: [(Str, Int)]) -> Text {
-  capacities.map(((name, capacity)) => "\"{name}\": \{\"capacity\": {capacity}}").join(", ")
+  expect_output(sketch, output)
 }
 
 test "a busy host takes back ordinary traffic's room before urgent traffic's" with scenarios {
@@ -558,13 +496,18 @@ test "a busy host takes back ordinary traffic's room before urgent traffic's" wi
     urgent: 270 of 4,550 refused
 
     """
-  sites = steady_sites([("east", 100), ("west", 100), ("hub", 60)])
-  regions = [
-    region("east", near_hub, `"bulk": 130`, []),
-    region("west", near_hub, `"api": 130`, []),
-    region("hub", "", `"bulk": 0`, [(20, `"bulk": 40`)]),
-  ]
-  WithUrgent { ticks: 35, sites, regions }.expect_output(output)
+  sketch = Sketch {
+    ticks: 35,
+    classes: api_video_and_bulk,
+    sites: [site("east", 100), site("west", 100), site("hub", 60)],
+    regions: [
+      region("e", [("east", 5), ("hub", 10)], `"bulk": 130`),
+      region("w", [("west", 5), ("hub", 10)], `"api": 130`),
+      region("h", [("hub", 5)], `"bulk": 0`, [(20, `"bulk": 40`)]),
+    ],
+  }
+
+  expect_output(sketch, output)
 }
 
 test "urgent traffic takes the nearby room, and the downloads go farther" with scenarios {
@@ -578,13 +521,17 @@ test "urgent traffic takes the nearby room, and the downloads go farther" with s
     urgent: 280 of 4,600 refused
 
     """
-  sites = steady_sites([("east", 100), ("west", 100), ("hub", 40), ("far", 100)])
-  hosts = `, "hub": 10, "far": 90`
-  regions = [
-    region("east", hosts, `"bulk": 140`, []),
-    region("west", hosts, `"api": 100`, [(20, `"api": 130`)]),
-  ]
-  WithUrgent { ticks: 40, sites, regions }.expect_output(output)
+  sketch = Sketch {
+    ticks: 40,
+    classes: api_video_and_bulk,
+    sites: [site("east", 100), site("west", 100), site("hub", 40), site("far", 100)],
+    regions: [
+      region("e", [("east", 5), ("hub", 10), ("far", 90)], `"bulk": 140`),
+      region("w", [("west", 5), ("hub", 10), ("far", 90)], `"api": 100`, [(20, `"api": 130`)]),
+    ],
+  }
+
+  expect_output(sketch, output)
 }
 
 test "ordinary guests are cut evenly, and get the room back when the need is over" with scenarios {
@@ -599,13 +546,21 @@ test "ordinary guests are cut evenly, and get the room back when the need is ove
     urgent: 280 of 8,600 refused
 
     """
-  sites = steady_sites([("east", 100), ("south", 100), ("west", 100), ("hub", 60)])
-  regions = [
-    region("east", near_hub, `"bulk": 150`, []),
-    region("south", near_hub, `"bulk": 110`, []),
-    region("west", near_hub, `"api": 100`, [(20, `"api": 130`), (40, `"api": 100`)]),
-  ]
-  WithUrgent { ticks: 80, sites, regions }.expect_output(output)
+  sketch = Sketch {
+    ticks: 80,
+    classes: api_video_and_bulk,
+    sites: [site("east", 100), site("south", 100), site("west", 100), site("hub", 60)],
+    regions: [
+      region("e", [("east", 5), ("hub", 10)], `"bulk": 150`),
+      region("s", [("south", 5), ("hub", 10)], `"bulk": 110`),
+      region("w", [("west", 5), ("hub", 10)], `"api": 100`, [
+        (20, `"api": 130`),
+        (40, `"api": 100`),
+      ]),
+    ],
+  }
+
+  expect_output(sketch, output)
 }
 
 test "being over its target isn't enough for a site to take room" with scenarios {
@@ -619,12 +574,21 @@ test "being over its target isn't enough for a site to take room" with scenarios
     urgent: 90 of 4,350 refused
 
     """
-  sites = steady_sites([("east", 100), ("west", 100), ("hub", 50)])
-  regions = [
-    region("east", near_hub, `"bulk": 120`, []),
-    region("west", near_hub, `"api": 80`, [(15, `"api": 100`), (30, `"api": 110`)]),
-  ]
-  WithUrgent { ticks: 45, target_percent: 80, sites, regions }.expect_output(output)
+  sketch = Sketch {
+    ticks: 45,
+    policy: policy_with(target_percent: 80),
+    classes: api_video_and_bulk,
+    sites: [site("east", 100), site("west", 100), site("hub", 50)],
+    regions: [
+      region("e", [("east", 5), ("hub", 10)], `"bulk": 120`),
+      region("w", [("west", 5), ("hub", 10)], `"api": 80`, [
+        (15, `"api": 100`),
+        (30, `"api": 110`),
+      ]),
+    ],
+  }
+
+  expect_output(sketch, output)
 }
 
 test "a site uses its own downloads' room before it takes any" with scenarios {
@@ -639,12 +603,17 @@ test "a site uses its own downloads' room before it takes any" with scenarios {
     urgent: 90 of 3,950 refused
 
     """
-  sites = steady_sites([("east", 100), ("west", 100), ("hub", 40)])
-  regions = [
-    region("east", near_hub, `"bulk": 120`, []),
-    region("west", near_hub, `"api": 100, "bulk": 20`, [(20, `"api": 130`)]),
-  ]
-  WithUrgent { ticks: 35, sites, regions }.expect_output(output)
+  sketch = Sketch {
+    ticks: 35,
+    classes: api_video_and_bulk,
+    sites: [site("east", 100), site("west", 100), site("hub", 40)],
+    regions: [
+      region("e", [("east", 5), ("hub", 10)], `"bulk": 120`),
+      region("w", [("west", 5), ("hub", 10)], `"api": 100, "bulk": 20`, [(20, `"api": 130`)]),
+    ],
+  }
+
+  expect_output(sketch, output)
 }
 
 test "urgent traffic gets free room first, and keeps it from a more sensitive class"
@@ -660,35 +629,18 @@ test "urgent traffic gets free room first, and keeps it from a more sensitive cl
     urgent: 620 of 9,800 refused
 
     """
-  sites = steady_sites([("east", 100), ("south", 100), ("west", 100), ("hub", 40)])
-  regions = [
-    region("east", near_hub, `"bulk": 140`, []),
-    region("south", near_hub, `"video": 130`, []),
-    region("west", near_hub, `"api": 100`, [(20, `"api": 130`)]),
-  ]
-  WithUrgent { ticks: 40, sites, regions }.expect_output(output)
-}
+  sketch = Sketch {
+    ticks: 40,
+    classes: api_video_and_bulk,
+    sites: [site("east", 100), site("south", 100), site("west", 100), site("hub", 40)],
+    regions: [
+      region("e", [("east", 5), ("hub", 10)], `"bulk": 140`),
+      region("s", [("south", 5), ("hub", 10)], `"video": 130`),
+      region("w", [("west", 5), ("hub", 10)], `"api": 100`, [(20, `"api": 130`)]),
+    ],
+  }
 
-// A scenario whose sites have guest limits.
-data WithLimits {
-  ticks: Int = 20,
-  policy: Text = `"target_percent": 100`,
-  classes: Text = `"video": {"limit_ms": 60}`,
-  sites: List<Text>,
-  regions: List<Text>,
-}
-
-fn WithLimits.expect_result(self, expected: CommandResult) {
-  input = """
-    \{
-      "ticks": {@ticks},
-      "policy": \{"step": 20, "return_step": 5, {@policy}},
-      "classes": \{{@classes}},
-      "sites": \{{@sites.join(", ")}},
-      "regions": \{{@regions.join(", ")}}
-    }
-    """
-  with_tool(() => { expect run_command("-", input: input) == expected })
+  expect_output(sketch, output)
 }
 
 test "what's over a host's guest limit goes farther" with scenarios {
@@ -700,13 +652,13 @@ test "what's over a host's guest limit goes farther" with scenarios {
     messages: 78 sent, 0 lost, 0 repeated
 
     """
-  sites: List<Text> = [
-    `"east": {"capacity": 100}`,
-    `"hub": {"capacity": 200, "guest_limit": 30}`,
-    `"far": {"capacity": 200}`,
-  ]
-  regions = [region("east", `, "hub": 10, "far": 40`, `"video": 150`, [])]
-  WithLimits { sites, regions }.expect_result(CommandResult { stdout: output })
+  sketch = Sketch {
+    ticks: 20,
+    sites: [site("east", 100), site("hub", 200, `"guest_limit": 30`), site("far", 200)],
+    regions: [region("e", [("east", 5), ("hub", 10), ("far", 40)], `"video": 150`)],
+  }
+
+  expect_output(sketch, output)
 }
 
 test "a guest limit adds no room, and doesn't apply to a site's own traffic" with scenarios {
@@ -720,17 +672,21 @@ test "a guest limit adds no room, and doesn't apply to a site's own traffic" wit
     messages: 78 sent, 0 lost, 0 repeated
 
     """
-  sites: List<Text> = [
-    `"east": {"capacity": 100, "guest_limit": 0}`,
-    `"hub": {"capacity": 200, "guest_limit": 0}`,
-    `"far": {"capacity": 100, "guest_limit": 500}`,
-  ]
-  regions = [
-    region("east", `, "hub": 10, "far": 40`, `"video": 150`, []),
-    region("hub", "", `"video": 120`, []),
-    region("far", "", `"video": 80`, []),
-  ]
-  WithLimits { sites, regions }.expect_result(CommandResult { stdout: output })
+  sketch = Sketch {
+    ticks: 20,
+    sites: [
+      site("east", 100, `"guest_limit": 0`),
+      site("hub", 200, `"guest_limit": 0`),
+      site("far", 100, `"guest_limit": 500`),
+    ],
+    regions: [
+      region("e", [("east", 5), ("hub", 10), ("far", 40)], `"video": 150`),
+      region("h", [("hub", 5)], `"video": 120`),
+      region("f", [("far", 5)], `"video": 80`),
+    ],
+  }
+
+  expect_output(sketch, output)
 }
 
 test "guests share a limit evenly, and the target doesn't scale it" with scenarios {
@@ -744,17 +700,18 @@ test "guests share a limit evenly, and the target doesn't scale it" with scenari
     messages: 78 sent, 0 lost, 0 repeated
 
     """
-  sites: List<Text> = [
-    steady_sites([("east", 100), ("west", 100)]),
-    `"hub": {"capacity": 200, "guest_limit": 40}`,
-  ]
-  regions = [
-    region("east", near_hub, `"video": 130`, []),
-    region("west", near_hub, `"video": 150`, []),
-    region("hub", "", `"video": 50`, []),
-  ]
-  policy = `"target_percent": 90`
-  WithLimits { policy, sites, regions }.expect_result(CommandResult { stdout: output })
+  sketch = Sketch {
+    ticks: 20,
+    policy: policy_with(target_percent: 90),
+    sites: [site("east", 100), site("west", 100), site("hub", 200, `"guest_limit": 40`)],
+    regions: [
+      region("e", [("east", 5), ("hub", 10)], `"video": 130`),
+      region("w", [("west", 5), ("hub", 10)], `"video": 150`),
+      region("h", [("hub", 5)], `"video": 50`),
+    ],
+  }
+
+  expect_output(sketch, output)
 }
 
 test "urgent traffic takes room within a guest limit, and none beyond it" with scenarios {
@@ -768,25 +725,30 @@ test "urgent traffic takes room within a guest limit, and none beyond it" with s
     urgent: 580 of 5,000 refused
 
     """
-  classes = `"api": {"limit_ms": 30, "urgent": true}, "bulk": {"limit_ms": 200}`
-  sites: List<Text> = [
-    steady_sites([("east", 100), ("west", 100)]),
-    `"hub": {"capacity": 500, "guest_limit": 40}`,
-    `"far": {"capacity": 100}`,
-  ]
-  hosts = `, "hub": 10, "far": 90`
-  regions = [
-    region("east", hosts, `"bulk": 140`, []),
-    region("west", hosts, `"api": 100`, [(20, `"api": 150`)]),
-  ]
-  WithLimits { ticks: 40, classes, sites, regions }.expect_result(CommandResult { stdout: output })
+  sketch = Sketch {
+    ticks: 40,
+    classes: api_and_bulk,
+    sites: [
+      site("east", 100),
+      site("west", 100),
+      site("hub", 500, `"guest_limit": 40`),
+      site("far", 100),
+    ],
+    regions: [
+      region("e", [("east", 5), ("hub", 10), ("far", 90)], `"bulk": 140`),
+      region("w", [("west", 5), ("hub", 10), ("far", 90)], `"api": 100`, [(20, `"api": 150`)]),
+    ],
+  }
+
+  expect_output(sketch, output)
 }
 
 // East is 50 over its capacity, and can spill only to hub.
-fn with_hub(settings: Str) -> WithLimits {
-  WithLimits {
-    sites: [`"east": {"capacity": 100}`, "\"hub\": \{\"capacity\": 200, {settings}}"],
-    regions: [region("east", near_hub, `"video": 150`, [])],
+fn with_hub(settings: Str) -> Sketch {
+  Sketch {
+    ticks: 20,
+    sites: [site("east", 100), site("hub", 200, settings)],
+    regions: [region("e", [("east", 5), ("hub", 10)], `"video": 150`)],
   }
 }
 
@@ -800,8 +762,8 @@ test "room that a higher limit opens is lent after the calm" with scenarios {
 
     """
   hub = `"guest_limit": 10, "changes": [{"at": 10, "capacity": 300, "guest_limit": 30}]`
-  policy = `"target_percent": 100, "calm_ticks": 5`
-  WithLimits { ..with_hub(hub), ticks: 30, policy }.expect_result(CommandResult { stdout: output })
+  policy = policy_with(more: `"calm_ticks": 5`)
+  expect_output(Sketch { ..with_hub(hub), ticks: 30, policy }, output)
 }
 
 test "capacity and limit can change in separate entries, even at the same tick" with scenarios {
@@ -818,19 +780,19 @@ test "capacity and limit can change in separate entries, even at the same tick" 
       \{"at": 5, "guest_limit": 20}, \{"at": 5, "capacity": 150}, \{"at": 12, "capacity": 300}
     ]
     """
-  regions = [region("east", near_hub, `"video": 100`, [(20, `"video": 150`)])]
-  WithLimits { ..with_hub(hub), ticks: 40, regions }.expect_result(CommandResult { stdout: output })
+  regions = [region("e", [("east", 5), ("hub", 10)], `"video": 100`, [(20, `"video": 150`)])]
+  expect_output(Sketch { ..with_hub(hub), ticks: 40, regions }, output)
 }
 
 test "two changes to a limit at the same tick are a mistake" with scenarios {
   changes = `"changes": [{"at": 7, "guest_limit": 20}, {"at": 7, "guest_limit": 30}]`
   stderr = "spill: the guest limit of hub changes twice at tick 7\n"
-  with_hub(`"guest_limit": 10, ` + changes).expect_result(CommandResult { exit_code: 1, stderr })
+  expect_result(with_hub(`"guest_limit": 10, ` + changes), CommandResult { exit_code: 1, stderr })
 }
 
 test "a change that gives neither capacity nor limit is a mistake" with scenarios {
   stderr = "spill: the change to hub at tick 7 gives neither capacity nor guest_limit\n"
-  with_hub(`"changes": [{"at": 7}]`).expect_result(CommandResult { exit_code: 1, stderr })
+  expect_result(with_hub(`"changes": [{"at": 7}]`), CommandResult { exit_code: 1, stderr })
 }
 
 // Runs a scenario file for `ticks`, in place of the number that it starts with.
