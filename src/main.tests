@@ -7,12 +7,6 @@ import ./sketch {
 import ./tally { Tally }
 
 const surge: [u8] = embed "../examples/surge.json"
-const contested_later: [u8] = embed "../test/scenarios/contested-later.json"
-const room_taken_simply: [u8] = embed "../test/scenarios/room-taken-simply.json"
-const home_closes: [u8] = embed "../test/scenarios/home-closes.json"
-const host_closes: [u8] = embed "../test/scenarios/host-closes.json"
-const home_closes_one_host: [u8] = embed "../test/scenarios/home-closes-one-host.json"
-const limit_falls: [u8] = embed "../test/scenarios/limit-falls.json"
 
 fn with_tool(scene: fn()) {
   scenarios.run(main, autostart: false, () => {
@@ -217,6 +211,28 @@ test "room that one guest doesn't want goes to the others" with scenarios {
 
     """
   expect_output(shared_hub(60, west: `"video": 110`), output)
+}
+
+// Paris closes at 80, while it has downloads from a full London whose regions reach different
+// hosts.
+pub fn host_closes() -> Sketch {
+  Sketch {
+    ticks: 80,
+    policy: policy_with(step: 100, return_step: 50, more: `"notice_ticks": 40`),
+    classes: `"chat": {"limit_ms": 40}, "video": {"limit_ms": 60}, `
+      + `"downloads": {"limit_ms": 200}`,
+    sites: [
+      site("london", 500),
+      site("madrid", 2000),
+      site("oslo", 500),
+      site("paris", 2000, `"maintenance": [{"from": 80, "until": 90}]`),
+    ],
+    regions: [
+      region("scotland", [("london", 5), ("oslo", 20)], `"chat": 500`),
+      region("wales", [("london", 5), ("madrid", 30)], `"video": 500`),
+      region("england", [("london", 5), ("paris", 15), ("madrid", 30)], `"downloads": 2000`),
+    ],
+  }
 }
 
 test "room that's spare again is lent again" with scenarios {
@@ -795,13 +811,19 @@ test "a change that gives neither capacity nor limit is a mistake" with scenario
   expect_result(with_hub(`"changes": [{"at": 7}]`), CommandResult { exit_code: 1, stderr })
 }
 
-// Runs a scenario file for `ticks`, in place of the number that it starts with.
-fn expect_first_ticks(source: [u8], ticks: Int, output: Str) {
-  (_, some(rest)) = source.utf8_lossy().cut(',') else panic("a scenario has several settings")
-  with_tool(() => {
-    expect run_command("-", input: "\{\"ticks\": {ticks},{rest}")
-      == CommandResult { stdout: output }
-  })
+// Madrid has api calls in Paris, and London comes to need all the room there for its own.
+fn contested_later() -> Sketch {
+  Sketch {
+    ticks: 120,
+    policy: policy_with(step: 100, return_step: 25),
+    classes: `"api": {"limit_ms": 20, "urgent": true}, "video": {"limit_ms": 60}`,
+    sites: [site("london", 500), site("madrid", 1000), site("paris", 500), site("rome", 200)],
+    regions: [
+      region("england", [("london", 5), ("paris", 15)], `"api": 500`, [(20, `"api": 1000`)]),
+      region("spain", [("madrid", 5), ("paris", 15), ("rome", 30)], `"api": 500, "video": 220`),
+      region("portugal", [("madrid", 10)], `"video": 730`),
+    ],
+  }
 }
 
 test "urgent traffic keeps room that its site needs, however short another is" with scenarios {
@@ -817,7 +839,27 @@ test "urgent traffic keeps room that its site needs, however short another is" w
     urgent: 25,220 of 170,000 refused
 
     """
-  expect_first_ticks(contested_later, 120, output)
+  expect_output(contested_later(), output)
+}
+
+// London fails at 40, and takes room in Paris, where Madrid has both api calls and video.
+fn room_taken_simply() -> Sketch {
+  Sketch {
+    ticks: 47,
+    policy: policy_with(step: 100, return_step: 25),
+    classes: `"api": {"limit_ms": 20, "urgent": true}, "video": {"limit_ms": 60}`,
+    sites: [
+      site("london", 1200, `"changes": [{"at": 40, "capacity": 0}]`),
+      site("paris", 1400),
+      site("madrid", 500),
+      site("rome", 1300),
+    ],
+    regions: [
+      region("england", [("london", 5), ("paris", 10)], `"api": 1200`),
+      region("east", [("madrid", 5), ("paris", 15), ("rome", 18)], `"api": 500, "video": 300`),
+      region("north", [("madrid", 5), ("paris", 15)], `"api": 400, "video": 100`),
+    ],
+  }
 }
 
 test "a site whose room is taken withdraws its video before its urgent traffic" with scenarios {
@@ -834,7 +876,29 @@ test "a site whose room is taken withdraws its video before its urgent traffic" 
     urgent: 9,100 of 98,700 refused
 
     """
-  expect_first_ticks(room_taken_simply, 47, output)
+  expect_output(room_taken_simply(), output)
+}
+
+// London closes at 60. Its chat can go only to Paris, which its downloads fill, and they can also
+// go to Madrid.
+pub fn home_closes() -> Sketch {
+  Sketch {
+    ticks: 60,
+    policy: policy_with(step: 100, return_step: 25),
+    classes: `"chat": {"limit_ms": 20}, "downloads": {"limit_ms": 200}`,
+    sites: [
+      site("london", 1000, `"maintenance": [{"from": 60, "until": 70}]`),
+      site("paris", 1000),
+      site("madrid", 500),
+    ],
+    regions: [
+      region(
+        "england",
+        [("london", 5), ("paris", 15), ("madrid", 35)],
+        `"chat": 1000, "downloads": 1000`,
+      ),
+    ],
+  }
 }
 
 test "during a site's notice, its downloads come home only as its chat leaves" with scenarios {
@@ -847,7 +911,7 @@ test "during a site's notice, its downloads come home only as its chat leaves" w
     messages: 186 sent, 0 lost, 0 repeated
 
     """
-  expect_first_ticks(home_closes, 47, output)
+  expect_output(Sketch { ..home_closes(), ticks: 47 }, output)
 }
 
 test "during a host's notice, video doesn't come home to a full site" with scenarios {
@@ -861,7 +925,21 @@ test "during a host's notice, video doesn't come home to a full site" with scena
     messages: 345 sent, 0 lost, 0 repeated
 
     """
-  expect_first_ticks(host_closes, 58, output)
+  expect_output(Sketch { ..host_closes(), ticks: 58 }, output)
+}
+
+// London closes for maintenance, and its only host has room for either its chat or its downloads.
+fn home_closes_one_host() -> Sketch {
+  Sketch {
+    ticks: 65,
+    policy: policy_with(step: 100, return_step: 25),
+    classes: `"chat": {"limit_ms": 20}, "downloads": {"limit_ms": 200}`,
+    sites: [
+      site("london", 1000, `"maintenance": [{"from": 60, "until": 70}]`),
+      site("paris", 1000),
+    ],
+    regions: [region("england", [("london", 5), ("paris", 15)], `"chat": 1000, "downloads": 1000`)],
+  }
 }
 
 test "during a site's notice, chat still swaps with downloads at a full host" with scenarios {
@@ -874,7 +952,25 @@ test "during a site's notice, chat still swaps with downloads at a full host" wi
     messages: 129 sent, 0 lost, 0 repeated
 
     """
-  expect_first_ticks(home_closes_one_host, 65, output)
+  expect_output(home_closes_one_host(), output)
+}
+
+// London has 900 downloads in Paris, whose limit falls to 100 at 50. Its chat rises by 1 at 44.
+pub fn limit_falls() -> Sketch {
+  Sketch {
+    ticks: 50,
+    policy: policy_with(step: 100, return_step: 25),
+    classes: `"chat": {"limit_ms": 20}, "downloads": {"limit_ms": 200}`,
+    sites: [
+      site("london", 1000),
+      site("paris", 1000, `"changes": [{"at": 50, "guest_limit": 100}]`),
+    ],
+    regions: [
+      region("england", [("london", 5), ("paris", 15)], `"chat": 1000, "downloads": 900`, [
+        (44, `"chat": 1001`),
+      ]),
+    ],
+  }
 }
 
 test "one extra chat request before a limit falls sends no downloads home" with scenarios {
@@ -887,7 +983,7 @@ test "one extra chat request before a limit falls sends no downloads home" with 
     messages: 99 sent, 0 lost, 0 repeated
 
     """
-  expect_first_ticks(limit_falls, 50, output)
+  expect_output(limit_falls(), output)
 }
 
 // The tests below read the printed tables back, and compare them with the run's own tallies.

@@ -1,3 +1,4 @@
+import ./main { home_closes, host_closes, limit_falls }
 import ./policy { Policy }
 import ./random_scenarios {
   with_closures_ahead, with_late_change, patchy_scenario, with_rival, busy_host_scenario,
@@ -7,6 +8,7 @@ import ./random_scenarios {
 import ./route { Route }
 import ./scenario { Change, Cut, Faults, Flow, Period, Schedule, no_limit }
 import ./scenario_file
+import ./sketch { Sketch, api_and_bulk, chat_and_bulk, policy_with, region, site }
 
 const surge: [u8] = embed "../examples/surge.json"
 const shared_neighbor: [u8] = embed "../examples/shared-neighbor.json"
@@ -14,12 +16,6 @@ const busy_neighbor: [u8] = embed "../examples/busy-neighbor.json"
 const failed_neighbor: [u8] = embed "../examples/failed-neighbor.json"
 const guest_limit: [u8] = embed "../examples/guest-limit.json"
 const maintenance: [u8] = embed "../examples/maintenance.json"
-const contested_from_start: [u8] = embed "../test/scenarios/contested-from-start.json"
-const room_taken: [u8] = embed "../test/scenarios/room-taken.json"
-const home_closes: [u8] = embed "../test/scenarios/home-closes.json"
-const host_closes: [u8] = embed "../test/scenarios/host-closes.json"
-const limit_falls: [u8] = embed "../test/scenarios/limit-falls.json"
-const limit_falls_several_hosts: [u8] = embed "../test/scenarios/limit-falls-several-hosts.json"
 
 // Returns every tick's tallies.
 fn run(scenario: Scenario) -> List<List<Tally>> {
@@ -171,20 +167,13 @@ test "demand that swings up and down doesn't bounce traffic, at the guest or at 
 }
 
 test "short dips in demand don't bounce traffic when its host is full" {
-  source = """
-    \{
-      "ticks": 60,
-      "policy": \{"step": 20, "return_step": 5, "target_percent": 100},
-      "classes": \{"chat": \{"limit_ms": 30}, "bulk": \{"limit_ms": 200}},
-      "sites": \{"oslo": \{"capacity": 100}, "rome": \{"capacity": 40}},
-      "regions": \{
-        "north": \{
-          "home": "oslo", "delay_ms": \{"oslo": 5, "rome": 20}, "demand": \{"chat": 100, "bulk": 40}
-        }
-      }
-    }
-    """
-  var scenario = scenario_file.parse(source)
+  var scenario = Sketch {
+    ticks: 60,
+    classes: chat_and_bulk,
+    sites: [site("oslo", 100), site("rome", 40)],
+    regions: [region("north", [("oslo", 5), ("rome", 20)], `"chat": 100, "bulk": 40`)],
+  }.scenario()
+
   scenario.demands[0].requests =
     schedule([(0, 140), (12, 100), (16, 140), (20, 100), (24, 140), (28, 100)])
   ticks = run(scenario)
@@ -202,24 +191,21 @@ test "short dips in demand don't bounce traffic when its host is full" {
 // Oslo is 40 over its capacity, and its bulk can go only to Rome, which closes at 40. Its chat can
 // go only to Bern. Rome has no visitors of its own.
 fn rome_closes() -> Scenario {
-  source = """
-    \{
-      "ticks": 41,
-      "policy": \{"step": 20, "return_step": 5, "target_percent": 100},
-      "classes": \{"chat": \{"limit_ms": 30}, "bulk": \{"limit_ms": 200}},
-      "sites": \{
-        "oslo": \{"capacity": 100},
-        "rome": \{"capacity": 100, "maintenance": [\{"from": 40, "until": 50}]},
-        "bern": \{"capacity": 100}
-      },
-      "regions": \{
-        "east": \{"home": "oslo", "delay_ms": \{"oslo": 5, "bern": 20}, "demand": \{"chat": 100}},
-        "west": \{"home": "oslo", "delay_ms": \{"oslo": 5, "rome": 20}, "demand": \{"bulk": 40}},
-        "south": \{"home": "rome", "delay_ms": \{"rome": 5}, "demand": \{"chat": 1}}
-      }
-    }
-    """
-  var scenario = scenario_file.parse(source)
+  var scenario = Sketch {
+    ticks: 41,
+    classes: chat_and_bulk,
+    sites: [
+      site("oslo", 100),
+      site("rome", 100, `"maintenance": [{"from": 40, "until": 50}]`),
+      site("bern", 100),
+    ],
+    regions: [
+      region("east", [("oslo", 5), ("bern", 20)], `"chat": 100`),
+      region("west", [("oslo", 5), ("rome", 20)], `"bulk": 40`),
+      region("south", [("rome", 5)], `"chat": 1`),
+    ],
+  }.scenario()
+
   scenario.demands[2].requests = schedule([])
   scenario
 }
@@ -275,27 +261,20 @@ test "a failed site's api calls take over from a neighbor's downloads, which go 
 // East's downloads fill Hub from the start. From 10, West's api is 30 over its capacity, and goes
 // to Rome, which is closed from 50.
 fn api_at_rome() -> Scenario {
-  source = """
-    \{
-      "ticks": 60,
-      "policy": \{"step": 20, "return_step": 5, "target_percent": 100},
-      "classes": \{"api": \{"limit_ms": 30, "urgent": true}, "bulk": \{"limit_ms": 200}},
-      "sites": \{
-        "east": \{"capacity": 100},
-        "west": \{"capacity": 100},
-        "hub": \{"capacity": 40},
-        "rome": \{"capacity": 30, "maintenance": [\{"from": 50, "until": 60}]}
-      },
-      "regions": \{
-        "e": \{"home": "east", "delay_ms": \{"east": 5, "hub": 10}, "demand": \{"bulk": 140}},
-        "w": \{
-          "home": "west", "delay_ms": \{"west": 5, "hub": 10, "rome": 20},
-          "demand": \{}, "changes": [\{"at": 10, "demand": \{"api": 130, "bulk": 50}}]
-        }
-      }
-    }
-    """
-  scenario_file.parse(source)
+  Sketch {
+    ticks: 60,
+    classes: api_and_bulk,
+    sites: [
+      site("east", 100),
+      site("west", 100),
+      site("hub", 40),
+      site("rome", 30, `"maintenance": [{"from": 50, "until": 60}]`),
+    ],
+    regions: [
+      region("e", [("east", 5), ("hub", 10)], `"bulk": 140`),
+      region("w", [("west", 5), ("hub", 10), ("rome", 20)], "", [(10, `"api": 130, "bulk": 50`)]),
+    ],
+  }.scenario()
 }
 
 test "urgent traffic at a closing host takes room in time, and its site's downloads get none" {
@@ -412,16 +391,50 @@ test "urgent traffic starts to take room elsewhere before its host's limit falls
   expect ticks[43..].all(tallies => tallies[1].served == [0, 100, 20, 10])
 }
 
+// From the start, London and Madrid both need more of Paris than they can have for their api calls.
+fn contested_from_start() -> Sketch {
+  Sketch {
+    ticks: 4000,
+    policy: policy_with(step: 100, return_step: 25),
+    classes: `"api": {"limit_ms": 20, "urgent": true}, "video": {"limit_ms": 60}`,
+    sites: [site("london", 500), site("madrid", 1000), site("paris", 500), site("rome", 200)],
+    regions: [
+      region("england", [("london", 5), ("paris", 15)], `"api": 1000`),
+      region("spain", [("madrid", 5), ("paris", 15), ("rome", 30)], `"api": 500, "video": 201`),
+      region("portugal", [("madrid", 10)], `"video": 749`),
+    ],
+  }
+}
+
 test "with nothing changing, Madrid's api calls stay in Paris, though London refuses its own" {
-  ticks = run(scenario_file.parse(contested_from_start))
-    .map(tallies => tallies.map(tally => tally.served))
+  ticks = run(contested_from_start().scenario()).map(tallies => tallies.map(tally => tally.served))
   expect ticks[40..].all(served => served == ticks[40])
   expect ticks[40][1][2] >= 245
 }
 
+// London fails at 40, and takes room in Paris from Madrid, whose regions reach different hosts.
+fn room_taken() -> Sketch {
+  Sketch {
+    ticks: 80,
+    policy: policy_with(step: 100, return_step: 25),
+    classes: `"api": {"limit_ms": 20, "urgent": true}, "video": {"limit_ms": 60}`,
+    sites: [
+      site("london", 1200, `"changes": [{"at": 40, "capacity": 0}]`),
+      site("paris", 1400),
+      site("madrid", 1300),
+      site("rome", 1300),
+    ],
+    regions: [
+      region("england", [("london", 5), ("paris", 10)], `"api": 1200`),
+      region("east", [("madrid", 5), ("paris", 15), ("rome", 18)], `"api": 700, "video": 600`),
+      region("north", [("madrid", 5), ("paris", 15)], `"api": 1000, "video": 300`),
+      region("south", [("madrid", 5), ("rome", 30)], `"api": 300, "video": 1000`),
+    ],
+  }
+}
+
 test "when London takes its room, Madrid refuses no urgent request, and its video leaves first" {
-  ticks = run(scenario_file.parse(room_taken))
-    .map(tallies => tallies.filter(tally => tally.flow.home == 2))
+  ticks = run(room_taken().scenario()).map(tallies => tallies.filter(tally => tally.flow.home == 2))
   for tallies in ticks[10..] {
     expect tallies.all(tally => not tally.flow.is_urgent or tally.refused == 0)
   }
@@ -439,19 +452,19 @@ test "when London takes its room, Madrid refuses no urgent request, and its vide
 }
 
 test "a site's own notice gets nothing refused, and it still empties as far as it can" {
-  ticks = run(scenario_file.parse(home_closes))
+  ticks = run(home_closes().scenario())
   expect ticks[13..60].all(tallies => tallies.all(tally => tally.refused == 0))
   expect ticks[59].map(tally => tally.served) == [[0, 1000, 0], [500, 0, 500]]
 }
 
 test "a host's notice gets nothing refused, even once it has closed" {
-  ticks = run(Scenario { ..scenario_file.parse(host_closes), ticks: 120 })
+  ticks = run(Scenario { ..host_closes().scenario(), ticks: 120 })
   expect ticks[28..].all(tallies => tallies.all(tally => tally.refused == 0))
 }
 
 // England's chat rises to 1,100 at 44. Returns what's refused of chat and downloads until the fall.
 fn refused_before_fall(downloads: Size, is_urgent: Bool) -> List<List<Size>> {
-  var scenario = scenario_file.parse(limit_falls)
+  var scenario = limit_falls().scenario()
   scenario.demands[0].flow = Frozen.of(Flow { ..scenario.demands[0].flow.value, is_urgent })
   scenario.demands[0].requests = schedule([(0, 1000), (44, 1100)])
   scenario.demands[1].requests = schedule([(0, downloads)])
@@ -468,8 +481,31 @@ test "they still make way for chat if it can" {
   expect refused_before_fall(600, each(false, true))[5] == [0, 600]
 }
 
+// London has traffic at three hosts and little room at home, when Paris's limit falls at 50.
+fn limit_falls_several_hosts() -> Sketch {
+  Sketch {
+    ticks: 50,
+    policy: policy_with(step: 100, return_step: 25, target_percent: 90, more: `"calm_ticks": 0`),
+    classes: `"api": {"limit_ms": 20, "urgent": true}, "chat": {"limit_ms": 40}, `
+      + `"video": {"limit_ms": 60}, "downloads": {"limit_ms": 80}`,
+    sites: [
+      site("london", 400),
+      site("brussels", 700),
+      site("madrid", 300),
+      site("paris", 800, `"changes": [{"at": 50, "guest_limit": 100}]`),
+    ],
+    regions: [
+      region(
+        "england",
+        [("london", 5), ("paris", 10), ("brussels", 15), ("madrid", 50)],
+        `"api": 700, "chat": 200, "video": 200, "downloads": 600`,
+      ),
+    ],
+  }
+}
+
 test "before a limit falls, no more comes home than fits there" {
-  ticks = run(scenario_file.parse(limit_falls_several_hosts))
+  ticks = run(limit_falls_several_hosts().scenario())
   expect ticks[16..].all(tallies => tallies.all(tally => tally.refused == 0))
 }
 
