@@ -1,6 +1,6 @@
 import ./messages { Vanishing }
 import ./planner { Room }
-import ./scenario { Flow, SiteId }
+import ./scenario { Change, Flow, Schedule, SiteId, Tick }
 
 // A flow of a made-up region. Its limit also serves as the name of its class.
 pub fn flow(home: SiteId, limit_ms: Size, delays_ms: List<Size?>) -> Frozen<Flow> {
@@ -9,6 +9,11 @@ pub fn flow(home: SiteId, limit_ms: Size, delays_ms: List<Size?>) -> Frozen<Flow
 
 pub fn urgent_flow(home: SiteId, limit_ms: Size, delays_ms: List<Size?>) -> Frozen<Flow> {
   Frozen.of(Flow { ..flow(home, limit_ms, delays_ms).value, is_urgent: true })
+}
+
+// Each change is a tick and the amount from then on.
+pub fn schedule(changes: [(Tick, Size)]) -> Schedule {
+  Schedule { changes: changes.map(((at, amount)) => Change { at, amount }) }
 }
 
 // The room of site 0, whose target is its whole capacity. `at_hosts` is what sites 1, 2 and so on

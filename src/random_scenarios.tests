@@ -10,7 +10,7 @@ pub fn random_scenario(seed: Int) -> Scenario {
   site_count = rng.between(1, 5)
   sites = List.filled_by(site_count, id => SiteSetup {
     name: "site {id}",
-    capacity: schedule(edit rng, 150, if rng.below(3) == 0 { 2 } else { 0 }),
+    capacity: random_schedule(edit rng, 150, if rng.below(3) == 0 { 2 } else { 0 }),
     maintenance: if rng.below(3) == 0 { [period(edit rng)] } else { [] },
   })
 
@@ -81,18 +81,17 @@ pub fn busy_host_scenario(seed: Int) -> Scenario {
 // else is steady and no message is lost, so no promise runs out and no host wants its room back.
 pub fn restless_guest_scenario(seed: Int) -> Scenario {
   var scenario = random_scenario(seed), rng = random.new(seed)
-  scenario.faults = Faults { ..scenario.faults, loss_percent: 0, cuts: [] }
-  scenario.policy.lease_ticks += 3 * scenario.faults.max_delay_ticks - 1
+  scenario = with_reliable_network(scenario, :from_three_delays)
   for edit site in scenario.sites {
-    site.capacity = schedule(edit rng, 100, 0)
+    site.capacity = random_schedule(edit rng, 100, 0)
     site.maintenance = []
   }
 
   for edit demand in scenario.demands {
     demand.requests = if demand.flow.home == 0 {
-      schedule(edit rng, 50, 15)
+      random_schedule(edit rng, 50, 15)
     } else {
-      schedule(edit rng, 15, 0)
+      random_schedule(edit rng, 15, 0)
     }
   }
 
@@ -103,13 +102,39 @@ pub fn restless_guest_scenario(seed: Int) -> Scenario {
 // with nowhere else to go. Messages can be late, but none is lost.
 pub fn closing_hosts_scenario(seed: Int) -> Scenario {
   var scenario = random_scenario(seed), rng = random.new(seed)
-  scenario.faults = Faults { ..scenario.faults, loss_percent: 0, cuts: [] }
   scenario.faults.max_delay_ticks = rng.between(1, 3)
-  scenario.policy.lease_ticks += 3 * scenario.faults.max_delay_ticks - 1
+  scenario = with_reliable_network(scenario, :from_three_delays)
   scenario.policy.notice_ticks = rng.below(25)
   for edit site in scenario.sites {
     from = rng.between(last_change / 2, last_change - 1)
     site.maintenance = if rng.below(3) == 0 { [] } else { [Period { from, until: last_change }] }
+  }
+
+  scenario
+}
+
+// A drawn lease can be as short as one tick, so a promise could run out even with nothing lost. It
+// takes three delays to renew one: an offer, the request that answers it, and the next offer. Tests
+// with fixed seeds rely on the lease that they get, so these ways to lengthen it aren't swappable.
+pub type Lengthening =
+  | to_three_delays  // only if it's less, so that many runs have the shortest lease with no warning
+  | from_three_delays  // so that a lease of 1 becomes three delays, and the drawn spread is kept
+  | by_one_delay  // so that an offer only has to arrive in time, which is all that settling needs
+
+// Loses no messages, though they can still be late or repeated. A drawn cut is over by
+// `last_change`, so a test that looks only at what comes after can keep the cuts.
+pub fn with_reliable_network(
+  take scenario: Scenario,
+  lengthening: Lengthening = :to_three_delays,
+  keeps_cuts: Bool = false,
+) -> Scenario {
+  scenario.faults.loss_percent = 0
+  if not keeps_cuts { scenario.faults.cuts = [] }
+  (lease, delay) = (scenario.policy.lease_ticks, scenario.faults.max_delay_ticks)
+  scenario.policy.lease_ticks = match lengthening {
+    :to_three_delays => max(lease, 3 * delay)
+    :from_three_delays => lease - 1 + 3 * delay
+    :by_one_delay => lease + delay
   }
 
   scenario
@@ -131,7 +156,7 @@ pub fn with_guest_limits(take scenario: Scenario) -> Scenario {
   var rng = random.new(scenario.faults.seed)
   for edit site in scenario.sites {
     if rng.below(4) == 0 { continue }
-    site.guest_limit = schedule(edit rng, 80, rng.below(5))
+    site.guest_limit = random_schedule(edit rng, 80, rng.below(5))
     for edit change in site.guest_limit.changes {
       if rng.below(6) == 0 { change.amount = 0 }
     }
@@ -147,7 +172,7 @@ pub fn contested_scenario(seed: Int) -> Scenario {
   host_count = rng.between(1, 3)
   site_count = host_count + rng.between(2, 4)
   scenario.sites = List.filled_by(site_count, id => {
-    capacity = schedule(edit rng, if id < host_count { 120 } else { 40 }, rng.below(3) / 2)
+    capacity = random_schedule(edit rng, if id < host_count { 120 } else { 40 }, rng.below(3) / 2)
     SiteSetup { name: "site {id}", capacity, maintenance: [] }
   })
 
@@ -160,7 +185,8 @@ pub fn contested_scenario(seed: Int) -> Scenario {
 
     for limit_ms in [20, 40, 60] {
       flow = Flow { region: "region {region}", class: "{limit_ms}", limit_ms, home, delays_ms }
-      var requests = schedule(edit rng, if home < host_count { 15 } else { 50 }, rng.below(4))
+      var requests =
+        random_schedule(edit rng, if home < host_count { 15 } else { 50 }, rng.below(4))
       if limit_ms < 60 { requests.changes[0].amount /= 8 }
       scenario.demands.push(Demand { flow: Frozen.of(flow), requests })
     }
@@ -283,11 +309,11 @@ fn region_demands(edit rng: Rng, region: Int, site_count: Int) -> List<Demand> {
 
   [20, 40, 60].map(limit_ms => {
     flow = Flow { region: "region {region}", class: "{limit_ms}", limit_ms, home, delays_ms }
-    Demand { flow: Frozen.of(flow), requests: schedule(edit rng, 30, rng.below(6)) }
+    Demand { flow: Frozen.of(flow), requests: random_schedule(edit rng, 30, rng.below(6)) }
   })
 }
 
-fn schedule(edit rng: Rng, most: Int, change_count: Int) -> Schedule {
+fn random_schedule(edit rng: Rng, most: Int, change_count: Int) -> Schedule {
   var changes: List<Change> = [Change { at: 0, amount: rng.below(most) }]
   for _ in 0..change_count {
     changes.push(Change { at: rng.below(last_change), amount: rng.below(most) })

@@ -1,9 +1,10 @@
+import ./helpers { schedule }
 import ./main { home_closes, host_closes, limit_falls }
 import ./policy { Policy }
 import ./random_scenarios {
   with_closures_ahead, with_late_change, patchy_scenario, with_rival, busy_host_scenario,
   closing_hosts_scenario, last_change, random_scenario, restless_guest_scenario, contested_scenario,
-  with_guest_limits, with_urgent_classes,
+  with_guest_limits, with_reliable_network, with_urgent_classes,
 }
 import ./route { Route }
 import ./scenario { Change, Cut, Faults, Flow, Period, Schedule, no_limit }
@@ -68,10 +69,6 @@ test "a neighbor that gets busy isn't swamped once its earlier promises have run
   for tallies in run(scenario)[29 + lease_ticks..] {
     expect tallies.sum(sent_away) <= 50 and tallies[2].refused == 0
   }
-}
-
-fn schedule(changes: [(Tick, Size)]) -> Schedule {
-  Schedule { changes: changes.map(((at, amount)) => Change { at, amount }) }
 }
 
 // The busy neighbor, with no faults, no wait for calm, and steps that move everything at once.
@@ -632,11 +629,8 @@ fn count_bounces(amounts: [Int]) -> Int {
   bounces
 }
 
-fn expect_few_bounces(take scenario: Scenario, most: Int) {
-  // Promises mustn't run out for want of a renewal. That takes an offer, the request that answers
-  // it, and the next offer.
-  scenario.faults.loss_percent = 0
-  scenario.policy.lease_ticks += 3 * scenario.faults.max_delay_ticks - 1
+fn expect_few_bounces(drawn: Scenario, most: Int) {
+  scenario = with_reliable_network(drawn, :from_three_delays, keeps_cuts: true)
   ticks = run(scenario)
   for index, demand in scenario.demands {
     for host in 0..scenario.sites.size {
@@ -792,10 +786,9 @@ fn is_contested(tallies: [Tally], guest: SiteId, host: SiteId) -> Bool {
   )
 }
 
-fn expect_to_settle_well(take scenario: Scenario) {
+fn expect_to_settle_well(drawn: Scenario) {
+  var scenario = with_reliable_network(drawn, :by_one_delay, keeps_cuts: true)
   scenario.ticks = last_change + 200
-  scenario.faults.loss_percent = 0
-  scenario.policy.lease_ticks += scenario.faults.max_delay_ticks
   ticks = run(scenario)
   now = scenario.ticks - 1
   settled = ticks[now]
@@ -851,18 +844,9 @@ test "two regions that compete within a class don't push out a more sensitive on
   expect_to_settle_well(random_scenario(10))
 }
 
-// Loses no messages, and has a lease that gets no warning.
-fn with_reliable_network(take scenario: Scenario) -> Scenario {
-  scenario.faults = Faults { ..scenario.faults, loss_percent: 0, cuts: [] }
-  scenario.policy.lease_ticks =
-    max(scenario.policy.lease_ticks, 3 * scenario.faults.max_delay_ticks)
-  scenario
-}
-
 test "traffic settles with no urgent request refused beside ordinary guests" (seed: Int) {
-  var scenario = each(contested_scenario(seed), with_urgent_classes(random_scenario(seed)))
-  scenario.policy.lease_ticks = with_reliable_network(scenario).policy.lease_ticks
-  expect_to_settle_well(scenario)
+  scenario = each(contested_scenario(seed), with_urgent_classes(random_scenario(seed)))
+  expect_to_settle_well(with_reliable_network(scenario, keeps_cuts: true))
 }
 
 test "traffic settles when a rival takes room from a site with several regions" (seed: Int) {
@@ -901,9 +885,8 @@ test "other sites never make a steady site refuse more of its urgent requests" (
 
 // The same guests' requests once went up and down in turn, so that the room never came free.
 test "room changes hands even if stale requests keep asking for it back" {
-  var scenario = contested_scenario(each(1092, 15278))
-  scenario.policy.lease_ticks = with_reliable_network(scenario).policy.lease_ticks
-  expect_to_settle_well(scenario)
+  scenario = contested_scenario(each(1092, 15278))
+  expect_to_settle_well(with_reliable_network(scenario, keeps_cuts: true))
 }
 
 test "apart from what stays at a contested host, the least sensitive traffic is away" {
