@@ -133,7 +133,7 @@ test "a busy host cuts ordinary traffic evenly, and only then urgent traffic" {
     == [[40, 60, 20], [10, 50, 20], [0, 40, 20], [0, 15, 15]]
 }
 
-test "so does one that's closing" {
+test "a closing host cuts ordinary traffic evenly, and only then urgent traffic" {
   var lender = Lender.new(3)
   _ = lender.urgent_round(0, 120, [40, 60, 20], [0, 40, 20])
   expect lender.may_keep(80, 1) == [10, 50, 20]
@@ -193,7 +193,7 @@ test "nobody is cut for room that's about to come free" {
   expect amounts_of(offers) == [30, 0, 0] and offers[1].available == 5
 }
 
-test "the cut ends if the need is over before the room has changed hands" {
+test "a cut for urgent traffic ends if the need is over before the room has changed hands" {
   var lender = Lender.new(2)
   _ = lender.taking_round(0, 40, [40, 0])
   _ = lender.taking_round(1, 40, [40, 30])

@@ -235,7 +235,7 @@ pub fn host_closes() -> Sketch {
   }
 }
 
-test "room that's spare again is lent again" with scenarios {
+test "room that's spare again at a busy host is lent again" with scenarios {
   output = """
     region  class  demand   east   west    hub  refused
     e       video  12,000  8,000      -  2,900    1,100
@@ -273,7 +273,7 @@ test "traffic with nowhere else to go stays until its host closes" with scenario
   expect_output(only_host_closes(), output)
 }
 
-test "it stays just as long at a host that gives no notice" with scenarios {
+test "traffic stays until its host closes, even if the host gives no notice" with scenarios {
   output = """
     region  class  demand   oslo   rome  refused
     north   video   6,300  4,500  1,420      380
@@ -423,7 +423,7 @@ test "a lease gets a warning only under three times the delay, defaults included
   })
 }
 
-test "the last line totals the urgent classes" with scenarios {
+test "the output's last line totals the urgent classes" with scenarios {
   output = """
     region  class  demand   west  refused
     w       api     1,200  1,000      200
@@ -526,7 +526,8 @@ test "a busy host takes back ordinary traffic's room before urgent traffic's" wi
   expect_output(sketch, output)
 }
 
-test "urgent traffic takes the nearby room, and the downloads go farther" with scenarios {
+test "urgent traffic takes a nearby host's room, and the downloads there go farther"
+    with scenarios {
   output = """
     region  class  demand   east   west    hub  far  refused
     e       bulk    5,600  4,000      -    950  470      180

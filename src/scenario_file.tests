@@ -45,7 +45,7 @@ test "a change at tick 0 replaces the starting amount" {
   expect parse(valid.replace(`"at": 3`, `"at": 0`)).sites[0].capacity.at(0) == 50
 }
 
-test "names have to exist" {
+test "the sites and classes that a scenario names have to exist" {
   expect complaint(`"home": "oslo"`, `"home": "bern"`) == "region north names an unknown site: bern"
   expect complaint(`"rome": 40`, `"bern": 40`) == "region north names an unknown site: bern"
   expect complaint(`"chat": 20`, `"mail": 20`) == "region north names an unknown class: mail"

@@ -403,7 +403,7 @@ fn contested_from_start() -> Sketch {
   }
 }
 
-test "with nothing changing, Madrid's api calls stay in Paris, though London refuses its own" {
+test "with nothing changing, urgent traffic keeps its room, though a rival refuses its own" {
   ticks = run(contested_from_start().scenario()).map(tallies => tallies.map(tally => tally.served))
   expect ticks[40..].all(served => served == ticks[40])
   expect ticks[40][1][2] >= 245
@@ -430,7 +430,7 @@ fn room_taken() -> Sketch {
   }
 }
 
-test "when London takes its room, Madrid refuses no urgent request, and its video leaves first" {
+test "a site whose room is taken refuses no urgent request, and its video leaves first" {
   ticks = run(room_taken().scenario()).map(tallies => tallies.filter(tally => tally.flow.home == 2))
   for tallies in ticks[10..] {
     expect tallies.all(tally => not tally.flow.is_urgent or tally.refused == 0)
@@ -472,7 +472,7 @@ test "downloads stay until a limit falls, if chat couldn't get their room in tim
   expect refused_before_fall(each(700, 900), each(false, true)).all(refused => refused == [100, 0])
 }
 
-test "they still make way for chat if it can" {
+test "downloads make way before a limit falls, if chat can get their room in time" {
   expect refused_before_fall(300, each(false, true))
     == [[100, 100], [100, 200], [0, 300], [0, 300], [0, 300], [0, 300]]
   expect refused_before_fall(600, each(false, true))[5] == [0, 600]
@@ -647,7 +647,9 @@ test "while nothing changes, no host draws traffic in and sends it back repeated
   expect_few_bounces(each(random_scenario(seed), busy_host_scenario(seed)), 1)
 }
 
-test "nor does one whose room is being taken" (seed: Int) {
+test "a host whose room is being taken doesn't keep drawing traffic in and sending it back" (
+  seed: Int,
+) {
   // Room that's lent and then taken can cause a second.
   expect_few_bounces(Scenario { ..contested_scenario(seed), ticks: last_change + 60 }, 2)
 }
@@ -938,7 +940,7 @@ test "a host with a steady guest limit doesn't draw traffic in and send it back"
   expect_few_bounces(with_guest_limits(each(random_scenario(seed), busy_host_scenario(seed))), 1)
 }
 
-test "nor does one whose limited room is being taken" (seed: Int) {
+test "a host with a guest limit doesn't bounce traffic while its room is being taken" (seed: Int) {
   scenario = with_guest_limits(contested_scenario(seed))
   expect_few_bounces(Scenario { ..scenario, ticks: last_change + 60 }, 2)
 }
@@ -1043,7 +1045,9 @@ test "a site's moves get no more refused than standing still, whatever is closin
   expect_moves_to_refuse_nobody(each(scenario, with_urgent_classes(scenario)))
 }
 
-test "nor when every host's limit is about to fall, and the site's demand changes" (seed: Int) {
+test "a site's moves get no more refused than standing still, as all its hosts' limits fall" (
+  seed: Int,
+) {
   var scenario = with_late_change(patchy_scenario(seed))
   limit = each(100, 300)
   for edit site in scenario.sites {

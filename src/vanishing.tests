@@ -14,7 +14,7 @@ fn at_closing_host(demand: Size, hosts: List<SiteId>, routed: Size) -> Traffic {
   Traffic { demand, hosts, routed: [0, 0, routed, 0] }
 }
 
-test "the least sensitive traffic stays, and the rest goes home or to an open host" {
+test "the least sensitive traffic stays at a closing host, and the rest goes home or elsewhere" {
   traffic = [at_closing_host(100, [2, 1], 30), at_closing_host(40, [2, 1], 30)]
   expect plan(traffic, room_with(100, 0, [99, 0])) == [[0, 0, 10, 0], [0, 0, 30, 0]]
 
@@ -24,12 +24,12 @@ test "the least sensitive traffic stays, and the rest goes home or to an open ho
   expect plan(later, room_with(100, 25, [99, 0])) == [[0, 0, 0, 0], [0, 25, 15, 0]]
 }
 
-test "at a busy host, sensitive traffic stays if it would be refused at home" {
+test "at a busy closing host, sensitive traffic stays if it would be refused at home" {
   traffic = [at_closing_host(115, [2], 20), at_closing_host(20, [2], 20)]
   expect plan(traffic, room_with(100, 0, [20, 0])) == [[0, 0, 15, 0], [0, 0, 5, 0]]
 }
 
-test "sensitive traffic stays sooner than push the rest out of an open host" {
+test "sensitive traffic stays at a closing host sooner than push the rest out of an open one" {
   traffic = [
     at_closing_host(140, [2, 1], 40),
     Traffic { demand: 40, hosts: [2, 1], routed: [0, 40, 0, 0] },
@@ -94,7 +94,7 @@ fn best_staying(drawn: [Drawn; 3], room: Room) -> List<Int> {
   }) else panic("nothing has to stay")
 }
 
-test "what stays is the best of all the ways to leave traffic where it is" (
+test "what stays at closing hosts is the best of all the ways to leave traffic where it is" (
   drawn: [Drawn; 3],
   capacity: Small,
   open: Small,
@@ -131,7 +131,7 @@ test "before a limit falls, what fits at home leaves, and the least sensitive tr
   expect planned_before_limit([(105, 25)], 99) == [10]
 }
 
-test "if that host is busy too, the most sensitive traffic gets the room that's left" {
+test "at a busy host whose limit is about to fall, the most sensitive traffic stays" {
   expect planned_before_limit([(130, 30), (20, 20)], 35) == [30, 5]
   expect planned_before_limit([(130, 30), (20, 20)], 10) == [10, 0]
 }
