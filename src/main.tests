@@ -1,12 +1,12 @@
-// These tests run the real main on a simulated machine.
+// These tests run the real main on a simulated machine. They're about the command itself, and those
+// of the sites' rules are in rules/.
 import server/scenarios { CommandResult, run_command, start_command }
 import ./random_scenarios { random_scenario }
+import ./rules/setups { surge }
 import ./sketch {
   Sketch, api_and_bulk, api_video_and_bulk, chat_and_bulk, policy_with, region, site,
 }
 import ./tally { Tally }
-
-const surge: [u8] = embed "../examples/surge.json"
 
 fn with_tool(scene: fn()) {
   scenarios.run(main, autostart: false, () => {

@@ -1,50 +1,31 @@
+// How the tests in rules/ run a simulation and watch it from outside. They work from the scenario's
+// own numbers, and not from what the sites make of them.
 import ./helpers { schedule }
 import ./main { home_closes, host_closes, limit_falls }
 import ./policy { Policy }
 import ./random_scenarios {
-  with_closures_ahead, with_late_change, patchy_scenario, with_rival, busy_host_scenario,
-  closing_hosts_scenario, last_change, random_scenario, restless_guest_scenario, contested_scenario,
-  with_guest_limits, with_reliable_network, with_urgent_classes,
+  busy_host_scenario, closing_hosts_scenario, contested_scenario, last_change, patchy_scenario,
+  random_scenario, with_closures_ahead, with_guest_limits, with_late_change, with_reliable_network,
+  with_rival, with_urgent_classes,
 }
 import ./route { Route }
-import ./scenario { Change, Cut, Faults, Flow, Period, Schedule, no_limit }
+import ./rules/setups { api_at_rome, busy_neighbor, quick_busy_neighbor, rome_closes, surge }
+import ./scenario { Change, Cut, Flow, Period, Schedule, no_limit }
 import ./scenario_file
-import ./sketch { Sketch, api_and_bulk, chat_and_bulk, policy_with, region, site }
+import ./sketch { Sketch, chat_and_bulk, policy_with, region, site }
 
-const surge: [u8] = embed "../examples/surge.json"
 const shared_neighbor: [u8] = embed "../examples/shared-neighbor.json"
-const busy_neighbor: [u8] = embed "../examples/busy-neighbor.json"
 const failed_neighbor: [u8] = embed "../examples/failed-neighbor.json"
 const guest_limit: [u8] = embed "../examples/guest-limit.json"
 const maintenance: [u8] = embed "../examples/maintenance.json"
 
 // Returns every tick's tallies.
-fn run(scenario: Scenario) -> List<List<Tally>> {
+pub fn run(scenario: Scenario) -> List<List<Tally>> {
   var simulation = Simulation.new(scenario)
   List.filled_by(scenario.ticks, _ => simulation.advance())
 }
 
-fn sent_away(tally: Tally) -> Int { tally.served.sum() - tally.served[tally.flow.home] }
-
-test "a surge moves downloads and then video, and both come home gradually" {
-  ticks = run(scenario_file.parse(surge))
-  away = ticks.map(tallies => tallies[..3].map(sent_away))
-
-  // The surge starts at 20, and a request and its answer take a tick each.
-  expect away[21..27]
-    == [[0, 0, 0], [0, 0, 100], [0, 0, 200], [0, 100, 200], [0, 150, 200], [0, 150, 200]]
-
-  // Paris has 200 to spare, and video can't reach New York, so most downloads go there.
-  expect ticks[59][..3].map(tally => tally.served) == [[300, 0, 0], [600, 150, 0], [0, 50, 150]]
-
-  // The surge ends at 60.
-  expect away[69..72] == [[0, 150, 200], [0, 125, 200], [0, 100, 200]]
-  expect away[82..84] == [[0, 0, 25], [0, 0, 0]]
-
-  // Requests are refused only until enough has moved.
-  refused = ticks.map(tallies => tallies.sum(tally => tally.refused))
-  expect refused[20..24] == [250, 250, 150, 50] and refused.sum() == 700
-}
+pub fn sent_away(tally: Tally) -> Int { tally.served.sum() - tally.served[tally.flow.home] }
 
 test "two sites that overload at once share their neighbor, and don't swamp it" {
   ticks = run(scenario_file.parse(shared_neighbor))
@@ -71,21 +52,6 @@ test "a neighbor that gets busy isn't swamped once its earlier promises have run
   }
 }
 
-// The busy neighbor, with no faults, no wait for calm, and steps that move everything at once.
-fn quick_busy_neighbor() -> Scenario {
-  var scenario = scenario_file.parse(busy_neighbor)
-  scenario.faults = Faults {}
-  scenario.policy = Policy {
-    step: 50,
-    return_step: 50,
-    calm_ticks: 0,
-    lease_ticks: 20,
-    target_percent: 100,
-  }
-
-  scenario
-}
-
 test "guests who are given room back after their host's spike stay in it" {
   var scenario = quick_busy_neighbor()
   scenario.demands[2].requests = schedule([(30, 80), (31, 20)])
@@ -100,30 +66,6 @@ test "a guest whose demand dips for a tick at a busy host gets its room back for
   away = run(scenario).map(tallies => tallies[..2].map(sent_away))
   expect away[31..].all(amounts => amounts[0] == 25)
   expect away[38..].all(amounts => amounts[1] == 25)
-}
-
-test "a bad network delays the spill, but it settles with nothing refused" {
-  var scenario = scenario_file.parse(surge)
-  seed = each(0..20)
-  scenario.faults = Faults { seed, loss_percent: 20, repeat_percent: 20, max_delay_ticks: 3 }
-  ticks = run(scenario)
-  for tallies in ticks[40..60] {
-    expect tallies.map(sent_away) == [0, 150, 200, 0, 0, 0, 0, 0, 0]
-    expect tallies.all(tally => tally.refused == 0)
-  }
-
-  expect ticks[99].all(tally => sent_away(tally) == 0)
-}
-
-test "a site that's cut off keeps its room until the promises run out, and regains it afterward" {
-  var scenario = scenario_file.parse(surge)
-  scenario.faults.cuts = [Cut { sites: [0], during: Period { from: 30, until: 45 } }]
-  away = run(scenario).map(tallies => tallies.sum(sent_away))
-
-  // The last promise to get through is sent at 29, and lasts for 8 ticks.
-  expect away[30..37].all(amount => amount == 350)
-  expect away[37..49].all(amount => amount == 0)
-  expect away[49..53] == [100, 200, 300, 350]
 }
 
 test "a site empties before its maintenance, and its guests find another host" {
@@ -185,28 +127,6 @@ test "short dips in demand don't bounce traffic when its host is full" {
   expect ticks[28..].all(tallies => tallies[1].refused == 0)
 }
 
-// Oslo is 40 over its capacity, and its bulk can go only to Rome, which closes at 40. Its chat can
-// go only to Bern. Rome has no visitors of its own.
-fn rome_closes() -> Scenario {
-  var scenario = Sketch {
-    ticks: 41,
-    classes: chat_and_bulk,
-    sites: [
-      site("oslo", 100),
-      site("rome", 100, `"maintenance": [{"from": 40, "until": 50}]`),
-      site("bern", 100),
-    ],
-    regions: [
-      region("east", [("oslo", 5), ("bern", 20)], `"chat": 100`),
-      region("west", [("oslo", 5), ("rome", 20)], `"bulk": 40`),
-      region("south", [("rome", 5)], `"chat": 1`),
-    ],
-  }.scenario()
-
-  scenario.demands[2].requests = schedule([])
-  scenario
-}
-
 test "traffic leaves a closing host for home only once other traffic has made room there" {
   ticks = run(rome_closes())
   away = ticks.map(tallies => tallies[..2].map(sent_away))
@@ -253,25 +173,6 @@ test "a failed site's api calls take over from a neighbor's downloads, which go 
   expect ticks[38..41].map(tallies => tallies[4].served[1]) == [0, 100, 200]
   expect ticks[13..].all(tallies => tallies[1].refused == 0)
   expect ticks[40..].all(tallies => tallies.all(tally => tally.refused == 0))
-}
-
-// East's downloads fill Hub from the start. From 10, West's api is 30 over its capacity, and goes
-// to Rome, which is closed from 50.
-fn api_at_rome() -> Scenario {
-  Sketch {
-    ticks: 60,
-    classes: api_and_bulk,
-    sites: [
-      site("east", 100),
-      site("west", 100),
-      site("hub", 40),
-      site("rome", 30, `"maintenance": [{"from": 50, "until": 60}]`),
-    ],
-    regions: [
-      region("e", [("east", 5), ("hub", 10)], `"bulk": 140`),
-      region("w", [("west", 5), ("hub", 10), ("rome", 20)], "", [(10, `"api": 130, "bulk": 50`)]),
-    ],
-  }.scenario()
 }
 
 test "urgent traffic at a closing host takes room in time, and its site's downloads get none" {
@@ -506,115 +407,35 @@ test "before a limit falls, no more comes home than fits there" {
   expect ticks[16..].all(tallies => tallies.all(tally => tally.refused == 0))
 }
 
-// The tests below watch random scenarios from outside, and work from the scenario's own numbers.
+pub fn routes_of(simulation: Simulation) -> List<Route> {
+  simulation.sites.flat_map(each => each.router.routes)
+}
 
-fn Simulation.routes(self) -> List<Route> { @sites.flat_map(site => site.router.routes) }
+// The positions of a site's flows in the scenario's demands, in the order of its routes.
+pub fn own_flows(simulation: Simulation, id: SiteId) -> List<Size> { simulation.flows_at[id] }
 
-fn is_near_enough(flow: Flow, site: SiteId) -> Bool {
+// What the next tick's tallies would be if no traffic moved in it.
+pub fn unmoved_tallies(simulation: Simulation) -> List<Tally> {
+  now = simulation.now
+  var tallies = List.filled_by(simulation.totals.size, index => simulation.dispatch(index, now))
+  capacities = simulation.scenario.sites.map(each => each.capacity_at(now))
+  admission.admit_everywhere(edit tallies, capacities)
+  tallies
+}
+
+pub fn is_near_enough(flow: Flow, site: SiteId) -> Bool {
   flow.delays_ms[site] is some(delay) and delay <= flow.limit_ms
 }
 
-fn true_capacity(scenario: Scenario, id: SiteId, now: Tick) -> Int {
+pub fn true_capacity(scenario: Scenario, id: SiteId, now: Tick) -> Int {
   site = scenario.sites[id]
   if site.maintenance.any(period => period.has(now)) { 0 } else { site.capacity.at(now) }
 }
 
 // How far the site's own demand is below its target. It's negative if the site is overloaded.
-fn true_spare(scenario: Scenario, id: SiteId, now: Tick) -> Int {
+pub fn true_spare(scenario: Scenario, id: SiteId, now: Tick) -> Int {
   own = scenario.demands.sum(each => if each.flow.home == id { each.requests.at(now) } else { 0 })
   true_capacity(scenario, id, now) * scenario.policy.target_percent / 100 - own
-}
-
-test "whatever happens, each request is served within its limits or refused" (seed: Int) {
-  scenario = random_scenario(seed)
-  var simulation = Simulation.new(scenario), demand_so_far = 0
-  for now in 0..scenario.ticks {
-    tallies = simulation.advance()
-    for index, tally in tallies {
-      expect tally.served.sum() + tally.refused == scenario.demands[index].requests.at(now)
-      demand_so_far += scenario.demands[index].requests.at(now)
-      for site, amount in tally.served {
-        expect amount == 0 or is_near_enough(scenario.demands[index].flow.value, site)
-      }
-    }
-
-    for site in 0..scenario.sites.size {
-      expect tallies.sum(tally => tally.served[site]) <= true_capacity(scenario, site, now)
-    }
-  }
-
-  expect simulation.totals.sum(tally => tally.served.sum() + tally.refused) == demand_so_far
-}
-
-test "whatever happens, a host is sent no more than it had spare, and passes nothing on" (
-  seed: Int,
-) {
-  scenario = each(random_scenario(seed), contested_scenario(seed))
-  var simulation = Simulation.new(scenario)
-  for now in 0..scenario.ticks {
-    tallies = simulation.advance()
-    routes = simulation.routes()
-    for host in 0..scenario.sites.size {
-      var most_spare = 0
-      for then in max(now - scenario.policy.lease_ticks + 1, 0)..now {
-        most_spare = max(most_spare, true_spare(scenario, host, then))
-      }
-
-      guests = routes.sum(route => route.routed[host])
-      expect guests <= most_spare
-      expect guests == 0 or not scenario.sites[host].maintenance.any(period => period.has(now))
-
-      // Everything that a host serves for others came straight from its home, into promised room.
-      for guest, site in simulation.sites {
-        if guest == host { continue }
-        sent = site.router.routes.sum(route => route.routed[host])
-        expect sent <= simulation.sites[host].lender.promised[guest].room_at(now)
-        expect tallies.filter(tally => tally.flow.home == guest).sum(tally => tally.served[host])
-          <= sent
-      }
-    }
-  }
-}
-
-test "whatever happens, the promises for any tick fit in what was spare when they were made" (
-  seed: Int,
-) {
-  scenario = each(
-    random_scenario(seed),
-    busy_host_scenario(seed),
-    closing_hosts_scenario(seed),
-    contested_scenario(seed),
-  )
-  lease = scenario.policy.lease_ticks
-  var simulation = Simulation.new(scenario)
-  var spare = List.filled(scenario.sites.size, List<Int>())
-  for now in 0..scenario.ticks {
-    _ = simulation.advance()
-    for host, site in simulation.sites {
-      spare[host].push(max(true_spare(scenario, host, now), 0))
-      for later in now..=now + lease {
-        most_spare = spare[host].last_items(now + lease - later).max() else 0
-        expect site.lender.promised.sum(guest => guest.room_at(later)) <= most_spare
-      }
-    }
-  }
-}
-
-test "whatever happens, a site moves at most one step to hosts in a tick" (seed: Int) {
-  scenario = each(random_scenario(seed), contested_scenario(seed))
-  var simulation = Simulation.new(scenario)
-  for _ in 0..scenario.ticks {
-    before = simulation.routes()
-    _ = simulation.advance()
-    var moved = List.filled(scenario.sites.size, 0)
-    for index, route in simulation.routes() {
-      for host, amount in route.routed {
-        moved[route.flow.home] += max(amount - before[index].routed[host], 0)
-      }
-    }
-
-    expect moved.all(amount => amount <= scenario.policy.step)
-  }
 }
 
 // How many times the amounts rise and then fall.
@@ -663,34 +484,7 @@ test "a site's downloads don't keep moving into its urgent traffic's room, to ha
   expect_few_bounces(Scenario { ..contested_scenario(seed), ticks: last_change + 60 }, 1)
 }
 
-test "traffic comes home slowly and after a calm, unless more sensitive traffic needs its room" (
-  seed: Int,
-) {
-  scenario = restless_guest_scenario(seed)
-  var simulation = Simulation.new(scenario), last_left = Map<Size, Tick>()
-  for now in 0..scenario.ticks {
-    before = simulation.sites[0].router.routes
-    tallies = simulation.advance()
-
-    // The flows are in order of class, so `more_sensitive` is what the earlier ones had at home.
-    var more_sensitive = 0, returned_by_choice = 0
-    for flow, index in simulation.flows_at[0] {
-      was_away = min(before[flow].away(), tallies[index].demand)
-      returned = was_away - sent_away(tallies[index])
-      if returned < 0 { last_left[flow] = now }
-      if returned > 0 and more_sensitive <= true_capacity(scenario, 0, now) {
-        returned_by_choice += returned
-        expect last_left.get(flow) is some(left) and now - left > scenario.policy.calm_ticks
-      }
-
-      more_sensitive += tallies[index].demand - was_away
-    }
-
-    expect returned_by_choice <= scenario.policy.return_step
-  }
-}
-
-fn is_closing(scenario: Scenario, id: SiteId, now: Tick) -> Bool {
+pub fn is_closing(scenario: Scenario, id: SiteId, now: Tick) -> Bool {
   warning = max(scenario.policy.notice_ticks, scenario.policy.lease_ticks - 1)
   scenario.sites[id].maintenance.any(period => period.from - warning <= now < period.from)
 }
@@ -724,12 +518,12 @@ fn expect_no_needless_refusals(scenario: Scenario) {
       })
 
       var refused_at_home = 0
-      for flow, index in simulation.flows_at[guest] {
+      for flow, index in own_flows(simulation, guest) {
         sent = site.router.routes[flow].dispatch(tallies[index].demand)
         refused_at_home += sent.served[guest] - tallies[index].served[guest]
       }
 
-      for flow, index in simulation.flows_at[guest] {
+      for flow, index in own_flows(simulation, guest) {
         // What left those hosts, less what other hosts took in, has come home.
         var came_home = 0
         was_sent = before[flow].dispatch(tallies[index].demand).served
@@ -767,9 +561,9 @@ test "whatever happens, no traffic moves to a host that's known to be closing" (
 
   var simulation = Simulation.new(scenario)
   for now in 0..scenario.ticks {
-    before = simulation.routes()
+    before = routes_of(simulation)
     _ = simulation.advance()
-    for index, route in simulation.routes() {
+    for index, route in routes_of(simulation) {
       for host, amount in route.routed {
         is_known = is_closing(scenario, host, max(now - lag, 0)) and is_closing(scenario, host, now)
         expect not is_known or amount <= before[index].routed[host]
@@ -921,7 +715,7 @@ test "whatever happens, a host keeps to its guest limit, and breaks no promise t
   var simulation = Simulation.new(scenario)
   for now in 0..scenario.ticks {
     tallies = simulation.advance()
-    routes = simulation.routes()
+    routes = routes_of(simulation)
     for host, site in scenario.sites {
       served = tallies.filter(tally => tally.flow.home != host).sum(tally => tally.served[host])
       promised = simulation.sites[host].lender.committed(now)
@@ -983,14 +777,14 @@ test "nothing leaves an idle closing host to be refused, while guest limits chan
 // A tick's tallies, and what they'd have been if nothing had moved in it.
 data Outcome { moved: List<Tally>, unmoved: List<Tally>, has_promise_run_out: Bool }
 
-fn Simulation.next_outcome(edit self) -> Outcome {
-  var unmoved = List.filled_by(@totals.size, index => @dispatch(index, @now))
-  admission.admit_everywhere(edit unmoved, @scenario.sites.map(site => site.capacity_at(@now)))
-  has_promise_run_out = @sites.any(host => {
-    @routes().sum(route => route.routed[host.id]) > host.lender.committed(@now)
+fn next_outcome(edit simulation: Simulation) -> Outcome {
+  unmoved = unmoved_tallies(simulation)
+  routes = routes_of(simulation)
+  has_promise_run_out = simulation.sites.any(host => {
+    routes.sum(route => route.routed[host.id]) > host.lender.committed(simulation.now)
   })
 
-  Outcome { moved: @advance(), unmoved, has_promise_run_out }
+  Outcome { moved: simulation.advance(), unmoved, has_promise_run_out }
 }
 
 // How many more the moves got refused, of a class together with the more sensitive ones.
@@ -1018,7 +812,7 @@ fn Outcome.wastes_room(self) -> Bool {
 // Only site 0 has visitors, so its hosts never need their room back.
 fn expect_moves_to_refuse_nobody(scenario: Scenario) {
   var simulation = Simulation.new(scenario)
-  outcomes = List.filled_by(scenario.ticks, _ => simulation.next_outcome())
+  outcomes = List.filled_by(scenario.ticks, _ => next_outcome(edit simulation))
   is_falling = scenario.sites.any(site => site.guest_limit.at(scenario.ticks) < no_limit)
   for now, outcome in outcomes {
     if outcome.has_promise_run_out { continue }
