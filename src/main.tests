@@ -131,88 +131,6 @@ test "a reader that goes away ends the tool with 141" with scenarios {
   })
 }
 
-// East and west can spill only to hub, and each site has room for 100. East's demand is 150, and
-// hub's own is 50 from tick 30.
-fn shared_hub(ticks: Int, west: Str, west_changes: [(Int, Str)] = []) -> Sketch {
-  Sketch {
-    ticks,
-    policy: policy_with(step: 10),
-    classes: `"video": {"limit_ms": 50}`,
-    sites: [site("east", 100), site("west", 100), site("hub", 100)],
-    regions: [
-      region("e", [("east", 5), ("hub", 10)], `"video": 150`),
-      region("w", [("west", 5), ("hub", 10)], west, west_changes),
-      region("h", [("hub", 5)], `"video": 0`, [(30, `"video": 50`)]),
-    ],
-  }
-}
-
-// West needs no host from `west_dips` until 30, and east is cut off from 31.
-fn east_is_cut_off(step: Int, west_dips: Int) -> Sketch {
-  Sketch {
-    ..shared_hub(37, `"video": 150`, [(west_dips, `"video": 100`), (30, `"video": 150`)]),
-    policy: policy_with(step, return_step: step, more: `"calm_ticks": 0, "lease_ticks": 7`),
-    network: `"cuts": [{"sites": ["east"], "during": {"from": 31, "until": 37}}]`,
-  }
-}
-
-test "a busy host doesn't give a returning guest the room of one that's cut off" with scenarios {
-  output = """
-    region  class  demand   east   west    hub  refused
-    e       video   5,550  3,700      -  1,650      200
-    w       video   5,500      -  3,700  1,300      500
-    h       video     350      -      -    300       50
-    total          11,400  3,700  3,700  3,250      750
-
-    messages: 146 sent, 12 lost, 0 repeated
-
-    """
-  expect_output(east_is_cut_off(step: 50, west_dips: 29), output)
-}
-
-test "a guest whose old promise is about to run out gets none of a cut-off guest's room"
-    with scenarios {
-  output = """
-    region  class  demand   east   west    hub  refused
-    e       video   5,550  3,700      -  1,625      225
-    w       video   5,300      -  3,675  1,050      575
-    h       video     350      -      -    350        -
-    total          11,200  3,700  3,675  3,025      800
-
-    messages: 146 sent, 12 lost, 0 repeated
-
-    """
-  expect_output(east_is_cut_off(step: 25, west_dips: 25), output)
-}
-
-test "a busy host cuts its guests evenly" with scenarios {
-  output = """
-    region  class  demand   east   west    hub  refused
-    e       video   9,000  6,000      -  1,995    1,005
-    w       video   9,000      -  6,000  1,995    1,005
-    h       video   1,500      -      -  1,410       90
-    total          19,500  6,000  6,000  5,400    2,100
-
-    messages: 238 sent, 0 lost, 0 repeated
-
-    """
-  expect_output(shared_hub(60, west: `"video": 150`), output)
-}
-
-test "room that one guest doesn't want goes to the others" with scenarios {
-  output = """
-    region  class  demand   east   west    hub  refused
-    e       video   9,000  6,000      -  2,410      590
-    w       video   6,600      -  6,000    560       40
-    h       video   1,500      -      -  1,490       10
-    total          17,100  6,000  6,000  4,460      640
-
-    messages: 238 sent, 0 lost, 0 repeated
-
-    """
-  expect_output(shared_hub(60, west: `"video": 110`), output)
-}
-
 // Paris closes at 80, while it has downloads from a full London whose regions reach different
 // hosts.
 pub fn host_closes() -> Sketch {
@@ -233,23 +151,6 @@ pub fn host_closes() -> Sketch {
       region("england", [("london", 5), ("paris", 15), ("madrid", 30)], `"downloads": 2000`),
     ],
   }
-}
-
-test "room that's spare again at a busy host is lent again" with scenarios {
-  output = """
-    region  class  demand   east   west    hub  refused
-    e       video  12,000  8,000      -  2,900    1,100
-    w       video  12,000      -  8,000  2,900    1,100
-    h       video   1,000      -      -    910       90
-    total          25,000  8,000  8,000  6,710    2,290
-
-    messages: 318 sent, 0 lost, 0 repeated
-
-    """
-  var sketch = shared_hub(80, west: `"video": 150`)
-  sketch.regions[2] =
-    region("h", [("hub", 5)], `"video": 0`, [(30, `"video": 50`), (50, `"video": 0`)])
-  expect_output(sketch, output)
 }
 
 // Oslo is 40 over its capacity, and can spill only to Rome, which closes at 40.

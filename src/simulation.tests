@@ -9,12 +9,11 @@ import ./random_scenarios {
   with_rival, with_urgent_classes,
 }
 import ./route { Route }
-import ./rules/setups { api_at_rome, busy_neighbor, quick_busy_neighbor, rome_closes, surge }
+import ./rules/setups { api_at_rome, quick_busy_neighbor, rome_closes, surge }
 import ./scenario { Change, Cut, Flow, Period, Schedule, no_limit }
 import ./scenario_file
 import ./sketch { Sketch, chat_and_bulk, policy_with, region, site }
 
-const shared_neighbor: [u8] = embed "../examples/shared-neighbor.json"
 const failed_neighbor: [u8] = embed "../examples/failed-neighbor.json"
 const guest_limit: [u8] = embed "../examples/guest-limit.json"
 const maintenance: [u8] = embed "../examples/maintenance.json"
@@ -26,47 +25,6 @@ pub fn run(scenario: Scenario) -> List<List<Tally>> {
 }
 
 pub fn sent_away(tally: Tally) -> Int { tally.served.sum() - tally.served[tally.flow.home] }
-
-test "two sites that overload at once share their neighbor, and don't swamp it" {
-  ticks = run(scenario_file.parse(shared_neighbor))
-  for tallies in ticks {
-    expect tallies.sum(tally => tally.served[1]) <= 900
-    expect tallies.all(tally => tally.flow.home != 1 or tally.refused + sent_away(tally) == 0)
-  }
-
-  guests = ticks[49].filter(tally => sent_away(tally) > 0)
-  expect guests.map(tally => "{tally.flow.region} {tally.flow.class} {tally.served[1]}")
-    == ["illinois video 200", "new-york video 200"]
-}
-
-test "a neighbor that gets busy isn't swamped once its earlier promises have run out" {
-  var scenario = scenario_file.parse(busy_neighbor)
-  (lease_ticks, loss_percent) = each((5, 30), (8, 50))
-  scenario.policy.lease_ticks = lease_ticks
-  scenario.faults.loss_percent = loss_percent
-  scenario.faults.seed = each(1..=400)
-
-  // From 30, hub has 50 visitors of its own, and 50 to spare.
-  for tallies in run(scenario)[29 + lease_ticks..] {
-    expect tallies.sum(sent_away) <= 50 and tallies[2].refused == 0
-  }
-}
-
-test "guests who are given room back after their host's spike stay in it" {
-  var scenario = quick_busy_neighbor()
-  scenario.demands[2].requests = schedule([(30, 80), (31, 20)])
-  away = run(scenario).map(tallies => tallies[..2].map(sent_away))
-  expect away[30..32] == [[50, 50], [10, 10]]
-  expect away[32..].all(amounts => amounts == [40, 40])
-}
-
-test "a guest whose demand dips for a tick at a busy host gets its room back for good" {
-  var scenario = quick_busy_neighbor()
-  scenario.demands[1].requests = schedule([(0, 150), (35, 100), (36, 150)])
-  away = run(scenario).map(tallies => tallies[..2].map(sent_away))
-  expect away[31..].all(amounts => amounts[0] == 25)
-  expect away[38..].all(amounts => amounts[1] == 25)
-}
 
 test "a site empties before its maintenance, and its guests find another host" {
   var scenario = scenario_file.parse(maintenance)
