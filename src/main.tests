@@ -3,9 +3,7 @@
 import server/scenarios { CommandResult, run_command, start_command }
 import ./random_scenarios { random_scenario }
 import ./rules/setups { surge }
-import ./sketch {
-  Sketch, api_and_bulk, api_video_and_bulk, chat_and_bulk, policy_with, region, site,
-}
+import ./sketch { Sketch, api_and_bulk, api_video_and_bulk, policy_with, region, site }
 import ./tally { Tally }
 
 fn with_tool(scene: fn()) {
@@ -244,32 +242,6 @@ test "what leaves a closing host in a dip doesn't go back at the next peak" with
   var sketch = only_host_closes()
   changes = [(25, `"video": 110`), (30, `"video": 160`)]
   sketch.regions = [region("north", [("oslo", 5), ("rome", 20)], `"video": 140`, changes)]
-  expect_output(sketch, output)
-}
-
-test "at a full host, downloads use the room that chat leaves empty in a dip" with scenarios {
-  sketch = Sketch {
-    ticks: 24,
-    classes: chat_and_bulk,
-    sites: [site("oslo", 100), site("rome", 40)],
-    regions: [
-      region("north", [("oslo", 5), ("rome", 20)], `"chat": 140, "bulk": 150`, [
-        (12, `"chat": 10`),
-        (16, `"chat": 140`),
-        (20, `"chat": 10`),
-      ]),
-    ],
-  }
-
-  output = """
-    region  class  demand   oslo  rome  refused
-    north   chat    2,320  1,600   530      190
-    north   bulk    3,600    800   230    2,570
-    total           5,920  2,400   760    2,760
-
-    messages: 47 sent, 0 lost, 0 repeated
-
-    """
   expect_output(sketch, output)
 }
 

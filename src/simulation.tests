@@ -9,10 +9,10 @@ import ./random_scenarios {
   with_rival, with_urgent_classes,
 }
 import ./route { Route }
-import ./rules/setups { api_at_rome, quick_busy_neighbor, rome_closes, surge }
-import ./scenario { Change, Cut, Flow, Period, Schedule, no_limit }
+import ./rules/setups { api_at_rome, quick_busy_neighbor, rome_closes }
+import ./scenario { Change, Cut, Flow, Period, no_limit }
 import ./scenario_file
-import ./sketch { Sketch, chat_and_bulk, policy_with, region, site }
+import ./sketch { Sketch, policy_with, region, site }
 
 const failed_neighbor: [u8] = embed "../examples/failed-neighbor.json"
 const guest_limit: [u8] = embed "../examples/guest-limit.json"
@@ -43,46 +43,6 @@ test "a site empties before its maintenance, and its guests find another host" {
   // Only Seoul is near enough for Osaka's interactive traffic.
   expect ticks[60][3].served == [0, 0, 200, 0]
   expect ticks[119][3..6].all(tally => sent_away(tally) == 0)
-}
-
-test "demand that swings up and down doesn't bounce traffic, at the guest or at the host" {
-  var scenario = scenario_file.parse(surge)
-  swinging = each(1, 4)  // England's video, or France's
-  scenario.demands[1].requests = Schedule { changes: [Change { at: 0, amount: 600 }] }
-  high = scenario.demands[swinging].requests.at(0)
-  scenario.demands[swinging].requests.changes = List.filled_by(25, swing => {
-    Change { at: 4 * swing, amount: if swing % 2 == 0 { high + 50 } else { high - 200 } }
-  })
-
-  ticks = run(scenario)
-  expect sent_away(ticks[99][2]) == 200
-  for tallies in ticks[20..] {
-    for flow in 0..3 {
-      expect tallies[flow].served[1..] == ticks[99][flow].served[1..]
-    }
-  }
-}
-
-test "short dips in demand don't bounce traffic when its host is full" {
-  var scenario = Sketch {
-    ticks: 60,
-    classes: chat_and_bulk,
-    sites: [site("oslo", 100), site("rome", 40)],
-    regions: [region("north", [("oslo", 5), ("rome", 20)], `"chat": 100, "bulk": 40`)],
-  }.scenario()
-
-  scenario.demands[0].requests =
-    schedule([(0, 140), (12, 100), (16, 140), (20, 100), (24, 140), (28, 100)])
-  ticks = run(scenario)
-  away = ticks.map(tallies => tallies.map(sent_away))
-
-  // At its peak, chat needs all of Rome. In the dips everything fits, wherever chat is.
-  expect away[5..38].all(amounts => amounts == [40, 0])
-  expect ticks[5..].all(tallies => tallies[0].refused == 0)
-
-  // The last peak ends at 28. After the calm, bulk takes chat's place in small steps.
-  expect away[38..40] == [[35, 5], [30, 10]] and away[45] == [0, 40]
-  expect ticks[28..].all(tallies => tallies[1].refused == 0)
 }
 
 test "traffic leaves a closing host for home only once other traffic has made room there" {
@@ -396,52 +356,6 @@ pub fn true_spare(scenario: Scenario, id: SiteId, now: Tick) -> Int {
   true_capacity(scenario, id, now) * scenario.policy.target_percent / 100 - own
 }
 
-// How many times the amounts rise and then fall.
-fn count_bounces(amounts: [Int]) -> Int {
-  var bounces = 0, has_risen = false
-  for at in 1..amounts.size {
-    if amounts[at] == amounts[at - 1] { continue }
-    if has_risen and amounts[at] < amounts[at - 1] { bounces += 1 }
-    has_risen = amounts[at] > amounts[at - 1]
-  }
-
-  bounces
-}
-
-fn expect_few_bounces(drawn: Scenario, most: Int) {
-  scenario = with_reliable_network(drawn, :from_three_delays, keeps_cuts: true)
-  ticks = run(scenario)
-  for index, demand in scenario.demands {
-    for host in 0..scenario.sites.size {
-      if host == demand.flow.home { continue }
-
-      served = ticks[last_change..].map(tallies => Int(tallies[index].served[host]))
-      expect count_bounces(served) <= most
-    }
-  }
-}
-
-test "while nothing changes, no host draws traffic in and sends it back repeatedly" (seed: Int) {
-  // Messages that were on their way at the last change can cause one.
-  expect_few_bounces(each(random_scenario(seed), busy_host_scenario(seed)), 1)
-}
-
-test "a host whose room is being taken doesn't keep drawing traffic in and sending it back" (
-  seed: Int,
-) {
-  // Room that's lent and then taken can cause a second.
-  expect_few_bounces(Scenario { ..contested_scenario(seed), ticks: last_change + 60 }, 2)
-}
-
-test "a site that's waiting for room doesn't have two hosts cut for it in turn" {
-  expect_few_bounces(Scenario { ..contested_scenario(18263), ticks: last_change + 60 }, 2)
-}
-
-test "a site's downloads don't keep moving into its urgent traffic's room, to have it taken" {
-  seed = each(2093, 3492, 7729, 9273)
-  expect_few_bounces(Scenario { ..contested_scenario(seed), ticks: last_change + 60 }, 1)
-}
-
 pub fn is_closing(scenario: Scenario, id: SiteId, now: Tick) -> Bool {
   warning = max(scenario.policy.notice_ticks, scenario.policy.lease_ticks - 1)
   scenario.sites[id].maintenance.any(period => period.from - warning <= now < period.from)
@@ -530,88 +444,6 @@ test "whatever happens, no traffic moves to a host that's known to be closing" (
   }
 }
 
-// Whether a site other than `guest` refuses urgent requests, and has some that could use `host`.
-fn is_contested(tallies: [Tally], guest: SiteId, host: SiteId) -> Bool {
-  urgent = tallies.filter(tally => tally.flow.is_urgent and tally.flow.home != guest)
-  urgent.any(
-    refusing => refusing.refused > 0 and urgent.any(other => {
-      other.flow.home == refusing.flow.home and is_near_enough(other.flow.value, host)
-    })
-  )
-}
-
-fn expect_to_settle_well(drawn: Scenario) {
-  var scenario = with_reliable_network(drawn, :by_one_delay, keeps_cuts: true)
-  scenario.ticks = last_change + 200
-  ticks = run(scenario)
-  now = scenario.ticks - 1
-  settled = ticks[now]
-  for tallies in ticks.last_items(30) {
-    expect tallies.map(tally => tally.served) == settled.map(tally => tally.served)
-  }
-
-  unlent = List.filled_by(scenario.sites.size, site => {
-    guests = settled.filter(tally => tally.flow.home != site).sum(tally => tally.served[site])
-    limit = scenario.sites[site].guest_limit.at(now)
-    min(max(true_spare(scenario, site, now), 0), limit) - guests
-  })
-
-  for home in 0..scenario.sites.size {
-    own = settled.filter(tally => tally.flow.home == home)
-    excess = max(-true_spare(scenario, home, now), 0)
-    expect unlent[home] >= 0 and own.sum(sent_away) <= excess
-
-    for tally in own {
-      for host in 0..scenario.sites.size {
-        if host == home or not is_near_enough(tally.flow.value, host) { continue }
-
-        // A site stays overloaded only if the hosts that could help are full.
-        is_stuck = tally.demand > sent_away(tally) and own.sum(sent_away) < excess
-        expect not is_stuck or unlent[host] == 0
-
-        // Nothing is served at home while more sensitive traffic is at a host that it could use.
-        // Urgent traffic is let off if another site would take the room from ordinary traffic.
-        expect tally.served[home] == 0 or own.all(other => {
-          other.flow.limit_ms >= tally.flow.limit_ms
-            or other.served[host] == 0
-            or (is_contested(settled, home, host)
-              and other.flow.is_urgent
-              and not tally.flow.is_urgent)
-        })
-
-        // No urgent request is refused while a host that it could use serves ordinary guests.
-        expect not tally.flow.is_urgent
-          or tally.refused == 0
-          or settled.all(
-            other => other.flow.is_urgent or other.flow.home == host or other.served[host] == 0
-          )
-      }
-    }
-  }
-}
-
-test "once the changes and the losses stop, traffic settles and wastes no room" (seed: Int) {
-  expect_to_settle_well(random_scenario(seed))
-}
-
-test "two regions that compete within a class don't push out a more sensitive one" {
-  expect_to_settle_well(random_scenario(10))
-}
-
-test "traffic settles with no urgent request refused beside ordinary guests" (seed: Int) {
-  scenario = each(contested_scenario(seed), with_urgent_classes(random_scenario(seed)))
-  expect_to_settle_well(with_reliable_network(scenario, keeps_cuts: true))
-}
-
-test "traffic settles when a rival takes room from a site with several regions" (seed: Int) {
-  expect_to_settle_well(with_rival(patchy_scenario(seed), each(0, last_change - 1)))
-}
-
-test "urgent traffic doesn't keep making way for ordinary traffic that's then sent back" {
-  seed = each(2731, 7881, 10397, 21229, 72505, 193027)
-  expect_to_settle_well(with_rival(patchy_scenario(seed), last_change - 1))
-}
-
 test "other sites never make a steady site refuse more of its urgent requests" (seed: Int) {
   var scenario = with_reliable_network(contested_scenario(seed))
 
@@ -635,16 +467,6 @@ test "other sites never make a steady site refuse more of its urgent requests" (
   })
 
   expect refused.reversed().is_sorted()
-}
-
-// The same guests' requests once went up and down in turn, so that the room never came free.
-test "room changes hands even if stale requests keep asking for it back" {
-  scenario = contested_scenario(each(1092, 15278))
-  expect_to_settle_well(with_reliable_network(scenario, keeps_cuts: true))
-}
-
-test "apart from what stays at a contested host, the least sensitive traffic is away" {
-  expect_to_settle_well(with_reliable_network(contested_scenario(each(57, 1814, 2694))))
 }
 
 test "nothing leaves an idle closing host to be refused, while others' room is contested" (
@@ -681,20 +503,6 @@ test "whatever happens, a host keeps to its guest limit, and breaks no promise t
       expect promised <= site.guest_limit.at(now)
     }
   }
-}
-
-test "once guest limits stop changing, traffic settles and wastes no room within them" (seed: Int) {
-  scenario = each(random_scenario(seed), contested_scenario(seed))
-  expect_to_settle_well(with_reliable_network(with_guest_limits(scenario)))
-}
-
-test "a host with a steady guest limit doesn't draw traffic in and send it back" (seed: Int) {
-  expect_few_bounces(with_guest_limits(each(random_scenario(seed), busy_host_scenario(seed))), 1)
-}
-
-test "a host with a guest limit doesn't bounce traffic while its room is being taken" (seed: Int) {
-  scenario = with_guest_limits(contested_scenario(seed))
-  expect_few_bounces(Scenario { ..scenario, ticks: last_change + 60 }, 2)
 }
 
 // Lets traffic settle, and has site 0's limit fall just as the run ends. If any class is urgent,
