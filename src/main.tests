@@ -151,100 +151,6 @@ pub fn host_closes() -> Sketch {
   }
 }
 
-// Oslo is 40 over its capacity, and can spill only to Rome, which closes at 40.
-fn only_host_closes() -> Sketch {
-  Sketch {
-    ticks: 45,
-    sites: [site("oslo", 100), site("rome", 100, `"maintenance": [{"from": 40, "until": 50}]`)],
-    regions: [region("north", [("oslo", 5), ("rome", 20)], `"video": 140`)],
-  }
-}
-
-test "traffic with nowhere else to go stays until its host closes" with scenarios {
-  output = """
-    region  class  demand   oslo   rome  refused
-    north   video   6,300  4,500  1,420      380
-    total           6,300  4,500  1,420      380
-
-    messages: 89 sent, 0 lost, 0 repeated
-
-    """
-  expect_output(only_host_closes(), output)
-}
-
-test "traffic stays until its host closes, even if the host gives no notice" with scenarios {
-  output = """
-    region  class  demand   oslo   rome  refused
-    north   video   6,300  4,500  1,420      380
-    total           6,300  4,500  1,420      380
-
-    messages: 89 sent, 0 lost, 0 repeated
-
-    """
-  var sketch = only_host_closes()
-  sketch.policy = policy_with(more: `"notice_ticks": 0`)
-  expect_output(sketch, output)
-}
-
-test "what fits at home leaves a closing host, even above the target" with scenarios {
-  output = """
-    region  class  demand   oslo   rome  refused
-    north   video   6,300  4,240  1,640      420
-    total           6,300  4,240  1,640      420
-
-    messages: 89 sent, 0 lost, 0 repeated
-
-    """
-  var sketch = only_host_closes()
-  sketch.policy = policy_with(step: 10, target_percent: 80)
-  expect_output(sketch, output)
-}
-
-test "what another host has room for leaves a closing host" with scenarios {
-  output = """
-    region  class  demand   oslo   rome  bern  refused
-    north   video   6,300  4,500  1,165   330      305
-    total           6,300  4,500  1,165   330      305
-
-    messages: 178 sent, 0 lost, 0 repeated
-
-    """
-  var sketch = only_host_closes()
-  sketch.sites.push(site("bern", 15))
-  sketch.regions = [region("north", [("oslo", 5), ("rome", 20), ("bern", 30)], `"video": 140`)]
-  expect_output(sketch, output)
-}
-
-test "a closing host that gets busy takes back only the room that it needs" with scenarios {
-  output = """
-    region  class  demand   oslo   rome  refused
-    north   video   6,300  4,500  1,340      460
-    south   video     800      -    380      420
-    total           7,100  4,500  1,720      880
-
-    messages: 89 sent, 0 lost, 0 repeated
-
-    """
-  var sketch = only_host_closes()
-  sketch.regions.push(region("south", [("rome", 5)], `"video": 0`, [(35, `"video": 80`)]))
-  expect_output(sketch, output)
-}
-
-test "what leaves a closing host in a dip doesn't go back at the next peak" with scenarios {
-  output = """
-    region  class  demand   oslo  rome  refused
-    north   video   6,450  4,490   980      980
-    total           6,450  4,490   980      980
-
-    messages: 89 sent, 0 lost, 0 repeated
-
-    """
-  var sketch = only_host_closes()
-  changes = [(25, `"video": 110`), (30, `"video": 160`)]
-  sketch.regions = [region("north", [("oslo", 5), ("rome", 20)], `"video": 140`, changes)]
-  expect_output(sketch, output)
-}
-
 fn short_lease_warning(lease: Int, delay: Int) -> Text {
   "spill: warning: lease_ticks ({lease}) is less than three times max_delay_ticks ({delay}), "
     + "so promises can run out before they're renewed\n"

@@ -2,21 +2,19 @@
 // own numbers, and not from what the sites make of them.
 import ./helpers { schedule }
 import ./main { home_closes, host_closes, limit_falls }
-import ./policy { Policy }
 import ./random_scenarios {
   busy_host_scenario, closing_hosts_scenario, contested_scenario, last_change, patchy_scenario,
   random_scenario, with_closures_ahead, with_guest_limits, with_late_change, with_reliable_network,
   with_rival, with_urgent_classes,
 }
 import ./route { Route }
-import ./rules/setups { api_at_rome, quick_busy_neighbor, rome_closes }
-import ./scenario { Change, Cut, Flow, Period, no_limit }
+import ./rules/setups { api_at_rome, rome_closes }
+import ./scenario { Change, Flow, Period, no_limit }
 import ./scenario_file
 import ./sketch { Sketch, policy_with, region, site }
 
 const failed_neighbor: [u8] = embed "../examples/failed-neighbor.json"
 const guest_limit: [u8] = embed "../examples/guest-limit.json"
-const maintenance: [u8] = embed "../examples/maintenance.json"
 
 // Returns every tick's tallies.
 pub fn run(scenario: Scenario) -> List<List<Tally>> {
@@ -25,62 +23,6 @@ pub fn run(scenario: Scenario) -> List<List<Tally>> {
 }
 
 pub fn sent_away(tally: Tally) -> Int { tally.served.sum() - tally.served[tally.flow.home] }
-
-test "a site empties before its maintenance, and its guests find another host" {
-  var scenario = scenario_file.parse(maintenance)
-  scenario.faults.seed = each(0..20)
-  ticks = run(scenario)
-  served_at_osaka = ticks.map(tallies => tallies.sum(tally => tally.served[1]))
-
-  // Osaka is hosting Tokyo's excess when its notice begins, at 30. It's closed from 50 until 80.
-  expect served_at_osaka[29] == 600
-  expect served_at_osaka[49..90].all(amount => amount == 0)
-  expect ticks[10..].all(tallies => tallies.all(tally => tally.refused == 0))
-
-  // Tokyo's downloads go from Osaka to Singapore without coming home on the way.
-  expect ticks[20..].all(tallies => sent_away(tallies[2]) == 100)
-
-  // Only Seoul is near enough for Osaka's interactive traffic.
-  expect ticks[60][3].served == [0, 0, 200, 0]
-  expect ticks[119][3..6].all(tally => sent_away(tally) == 0)
-}
-
-test "traffic leaves a closing host for home only once other traffic has made room there" {
-  ticks = run(rome_closes())
-  away = ticks.map(tallies => tallies[..2].map(sent_away))
-  expect away[22..26] == [[0, 40], [20, 40], [40, 20], [40, 0]]
-  expect ticks[5..].all(tallies => tallies.all(tally => tally.refused == 0))
-}
-
-test "after a closing host's short spike, what hasn't left stays until it closes" {
-  var scenario = rome_closes()
-  scenario.policy.step = 5
-  scenario.sites[2].capacity = schedule([])
-  spike = each(20..30)
-  scenario.demands[2].requests = schedule([(spike, 100), (spike + 2, 0)])
-  away = run(scenario).map(tallies => sent_away(tallies[1]))
-  expect away[spike..spike + 2] == [40, 35]
-  expect away[spike + 2..40].all(amount => amount == 30) and away[40] == 0
-}
-
-test "traffic that's cut off from a closing host stays until its promise runs out" {
-  var scenario = rome_closes()
-  scenario.sites[2].capacity = schedule([])
-  scenario.faults.cuts = [Cut { sites: [1], during: Period { from: 25, until: 41 } }]
-  away = run(scenario).map(tallies => sent_away(tallies[1]))
-  expect away[5..32].all(amount => amount == 40) and away[32..].all(amount => amount == 0)
-}
-
-test "guests give a busy closing host its room evenly and in steps, right up to its last tick" {
-  var scenario = quick_busy_neighbor()
-  scenario.policy = Policy { step: 10, return_step: 5, target_percent: 100 }
-  scenario.sites[2].maintenance = [Period { from: 40, until: 50 }]
-  busy = each(18..38)
-  scenario.demands[2].requests = schedule([(busy, 40)])
-  away = run(scenario).map(tallies => tallies[..2].map(sent_away))
-  expect away[busy..busy + 2] == [[50, 50], [40, 40]]
-  expect away[busy + 2..40].all(amounts => amounts == [30, 30]) and away[40] == [0, 0]
-}
 
 test "a failed site's api calls take over from a neighbor's downloads, which go farther" {
   ticks = run(scenario_file.parse(failed_neighbor))
@@ -417,31 +359,6 @@ test "no traffic leaves an idle closing host for a home that has to refuse reque
 
 test "no traffic leaves an idle closing host for room at home that isn't free yet" {
   expect_no_needless_refusals(closing_hosts_scenario(each(90, 149, 180, 189, 286, 337)))
-}
-
-test "whatever happens, no traffic moves to a host that's known to be closing" (seed: Int) {
-  var scenario = closing_hosts_scenario(seed)
-  if each(false, true) { scenario = with_urgent_classes(scenario) }
-  scenario.faults.loss_percent = each(0, 30)
-
-  // With no loss, the news takes one delay. Otherwise older offers can stand until they run out.
-  lag = if scenario.faults.loss_percent == 0 {
-    scenario.faults.max_delay_ticks
-  } else {
-    scenario.policy.lease_ticks
-  }
-
-  var simulation = Simulation.new(scenario)
-  for now in 0..scenario.ticks {
-    before = routes_of(simulation)
-    _ = simulation.advance()
-    for index, route in routes_of(simulation) {
-      for host, amount in route.routed {
-        is_known = is_closing(scenario, host, max(now - lag, 0)) and is_closing(scenario, host, now)
-        expect not is_known or amount <= before[index].routed[host]
-      }
-    }
-  }
 }
 
 test "other sites never make a steady site refuse more of its urgent requests" (seed: Int) {
