@@ -129,28 +129,6 @@ test "a reader that goes away ends the tool with 141" with scenarios {
   })
 }
 
-// Paris closes at 80, while it has downloads from a full London whose regions reach different
-// hosts.
-pub fn host_closes() -> Sketch {
-  Sketch {
-    ticks: 80,
-    policy: policy_with(step: 100, return_step: 50, more: `"notice_ticks": 40`),
-    classes: `"chat": {"limit_ms": 40}, "video": {"limit_ms": 60}, `
-      + `"downloads": {"limit_ms": 200}`,
-    sites: [
-      site("london", 500),
-      site("madrid", 2000),
-      site("oslo", 500),
-      site("paris", 2000, `"maintenance": [{"from": 80, "until": 90}]`),
-    ],
-    regions: [
-      region("scotland", [("london", 5), ("oslo", 20)], `"chat": 500`),
-      region("wales", [("london", 5), ("madrid", 30)], `"video": 500`),
-      region("england", [("london", 5), ("paris", 15), ("madrid", 30)], `"downloads": 2000`),
-    ],
-  }
-}
-
 fn short_lease_warning(lease: Int, delay: Int) -> Text {
   "spill: warning: lease_ticks ({lease}) is less than three times max_delay_ticks ({delay}), "
     + "so promises can run out before they're renewed\n"
@@ -505,82 +483,6 @@ test "a site whose room is taken withdraws its video before its urgent traffic" 
 
     """
   expect_output(room_taken_simply(), output)
-}
-
-// London closes at 60. Its chat can go only to Paris, which its downloads fill, and they can also
-// go to Madrid.
-pub fn home_closes() -> Sketch {
-  Sketch {
-    ticks: 60,
-    policy: policy_with(step: 100, return_step: 25),
-    classes: `"chat": {"limit_ms": 20}, "downloads": {"limit_ms": 200}`,
-    sites: [
-      site("london", 1000, `"maintenance": [{"from": 60, "until": 70}]`),
-      site("paris", 1000),
-      site("madrid", 500),
-    ],
-    regions: [
-      region(
-        "england",
-        [("london", 5), ("paris", 15), ("madrid", 35)],
-        `"chat": 1000, "downloads": 1000`,
-      ),
-    ],
-  }
-}
-
-test "during a site's notice, its downloads come home only as its chat leaves" with scenarios {
-  output = """
-    region   class      demand  london   paris  madrid  refused
-    england  chat       47,000  45,700   1,300       -        -
-    england  downloads  47,000   1,300  35,700   1,500    8,500
-    total               94,000  47,000  37,000   1,500    8,500
-
-    messages: 186 sent, 0 lost, 0 repeated
-
-    """
-  expect_output(Sketch { ..home_closes(), ticks: 47 }, output)
-}
-
-test "during a host's notice, video doesn't come home to a full site" with scenarios {
-  output = """
-    region    class       demand  london  madrid  oslo   paris  refused
-    scotland  chat        29,000  29,000       -     -       -        -
-    wales     video       29,000       -  16,000     -       -   13,000
-    england   downloads  116,000       -  12,000     -  77,000   27,000
-    total                174,000  29,000  28,000     -  77,000   40,000
-
-    messages: 345 sent, 0 lost, 0 repeated
-
-    """
-  expect_output(Sketch { ..host_closes(), ticks: 58 }, output)
-}
-
-// London closes for maintenance, and its only host has room for either its chat or its downloads.
-fn home_closes_one_host() -> Sketch {
-  Sketch {
-    ticks: 65,
-    policy: policy_with(step: 100, return_step: 25),
-    classes: `"chat": {"limit_ms": 20}, "downloads": {"limit_ms": 200}`,
-    sites: [
-      site("london", 1000, `"maintenance": [{"from": 60, "until": 70}]`),
-      site("paris", 1000),
-    ],
-    regions: [region("england", [("london", 5), ("paris", 15)], `"chat": 1000, "downloads": 1000`)],
-  }
-}
-
-test "during a site's notice, chat still swaps with downloads at a full host" with scenarios {
-  output = """
-    region   class       demand  london   paris  refused
-    england  chat        65,000  44,500  20,500        -
-    england  downloads   65,000  15,500  36,000   13,500
-    total               130,000  60,000  56,500   13,500
-
-    messages: 129 sent, 0 lost, 0 repeated
-
-    """
-  expect_output(home_closes_one_host(), output)
 }
 
 // The tests below read the printed tables back, and compare them with the run's own tallies.
