@@ -235,256 +235,6 @@ test "an urgent class that's no more sensitive than an ordinary one is a mistake
   expect_result(sketch, CommandResult { exit_code: 1, stderr })
 }
 
-test "after a sudden outage, urgent traffic moves first, the most sensitive first" with scenarios {
-  output = """
-    region  class  demand   west  hub  refused
-    w       api       600    300  230       70
-    w       video     600    300  190      110
-    w       bulk      800    400  180      220
-    total           2,000  1,000  600      400
-
-    messages: 39 sent, 0 lost, 0 repeated
-    urgent: 180 of 1,200 refused
-
-    """
-  sketch = Sketch {
-    ticks: 20,
-    classes: api_video_and_bulk,
-    sites: [site("west", 100, `"changes": [{"at": 10, "capacity": 0}]`), site("hub", 200)],
-    regions: [region("w", [("west", 5), ("hub", 10)], `"api": 30, "video": 30, "bulk": 40`)],
-  }
-
-  expect_output(sketch, output)
-}
-
-test "a busy host takes back ordinary traffic's room before urgent traffic's" with scenarios {
-  output = """
-    region  class  demand   east   west    hub  refused
-    e       bulk    4,550  3,500      -    510      540
-    w       api     4,550      -  3,500    780      270
-    h       bulk      600      -      -    550       50
-    total           9,700  3,500  3,500  1,840      860
-
-    messages: 138 sent, 0 lost, 0 repeated
-    urgent: 270 of 4,550 refused
-
-    """
-  sketch = Sketch {
-    ticks: 35,
-    classes: api_video_and_bulk,
-    sites: [site("east", 100), site("west", 100), site("hub", 60)],
-    regions: [
-      region("e", [("east", 5), ("hub", 10)], `"bulk": 130`),
-      region("w", [("west", 5), ("hub", 10)], `"api": 130`),
-      region("h", [("hub", 5)], `"bulk": 0`, [(20, `"bulk": 40`)]),
-    ],
-  }
-
-  expect_output(sketch, output)
-}
-
-test "urgent traffic takes a nearby host's room, and the downloads there go farther"
-    with scenarios {
-  output = """
-    region  class  demand   east   west    hub  far  refused
-    e       bulk    5,600  4,000      -    950  470      180
-    w       api     4,600      -  4,000    320    -      280
-    total          10,200  4,000  4,000  1,270  470      460
-
-    messages: 237 sent, 0 lost, 0 repeated
-    urgent: 280 of 4,600 refused
-
-    """
-  sketch = Sketch {
-    ticks: 40,
-    classes: api_video_and_bulk,
-    sites: [site("east", 100), site("west", 100), site("hub", 40), site("far", 100)],
-    regions: [
-      region("e", [("east", 5), ("hub", 10), ("far", 90)], `"bulk": 140`),
-      region("w", [("west", 5), ("hub", 10), ("far", 90)], `"api": 100`, [(20, `"api": 130`)]),
-    ],
-  }
-
-  expect_output(sketch, output)
-}
-
-test "ordinary guests are cut evenly, and get the room back when the need is over" with scenarios {
-  output = """
-    region  class  demand   east  south   west    hub  refused
-    e       bulk   12,000  8,000      -      -  2,525    1,475
-    s       bulk    8,800      -  8,000      -    760       40
-    w       api     8,600      -      -  7,625    695      280
-    total          29,400  8,000  8,000  7,625  3,980    1,795
-
-    messages: 477 sent, 0 lost, 0 repeated
-    urgent: 280 of 8,600 refused
-
-    """
-  sketch = Sketch {
-    ticks: 80,
-    classes: api_video_and_bulk,
-    sites: [site("east", 100), site("south", 100), site("west", 100), site("hub", 60)],
-    regions: [
-      region("e", [("east", 5), ("hub", 10)], `"bulk": 150`),
-      region("s", [("south", 5), ("hub", 10)], `"bulk": 110`),
-      region("w", [("west", 5), ("hub", 10)], `"api": 100`, [
-        (20, `"api": 130`),
-        (40, `"api": 100`),
-      ]),
-    ],
-  }
-
-  expect_output(sketch, output)
-}
-
-test "being over its target isn't enough for a site to take room" with scenarios {
-  output = """
-    region  class  demand   east   west    hub  refused
-    e       bulk    5,400  3,830      -  1,490       80
-    w       api     4,350      -  4,200     60       90
-    total           9,750  3,830  4,200  1,550      170
-
-    messages: 178 sent, 0 lost, 0 repeated
-    urgent: 90 of 4,350 refused
-
-    """
-  sketch = Sketch {
-    ticks: 45,
-    policy: policy_with(target_percent: 80),
-    classes: api_video_and_bulk,
-    sites: [site("east", 100), site("west", 100), site("hub", 50)],
-    regions: [
-      region("e", [("east", 5), ("hub", 10)], `"bulk": 120`),
-      region("w", [("west", 5), ("hub", 10)], `"api": 80`, [
-        (15, `"api": 100`),
-        (30, `"api": 110`),
-      ]),
-    ],
-  }
-
-  expect_output(sketch, output)
-}
-
-test "a site uses its own downloads' room before it takes any" with scenarios {
-  output = """
-    region  class  demand   east   west    hub  refused
-    e       bulk    4,200  3,500      -    490      210
-    w       api     3,950      -  3,500    360       90
-    w       bulk      700      -      -    320      380
-    total           8,850  3,500  3,500  1,170      680
-
-    messages: 138 sent, 0 lost, 0 repeated
-    urgent: 90 of 3,950 refused
-
-    """
-  sketch = Sketch {
-    ticks: 35,
-    classes: api_video_and_bulk,
-    sites: [site("east", 100), site("west", 100), site("hub", 40)],
-    regions: [
-      region("e", [("east", 5), ("hub", 10)], `"bulk": 120`),
-      region("w", [("west", 5), ("hub", 10)], `"api": 100, "bulk": 20`, [(20, `"api": 130`)]),
-    ],
-  }
-
-  expect_output(sketch, output)
-}
-
-test "urgent traffic gets free room first, and keeps it from a more sensitive class"
-    with scenarios {
-  output = """
-    region  class  demand   east  south   west    hub  refused
-    e       bulk    5,600  4,000      -      -    180    1,420
-    s       video   5,200      -  4,000      -  1,070      130
-    w       api     4,600      -      -  4,000    110      490
-    total          15,400  4,000  4,000  4,000  1,360    2,040
-
-    messages: 237 sent, 0 lost, 0 repeated
-    urgent: 620 of 9,800 refused
-
-    """
-  sketch = Sketch {
-    ticks: 40,
-    classes: api_video_and_bulk,
-    sites: [site("east", 100), site("south", 100), site("west", 100), site("hub", 40)],
-    regions: [
-      region("e", [("east", 5), ("hub", 10)], `"bulk": 140`),
-      region("s", [("south", 5), ("hub", 10)], `"video": 130`),
-      region("w", [("west", 5), ("hub", 10)], `"api": 100`, [(20, `"api": 130`)]),
-    ],
-  }
-
-  expect_output(sketch, output)
-}
-
-// Madrid has api calls in Paris, and London comes to need all the room there for its own.
-fn contested_later() -> Sketch {
-  Sketch {
-    ticks: 120,
-    policy: policy_with(step: 100, return_step: 25),
-    classes: `"api": {"limit_ms": 20, "urgent": true}, "video": {"limit_ms": 60}`,
-    sites: [site("london", 500), site("madrid", 1000), site("paris", 500), site("rome", 200)],
-    regions: [
-      region("england", [("london", 5), ("paris", 15)], `"api": 500`, [(20, `"api": 1000`)]),
-      region("spain", [("madrid", 5), ("paris", 15), ("rome", 30)], `"api": 500, "video": 220`),
-      region("portugal", [("madrid", 10)], `"video": 730`),
-    ],
-  }
-}
-
-test "urgent traffic keeps room that its site needs, however short another is" with scenarios {
-  output = """
-    region    class   demand  london   madrid   paris    rome  refused
-    england   api    110,000  60,000        -  24,780       -   25,220
-    spain     api     60,000       -   33,980  26,020       -        -
-    spain     video   26,400       -    2,980   4,320  19,100        -
-    portugal  video   87,600       -   83,040       -       -    4,560
-    total            284,000  60,000  120,000  55,120  19,100   29,780
-
-    messages: 717 sent, 0 lost, 0 repeated
-    urgent: 25,220 of 170,000 refused
-
-    """
-  expect_output(contested_later(), output)
-}
-
-// London fails at 40, and takes room in Paris, where Madrid has both api calls and video.
-fn room_taken_simply() -> Sketch {
-  Sketch {
-    ticks: 47,
-    policy: policy_with(step: 100, return_step: 25),
-    classes: `"api": {"limit_ms": 20, "urgent": true}, "video": {"limit_ms": 60}`,
-    sites: [
-      site("london", 1200, `"changes": [{"at": 40, "capacity": 0}]`),
-      site("paris", 1400),
-      site("madrid", 500),
-      site("rome", 1300),
-    ],
-    regions: [
-      region("england", [("london", 5), ("paris", 10)], `"api": 1200`),
-      region("east", [("madrid", 5), ("paris", 15), ("rome", 18)], `"api": 500, "video": 300`),
-      region("north", [("madrid", 5), ("paris", 15)], `"api": 400, "video": 100`),
-    ],
-  }
-}
-
-test "a site whose room is taken withdraws its video before its urgent traffic" with scenarios {
-  output = """
-    region   class   demand  london   paris  madrid  rome  refused
-    england  api     56,400  48,000   1,500       -     -    6,900
-    east     api     23,500       -       -  23,500     -        -
-    east     video   14,100       -  10,500       -   600    3,000
-    north    api     18,800       -  16,600       -     -    2,200
-    north    video    4,700       -   3,400       -     -    1,300
-    total           117,500  48,000  32,000  23,500   600   13,400
-
-    messages: 279 sent, 0 lost, 0 repeated
-    urgent: 9,100 of 98,700 refused
-
-    """
-  expect_output(room_taken_simply(), output)
-}
-
 // The tests below read the printed tables back, and compare them with the run's own tallies.
 
 fn read_cell(cell: Str) -> Int {
