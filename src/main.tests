@@ -94,6 +94,40 @@ test "the timeline has a row whenever a site's figures change" with scenarios {
   })
 }
 
+test "a named file's timeline shows a host that loses capacity, and its guests leaving"
+    with scenarios {
+  sketch = Sketch {
+    ticks: 20,
+    sites: [site("oslo", 100), site("rome", 100, `"changes": [{"at": 12, "capacity": 10}]`)],
+    regions: [region("north", [("oslo", 5), ("rome", 20)], `"video": 150`)],
+  }
+
+  output = """
+    tick  site  capacity  guests  demand  home  away  refused  served away
+       0  oslo       100       -     150   100     -       50
+       0  rome       100       -       -     -     -        -
+       4  oslo       100       -     150   100    20       30  video at rome 20
+       4  rome       100      20       -     -     -        -
+       5  oslo       100       -     150   100    40       10  video at rome 40
+       5  rome       100      40       -     -     -        -
+       6  oslo       100       -     150   100    50        -  video at rome 50
+       6  rome       100      50       -     -     -        -
+      12  oslo       100       -     150   100    10       40  video at rome 10
+      12  rome        10      10       -     -     -        -
+
+    region  class  demand   oslo  rome  refused
+    north   video   3,000  2,000   440      560
+    total           3,000  2,000   440      560
+
+    messages: 39 sent, 0 lost, 0 repeated
+
+    """
+  with_tool(() => {
+    scenarios.write_file("falls.json", sketch.json())
+    expect run_command("falls.json --timeline") == CommandResult { stdout: output }
+  })
+}
+
 test "a scenario is read from a file or from standard input" with scenarios {
   with_tool(() => {
     expect run_command("surge.json").stdout.contains("england")
@@ -118,6 +152,25 @@ test "each kind of mistake has its exit code" with scenarios {
       == CommandResult { exit_code: 2, stderr: "spill: \"x\": no such file or folder\n" }
     expect run_command("").exit_code == 2
     expect run_command("--help").stdout.contains("usage")
+  })
+}
+
+test "a region whose home is beyond its class's limit is a mistake" with scenarios {
+  sketch = Sketch {
+    ticks: 5,
+    policy: policy_with(step: 100, return_step: 25),
+    sites: [site("oslo", 100)],
+    regions: [region("north", [("oslo", 61)], `"video": 10`)],
+  }
+
+  stderr = "spill: region north is 61 ms from its home, oslo, but video has a limit of 60 ms\n"
+  expect_result(sketch, CommandResult { exit_code: 1, stderr })
+}
+
+test "a missing file is named in the message" with scenarios {
+  stderr = "spill: \"missing.json\": no such file or folder\n"
+  with_tool(() => {
+    expect run_command("missing.json") == CommandResult { exit_code: 2, stderr }
   })
 }
 

@@ -151,6 +151,34 @@ test "downloads make way before a limit falls, if chat can get their room in tim
   expect refused_before_fall(600, each(false, true))[5] == [0, 600]
 }
 
+test "chat gets in before a limit falls, once the downloads have made way" with scenarios {
+  sketch = Sketch {
+    ticks: 50,
+    policy: policy_with(step: 100, return_step: 25),
+    classes: `"chat": {"limit_ms": 20}, "downloads": {"limit_ms": 200}`,
+    sites: [
+      site("london", 1000),
+      site("paris", 1000, `"changes": [{"at": 50, "guest_limit": 100}]`),
+    ],
+    regions: [
+      region("england", [("london", 5), ("paris", 15)], `"chat": 1000, "downloads": 300`, [
+        (44, `"chat": 1100`),
+      ]),
+    ],
+  }
+
+  output = """
+    region   class      demand  london   paris  refused
+    england  chat       50,600  50,000     400      200
+    england  downloads  15,000       -  12,000    3,000
+    total               65,600  50,000  12,400    3,200
+
+    messages: 99 sent, 0 lost, 0 repeated
+
+    """
+  expect_output(sketch, output)
+}
+
 // Lets traffic settle, and has site 0's limit fall just as the run ends. If any class is urgent,
 // only those count, since they take room from ordinary traffic ahead of the fall.
 fn expect_no_early_refusals(take scenario: Scenario) {

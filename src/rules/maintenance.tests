@@ -57,6 +57,28 @@ test "whatever happens, no traffic moves to a host that's known to be closing" (
   }
 }
 
+test "a host that has reopened lends nothing until a calm has passed" with scenarios {
+  sketch = Sketch {
+    ticks: 50,
+    policy: policy_with(step: 100, return_step: 25, more: `"notice_ticks": 10`),
+    sites: [
+      site("london", 1000),
+      site("paris", 1000, `"maintenance": [{"from": 20, "until": 30}]`),
+    ],
+    regions: [region("england", [("london", 5), ("paris", 15)], `"video": 1200`)],
+  }
+
+  output = """
+    region   class  demand  london  paris  refused
+    england  video  60,000  50,000  4,400    5,600
+    total           60,000  50,000  4,400    5,600
+
+    messages: 99 sent, 0 lost, 0 repeated
+
+    """
+  expect_output(sketch, output)
+}
+
 // Oslo is 40 over its capacity, and can spill only to Rome, which closes at 40.
 fn only_host_closes() -> Sketch {
   Sketch {
