@@ -1,6 +1,7 @@
 // The stages of a site's plan, in their order, each with the rule that it serves. Stage 2 knows
 // only which traffic is more sensitive, so it would sooner have urgent traffic at home than
 // ordinary traffic. The others correct for that, and do nothing in a scenario with no urgent class.
+// A host has cut a site's room if it has taken some back that the site is using.
 //
 // 1. `claim_urgent_room`: urgent traffic keeps room that was cut before its host heard of it.
 //    This corrects the offers, so it's first. It's done once in a tick, and `plan` runs the rest.
@@ -282,6 +283,7 @@ fn is_cut(host: SiteId, traffic: [Traffic], room: Room) -> Bool {
   0 < room.available[host] < traffic.sum(each => each.routed[host])
 }
 
+// Unlike the other rules for vanishing room, this one leaves out a host whose limit is falling.
 fn is_leaving_closing_host(traffic: Traffic, goal: [Size], room: Room) -> Bool {
   traffic.hosts.any(
     host => room.is_closing(host) and room.may_keep(host) > 0 and traffic.routed[host] > goal[host]
