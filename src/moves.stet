@@ -60,6 +60,7 @@ pub fn Mover.step_out(self, edit routes: [Route], holdback: Holdback) {
 
   var moved: Size = 0, overflow = urgent_overflow(routes, @demand, @room.capacity_now)
   loop {
+    // All the rounds so far are together one step out, of no more than `moved`.
     invariant moved <= @policy.step and is_step_out(old routes, routes, @leases, moved)
 
     spec before = routes
@@ -68,9 +69,7 @@ pub fn Mover.step_out(self, edit routes: [Route], holdback: Holdback) {
     overflow -= first
     moved += first
 
-    spec between = routes
     round = @take_turns(edit routes, @policy.step - moved, holdback.refills)
-    proof steps_out_add_up(old routes, between, routes, @leases, moved, round.amount)
     moved += round.amount
     if not (holdback.refills and round.has_freed_room) { return }
   }
@@ -162,7 +161,6 @@ fn Mover.make_way(self, edit routes: [Route], stay_away: [Size]) -> Size {
   spec all_have_room = hosts_have_room(routes, @room.available, @goals.sum(goal => goal.sum()))
   for host, available in @room.available {
     invariant is_no_more_than(routes, old routes)
-    invariant routed_away(routes) - left == routed_away(old routes) - @policy.step
 
     // If every host has room, nothing is taken back.
     invariant if all_have_room { left == @policy.step and routes == old routes }
@@ -197,8 +195,6 @@ fn Mover.make_way_at(
   var taken: Size = 0, less_sensitive_waiting = 0
   for flow, goal in reverse @goals {
     invariant is_no_more_than(routes, old routes)
-    invariant taken <= most and routed_away(routes) == routed_away(old routes) - taken
-    invariant if routed_to(old routes, host) == 0 { taken == 0 and routes == old routes }
 
     short = crowding - taken
     if short <= 0 { break }

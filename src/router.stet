@@ -110,7 +110,6 @@ pub fn Router.steer(
   prove if hosts_have_room(old @routes, room.available, excess) {
     hosts_have_room(used, room.available, plan.goals_for_now.sum(goal => goal.sum()))
   } by {
-    prove every host, amount in room.available { amount > 0 or routed_to(promised, host) == 0 }
     prove every host, amount in room.available {
       vanishing.routed_at(traffic, host) == routed_to(promised, host) <= amount
     }

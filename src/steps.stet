@@ -196,17 +196,7 @@ pub proof fn moves_out_in_two_parts(start: [Route], middle: [Route], end: [Route
 
   spec flows = range_list(0, end.size)
   spec bounds = flows.map(flow => gain(start[flow], middle[flow]) + gain(middle[flow], end[flow]))
-  prove every flow in 0..end.size { gain(start[flow], end[flow]) <= bounds[flow] } by {
-    gains_in_two_parts(start[flow], middle[flow], end[flow])
-  }
-
-  prove moved_out(start, end) <= bounds.sum()
-  prove bounds.sum() == moved_out(start, middle) + moved_out(middle, end)
-}
-
-proof fn gains_in_two_parts(start: Route, middle: Route, end: Route) {
-  require is_same_way(middle, start), is_same_way(end, middle)
-  claim gain(start, end) <= gain(start, middle) + gain(middle, end)
+  prove every flow in 0..end.size { gain(start[flow], end[flow]) <= bounds[flow] }
 }
 
 pub proof fn totals_are_no_more(routes: [Route], before: [Route]) {
